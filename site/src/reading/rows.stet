@@ -1,0 +1,87 @@
+// Splits pasted text into rows of cells, whether it came from a spreadsheet, a CSV file or a
+// report.
+import csv
+import unicode
+
+// Why a table can't be used, in words for the reporter.
+pub data Unreadable { reason: Text }
+
+// `rows` begins with the headings, and every row is as long as that one. `skipped` has the titles
+// and footnotes that were round the table.
+pub data Rows { rows: List<List<Text>>, skipped: List<Text>, has_semicolons: Bool }
+
+pub fn split(text: Str) -> Rows fails Unreadable {
+  separator: csv.Separator = if text.has('\t') { '\t' } else { csv.guess_separator(text) }
+  lines = split_at_spaces(text, separator) else split_at(text, separator)
+
+  var rows = List<List<Text>>(), skipped = List<Text>()
+  for line in lines {
+    cells = line.map(cell => Text(unicode.trim(cell)))
+    filled = cells.filter(cell => not cell.is_empty())
+    if filled.all(is_rule) { continue }
+
+    // A lone name further down is kept, since it's a place or a year whose figures are missing.
+    is_title = rows.is_empty() and filled.size == 1 and not cells[0].is_empty()
+    if is_title or is_footnote(filled[0]) {
+      skipped.push(filled.join(" "))
+    } else {
+      rows.push(cells)
+    }
+  }
+
+  if rows.size < 2 {
+    fail Unreadable {
+      reason: "A table needs a row of headings, and at least one row of figures under it.",
+    }
+  }
+
+  Rows { rows: squared(rows), skipped, has_semicolons: separator == ';' }
+}
+
+pub fn transposed(rows: [List<Text>]) -> List<List<Text>> {
+  List.filled_by(rows.first()?.size else 0, column => rows.map(row => row[column]))
+}
+
+fn split_at(text: Str, separator: csv.Separator) -> List<List<Text>> fails Unreadable {
+  leniency = csv.Leniency { quotes: :allow_bare, trim_around_quotes: separator != '\t' }
+  csv.rows(csv.repair(text, separator, leniency: leniency), separator) catch problem {
+    fail Unreadable {
+      reason: "Line {problem.line} can't be read, because {problem.kind.message()}.",
+    }
+  }
+}
+
+// A table that's copied from a PDF has only spaces between its cells. Nothing marks an empty cell
+// there, so this is none unless every line has the same number of them.
+fn split_at_spaces(text: Str, separator: csv.Separator) -> List<List<Text>>? {
+  lines = text.lines().filter(line => not line.is_blank())
+  if text.has('\t') or (try lines.first()).has(separator) { return none }
+
+  gap = if lines.all(line => line.trim().contains("  ")) { "  " } else { " " }
+  rows = lines.map(
+    line => line.split_text(gap).filter(cell => not cell.is_blank()).map(cell => Text(cell))
+  )
+  if rows.all(row => row.size == rows[0].size) { rows } else { none }
+}
+
+// Markdown draws a line of dashes under the headings.
+fn is_rule(cell: Text) -> Bool { cell.size >= 3 and cell.bytes.all(byte => byte is '-' | ':') }
+
+fn is_footnote(first_cell: Str) -> Bool {
+  lower = first_cell.lower_ascii()
+  ["source:", "sources:", "note:", "notes:", "*"].any(start => lower.starts_with(start))
+}
+
+// Pads the short rows, and drops the columns that have nothing in them.
+fn squared(rows: [List<Text>]) -> List<List<Text>> fails Unreadable {
+  width = rows[0].size
+  if rows.first_where(row => row.size > width and row[width..].any(cell => not cell.is_empty()))
+      is some(long) {
+    fail Unreadable {
+      reason: "The row “{long[0]}” has more cells than there are headings. If its numbers have commas in them, paste it straight from the spreadsheet.",
+    }
+  }
+
+  columns = List.filled_by(width, column => rows.map(row => Text(row.get(column) else "")))
+  transposed(columns.filter(column => column.any(cell => not cell.is_empty())))
+}

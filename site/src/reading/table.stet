@@ -1,0 +1,226 @@
+// Works out what a pasted table means. Its periods may run down the side or along the top, it may
+// have a row for each place and period, or it may have no periods at all.
+import ../rules/amount { Mark }
+import ../rules/period { Cadence, Period, Span }
+import ../rules/sheet { Cell, Series, Sheet, Units }
+import ./rows { Unreadable }
+
+// `notes` tell the reporter about everything that was guessed, rounded or left out.
+pub data Pasted { sheet: Sheet, notes: List<Text> }
+
+// A table that's been turned so that it has a column for each series, under a row of their names.
+data Upright {
+  cadence: Cadence,
+  rows: List<List<Text>>,
+  measure: Text = "",
+  skipped: List<Text> = [],
+}
+
+pub fn read(text: Str) -> Pasted fails Unreadable {
+  found = rows.split(text)
+  if found.rows[0].size < 2 {
+    refuse("A table needs a column of years or names, and a column of figures.")
+  }
+
+  var table = upright(found.rows)
+  figures = table.rows[1..].flat_map(row => row[1..].list())
+  mark = decimal_mark(figures, found.has_semicolons)
+  sheet = fill_sheet(edit table, mark)
+
+  var notes = List<Text>()
+  for label in found.skipped + table.skipped { notes.push("Left out “{label}”.") }
+  if mark == :comma {
+    notes.push("Read commas as decimal marks, so 1,5 is one and a half.")
+  }
+
+  if figures.any(figure => amount.is_rounded(figure, mark)) {
+    notes.push("Rounded some figures to four decimal places.")
+  }
+
+  Pasted { sheet, notes }
+}
+
+fn refuse(reason: Str) -> never fails Unreadable { fail Unreadable { reason } }
+
+fn upright(table: List<List<Text>>) -> Upright fails Unreadable {
+  columns = rows.transposed(table)
+  if cadence_of(table[0][..1]) is not none { refuse(no_headings) }
+  if unstack(columns) is some(wide) { return wide }
+
+  if cadence_of(columns[0][1..]) is some(cadence) {
+    return Upright {
+      cadence,
+      rows: table,
+      measure: if columns.size == 2 { table[0][1] } else { "" },
+    }
+  }
+
+  if cadence_of(table[0][1..]) is some(cadence) { return Upright { cadence, rows: columns } }
+  undated(columns)
+}
+
+const no_headings = "The first row should be headings that say what each column is."
+
+// The cadence at which the most labels can be read, if any can.
+fn cadence_of(labels: [Text]) -> Cadence? {
+  best = try Cadence.all.min_by(cadence => -labels.count(label => cadence.read(label) is not none))
+  if labels.any(label => best.read(label) is not none) { best } else { none }
+}
+
+// Spreads out a table whose three columns are a name, a period and a figure.
+fn unstack(columns: [List<Text>]) -> Upright? fails Unreadable {
+  [first, second, figures] = columns else return none
+  (labels, names) = if cadence_of(first[1..]) is none { (second, first) } else { (first, second) }
+  cadence = try cadence_of(labels[1..])
+
+  // Without a repeat, this could be a column of figures that happen to look like years.
+  has_repeats = [first, labels].any(column => Set.of(column).size < column.size)
+  are_periods = labels[1..].all(label => cadence.read(label) is not none)
+  are_names = names[1..].all(name => not name.is_empty() and amount.read(name) is none)
+  if not (has_repeats and are_periods and are_names) or cadence.read(labels[0]) is not none {
+    return none
+  }
+
+  var headings: List<Text> = [""], by_label = Map<Text, Map<Text, Text>>()
+  for at in 1..figures.size {
+    if not headings.has(names[at]) { headings.push(names[at]) }
+    edit row = by_label.get_or_insert(labels[at], Map())
+    if row.has(names[at]) { refuse("“{names[at]}” has two figures for {labels[at]}.") }
+    row[names[at]] = figures[at]
+  }
+
+  var table = [headings].list()
+  for label, row in by_label {
+    table.push([label].list() + headings[1..].map(name => Text(row.get(name) else "")))
+  }
+
+  Upright { cadence, rows: table, measure: figures[0] }
+}
+
+// Takes the first column of figures, and the populations if they're beside it.
+fn undated(columns: [List<Text>]) -> Upright fails Unreadable {
+  numeric = columns[1..].filter(
+    column => has_figures(column) and not is_named(column[0], ["year", "rank", "id", "code"])
+  )
+  figures = numeric.first_where(column => not is_population(column[0]))
+    else numeric.first()
+    else refuse(no_figures)
+  if amount.read(figures[0]) is not none { refuse(no_headings) }
+
+  var table = [columns[0], [Text("")].list() + figures[1..].list()].list(), skipped = List<Text>()
+  for column in columns[1..] {
+    if column == figures { continue }
+    if is_population(column[0]) { table.push(column) } else { skipped.push(column[0]) }
+  }
+
+  Upright { cadence: :undated, rows: table, measure: figures[0], skipped }
+}
+
+const no_figures = "There are no numbers in this table."
+
+fn has_figures(column: [Text]) -> Bool {
+  column[1..].any(cell => Mark.all.any(mark => amount.read(cell, mark: mark) is not none))
+}
+
+fn fill_sheet(edit table: Upright, mark: Mark) -> Sheet fails Unreadable {
+  names = table.rows[0][1..].list()
+  var series = empty_series(names), periods = List<Period>(), has_populations = false
+  for row in table.rows[1..] {
+    if period_of(table.cadence, row[0]) is some(period) {
+      if periods.has(period) {
+        refuse("{table.cadence.label(period)} is in the table twice.")
+      }
+
+      periods.push(period)
+      for at, name in names { series[name].cells[period] = Cell(row[at + 1], mark: mark) }
+    } else if is_population(row[0]) and not has_populations {
+      has_populations = true
+      for at, name in names { series[name].population = Cell(row[at + 1], mark: mark) }
+    } else if row[0].is_empty() or row[0][0].is_digit() {
+      // To leave this out could hide the very figure that beats a record.
+      refuse(
+        "“{row[0]}” doesn't read as a {table.cadence.noun} like the others. Write it as they are, or take it out."
+      )
+    } else {
+      table.skipped.push(row[0])
+    }
+  }
+
+  covered = Span {
+    first: periods.min() else refuse(no_figures),
+    last: periods.max() else refuse(no_figures),
+  }
+
+  result_sheet = Sheet {
+    cadence: table.cadence,
+    series,
+    covered,
+    stated: covered,
+    units: guess_units(table),
+  }
+
+  if not series.any((_, one) => one.cells.any((_, cell) => cell is :number(_))) {
+    refuse(no_figures)
+  }
+
+  if not result_sheet.fits() {
+    refuse(
+      "That's too much for one chart. The limit is {sheet.max_periods.with_commas()} periods and {sheet.max_cells.with_commas()} figures."
+    )
+  }
+
+  result_sheet
+}
+
+fn period_of(cadence: Cadence, label: Str) -> Period? {
+  if cadence == :undated and label.is_empty() { 0 } else { cadence.read(label) }
+}
+
+fn empty_series(names: [Text]) -> Map<Text, Series> fails Unreadable {
+  var series = Map<Text, Series>()
+  for name in names {
+    if name.is_empty() { refuse("One set of figures has no name. Give it a heading.") }
+    if series.has(name) { refuse("“{name}” is in the table twice.") }
+    is_summary = is_named(name, [
+      "total", "grand total", "all", "overall", "average", "national average", "population",
+    ])
+    series[name] = Series { is_ranked: not is_summary }
+  }
+
+  series
+}
+
+fn is_named(label: Str, names: [Str]) -> Bool {
+  names.any(name => label.equals_no_case_ascii(name))
+}
+
+fn is_population(label: Str) -> Bool {
+  first_word = label.lower_ascii().cut_in(ascii_set(" .,(")).0
+  is_named(first_word, ["population", "pop", "residents", "inhabitants"])
+}
+
+// "1,234" could be either, so the figures that can only be read one way decide.
+fn decimal_mark(figures: [Text], has_semicolons: Bool) -> Mark {
+  needs_point = figures.any(figure => reads_only_with(figure, :point, :comma))
+  needs_comma = figures.any(figure => reads_only_with(figure, :comma, :point))
+  is_in_doubt = figures.any(figure => amount.read(figure) != amount.read(figure, mark: :comma))
+  if not needs_point and (needs_comma or has_semicolons and is_in_doubt) { :comma } else { :point }
+}
+
+fn reads_only_with(figure: Str, mark: Mark, other: Mark) -> Bool {
+  amount.read(figure, mark: mark) is not none and amount.read(figure, mark: other) is none
+}
+
+fn guess_units(table: Upright) -> Units {
+  headings = table.rows[0] + [table.measure]
+  figures = table.rows[1..]
+    .filter(row => period_of(table.cadence, row[0]) is not none)
+    .flat_map(row => row[1..].list())
+  if figures.any(figure => figure.has('%')) or headings.any(heading => heading.has('%')) {
+    return Units { measure: table.measure, label: "%", kind: :percentage }
+  }
+
+  currency =
+    ["$", "£", "€", "¥", "₹"].first_where(symbol => figures.any(figure => figure.contains(symbol)))
+  Units { measure: table.measure, label: currency else "" }
+}

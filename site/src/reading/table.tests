@@ -1,0 +1,95 @@
+fn figures(sheet: Sheet, name: Str) -> Text {
+  sheet.extent()
+    .periods()
+    .map(period => {
+      if sheet.amount(:figure(name, period)) is some(number) { amount.write(number) } else { "?" }
+    })
+    .join(" ")
+}
+
+fn refusal(text: Str) -> Text {
+  _ = read(text) catch problem { return problem.reason }
+  "accepted"
+}
+
+test "years down the side, along the top or stacked give the same figures, in order" {
+  sheet = read(
+    each(
+      "Year,Leeds,York\n2022,3,n/a\n2019,1,5\n2020,2,6",
+      "City,2019,2020,2022\nLeeds,1,2,3\nYork,5,6,",
+      "City,Year,Thefts\nLeeds,2019,1\nLeeds,2020,2\nLeeds,2022,3\nYork,2020,6\nYork,2019,5",
+    )
+  ).sheet
+  expect sheet.cadence == :yearly and sheet.covered == Span { first: 2019, last: 2022 }
+  expect sheet.series.keys() == ["Leeds", "York"]
+  expect (figures(sheet, "Leeds"), figures(sheet, "York")) == ("1 2 ? 3", "5 6 ? ?")
+}
+
+test "populations are found in a row or a column, and aren't figures" {
+  sheet = read(
+    each(
+      "Year,Leeds,York\n2020,9,4\nPopulation,800,200",
+      "City,2020,Population (2021)\nLeeds,9,800\nYork,4,200",
+      "City,Residents,Thefts\nLeeds,800,9\nYork,200,4",
+      "City,Thefts,Population\nLeeds,9,800\nYork,4,200",
+    )
+  ).sheet
+  expect (figures(sheet, "York"), sheet.amount(:population("York"))) == ("4", 200)
+}
+
+test "figures that look like years are still figures" {
+  sheet = read("City,Thefts,Fires\nLeeds,1990,3\nYork,2010,4").sheet
+  expect sheet.cadence == :undated and figures(sheet, "York") == "2,010"
+}
+
+test "a table with no periods uses its first figures, and says what it left out" {
+  pasted = read("City,Thefts,Fires\nLeeds,9,1\nYork,4,2\nTotal,13,3")
+  expect pasted.sheet.units.measure == "Thefts"
+  expect pasted.notes == ["Left out “Fires”."]
+  expect pasted.sheet.series.values().map(series => series.is_ranked) == [true, true, false]
+}
+
+test "split years aren't taken for months" {
+  expect read("Year,A\n2010-11,1\n2011-12,2\n2012-13,3").sheet.cadence == :split_year
+  expect read("Month,A\n2011-11,1\n2011-12,2\n2012-01,3").sheet.cadence == :monthly
+}
+
+test "a decimal comma is noticed, and so is rounding" {
+  pasted = read("Year\tA\n2020\t1.234\n2021\t2,55555")
+  expect figures(pasted.sheet, "A") == "1,234 2.5556"
+  expect pasted.notes.size == 2
+  expect figures(read("Year\tA\n2020\t1,234\n2021\t2.5").sheet, "A") == "1,234 2.5"
+}
+
+test "percentages and money are noticed" {
+  expect read("Year,Jobless\n2020,4.5%").sheet.units
+    == Units { measure: "Jobless", label: "%", kind: :percentage }
+  expect read("Year,A,B\n2020,£4,£5").sheet.units == Units { label: "£" }
+  expect read("City,2020,2021,Change\nLeeds,4,5,25%").sheet.units.kind == :total
+}
+
+test "a table that could be misread is refused, with the reason" {
+  expect refusal("Year,A\n2020,1\n2020,2") == "2020 is in the table twice."
+  expect refusal("Year,A,A\n2020,1,2") == "“A” is in the table twice."
+  expect refusal("City,Year,N\nYork,2020,1\nYork,2020,2") == "“York” has two figures for 2020."
+  expect refusal(each("2019,1\n2020,2", "Leeds,1\nYork,2")) == no_headings
+  expect refusal("Year,A\n2019 (est),9\n2020,1").starts_with("“2019 (est)” doesn't read as a year")
+  expect refusal(each("Year,A\n2020,n/a", "City,Mayor\nYork,Ann")) == no_figures
+  expect refusal("Month,A\nJan 1900,1\nJan 2020,2").starts_with("That's too much")
+}
+
+table Word | text: Str {
+  blank    | ""
+  year     | "2020"
+  month    | "Mar 2021"
+  name     | "Leeds"
+  people   | "Population"
+  number   | "4.5"
+  dashes   | "---"
+}
+
+test "any table is either read or refused" (lines: List<List<Word>>) {
+  text = lines.map(line => line.map(word => word.text).join(",")).join("\n")
+  pasted = read(text) catch _ { return }
+  expect pasted.sheet.fits()
+}

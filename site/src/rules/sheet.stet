@@ -1,0 +1,107 @@
+// A reporter's table: a series of figures for each place or group, and what they measure.
+import json { Json }
+import ./amount { Amount }
+import ./period { Cadence, Span }
+
+// These keep a request small enough to save in the browser and to check at every keystroke.
+pub const max_cells = 20_000
+pub const max_periods = 1200
+
+// Whatever isn't a number, such as "n/a", is kept as it was written, and counts as missing.
+pub type Cell = number(Amount) | other(Text)
+
+pub data Series {
+  // A period that the table skips has no entry.
+  cells: Map<Int, Cell> = Map(),
+  population: Cell = :other(""),
+  // A national total or an average isn't a rival to the places that it's made from.
+  is_ranked: Bool = true,
+}
+
+// Only totals can be divided among people, and only percentages change by points.
+pub table Kind | label: Str {
+  total        | "Counts or totals"
+  percentage   | "Percentages"
+  average      | "Rates, prices or averages"
+}
+
+// `measure` is what's counted, such as "Bike thefts", and `label` is its unit, such as "reports".
+pub data Units { measure: Text = "", label: Text = "", kind: Kind = :total }
+
+// Where a number belongs. It goes by the series' name, so it survives a fresh paste of the table.
+pub type Spot = figure(series: Text, period: Int) | population(series: Text)
+
+pub data Sheet {
+  cadence: Cadence,
+  series: Map<Text, Series>,
+  // The periods from the table's first row to its last.
+  covered: Span,
+  // The period that the reporter says the chart is about.
+  stated: Span,
+  units: Units = Units {},
+}
+
+pub Sheet is Json
+
+pub fn Cell.new(text: Str, mark: amount.Mark = :point) -> Cell {
+  if amount.read(text, mark: mark) is some(number) { :number(number) } else { :other(text.trim()) }
+}
+
+pub fn Cell.amount(self) -> Amount? {
+  if self is :number(number) { number } else { none }
+}
+
+pub fn Spot.series(self) -> Text {
+  match self {
+    :figure(series, _) => series
+    :population(series) => series
+  }
+}
+
+pub fn Sheet.cell(self, spot: Spot) -> Cell? {
+  match spot {
+    :figure(name, period) => (try @series.get(name)).cells.get(period)
+    :population(name) => (try @series.get(name)).population
+  }
+}
+
+// This is none for a blank, for a note such as "n/a", and for a row or a series that isn't there.
+pub fn Sheet.amount(self, spot: Spot) -> Amount? { (try @cell(spot)).amount() }
+
+// Every period that the table has, or that the reporter says it should have.
+pub fn Sheet.extent(self) -> Span { @covered.union(@stated) }
+
+pub fn Sheet.is_dated(self) -> Bool { @cadence != :undated }
+
+pub fn Sheet.fits(self) -> Bool {
+  periods = @extent().size()
+  periods <= max_periods and 1 <= @series.size <= max_cells / periods
+}
+
+// Does nothing if the spot is outside the table.
+pub fn Sheet.set(edit self, spot: Spot, cell: Cell) {
+  match spot {
+    :figure(name, period) => if @extent().has(period) and edit @series.get(name) is some(series) {
+      series.cells[period] = cell
+      @covered = @covered.union(Span { first: period, last: period })
+    }
+    :population(name) => if edit @series.get(name) is some(series) { series.population = cell }
+  }
+}
+
+// The periods in which a series has no number.
+pub fn Sheet.gaps(self, name: Str, span: Span) -> List<Int> {
+  span.periods().filter(period => @amount(:figure(name, period)) is none)
+}
+
+// The decimal places that line up all of the table's figures.
+pub fn Sheet.decimals(self) -> Int {
+  var most = 0
+  for _, series in @series {
+    for _, cell in series.cells {
+      if cell is :number(number) { most = max(most, amount.decimals(number)) }
+    }
+  }
+
+  most
+}
