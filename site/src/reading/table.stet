@@ -165,7 +165,7 @@ fn fill_sheet(edit table: Upright, mark: Mark) -> Sheet fails Unreadable {
 
   if not result_sheet.fits() {
     refuse(
-      "That's too much for one chart. The limit is {sheet.max_periods.with_commas()} periods and {sheet.max_cells.with_commas()} figures."
+      "That's too much for one chart. The limit is {period.max_periods.with_commas()} periods and {sheet.max_cells.with_commas()} figures."
     )
   }
 

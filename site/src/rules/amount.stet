@@ -80,6 +80,17 @@ pub fn decimals(amount: Amount) -> Int {
   if units % 10 == 0 { 3 } else { 4 }
 }
 
+// What a 1 in this amount's last decimal place is worth, in units.
+pub fn last_place(amount: Amount) -> Int {
+  match decimals(amount) {
+    0 => 10_000
+    1 => 1000
+    2 => 100
+    3 => 10
+    else => 1
+  }
+}
+
 // Writes an amount exactly, with zeros added to make up `min_decimals`.
 pub fn write(amount: Amount, min_decimals: Int = 0) -> Text {
   write_ratio(amount.units, one, max(decimals(amount), min_decimals))

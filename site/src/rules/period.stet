@@ -1,6 +1,9 @@
 // The years, quarters or months that a table's figures are for.
 import json { Json }
 
+// The most that one chart covers, which is a century of months.
+pub const max_periods = 1200
+
 // How often a table has a figure. A split year is one such as 2023/24, and an undated table has
 // just one figure for each name.
 pub table Cadence | per_year: Int | noun: Str {

@@ -1,11 +1,10 @@
 // A reporter's table: a series of figures for each place or group, and what they measure.
 import json { Json }
 import ./amount { Amount }
-import ./period { Cadence, Span }
+import ./period { Cadence, Span, max_periods }
 
-// These keep a request small enough to save in the browser and to check at every keystroke.
+// This keeps a request small enough to save in the browser and to check at every keystroke.
 pub const max_cells = 20_000
-pub const max_periods = 1200
 
 // Whatever isn't a number, such as "n/a", is kept as it was written, and counts as missing.
 pub type Cell = number(Amount) | other(Text)

@@ -1,0 +1,81 @@
+// Whether a figure rose or fell as it's said to have. Each entry here is a figure whose base is an
+// earlier one.
+import ./amount { Amount, one }
+import ./evidence { Entry }
+import ./sheet { Kind }
+import ./statement { Direction, Hedge, Multiple, Scale, Stated }
+import ./verdict { Fault, Verdict, doubt, reject }
+
+// How far a figure moved in a direction, in an Amount's units. It's negative if it went the other
+// way.
+pub fn moved(entry: Entry, direction: Direction) -> Int? {
+  (earlier, later) = (try (try entry.base).amount, try entry.figure.amount)
+  if direction == :up { later.units - earlier.units } else { earlier.units - later.units }
+}
+
+pub fn decide(entry: Entry, direction: Direction, size: Stated?, kind: Kind) -> Verdict {
+  distance = moved(entry, direction) else return doubt([entry])
+  if distance <= 0 { return reject(:wrong_direction, entry) }
+  stated = size else return :confirmed
+  if stated.scale == :points and kind != :percentage { return reject(:not_percentages, entry) }
+  if (is_size(entry, direction, stated) else return doubt([entry])) { return :confirmed }
+  reject(
+    if kind == :percentage { fault_of_percentages(entry, direction, stated) } else { :wrong_size },
+    entry,
+  )
+}
+
+// Nothing short of twice has doubled, though a rise of 99.6% may be rounded to 100%.
+pub fn decide_multiple(entry: Entry, hedge: Hedge, multiple: Multiple) -> Verdict {
+  stated = Stated {
+    hedge: if hedge == :plain { :at_least } else { hedge },
+    amount: multiple.percent,
+    scale: :percent,
+  }
+
+  decide(entry, multiple.direction, stated, :total)
+}
+
+pub fn decide_streak(steps: [Entry], direction: Direction) -> Verdict {
+  breaks = steps.filter(step => moved(step, direction) is some(distance) and distance <= 0)
+  if not breaks.is_empty() {
+    return reject(:wrong_direction, breaks[0], others: breaks[1..])
+  }
+
+  unknown = steps.filter(step => moved(step, direction) is none)
+  if unknown.is_empty() { :confirmed } else { doubt(unknown) }
+}
+
+// A wrong size that's right on the other scale is the usual mix-up.
+fn fault_of_percentages(entry: Entry, direction: Direction, stated: Stated) -> Fault {
+  other: Scale = if stated.scale == :percent { :points } else { :percent }
+  if is_size(entry, direction, Stated { ..stated, scale: other }) != true { return :wrong_size }
+  if other == :points { :points_called_percent } else { :percent_called_points }
+}
+
+// This is none for a percentage of a figure that isn't above zero.
+fn is_size(entry: Entry, direction: Direction, stated: Stated) -> Bool? {
+  distance = i128(try moved(entry, direction))
+  if stated.scale != :percent { return fits(distance, 1, stated.hedge, stated.amount) }
+  start = (try (try entry.base).amount).units
+  if start > 0 {
+    fits(distance * 100 * one, start, stated.hedge, stated.amount)
+  } else {
+    none
+  }
+}
+
+// Whether top / bottom, in an Amount's units, can fairly be called `amount`. A plain amount has to
+// be right to its last decimal place, and "about" and "nearly" allow a tenth of it.
+fn fits(top: i128, bottom: Int, hedge: Hedge, stated: Amount) -> Bool {
+  target = i128(stated.units) * bottom
+  last_place = i128(amount.last_place(stated)) * bottom
+  rounds_to_it = -last_place <= 2 * (top - target) < last_place
+  match hedge {
+    :plain => rounds_to_it
+    :about => rounds_to_it or 9 * target <= 10 * top <= 11 * target
+    :nearly => 9 * target <= 10 * top and top < target
+    :at_least => top >= target
+    :more_than => top > target
+  }
+}

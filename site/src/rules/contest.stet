@@ -1,0 +1,41 @@
+// Records, rankings and "fastest growing" all ask one thing: does this entry beat all of those?
+import ./amount { one }
+import ./evidence { Entry }
+import ./statement { Direction, Lead }
+import ./verdict { Verdict, doubt, reject }
+
+// A figure divided by its base. It's kept as a fraction, so that rounding can't make or break a
+// tie.
+pub data Score { top: Int, bottom: Int } where bottom > 0
+
+pub type Place = ahead | level | behind
+
+pub fn score(entry: Entry) -> Score? {
+  top = (try entry.figure.amount).units
+  bottom = if entry.base is some(base) { (try base.amount).units } else { one }
+  if bottom > 0 { Score { top, bottom } } else { none }
+}
+
+// Where a rival stands beside the subject, or none if either has no score.
+pub fn place(rival: Entry, subject: Entry, direction: Direction) -> Place? {
+  (theirs, ours) = (try score(rival), try score(subject))
+  (left, right) = (i128(theirs.top) * ours.bottom, i128(ours.top) * theirs.bottom)
+  if left == right { return :level }
+  if (left > right) == (direction == :up) { :ahead } else { :behind }
+}
+
+pub fn decide(subject: Entry, rivals: [Entry], lead: Lead) -> Verdict {
+  // One figure is enough to reject a statement, whatever else is missing.
+  ahead = rivals.filter(rival => place(rival, subject, lead.direction) == :ahead)
+  level = rivals.filter(rival => place(rival, subject, lead.direction) == :level)
+  if not ahead.is_empty() { return reject(:beaten, subject, others: ahead) }
+  if not level.is_empty() and not lead.is_joint { return reject(:tied, subject, others: level) }
+
+  // To confirm one takes them all.
+  unscored = rivals.filter(rival => score(rival) is none)
+  if score(subject) is none { return doubt([subject].list() + unscored) }
+  if not unscored.is_empty() { return doubt(unscored) }
+  if rivals.is_empty() { return :unconfirmed(:no_rivals, []) }
+  if level.is_empty() and lead.is_joint { return reject(:not_tied, subject, others: rivals) }
+  :confirmed
+}

@@ -1,0 +1,102 @@
+// The figures that a statement depends on. A verdict is reached from these alone, without the
+// table, so a statement can't depend on a number that isn't listed here.
+import json { Json }
+import ./amount { Amount }
+import ./sheet { Sheet, Spot, Units }
+import ./statement { Basis, Interval, Reach, Statement }
+
+// What the table had at a spot. A missing value is evidence too.
+pub data Reading { spot: Spot, amount: Amount? }
+
+// A figure, and what it's measured against, which is an earlier figure or a population.
+pub data Entry { figure: Reading, base: Reading? = none }
+
+// `subject` is what the statement is about. `others` are its rivals, or a streak's earlier steps.
+pub data Evidence { units: Units, subject: Entry, others: List<Entry> = [] }
+
+pub Evidence is Json
+
+pub fn gather(statement: Statement, sheet: Sheet) -> Evidence {
+  (name, units) = (statement.series, sheet.units)
+  match statement.check {
+    :change(interval, _, _) | :multiple(interval, _, _) => Evidence {
+      units,
+      subject: growth(sheet, name, interval.from, interval.to),
+    }
+    :streak(interval, _) => Evidence {
+      units,
+      subject: growth(sheet, name, interval.to - 1, interval.to),
+      others: range(interval.from + 1, interval.to)
+        .map(period => growth(sheet, name, period - 1, period)),
+    }
+    :record(at, reach, _) => Evidence {
+      units,
+      subject: level(sheet, name, at),
+      others: range(start_of(reach, at, sheet), at).map(period => level(sheet, name, period)),
+    }
+    :fastest(interval, _) => Evidence {
+      units,
+      subject: growth(sheet, name, interval.from, interval.to),
+      others: rivals(sheet, name).map(rival => growth(sheet, rival, interval.from, interval.to)),
+    }
+    :rank(at, basis, _) => if counts_people(sheet, name, basis) {
+      others = rivals(sheet, name).map(rival => per_person(sheet, rival, at))
+      Evidence { units, subject: per_person(sheet, name, at), others }
+    } else {
+      others = rivals(sheet, name).map(rival => level(sheet, rival, at))
+      Evidence { units, subject: level(sheet, name, at), others }
+    }
+  }
+}
+
+// The first period that a record is measured against. To narrow the stated period doesn't hide an
+// earlier figure, and to widen it asks for figures that the table may not have.
+pub fn start_of(reach: Reach, at: Int, sheet: Sheet) -> Int {
+  match reach {
+    :ever => sheet.extent().first
+    :last(length) => at - length + 1
+  }
+}
+
+// The other series that this one is ranked against.
+pub fn rivals(sheet: Sheet, name: Str) -> List<Text> {
+  sheet.series.keys().filter(other => other != name and sheet.series.get(other)?.is_ranked == true)
+}
+
+fn counts_people(sheet: Sheet, name: Str, basis: Basis) -> Bool {
+  has_population = sheet.amount(:population(name)) is not none
+    or rivals(sheet, name).any(rival => sheet.amount(:population(rival)) is not none)
+  sheet.units.kind == :total and (basis == :per_person or basis == :unsaid and has_population)
+}
+
+fn range(from: Int, before: Int) -> List<Int> {
+  List.filled_by(max(before - from, 0), offset => from + offset)
+}
+
+pub fn read(sheet: Sheet, spot: Spot) -> Reading { Reading { spot, amount: sheet.amount(spot) } }
+
+pub fn level(sheet: Sheet, name: Str, at: Int) -> Entry {
+  Entry { figure: read(sheet, :figure(name, at)) }
+}
+
+pub fn growth(sheet: Sheet, name: Str, from: Int, to: Int) -> Entry {
+  Entry { figure: read(sheet, :figure(name, to)), base: read(sheet, :figure(name, from)) }
+}
+
+pub fn per_person(sheet: Sheet, name: Str, at: Int) -> Entry {
+  Entry { figure: read(sheet, :figure(name, at)), base: read(sheet, :population(name)) }
+}
+
+pub fn Entry.is_complete(self) -> Bool {
+  @figure.amount is not none and (@base is none or @base?.amount is not none)
+}
+
+pub fn Entry.without_base(self) -> Entry { Entry { figure: @figure } }
+
+pub fn Entry.readings(self) -> List<Reading> {
+  if @base is some(base) { [base, @figure] } else { [@figure] }
+}
+
+pub fn Evidence.entries(self) -> List<Entry> { [@subject].list() + @others }
+
+pub fn Evidence.readings(self) -> List<Reading> { @entries().flat_map(entry => entry.readings()) }

@@ -1,0 +1,17 @@
+// Tables and statements for the tests of the rules.
+import ../reading/table
+import ./sheet { Sheet }
+import ./statement { Check, Interval, Lead, Statement }
+
+pub const highest = Lead { direction: :up }
+pub const lowest = Lead { direction: :down }
+pub const joint_highest = Lead { direction: :up, is_joint: true }
+
+// Rows are separated by bars, to keep a table on one line.
+pub fn sheet_of(text: Str) -> Sheet {
+  table.read(text.replace(" | ", "\n")).sheet catch problem { panic("{problem.reason}") }
+}
+
+pub fn about(series: Str, check: Check) -> Statement { Statement { series, check } }
+
+pub fn between(from: Int, to: Int) -> Interval { Interval { from, to } }

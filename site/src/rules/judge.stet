@@ -1,0 +1,49 @@
+// Tests a statement against a table.
+import ./change
+import ./contest
+import ./evidence { Evidence, gather }
+import ./sheet { Sheet }
+import ./statement { Basis, Check, Lead, Statement }
+import ./verdict { Verdict, reject }
+
+pub fn judge(statement: Statement, sheet: Sheet) -> Verdict {
+  weigh(statement.check, gather(statement, sheet))
+}
+
+pub fn weigh(check: Check, evidence: Evidence) -> Verdict {
+  match check {
+    :change(_, direction, size) =>
+      change.decide(evidence.subject, direction, size, evidence.units.kind)
+    :multiple(_, hedge, multiple) => change.decide_multiple(evidence.subject, hedge, multiple)
+    :streak(_, direction) => change.decide_streak(evidence.others + [evidence.subject], direction)
+    :record(_, _, lead) => contest.decide(evidence.subject, evidence.others, lead)
+    :fastest(_, lead) => weigh_fastest(evidence, lead)
+    :rank(_, basis, lead) => weigh_rank(evidence, basis, lead)
+  }
+}
+
+// To shrink more slowly than the rest isn't to grow fastest.
+fn weigh_fastest(evidence: Evidence, lead: Lead) -> Verdict {
+  if change.moved(evidence.subject, lead.direction) is some(distance) and distance <= 0 {
+    return reject(:wrong_direction, evidence.subject)
+  }
+
+  contest.decide(evidence.subject, evidence.others, lead)
+}
+
+fn weigh_rank(evidence: Evidence, basis: Basis, lead: Lead) -> Verdict {
+  if basis == :per_person and evidence.units.kind != :total { return :unconfirmed(:not_totals, []) }
+  if basis != :unsaid or evidence.subject.base is none {
+    return contest.decide(evidence.subject, evidence.others, lead)
+  }
+
+  totals = evidence.others.map(entry => entry.without_base())
+  in_total = contest.decide(evidence.subject.without_base(), totals, lead)
+  if in_total != :confirmed { return in_total }
+
+  match contest.decide(evidence.subject, evidence.others, lead) {
+    :rejected(objection) if objection.fault == :beaten =>
+      reject(:reversed_per_person, objection.subject, others: objection.others)
+    per_person => per_person
+  }
+}

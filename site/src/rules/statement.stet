@@ -1,0 +1,59 @@
+// What a reporter can claim. The page calls these claims, but in Stet that word is taken.
+import json { Json }
+import ./amount { Amount }
+import ./period { Period, max_periods }
+
+pub data Statement { series: Text, check: Check }
+
+pub Statement is Json
+
+pub type Check =
+  | change(Interval, Direction, Stated?)
+  | multiple(Interval, Hedge, Multiple)
+  | streak(Interval, Direction)
+  | record(Period, Reach, Lead)
+  | fastest(Interval, Lead)
+  | rank(Period, Basis, Lead)
+
+pub data Interval { from: Period, to: Period } where from < to
+
+pub table Direction | verb: Str | noun: Str | extreme: Str | end: Str {
+  up                | "rose"    | "rise"    | "highest"    | "high"
+  down              | "fell"    | "fall"    | "lowest"     | "low"
+}
+
+pub table Hedge | words: Str {
+  plain         | ""
+  about         | "about "
+  nearly        | "nearly "
+  at_least      | "at least "
+  more_than     | "more than "
+}
+
+// From 4% to 6% is 50 `percent`, and 2 `points`. `units` are the table's own.
+pub type Scale = percent | points | units
+
+// How large a change is said to be, as in "nearly 12%".
+pub data Stated { hedge: Hedge, amount: Amount, scale: Scale } where amount > 0
+
+pub table Multiple | direction: Direction | percent: Amount {
+  doubled          | :up                  | 100
+  tripled          | :up                  | 200
+  quadrupled       | :up                  | 300
+  halved           | :down                | 50
+}
+
+// A ten-year high in 2024 is `last(10)`, and is measured against 2015 to 2023.
+pub type Reach = ever | last(Length)
+
+pub type Length = Int where 2 <= it <= max_periods
+
+// Which end of a ranking is claimed, and whether it's said to be shared.
+pub data Lead { direction: Direction, is_joint: Bool = false }
+
+// A ranking that doesn't say which it means has to hold both in total and per person.
+pub type Basis = unsaid | in_total | per_person
+
+pub fn Direction.opposite(self) -> Direction {
+  if self == :up { :down } else { :up }
+}

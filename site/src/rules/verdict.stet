@@ -1,0 +1,38 @@
+// What the numbers have to say about a statement.
+import ./evidence { Entry }
+
+// A statement is `unconfirmed` if the table neither shows it nor contradicts it. The entries with a
+// doubt are the ones that couldn't be used.
+pub type Verdict = confirmed | rejected(Objection) | unconfirmed(Doubt, List<Entry>)
+
+// The figures that contradict a statement. It can't be rejected without at least `subject`.
+pub data Objection { fault: Fault, subject: Entry, others: List<Entry> = [] }
+
+pub type Fault =
+  | beaten
+  | tied
+  | not_tied
+  | reversed_per_person
+  | wrong_direction
+  | wrong_size
+  | points_called_percent
+  | percent_called_points
+  | not_percentages
+
+// `bad_base` is a starting figure or a population that isn't above zero, so nothing can be divided
+// by it.
+pub type Doubt = missing | bad_base | no_rivals | not_totals
+
+pub fn reject(fault: Fault, subject: Entry, others: List<Entry> = []) -> Verdict {
+  :rejected(Objection { fault, subject, others })
+}
+
+// Says why these entries can't be used.
+pub fn doubt(entries: List<Entry>) -> Verdict {
+  :unconfirmed(
+    if entries.any(entry => not entry.is_complete()) { :missing } else { :bad_base },
+    entries,
+  )
+}
+
+pub fn Objection.entries(self) -> List<Entry> { [@subject].list() + @others }
