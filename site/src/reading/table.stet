@@ -69,12 +69,14 @@ fn cadence_of(labels: [Text]) -> Cadence? {
 
 // Spreads out a table whose three columns are a name, a period and a figure.
 fn unstack(columns: [List<Text>]) -> Upright? fails Unreadable {
-  [first, second, figures] = columns else return none
-  (labels, names) = if cadence_of(first[1..]) is none { (second, first) } else { (first, second) }
+  [_, _, figures] = columns else return none
+  labels_at = if cadence_of(columns[0][1..]) is none { 1 } else { 0 }
+  labels = columns[labels_at]
+  names = columns[1 - labels_at]
   cadence = try cadence_of(labels[1..])
 
   // Without a repeat, this could be a column of figures that happen to look like years.
-  has_repeats = [first, labels].any(column => Set.of(column).size < column.size)
+  has_repeats = columns[..labels_at + 1].any(column => Set.of(column).size < column.size)
   are_periods = labels[1..].all(label => cadence.read(label) is not none)
   are_names = names[1..].all(name => not name.is_empty() and amount.read(name) is none)
   if not (has_repeats and are_periods and are_names) or cadence.read(labels[0]) is not none {

@@ -2,7 +2,7 @@
 import ./amount { one }
 import ./evidence { Entry }
 import ./statement { Direction, Lead }
-import ./verdict { Verdict, doubt, reject }
+import ./verdict { Fault, Verdict, doubt, reject }
 
 // A figure divided by its base. It's kept as a fraction, so that rounding can't make or break a
 // tie.
@@ -24,7 +24,32 @@ pub fn place(rival: Entry, subject: Entry, direction: Direction) -> Place? {
   if (left > right) == (direction == :up) { :ahead } else { :behind }
 }
 
+// Each rival that a rejection shows is one that stands in the statement's way.
+pub spec fn contradicts(rival: Entry, subject: Entry, lead: Lead, fault: Fault) -> Bool {
+  match place(rival, subject, lead.direction) {
+    some(:ahead) => fault == :beaten
+    some(:level) => fault == :tied and not lead.is_joint
+    some(:behind) => fault == :not_tied and lead.is_joint
+    none => false
+  }
+}
+
 pub fn decide(subject: Entry, rivals: [Entry], lead: Lead) -> Verdict {
+  spec is_beaten = any rival in rivals { place(rival, subject, lead.direction) == :ahead }
+  spec is_tied = any rival in rivals { place(rival, subject, lead.direction) == :level }
+  spec is_known = not rivals.is_empty()
+    and every rival in rivals { place(rival, subject, lead.direction) is not none }
+  claim (result == :confirmed) == (is_known and not is_beaten and is_tied == lead.is_joint)
+  claim (result is :rejected(_))
+    == (is_beaten or if lead.is_joint { is_known and not is_tied } else { is_tied })
+  claim if result is :rejected(objection) {
+    objection.subject == subject
+      and not objection.others.is_empty()
+      and every rival in objection.others {
+        rivals.has(rival) and contradicts(rival, subject, lead, objection.fault)
+      }
+  }
+
   // One figure is enough to reject a statement, whatever else is missing.
   ahead = rivals.filter(rival => place(rival, subject, lead.direction) == :ahead)
   level = rivals.filter(rival => place(rival, subject, lead.direction) == :level)

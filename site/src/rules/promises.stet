@@ -1,0 +1,130 @@
+// What a verdict can be trusted to mean, stated in terms of the table itself. All of it is proved.
+import ./amount { Amount }
+import ./evidence { Entry, Evidence, gather, level, rivals }
+import ./judge { judge, weigh }
+import ./period { Period }
+import ./sheet { Sheet }
+import ./statement { Check, Direction, Interval, Lead, Reach, Statement }
+
+spec fn first_period(reach: Reach, at: Period, sheet: Sheet) -> Int {
+  match reach {
+    :ever => min(sheet.covered.first, sheet.stated.first)
+    :last(length) => at - length + 1
+  }
+}
+
+// Both figures are there, and ours is the higher, or the lower if that's the direction.
+spec fn beats(ours: Amount?, theirs: Amount?, direction: Direction) -> Bool {
+  ours is some(a) and theirs is some(b) and (if direction == :up { a > b } else { a < b })
+}
+
+proof fn a_record_reads_every_period(
+  sheet: Sheet,
+  name: Text,
+  at: Period,
+  reach: Reach,
+  lead: Lead,
+) {
+  spec evidence = gather(Statement { series: name, check: :record(at, reach, lead) }, sheet)
+  spec first = first_period(reach, at, sheet)
+  claim evidence.subject == level(sheet, name, at) and evidence.others.size == max(at - first, 0)
+  claim every period in first..at {
+    evidence.others[period - first] == level(sheet, name, period)
+  }
+
+  claim every i in 0..evidence.others.size { evidence.others[i] == level(sheet, name, first + i) }
+}
+
+// A record, high or low, shared or not, is never confirmed across a period with missing values.
+pub proof fn a_record_has_no_gaps(sheet: Sheet, name: Text, at: Period, reach: Reach, lead: Lead) {
+  claim if judge(Statement { series: name, check: :record(at, reach, lead) }, sheet) == :confirmed {
+    every period in first_period(reach, at, sheet)..=at {
+      sheet.amount(:figure(name, period)) is not none
+    }
+  }
+
+  a_record_reads_every_period(sheet, name, at, reach, lead)
+}
+
+// A record that isn't shared is confirmed exactly when it beats every earlier figure.
+pub proof fn a_record_beats_the_rest(
+  sheet: Sheet,
+  name: Text,
+  at: Period,
+  reach: Reach,
+  direction: Direction,
+) {
+  spec verdict =
+    judge(Statement { series: name, check: :record(at, reach, Lead { direction }) }, sheet)
+  spec first = first_period(reach, at, sheet)
+  claim (verdict == :confirmed)
+    == (first < at and every period in first..at {
+      beats(sheet.amount(:figure(name, at)), sheet.amount(:figure(name, period)), direction)
+    })
+
+  a_record_reads_every_period(sheet, name, at, reach, Lead { direction })
+}
+
+// A figure has doubled exactly when it began above zero, and is now at least twice that.
+pub proof fn doubled_is_twice(sheet: Sheet, name: Text, interval: Interval) {
+  spec verdict =
+    judge(Statement { series: name, check: :multiple(interval, :plain, :doubled) }, sheet)
+  claim (verdict == :confirmed)
+    == (sheet.amount(:figure(name, interval.from)) is some(earlier)
+      and sheet.amount(:figure(name, interval.to)) is some(later)
+      and earlier > 0
+      and later.units >= 2 * earlier.units)
+}
+
+// A bare "highest" is never confirmed while a ranked rival has as much, or has as much per person.
+pub proof fn a_ranking_holds_both_ways(sheet: Sheet, name: Text, rival: Text, at: Period) {
+  spec check = Check.rank(at, :unsaid, Lead { direction: :up })
+  spec is_rival = rival != name and sheet.series.get(rival) is some(series) and series.is_ranked
+  claim if is_rival and judge(Statement { series: name, check }, sheet) == :confirmed {
+    sheet.amount(:figure(name, at)) is some(ours)
+      and sheet.amount(:figure(rival, at)) is some(theirs)
+      and ours > theirs
+      and if sheet.units.kind == :total and sheet.amount(:population(rival)) is some(their_people) {
+        sheet.amount(:population(name)) is some(our_people)
+          and ours.units * their_people.units > theirs.units * our_people.units
+      }
+  }
+
+  spec others = gather(Statement { series: name, check }, sheet).others
+  if rivals(sheet, name).find(rival) is some(i) {
+    prove others[i].without_base() == level(sheet, rival, at)
+    prove others.map(entry => entry.without_base())[i] == level(sheet, rival, at)
+  }
+}
+
+pub spec fn is_in(sheet: Sheet, entry: Entry) -> Bool {
+  sheet.amount(entry.figure.spot) == entry.figure.amount
+    and (if entry.base is some(base) { sheet.amount(base.spot) == base.amount })
+}
+
+pub proof fn evidence_is_from_the_table(statement: Statement, sheet: Sheet) {
+  claim is_in(sheet, gather(statement, sheet).subject)
+  claim every entry in gather(statement, sheet).others { is_in(sheet, entry) }
+}
+
+// Every rejection has figures, none of them is missing, and each is as the table has it.
+pub proof fn a_rejection_has_figures(statement: Statement, sheet: Sheet) {
+  claim if judge(statement, sheet) is :rejected(objection) {
+    objection.subject.is_complete()
+      and is_in(sheet, objection.subject)
+      and every entry in objection.others { entry.is_complete() and is_in(sheet, entry) }
+  }
+
+  evidence_is_from_the_table(statement, sheet)
+}
+
+// Those figures are the ones that contradict it, since they'd reject it with no others.
+pub proof fn its_figures_are_enough(check: Check, evidence: Evidence) {
+  claim if weigh(check, evidence) is :rejected(objection) {
+    weigh(check, Evidence {
+      units: evidence.units,
+      subject: objection.subject,
+      others: objection.others,
+    }) is :rejected(_)
+  }
+}
