@@ -88,6 +88,26 @@ pub fn Sheet.set(edit self, spot: Spot, cell: Cell) {
   }
 }
 
+// Carries over what a reporter had filled in on the table that this one replaces.
+pub fn Sheet.inherit(edit self, earlier: Sheet) {
+  for name, before in earlier.series {
+    if edit @series.get(name) is some(series) {
+      series.is_ranked = before.is_ranked
+      if series.population == :other("") { series.population = before.population }
+    }
+  }
+
+  if not earlier.units.measure.is_empty() { @units.measure = earlier.units.measure }
+  if @units.label.is_empty() or @units.label == earlier.units.label {
+    (@units.label, @units.kind) = (earlier.units.label, earlier.units.kind)
+  }
+
+  if @cadence == earlier.cadence and earlier.stated != earlier.covered {
+    @stated = earlier.stated
+    if not @fits() { @stated = @covered }
+  }
+}
+
 // The periods in which a series has no number.
 pub fn Sheet.gaps(self, name: Str, span: Span) -> List<Int> {
   span.periods().filter(period => @amount(:figure(name, period)) is none)

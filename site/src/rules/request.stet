@@ -1,0 +1,150 @@
+// A chart request: the table, the claims about it, and which of those have been approved.
+import json { Json }
+import ./evidence { Evidence, gather }
+import ./judge { judge }
+import ./promises { evidence_is_from_the_table, is_in }
+import ./sheet { Cell, Sheet, Spot }
+import ./statement { Statement }
+
+// An approval is of particular figures, so it keeps them. Once it's withdrawn, they show what
+// changed.
+pub type Approval = pending | given(Evidence) | withdrawn(Evidence)
+
+pub data Claim { key id: Int, statement: Statement, approval: Approval = :pending }
+
+// What no verdict depends on. `as_of` is the period of a table that has no dates in it.
+pub data Details {
+  story: Text = "",
+  source: Text = "",
+  as_of: Text = "",
+  reporter: Text = "",
+  deadline: Text = "",
+  notes: Text = "",
+}
+
+// Only this file can write the table or the claims, and `revise` is the one way to change the
+// table.
+pub type Request {
+  pub readonly sheet: Sheet,
+  pub readonly claims: List<Claim> = [],
+  pub details: Details = Details {},
+  next_id: Int = 1,
+}
+
+pub Request is Json
+
+pub fn Request.new(sheet: Sheet) -> Request { Request { sheet } }
+
+// A saved request or a link may have been altered, so the record of an approval isn't enough.
+pub fn Request.is_approved(self, entry: Claim) -> Bool {
+  claim if result { judge(entry.statement, @sheet) == :confirmed }
+  claim if result {
+    entry.approval is :given(evidence) and is_current(evidence, @sheet)
+  }
+
+  proof evidence_is_from_the_table(entry.statement, @sheet)
+  entry.approval == :given(gather(entry.statement, @sheet))
+    and judge(entry.statement, @sheet) == :confirmed
+}
+
+spec fn is_current(evidence: Evidence, sheet: Sheet) -> Bool {
+  is_in(sheet, evidence.subject) and every entry in evidence.others { is_in(sheet, entry) }
+}
+
+// Takes a changed table, and withdraws each approval that rested on something that's changed.
+pub fn Request.revise(edit self, take sheet: Sheet) {
+  claim @sheet == sheet and @claims.size == old @claims.size
+  claim every i, before in old @claims { @claims[i] == reviewed(before, sheet) }
+
+  // No approval is left standing on a number that the table no longer has.
+  claim every after in @claims {
+    if after.approval is :given(evidence) { is_current(evidence, sheet) }
+  }
+
+  @claims = @claims.map(entry => reviewed(entry, sheet))
+  @sheet = sheet
+}
+
+fn reviewed(entry: Claim, sheet: Sheet) -> Claim {
+  claim result.id == entry.id and result.statement == entry.statement
+  claim result.approval
+    == if entry.approval is :given(evidence) and evidence != gather(entry.statement, sheet) {
+      :withdrawn(evidence)
+    } else {
+      entry.approval
+    }
+
+  claim if result.approval is :given(evidence) { is_current(evidence, sheet) }
+
+  proof evidence_is_from_the_table(entry.statement, sheet)
+  :given(evidence) = entry.approval else return entry
+  if evidence == gather(entry.statement, sheet) {
+    entry
+  } else {
+    Claim { ..entry, approval: :withdrawn(evidence) }
+  }
+}
+
+pub fn Request.set_cell(edit self, spot: Spot, cell: Cell) {
+  var sheet = @sheet
+  sheet.set(spot, cell)
+  @revise(sheet)
+}
+
+// Takes a fresh paste of the table, and keeps what the reporter had added to the old one. A claim
+// about years means nothing in a table of months, so a change of cadence drops the claims.
+pub fn Request.replace_table(edit self, take pasted: Sheet) {
+  if pasted.cadence != @sheet.cadence { @claims.clear() }
+  pasted.inherit(@sheet)
+  @revise(pasted)
+}
+
+// Returns the claim's id. To make the same claim twice adds nothing.
+pub fn Request.add(edit self, statement: Statement) -> ignorable Int {
+  if @claims.first_where(entry => entry.statement == statement) is some(same) { return same.id }
+  @claims.push(Claim { id: @next_id, statement })
+  @next_id += 1
+  @next_id - 1
+}
+
+// A new wording needs a new approval. If another claim already says this, that one goes.
+pub fn Request.reword(edit self, id: Int, statement: Statement) {
+  at = @position(id) else return
+  if @claims[at].statement == statement { return }
+  @claims[at] = Claim { id, statement }
+  @claims.retain(entry => entry.id == id or entry.statement != statement)
+}
+
+pub fn Request.remove(edit self, id: Int) { @claims.retain(entry => entry.id != id) }
+
+// The first approved claim is the chart's headline.
+pub fn Request.move_to_top(edit self, id: Int) {
+  at = @position(id) else return
+  @claims.insert(0, @claims.remove(at))
+}
+
+// Does nothing unless the numbers confirm the claim.
+pub fn Request.approve(edit self, id: Int) {
+  claim @sheet == old @sheet and @claims.size == old @claims.size
+  claim every i, before in old @claims {
+    if before.id == id and judge(before.statement, @sheet) == :confirmed {
+      @is_approved(@claims[i])
+    } else {
+      @claims[i] == before
+    }
+  }
+
+  sheet = @sheet
+  @claims = @claims.map(entry => {
+    if entry.id != id or judge(entry.statement, sheet) != :confirmed { return entry }
+    Claim { ..entry, approval: :given(gather(entry.statement, sheet)) }
+  })
+}
+
+pub fn Request.unapprove(edit self, id: Int) {
+  @claims[@position(id) else return].approval = :pending
+}
+
+pub fn Request.approved(self) -> List<Claim> { @claims.filter(entry => @is_approved(entry)) }
+
+fn Request.position(self, id: Int) -> Size? { @claims.find_where(entry => entry.id == id) }

@@ -1,0 +1,81 @@
+import ./helpers { about, between, highest, sheet_of }
+import ./period { Span }
+
+const table_text = "Year,A,B | 2021,10,5 | 2022,15,6 | 2023,18,7 | 2024,20,8 | Population,100,90"
+
+// It has three approved claims: A doubled, B hit a two-year high, and A ranked highest.
+fn approved_request() -> Request {
+  var request = Request(sheet_of(table_text))
+  request.approve(request.add(about("A", :multiple(between(2021, 2024), :plain, :doubled))))
+  request.approve(request.add(about("B", :record(2024, :last(2), highest))))
+  request.approve(request.add(about("A", :rank(2024, :unsaid, highest))))
+  request
+}
+
+fn approved_ids(request: Request) -> List<Int> { request.approved().map(entry => entry.id) }
+
+fn after_typing(spot: Spot, text: Str) -> List<Int> {
+  var request = approved_request()
+  request.set_cell(spot, Cell(text))
+  approved_ids(request)
+}
+
+test "editing a number withdraws just the claims that depend on it, even if they still hold" {
+  expect after_typing(:figure("A", 2021), "9") == [2, 3]
+  expect after_typing(:figure("A", 2024), "21") == [2]
+  expect after_typing(:figure("B", 2024), "9") == [1]
+  expect after_typing(:figure("B", 2023), "") == [1, 3]
+  expect after_typing(:population("B"), "91") == [1, 2]
+  expect after_typing(:figure("A", 2022), "999") == [1, 2, 3]
+  expect after_typing(:figure("A", 2024), "20.0") == [1, 2, 3]
+}
+
+test "putting the number back doesn't bring the approval back" {
+  var request = approved_request()
+  request.set_cell(:figure("A", 2021), Cell("9"))
+  request.set_cell(:figure("A", 2021), Cell("10"))
+  expect request.claims[0].approval is :withdrawn(_)
+  request.approve(1)
+  expect approved_ids(request) == [1, 2, 3]
+}
+
+test "a claim that doesn't hold can't be approved" {
+  var request = Request(sheet_of(table_text))
+  request.approve(request.add(about("B", :multiple(between(2021, 2024), :plain, :doubled))))
+  request.approve(request.add(about("B", :record(2024, :last(5), highest))))
+  expect request.claims.all(entry => entry.approval == :pending)
+}
+
+test "rewording withdraws an approval, and never leaves two claims the same" {
+  var request = approved_request()
+  request.reword(2, request.claims[1].statement)
+  expect approved_ids(request) == [1, 2, 3]
+  request.reword(2, request.claims[2].statement)
+  expect request.claims.map(entry => entry.id) == [1, 2] and approved_ids(request) == [1]
+  expect request.add(request.claims[0].statement) == 1
+}
+
+test "a fresh paste keeps the approvals whose figures are the same, and the populations" {
+  var request = approved_request()
+  request.replace_table(sheet_of("Year,A,B | 2021,10,5 | 2023,1,6 | 2024,20,8"))
+  expect approved_ids(request) == [1, 3]
+  request.replace_table(sheet_of("Year,A,B,C | 2021,10,5,1 | 2024,20,8,1"))
+  expect approved_ids(request) == [1]
+  request.replace_table(sheet_of("Month,A | Jan 2024,1"))
+  expect request.claims.is_empty()
+}
+
+test "a longer period withdraws a record, since it now needs more figures" {
+  var request = Request(sheet_of(table_text))
+  request.approve(request.add(about("A", :record(2024, :ever, highest))))
+  expect approved_ids(request) == [1]
+  request.revise(Sheet { ..request.sheet, stated: Span { first: 2020, last: 2024 } })
+  expect approved_ids(request) == []
+}
+
+test "an approval that's been carried onto other figures doesn't count" {
+  saved = json.encode(approved_request())
+  expect approved_ids(json.decode<Request>(saved)) == [1, 2, 3]
+  altered = saved.replace(`[2021,{"number":10.0000}]`, `[2021,{"number":9}]`)
+  expect approved_ids(json.decode<Request>(altered)) == [2, 3]
+}
