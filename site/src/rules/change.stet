@@ -25,15 +25,8 @@ pub fn decide(entry: Entry, direction: Direction, size: Stated?, kind: Kind) -> 
   )
 }
 
-// Nothing short of twice has doubled, though a rise of 99.6% may be rounded to 100%.
 pub fn decide_multiple(entry: Entry, hedge: Hedge, multiple: Multiple) -> Verdict {
-  stated = Stated {
-    hedge: if hedge == :plain { :at_least } else { hedge },
-    amount: multiple.percent,
-    scale: :percent,
-  }
-
-  decide(entry, multiple.direction, stated, :total)
+  decide(entry, multiple.direction, multiple.stated(hedge), :total)
 }
 
 pub fn decide_streak(steps: [Entry], direction: Direction) -> Verdict {
@@ -67,7 +60,7 @@ fn is_size(entry: Entry, direction: Direction, stated: Stated) -> Bool? {
 
 // Whether top / bottom, in an Amount's units, can fairly be called `amount`. A plain amount has to
 // be right to its last decimal place, and "about" and "nearly" allow a tenth of it.
-fn fits(top: i128, bottom: Int, hedge: Hedge, stated: Amount) -> Bool {
+pub fn fits(top: i128, bottom: Int, hedge: Hedge, stated: Amount) -> Bool {
   target = i128(stated.units) * bottom
   last_place = i128(amount.last_place(stated)) * bottom
   rounds_to_it = -last_place <= 2 * (top - target) < last_place

@@ -24,6 +24,13 @@ pub fn place(rival: Entry, subject: Entry, direction: Direction) -> Place? {
   if (left > right) == (direction == :up) { :ahead } else { :behind }
 }
 
+// The entries that have scores, with the highest or the lowest first.
+pub fn in_order(entries: [Entry], direction: Direction) -> List<Entry> {
+  var scored = entries.filter(entry => score(entry) is not none)
+  scored.sort_with((first, second) => place(first, second, direction) == :ahead)
+  scored
+}
+
 // Each rival that a rejection shows is one that stands in the statement's way.
 pub spec fn contradicts(rival: Entry, subject: Entry, lead: Lead, fault: Fault) -> Bool {
   match place(rival, subject, lead.direction) {

@@ -24,7 +24,7 @@ pub table Direction | verb: Str | noun: Str | extreme: Str | end: Str {
 
 pub table Hedge | words: Str {
   plain         | ""
-  about         | "about "
+  about         | "roughly "
   nearly        | "nearly "
   at_least      | "at least "
   more_than     | "more than "
@@ -56,4 +56,29 @@ pub type Basis = unsaid | in_total | per_person
 
 pub fn Direction.opposite(self) -> Direction {
   if self == :up { :down } else { :up }
+}
+
+// Nothing short of twice has doubled, though a rise of 99.6% may be rounded to 100%.
+pub fn Multiple.stated(self, hedge: Hedge) -> Stated {
+  Stated {
+    hedge: if hedge == :plain { :at_least } else { hedge },
+    amount: @percent,
+    scale: :percent,
+  }
+}
+
+pub fn Check.stated(self) -> Stated? {
+  match self {
+    :change(_, _, stated) => stated
+    :multiple(_, hedge, multiple) => multiple.stated(hedge)
+    else => none
+  }
+}
+
+pub fn Check.direction(self) -> Direction {
+  match self {
+    :change(_, direction, _) | :streak(_, direction) => direction
+    :multiple(_, _, multiple) => multiple.direction
+    :record(_, _, lead) | :fastest(_, lead) | :rank(_, _, lead) => lead.direction
+  }
 }

@@ -1,0 +1,158 @@
+// Writes figures, changes and rates for people to read.
+import unicode
+import ../rules/amount { Amount, one }
+import ../rules/change
+import ../rules/contest { score }
+import ../rules/evidence { Entry, Reading }
+import ../rules/sheet { Sheet, Spot, Units }
+import ../rules/statement { Check, Stated }
+
+// How one claim's figures are written, so that its sentence, its table and its chart all agree.
+pub data Style {
+  units: Units,
+  decimals: Int,
+  // The decimal places of a percent change or a rate.
+  ratio_decimals: Int,
+  // A rate is for this many people.
+  people: Int,
+}
+
+// `entries` begins with the one that the claim is about.
+pub fn style_for(check: Check, entries: [Entry], sheet: Sheet) -> Style {
+  usual = Style {
+    units: sheet.units,
+    decimals: sheet.decimals(),
+    ratio_decimals: 1,
+    people: people_for(entries),
+  }
+
+  for ratio_decimals in 1..8 {
+    style = Style { ..usual, ratio_decimals }
+    if not style.hides_a_difference(entries)
+        and not style.hides_a_miss(entries[0], check.stated()) {
+      return style
+    }
+  }
+
+  Style { ..usual, ratio_decimals: 8 }
+}
+
+// The fewest people for whom the lowest rate comes to at least 1.
+fn people_for(entries: [Entry]) -> Int {
+  scores = entries.filter_map(entry => score(entry)).filter(rate => rate.top != 0)
+  [1, 1000, 100_000].first_where(
+    people => scores.all(rate => i128(rate.top).abs() * people >= rate.bottom)
+  ) else 1_000_000
+}
+
+// "12.3 beats 12.3" would look like a mistake.
+fn Style.hides_a_difference(self, entries: [Entry]) -> Bool {
+  ours = @result(entries[0])
+  entries.any(
+    entry => contest.place(entry, entries[0], :up) is some(:ahead | :behind)
+      and @result(entry) == ours
+  )
+}
+
+// So would "up 100.0%, which hasn't doubled".
+fn Style.hides_a_miss(self, entry: Entry, size: Stated?) -> Bool {
+  stated = size else return false
+  growth = score(entry) else return false
+  shown = amount.read(@percent(entry) else "") else return false
+  exact = (i128(growth.top) - growth.bottom).abs() * 100 * one
+  stated.scale == :percent
+    and change.fits(exact, growth.bottom, stated.hedge, stated.amount)
+      != change.fits(shown.units, 1, stated.hedge, stated.amount)
+}
+
+pub fn Style.figure(self, figure: Amount?) -> Text {
+  with_symbol(amount.write(figure else return "missing", min_decimals: @decimals), @units)
+}
+
+pub fn Style.reading(self, reading: Reading) -> Text {
+  if reading.spot is :population(_) and reading.amount is some(people) {
+    amount.write(people)
+  } else {
+    @figure(reading.amount)
+  }
+}
+
+// What an entry comes to: its figure, its change in percent or its rate for so many people.
+pub fn Style.result(self, entry: Entry) -> Text {
+  base = entry.base else return @figure(entry.figure.amount)
+  ratio = score(entry) else return "–"
+  if base.spot is :population(_) {
+    return with_symbol(
+      amount.write_ratio(i128(ratio.top) * @people, ratio.bottom, @ratio_decimals),
+      @units,
+    )
+  }
+
+  sign = if ratio.top > ratio.bottom { "+" } else if ratio.top < ratio.bottom { "-" } else { "" }
+  "{sign}{@percent(entry) else "–"}"
+}
+
+// The size of a change in percent, whichever way it went.
+pub fn Style.percent(self, entry: Entry) -> Text? {
+  growth = try score(entry)
+  distance = (i128(growth.top) - growth.bottom).abs() * 100
+  decimals = if distance % growth.bottom == 0 { 0 } else { @ratio_decimals }
+  "{amount.write_ratio(distance, growth.bottom, decimals)}%"
+}
+
+// The size of a change in the table's own units, which for percentages are points.
+pub fn Style.distance(self, entry: Entry) -> Text? {
+  size = amount.write_ratio((try change.moved(entry, :up)).abs(), one, @decimals)
+  if @units.kind == :percentage { points(size) } else { with_symbol(size, @units) }
+}
+
+pub fn Style.per_people(self) -> Text {
+  if @people == 1 { "per person" } else { "per {@people.with_commas()} people" }
+}
+
+pub fn points(size: Str) -> Text {
+  if size == "1" { "1 percentage point" } else { "{size} percentage points" }
+}
+
+pub fn is_currency(label: Str) -> Bool { label is "$" | "£" | "€" | "¥" | "₹" }
+
+pub fn with_symbol(number: Str, units: Units) -> Text {
+  if units.kind == :percentage { return "{number}%" }
+  if not is_currency(units.label) { return number }
+  if number.strip_prefix("-") is some(size) {
+    "-{units.label}{size}"
+  } else {
+    "{units.label}{number}"
+  }
+}
+
+pub fn period_of(spot: Spot, sheet: Sheet) -> Text {
+  if spot is :figure(_, period) { sheet.cadence.label(period) } else { "Population" }
+}
+
+// Names a cell, as in "Leeds in 2020".
+pub fn name_of(spot: Spot, sheet: Sheet) -> Text {
+  match spot {
+    :figure(name, period) => if sheet.is_dated() {
+      "{name} in {sheet.cadence.label(period)}"
+    } else {
+      name
+    }
+    :population(name) => "the population of {name}"
+  }
+}
+
+// Joins names as in "A, B and C", and counts those that are too many to read.
+pub fn listed(names: [Text], most: Size = 4) -> Text {
+  if names.size > most + 1 {
+    return "{names[..most].join(", ")} and {names.size - most} more"
+  }
+
+  if names.size < 2 { return names.join("") }
+  "{names[..names.size - 1].join(", ")} and {names[names.size - 1]}"
+}
+
+pub fn capitalized(text: Str) -> Text {
+  first = text.first_chars(1)
+  unicode.upper(first) + text[first.size..]
+}

@@ -1,0 +1,90 @@
+// Puts a statement into words. A claim has no other wording, so what the desk reads is always just
+// what was checked.
+import ../rules/amount
+import ../rules/period { Cadence }
+import ../rules/sheet { Sheet, Units }
+import ../rules/statement { Basis, Interval, Lead, Reach, Stated, Statement }
+import ./figures { capitalized }
+
+pub fn write(statement: Statement, sheet: Sheet) -> Text {
+  (name, cadence) = (statement.series, sheet.cadence)
+  subject = subject_of(name, sheet)
+  match statement.check {
+    :change(interval, direction, stated) => {
+      size = if stated is some(given) { " {size_of(given, sheet.units)}" } else { "" }
+      "{subject} {direction.verb}{size} {between(interval, cadence)}"
+    }
+    :multiple(interval, hedge, multiple) =>
+      "{subject} {hedge.words}{multiple.name} {between(interval, cadence)}"
+    :streak(interval, direction) =>
+      "{subject} {direction.verb} every {cadence.noun} {between(interval, cadence)}"
+    :record(at, reach, lead) => {
+      verb = if lead.is_joint { "matched" } else { "hit" }
+      "{subject} {verb} {kind_of_record(reach, cadence)} {lead.direction.end} in {cadence.label(at)}"
+    }
+    :fastest(interval, lead) =>
+      "{fastest(name, lead, sheet.units.measure.trim())} {between(interval, cadence)}"
+    :rank(at, basis, lead) => {
+      when = if sheet.is_dated() { " in {cadence.label(at)}" } else { "" }
+      "{name} ranked {joint(lead)}{lead.direction.extreme}{ranked_for(basis, sheet.units.measure.trim())}{when}"
+    }
+  }
+}
+
+fn subject_of(name: Str, sheet: Sheet) -> Text {
+  measure = sheet.units.measure.trim()
+  if measure.is_empty() { return name }
+  if sheet.series.size == 1 and measure.equals_no_case_ascii(name) {
+    capitalized(measure)
+  } else {
+    "{capitalized(measure)} in {name}"
+  }
+}
+
+fn size_of(stated: Stated, units: Units) -> Text {
+  (hedge, number) = (stated.hedge.words, amount.write(stated.amount))
+  if stated.scale == :percent { return "{hedge}{number}%" }
+  if stated.scale == :points or units.kind == :percentage {
+    return "{hedge}{figures.points(number)}"
+  }
+
+  if figures.is_currency(units.label) {
+    "by {hedge}{units.label}{number}"
+  } else {
+    "by {hedge}{number} {units.label}".trim()
+  }
+}
+
+fn between(interval: Interval, cadence: Cadence) -> Text {
+  "between {cadence.label(interval.from)} and {cadence.label(interval.to)}"
+}
+
+fn kind_of_record(reach: Reach, cadence: Cadence) -> Text {
+  :last(length) = reach else return "a record"
+  (count, noun) = if length % cadence.per_year == 0 and length > cadence.per_year {
+    (length / cadence.per_year, "year")
+  } else {
+    (length, cadence.noun)
+  }
+
+  article = if count is 11 | 18 or "{count}".starts_with("8") { "an" } else { "a" }
+  "{article} {count}-{noun}"
+}
+
+fn fastest(name: Str, lead: Lead, measure: Str) -> Text {
+  verb = "{if lead.direction == :up { "grew" } else { "fell" }} {joint(lead)}fastest"
+  if measure.is_empty() { "{name} {verb}" } else { "{capitalized(measure)} {verb} in {name}" }
+}
+
+fn ranked_for(basis: Basis, measure: Str) -> Text {
+  what = if measure.is_empty() { "" } else { " for {measure}" }
+  match basis {
+    :unsaid => what
+    :in_total => if measure.is_empty() { " in total" } else { " for total {measure}" }
+    :per_person => "{what} per person"
+  }
+}
+
+fn joint(lead: Lead) -> Str {
+  if lead.is_joint { "joint " } else { "" }
+}
