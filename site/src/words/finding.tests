@@ -1,0 +1,83 @@
+import ../rules/helpers { about, between, highest, joint_highest, sheet_of }
+import ../rules/statement { Check, Stated }
+
+const towns = "Year,York,Hull | 2020,40,90 | 2021,70, | 2022,60,100 | 2023,70,120 | 2024,90,135 | Population,2000,9000"
+
+// A finding's label, its reason and then each line of its table.
+fn told(text: Str, name: Str, check: Check) -> List<Text> {
+  finding = find(about(name, check), sheet_of(text))
+  var lines: List<Text> = [finding.label, finding.reason]
+  if finding.exhibit is some(table) {
+    lines.push(table.headings.join("|"))
+    for row in table.rows { lines.push(row.cells.join("|")) }
+  }
+
+  lines
+}
+
+test "a change gives both figures and its size" {
+  expect told(towns, "York", :multiple(between(2020, 2024), :plain, :doubled)) == [
+    "Checks out",
+    "It went from 40 in 2020 to 90 in 2024, a rise of 50, or 125%.",
+    "Name|2020|2024|Change",
+    "York|40|90|+125%",
+  ]
+  expect told(towns, "York", :change(between(2021, 2023), :up, none))[..2]
+    == ["Wrong direction", "It was 70 in both 2021 and 2023."]
+}
+
+test "points that are called a percent are shown both ways" {
+  check =
+    Check.change(between(2020, 2024), :down, Stated { hedge: :plain, amount: 2, scale: :percent })
+  expect told("Year,A | 2020,6% | 2024,4%", "A", check) == [
+    "Percent or points",
+    "It went from 6% in 2020 to 4% in 2024, a fall of 2 percentage points, or 33.3%. The claim gives the points as a percent.",
+    "Name|2020|2024|Points|Change",
+    "A|6%|4%|-2|-33.3%",
+  ]
+}
+
+test "a confirmed record has every year, and a rejected one just those that contradict it" {
+  expect told(towns, "York", :record(2024, :last(3), highest)) == [
+    "Checks out",
+    "2024 (90) leads 3 years. Next comes 2023 (70).",
+    "Year|York",
+    "2022|60",
+    "2023|70",
+    "2024|90",
+  ]
+  expect told(towns, "York", :record(2023, :ever, highest))
+    == ["It's a tie", "2023 (70) only ties with 2021 (70).", "Year|York", "2021|70", "2023|70"]
+  expect told(towns, "York", :record(2023, :ever, joint_highest))[1]
+    == "2023 (70) leads 4 years. It's level with 2021 (70)."
+}
+
+test "missing figures are named" {
+  expect told(towns, "Hull", :record(2024, :last(6), highest)) == [
+    "Missing figures",
+    "Hull has no figure for 2019 and 2021. A record can't be confirmed across a gap.",
+  ]
+  expect told(towns, "Hull", :streak(between(2020, 2024), :up))[1] == "Hull has no figure for 2021."
+  expect told(towns, "Bath", :rank(2024, :in_total, highest))[1]
+    == "Bath is no longer in the table."
+}
+
+test "a ranking that reverses shows the populations and the rates" {
+  expect told(towns, "Hull", :rank(2024, :unsaid, highest)) == [
+    "Reverses per person",
+    "That's true of the totals, but not per person, where Hull (15.0 per 1,000 people) is beaten by York (45.0 per 1,000 people).",
+    "Name|2024|Population|Per 1,000 people",
+    "York|90|2,000|45.0",
+    "Hull|135|9,000|15.0",
+  ]
+}
+
+test "a streak has each of its steps" {
+  expect told(towns, "Hull", :streak(between(2022, 2024), :up)) == [
+    "Checks out",
+    "That's 2 rises in a row. It went from 100 in 2022 to 135 in 2024, a rise of 35, or 35%.",
+    "Year|Year before|Hull|Change",
+    "2023|100|120|+20%",
+    "2024|120|135|+12.5%",
+  ]
+}

@@ -1,0 +1,119 @@
+// Explains a verdict in a sentence or two, with its figures.
+import ../rules/change
+import ../rules/contest
+import ../rules/evidence { Entry, Evidence }
+import ../rules/sheet { Sheet, Spot }
+import ../rules/statement { Check }
+import ../rules/verdict { Doubt, Objection }
+import ./figures { Style, listed, name_of, period_of }
+
+pub fn for_confirmed(check: Check, evidence: Evidence, style: Style, sheet: Sheet) -> Text {
+  (subject, count) = (evidence.subject, evidence.others.size)
+  match check {
+    :change(_, _, _) | :multiple(_, _, _) => movement(subject, style, sheet)
+    :streak(_, direction) => {
+      whole = Entry { ..subject, base: (evidence.others.first() else subject).base }
+      "That's {(count + 1).with_noun(direction.noun, "{direction.noun}s")} in a row. {movement(whole, style, sheet)}"
+    }
+    else => {
+      ours = standing(check, subject, style, sheet)
+      nearest = contest.in_order(evidence.others, check.direction())[0]
+      link = if contest.place(nearest, subject, :up) == :level {
+        "It's level with"
+      } else {
+        "Next comes"
+      }
+
+      field = if check is :record(_, _, _) {
+        "{count + 1} {sheet.cadence.noun}s"
+      } else {
+        "the {count + 1}"
+      }
+
+      "{ours} leads {field}. {link} {standing(check, nearest, style, sheet)}."
+    }
+  }
+}
+
+pub fn for_rejected(check: Check, objection: Objection, style: Style, sheet: Sheet) -> Text {
+  subject = objection.subject
+  ours = standing(check, subject, style, sheet)
+  theirs = listed(
+    contest.in_order(objection.others, check.direction())
+      .map(entry => standing(check, entry, style, sheet)),
+    most: 2,
+  )
+  match objection.fault {
+    :beaten => "{ours} is beaten by {theirs}."
+    :tied => "{ours} only ties with {theirs}."
+    :not_tied => "Nothing ties with {ours}. It's ahead of {theirs}."
+    :reversed_per_person =>
+      "That's true of the totals, but not per person, where {ours} is beaten by {theirs}."
+    :wrong_direction | :wrong_size => movement(subject, style, sheet)
+    :points_called_percent =>
+      "{movement(subject, style, sheet)} The claim gives the points as a percent."
+    :percent_called_points =>
+      "{movement(subject, style, sheet)} The claim gives the percent as points."
+    :not_percentages => "{movement(subject, style, sheet)} Only percentages change by points, and these figures aren't marked as percentages."
+  }
+}
+
+pub fn for_unconfirmed(check: Check, doubt: Doubt, entries: [Entry], sheet: Sheet) -> Text {
+  match doubt {
+    :missing => absent(missing_spots(entries), sheet)
+      + if check is :record(_, _, _) { " A record can't be confirmed across a gap." } else { "" }
+    :bad_base => {
+      bases = listed(entries.filter_map(entry => entry.base).map(base => name_of(base.spot, sheet)))
+      "This means dividing by {bases}, which isn't above zero."
+    }
+    :no_rivals => "There's nothing in the table to compare it with."
+    :not_totals =>
+      "These figures are already percentages or rates, so they can't be divided by a population."
+  }
+}
+
+pub fn missing_spots(entries: [Entry]) -> List<Spot> {
+  var spots = Set<Spot>()
+  for entry in entries {
+    for reading in entry.readings() {
+      if reading.amount is none { spots.add(reading.spot) }
+    }
+  }
+
+  spots.keys()
+}
+
+fn absent(spots: [Spot], sheet: Sheet) -> Text {
+  name = spots[0].series()
+  if not sheet.series.has(name) { return "{name} is no longer in the table." }
+  if spots.all(spot => spot is :population(_)) {
+    return "The table has no population for {listed(spots.map(spot => spot.series()))}."
+  }
+
+  if sheet.is_dated() and spots.all(spot => spot is :figure(series, _) and series == name) {
+    return "{name} has no figure for {listed(spots.map(spot => period_of(spot, sheet)))}."
+  }
+
+  "The table has no figure for {listed(spots.map(spot => name_of(spot, sheet)))}."
+}
+
+// An entry and its score, as in "2019 (412)" or "York (+12.5%)".
+pub fn standing(check: Check, entry: Entry, style: Style, sheet: Sheet) -> Text {
+  spot = entry.figure.spot
+  label = if check is :record(_, _, _) { period_of(spot, sheet) } else { spot.series() }
+  per = if entry.base?.spot is some(:population(_)) { " {style.per_people()}" } else { "" }
+  "{label} ({style.result(entry)}{per})"
+}
+
+fn movement(entry: Entry, style: Style, sheet: Sheet) -> Text {
+  base = entry.base else panic("a change has an earlier figure")
+  (from, to) = (period_of(base.spot, sheet), period_of(entry.figure.spot, sheet))
+  rise = change.moved(entry, :up) else panic("a verdict on a change has both figures")
+  if rise == 0 {
+    return "It was {style.reading(base)} in both {from} and {to}."
+  }
+
+  size = "{if rise > 0 { "a rise" } else { "a fall" }} of {style.distance(entry) else ""}"
+  relative = if style.percent(entry) is some(percent) { ", or {percent}" } else { "" }
+  "It went from {style.reading(base)} in {from} to {style.reading(entry.figure)} in {to}, {size}{relative}."
+}
