@@ -1,9 +1,11 @@
 // All that the page and the brief say about one claim.
 import ../rules/evidence { Entry, gather }
 import ../rules/judge { judge }
+import ../rules/rewording
 import ../rules/sheet { Sheet, Spot }
 import ../rules/statement { Statement }
 import ../rules/verdict { Verdict }
+import ./cautions
 import ./exhibit { Exhibit }
 import ./figures
 import ./reasons
@@ -17,6 +19,9 @@ pub data Finding {
   reason: Text,
   // The rows that support the claim or that contradict it. An unconfirmed claim has neither.
   exhibit: Exhibit?,
+  cautions: List<Text>,
+  // True things to say in place of a claim that isn't confirmed.
+  suggestions: List<Statement>,
 }
 
 pub fn find(statement: Statement, sheet: Sheet) -> Finding {
@@ -37,6 +42,12 @@ pub fn find(statement: Statement, sheet: Sheet) -> Finding {
     } else {
       exhibit.lay_out(check, entries, style, sheet)
     },
+    cautions: if verdict == :confirmed {
+      cautions.for_confirmed(statement, style, sheet)
+    } else {
+      []
+    },
+    suggestions: if verdict == :confirmed { [] } else { rewording.suggest(statement, sheet) },
   }
 }
 
