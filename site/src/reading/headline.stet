@@ -1,0 +1,177 @@
+// Reads a claim as a reporter would type it. The page shows how it was read before it's added, and
+// keeps only that reading, so a word that's missed here can't reach the desk unchecked.
+import ../rules/amount { Amount }
+import ../rules/period { Period }
+import ../rules/sheet { Sheet }
+import ../rules/statement {
+  Basis, Check, Direction, Interval, Lead, Length, Multiple, Stated, Statement,
+}
+import ./phrase { Phrase, Unclear, unclear }
+
+const rising = "rose rise rises risen rising up grew grow grows grown growing growth increase increased increases increasing climbed jumped soared surged higher"
+const falling = "fell fall falls fallen falling down dropped drop drops dropping decline declined declining decrease decreased shrank shrinking plunged lower"
+const high = "highest high most top tops leads biggest largest peak peaked"
+const low = "lowest low least fewest bottom smallest"
+
+pub fn read(text: Str, sheet: Sheet) -> Statement fails Unclear {
+  said = phrase.read(text, sheet)
+  if said.has_any("not never no nor hasn't haven't didn't isn't wasn't") {
+    unclear("Say what did happen, and not what didn't.")
+  }
+
+  if said.has_any("slowest slower faster")
+      or said.has_any("second third fourth fifth 2nd 3rd")
+        and said.has_any("{high} {low} fastest") {
+    unclear("Only first and last places can be checked.")
+  }
+
+  check = check_of(said, sheet)
+  if is_per_person(said) and check is not :rank(_, _, _) {
+    unclear("Figures per person can be checked only in a ranking.")
+  }
+
+  if not said.numbers.is_empty() and check is not :change(_, _, _) {
+    unclear("Leave the figure out. The brief will give it.")
+  }
+
+  Statement { series: said.series, check }
+}
+
+fn check_of(said: Phrase, sheet: Sheet) -> Check fails Unclear {
+  movement = direction_of(said, rising, falling)
+  if said.has_any("fastest quickest") {
+    return :fastest(interval_of(said, sheet), lead_of(said, movement else :up))
+  }
+
+  if multiple_of(said) is some(multiple) {
+    return :multiple(interval_of(said, sheet), said.hedge, multiple)
+  }
+
+  if direction_of(said, high, low) is some(end) {
+    if said.has_any("rise increase growth jump fall drop decline decrease")
+        or movement is not none and said.has_any("most least") {
+      unclear("To compare changes, say “grew fastest” or “fell fastest”.")
+    }
+
+    return record_or_rank(said, lead_of(said, end), sheet)
+  }
+
+  direction =
+    movement else unclear("Try a word such as doubled, rose, fell, fastest, highest or record.")
+  if said.has_any("every each straight consecutive running row") {
+    return :streak(interval_of(said, sheet), direction)
+  }
+
+  if said.has_any("times record") {
+    unclear("Try doubled, tripled, quadrupled, halved or a percentage.")
+  }
+
+  :change(interval_of(said, sheet), direction, size_of(said))
+}
+
+fn direction_of(said: Phrase, up: Str, down: Str) -> Direction? fails Unclear {
+  match (said.has_any(up), said.has_any(down)) {
+    (true, true) => unclear("That's two claims. Add them one at a time.")
+    (true, false) => :up
+    (false, true) => :down
+    (false, false) => none
+  }
+}
+
+fn lead_of(said: Phrase, direction: Direction) -> Lead {
+  Lead {
+    direction,
+    is_joint: said.has_any("joint jointly tied ties equal equals equaled equalled matched matches"),
+  }
+}
+
+fn multiple_of(said: Phrase) -> Multiple? {
+  if said.has_any("doubled double doubles doubling twice twofold") { return :doubled }
+  if said.has_any("tripled triple triples trebled threefold") { return :tripled }
+  if said.has_any("quadrupled quadruple quadruples fourfold") { return :quadrupled }
+  if said.has_any("halved halve halves") or said.has_any("half") and not said.has_any(rising) {
+    return :halved
+  }
+
+  none
+}
+
+fn record_or_rank(said: Phrase, lead: Lead, sheet: Sheet) -> Check fails Unclear {
+  at = said.to else sheet.stated.last
+  length = said.length else said.from.map(from => at - from)
+  is_record = length is not none
+    or said.has_any("record records ever time peak peaked")
+    or sheet.series.size == 1
+  if not is_record { return :rank(at, basis_of(said, sheet), lead) }
+
+  need_dates(sheet)
+  periods = length else return :record(at, :ever, lead)
+  reach = Length.of(periods) else unclear(
+    "A high or a low has to cover from 2 to {period.max_periods.with_commas()} {sheet.cadence.noun}s."
+  )
+  :record(at, :last(reach), lead)
+}
+
+fn basis_of(said: Phrase, sheet: Sheet) -> Basis {
+  if sheet.units.kind != :total { return :unsaid }
+  if is_per_person(said) or said.has_any("rate") { return :per_person }
+  if said.has_any("total overall") { :in_total } else { :unsaid }
+}
+
+fn is_per_person(said: Phrase) -> Bool { said.has_any("per") }
+
+// With no dates of its own, a claim covers the period that the reporter gave.
+fn interval_of(said: Phrase, sheet: Sheet) -> Interval fails Unclear {
+  need_dates(sheet)
+  to = said.to else sheet.stated.last
+  usual_start = if said.to is none { sheet.stated.first } else { to - 1 }
+  start = said.from else said.length.map(length => to - length) else usual_start
+  if Period.of(start) is some(from) and 0 < to - from <= period.max_periods {
+    return Interval { from, to }
+  }
+
+  unclear("A change needs an earlier {sheet.cadence.noun} and a later one.")
+}
+
+fn need_dates(sheet: Sheet) fails Unclear {
+  if not sheet.is_dated() {
+    unclear("This table has no dates, so only a ranking can be checked.")
+  }
+}
+
+fn size_of(said: Phrase) -> Stated? fails Unclear {
+  if said.numbers.size > 1 or said.names_a_level {
+    unclear("Give the size of the change, and not where it began or ended.")
+  }
+
+  number = said.numbers.first() else return fraction_of(said)
+  if number <= 0 { unclear("The size of a change has to be above zero.") }
+  if said.has_any("less under fewer") { unclear("Say “nearly”, “roughly” or the figure itself.") }
+  Stated {
+    hedge: said.hedge,
+    amount: number,
+    scale: if said.has_any("point points pp pts") {
+      :points
+    } else if said.has_any("% percent pct") {
+      :percent
+    } else {
+      :units
+    },
+  }
+}
+
+fn fraction_of(said: Phrase) -> Stated? {
+  percent: Amount = if said.has_any("half") {
+    50
+  } else if said.has_any("third") {
+    33
+  } else if said.has_any("quarter") {
+    25
+  } else if said.has_any("fifth") {
+    20
+  } else {
+    return none
+  }
+
+  Stated { hedge: said.hedge, amount: percent, scale: :percent }
+}

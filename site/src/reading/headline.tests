@@ -1,0 +1,98 @@
+import ../rules/helpers { sheet_of }
+import ../words/sentence
+
+const cities = "Year,York,New York,Total | 2010,1,2,3 | 2024,4,5,9"
+
+// How a claim is read back, or why it can't be.
+fn heard_in(table: Str, text: Str) -> Text {
+  sheet = sheet_of(table)
+  sentence.write(read(text, sheet), sheet) catch problem { problem.reason }
+}
+
+fn heard(text: Str) -> Text { heard_in(cities, text) }
+
+test "changes" {
+  expect heard("Thefts in York have DOUBLED since 2019.") == "York doubled between 2019 and 2024"
+  expect heard("New York’s thefts almost trebled in a decade")
+    == "New York nearly tripled between 2014 and 2024"
+  expect heard("york fell by more than half, 2015-2020")
+    == "York more than halved between 2015 and 2020"
+  expect heard("York up over 12.5 per cent in 2020")
+    == "York rose more than 12.5% between 2019 and 2020"
+  expect heard("York up 12% over five years") == "York rose 12% between 2019 and 2024"
+  expect heard("York down two points from 2012 to 2014")
+    == "York fell 2 percentage points between 2012 and 2014"
+  expect heard("York rose by at least 1.5 million")
+    == "York rose by at least 1,500,000 between 2010 and 2024"
+  expect heard("York rose by 2000 last year") == "York rose by 2,000 between 2023 and 2024"
+  expect heard("York rose by about a third") == "York rose roughly 33% between 2010 and 2024"
+}
+
+test "streaks" {
+  text = each(
+    "York rose for the fifth straight year",
+    "York has risen every year since 2019",
+    "York up 5 years in a row",
+  )
+  expect heard(text) == "York rose every year between 2019 and 2024"
+}
+
+test "records" {
+  text = each(
+    "York highest in ten years",
+    "York at a 10-year high",
+    "York is highest since 2014",
+    "York: most in a decade",
+  )
+  expect heard(text) == "York hit a 10-year high in 2024"
+  expect heard(each("York at an all-time low in 2020", "York lowest on record in 2020"))
+    == "York hit a record low in 2020"
+  expect heard("York matched its record high") == "York matched a record high in 2024"
+}
+
+test "rankings" {
+  expect heard("York is the fastest-growing city") == "York grew fastest between 2010 and 2024"
+  expect heard("York fell joint fastest since 2020")
+    == "York fell joint fastest between 2020 and 2024"
+  expect heard("New York has the most") == "New York ranked highest in 2024"
+  expect heard("York had the most in total in 2019") == "York ranked highest in total in 2019"
+  expect heard(each("York has fewest per 1,000 people", "York has the lowest rate"))
+    == "York ranked lowest per person in 2024"
+}
+
+test "months are counted in months, and a lone series needn't be named" {
+  table = "Month,Rain | Jan 2020,1 | Mar 2024,2"
+  expect heard_in(table, "highest in two years") == "Rain hit a 2-year high in Mar 2024"
+  expect heard_in(table, "doubled since June 2021") == "Rain doubled between Jun 2021 and Mar 2024"
+  expect heard_in(table, "doubled since 2021")
+    == "Write dates as the table does, such as “Jan 2020”."
+}
+
+test "what can't be checked is refused, and isn't read as something that can" {
+  text = each(
+    "Thefts doubled",
+    "York is lovely",
+    "York hasn't doubled",
+    "York rose faster than New York",
+    "York is second highest",
+    "York rose to 6%",
+    "York rose from 4 to 6",
+    "York doubled per person",
+    "York had the biggest rise",
+    "York rose 0%",
+    "York rose less than 5%",
+    "York doubled between 2020 and 2015",
+    "York rose and fell",
+    "York rose five times",
+    "York highest in 1 year",
+    "York rose in 7 months",
+    "York hit a record high of 90",
+  )
+  expect read(text, sheet_of(cities)) fails Unclear { .. }
+}
+
+test "no run of words panics" (picks: List<u8>) {
+  words = "York doubled rose fell highest record over since in by per to 2019 2015-2020 9999 0 99999999999999 billion % years straight decade a".words()
+    .list()
+  expect heard(picks.map(pick => words[Int(pick) % words.size]).join(" ")) != ""
+}
