@@ -147,4 +147,9 @@ pub fn Request.unapprove(edit self, id: Int) {
 
 pub fn Request.approved(self) -> List<Claim> { @claims.filter(entry => @is_approved(entry)) }
 
+pub fn Request.title(self) -> Text {
+  if not @details.story.is_blank() { return @details.story.trim() }
+  if @sheet.units.measure.is_blank() { "Untitled request" } else { @sheet.units.measure.trim() }
+}
+
 fn Request.position(self, id: Int) -> Size? { @claims.find_where(entry => entry.id == id) }

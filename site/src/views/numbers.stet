@@ -1,0 +1,46 @@
+// The table, with a field for each figure so that it can be corrected.
+import extra/data_table
+import ../requests
+import ../rules/sheet { Cell, Sheet, Spot }
+import ../words/figures
+import ../words/layout
+import ./columns
+
+pub view Numbers(id: Int, sheet: Sheet) {
+  live shown = layout.lay_out(sheet)
+  live table = data_table.table(
+    @shown.lines,
+    line => line.label,
+    columns.from_headings(@shown.headings),
+    is_paged: false,
+  )
+
+  fn save(spot: Spot, text: Str) {
+    cell = Cell(text)
+    requests.change(id, request => request.set_cell(spot, cell))
+  }
+
+  <data_table.Table table={@table} label="The numbers" class="numbers pin-first" cards={false}>
+    view cell(line, field) {
+      column = columns.position_of(field) - 1
+      if @shown.spots.get(line.number)?.get(column) is some(spot) {
+        text = line.cells.get(column) else ""
+        is_needed = spot is :figure(_, _) or text != ""
+        <input
+          id="cell-{line.number}-{column}"
+          aria-label={figures.capitalized(figures.name_of(spot, sheet))}
+          class.missing={is_needed and sheet.amount(spot) is none}
+          placeholder={if is_needed { "missing" } else { "optional" }}
+          autocomplete="off"
+          size={max(text.size, 7)}
+          value={text}
+          on.change={save(spot, value)}
+          on.keydown.up.prevent={Window.focus("cell-{line.number - 1}-{column}")}
+          on.keydown.down.prevent={Window.focus("cell-{line.number + 1}-{column}")}
+        />
+      } else {
+        {line.label}
+      }
+    }
+  </data_table.Table>
+}

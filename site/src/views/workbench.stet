@@ -1,0 +1,46 @@
+// The reporter's side of a request: the numbers on the left, and the claims about them on the
+// right.
+import widgets/dialog
+import ../requests
+import ../rules/request { Request }
+import ../rules/sheet { Sheet }
+import ./numbers { Numbers }
+import ./paste { PasteForm }
+
+pub view Workbench(id: Int, request: Request) {
+  var is_pasting = false
+
+  fn replace_table(pasted: Sheet) {
+    requests.change(id, it => it.replace_table(pasted))
+    @is_pasting = false
+  }
+
+  <div class="workbench">
+    <div class="facts">
+      <section>
+        <header>
+          <h2 data-step="1">"The numbers"</h2>
+          <button class="ghost small" on.click={@is_pasting = true}>"Paste a new table"</button>
+        </header>
+        <Numbers id={id} sheet={request.sheet}/>
+      </section>
+    </div>
+  </div>
+  if @is_pasting {
+    <dialog.Dialog aria-label="Paste a new table" class="roomy" on.close={@is_pasting = false}>
+      <h2>"Paste a new table"</h2>
+      <p class="muted">
+        "A claim keeps its approval only if its figures are the same in the new one."
+      </p>
+      <PasteForm button="Replace the table" on.table={replace_table(value)}>
+        view children(pasted) {
+          if pasted.cadence != request.sheet.cadence and not request.claims.is_empty() {
+            <p class="danger">
+              "This table's periods are of another kind, so your claims will be removed."
+            </p>
+          }
+        }
+      </PasteForm>
+    </dialog.Dialog>
+  }
+}
