@@ -42,6 +42,15 @@ pub data Sheet {
 
 pub Sheet is Json
 
+// To give "%" as the unit is to say that the figures are percentages.
+pub fn Units.set_label(edit self, label: Str) {
+  @label = label.trim()
+  lower = @label.lower_ascii()
+  if lower.starts_with("%") or lower.starts_with("percent") or lower.starts_with("per cent") {
+    @kind = :percentage
+  }
+}
+
 pub fn Cell.new(text: Str, mark: amount.Mark = :point) -> Cell {
   if amount.read(text, mark: mark) is some(number) { :number(number) } else { :other(text.trim()) }
 }

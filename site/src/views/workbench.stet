@@ -4,6 +4,7 @@ import widgets/dialog
 import ../requests
 import ../rules/request { Request }
 import ../rules/sheet { Sheet }
+import ./about { About, RankedMenu }
 import ./numbers { Numbers }
 import ./paste { PasteForm }
 
@@ -20,9 +21,14 @@ pub view Workbench(id: Int, request: Request) {
       <section>
         <header>
           <h2 data-step="1">"The numbers"</h2>
+          if request.sheet.series.size > 1 { <RankedMenu id={id} sheet={request.sheet}/> }
           <button class="ghost small" on.click={@is_pasting = true}>"Paste a new table"</button>
         </header>
         <Numbers id={id} sheet={request.sheet}/>
+      </section>
+      <section>
+        <header><h2 data-step="2">"What they are"</h2></header>
+        <About id={id} sheet={request.sheet} details={request.details}/>
       </section>
     </div>
   </div>

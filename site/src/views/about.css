@@ -1,0 +1,10 @@
+.fields {
+  display: grid;
+  grid-template-columns: repeat(2, minmax(0, 1fr));
+  align-items: start;
+  gap: 0.75rem 1rem;
+}
+
+.full { grid-column: 1 / -1 }
+
+input, select, textarea { width: 100%; background-color: var(--paper) }
