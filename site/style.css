@@ -57,3 +57,8 @@ h1, h2, h3 { font-family: var(--font-heading); letter-spacing: -0.01em; margin: 
 }
 
 dialog.roomy { width: min(44rem, 94vw); max-width: none }
+
+/* A verdict's class colors whatever is drawn inside it. */
+.good { --tone: var(--good) }
+.bad { --tone: var(--bad) }
+.doubt { --tone: var(--doubt) }

@@ -26,3 +26,10 @@ pub fn enter(tab: BrowserTab, field: Str, text: Str) {
   tab.type(field, text)
   tab.press("enter")
 }
+
+pub fn add_claim(tab: BrowserTab, text: Str) { enter(tab, "New claim", text) }
+
+// Each row of the tables of figures inside `selector`, with their cells separated by bars.
+pub fn figures(tab: BrowserTab, selector: Str, width: Size) -> List<Text> {
+  tab.texts(css("{selector} .exhibit tbody span")).chunks(width).map(cells => cells.join("|"))
+}

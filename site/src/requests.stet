@@ -4,7 +4,7 @@ import router
 import storage
 import widgets/dialog
 import widgets/toasts
-import ./rules/request { Request }
+import ./rules/request { Claim, Request }
 
 data Saved { requests: Map<Int, Request> = Map(), next_id: Int = 1 }
 
@@ -41,6 +41,17 @@ pub fn change(id: Int, make_change: pure fn(edit Request)) {
 
 fn withdrawals(id: Int) -> Int {
   (@all.get(id) else return 0).claims.count(entry => entry.approval is :withdrawn(_))
+}
+
+// A claim that's put back has to be approved again, since the table may have changed meanwhile.
+pub action remove_claim(id: Int, entry: Claim) {
+  overlap if running
+
+  cadence = @all.get(id)?.sheet.cadence
+  change(id, request => request.remove(entry.id))
+  if await toasts.show_with_button("Removed the claim.", "Undo") {
+    change(id, request => if request.sheet.cadence == cadence { request.add(entry.statement) })
+  }
 }
 
 pub action delete(id: Int, title: Text) {

@@ -1,4 +1,6 @@
-import ../rules/helpers { sheet_of }
+import ../rules/helpers { between, sheet_of }
+import ../rules/sheet { Units }
+import ../rules/statement { Hedge, Scale }
 import ../words/sentence
 
 const cities = "Year,York,New York,Total | 2010,1,2,3 | 2024,4,5,9"
@@ -95,4 +97,40 @@ test "no run of words panics" (picks: List<u8>) {
   words = "York doubled rose fell highest record over since in by per to 2019 2015-2020 9999 0 99999999999999 billion % years straight decade a".words()
     .list()
   expect heard(picks.map(pick => words[Int(pick) % words.size]).join(" ")) != ""
+}
+
+data Choices { hedge: Hedge, multiple: Multiple, basis: Basis, scale: Scale, lead: Lead, size: u16 }
+
+// A claim is reworded by editing its sentence.
+test "every sentence that the page writes reads back as the same claim" (choices: Choices) {
+  periods = each("2015 | 2024", "2015/16 | 2024/25", "Q1 2015 | Q3 2024", "Jan 2015 | May 2024")
+  table = "Period,York,New York | {periods.replace(" | ", ",1,2 | ")},3,4"
+  sheet = Sheet {
+    ..sheet_of(table),
+    units: Units { measure: "falls at home", label: "cases per month" },
+  }
+
+  (at, direction) = (sheet.covered.last, choices.lead.direction)
+  span = between(sheet.covered.first + 1, at - 1)
+  stated = Stated {
+    hedge: choices.hedge,
+    amount: Amount.units((Int(choices.size) + 1) * 2500),
+    scale: choices.scale,
+  }
+
+  checks: List<Check> = [
+    :change(span, direction, stated),
+    :change(span, direction, none),
+    :multiple(span, choices.hedge, choices.multiple),
+    :streak(span, direction),
+    :record(at, :ever, choices.lead),
+    :record(at - 1, :last(Int(choices.size) % 40 + 2), choices.lead),
+    :fastest(span, choices.lead),
+    :rank(at - 1, choices.basis, choices.lead),
+  ]
+
+  for check in checks {
+    statement = Statement { series: "New York", check }
+    expect read(sentence.write(statement, sheet), sheet) == statement
+  }
 }

@@ -32,9 +32,14 @@ pub fn read(text: Str, sheet: Sheet) -> Phrase fails Unclear {
   var rest = spaced(text)
   var phrase = Phrase { series: take_series(edit rest, sheet) }
 
-  // A measure such as "falls in hospital" may have words that would be taken for the claim.
+  // A measure such as "falls in hospital", or a unit such as "cases per month", has words that
+  // would be taken for the claim.
   if not sheet.units.measure.is_blank() {
     rest = rest.replace_first(spaced(sheet.units.measure), " ")
+  }
+
+  if sheet.units.kind != :percentage and sheet.units.label.trim().has(' ') {
+    rest = rest.replace_first(spaced(sheet.units.label), " ")
   }
 
   phrase.hedge = take_hedge(edit rest)

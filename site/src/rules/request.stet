@@ -28,6 +28,8 @@ pub type Request {
   pub readonly sheet: Sheet,
   pub readonly claims: List<Claim> = [],
   pub details: Details = Details {},
+  // The claim that the reporter has chosen as the headline.
+  pub lead_id: Int? = none,
   next_id: Int = 1,
 }
 
@@ -117,12 +119,6 @@ pub fn Request.reword(edit self, id: Int, statement: Statement) {
 
 pub fn Request.remove(edit self, id: Int) { @claims.retain(entry => entry.id != id) }
 
-// The first approved claim is the chart's headline.
-pub fn Request.move_to_top(edit self, id: Int) {
-  at = @position(id) else return
-  @claims.insert(0, @claims.remove(at))
-}
-
 // Does nothing unless the numbers confirm the claim.
 pub fn Request.approve(edit self, id: Int) {
   claim @sheet == old @sheet and @claims.size == old @claims.size
@@ -146,6 +142,14 @@ pub fn Request.unapprove(edit self, id: Int) {
 }
 
 pub fn Request.approved(self) -> List<Claim> { @claims.filter(entry => @is_approved(entry)) }
+
+// Unless an approved claim has been chosen, it's the earliest that's approved.
+pub fn Request.headline(self) -> Claim? {
+  claim if result is some(entry) { @is_approved(entry) }
+
+  approved = @approved()
+  approved.first_where(entry => entry.id == @lead_id) else approved.first()
+}
 
 pub fn Request.title(self) -> Text {
   if not @details.story.is_blank() { return @details.story.trim() }

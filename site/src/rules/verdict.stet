@@ -36,3 +36,8 @@ pub fn doubt(entries: List<Entry>) -> Verdict {
 }
 
 pub fn Objection.entries(self) -> List<Entry> { [@subject].list() + @others }
+
+// The entries to point at. In a ranking those are the rivals, and not the claim's own figure.
+pub fn Objection.culprits(self) -> List<Entry> {
+  if @fault is :beaten | :tied | :not_tied | :reversed_per_person { @others } else { @entries() }
+}

@@ -23,3 +23,6 @@ input::placeholder { font-style: italic }
 }
 
 .missing, .missing::placeholder { color: var(--doubt); font-style: italic }
+
+.used { background-color: color-mix(in srgb, var(--subject) 13%, transparent); font-weight: 600 }
+.against { background-color: color-mix(in srgb, var(--bad) 13%, transparent); color: var(--bad) }

@@ -1,12 +1,19 @@
 // The table, with a field for each figure so that it can be corrected.
 import extra/data_table
 import ../requests
+import ../rules/evidence { gather }
+import ../rules/judge { judge }
 import ../rules/sheet { Cell, Sheet, Spot }
+import ../rules/statement { Statement }
 import ../words/figures
 import ../words/layout
 import ./columns
 
-pub view Numbers(id: Int, sheet: Sheet) {
+// The figures that `statement` depends on are marked, and so are any that contradict it.
+pub view Numbers(id: Int, sheet: Sheet, statement: Statement?) {
+  live used =
+    Set.of(statement.map(it => gather(it, sheet).readings().map(reading => reading.spot)) else [])
+  live against = Set.of(statement.map(it => contradicting(it, sheet)) else [])
   live shown = layout.lay_out(sheet)
   live table = data_table.table(
     @shown.lines,
@@ -30,6 +37,8 @@ pub view Numbers(id: Int, sheet: Sheet) {
           id="cell-{line.number}-{column}"
           aria-label={figures.capitalized(figures.name_of(spot, sheet))}
           class.missing={is_needed and sheet.amount(spot) is none}
+          class.used={@used.has(spot)}
+          class.against={@against.has(spot)}
           placeholder={if is_needed { "missing" } else { "optional" }}
           autocomplete="off"
           size={max(text.size, 7)}
@@ -43,4 +52,9 @@ pub view Numbers(id: Int, sheet: Sheet) {
       }
     }
   </data_table.Table>
+}
+
+fn contradicting(statement: Statement, sheet: Sheet) -> List<Spot> {
+  :rejected(objection) = judge(statement, sheet) else return []
+  objection.culprits().flat_map(entry => entry.readings()).map(reading => reading.spot)
 }

@@ -5,11 +5,13 @@ import ../requests
 import ../rules/request { Request }
 import ../rules/sheet { Sheet }
 import ./about { About, RankedMenu }
+import ./claims { Claims }
 import ./numbers { Numbers }
 import ./paste { PasteForm }
 
 pub view Workbench(id: Int, request: Request) {
   var is_pasting = false
+  var open = request.claims.last()?.id
 
   fn replace_table(pasted: Sheet) {
     requests.change(id, it => it.replace_table(pasted))
@@ -24,13 +26,21 @@ pub view Workbench(id: Int, request: Request) {
           if request.sheet.series.size > 1 { <RankedMenu id={id} sheet={request.sheet}/> }
           <button class="ghost small" on.click={@is_pasting = true}>"Paste a new table"</button>
         </header>
-        <Numbers id={id} sheet={request.sheet}/>
+        <Numbers
+          id={id}
+          sheet={request.sheet}
+          statement={request.claims.first_where(entry => entry.id == @open)?.statement}
+        />
       </section>
       <section>
         <header><h2 data-step="2">"What they are"</h2></header>
         <About id={id} sheet={request.sheet} details={request.details}/>
       </section>
     </div>
+    <section>
+      <header><h2 data-step="3">"What the chart should say"</h2></header>
+      <Claims id={id} request={request} open={edit @open}/>
+    </section>
   </div>
   if @is_pasting {
     <dialog.Dialog aria-label="Paste a new table" class="roomy" on.close={@is_pasting = false}>

@@ -1,8 +1,8 @@
 // All that the page and the brief say about one claim.
-import ../rules/evidence { Entry, gather }
+import ../rules/evidence { gather }
 import ../rules/judge { judge }
 import ../rules/rewording
-import ../rules/sheet { Sheet, Spot }
+import ../rules/sheet { Sheet }
 import ../rules/statement { Statement }
 import ../rules/verdict { Verdict }
 import ./cautions
@@ -49,20 +49,6 @@ pub fn find(statement: Statement, sheet: Sheet) -> Finding {
     },
     suggestions: if verdict == :confirmed { [] } else { rewording.suggest(statement, sheet) },
   }
-}
-
-// The cells that contradict the claim, or that it's waiting for.
-pub fn Finding.trouble(self) -> List<Spot> {
-  match @verdict {
-    :confirmed => []
-    :rejected(objection) => spots_of(objection.entries())
-    :unconfirmed(:missing, entries) => reasons.missing_spots(entries)
-    :unconfirmed(_, entries) => spots_of(entries)
-  }
-}
-
-fn spots_of(entries: [Entry]) -> List<Spot> {
-  entries.flat_map(entry => entry.readings()).map(reading => reading.spot)
 }
 
 fn label_of(verdict: Verdict) -> Str {

@@ -72,7 +72,7 @@ pub fn for_unconfirmed(check: Check, doubt: Doubt, entries: [Entry], sheet: Shee
   }
 }
 
-pub fn missing_spots(entries: [Entry]) -> List<Spot> {
+fn missing_spots(entries: [Entry]) -> List<Spot> {
   var spots = Set<Spot>()
   for entry in entries {
     for reading in entry.readings() {

@@ -1,0 +1,79 @@
+// The list of claims, under the field that adds to it.
+import ../requests
+import ../rules/request { Request }
+import ../rules/sheet { Sheet }
+import ../rules/statement { Statement }
+import ./card { Card }
+import ./composer { Composer }
+
+// `open` is the claim whose chart and rows are showing.
+pub view Claims(id: Int, request: Request, edit open: Int?) {
+  var text = ""
+
+  fn add(statement: Statement) {
+    requests.change(id, it => it.add(statement))
+    @text = ""
+    @open = requests.all.get(id)?.claims.first_where(entry => entry.statement == statement)?.id
+  }
+
+  <Composer
+    id="new-claim"
+    label="New claim"
+    button="Add claim"
+    text={edit @text}
+    sheet={request.sheet}
+    on.statement={add(value)}
+  >
+    if @text.is_blank() {
+      <div class="starters">
+        <span class="muted">"Try"</span>
+        for words in starters(request.sheet) {
+          <button
+            type="button"
+            class="small"
+            on.click={
+              @text = "{first_name(request.sheet)} {words}"
+              Window.focus("new-claim")
+            }
+          >
+            {words}
+          </button>
+        }
+      </div>
+    }
+  </Composer>
+  if request.claims.is_empty() {
+    <p class="empty">
+      "What should the chart show? Add each claim that the headline or the story makes, and it's tested against your table."
+    </p>
+  }
+  <ul class="claims" tabindex="-1">
+    for entry in request.claims.reversed() {
+      <Card
+        id={id}
+        request={request}
+        entry={entry}
+        is_open={@open == entry.id}
+        on.toggle={@open = if @open == entry.id { none } else { entry.id }}
+      />
+    }
+  </ul>
+}
+
+fn first_name(sheet: Sheet) -> Text { sheet.series.keys().first() else "" }
+
+// The kinds of claim that this table could bear out.
+fn starters(sheet: Sheet) -> List<Text> {
+  var found = List<Text>()
+  if sheet.extent().size() > 1 {
+    found.extend(["doubled", "rose 10%", "rose every {sheet.cadence.noun}", "highest in ten years"])
+    found.push(if sheet.series.size > 1 { "grew fastest" } else { "hit a record high" })
+  }
+
+  if sheet.series.size > 1 { found.push("ranked highest") }
+  if sheet.series.size > 1 and sheet.units.kind == :total and found.size == 1 {
+    found.push("ranked lowest per person")
+  }
+
+  found
+}

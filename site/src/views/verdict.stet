@@ -1,0 +1,57 @@
+// The parts of a verdict that the reporter and the desk both see.
+import icons { Icon }
+import extra/data_table
+import ../rules/verdict { Verdict }
+import ../words/exhibit { Exhibit }
+import ../words/finding { Finding }
+import ./columns
+
+// The style sheet has a color for each.
+pub fn tone(verdict: Verdict) -> Literal {
+  match verdict {
+    :confirmed => "good"
+    :rejected(_) => "bad"
+    :unconfirmed(_, _) => "doubt"
+  }
+}
+
+pub view Stamp(found: Finding) {
+  <span class="stamp">
+    match found.verdict {
+      :confirmed => <Icon name={icons.check}/>
+      :rejected(_) => <Icon name={icons.x}/>
+      :unconfirmed(_, _) => <Icon name={icons.circle_dashed}/>
+    }
+    {found.label}
+  </span>
+}
+
+pub view Cautions(found: Finding) {
+  if not found.cautions.is_empty() {
+    <ul class="cautions">
+      for caution in found.cautions {
+        <li><Icon name={icons.triangle_alert}/><span>{caution}</span></li>
+      }
+    </ul>
+  }
+}
+
+pub view Rows(exhibit: Exhibit, label: Str) {
+  live table = data_table.table(
+    exhibit.rows,
+    row => row.cells[0],
+    columns.from_headings(exhibit.headings),
+    is_paged: false,
+  )
+
+  <div class="rows">
+    <p class="kicker">{label}</p>
+    <data_table.Table table={@table} label={label} class="exhibit" cards={false}>
+      view cell(row, field) {
+        <span class.subject={row.is_subject}>
+          {row.cells.get(columns.position_of(field)) else ""}
+        </span>
+      }
+    </data_table.Table>
+  </div>
+}
