@@ -7,6 +7,7 @@ import ../rules/statement { Statement }
 import ../words/finding { Finding }
 import ../words/sentence
 import ../words/withdrawal
+import ./chart { Chart }
 import ./composer { Composer }
 import ./verdict { Cautions, Rows, Stamp, tone }
 
@@ -70,6 +71,9 @@ pub view Card(id: Int, request: Request, entry: Claim, is_open: Bool, on.toggle)
           <strong>"Approval withdrawn. "</strong>
           {withdrawal.explain(approved, entry.statement, request.sheet)}
         </p>
+      }
+      if is_open {
+        <Chart statement={entry.statement} sheet={request.sheet}/>
       }
       <Figures found={@found} is_open={is_open}/>
       <Cautions found={@found}/>

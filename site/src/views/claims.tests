@@ -52,7 +52,7 @@ test "a rejected claim shows what contradicts it, even when it's folded, and can
 test "the open claim's figures are marked in the table" {
   tab = start_with(towns)
   add_claim(tab, "York highest in 4 years in 2023")
-  expect tab.count(css(".used")) == 4 and tab.name_of(css(".against")) == "York in 2021"
+  expect tab.count(css(".used")) == 4 and tab.name_of(css(".numbers .against")) == "York in 2021"
 }
 
 test "a record waits for its missing years to be filled in" {
@@ -141,4 +141,18 @@ test "a removed claim can be put back, without its approval" {
   tab.click("Undo")
   expect tab.texts(css(".claim h3")) == [doubled, streak]
     and not tab.is_checked("Approve: {doubled}")
+}
+
+test "the open claim's chart is drawn from its own series, and follows an edit" {
+  tab = start_with("Year,York,Hull\n2021,1,10\n2022,1,\n2023,1,20\n2024,1,30")
+  add_claim(tab, "Hull at a record high")
+  expect tab.count(css("polyline")) == 2 and tab.texts(css(".gap")) == ["No figure"]
+  enter(tab, "Hull in 2022", "40")
+  expect tab.attribute(css("polyline"), "points")
+    == "12.50,75.00 37.50,0.00 62.50,50.00 87.50,25.00"
+  expect tab.texts(css(".callout.against")) == ["40"]
+
+  add_claim(tab, "York grew fastest")
+  expect tab.count(css("polyline")) == 0
+  expect tab.texts(css(".bar span")) == ["Hull", "+200%", "York", "0%"]
 }

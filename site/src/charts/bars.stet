@@ -1,0 +1,79 @@
+// Works out the rough bar charts for a claim that ranks one series against the others. Positions
+// are percentages of the plot's width.
+import ../rules/contest
+import ../rules/evidence { Entry, gather }
+import ../rules/judge { judge }
+import ../rules/sheet { Sheet }
+import ../rules/statement { Statement }
+import ../words/exhibit
+import ../words/figures { capitalized }
+
+const max_bars = 8
+
+// `unshown` counts the series that there's no room for.
+pub data Panel { title: Text, bars: List<Bar>, unshown: Int }
+
+pub data Bar { name: Text, label: Text, left: F64, width: F64, role: Role }
+
+pub type Role = subject | against | other
+
+// A ranking that has to hold both ways gets a panel for each, so that a reversal can be seen.
+pub fn panels(statement: Statement, sheet: Sheet) -> List<Panel> {
+  entries = gather(statement, sheet).entries()
+  if statement.check is :rank(_, :unsaid, _) and entries[0].base is not none {
+    return [
+      panel(statement, entries.map(entry => entry.without_base()), sheet),
+      panel(statement, entries, sheet),
+    ]
+  }
+
+  [panel(statement, entries, sheet)]
+}
+
+fn panel(statement: Statement, entries: [Entry], sheet: Sheet) -> Panel {
+  style = figures.style_for(statement.check, entries, sheet)
+  culprits: List<Entry> = if judge(statement, sheet) is :rejected(objection) {
+    objection.culprits()
+  } else {
+    []
+  }
+
+  // The claim's own bar is shown however far down it comes.
+  ordered = exhibit.ranked(statement.check, entries)
+  var shown = ordered[..min(max_bars, ordered.size)].list()
+  if not shown.has(entries[0]) { shown[max_bars - 1] = entries[0] }
+
+  lengths = shown.map(entry => length_of(entry) else 0.0)
+  (low, high) = (min(lengths.min() else 0.0, 0.0), max(lengths.max() else 0.0, 0.0))
+  scale = if high > low { 100.0 / (high - low) } else { 0.0 }
+  bars = List.filled_by(shown.size, at => Bar {
+    name: shown[at].figure.spot.series(),
+    label: if shown[at].is_complete() { style.result(shown[at]) } else { "missing" },
+    left: (min(lengths[at], 0.0) - low) * scale,
+    width: lengths[at].abs() * scale,
+    role: if shown[at] == entries[0] {
+      :subject
+    } else if culprits.has(shown[at]) {
+      :against
+    } else {
+      :other
+    },
+  })
+
+  Panel { title: title_of(entries[0], style, sheet), bars, unshown: entries.size - shown.size }
+}
+
+// A figure, a rate, or a change as a fraction of where it began.
+fn length_of(entry: Entry) -> F64? {
+  score = try contest.score(entry)
+  ratio = F64(score.top) / F64(score.bottom)
+  if entry.base?.spot is some(:figure(_, _)) { ratio - 1.0 } else { ratio }
+}
+
+fn title_of(subject: Entry, style: figures.Style, sheet: Sheet) -> Text {
+  period = figures.period_of(subject.figure.spot, sheet)
+  when = if sheet.is_dated() { ", {period}" } else { "" }
+  base = subject.base else return if sheet.units.kind == :total { "In total{when}" } else { period }
+  if base.spot is :population(_) { return "{capitalized(style.per_people())}{when}" }
+  "Change from {figures.period_of(base.spot, sheet)} to {period}"
+}
