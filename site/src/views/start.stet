@@ -1,5 +1,6 @@
 // The first screen, where a request is begun or an earlier one is picked up.
 import icons { Icon }
+import ../examples
 import ../requests
 import ../rules/request { Request }
 import ./paste { PasteForm }
@@ -17,6 +18,7 @@ pub view Start() {
       <PasteForm button="Start the request" on.table={requests.open_new(Request(value))}/>
     </section>
     if not requests.all.is_empty() { <Earlier/> }
+    <Examples/>
   </main>
 }
 
@@ -44,5 +46,20 @@ view Earlier() {
         </li>
       }
     </ul>
+  </section>
+}
+
+view Examples() {
+  <section class="examples">
+    <h2>"Three headlines that don't"</h2>
+    <div>
+      for example in examples.all {
+        <button class="plain sheet" aria-label="Open the example: {example.story}" on.click={requests.open_new(example.request())}>
+          <span class="kicker">"Example · {example.story}"</span>
+          <del>{example.teaser}</del>
+          <ins>{example.snag}</ins>
+        </button>
+      }
+    </div>
   </section>
 }
