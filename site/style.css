@@ -7,14 +7,17 @@
   --font-heading: "Iowan Old Style", "Palatino Linotype", Georgia, "Liberation Serif", serif;
   --radius: 6px;
   --desk: light-dark(#f5f2ea, #171614);
-  --paper: var(--card);
+  --paper: light-dark(#fff, #22201d);
   --subject: light-dark(#1f5a96, #82b4ec);
   --good: light-dark(#1b6e42, #6fd19b);
   --bad: light-dark(#b42a20, #ff9186);
   --doubt: light-dark(#8a5a00, #efbd5c);
 }
 
-body { background: var(--desk) }
+html, body { background: var(--desk) }
+
+:is(.numbers, .exhibit) tr { --row-background: var(--paper) }
+:is(.numbers, .exhibit) thead th { background: var(--paper) }
 
 h1, h2, h3 { font-family: var(--font-heading); letter-spacing: -0.01em; margin: 0 }
 

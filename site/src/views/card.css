@@ -3,14 +3,14 @@
   grid-template-columns: minmax(0, 1fr);
   gap: 0.6rem;
   margin: 0;
-  padding: 0.75rem 1.1rem;
+  padding: 0.65rem 1.25rem 1.1rem;
   border-top: 3px solid var(--tone);
   scroll-margin: 1rem;
 }
 
 .claim.open { box-shadow: 0 6px 20px -8px #0004 }
 
-.top, .actions { display: flex; flex-wrap: wrap; align-items: center; gap: 0.5rem }
+.top { display: flex; flex-wrap: wrap; align-items: center; gap: 0.5rem }
 .end { margin-left: auto }
 
 h3 { margin-top: -0.3rem; font-size: 1.3rem; line-height: 1.2; overflow-wrap: anywhere }
@@ -25,7 +25,7 @@ h3 { margin-top: -0.3rem; font-size: 1.3rem; line-height: 1.2; overflow-wrap: an
   font-size: 0.9rem;
 }
 
-.suggestions { display: grid; justify-items: start; gap: 0.3rem }
+.suggestions { display: grid; justify-items: start; gap: 0.35rem; margin-top: 0.4rem }
 
 .suggestions button {
   display: flex;
@@ -43,6 +43,7 @@ h3 { margin-top: -0.3rem; font-size: 1.3rem; line-height: 1.2; overflow-wrap: an
 .suggestions :global(svg) { flex: none }
 
 .approve {
+  justify-self: start;
   padding: 0.4rem 0.75rem;
   border: 1px solid var(--good);
   border-radius: var(--radius);
@@ -51,5 +52,4 @@ h3 { margin-top: -0.3rem; font-size: 1.3rem; line-height: 1.2; overflow-wrap: an
   cursor: pointer;
 }
 
-.approve input { accent-color: var(--good) }
 .approve:has(:checked) { background: color-mix(in srgb, var(--good) 13%, var(--paper)) }

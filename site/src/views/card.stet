@@ -36,7 +36,15 @@ pub view Card(id: Int, request: Request, entry: Claim, is_open: Bool, on.toggle)
     <div class="top">
       <Stamp found={@found}/>
       if request.headline()?.id == entry.id { <span class="badge">"Headline"</span> }
-      <menus.Menu class="ghost icon small end" aria-label="More for: {@found.sentence}">
+      <button
+        class="ghost small end"
+        aria-expanded={is_open}
+        aria-label="Chart for: {@found.sentence}"
+        on.click={on.toggle()}
+      >
+        <Icon name={icons.chart_line}/>"Chart"
+      </button>
+      <menus.Menu class="ghost icon small" aria-label="More for: {@found.sentence}">
         view label() { <Icon name={icons.ellipsis}/> }
         <menus.MenuItem on.click={begin_rewording()}>"Reword"</menus.MenuItem>
         <menus.MenuItem
@@ -87,25 +95,14 @@ pub view Card(id: Int, request: Request, entry: Claim, is_open: Bool, on.toggle)
           }
         </div>
       }
-      <div class="actions">
-        if @found.verdict == :confirmed {
-          <Approve
-            id={id}
-            entry={entry}
-            is_approved={request.is_approved(entry)}
-            sentence={@found.sentence}
-          />
-        }
-        <button
-          class="ghost small end"
-          aria-expanded={is_open}
-          aria-label="Chart for: {@found.sentence}"
-          on.click={on.toggle()}
-        >
-          <Icon name={icons.chart_line}/>
-          if is_open { "Hide the chart" } else { "Show the chart" }
-        </button>
-      </div>
+      if @found.verdict == :confirmed {
+        <Approve
+          id={id}
+          entry={entry}
+          is_approved={request.is_approved(entry)}
+          sentence={@found.sentence}
+        />
+      }
     }
   </li>
 }

@@ -66,8 +66,10 @@ fn first_name(sheet: Sheet) -> Text { sheet.series.keys().first() else "" }
 fn starters(sheet: Sheet) -> List<Text> {
   var found = List<Text>()
   if sheet.extent().size() > 1 {
-    found.extend(["doubled", "rose 10%", "rose every {sheet.cadence.noun}", "highest in ten years"])
-    found.push(if sheet.series.size > 1 { "grew fastest" } else { "hit a record high" })
+    found.extend(["doubled", "rose 10%", "highest in ten years"])
+    found.push(
+      if sheet.series.size > 1 { "grew fastest" } else { "rose every {sheet.cadence.noun}" }
+    )
   }
 
   if sheet.series.size > 1 { found.push("ranked highest") }

@@ -52,7 +52,8 @@ test "a rejected claim shows what contradicts it, even when it's folded, and can
 test "the open claim's figures are marked in the table" {
   tab = start_with(towns)
   add_claim(tab, "York highest in 4 years in 2023")
-  expect tab.count(css(".used")) == 4 and tab.name_of(css(".numbers .against")) == "York in 2021"
+  expect tab.count(css(".numbers .used")) == 4
+    and tab.name_of(css(".numbers .against")) == "York in 2021"
 }
 
 test "a record waits for its missing years to be filled in" {

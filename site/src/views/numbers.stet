@@ -18,7 +18,7 @@ pub view Numbers(id: Int, sheet: Sheet, statement: Statement?) {
   live table = data_table.table(
     @shown.lines,
     line => line.label,
-    columns.from_headings(@shown.headings),
+    columns.fitted(@shown.headings, @shown.lines.map(line => [line.label].list() + line.cells)),
     is_paged: false,
   )
 
@@ -41,7 +41,6 @@ pub view Numbers(id: Int, sheet: Sheet, statement: Statement?) {
           class.against={@against.has(spot)}
           placeholder={if is_needed { "missing" } else { "optional" }}
           autocomplete="off"
-          size={max(text.size, 7)}
           value={text}
           on.change={save(spot, value)}
           on.keydown.up.prevent={Window.focus("cell-{line.number - 1}-{column}")}
@@ -52,6 +51,11 @@ pub view Numbers(id: Int, sheet: Sheet, statement: Statement?) {
       }
     }
   </data_table.Table>
+  <p class="legend">
+    if not @used.is_empty() { <span><i class="used"></i>"Used by the charted claim"</span> }
+    if not @against.is_empty() { <span><i class="against"></i>"Contradicts it"</span> }
+    <span class="end">"Click a figure to correct it"</span>
+  </p>
 }
 
 fn contradicting(statement: Statement, sheet: Sheet) -> List<Spot> {

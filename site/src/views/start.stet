@@ -54,7 +54,11 @@ view Examples() {
     <h2>"Three headlines that don't"</h2>
     <div>
       for example in examples.all {
-        <button class="plain sheet" aria-label="Open the example: {example.story}" on.click={requests.open_new(example.request())}>
+        <button
+          class="plain sheet"
+          aria-label="Open the example: {example.story}"
+          on.click={requests.open_new(example.request())}
+        >
           <span class="kicker">"Example · {example.story}"</span>
           <del>{example.teaser}</del>
           <ins>{example.snag}</ins>

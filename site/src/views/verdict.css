@@ -20,7 +20,8 @@
 .cautions li { display: flex; gap: 0.5rem; margin: 0 }
 .cautions :global(svg) { flex: none; margin-top: 0.15rem; color: var(--doubt) }
 
-.rows { display: grid; grid-template-columns: minmax(0, 1fr); align-content: start; gap: 0.35rem }
+.rows { display: grid; grid-template-columns: minmax(0, 1fr); align-content: start; gap: 0.1rem; margin-top: 0.4rem }
+.rows.narrow { max-width: 20rem }
 .exhibit { font-size: 0.85rem; font-variant-numeric: tabular-nums }
 .exhibit :global(:is(td, th)) { height: 1.8rem; padding-block: 0 }
 .exhibit :global(tr:has(.subject)) { --row-background: color-mix(in srgb, var(--subject) 9%, var(--paper)) }

@@ -40,11 +40,11 @@ pub view Rows(exhibit: Exhibit, label: Str) {
   live table = data_table.table(
     exhibit.rows,
     row => row.cells[0],
-    columns.from_headings(exhibit.headings),
+    columns.fitted(exhibit.headings, exhibit.rows.map(row => row.cells)),
     is_paged: false,
   )
 
-  <div class="rows">
+  <div class="rows" class.narrow={exhibit.headings.size == 2}>
     <p class="kicker">{label}</p>
     <data_table.Table table={@table} label={label} class="exhibit" cards={false}>
       view cell(row, field) {

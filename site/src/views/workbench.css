@@ -33,6 +33,19 @@ h2[data-step]::before {
   font: 700 0.8rem var(--font-sans);
 }
 
+/* The numbers stay beside whichever claim is being read. */
+@media (min-width: 60.01rem) {
+  .facts {
+    position: sticky;
+    top: 0.75rem;
+    max-height: calc(100vh - 1.5rem);
+    margin-inline: -0.5rem;
+    padding: 0 0.5rem 0.5rem;
+    overflow-y: auto;
+    scrollbar-width: thin;
+  }
+}
+
 @media (max-width: 60rem) {
   .workbench { grid-template-columns: minmax(0, 1fr) }
 }
