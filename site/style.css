@@ -41,6 +41,21 @@ h1, h2, h3 { font-family: var(--font-heading); letter-spacing: -0.01em; margin: 
   text-decoration: none;
 }
 
+.masthead [role=tablist] { align-self: stretch; margin: 0; border: 0; box-shadow: none }
+.masthead [role=tab] { height: auto; font-size: 0.95rem }
+.tally { margin: 0 0 0 auto; color: var(--muted-foreground) }
+
+[role=tabpanel] { margin: 0; padding: 0 }
+
+@media (max-width: 46rem) {
+  .tally { display: none }
+}
+
+@media print {
+  html, body { background: none }
+  .masthead { display: none }
+}
+
 .notice { max-width: 40rem; margin: 1rem auto 0 }
 
 .sheet {

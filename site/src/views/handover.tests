@@ -1,0 +1,69 @@
+import test_tabs { BrowserTab, css, open_tab }
+import ../helpers { add_claim, enter, figures, start_with, towns }
+
+with test_tabs
+
+const doubled = "York doubled between 2020 and 2024"
+const record = "Hull hit a 3-year high in 2024"
+
+fn ready_request() -> BrowserTab {
+  tab = start_with(towns)
+  enter(tab, "Units", "reports")
+  enter(tab, "Source", "Police")
+  for text in [doubled, record, "York grew fastest since 2023", "York has the most"] {
+    add_claim(tab, text)
+  }
+
+  for text in [doubled, record] { tab.click("Approve: {text}") }
+  tab
+}
+
+test "the brief has the approved claims with their rows, and the rest apart" {
+  tab = ready_request()
+  tab.click("Brief for the desk")
+  expect tab.is_visible("2 of 4 claims approved")
+  expect tab.texts(css(".paper dd")) == ["2018 to 2024", "reports", "Police"]
+  expect tab.texts(css(".statement h2")) == [doubled, record]
+  expect figures(tab, ".headline", 4) == ["York|40|90|+125%"]
+  expect figures(tab, ".statement:not(.headline)", 2) == ["2022|100", "2023|120", "2024|135"]
+  expect tab.texts(css(".headline .callout")) == ["40", "90"]
+  expect tab.texts(css(".refused h3"))
+    == ["York grew fastest between 2023 and 2024", "York ranked highest in 2024"]
+  expect figures(tab, ".refused", 2) == ["Hull|135", "York|90"]
+  tab.click("Copy as text")
+  expect (tab.copied() else "").contains("THE CHART SHOULD SAY\n\n{doubled}")
+}
+
+test "another approved claim can be the headline, until it loses its approval" {
+  tab = ready_request()
+  tab.click("More for: {record}")
+  tab.click("Make it the headline")
+  tab.click("Brief for the desk")
+  expect tab.texts(css(".statement h2")) == [record, doubled]
+  tab.click("Check the claims")
+
+  // The figure is still being typed when the reporter turns to the brief.
+  tab.type("Hull in 2023", "121")
+  tab.click("Brief for the desk")
+  expect tab.texts(css(".statement h2")) == [doubled]
+}
+
+test "a brief can't be sent until it has what the desk needs" {
+  tab = start_with(towns)
+  tab.click("Brief for the desk")
+  expect tab.is_visible(
+    "Before it can be sent, it needs the units, a source and an approved claim."
+  )
+  expect tab.is_disabled("Copy as text") and tab.is_disabled("Print")
+  expect tab.is_visible("No claim is approved, so there's nothing to draw yet.")
+}
+
+test "both sides of a request fit a phone" {
+  tab = open_tab("/")
+  tab.resize(360, 740)
+  expect not tab.overflows_horizontally(css("html"))
+  tab.click("Open the example: Bike theft")
+  expect not tab.overflows_horizontally(css("html"))
+  tab.click("Brief for the desk")
+  expect not tab.overflows_horizontally(css("html"))
+}

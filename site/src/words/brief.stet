@@ -1,0 +1,120 @@
+// What the graphics desk receives.
+import ../rules/request { Claim, Request }
+import ../rules/statement { Statement }
+import ./figures { capitalized }
+import ./finding { Finding }
+import ./layout
+
+pub data Brief {
+  title: Text,
+  // Each is a label and what the reporter gave for it.
+  facts: List<(Text, Text)>,
+  // The line under a chart's headline.
+  subtitle: Text,
+  source: Text,
+  notes: Text,
+  // The approved claims, with the headline first.
+  statements: List<Item>,
+  // The rest, so that the desk knows what the chart mustn't say.
+  held_back: List<Item>,
+  gaps: List<Text>,
+  // What has to be filled in before the brief can be sent.
+  lacking: List<Text>,
+}
+
+pub data Item { key id: Int, statement: Statement, found: Finding }
+
+pub fn draw_up(request: Request) -> Brief {
+  (details, units, period) = (request.details, request.sheet.units, period_of(request))
+  facts: List<(Text, Text)> = [
+    ("Reporter", details.reporter),
+    ("Deadline", details.deadline),
+    ("Period", period),
+    ("Units", units.label),
+    ("Source", details.source),
+  ]
+
+  Brief {
+    title: capitalized(request.title()),
+    facts: facts.filter(((_, given)) => not given.is_blank()),
+    subtitle: capitalized(
+      [units.measure, units.label, if request.sheet.is_dated() { Text("") } else { period }]
+        .filter(part => not part.is_blank())
+        .join(", ")
+    ),
+    source: details.source.trim(),
+    notes: details.notes.trim(),
+    statements: request.approved()
+      .map(entry => item(entry, request))
+      .sorted_by(it => it.id != request.headline()?.id),
+    held_back: request.claims
+      .filter(entry => not request.is_approved(entry))
+      .map(entry => item(entry, request)),
+    gaps: layout.gaps(request.sheet),
+    lacking: lacking(request),
+  }
+}
+
+fn item(entry: Claim, request: Request) -> Item {
+  Item {
+    id: entry.id,
+    statement: entry.statement,
+    found: finding.find(entry.statement, request.sheet),
+  }
+}
+
+fn period_of(request: Request) -> Text {
+  sheet = request.sheet
+  if sheet.is_dated() {
+    sheet.cadence.span_label(sheet.stated.first, sheet.stated.last)
+  } else {
+    request.details.as_of
+  }
+}
+
+pub fn lacking(request: Request) -> List<Text> {
+  var found = List<Text>()
+  if request.sheet.units.label.is_blank() { found.push("the units") }
+  if request.details.source.is_blank() { found.push("a source") }
+  if period_of(request).is_blank() { found.push("a period") }
+  if request.approved().is_empty() { found.push("an approved claim") }
+  found
+}
+
+pub const unapproved = "This matches the numbers, but it hasn't been approved."
+
+// The brief without its charts, to paste into an email or a ticket.
+pub fn Brief.text(self) -> Text {
+  var parts: List<Text> = [
+    "CHART REQUEST: {@title}",
+    @facts.map(((label, given)) => "{label}: {given}").join("\n"),
+  ]
+  if not @notes.is_empty() { parts.push("Notes: {@notes}") }
+  parts.push("THE CHART SHOULD SAY")
+  for statement in @statements { parts.push(paragraph(statement.found)) }
+
+  if not @held_back.is_empty() { parts.push("THE CHART SHOULD NOT SAY") }
+  for held in @held_back {
+    parts.push(
+      if held.found.verdict == :confirmed {
+        "{held.found.sentence}\n{unapproved}"
+      } else {
+        paragraph(held.found)
+      }
+    )
+  }
+
+  if not @gaps.is_empty() { parts.push("GAPS IN THE DATA\n{@gaps.join("\n")}") }
+  parts.join("\n\n")
+}
+
+fn paragraph(found: Finding) -> Text {
+  var lines: List<Text> = [found.sentence, found.reason]
+  for caution in found.cautions { lines.push("Careful: {caution}") }
+  if found.exhibit is some(table) {
+    lines.push("  {table.headings.join(" | ")}")
+    for row in table.rows { lines.push("  {row.cells.join(" | ")}") }
+  }
+
+  lines.join("\n")
+}
