@@ -1,18 +1,24 @@
 // A graphics desk's request form, which tests a reporter's claims before anyone draws the chart.
 import icons { Icon }
+import router
 import widgets/dialog
 import widgets/tabs
 import widgets/toasts
+import ./link
 import ./requests
 import ./rules/request { Request }
 import ./views/handover { Handover }
+import ./views/received { Received }
 import ./views/start { Start }
 import ./views/workbench { Workbench }
 
 type Side = form | brief
 
 view Page(request: Int? = none, edit side: Side = :form) at "/" {
-  if request is some(id) and requests.all.get(id) is some(open) {
+  if link.is_brief(router.fragment()) {
+    <Masthead/>
+    <Received fragment={router.fragment()}/>
+  } else if request is some(id) and requests.all.get(id) is some(open) {
     <OpenRequest key={id} id={id} request={open} side={edit @side}/>
   } else {
     <title>"News Chart Request"</title>

@@ -156,4 +156,10 @@ pub fn Request.title(self) -> Text {
   if @sheet.units.measure.is_blank() { "Untitled request" } else { @sheet.units.measure.trim() }
 }
 
+// Whether a request from outside is one that's safe to draw and to go on editing.
+pub fn Request.is_sound(self) -> Bool {
+  ids = @claims.map(entry => entry.id)
+  @sheet.fits() and Set.of(ids).size == ids.size and ids.all(id => id < @next_id)
+}
+
 fn Request.position(self, id: Int) -> Size? { @claims.find_where(entry => entry.id == id) }

@@ -55,6 +55,7 @@ test "a brief can't be sent until it has what the desk needs" {
     "Before it can be sent, it needs the units, a source and an approved claim."
   )
   expect tab.is_disabled("Copy as text") and tab.is_disabled("Print")
+  expect tab.is_disabled("Copy a link for the desk")
   expect tab.is_visible("No claim is approved, so there's nothing to draw yet.")
 }
 
@@ -66,4 +67,32 @@ test "both sides of a request fit a phone" {
   expect not tab.overflows_horizontally(css("html"))
   tab.click("Brief for the desk")
   expect not tab.overflows_horizontally(css("html"))
+}
+
+test "the desk opens a link in another browser, sees the same brief, and can edit a copy" {
+  tab = ready_request()
+  tab.click("Brief for the desk")
+  tab.click("Copy a link for the desk")
+  (_, fragment) = (tab.copied() else "").cut('#')
+  desk = open_tab("/#{fragment else ""}", browser: "desk")
+  expect desk.texts(css(".statement h2")) == [doubled, record]
+  expect desk.texts(css(".paper")) == tab.texts(css(".paper"))
+  desk.click("Edit a copy")
+  expect desk.value("Source") == "Police" and desk.is_checked("Approve: {doubled}")
+}
+
+test "a damaged link says so" {
+  tab = open_tab("/#brief=eyJzaGVldCI6")
+  expect tab.has_text(css("main"), "This link is damaged")
+}
+
+test "the data downloads as it's been corrected, with its gaps" {
+  tab = start_with(towns)
+  enter(tab, "York in 2018", "1,030")
+  tab.click("Brief for the desk")
+  tab.click("Data as CSV")
+  expect tab.downloads()[0].text().trim_prefix("\u{feff}").lines() == [
+    "Year,York,Hull", "2018,1030,80", "2019,,", "2020,40,90", "2021,70,n/a", "2022,60,100",
+    "2023,70,120", "2024,90,135", "Population,2000,9000",
+  ]
 }

@@ -1,4 +1,6 @@
-// Lays a whole table out in rows and columns, for the grid that edits it.
+// Lays a whole table out in rows and columns, for the grid that edits it and for the desk to
+// download.
+import csv
 import fields
 import ../rules/amount
 import ../rules/sheet { Sheet, Spot }
@@ -59,6 +61,20 @@ fn text_at(spot: Spot, sheet: Sheet, decimals: Int) -> Text {
       amount.write(number, min_decimals: if spot is :population(_) { 0 } else { decimals })
     :other(text) => text
   }
+}
+
+// Figures lose their commas, so that a charting tool takes them for numbers. Excel needs the
+// byte-order mark to show accents.
+pub fn Layout.csv(self) -> Text {
+  var writer = csv.Writer.for_people(',')
+  writer.write_row(@headings)
+  for line in @lines {
+    figures_only =
+      line.cells.map(cell => if amount.read(cell) is none { cell } else { cell.replace(",", "") })
+    writer.write_row([line.label].list() + figures_only)
+  }
+
+  "\u{feff}{writer.take_text()}"
 }
 
 // Says which figures are missing, a series at a time.
