@@ -21,7 +21,7 @@ pub data Plot {
 
 pub data Mark { at: F64, label: Text }
 pub data Point { x: F64, y: F64 }
-pub data Callout { point: Point, label: Text, is_against: Bool }
+pub data Callout { point: Point, label: Text, is_against: Bool, is_below: Bool = false }
 pub data Gap { left: F64, width: F64 }
 
 // `low`, `high` and `step` are in an Amount's units.
@@ -53,7 +53,7 @@ pub fn plot(statement: Statement, sheet: Sheet) -> Plot {
       x: frame.x(first + from + offset),
       y: frame.y(values[from + offset]?.units else panic("a run has no gaps")),
     })),
-    callouts: callouts(statement, frame, style, sheet),
+    callouts: spread(callouts(statement, frame, style, sheet)),
     gaps: stretches(values, false).map(((from, to)) => Gap {
       left: F64(from) * frame.band(),
       width: F64(to - from) * frame.band(),
@@ -90,7 +90,7 @@ fn frame_for(first: Int, last: Int, heights: [Int], sheet: Sheet) -> Frame {
   (least, most) = (heights.min() else 0, heights.max() else one)
   is_close_up = sheet.units.kind != :total and most < 2 * least and least < most
   (low, high) = (if is_close_up { least } else { min(least, 0) }, max(most, 0))
-  step = round_step(max((high - low).ceil_div(4), 1))
+  step = round_step(max((high - low).ceil_div(5), 1))
   bottom = low.floor_div(step) * step
   Frame { first, last, low: bottom, high: max(high.ceil_div(step) * step, bottom + step), step }
 }
@@ -119,7 +119,9 @@ fn short(units: Int) -> Text {
 // They're counted back from the latest period, which always has its label.
 fn period_marks(frame: Frame, sheet: Sheet) -> List<Mark> {
   room = if sheet.cadence == :yearly { 6 } else { 4 }
-  step = (frame.last - frame.first + 1).ceil_div(room)
+  least = (frame.last - frame.first + 1).ceil_div(room)
+  year = sheet.cadence.per_year
+  step = if least > year { least.ceil_div(year) * year } else { least }
   List
     .filled_by((frame.last - frame.first) / step + 1, count => {
       period = frame.last - count * step
@@ -173,5 +175,18 @@ fn callouts(statement: Statement, frame: Frame, style: Style, sheet: Sheet) -> L
     :figure(_, period) = reading.spot else return none
     point = Point { x: frame.x(period), y: frame.y((try reading.amount).units) }
     Callout { point, label: style.reading(reading), is_against: against.has(reading) }
+  })
+}
+
+// Where two labels would overlap, the lower point's goes under it.
+fn spread(callouts: [Callout]) -> List<Callout> {
+  callouts.map(callout => {
+    (x, y) = (callout.point.x, callout.point.y)
+    is_below = callouts.any(
+      other => (other.point.y, other.point.x) < (y, x)
+        and y - other.point.y < 15
+        and (other.point.x - x).abs() < 15
+    )
+    Callout { ..callout, is_below }
   })
 }

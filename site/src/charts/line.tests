@@ -48,3 +48,12 @@ test "every point is inside the plot" (values: [Amount?; 3], is_rate: Bool) {
   expect drawn.runs.all(run => run.all(point => 0 <= point.x <= 100 and 0 <= point.y <= 100))
   expect drawn.runs.sum(run => run.size) == values.count(value => value is not none)
 }
+
+test "labels that are close together go on opposite sides of the line" {
+  drawn = plot(
+    about("A", :record(2024, :ever, highest)),
+    sheet_of("Year,A | 2000,1 | 2023,100 | 2024,99"),
+  )
+  expect drawn.callouts.map(callout => (callout.label, callout.is_below))
+    == [("99", true), ("100", false)]
+}

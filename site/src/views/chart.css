@@ -9,7 +9,7 @@
   print-color-adjust: exact;
 }
 
-.line { display: grid; gap: 1.6rem; padding: 1.5rem 0.75rem 0 0 }
+.line { display: grid; gap: 1.6rem; padding: 1.5rem 1.5rem 0 0 }
 .line:not(:has(.key)) { padding-bottom: 1.5rem }
 .plot { position: relative; height: var(--chart-height, 10rem) }
 .plot > * { position: absolute }
@@ -43,6 +43,7 @@ polyline {
   color: var(--doubt);
 }
 
+.gap:empty { min-width: 3px; background: color-mix(in srgb, var(--doubt) 40%, transparent) }
 .gap span { position: absolute; padding: 0.3rem 0; background: var(--paper); font-weight: 600; writing-mode: vertical-rl }
 
 .callout {
@@ -66,6 +67,8 @@ polyline {
   -webkit-text-stroke: 4px var(--paper);
   paint-order: stroke;
 }
+
+.callout.below span { bottom: auto; top: 100%; translate: -50% 0.1rem }
 
 .panel {
   display: grid;

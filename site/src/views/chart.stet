@@ -41,6 +41,7 @@ view Line(plot: Plot, name: Str) {
         <div
           class="callout"
           class.against={callout.is_against}
+          class.below={callout.is_below}
           style.left="{callout.point.x}%"
           style.top="{callout.point.y}%"
         >

@@ -26,7 +26,7 @@ pub view Composer(
         aria-label={label}
         value={edit @text}
         autocomplete="off"
-        placeholder="Type a claim as you'd write it in a headline"
+        placeholder="Type a headline claim"
       />
       <button class="primary" disabled={@attempt is not :read(_)}>{button}</button>
     </div>

@@ -96,3 +96,10 @@ test "the data downloads as it's been corrected, with its gaps" {
     "2023,70,120", "2024,90,135", "Population,2000,9000",
   ]
 }
+
+test "the figures that contradict a claim are all in sight on a phone" {
+  tab = open_tab("/")
+  tab.resize(360, 740)
+  tab.click("Open the example: Bike theft")
+  expect not tab.overflows_horizontally(css(".claim.open .exhibit"))
+}

@@ -54,7 +54,9 @@ pub view PasteForm(button: Str, on.table: Sheet, children: view(Sheet)) {
         :unreadable(reason) => <p class="danger">{reason}</p>
         :read(pasted) => {
           <p><strong>{summary(pasted.sheet)}</strong></p>
-          for note in pasted.notes + layout.gaps(pasted.sheet) { <p class="muted">{note}</p> }
+          for at, note in pasted.notes + layout.gaps(pasted.sheet) key at {
+            <p class="muted">{note}</p>
+          }
           children(pasted.sheet)
         }
       }

@@ -25,6 +25,12 @@
 .exhibit { font-size: 0.85rem; font-variant-numeric: tabular-nums }
 .exhibit :global(:is(td, th)) { height: 1.8rem; padding-block: 0 }
 .exhibit :global(tr:has(.subject)) { --row-background: color-mix(in srgb, var(--subject) 9%, var(--paper)) }
+
+/* A figure that's scrolled out of sight isn't shown, so these tables shrink to fit. */
+.exhibit :global(table) { min-width: 0 !important; table-layout: auto !important }
+.exhibit :global(:is(col, th, td)) { width: auto !important; min-width: 0 !important }
+.exhibit :global(:is(th, th *, td:first-child)) { white-space: normal }
+
 .subject { font-weight: 700 }
 
 @media screen {

@@ -7,7 +7,7 @@ import ../rules/evidence { Entry, Reading }
 import ../rules/sheet { Sheet, Spot, Units }
 import ../rules/statement { Check, Stated }
 
-// How one claim's figures are written, so that its sentence, its table and its chart all agree.
+// How one claim's figures are written.
 pub data Style {
   units: Units,
   decimals: Int,

@@ -40,7 +40,7 @@ test "points that are called a percent are shown both ways" {
 test "a confirmed record has every year, and a rejected one just those that contradict it" {
   expect told(towns, "York", :record(2024, :last(3), highest)) == [
     "Checks out",
-    "2024 (90) leads 3 years. Next comes 2023 (70).",
+    "2024 (90) is the highest in 3 years. Next comes 2023 (70).",
     "Year|York",
     "2022|60",
     "2023|70",
@@ -49,7 +49,7 @@ test "a confirmed record has every year, and a rejected one just those that cont
   expect told(towns, "York", :record(2023, :ever, highest))
     == ["It's a tie", "2023 (70) only ties with 2021 (70).", "Year|York", "2021|70", "2023|70"]
   expect told(towns, "York", :record(2023, :ever, joint_highest))[1]
-    == "2023 (70) leads 4 years. It's level with 2021 (70)."
+    == "2023 (70) is the highest in 4 years. It's level with 2021 (70)."
 }
 
 test "missing figures are named" {
@@ -79,5 +79,15 @@ test "a streak has each of its steps" {
     "Year|Year before|Hull|Change",
     "2023|100|120|+20%",
     "2024|120|135|+12.5%",
+  ]
+}
+
+test "a ranking that holds names the runner-up" {
+  expect told(towns, "York", :fastest(between(2020, 2024), highest)) == [
+    "Checks out",
+    "York (+125%) is the fastest of 2. Next comes Hull (+50%).",
+    "Name|2020|2024|Change",
+    "York|40|90|+125%",
+    "Hull|90|135|+50%",
   ]
 }

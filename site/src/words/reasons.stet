@@ -25,12 +25,13 @@ pub fn for_confirmed(check: Check, evidence: Evidence, style: Style, sheet: Shee
       }
 
       field = if check is :record(_, _, _) {
-        "{count + 1} {sheet.cadence.noun}s"
+        "in {count + 1} {sheet.cadence.noun}s"
       } else {
-        "the {count + 1}"
+        "of {count + 1}"
       }
 
-      "{ours} leads {field}. {link} {standing(check, nearest, style, sheet)}."
+      best = if check is :fastest(_, _) { "fastest" } else { check.direction().extreme }
+      "{ours} is the {best} {field}. {link} {standing(check, nearest, style, sheet)}."
     }
   }
 }
