@@ -3,6 +3,7 @@
 import ../rules/amount { Mark }
 import ../rules/period { Cadence, Period, Span }
 import ../rules/sheet { Cell, Series, Sheet, Units }
+import ./population
 import ./rows { Unreadable }
 
 // `notes` tell the reporter about everything that was guessed, rounded or left out.
@@ -44,6 +45,11 @@ fn refuse(reason: Str) -> never fails Unreadable { fail Unreadable { reason } }
 
 fn upright(table: List<List<Text>>) -> Upright fails Unreadable {
   columns = rows.transposed(table)
+  if columns.size > 2 and is_named(table[0][0], ["rank", "id", "code", "#"]) {
+    rest = upright(rows.transposed(columns[1..]))
+    return Upright { ..rest, skipped: [table[0][0]].list() + rest.skipped }
+  }
+
   if cadence_of(table[0][..1]) is not none { refuse(no_headings) }
   if unstack(columns) is some(wide) { return wide }
 
@@ -104,7 +110,7 @@ fn undated(columns: [List<Text>]) -> Upright fails Unreadable {
   numeric = columns[1..].filter(
     column => has_figures(column) and not is_named(column[0], ["year", "rank", "id", "code"])
   )
-  figures = numeric.first_where(column => not is_population(column[0]))
+  figures = numeric.first_where(column => not population.is_heading(column[0]))
     else numeric.first()
     else refuse(no_figures)
   if amount.read(figures[0]) is not none { refuse(no_headings) }
@@ -112,7 +118,7 @@ fn undated(columns: [List<Text>]) -> Upright fails Unreadable {
   var table = [columns[0], [Text("")].list() + figures[1..].list()].list(), skipped = List<Text>()
   for column in columns[1..] {
     if column == figures { continue }
-    if is_population(column[0]) { table.push(column) } else { skipped.push(column[0]) }
+    if population.is_heading(column[0]) { table.push(column) } else { skipped.push(column[0]) }
   }
 
   Upright { cadence: :undated, rows: table, measure: figures[0], skipped }
@@ -135,10 +141,14 @@ fn fill_sheet(edit table: Upright, mark: Mark) -> Sheet fails Unreadable {
 
       periods.push(period)
       for at, name in names { series[name].cells[period] = Cell(row[at + 1], mark: mark) }
-    } else if is_population(row[0]) and not has_populations {
+    } else if not has_populations and population.scale_of(row[0]) is some(scale) {
       has_populations = true
-      for at, name in names { series[name].population = Cell(row[at + 1], mark: mark) }
-    } else if row[0].is_empty() or row[0][0].is_digit() {
+      for at, name in names {
+        series[name].population = population.read(row[at + 1], scale, mark)
+      }
+    } else if row[0].is_empty() {
+      refuse("One set of figures has no {table.cadence.noun}. Give it one, or take it out.")
+    } else if row[0][0].is_digit() {
       // To leave this out could hide the very figure that beats a record.
       refuse(
         "“{row[0]}” doesn't read as a {table.cadence.noun} like the others. Write it as they are, or take it out."
@@ -153,7 +163,7 @@ fn fill_sheet(edit table: Upright, mark: Mark) -> Sheet fails Unreadable {
     last: periods.max() else refuse(no_figures),
   }
 
-  result_sheet = Sheet {
+  filled = Sheet {
     cadence: table.cadence,
     series,
     covered,
@@ -165,13 +175,13 @@ fn fill_sheet(edit table: Upright, mark: Mark) -> Sheet fails Unreadable {
     refuse(no_figures)
   }
 
-  if not result_sheet.fits() {
+  if not filled.fits() {
     refuse(
       "That's too much for one chart. The limit is {period.max_periods.with_commas()} periods and {sheet.max_cells.with_commas()} figures."
     )
   }
 
-  result_sheet
+  filled
 }
 
 fn period_of(cadence: Cadence, label: Str) -> Period? {
@@ -194,11 +204,6 @@ fn empty_series(names: [Text]) -> Map<Text, Series> fails Unreadable {
 
 fn is_named(label: Str, names: [Str]) -> Bool {
   names.any(name => label.equals_no_case_ascii(name))
-}
-
-fn is_population(label: Str) -> Bool {
-  first_word = label.lower_ascii().cut_in(ascii_set(" .,(")).0
-  is_named(first_word, ["population", "pop", "residents", "inhabitants"])
 }
 
 // "1,234" could be either, so the figures that can only be read one way decide.

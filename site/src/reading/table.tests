@@ -93,3 +93,19 @@ test "any table is either read or refused" (lines: List<List<Word>>) {
   pasted = read(text) catch _ { return }
   expect pasted.sheet.fits()
 }
+
+test "populations in thousands or millions are turned into people" {
+  heading = each("Population (000s),1500", "Pop. in millions,1.5", "Population mid-2000,1500000")
+  expect read("Year,Leeds\n2020,9\n{heading}").sheet.amount(:population("Leeds")) == 1_500_000
+}
+
+test "a population's density or growth isn't a population" {
+  pasted = read("City,Thefts,Population density\nLeeds,9,1400")
+  expect pasted.sheet.amount(:population("Leeds")) is none
+  expect pasted.notes == ["Left out “Population density”."]
+}
+
+test "a column of ranks or codes isn't taken for the names" {
+  pasted = read("Rank,City,Thefts\n1,Leeds,9\n2,York,4")
+  expect pasted.sheet.series.keys() == ["Leeds", "York"] and pasted.notes == ["Left out “Rank”."]
+}
