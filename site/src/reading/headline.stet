@@ -8,8 +8,8 @@ import ../rules/statement {
 }
 import ./phrase { Phrase, Unclear, unclear }
 
-const rising = "rose rise rises risen rising up grew grow grows grown growing growth increase increased increases increasing climbed jumped soared surged higher"
-const falling = "fell fall falls fallen falling down dropped drop drops dropping decline declined declining decrease decreased shrank shrinking plunged lower"
+const rising = "rose rise rises risen rising up grew grow grows grown growing growth increase increased increases increasing climb climbs climbed jump jumps jumped soar soars soared surge surges surged higher"
+const falling = "fell fall falls fallen falling down dropped drop drops dropping decline declined declining decrease decreased shrank shrinking plunge plunges plunged lower"
 const high = "highest high most top tops leads biggest largest peak peaked"
 const low = "lowest low least fewest bottom smallest"
 
@@ -23,6 +23,13 @@ pub fn read(text: Str, sheet: Sheet) -> Statement fails Unclear {
       or said.has_any("second third fourth fifth 2nd 3rd")
         and said.has_any("{high} {low} fastest") {
     unclear("Only first and last places can be checked.")
+  }
+
+  if said.has_any("since")
+      and said.from is none
+      and said.length is none
+      and not said.has_any("records") {
+    unclear("Say since when, with a date that's written as the table's are.")
   }
 
   check = check_of(said, sheet)
@@ -56,13 +63,18 @@ fn check_of(said: Phrase, sheet: Sheet) -> Check fails Unclear {
     return record_or_rank(said, lead_of(said, end), sheet)
   }
 
+  // "A record number" is a high.
+  if movement is none and said.has_any("record") {
+    return record_or_rank(said, lead_of(said, :up), sheet)
+  }
+
   direction =
     movement else unclear("Try a word such as doubled, rose, fell, fastest, highest or record.")
   if said.has_any("every each straight consecutive running row") {
     return :streak(interval_of(said, sheet), direction)
   }
 
-  if said.has_any("times record") {
+  if said.has_any("times twice fold record") {
     unclear("Try doubled, tripled, quadrupled, halved or a percentage.")
   }
 
@@ -86,7 +98,7 @@ fn lead_of(said: Phrase, direction: Direction) -> Lead {
 }
 
 fn multiple_of(said: Phrase) -> Multiple? {
-  if said.has_any("doubled double doubles doubling twice twofold") { return :doubled }
+  if said.has_any("doubled double doubles doubling twofold") { return :doubled }
   if said.has_any("tripled triple triples trebled threefold") { return :tripled }
   if said.has_any("quadrupled quadruple quadruples fourfold") { return :quadrupled }
   if said.has_any("halved halve halves") or said.has_any("half") and not said.has_any(rising) {
@@ -98,7 +110,10 @@ fn multiple_of(said: Phrase) -> Multiple? {
 
 fn record_or_rank(said: Phrase, lead: Lead, sheet: Sheet) -> Check fails Unclear {
   at = said.to else sheet.stated.last
-  length = said.length else said.from.map(from => at - from)
+
+  // "The most last year" says when, and not how far back to look.
+  reach_said = said.length else said.from.map(from => at - from)
+  length = if reach_said == 1 and said.has_any("last") { none } else { reach_said }
   is_record = length is not none
     or said.has_any("record records ever time peak peaked")
     or sheet.series.size == 1

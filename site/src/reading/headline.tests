@@ -30,6 +30,16 @@ test "changes" {
   expect heard("York rose by about a third") == "York rose roughly 33% between 2010 and 2024"
 }
 
+test "a change on the year before" {
+  text = each(
+    "York up 9% year-on-year",
+    "York soars 9% compared with 2023",
+    "York rose 9% in 2024 compared to 2023",
+    "York up 9% since last year",
+  )
+  expect heard(text) == "York rose 9% between 2023 and 2024"
+}
+
 test "streaks" {
   text = each(
     "York rose for the fifth straight year",
@@ -49,6 +59,12 @@ test "records" {
   expect heard(text) == "York hit a 10-year high in 2024"
   expect heard(each("York at an all-time low in 2020", "York lowest on record in 2020"))
     == "York hit a record low in 2020"
+  ever = each(
+    "York sees record numbers",
+    "York has never been higher",
+    "York highest since records began",
+  )
+  expect heard(ever) == "York hit a record high in 2024"
   expect heard("York matched its record high") == "York matched a record high in 2024"
 }
 
@@ -56,6 +72,7 @@ test "rankings" {
   expect heard("York is the fastest-growing city") == "York grew fastest between 2010 and 2024"
   expect heard("York fell joint fastest since 2020")
     == "York fell joint fastest between 2020 and 2024"
+  expect heard("York had the most last year") == "York ranked highest in 2024"
   expect heard("New York has the most") == "New York ranked highest in 2024"
   expect heard("York had the most in total in 2019") == "York ranked highest in total in 2019"
   expect heard(each("York has fewest per 1,000 people", "York has the lowest rate"))
@@ -86,6 +103,8 @@ test "what can't be checked is refused, and isn't read as something that can" {
     "York doubled between 2020 and 2015",
     "York rose and fell",
     "York rose five times",
+    "York rose 30-fold",
+    "York doubled since the pandemic",
     "York highest in 1 year",
     "York rose in 7 months",
     "York hit a record high of 90",

@@ -28,6 +28,12 @@ pub data Phrase {
 // `choices` are separated by spaces.
 pub fn Phrase.has_any(self, choices: Str) -> Bool { choices.words().any(word => @words.has(word)) }
 
+// Other ways of saying what's understood below.
+const rephrasings: List<(Text, Text)> = [
+  ("compared with", "from"), ("compared to", "from"), ("year on year", "in a year"), ("year over year", "in a year"),
+  ("over the", "in the"), ("over a decade", "in a decade"), ("never been higher", "record high"), ("never been lower", "record low"),
+]
+
 pub fn read(text: Str, sheet: Sheet) -> Phrase fails Unclear {
   var rest = spaced(text)
   var phrase = Phrase { series: take_series(edit rest, sheet) }
@@ -42,6 +48,7 @@ pub fn read(text: Str, sheet: Sheet) -> Phrase fails Unclear {
     rest = rest.replace_first(spaced(sheet.units.label), " ")
   }
 
+  for (usual, plain) in rephrasings { rest = rest.replace(" {usual} ", " {plain} ") }
   phrase.hedge = take_hedge(edit rest)
 
   words = rest.words().map(word => Text(word))
@@ -105,8 +112,7 @@ fn take_series(edit rest: Text, sheet: Sheet) -> Text fails Unclear {
 
 fn take_hedge(edit rest: Text) -> Hedge {
   // "over five years" is a stretch of time, and "over 5%" is a size.
-  sizes = rest.replace(" over the ", " in the ").replace(" over a decade", " in a decade")
-  words = sizes.words().list()
+  words = rest.words().list()
   is_over = words.find("over") is some(at)
     and not words[at + 1..min(at + 3, words.size)].any(word => unit_of(word) is not none)
   hedge: Hedge = if rest.contains(" more than ") or is_over {
@@ -163,6 +169,7 @@ fn Phrase.take_length(edit self, words: [Text], cadence: Cadence) -> Int? fails 
 
   @length = months * cadence.per_year / 12
   if used == 3 { @words.push(words[1]) }
+  if words[0] == "last" { @words.push(words[0]) }
   used
 }
 
