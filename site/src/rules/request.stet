@@ -1,6 +1,7 @@
 // A chart request: the table, the claims about it, and which of those have been approved.
 import json { Json }
-import ./evidence { Evidence, gather }
+import ./amount { Amount }
+import ./evidence { Evidence, Reading, gather }
 import ./judge { judge }
 import ./promises { evidence_is_from_the_table, is_in }
 import ./sheet { Cell, Sheet, Spot }
@@ -53,6 +54,13 @@ spec fn is_current(evidence: Evidence, sheet: Sheet) -> Bool {
   is_in(sheet, evidence.subject) and every entry in evidence.others { is_in(sheet, entry) }
 }
 
+spec fn rests_on(evidence: Evidence, spot: Spot, amount: Amount?) -> Bool {
+  reading = Reading { spot, amount }
+  evidence.subject.figure == reading
+    or evidence.subject.base == reading
+    or any entry in evidence.others { entry.figure == reading or entry.base == reading }
+}
+
 // Takes a changed table, and withdraws each approval that rested on something that's changed.
 pub fn Request.revise(edit self, take sheet: Sheet) {
   claim @sheet == sheet and @claims.size == old @claims.size
@@ -88,6 +96,15 @@ fn reviewed(entry: Claim, sheet: Sheet) -> Claim {
 }
 
 pub fn Request.set_cell(edit self, spot: Spot, cell: Cell) {
+  // To change a number withdraws each approval that was given on it.
+  claim every i, before in old @claims {
+    if before.approval is :given(evidence)
+        and rests_on(evidence, spot, old @sheet.amount(spot))
+        and @sheet.amount(spot) != old @sheet.amount(spot) {
+      @claims[i].approval == :withdrawn(evidence)
+    }
+  }
+
   var sheet = @sheet
   sheet.set(spot, cell)
   @revise(sheet)
@@ -96,6 +113,10 @@ pub fn Request.set_cell(edit self, spot: Spot, cell: Cell) {
 // Takes a fresh paste of the table, and keeps what the reporter had added to the old one. A claim
 // about years means nothing in a table of months, so a change of cadence drops the claims.
 pub fn Request.replace_table(edit self, take pasted: Sheet) {
+  claim every after in @claims {
+    if after.approval is :given(evidence) { is_current(evidence, @sheet) }
+  }
+
   if pasted.cadence != @sheet.cadence { @claims.clear() }
   pasted.inherit(@sheet)
   @revise(pasted)
