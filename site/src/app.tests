@@ -75,3 +75,33 @@ test "the arrow keys save a figure and move to the next" {
   tab.reload()
   expect tab.value("York in 2020") == "41"
 }
+
+test "nothing that's clicked or typed makes the page panic" {
+  set_time_limit(120s)
+  tab = open_tab("/")
+  tab.click("Open the example: {each("Bike theft", "Jobless rate")}")
+  tab.run_random_steps(80)
+}
+
+test "a request can still be begun when the browser won't save it" {
+  tab = open_tab("/")
+  tab.set_storage_full(true)
+  tab.click("Open the example: River flooding")
+  expect tab.value("Story") == "River flooding"
+}
+
+test "a table of the largest size can be checked" {
+  set_time_limit(120s)
+  years = List.filled_by(50, at => "{1975 + at}").join(",")
+  towns_rows = List.filled_by(
+    400,
+    town => "Town {town}," + List.filled_by(50, at => "{100 + town * at}").join(","),
+  )
+  tab = open_tab("/")
+  tab.paste("Paste your table", "Place,{years}\n{towns_rows.join("\n")}")
+  tab.click("Start the request")
+  tab.paste("New claim", "Town 398 grew fastest")
+  tab.press("enter")
+  expect tab.texts(css(".claim .reason"))
+    == ["Town 398 (+19,502%) is beaten by Town 399 (+19,551%)."]
+}

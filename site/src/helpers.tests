@@ -21,10 +21,11 @@ pub fn grid(tab: BrowserTab) -> List<Text> {
   })
 }
 
-// Types into a field that's saved when it's left.
+// Types into a field, presses Enter and leaves it.
 pub fn enter(tab: BrowserTab, field: Str, text: Str) {
   tab.type(field, text)
   tab.press("enter")
+  tab.press("tab")
 }
 
 pub fn add_claim(tab: BrowserTab, text: Str) { enter(tab, "New claim", text) }

@@ -30,8 +30,9 @@ pub fn Phrase.has_any(self, choices: Str) -> Bool { choices.words().any(word => 
 
 // Other ways of saying what's understood below.
 const rephrasings: List<(Text, Text)> = [
-  ("compared with", "from"), ("compared to", "from"), ("year on year", "in a year"), ("year over year", "in a year"),
-  ("over the", "in the"), ("over a decade", "in a decade"), ("never been higher", "record high"), ("never been lower", "record low"),
+  ("compared with", "from"), ("compared to", "from"), ("year on year", "in a year"),
+  ("year over year", "in a year"), ("over the", "in the"), ("over a decade", "in a decade"),
+  ("never been higher", "record high"), ("never been lower", "record low"),
 ]
 
 pub fn read(text: Str, sheet: Sheet) -> Phrase fails Unclear {

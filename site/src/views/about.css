@@ -7,4 +7,4 @@
 
 .full { grid-column: 1 / -1 }
 
-input, select, textarea { width: 100%; background-color: var(--paper) }
+.fields :global(:is(input, select, textarea)) { width: 100%; background-color: var(--paper) }

@@ -3,6 +3,7 @@ import widgets/menus
 import ../requests
 import ../rules/request { Details }
 import ../rules/sheet { Kind, Sheet, Units }
+import ./field { Field }
 
 pub view About(id: Int, sheet: Sheet, details: Details) {
   fn set_units(make_change: pure fn(edit Units)) {
@@ -16,17 +17,17 @@ pub view About(id: Int, sheet: Sheet, details: Details) {
   <div class="fields">
     <label>
       "What's measured"
-      <input
-        value={sheet.units.measure}
-        on.change={set_units(units => units.measure = value.trim())}
+      <Field
+        saved={sheet.units.measure}
+        on.typed={set_units(units => units.measure = value.trim())}
         placeholder="bike thefts"
       />
     </label>
     <label>
       "Units"
-      <input
-        value={sheet.units.label}
-        on.change={set_units(units => units.set_label(value))}
+      <Field
+        saved={sheet.units.label}
+        on.typed={set_units(units => units.set_label(value))}
         placeholder="reports, £ or %"
       />
     </label>
@@ -99,12 +100,12 @@ view PeriodField(id: Int, sheet: Sheet) {
   fn save(text: Str) {
     typed = if text.is_blank() { some(sheet.covered) } else { sheet.cadence.read_span(text) }
     stated = typed else {
-      @refused = (text, "That doesn't read as a period, so it's still {@saved}.")
+      @refused = (text, "That doesn't read as a period yet. For now it's {@saved}.")
       return
     }
 
     if not Sheet { ..sheet, stated }.fits() {
-      @refused = (text, "That's too long for one chart, so it's still {@saved}.")
+      @refused = (text, "That's too long for one chart. For now it's {@saved}.")
       return
     }
 
@@ -114,13 +115,13 @@ view PeriodField(id: Int, sheet: Sheet) {
 
   <label>
     "Period"
-    <input
+    <Field
       aria-label="Period"
       aria-invalid={@refused is not none}
-      value={@refused?.0 else @saved}
-      on.change={save(value)}
+      saved={@refused?.0 else @saved}
+      on.typed={save(value)}
     />
-    if @refused is some((_, reason)) { <small class="danger" role="alert">{reason}</small> }
+    if @refused is some((_, reason)) { <small class="danger">{reason}</small> }
   </label>
 }
 

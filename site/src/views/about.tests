@@ -25,7 +25,7 @@ test "a longer period adds rows for the years that the table lacks" {
 test "a period that can't be read is explained, and a blank one is the whole table" {
   tab = start_with(towns)
   enter(tab, "Period", "recent years")
-  expect tab.is_visible("That doesn't read as a period, so it's still 2018 to 2024.")
+  expect tab.is_visible("That doesn't read as a period yet. For now it's 2018 to 2024.")
   expect tab.value("Period") == "recent years"
   enter(tab, "Period", "")
   expect tab.value("Period") == "2018 to 2024" and tab.count(css(".fields .danger")) == 0

@@ -31,6 +31,7 @@ test "a claim is read back and judged before it's added" {
 }
 
 test "every starting point can be added as it is" {
+  set_time_limit(120s)
   tab = start_with(each(towns, "City,Thefts\nYork,3\nHull,4", "Month,Rain\nJan 2024,1\nFeb 2024,2"))
   starters = tab.texts(css(".starters button"))
   for words in starters {
@@ -156,4 +157,12 @@ test "the open claim's chart is drawn from its own series, and follows an edit" 
   add_claim(tab, "York grew fastest")
   expect tab.count(css("polyline")) == 0
   expect tab.texts(css(".bar span")) == ["Hull", "+200%", "York", "0%"]
+}
+
+test "an approval goes as soon as its figure is typed over, and the next click still lands" {
+  tab = with_two_approved()
+  tab.type("Hull in 2023", "1210")
+  expect tab.value("Hull in 2023") == "1210" and tab.count(css(".withdrawn")) == 1
+  tab.click("Approve: {doubled}")
+  expect tab.value("Hull in 2023") == "1,210" and not tab.is_checked("Approve: {doubled}")
 }

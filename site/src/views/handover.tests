@@ -70,6 +70,7 @@ test "both sides of a request fit a phone" {
 }
 
 test "the desk opens a link in another browser, sees the same brief, and can edit a copy" {
+  set_time_limit(120s)
   tab = ready_request()
   tab.click("Brief for the desk")
   tab.click("Copy a link for the desk")

@@ -11,7 +11,7 @@
 .numbers :global(td) { height: 2.1rem; padding-block: 0; font-variant-numeric: tabular-nums }
 .numbers :global(td:has(input)) { padding: 0 }
 
-input {
+.figure {
   width: 100%;
   padding-inline: 0.6rem;
   height: 2.1rem;
@@ -24,8 +24,8 @@ input {
   text-align: right;
 }
 
-input:hover { background-color: color-mix(in srgb, var(--foreground) 5%, transparent) }
-input::placeholder { font-style: italic }
+.figure:hover { background-color: color-mix(in srgb, var(--foreground) 5%, transparent) }
+.figure::placeholder { font-style: italic }
 
 .missing {
   background-image: repeating-linear-gradient(-45deg, transparent 0 5px, color-mix(in srgb, var(--doubt) 16%, transparent) 5px 7px);

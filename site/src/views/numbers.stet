@@ -8,6 +8,7 @@ import ../rules/statement { Statement }
 import ../words/figures
 import ../words/layout
 import ./columns
+import ./field { Field }
 
 // The figures that `statement` depends on are marked, and so are any that contradict it.
 pub view Numbers(id: Int, sheet: Sheet, statement: Statement?) {
@@ -28,12 +29,13 @@ pub view Numbers(id: Int, sheet: Sheet, statement: Statement?) {
   }
 
   <data_table.Table table={@table} label="The numbers" class="numbers pin-first" cards={false}>
-    view cell(line, field) {
-      column = columns.position_of(field) - 1
+    view cell(line, position) {
+      column = columns.position_of(position) - 1
       if @shown.spots.get(line.number)?.get(column) is some(spot) {
         text = line.cells.get(column) else ""
         is_needed = spot is :figure(_, _) or text != ""
-        <input
+        <Field
+          class="figure"
           id="cell-{line.number}-{column}"
           aria-label={figures.capitalized(figures.name_of(spot, sheet))}
           class.missing={is_needed and sheet.amount(spot) is none}
@@ -41,8 +43,8 @@ pub view Numbers(id: Int, sheet: Sheet, statement: Statement?) {
           class.against={@against.has(spot)}
           placeholder={if is_needed { "missing" } else { "optional" }}
           autocomplete="off"
-          value={text}
-          on.change={save(spot, value)}
+          saved={text}
+          on.typed={save(spot, value)}
           on.keydown.up.prevent={Window.focus("cell-{line.number - 1}-{column}")}
           on.keydown.down.prevent={Window.focus("cell-{line.number + 1}-{column}")}
         />
