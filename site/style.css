@@ -74,6 +74,7 @@ h1, h2, h3 { font-family: var(--font-heading); letter-spacing: -0.01em; margin: 
   text-transform: uppercase;
 }
 
+dialog h2 { margin-bottom: 0.9rem; font-size: 1.3rem }
 dialog.roomy { width: min(44rem, 94vw); max-width: none }
 
 /* A verdict's class colors whatever is drawn inside it. */

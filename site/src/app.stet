@@ -53,9 +53,11 @@ view OpenRequest(id: Int, request: Request, edit side: Side) {
         if tab == :form { "Check the claims" } else { "Brief for the desk" }
       }
     </tabs.Tabs>
-    <p class="tally">
-      "{request.approved().size} of {request.claims.size.with_noun("claim", "claims")} approved"
-    </p>
+    if not request.claims.is_empty() {
+      <p class="tally">
+        "{request.approved().size} of {request.claims.size.with_noun("claim", "claims")} approved"
+      </p>
+    }
   </Masthead>
   <main>
     <tabs.Panel id="sides">

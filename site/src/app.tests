@@ -48,6 +48,10 @@ test "a table with more places than years has its places down the side" {
 test "a new table of another shape takes the old one's place" {
   tab = start_with(towns)
   tab.click("Paste a new table")
+  tab.type("Paste your table", "Year,A\n2020,1")
+  tab.click("Cancel")
+  expect grid(tab).size == 8
+  tab.click("Paste a new table")
   tab.type("Paste your table", "Month,Rain\nJan 2024,5.5\nFeb 2024,7")
   tab.click("Replace the table")
   expect grid(tab) == ["Jan 2024|5.5", "Feb 2024|7.0"]

@@ -13,7 +13,7 @@ const sample = "Year\tNorthgate\tHarbor\n2022\t655\t402\n2023\t790\t455\n2024\t8
 // Far more than the largest table that fits.
 const max_file_bytes = 2_000_000
 
-pub view PasteForm(button: Str, on.table: Sheet, children: view(Sheet)) {
+pub view PasteForm(button: Str, on.table: Sheet, children: view(Sheet), other_buttons: view()) {
   var text = ""
   var file_problem: Text? = none
   live attempt = try_reading(@text)
@@ -54,14 +54,15 @@ pub view PasteForm(button: Str, on.table: Sheet, children: view(Sheet)) {
         :unreadable(reason) => <p class="danger">{reason}</p>
         :read(pasted) => {
           <p><strong>{summary(pasted.sheet)}</strong></p>
+          children(pasted.sheet)
           for at, note in pasted.notes + layout.gaps(pasted.sheet) key at {
             <p class="muted">{note}</p>
           }
-          children(pasted.sheet)
         }
       }
     </div>
     <footer>
+      other_buttons()
       <uploads.FileButton
         accept=".csv,.tsv,.txt"
         multiple={false}

@@ -51,7 +51,7 @@ view Earlier() {
 
 view Examples() {
   <section class="examples">
-    <h2>"Three headlines that don't"</h2>
+    <h2>"Three headlines that don't match"</h2>
     <div>
       for example in examples.all {
         <button

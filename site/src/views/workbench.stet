@@ -49,6 +49,9 @@ pub view Workbench(id: Int, request: Request) {
         "A claim keeps its approval only if its figures are the same in the new one."
       </p>
       <PasteForm button="Replace the table" on.table={replace_table(value)}>
+        view other_buttons() {
+          <button type="button" class="ghost" on.click={@is_pasting = false}>"Cancel"</button>
+        }
         view children(pasted) {
           if pasted.cadence != request.sheet.cadence and not request.claims.is_empty() {
             <p class="danger">
