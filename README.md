@@ -44,7 +44,7 @@ The rest is only tested: reading tables and claims, sizes of change, percent and
 |-|-|
 | doubled, tripled, quadrupled, halved | it changed at least that much. Over a tenth more gets a caution |
 | rose 12%, fell 2 points, rose by 300 | the change rounds to that, at its last decimal place that isn't a zero |
-| nearly, roughly | it's at most a tenth short, or within a tenth either way |
+| nearly, roughly | it's at most a tenth short, or within a tenth either way. A change that rounds to it is roughly it too |
 | rose every year | each year is above the one before, and none is missing |
 | highest in ten years | it beats the nine years before it. "Since 2014" in 2024 means the same |
 | a record high | it beats everything earlier in the table, and in the stated period if that's longer |

@@ -79,3 +79,11 @@ test "an approval that's been carried onto other figures doesn't count" {
   altered = saved.replace(`[2021,{"number":10.0000}]`, `[2021,{"number":9}]`)
   expect approved_ids(json.decode<Request>(altered)) == [2, 3]
 }
+
+test "a fresh paste keeps the units, unless it's about something else" {
+  var request = Request(sheet_of("Year,Rent | 2024,£900"))
+  request.replace_table(sheet_of("Year,Rent | 2024,950"))
+  expect (request.sheet.units.measure, request.sheet.units.label) == ("Rent", "£")
+  request.replace_table(sheet_of("Year,Rain | 2024,12"))
+  expect (request.sheet.units.measure, request.sheet.units.label) == ("Rain", "")
+}

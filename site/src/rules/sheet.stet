@@ -99,6 +99,9 @@ pub fn Sheet.set(edit self, spot: Spot, cell: Cell) {
 
 // Carries over what a reporter had filled in on the table that this one replaces.
 pub fn Sheet.inherit(edit self, earlier: Sheet) {
+  // A table that shares no series with the old one is about something else.
+  if not earlier.series.any((name, _) => @series.has(name)) { return }
+
   for name, before in earlier.series {
     if edit @series.get(name) is some(series) {
       series.is_ranked = before.is_ranked
