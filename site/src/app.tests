@@ -109,3 +109,15 @@ test "a table of the largest size can be checked" {
   expect tab.texts(css(".claim .reason"))
     == ["Town 398 (+19,502%) is beaten by Town 399 (+19,551%)."]
 }
+
+test "the list of requests counts each one's approved claims, and leads back to it" {
+  tab = open_tab("/")
+  for story in ["Bike theft", "River flooding"] {
+    tab.click("Open the example: {story}")
+    tab.click("News Chart Request")
+  }
+
+  expect tab.texts(css(".earlier small")) == ["1 of 2 claims approved", "1 of 5 claims approved"]
+  tab.click("Bike theft")
+  expect tab.value("Story") == "Bike theft"
+}

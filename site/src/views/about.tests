@@ -1,5 +1,5 @@
 import test_tabs { css }
-import ../helpers { enter, grid, start_with, towns }
+import ../helpers { add_claim, enter, grid, start_with, towns }
 
 with test_tabs
 
@@ -36,4 +36,12 @@ test "a unit of percent marks the figures as percentages, which have no populati
   enter(tab, "Units", "% of adults")
   expect tab.value("The figures are") == "percentage"
   expect grid(tab).last() == "2024|90|135"
+}
+
+test "figures can be marked as percentages, which then change by points" {
+  tab = start_with("Year,Jobless\n2023,4\n2024,6")
+  add_claim(tab, "rose 2 points")
+  expect tab.count(css(".claim.bad")) == 1
+  tab.type("The figures are", "Percentages")
+  expect tab.count(css(".claim.good")) == 1
 }

@@ -30,6 +30,9 @@ test "the brief has the approved claims with their rows, and the rest apart" {
   expect tab.texts(css(".refused h3"))
     == ["York grew fastest between 2023 and 2024", "York ranked highest in 2024"]
   expect figures(tab, ".refused", 2) == ["Hull|135", "York|90"]
+  expect tab.texts(css(".headline .source")) == ["Source: Police"]
+  expect tab.texts(css(".gaps p"))
+    == ["York has no figure for 2019. Hull has no figure for 2019 and 2021."]
   tab.click("Copy as text")
   expect (tab.copied() else "").contains("THE CHART SHOULD SAY\n\n{doubled}")
 }
@@ -103,4 +106,14 @@ test "the figures that contradict a claim are all in sight on a phone" {
   tab.resize(360, 740)
   tab.click("Open the example: Bike theft")
   expect not tab.overflows_horizontally(css(".claim.open .exhibit"))
+}
+
+test "a ranking that's approved in total reaches the desk with its warning" {
+  tab = start_with(towns)
+  add_claim(tab, "Hull has the most in total")
+  tab.click("Approve: Hull ranked highest in total in 2024")
+  tab.click("Brief for the desk")
+  expect tab.texts(css(".headline .cautions li")) == [
+    "The ranking is different per person. Hull (15.0 per 1,000 people) is beaten by York (45.0 per 1,000 people).",
+  ]
 }
