@@ -93,7 +93,7 @@ pub fn Example.request(self) -> Request {
   }
 
   for text in @claims {
-    request.add(headline.read(text, request.sheet) catch _ {
+    request.add(headline.read(text, request.sheet).statement catch _ {
       panic("an example's claim can be read")
     })
   }

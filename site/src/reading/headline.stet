@@ -13,7 +13,10 @@ const falling = "fell fall falls fallen falling down dropped drop drops dropping
 const high = "highest high most top tops leads biggest largest peak peaked"
 const low = "lowest low least fewest bottom smallest"
 
-pub fn read(text: Str, sheet: Sheet) -> Statement fails Unclear {
+// `unchecked` are the words that played no part in the statement.
+pub data Heard { statement: Statement, unchecked: List<Text> }
+
+pub fn read(text: Str, sheet: Sheet) -> Heard fails Unclear {
   said = phrase.read(text, sheet)
   if said.has_any("not never no nor hasn't haven't didn't isn't wasn't") {
     unclear("Say what did happen, and not what didn't.")
@@ -41,7 +44,7 @@ pub fn read(text: Str, sheet: Sheet) -> Statement fails Unclear {
     unclear("Leave the figure out. The brief will give it.")
   }
 
-  Statement { series: said.series, check }
+  Heard { statement: Statement { series: said.series, check }, unchecked: [] }
 }
 
 fn check_of(said: Phrase, sheet: Sheet) -> Check fails Unclear {

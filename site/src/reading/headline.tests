@@ -8,7 +8,7 @@ const cities = "Year,York,New York,Total | 2010,1,2,3 | 2024,4,5,9"
 // How a claim is read back, or why it can't be.
 fn heard_in(table: Str, text: Str) -> Text {
   sheet = sheet_of(table)
-  sentence.write(read(text, sheet), sheet) catch problem { problem.reason }
+  sentence.write(read(text, sheet).statement, sheet) catch problem { problem.reason }
 }
 
 fn heard(text: Str) -> Text { heard_in(cities, text) }
@@ -150,6 +150,6 @@ test "every sentence that the page writes reads back as the same claim" (choices
 
   for check in checks {
     statement = Statement { series: "New York", check }
-    expect read(sentence.write(statement, sheet), sheet) == statement
+    expect read(sentence.write(statement, sheet), sheet) == Heard { statement, unchecked: [] }
   }
 }

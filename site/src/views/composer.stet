@@ -50,5 +50,5 @@ pub view Composer(
 
 fn try_reading(text: Str, sheet: Sheet) -> Attempt {
   if text.is_blank() { return :blank }
-  :read(headline.read(text, sheet) catch problem { return :unclear(problem.reason) })
+  :read(headline.read(text, sheet).statement catch problem { return :unclear(problem.reason) })
 }

@@ -1,0 +1,1 @@
+// Finds the words of a typed claim that played no part in its reading.
