@@ -38,6 +38,12 @@ These are proved too:
 
 The rest is only tested: reading tables and claims, sizes of change, percent and points, other rankings, growth, streaks, cautions, charts, links and saving. Rankings, growth and streaks are compared with a plain model on generated tables.
 
+## Words that aren't checked
+
+Beside the verdict on a typed claim, the page names the words that played no part in its reading, and says that they weren't checked. It leaves out filler such as "the" and "has", and the words of the measure and the units. The named words don't change the verdict or stop the claim being added.
+
+The limit is that the page goes by keywords, and doesn't know what the other words mean. A named word may make the headline false, as "sharply" or "because of the floods" can. A word that it knows may be meant another way, and then isn't named. So the verdict is only ever on the sentence after "Read as". The words are named while the claim is being typed, and aren't saved with it.
+
 ## What the words mean
 
 | A claim that says | Holds if |

@@ -7,11 +7,8 @@ import ../rules/statement {
   Basis, Check, Direction, Interval, Lead, Length, Multiple, Stated, Statement,
 }
 import ./phrase { Phrase, Unclear, unclear }
-
-const rising = "rose rise rises risen rising up grew grow grows grown growing growth increase increased increases increasing climb climbs climbed jump jumps jumped soar soars soared surge surges surged higher"
-const falling = "fell fall falls fallen falling down dropped drop drops dropping decline declined declining decrease decreased shrank shrinking plunge plunges plunged lower"
-const high = "highest high most top tops leads biggest largest peak peaked"
-const low = "lowest low least fewest bottom smallest"
+import ./terms { falling, high, low, rising }
+import ./unchecked
 
 // `unchecked` are the words that played no part in the statement.
 pub data Heard { statement: Statement, unchecked: List<Text> }
@@ -44,12 +41,15 @@ pub fn read(text: Str, sheet: Sheet) -> Heard fails Unclear {
     unclear("Leave the figure out. The brief will give it.")
   }
 
-  Heard { statement: Statement { series: said.series, check }, unchecked: [] }
+  Heard {
+    statement: Statement { series: said.series, check },
+    unchecked: unchecked.words(said, check, sheet),
+  }
 }
 
 fn check_of(said: Phrase, sheet: Sheet) -> Check fails Unclear {
   movement = direction_of(said, rising, falling)
-  if said.has_any("fastest quickest") {
+  if said.has_any(terms.fastest) {
     return :fastest(interval_of(said, sheet), lead_of(said, movement else :up))
   }
 
@@ -73,9 +73,7 @@ fn check_of(said: Phrase, sheet: Sheet) -> Check fails Unclear {
 
   direction =
     movement else unclear("Try a word such as doubled, rose, fell, fastest, highest or record.")
-  if said.has_any("every each straight consecutive running row") {
-    return :streak(interval_of(said, sheet), direction)
-  }
+  if said.has_any(terms.streak) { return :streak(interval_of(said, sheet), direction) }
 
   if said.has_any("times twice fold record") {
     unclear("Try doubled, tripled, quadrupled, halved or a percentage.")
@@ -94,21 +92,12 @@ fn direction_of(said: Phrase, up: Str, down: Str) -> Direction? fails Unclear {
 }
 
 fn lead_of(said: Phrase, direction: Direction) -> Lead {
-  Lead {
-    direction,
-    is_joint: said.has_any("joint jointly tied ties equal equals equaled equalled matched matches"),
-  }
+  Lead { direction, is_joint: said.has_any(terms.joint) }
 }
 
 fn multiple_of(said: Phrase) -> Multiple? {
-  if said.has_any("doubled double doubles doubling twofold") { return :doubled }
-  if said.has_any("tripled triple triples trebled threefold") { return :tripled }
-  if said.has_any("quadrupled quadruple quadruples fourfold") { return :quadrupled }
-  if said.has_any("halved halve halves") or said.has_any("half") and not said.has_any(rising) {
-    return :halved
-  }
-
-  none
+  named = Multiple.all.first_where(multiple => said.has_any(terms.multiple(multiple)))
+  if named is none and said.has_any("half") and not said.has_any(rising) { :halved } else { named }
 }
 
 fn record_or_rank(said: Phrase, lead: Lead, sheet: Sheet) -> Check fails Unclear {
@@ -117,9 +106,7 @@ fn record_or_rank(said: Phrase, lead: Lead, sheet: Sheet) -> Check fails Unclear
   // "The most last year" says when, and not how far back to look.
   reach_said = said.length else said.from.map(from => at - from)
   length = if reach_said == 1 and said.has_any("last") { none } else { reach_said }
-  is_record = length is not none
-    or said.has_any("record records ever time peak peaked")
-    or sheet.series.size == 1
+  is_record = length is not none or said.has_any(terms.record) or sheet.series.size == 1
   if not is_record { return :rank(at, basis_of(said, sheet), lead) }
 
   need_dates(sheet)
@@ -133,7 +120,7 @@ fn record_or_rank(said: Phrase, lead: Lead, sheet: Sheet) -> Check fails Unclear
 fn basis_of(said: Phrase, sheet: Sheet) -> Basis {
   if sheet.units.kind != :total { return :unsaid }
   if is_per_person(said) or said.has_any("rate") { return :per_person }
-  if said.has_any("total overall") { :in_total } else { :unsaid }
+  if said.has_any(terms.in_total) { :in_total } else { :unsaid }
 }
 
 fn is_per_person(said: Phrase) -> Bool { said.has_any("per") }

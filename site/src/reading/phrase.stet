@@ -5,14 +5,26 @@ import ../rules/period { Cadence, Period }
 import ../rules/sheet { Sheet }
 import ../rules/statement { Hedge }
 import ../words/figures { listed }
+import ./terms
 
 // Why a claim can't be read, in words for the reporter.
 pub data Unclear { reason: Text }
 
 pub fn unclear(reason: Str) -> never fails Unclear { fail Unclear { reason } }
 
+// `people` is the number in "per 1,000 people".
+pub type Meaning = from(Period) | to(Period) | length(Int) | number | people
+
+// Some words that were read as a date, a stretch of time or a number.
+pub data Part { meaning: Meaning, start: Int, end: Int }
+
 pub data Phrase {
   series: Text,
+  // The words of the series' name, the measure and the units.
+  table_words: List<Text>,
+  // Every word but for the name and the measure, and the parts that were found among them.
+  typed: List<Text>,
+  parts: List<Part> = [],
   from: Period? = none,
   to: Period? = none,
   // A stretch of time, such as "ten years", in the table's periods.
@@ -28,16 +40,20 @@ pub data Phrase {
 // `choices` are separated by spaces.
 pub fn Phrase.has_any(self, choices: Str) -> Bool { choices.words().any(word => @words.has(word)) }
 
+pub fn Phrase.describes_table(self, word: Str) -> Bool {
+  @table_words.any(known => known.trim_suffix("s") == word.trim_suffix("s"))
+}
+
 // Other ways of saying what's understood below.
 const rephrasings: List<(Text, Text)> = [
-  ("compared with", "from"), ("compared to", "from"), ("year on year", "in a year"),
-  ("year over year", "in a year"), ("over the", "in the"), ("over a decade", "in a decade"),
-  ("never been higher", "record high"), ("never been lower", "record low"),
+  ("compared with", "from"), ("compared to", "from"), ("over the", "in the"),
+  ("at least", "at-least"), ("never been higher", "record high"),
+  ("never been lower", "record low"),
 ]
 
 pub fn read(text: Str, sheet: Sheet) -> Phrase fails Unclear {
   var rest = spaced(text)
-  var phrase = Phrase { series: take_series(edit rest, sheet) }
+  series = take_series(edit rest, sheet)
 
   // A measure such as "falls in hospital", or a unit such as "cases per month", has words that
   // would be taken for the claim.
@@ -50,19 +66,24 @@ pub fn read(text: Str, sheet: Sheet) -> Phrase fails Unclear {
   }
 
   for (usual, plain) in rephrasings { rest = rest.replace(" {usual} ", " {plain} ") }
-  phrase.hedge = take_hedge(edit rest)
+  var phrase = Phrase {
+    series,
+    table_words: words_of(spaced("{series} {sheet.units.measure} {sheet.units.label}")),
+    typed: words_of(rest),
+    hedge: hedge_of(rest),
+  }
 
-  words = rest.words().map(word => Text(word))
   var at = 0
-  while at < words.size {
-    before = if at > 0 { words[at - 1] } else { "" }
-    at += phrase.take_period(before, words[at..], sheet)
-      else phrase.take_length(words[at..], sheet.cadence)
-      else phrase.take_word(before, words[at..], sheet.cadence)
+  while at < phrase.typed.size {
+    at += phrase.take_period(at, sheet)
+      else phrase.take_length(at, sheet.cadence)
+      else phrase.take_word(at, sheet.cadence)
   }
 
   phrase
 }
+
+fn words_of(text: Str) -> List<Text> { text.words().map(word => Text(word)) }
 
 // Folds the text, and leaves one space round each word, so that whole words can be searched for.
 fn spaced(text: Str) -> Text {
@@ -111,40 +132,35 @@ fn take_series(edit rest: Text, sheet: Sheet) -> Text fails Unclear {
   named.first() else unclear("Say who it's about. The table has {listed(sheet.series.keys())}.")
 }
 
-fn take_hedge(edit rest: Text) -> Hedge {
+fn hedge_of(rest: Str) -> Hedge {
   // "over five years" is a stretch of time, and "over 5%" is a size.
   words = rest.words().list()
   is_over = words.find("over") is some(at)
     and not words[at + 1..min(at + 3, words.size)].any(word => unit_of(word) is not none)
-  hedge: Hedge = if rest.contains(" more than ") or is_over {
-    :more_than
-  } else if rest.contains(" at least ") {
-    :at_least
-  } else if words.any(word => word is "nearly" | "almost") {
-    :nearly
-  } else if words.any(word => word is "about" | "roughly" | "around" | "approximately") {
-    :about
-  } else {
-    :plain
-  }
-
-  rest = rest.replace(" at least ", " ")
-  hedge
+  if rest.contains(" more than ") or is_over { return :more_than }
+  [Hedge.at_least, :nearly, :about].first_where(
+    hedge => terms.hedge(hedge).words().any(word => words.has(word))
+  ) else :plain
 }
 
-// Each `take_` method reads from the start of `words`, and returns how many of them it used.
-fn Phrase.take_period(edit self, before: Str, words: [Text], sheet: Sheet) -> Int? {
+fn Phrase.before(self, at: Int) -> Text {
+  @typed[..at].last_where(word => word != "at-least") else ""
+}
+
+// Each `take_` method reads from the word at `at`, and returns how many words it used.
+fn Phrase.take_period(edit self, at: Int, sheet: Sheet) -> Int? {
+  before = @before(at)
   for count in [2, 1] {
-    if count > words.size { continue }
-    span = sheet.cadence.read_span(words[..count].join(" ")) else continue
+    span =
+      sheet.cadence.read_span((@typed.slice(at, at + count) else continue).join(" ")) else continue
 
     // "rose by 2000" is a size, unless the table has that year.
     if before is "by" | "than" and not sheet.extent().has(span.last) { return none }
-    if span.first < span.last { @from = span.first }
+    if span.first < span.last { @note_time(:from(span.first), at, count) }
     if span.first == span.last and before is "since" | "from" | "between" | "on" | "than" {
-      @from = span.first
+      @note_time(:from(span.first), at, count)
     } else {
-      @to = span.last
+      @note_time(:to(span.last), at, count)
     }
 
     return count
@@ -154,10 +170,13 @@ fn Phrase.take_period(edit self, before: Str, words: [Text], sheet: Sheet) -> In
 }
 
 // Reads "ten years", "18 months", "fifth straight year", "decade" or "last year".
-fn Phrase.take_length(edit self, words: [Text], cadence: Cadence) -> Int? fails Unclear {
-  (count, used) = match words {
+fn Phrase.take_length(edit self, at: Int, cadence: Cadence) -> Int? fails Unclear {
+  words = @typed[at..].first_items(4).list()
+  (count, used) = match words[..] {
     ["decade", ..] => (1, 1)
-    ["a" | "last" | "past", "year" | "month", ..] | ["last" | "past", "quarter", ..] => (1, 2)
+    ["a" | "last" | "past", "year" | "month" | "decade", ..] | ["last" | "past", "quarter", ..] =>
+      (1, 2)
+    ["year", "on" | "over", "year", ..] => (1, 3)
     [number, "straight" | "consecutive", _, ..] => (try count_of(number), 3)
     [number, _, ..] => (try count_of(number), 2)
     else => return none
@@ -168,26 +187,49 @@ fn Phrase.take_length(edit self, words: [Text], cadence: Cadence) -> Int? fails 
     unclear("This table goes by {cadence.noun}s, so count in those.")
   }
 
-  @length = months * cadence.per_year / 12
-  if used == 3 { @words.push(words[1]) }
-  if words[0] == "last" { @words.push(words[0]) }
+  looks_back =
+    words.get(used) is some("ago" | "earlier") and @before(at) is "since" | "from" | "on" | "than"
+  @note_time(:length(months * cadence.per_year / 12), at, if looks_back { used + 1 } else { used })
+  @words.extend(words[..used].filter(word => word is "last" | "straight" | "consecutive"))
   used
 }
 
-fn Phrase.take_word(edit self, before: Str, words: [Text], cadence: Cadence) -> Int fails Unclear {
-  word = words[0]
+// A date or a length replaces an earlier one of its kind. Its part takes in a lead such as "over",
+// though not that of "in over a decade", which says more than is tested.
+fn Phrase.note_time(edit self, meaning: Meaning, at: Int, count: Int) {
+  match meaning {
+    :from(period) => @from = period
+    :to(period) => @to = period
+    :length(length) => @length = length
+    else => {}
+  }
+
+  has_lead =
+    @before(at) is "last" | "past" or @before(at) == "over" and @before(at - 1) is not "in" | "for"
+  @parts.push(Part { meaning, start: if has_lead { at - 1 } else { at }, end: at + count })
+}
+
+fn Phrase.take_word(edit self, at: Int, cadence: Cadence) -> Int fails Unclear {
+  (word, before) = (copy @typed[at], @before(at))
   if before is "since" | "in" | "between" and word.bytes.any(byte => byte.is_digit()) {
     unclear("Write dates as the table does, such as “{cadence.label(2020 * cadence.per_year)}”.")
   }
 
-  // In "per 1,000 people", the number isn't part of the claim.
   number = amount.read(word) else small_number(word)
+  if number is not none {
+    @parts.push(Part {
+      meaning: if before == "per" { :people } else { :number },
+      start: at,
+      end: at + 1,
+    })
+  }
+
   if number is none or before == "per" {
     @words.push(word)
     return 1
   }
 
-  scale = match words.get(1) else "" {
+  scale = match @typed.get(at + 1) else "" {
     "thousand" => 1000
     "million" => 1_000_000
     "billion" => 1_000_000_000

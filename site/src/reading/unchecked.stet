@@ -1,1 +1,97 @@
-// Finds the words of a typed claim that played no part in its reading.
+// Finds the words of a typed claim that played no part in its reading. It works back from the check
+// that was made of them, so a date or a size that the reader drops is named, however it was lost.
+import unicode
+import ../rules/sheet { Sheet }
+import ../rules/statement { Check, Hedge, Lead }
+import ./phrase { Meaning, Phrase }
+import ./terms
+
+const filler = "the a an its their it this that has have had is are was were be been in on at of to by for with from since between during within than and as now there hit hits reached saw see sees seen ranked ranks level levels number numbers"
+
+// Words that are next to each other are named together.
+pub fn words(said: Phrase, check: Check, sheet: Sheet) -> List<Text> {
+  known = "{filler} {vocabulary(check, said.hedge)} {if check is :streak(_, _) { sheet.cadence.noun } else { "" }}"
+  var is_named = said.typed.map(
+    word => says_something(word) and not known.words().has(word) and not said.describes_table(word)
+  )
+
+  // "2019-2022" is two parts, and is named if either was dropped.
+  for part in said.parts { is_named[part.start..part.end].fill(false) }
+  for part in said.parts {
+    if not is_tested(part.meaning, check, sheet) { is_named[part.start..part.end].fill(true) }
+  }
+
+  var runs = Set<Text>(), start = 0
+  for run in is_named.chunks_by(flag => flag) {
+    if run[0] {
+      runs.add(said.typed[start..start + run.size].join(" ").replace("at-least", "at least"))
+    }
+
+    start += run.size
+  }
+
+  runs.keys()
+}
+
+// Punctuation doesn't.
+fn says_something(word: Str) -> Bool {
+  word == "%" or word.char_list().any(char => not unicode.is_punctuation_or_symbol(char))
+}
+
+// The words that would lead to this check.
+fn vocabulary(check: Check, hedge: Hedge) -> Text {
+  direction = check.direction()
+  movement = terms.movement(direction)
+  match check {
+    :change(_, _, none) => movement
+    :change(
+      _,
+      _,
+      some(stated),
+    ) => "{movement} {terms.hedge(hedge)} half third quarter fifth thousand million billion "
+      + if stated.scale == :points { "percentage point points pp pts" } else { "% percent pct" }
+    :multiple(_, _, multiple) => "{movement} {terms.hedge(hedge)} {terms.multiple(multiple)} {if multiple == :halved { "half" } else { "" }}"
+    :streak(_, _) => "{movement} {terms.streak}"
+    :fastest(_, lead) => "{movement} {terms.fastest} {shared(lead)}"
+    // A record that isn't shared beats the figure before it, so it's a rise or a fall too.
+    :record(_, reach, lead) => {
+      how_far = if reach == :ever { "{terms.record} all began" } else { "record" }
+      "{terms.extreme(direction)} {how_far} {if lead.is_joint { terms.joint } else { movement }}"
+    }
+    :rank(_, basis, lead) => "{terms.extreme(direction)} {shared(lead)} " + match basis {
+      :unsaid => ""
+      :in_total => terms.in_total
+      :per_person => "per rate person people head capita resident residents"
+    }
+  }
+}
+
+fn shared(lead: Lead) -> Str {
+  if lead.is_joint { terms.joint } else { "" }
+}
+
+fn is_tested(meaning: Meaning, check: Check, sheet: Sheet) -> Bool {
+  (from, to) = periods_of(check)
+  match meaning {
+    :from(period) => period == from
+    :to(period) => period == to
+    // "The most last year" says when, and not how far back to look.
+    :length(length) => if from is some(start) {
+      to - start == length
+    } else {
+      length == 1 and to == sheet.stated.last and sheet.is_dated()
+    }
+    :people => check is :rank(_, :per_person, _)
+    :number => true
+  }
+}
+
+// Where a check looks back to, if it says, and the period that it's about.
+fn periods_of(check: Check) -> (Int?, Int) {
+  match check {
+    :change(span, _, _) | :multiple(span, _, _) | :streak(span, _) | :fastest(span, _) =>
+      (span.from, span.to)
+    :record(at, :last(length), _) => (at - length, at)
+    :record(at, :ever, _) | :rank(at, _, _) => (none, at)
+  }
+}

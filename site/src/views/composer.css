@@ -19,4 +19,5 @@
   border-radius: var(--radius);
 }
 
-.heard .reason { flex-basis: 100% }
+.heard :is(.reason, .unchecked) { flex-basis: 100% }
+.heard .unchecked { color: var(--doubt); font-weight: 600; overflow-wrap: anywhere }

@@ -1,0 +1,37 @@
+// The words that say what kind of claim it is. Each list is separated by spaces.
+import ../rules/statement { Direction, Hedge, Multiple }
+
+pub const rising = "rose rise rises risen rising up grew grow grows grown growing growth increase increased increases increasing climb climbs climbed jump jumps jumped soar soars soared surge surges surged higher"
+pub const falling = "fell fall falls fallen falling down dropped drop drops dropping decline declined declining decrease decreased shrank shrinking plunge plunges plunged lower"
+pub const high = "highest high most top tops leads biggest largest peak peaked"
+pub const low = "lowest low least fewest bottom smallest"
+pub const fastest = "fastest quickest"
+pub const streak = "every each straight consecutive running row"
+pub const record = "record records ever time peak peaked"
+pub const joint = "joint jointly tied ties equal equals equaled equalled matched matches"
+pub const in_total = "total overall"
+
+pub table movement(direction: Direction) -> Str {
+  :up   => rising
+  :down => falling
+}
+
+pub table extreme(direction: Direction) -> Str {
+  :up   => high
+  :down => low
+}
+
+pub table multiple(kind: Multiple) -> Str {
+  :doubled    => "doubled double doubles doubling twofold"
+  :tripled    => "tripled triple triples trebled threefold"
+  :quadrupled => "quadrupled quadruple quadruples fourfold"
+  :halved     => "halved halve halves"
+}
+
+pub table hedge(kind: Hedge) -> Str {
+  :plain     => ""
+  :about     => "about roughly around approximately"
+  :nearly    => "nearly almost"
+  :at_least  => "at-least"
+  :more_than => "more over"
+}
