@@ -1,0 +1,1 @@
+// Reads how large a change is said to be.

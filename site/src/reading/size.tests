@@ -1,0 +1,135 @@
+import ../rules/amount { Amount }
+import ../rules/helpers { between, sheet_of }
+import ../rules/sheet { Sheet, Units }
+import ../rules/statement { Hedge, Scale, Stated }
+import ../words/sentence
+import ./headline
+import ./phrase { Unclear }
+import ./samples { jobless, thefts }
+
+const hedges: List<(Text, Hedge)> = [
+  ("", :plain), ("about", :about), ("almost", :nearly), ("at least", :at_least),
+  ("over", :more_than), ("more than", :more_than),
+]
+
+// Each has words that could be taken for a hedge, a unit or a part of the size.
+const frames: List<Text> = [
+  "Unemployment rose # in 2024",
+  "In 2024 unemployment was up by #",
+  "Unemployment rose # year on year",
+  "Fears about 2024 as unemployment jumps by #",
+  "Unemployment up # in 2024, more than expected",
+  "Unemployment rose # over 2024 in nearly all areas",
+]
+
+// The size is read as that amount on that scale, with any hedge and in any frame.
+fn expect_size(size: Str, amount: Amount, scale: Scale, pick: u8) {
+  (words, hedge) = hedges[Int(pick) % hedges.size]
+  text = frames[Int(pick) / hedges.size % frames.size].replace("#", "{words} {size}")
+  expect headline.read(text, sheet_of(jobless)).statement.check
+    == :change(between(2023, 2024), :up, Stated { hedge, amount, scale })
+}
+
+test "a figure is read on the scale that it's given in" (hundredths: u32, pick: u8) {
+  count = Int(hundredths) % 300_000 + 1
+  figure = amount.write(Amount.units(count * 100)).replace(",", "") + each("", " ", "-")
+  for unit in ["%", "percent", "per cent", "pc", "pct"] {
+    expect_size((figure + unit).replace("-%", "%"), Amount.units(count * 100), :percent, pick)
+  }
+
+  for unit in [
+    "pp", "ppt", "pts", "points", "percentage points", "% points", "percent point", "p.p.",
+  ] {
+    expect_size((figure + unit).replace("-%", "%"), Amount.units(count * 100), :points, pick)
+  }
+
+  for unit in ["bp", "bps", "basis points"] {
+    expect_size(figure + unit, Amount.units(count), :points, pick)
+  }
+}
+
+const fractions: List<(Text, Amount, Amount)> = [
+  ("half", 50, 0.5), ("a half", 50, 0.5), ("one half", 50, 0.5), ("1/2", 50, 0.5), ("½", 50, 0.5),
+  ("a third", 33, 0.3333), ("one-third", 33, 0.3333), ("two thirds", 67, 0.6667),
+  ("2/3", 67, 0.6667), ("a quarter", 25, 0.25), ("three-quarters", 75, 0.75),
+  ("three fourths", 75, 0.75), ("¾", 75, 0.75), ("a fifth", 20, 0.2), ("four fifths", 80, 0.8),
+  ("a tenth", 10, 0.1), ("7 tenths", 70, 0.7),
+]
+
+test "a fraction of a point is that many points, and by itself is a percent" (pick: u8) {
+  (words, percent, share) = each(fractions)
+  expect_size(words, percent, :percent, pick)
+  for unit in ["point", "a point", "of a percentage point", "of one point", "a full point"] {
+    expect_size("{words} {unit}", share, :points, pick)
+  }
+
+  expect_size("{words} of 1%", share, :percent, pick)
+  expect_size("two and {words} points", share + 2, :points, pick)
+}
+
+// How a claim is read and the words that are named, or none if it's refused.
+fn heard_in(sheet: Sheet, text: Str) -> Text? {
+  found = headline.read(text, sheet) catch _ { return none }
+  ([sentence.write(found.statement, sheet)] + found.unchecked).join(" | ")
+}
+
+fn heard(text: Str) -> Text? {
+  (try heard_in(sheet_of(thefts), "York {text}")).replace(" between 2019 and 2024", "")
+    .trim_prefix("York ")
+}
+
+test heard {
+  "fell half a point"         => "fell 0.5 percentage points"
+  "saw a quarter-point fall"  => "fell 0.25 percentage points"
+  "rose an eighth of a point" => "rose 0.125 percentage points"
+  "rose a point and a half"   => "rose 1.5 percentage points"
+  "rose 2½ points"            => "rose 2.5 percentage points"
+  "rose by half a million"    => "rose by 500,000"
+  "rose by nearly 2000"       => "rose by nearly 2,000"
+  "up by third"               => "rose 33%"
+  "almost cut in half"        => "nearly halved | cut"
+  "rose 20% at least"         => "rose at least 20%"
+  "rose 10% over lockdown"    => "rose 10% | over lockdown"
+  "rose 2%, a turning point"  => "rose 2% | turning point"
+  "rose by three eighths"     => "rose | three eighths"
+  "rose 5k"                   => "rose | 5k"
+  "rose 20%, or a fifth"      => "rose 20% | or"
+  "rose 20%, or a third"      => "rose 20% | or a third"
+}
+
+test "a size that can't be tested as it's given is refused" {
+  expect heard(
+    each(
+      "rose thirty-five percent",
+      "rose two hundred percent",
+      "rose 5 bn",
+      "rose 50 in percent terms",
+      "rose half a whopping point",
+      "rose by 300, a turning point",
+      "fell by less than half",
+      "rose less than a third",
+      "rose to nearly 50%",
+      "fell to a third",
+      "fell below 5%",
+      "rose and hit 200",
+      "rose by 2 years",
+      "rose -5pp",
+      "rose 0.001 basis points",
+    )
+  ) is none
+}
+
+test "a size in the table's own units is read in those" {
+  label = each("years", "points", "millions")
+  sheet = Sheet { ..sheet_of(thefts), units: Units { label } }
+  expect heard_in(sheet, "York rose {each("", "by", "over 3 years by")} 2 {label} since 2021")
+    == "York rose by 2 {label} between 2021 and 2024"
+}
+
+test "a column called Percent doesn't take the unit from a size" {
+  name = each("Percent", "%")
+  expect headline.read(
+    "Rose 2 {name} in 2024",
+    sheet_of(jobless.replace("Unemployment", name)),
+  ).statement.check.stated()?.scale == :percent
+}
