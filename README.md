@@ -50,6 +50,8 @@ The limit is that the page goes by keywords, and doesn't know what the other wor
 |-|-|
 | doubled, tripled, quadrupled, halved | it changed at least that much. Over a tenth more gets a caution |
 | rose 12%, fell 2 points, rose by 300 | the change rounds to that, at its last decimal place that isn't a zero |
+| half a point, a quarter point, 5pp, 50 basis points | it changed by 0.5, 0.25, 5 or 0.5 percentage points. A third of a point is 0.3333 |
+| a tenth, two thirds | it changed by that percent, to the nearest whole one. That goes for halves, thirds, quarters, fifths and tenths, but "fell by half" is halved |
 | nearly, roughly | it's at most a tenth short, or within a tenth either way. A change that rounds to it is roughly it too |
 | rose every year | each year is above the one before, and none is missing |
 | highest in ten years | it beats the nine years before it. "Since 2014" in 2024 means the same |
@@ -58,6 +60,7 @@ The limit is that the page goes by keywords, and doesn't know what the other wor
 | highest, most, lowest | it leads in total, and per person too if any populations are given |
 | joint, matched | it ties for the lead. Without one of these words, a tie is rejected |
 
+- A size takes only the unit and the hedge that are beside it. "Half a percent" is 0.5%, and "half a million" is 500,000. A level, such as "rose to 6%", is refused.
 - A claim with no dates covers the stated period, or its end.
 - A claim that's neither shown nor contradicted, as when a figure is missing, is unconfirmed. It can't be approved.
 - The brief uses the page's wording of a claim and not the reporter's, so it says only what was checked. Claims are read in English.

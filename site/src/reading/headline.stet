@@ -1,13 +1,13 @@
 // Reads a claim as a reporter would type it. The page shows how it was read before it's added, and
 // keeps only that reading, so a word that's missed here can't reach the desk unchecked.
-import ../rules/amount { Amount }
 import ../rules/period { Period }
 import ../rules/sheet { Sheet }
 import ../rules/statement {
-  Basis, Check, Direction, Interval, Lead, Length, Multiple, Stated, Statement,
+  Basis, Check, Direction, Hedge, Interval, Lead, Length, Multiple, Stated, Statement,
 }
 import ./phrase { Phrase, Unclear, unclear }
-import ./terms { falling, high, low, rising }
+import ./size { Quantity }
+import ./terms { falling, high, is_one_of, low, rising }
 import ./unchecked
 
 // `unchecked` are the words that played no part in the statement.
@@ -37,7 +37,7 @@ pub fn read(text: Str, sheet: Sheet) -> Heard fails Unclear {
     unclear("Figures per person can be checked only in a ranking.")
   }
 
-  if not said.numbers.is_empty() and check is not :change(_, _, _) {
+  if not figures_of(said).is_empty() and check is not :change(_, _, _) {
     unclear("Leave the figure out. The brief will give it.")
   }
 
@@ -53,8 +53,8 @@ fn check_of(said: Phrase, sheet: Sheet) -> Check fails Unclear {
     return :fastest(interval_of(said, sheet), lead_of(said, movement else :up))
   }
 
-  if multiple_of(said) is some(multiple) {
-    return :multiple(interval_of(said, sheet), said.hedge, multiple)
+  if multiple_of(said, sheet) is some((multiple, at)) {
+    return :multiple(interval_of(said, sheet), hedge_of(said, at), multiple)
   }
 
   if direction_of(said, high, low) is some(end) {
@@ -79,7 +79,7 @@ fn check_of(said: Phrase, sheet: Sheet) -> Check fails Unclear {
     unclear("Try doubled, tripled, quadrupled, halved or a percentage.")
   }
 
-  :change(interval_of(said, sheet), direction, size_of(said))
+  :change(interval_of(said, sheet), direction, size_of(said, sheet))
 }
 
 fn direction_of(said: Phrase, up: Str, down: Str) -> Direction? fails Unclear {
@@ -95,9 +95,17 @@ fn lead_of(said: Phrase, direction: Direction) -> Lead {
   Lead { direction, is_joint: said.has_any(terms.joint) }
 }
 
-fn multiple_of(said: Phrase) -> Multiple? {
-  named = Multiple.all.first_where(multiple => said.has_any(terms.multiple(multiple)))
-  if named is none and said.has_any("half") and not said.has_any(rising) { :halved } else { named }
+// A multiple, and where it's said.
+fn multiple_of(said: Phrase, sheet: Sheet) -> (Multiple, Int)? fails Unclear {
+  for multiple in Multiple.all {
+    if not said.has_any(terms.multiple(multiple)) { continue }
+    return (multiple, try said.typed.find_where(word => is_one_of(word, terms.multiple(multiple))))
+  }
+
+  if said.has_any(rising) or not figures_of(said).is_empty() { return none }
+  (half, at) = try said.sizes().first_where(((quantity, _)) => quantity.form == :half)
+  need_unit_beside(half, said, sheet)
+  (:halved, at)
 }
 
 fn record_or_rank(said: Phrase, lead: Lead, sheet: Sheet) -> Check fails Unclear {
@@ -144,39 +152,63 @@ fn need_dates(sheet: Sheet) fails Unclear {
   }
 }
 
-fn size_of(said: Phrase) -> Stated? fails Unclear {
-  if said.numbers.size > 1 or said.names_a_level {
+// The sizes that aren't plain fractions.
+fn figures_of(said: Phrase) -> List<(Quantity, Int)> {
+  said.sizes().filter(((quantity, _)) => quantity.form is :bare | :with_unit)
+}
+
+const level_leads = "to from at above below past hit hits hitting reached reaches reaching"
+
+fn size_of(said: Phrase, sheet: Sheet) -> Stated? fails Unclear {
+  figures = figures_of(said)
+  (quantity, at) = try (figures.first() else said.sizes().first())
+  if figures.size > 1 or is_one_of(said.lead(at), level_leads) {
     unclear("Give the size of the change, and not where it began or ended.")
   }
 
-  number = said.numbers.first() else return fraction_of(said)
-  if number <= 0 { unclear("The size of a change has to be above zero.") }
-  if said.has_any("less under fewer") { unclear("Say “nearly”, “roughly” or the figure itself.") }
-  Stated {
-    hedge: said.hedge,
-    amount: number,
-    scale: if said.has_any("point points pp pts") {
-      :points
-    } else if said.has_any("% percent pct") {
-      :percent
+  if quantity.amount <= 0 { unclear("The size of a change has to be above zero.") }
+  if not figures.is_empty() and said.has_any("less under fewer") { unclear(no_upper_bound) }
+  need_unit_beside(quantity, said, sheet)
+  Stated { hedge: hedge_of(said, at), amount: quantity.amount, scale: quantity.scale }
+}
+
+// A unit that's elsewhere in the claim may belong to the size or not, and a guess could take points
+// for a percent.
+fn need_unit_beside(quantity: Quantity, said: Phrase, sheet: Sheet) fails Unclear {
+  if quantity.form == :with_unit { return }
+  for word in said.words {
+    unit = size.unit_at([word]) else continue
+    is_in_doubt = if unit.scale == :points {
+      sheet.units.kind == :percentage or not said.describes_table(word)
     } else {
-      :units
-    },
+      quantity.form == :bare and word != "percentage"
+    }
+
+    if is_in_doubt {
+      unclear("Put the unit right after the size, as in “2 points” or “2%”.")
+    }
   }
 }
 
-fn fraction_of(said: Phrase) -> Stated? {
-  percent: Amount = if said.has_any("half") {
-    50
-  } else if said.has_any("third") {
-    33
-  } else if said.has_any("quarter") {
-    25
-  } else if said.has_any("fifth") {
-    20
-  } else {
-    return none
+const no_upper_bound = "Say “nearly”, “roughly” or the figure itself."
+
+// The hedge on the size or the multiple at `at`. One that's on anything else isn't tested.
+fn hedge_of(said: Phrase, at: Int) -> Hedge fails Unclear {
+  if said.word(at - 1) == "under"
+      or said.word(at - 1) == "than" and said.word(at - 2) is "less" | "fewer" {
+    unclear(no_upper_bound)
   }
 
-  Stated { hedge: said.hedge, amount: percent, scale: :percent }
+  (beside, _) = said.hedge_before(at)
+  if beside != :plain { return beside }
+
+  // A hedge can come before the verb, as in "almost cut in half", or last, as in "20% at least".
+  var verb = at
+  while is_one_of(said.word(verb - 1), "by in cut {rising} {falling}") { verb -= 1 }
+  for place in [verb, said.typed.size] {
+    (hedge, start) = said.hedge_before(place)
+    if hedge != :plain and said.word(start) is not "over" | "about" | "around" { return hedge }
+  }
+
+  :plain
 }

@@ -2,6 +2,7 @@ import ../rules/helpers { between, sheet_of }
 import ../rules/sheet { Units }
 import ../rules/statement { Hedge, Scale }
 import ../words/sentence
+import ../rules/amount { Amount }
 
 const cities = "Year,York,New York,Total | 2010,1,2,3 | 2024,4,5,9"
 

@@ -1,21 +1,21 @@
 // Picks the names, dates and numbers out of a typed claim.
 import text_search
-import ../rules/amount { Amount }
 import ../rules/period { Cadence, Period }
 import ../rules/sheet { Sheet }
 import ../rules/statement { Hedge }
 import ../words/figures { listed }
-import ./terms
+import ./size { Quantity }
+import ./terms { is_one_of }
 
 // Why a claim can't be read, in words for the reporter.
 pub data Unclear { reason: Text }
 
 pub fn unclear(reason: Str) -> never fails Unclear { fail Unclear { reason } }
 
-// `people` is the number in "per 1,000 people".
-pub type Meaning = from(Period) | to(Period) | length(Int) | number | people
+// `people` is the number in "per 1,000 people", and `unread` is a fraction such as "a sixth".
+pub type Meaning = from(Period) | to(Period) | length(Int) | size(Quantity) | people | unread
 
-// Some words that were read as a date, a stretch of time or a number.
+// Some words that were read as a date, a stretch of time or a size.
 pub data Part { meaning: Meaning, start: Int, end: Int }
 
 pub data Phrase {
@@ -29,10 +29,6 @@ pub data Phrase {
   to: Period? = none,
   // A stretch of time, such as "ten years", in the table's periods.
   length: Int? = none,
-  hedge: Hedge = :plain,
-  numbers: List<Amount> = [],
-  // A number comes after "to" or "from", so it isn't the size of a change.
-  names_a_level: Bool = false,
   // The words that are left.
   words: List<Text> = [],
 }
@@ -41,13 +37,42 @@ pub data Phrase {
 pub fn Phrase.has_any(self, choices: Str) -> Bool { choices.words().any(word => @words.has(word)) }
 
 pub fn Phrase.describes_table(self, word: Str) -> Bool {
-  @table_words.any(known => known.trim_suffix("s") == word.trim_suffix("s"))
+  @table_words.any(known => size.is_same(word, known))
 }
 
-// Other ways of saying what's understood below.
+// Each size, and where it starts.
+pub fn Phrase.sizes(self) -> List<(Quantity, Int)> {
+  @parts.filter_map(part => if part.meaning is :size(quantity) {
+    (quantity, part.start)
+  } else {
+    none
+  })
+}
+
+// This is empty past either end.
+pub fn Phrase.word(self, at: Int) -> Str { @typed.get(at) else "" }
+
+// The hedge that ends just before this word, and where it starts.
+pub fn Phrase.hedge_before(self, at: Int) -> (Hedge, Int) {
+  if @word(at - 2) == "more" and @word(at - 1) == "than" { return (:more_than, at - 2) }
+  hedge = Hedge.all.first_where(hedge => is_one_of(@word(at - 1), terms.hedge(hedge)))
+  (hedge else return (:plain, at), at - 1)
+}
+
+// The word before this one and its hedge, as "by" is in "by nearly half".
+pub fn Phrase.lead(self, at: Int) -> Str { @word(@hedge_before(at).1 - 1) }
+
+// Other ways of saying what's understood below. A hyphen makes one word of several.
 const rephrasings: List<(Text, Text)> = [
-  ("compared with", "from"), ("compared to", "from"), ("over the", "in the"),
-  ("at least", "at-least"), ("never been higher", "record high"),
+  ("compared with", "from"),
+  ("compared to", "from"),
+  ("over the", "in the"),
+  ("at least", "at-least"),
+  ("year on year", "year-on-year"),
+  ("year over year", "year-on-year"),
+  ("quarter on quarter", "quarter-on-quarter"),
+  ("quarter over quarter", "quarter-on-quarter"),
+  ("never been higher", "record high"),
   ("never been lower", "record low"),
 ]
 
@@ -57,12 +82,9 @@ pub fn read(text: Str, sheet: Sheet) -> Phrase fails Unclear {
 
   // A measure such as "falls in hospital", or a unit such as "cases per month", has words that
   // would be taken for the claim.
-  if not sheet.units.measure.is_blank() {
-    rest = rest.replace_first(spaced(sheet.units.measure), " ")
-  }
-
+  if not sheet.units.measure.is_blank() { take_name(edit rest, sheet.units.measure, sheet) }
   if sheet.units.kind != :percentage and sheet.units.label.trim().has(' ') {
-    rest = rest.replace_first(spaced(sheet.units.label), " ")
+    take_name(edit rest, sheet.units.label, sheet)
   }
 
   for (usual, plain) in rephrasings { rest = rest.replace(" {usual} ", " {plain} ") }
@@ -70,12 +92,12 @@ pub fn read(text: Str, sheet: Sheet) -> Phrase fails Unclear {
     series,
     table_words: words_of(spaced("{series} {sheet.units.measure} {sheet.units.label}")),
     typed: words_of(rest),
-    hedge: hedge_of(rest),
   }
 
   var at = 0
   while at < phrase.typed.size {
     at += phrase.take_period(at, sheet)
+      else phrase.take_size(at, sheet)
       else phrase.take_length(at, sheet.cadence)
       else phrase.take_word(at, sheet.cadence)
   }
@@ -91,16 +113,20 @@ fn spaced(text: Str) -> Text {
     .replace("’", "'")
     .replace("'s ", " ")
     .replace("per cent", "percent")
+    .replace("per-cent", "percent")
     .replace("%", " % ")
+  for (sign, fraction) in [("½", "1/2"), ("⅓", "1/3"), ("⅔", "2/3"), ("¼", "1/4"), ("¾", "3/4")] {
+    plain = plain.replace(sign, " {fraction}")
+  }
+
   for mark in [", ", ". ", ":", ";", "!", "?", "(", ")", "\"", "“", "”"] {
     plain = "{plain} ".replace(mark, " ")
   }
 
   // A hyphen stays in a date such as 2019-20.
-  words = plain.words().map(word => if word.bytes.any(byte => byte is 'a'..='z') {
-    word.replace("-", " ")
-  } else {
-    Text(word)
+  words = words_of(plain.words().map(size.unglued).join(" ")).flat_map(word => {
+    if not word.bytes.any(byte => byte is 'a'..='z') { return [word] }
+    words_of(word.replace("-", " "))
   })
 
   " {words.join(" ")} "
@@ -110,9 +136,7 @@ fn spaced(text: Str) -> Text {
 fn take_series(edit rest: Text, sheet: Sheet) -> Text fails Unclear {
   var named = List<Text>()
   for name in sheet.series.keys().sorted_by(name => -name.size) {
-    if not rest.contains(spaced(name)) { continue }
-    named.push(name)
-    rest = rest.replace_first(spaced(name), " ")
+    if take_name(edit rest, name, sheet) { named.push(name) }
   }
 
   // "York has the most in total" isn't about the column called Total.
@@ -132,20 +156,29 @@ fn take_series(edit rest: Text, sheet: Sheet) -> Text fails Unclear {
   named.first() else unclear("Say who it's about. The table has {listed(sheet.series.keys())}.")
 }
 
-fn hedge_of(rest: Str) -> Hedge {
-  // "over five years" is a stretch of time, and "over 5%" is a size.
-  words = rest.words().list()
-  is_over = words.find("over") is some(at)
-    and not words[at + 1..min(at + 3, words.size)].any(word => unit_of(word) is not none)
-  if rest.contains(" more than ") or is_over { return :more_than }
-  [Hedge.at_least, :nearly, :about].first_where(
-    hedge => terms.hedge(hedge).words().any(word => words.has(word))
-  ) else :plain
+// Takes a name out of the text, if it's there. A column called Percent isn't meant in "up 2
+// percent".
+fn take_name(edit rest: Text, name: Str, sheet: Sheet) -> ignorable Bool {
+  (head, some(tail)) = rest.cut_text(spaced(name)) else return false
+  words = words_of(spaced(name))
+  if size.unit_at(words) is some(unit)
+      and unit.used == words.size
+      and (unit.scale == :percent or sheet.units.kind == :percentage)
+      and head.cut_last(' ').1 is some(last)
+      and (last == "a" or size.number(last) is not none) {
+    return false
+  }
+
+  rest = "{head} {tail}"
+  true
 }
 
 fn Phrase.before(self, at: Int) -> Text {
   @typed[..at].last_where(word => word != "at-least") else ""
 }
+
+const date_leads =
+  "in since from between and to on during for of until through throughout before after"
 
 // Each `take_` method reads from the word at `at`, and returns how many words it used.
 fn Phrase.take_period(edit self, at: Int, sheet: Sheet) -> Int? {
@@ -154,8 +187,11 @@ fn Phrase.take_period(edit self, at: Int, sheet: Sheet) -> Int? {
     span =
       sheet.cadence.read_span((@typed.slice(at, at + count) else continue).join(" ")) else continue
 
-    // "rose by 2000" is a size, unless the table has that year.
-    if before is "by" | "than" and not sheet.extent().has(span.last) { return none }
+    // "rose by 2000" is a size, unless the table has that year. "2000%" and "1.2024" always are.
+    if (@lead(at) == "by" or before == "than") and not sheet.extent().has(span.last) { return none }
+    is_figure = size.number(@word(at)) is not none
+      and (@word(at).has('.') or size.unit_at(@typed[at + 1..]) is not none)
+    if is_figure and not is_one_of(before, date_leads) { return none }
     if span.first < span.last { @note_time(:from(span.first), at, count) }
     if span.first == span.last and before is "since" | "from" | "between" | "on" | "than" {
       @note_time(:from(span.first), at, count)
@@ -169,6 +205,66 @@ fn Phrase.take_period(edit self, at: Int, sheet: Sheet) -> Int? {
   none
 }
 
+// The page doesn't read these, so a number that's joined to one isn't the whole of it.
+const large_numbers =
+  "thirty forty fifty sixty seventy eighty ninety hundred dozen trillion bn mn k"
+
+fn Phrase.take_size(edit self, at: Int, sheet: Sheet) -> Int? fails Unclear {
+  if @before(at) == "per" { return none }
+  label = Text(spaced(sheet.units.label).trim())
+  is_own_unit = sheet.units.kind != :percentage and size.unit_at([label])?.scale != :percent
+  found = try size.read(@typed[at..], if is_own_unit { label } else { "" })
+  (form, end) = (found.quantity?.form, at + found.used)
+  if @is_time(at, end, sheet.cadence)
+      and (form != :with_unit or unit_of(@word(end - 1)) is not none) {
+    return none
+  }
+
+  // Without an "a", these are fractions in "up by third" but not in "the final quarter".
+  if form == :half and @before(at) is "first" | "second" | "last" | "latter" | "the" { return none }
+  if form is none | :fraction
+      and found.used == 1
+      and not @word(at).has('/')
+      and @lead(at) is not "by" | "up" | "down" {
+    return none
+  }
+
+  if form == :bare and @looks_like_date(at) { return none }
+  if @is_end_of_number(at) or is_one_of(@word(end), large_numbers) { unclear(write_in_figures) }
+  meaning: Meaning = if found.quantity is some(quantity) { :size(quantity) } else { :unread }
+  @parts.push(Part { meaning, start: at, end })
+
+  // These are places in "a third highest".
+  @words.extend(@typed[at..end].filter(word => size.ordinal(word) is not none))
+  found.used
+}
+
+const write_in_figures = "Write the number out in figures, such as 35 or 2,000."
+
+// As "five" is in "thirty-five" and "a hundred and five".
+fn Phrase.is_end_of_number(self, at: Int) -> Bool {
+  before = @word(if @word(at - 1) == "and" { at - 2 } else { at - 1 })
+  size.number(@word(at)) is not none and (before == "twenty" or is_one_of(before, large_numbers))
+}
+
+// Whether these words count time, as in "5 years", "a third straight rise" or "in three quarters".
+fn Phrase.is_time(self, start: Int, end: Int, cadence: Cadence) -> Bool {
+  next = @word(end)
+  if is_time_noun(next) or next is "straight" | "consecutive" | "successive" | "time" {
+    return true
+  }
+
+  months = unit_of(@word(end - 1)) else return false
+  is_one_of(next, "running ago earlier high low")
+    or @typed[end..].first_items(3).join(" ") == "in a row"
+    or is_one_of(@lead(start), "in for within after during last past") and next != "of"
+    // "up over three quarters" is a size if the table can't count in quarters.
+    or @word(start - 1) == "over"
+      and @lead(start) != "by"
+      and @word(start) != "a"
+      and months * cadence.per_year >= 12
+}
+
 // Reads "ten years", "18 months", "fifth straight year", "decade" or "last year".
 fn Phrase.take_length(edit self, at: Int, cadence: Cadence) -> Int? fails Unclear {
   words = @typed[at..].first_items(4).list()
@@ -176,13 +272,18 @@ fn Phrase.take_length(edit self, at: Int, cadence: Cadence) -> Int? fails Unclea
     ["decade", ..] => (1, 1)
     ["a" | "last" | "past", "year" | "month" | "decade", ..] | ["last" | "past", "quarter", ..] =>
       (1, 2)
-    ["year", "on" | "over", "year", ..] => (1, 3)
+    ["year-on-year" | "quarter-on-quarter", ..] => (1, 1)
     [number, "straight" | "consecutive", _, ..] => (try count_of(number), 3)
     [number, _, ..] => (try count_of(number), 2)
     else => return none
   }
 
-  months = count * try unit_of(words[used - 1])
+  months = count * try unit_of(words[used - 1].cut('-').0)
+  if @is_end_of_number(at) { unclear(write_in_figures) }
+  if @lead(at) == "by" and used > 1 and words[0] is not "last" | "past" {
+    unclear("To give a size in {words[used - 1]}, fill those in as the table's units.")
+  }
+
   if months * cadence.per_year % 12 != 0 {
     unclear("This table goes by {cadence.noun}s, so count in those.")
   }
@@ -210,36 +311,29 @@ fn Phrase.note_time(edit self, meaning: Meaning, at: Int, count: Int) {
 }
 
 fn Phrase.take_word(edit self, at: Int, cadence: Cadence) -> Int fails Unclear {
-  (word, before) = (copy @typed[at], @before(at))
-  if before is "since" | "in" | "between" and word.bytes.any(byte => byte.is_digit()) {
+  if @looks_like_date(at) {
     unclear("Write dates as the table does, such as “{cadence.label(2020 * cadence.per_year)}”.")
   }
 
-  number = amount.read(word) else small_number(word)
-  if number is not none {
-    @parts.push(Part {
-      meaning: if before == "per" { :people } else { :number },
-      start: at,
-      end: at + 1,
-    })
+  if size.number(@word(at)) is not none {
+    // Any other number that's left counts time, as in "3 weeks" or "2.5 years".
+    if @before(at) != "per" {
+      unclear("This table goes by {cadence.noun}s, so count in those.")
+    }
+
+    @parts.push(Part { meaning: :people, start: at, end: at + 1 })
   }
 
-  if number is none or before == "per" {
-    @words.push(word)
-    return 1
-  }
-
-  scale = match @typed.get(at + 1) else "" {
-    "thousand" => 1000
-    "million" => 1_000_000
-    "billion" => 1_000_000_000
-    else => 1
-  }
-
-  units = number?.units.checked_mul(scale) else unclear("That number is too large.")
-  @numbers.push(amount.from_units(units) else unclear("That number is too large."))
-  if before is "to" | "from" | "at" { @names_a_level = true }
+  @words.push(@typed[at])
   1
+}
+
+fn Phrase.looks_like_date(self, at: Int) -> Bool {
+  @before(at) is "since" | "in" | "between" and @word(at).bytes.any(byte => byte.is_digit())
+}
+
+fn is_time_noun(word: Str) -> Bool {
+  unit_of(word) is not none or is_one_of(word, "day days week weeks century centuries")
 }
 
 // How many months one of these is.
@@ -253,17 +347,4 @@ fn unit_of(word: Str) -> Int? {
   }
 }
 
-const cardinals = "zero one two three four five six seven eight nine ten eleven twelve thirteen fourteen fifteen sixteen seventeen eighteen nineteen twenty"
-
-const ordinals =
-  "zeroth first second third fourth fifth sixth seventh eighth ninth tenth eleventh twelfth"
-
-fn small_number(word: Str) -> Amount? {
-  amount.from_units((try cardinals.words().list().find(word)) * amount.one)
-}
-
-fn count_of(word: Str) -> Int? {
-  digits = word.trim_end_chars(ascii_set("stndrh"))
-  if 1 <= digits.size <= 4 and digits.parse_digits(10) is some(count) { return count }
-  cardinals.words().list().find(word) else ordinals.words().list().find(word)
-}
+fn count_of(word: Str) -> Int? { size.whole_number(word) else size.ordinal(word) }

@@ -1,1 +1,192 @@
-// Reads how large a change is said to be.
+// Reads how large a change is said to be. A size takes only the unit that's beside it.
+import ../rules/amount { Amount, one }
+import ../rules/statement { Scale }
+import ./phrase { Unclear, unclear }
+import ./terms { is_one_of }
+
+// "300" is `bare`, and "5pp" and "half a point" are `with_unit`. The rest are percents, but a fall
+// by `half` is a halving.
+pub type Form = bare | with_unit | fraction | half
+
+pub data Quantity { amount: Amount, scale: Scale, form: Form }
+
+// What some words come to, and how many they are. A fraction such as "a sixth" has no quantity.
+pub data Found { quantity: Quantity?, used: Int }
+
+// top / bottom, in an Amount's units. `parts` is the denominator of a fraction that's by itself.
+data Count { top: i128, bottom: Int = 1, parts: Int? = none, used: Int }
+
+// `per` of these make one of the scale.
+pub data Unit { scale: Scale, per: Int = 1, used: Int = 1 }
+
+// Reads from the start of `words`. `label` is the table's own unit, such as "years".
+pub fn read(words: [Text], label: Str) -> Found? fails Unclear {
+  var count = try (fraction_at(words) else number_at(words))
+  start = past_link(words, count)
+  is_label = words.get(start) is some(word) and is_same(word, label)
+  times = if is_label { none } else { multiplier(words.get(start) else "") }
+  unit_start = if times is none { start } else { start + 1 }
+  unit = if is_label { some(Unit { scale: :units }) } else { unit_at(words[unit_start..]) }
+  if times is none and unit is none { return without_unit(words[0], count) }
+
+  Unit { scale, per, used } = (unit else Unit { scale: :units, used: 0 })
+  count.used = unit_start + used
+  if words[count.used..].first_items(3).join(" ") == "and a half" {
+    count = Count {
+      top: count.top * 2 + count.bottom * one,
+      bottom: count.bottom * 2,
+      used: count.used + 3,
+    }
+  }
+
+  quantity = Quantity {
+    amount: rounded(count.top * (times else 1), count.bottom * per),
+    scale,
+    form: if unit is none { :bare } else { :with_unit },
+  }
+
+  Found { quantity, used: count.used }
+}
+
+fn without_unit(first: Str, count: Count) -> Found? fails Unclear {
+  quantity: Quantity? = match count.parts {
+    some(2 | 3 | 4 | 5 | 10) => Quantity {
+      amount: rounded(i128(nearest(count.top * 100, count.bottom * one)) * one, 1),
+      scale: :percent,
+      form: if count.parts == 2 and count.top == one { :half } else { :fraction },
+    }
+    some(_) => none
+    none if first is "a" | "an" => return none
+    none => Quantity { amount: rounded(count.top, count.bottom), scale: :units, form: :bare }
+  }
+
+  Found { quantity, used: count.used }
+}
+
+fn nearest(top: i128, bottom: Int) -> i128 {
+  top.div_round(bottom, :half_up) else panic("a denominator is above zero")
+}
+
+fn rounded(top: i128, bottom: Int) -> Amount fails Unclear {
+  units = Int.of(nearest(top, bottom)) else unclear("That number is too large.")
+  amount.from_units(units) else unclear("That number is too large.")
+}
+
+// Skips what joins a count to its unit, as in "a quarter of a full point".
+fn past_link(words: [Text], count: Count) -> Int {
+  var at = count.used
+  if count.parts is not none {
+    if words.get(at) == "of" { at += 1 }
+    if words.get(at) is some("a" | "an" | "one" | "1") { at += 1 }
+  }
+
+  if words.get(at) is some("full" | "whole") { at + 1 } else { at }
+}
+
+// Reads "2.5", "two", "two and a half", "2 1/2", or the "a" of "a point".
+fn number_at(words: [Text]) -> Count? {
+  first = try words.first()
+  if first is "a" | "an" { return Count { top: one, used: 1 } }
+  whole = i128((try number(first)).units)
+  start = if words.get(1) == "and" { 2 } else { 1 }
+  if fraction_at(words[start..]) is some(part) and (start == 2 or words[1].has('/')) {
+    return Count {
+      top: whole * part.bottom + part.top,
+      bottom: part.bottom,
+      used: start + part.used,
+    }
+  }
+
+  Count { top: whole, used: 1 }
+}
+
+// Reads "two thirds", "a tenth", "3/4" or "half".
+fn fraction_at(words: [Text]) -> Count? {
+  first = try words.first()
+  (above, below, used) = if first.cut('/') is (top, some(bottom)) {
+    (try top.parse_digits(10), try bottom.parse_digits(10), 1)
+  } else if denominator(first) is some(parts) and not first.ends_with("s") {
+    (1, parts, 1)
+  } else {
+    many = if first is "a" | "an" { 1 } else { try whole_number(first) }
+    (many, try denominator(try words.get(1)), 2)
+  }
+
+  // "2023/24" is a date, and "six quarters" is a stretch of time.
+  if below > 100 or above >= below and (used == 1 or below == 4) { return none }
+  Count { top: above * one, bottom: below, parts: below, used }
+}
+
+pub fn denominator(word: Str) -> Int? {
+  match word.trim_suffix("s") {
+    "half" | "halve" => if word == "halve" { none } else { 2 }
+    "quarter" => 4
+    "sixteenth" => 16
+    "twentieth" => 20
+    "hundredth" => 100
+    other => if ordinal(other) is some(place) and place >= 3 { place } else { none }
+  }
+}
+
+table multiplier(word: Str) -> Int? {
+  "thousand" => 1000
+  "million"  => 1_000_000
+  "billion"  => 1_000_000_000
+  else       => none
+}
+
+const percent_words = "% percent pct pc percentage"
+const point_words = "point points pp p.p ppt ppts pt pts"
+
+// Reads a unit of change, such as "%", "percentage points" or "bps".
+pub fn unit_at(words: [Text]) -> Unit? {
+  first = try words.first()
+
+  // In "rose 2%, points to a slump", it's a verb.
+  has_points = is_one_of(words.get(1) else "", point_words)
+    and (first is "percentage" | "basis" or words.get(2) != "to")
+  if first == "basis" and has_points { return Unit { scale: :points, per: 100, used: 2 } }
+  if first is "bp" | "bps" { return Unit { scale: :points, per: 100 } }
+  if is_one_of(first, point_words) { return Unit { scale: :points } }
+  if not is_one_of(first, percent_words) { return none }
+  if has_points { Unit { scale: :points, used: 2 } } else { Unit { scale: :percent } }
+}
+
+// Puts a space in "5pp".
+pub fn unglued(word: Str) -> Text {
+  unit = Text(word.trim_start_chars(ascii_set("0123456789.,/+-")))
+  if unit_at([unit]) is none and unit != "basis" {
+    word
+  } else {
+    "{word.trim_suffix(unit).trim_suffix("-")} {unit}"
+  }
+}
+
+// Whether two words are the same but for a plural.
+pub fn is_same(word: Str, other: Str) -> Bool {
+  not other.is_empty() and word.trim_suffix("s") == other.trim_suffix("s")
+}
+
+const cardinals = "zero one two three four five six seven eight nine ten eleven twelve thirteen fourteen fifteen sixteen seventeen eighteen nineteen twenty"
+
+const ordinals =
+  "zeroth first second third fourth fifth sixth seventh eighth ninth tenth eleventh twelfth"
+
+pub fn number(word: Str) -> Amount? {
+  amount.read(word) else amount.from_units((try cardinals.words().list().find(word)) * one)
+}
+
+pub fn whole_number(word: Str) -> Int? {
+  if word.size <= 4 and word.parse_digits(10) is some(count) { return count }
+  cardinals.words().list().find(word)
+}
+
+// Reads "fifth" or "5th".
+pub fn ordinal(word: Str) -> Int? {
+  digits = word.trim_end_chars(ascii_set("stndrh"))
+  if digits.size < word.size and 1 <= digits.size <= 4 and digits.parse_digits(10) is some(place) {
+    return place
+  }
+
+  ordinals.words().list().find(word)
+}

@@ -4,7 +4,6 @@ import ../rules/sheet { Sheet, Units }
 import ../rules/statement { Hedge, Scale, Stated }
 import ../words/sentence
 import ./headline
-import ./phrase { Unclear }
 import ./samples { jobless, thefts }
 
 const hedges: List<(Text, Hedge)> = [

@@ -33,5 +33,7 @@ pub table hedge(kind: Hedge) -> Str {
   :about     => "about roughly around approximately"
   :nearly    => "nearly almost"
   :at_least  => "at-least"
-  :more_than => "more over"
+  :more_than => "over"
 }
+
+pub fn is_one_of(word: Str, choices: Str) -> Bool { choices.words().any(choice => choice == word) }

@@ -10,7 +10,7 @@ const filler = "the a an its their it this that has have had is are was were be 
 
 // Words that are next to each other are named together.
 pub fn words(said: Phrase, check: Check, sheet: Sheet) -> List<Text> {
-  known = "{filler} {vocabulary(check, said.hedge)} {if check is :streak(_, _) { sheet.cadence.noun } else { "" }}"
+  known = "{filler} {vocabulary(check, sheet)}"
   var is_named = said.typed.map(
     word => says_something(word) and not known.words().has(word) and not said.describes_table(word)
   )
@@ -24,7 +24,7 @@ pub fn words(said: Phrase, check: Check, sheet: Sheet) -> List<Text> {
   var runs = Set<Text>(), start = 0
   for run in is_named.chunks_by(flag => flag) {
     if run[0] {
-      runs.add(said.typed[start..start + run.size].join(" ").replace("at-least", "at least"))
+      runs.add(said.typed[start..start + run.size].map(as_typed).join(" "))
     }
 
     start += run.size
@@ -33,25 +33,24 @@ pub fn words(said: Phrase, check: Check, sheet: Sheet) -> List<Text> {
   runs.keys()
 }
 
+fn as_typed(word: Text) -> Text {
+  if word.bytes.any(byte => byte is 'a'..='z') { word.replace("-", " ") } else { word }
+}
+
 // Punctuation doesn't.
 fn says_something(word: Str) -> Bool {
   word == "%" or word.char_list().any(char => not unicode.is_punctuation_or_symbol(char))
 }
 
 // The words that would lead to this check.
-fn vocabulary(check: Check, hedge: Hedge) -> Text {
+fn vocabulary(check: Check, sheet: Sheet) -> Text {
   direction = check.direction()
   movement = terms.movement(direction)
   match check {
     :change(_, _, none) => movement
-    :change(
-      _,
-      _,
-      some(stated),
-    ) => "{movement} {terms.hedge(hedge)} half third quarter fifth thousand million billion "
-      + if stated.scale == :points { "percentage point points pp pts" } else { "% percent pct" }
-    :multiple(_, _, multiple) => "{movement} {terms.hedge(hedge)} {terms.multiple(multiple)} {if multiple == :halved { "half" } else { "" }}"
-    :streak(_, _) => "{movement} {terms.streak}"
+    :change(_, _, some(stated)) => "{movement} {hedged(stated.hedge)}"
+    :multiple(_, hedge, multiple) => "{movement} {hedged(hedge)} {terms.multiple(multiple)}"
+    :streak(_, _) => "{movement} {terms.streak} {sheet.cadence.noun}"
     :fastest(_, lead) => "{movement} {terms.fastest} {shared(lead)}"
     // A record that isn't shared beats the figure before it, so it's a rise or a fall too.
     :record(_, reach, lead) => {
@@ -65,6 +64,8 @@ fn vocabulary(check: Check, hedge: Hedge) -> Text {
     }
   }
 }
+
+fn hedged(hedge: Hedge) -> Text { "{hedge.words} {terms.hedge(hedge)}" }
 
 fn shared(lead: Lead) -> Str {
   if lead.is_joint { terms.joint } else { "" }
@@ -81,8 +82,10 @@ fn is_tested(meaning: Meaning, check: Check, sheet: Sheet) -> Bool {
     } else {
       length == 1 and to == sheet.stated.last and sheet.is_dated()
     }
+    :size(quantity) => check.stated() is some(stated)
+      and (stated.amount, stated.scale) == (quantity.amount, quantity.scale)
     :people => check is :rank(_, :per_person, _)
-    :number => true
+    :unread => false
   }
 }
 
