@@ -1,6 +1,6 @@
 import test_tabs { BrowserTab, css }
 import ../helpers { start_with }
-import ../reading/samples { jobless, thefts }
+import ../reading/samples { jobless, prices, thefts }
 
 with test_tabs
 
@@ -63,4 +63,34 @@ test "any other fraction is tested as a percent" {
     expect verdict_on(tab, "York up {size} since 2019")
       == "York rose 67% between 2019 and 2024: Checks out"
   }
+}
+
+// Types a claim that gets no verdict and can't be added, and returns what's said instead.
+fn refusal_of(tab: BrowserTab, text: Str) -> Text {
+  expect verdict_on(tab, text) == "" and tab.is_disabled("Add claim")
+  tab.texts(css(".preview p")).join("")
+}
+
+test "a month with no year is the latest one" {
+  tab = start_with(prices)
+  expect verdict_on(tab, "Inflation fell in November")
+    == "Inflation fell between Oct 2024 and Nov 2024: Wrong direction"
+  expect reason(tab).starts_with("It went from 2.3% in Oct 2024 to 2.6% in Nov 2024")
+  expect verdict_on(tab, "Inflation rose in November")
+    == "Inflation rose between Oct 2024 and Nov 2024: Checks out"
+  expect verdict_on(tab, "Inflation hit a record low in September")
+    == "Inflation hit a record low in Sep 2024: Checks out"
+  expect refusal_of(tab, "Inflation fell in March")
+    == "There's no March in Aug 2024 to Dec 2024. Give one of those months, or add the year."
+  expect refusal_of(tab, "Inflation fell this year")
+    == "This table goes by months, so say “this month” or give the date."
+}
+
+test "this year is the last one of the period" {
+  tab = start_with(thefts)
+  expect verdict_on(tab, "York rose this year")
+    == "York rose between 2023 and 2024: Wrong direction"
+  expect reason(tab).starts_with("It went from 520 in 2023 to 500 in 2024")
+  expect verdict_on(tab, "York fell this year") == "York fell between 2023 and 2024: Checks out"
+  expect verdict_on(tab, "York rose") == "York rose between 2019 and 2024: Checks out"
 }
