@@ -1,0 +1,107 @@
+import ../rules/helpers { sheet_of }
+import ../rules/period { Span }
+import ../words/sentence
+import ./headline { Heard }
+import ./samples { prices, thefts }
+
+// A table of that cadence whose stated period is somewhere in and round its own.
+fn stated_within(cadence: Cadence, start: u8, length: u8) -> Sheet {
+  first = 2018 * cadence.per_year
+  table = "Period,Rain | {cadence.label(first + 5)},1 | {cadence.label(first + 40)},2"
+  from = first + Int(start) % 30
+  Sheet { ..sheet_of(table), stated: Span { first: from, last: from + Int(length) % 30 } }
+}
+
+fn reading(frame: Str, date: Str, sheet: Sheet) -> Heard? {
+  headline.read(frame.replace("#", date), sheet) catch _ { none }
+}
+
+const frames: List<Text> = [
+  "Rain fell in #", "In #, rain was up 5%", "Rain has doubled since #", "#'s rain hit a record low",
+  "Rain rose by a third on #", "Rain had halved by #", "Rain highest in 2 years in #",
+]
+
+const months =
+  "January February March April May June July August September October November December"
+
+test "a month with no year is read as the latest in the stated period" (
+  start: u8,
+  length: u8,
+  pick: u8,
+) {
+  sheet = stated_within(:monthly, start, length)
+  frame = frames[Int(pick) % frames.size]
+  for name in months.words() {
+    latest = sheet.stated.periods()
+      .map(period => sheet.cadence.label(period))
+      .last_where(label => label.starts_with(name.first_bytes(3)))
+    expected = if latest is some(date) { reading(frame, date, sheet) } else { none }
+    expect reading(frame, name, sheet) == expected
+    expect reading(frame, name.first_bytes(3), sheet) == expected
+  }
+}
+
+test "this year, quarter or month is read as the period's last date" (
+  start: u8,
+  length: u8,
+  pick: u8,
+) {
+  cadence = each(Cadence.yearly, Cadence.split_year, Cadence.quarterly, Cadence.monthly)
+  sheet = stated_within(cadence, start, length)
+  frame = frames[Int(pick) % frames.size]
+  for unit in ["year", "quarter", "month"] {
+    expect reading(frame, "this {unit}", sheet)
+      == if unit == cadence.noun {
+        reading(frame, cadence.label(sheet.stated.last), sheet)
+      } else {
+        none
+      }
+  }
+}
+
+// How a claim is read and the words that are named, or none if it's refused.
+fn heard(table: Str, text: Str) -> Text? {
+  sheet = sheet_of(table)
+  found = headline.read(text, sheet) catch _ { return none }
+  ([sentence.write(found.statement, sheet)] + found.unchecked).join(" | ")
+}
+
+const quarters = "Quarter,Sales | Q1 2023,1 | Q4 2024,2"
+const undated = "City,Thefts | York,5 | Hull,4"
+
+test heard {
+  prices, "Rose between sept. and november"     => "Inflation rose between Sep 2024 and Nov 2024"
+  prices, "Rose in November of 2023"            => "Inflation rose between Oct 2023 and Nov 2023"
+  prices, "Rose in November 0.3 points"         => "Inflation rose 0.3 percentage points between Oct 2024 and Nov 2024"
+  prices, "Inflation may have fallen"           => "Inflation fell between Aug 2024 and Dec 2024 | may"
+  quarters, "Rose in November"                  => "Sales rose between Q1 2023 and Q4 2024 | november"
+  quarters, "Rose in the final quarter"         => "Sales rose between Q1 2023 and Q4 2024 | final quarter"
+  quarters, "Rose 5% over three quarters"       => "Sales rose 5% between Q1 2024 and Q4 2024"
+  quarters, "Up 5% quarter on quarter"          => "Sales rose 5% between Q3 2024 and Q4 2024"
+  quarters, "Rose for a third quarter in a row" => "Sales rose every quarter between Q1 2024 and Q4 2024"
+  thefts, "York rose in the first half of 2022" => "York rose between 2021 and 2022 | first half"
+  thefts, "York lowest between 2019 and 2021"   => "York hit a 3-year low in 2021"
+  thefts, "York lowest in 2021 since 2019"      => "York hit a 2-year low in 2021"
+  undated, "York has the most this year"        => "York ranked highest for Thefts | year"
+  undated, "York had the most last year"        => "York ranked highest for Thefts | last year"
+}
+
+test "a date that can't be tested as it's given is refused" {
+  (table, text) = each(
+    (prices, "Rose in November last year"),
+    (prices, "Rose in Nov 23"),
+    (prices, "Rose in Nov '23"),
+    (prices, "Rose on 15 November"),
+    (prices, "Rose during 2024"),
+    (prices, "Rose in November this year"),
+    (quarters, "Rose in the third quarter"),
+    (quarters, "Rose in the 1st quarter of 2024"),
+    (thefts, "York rose two years ago"),
+    (thefts, "York rose in half a decade"),
+    (thefts, "York rose in a year and a half"),
+    (thefts, "York highest in a quarter of a century"),
+    (thefts, "York highest in thirty-five years"),
+    (thefts, "York rose over 3 weeks"),
+  )
+  expect heard(table, text) is none
+}
