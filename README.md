@@ -54,7 +54,7 @@ The limit is that the page goes by keywords, and doesn't know what the other wor
 | a tenth, two thirds | it changed by that percent, to the nearest whole one. That goes for halves, thirds, quarters, fifths and tenths, but "fell by half" is halved |
 | nearly, roughly | it's at most a tenth short, or within a tenth either way. A change that rounds to it is roughly it too |
 | rose every year | each year is above the one before, and none is missing |
-| highest in ten years | it beats the nine years before it. "Since 2014" in 2024 means the same |
+| highest in ten years | it beats the nine years before it. "Since 2014" in 2024 means the same, and so does "between 2015 and 2024" |
 | a record high | it beats everything earlier in the table, and in the stated period if that's longer |
 | grew fastest | it grew, and by a larger percent than every ranked rival |
 | highest, most, lowest | it leads in total, and per person too if any populations are given |
@@ -62,6 +62,9 @@ The limit is that the page goes by keywords, and doesn't know what the other wor
 
 - A size takes only the unit and the hedge that are beside it. "Half a percent" is 0.5%, and "half a million" is 500,000. A level, such as "rose to 6%", is refused.
 - A claim with no dates covers the stated period, or its end.
+- In a table of months, a month with no year is the latest such month in the stated period, and is refused if there's none.
+- "This year", "this quarter" or "this month" is the last one of the stated period, as if its date had been typed. It's refused in a table that goes by another unit, and named as not checked in one with no dates.
+- Dates that would take a guess, such as "the third quarter", "Nov 23" or "two years ago", are refused. "Up on two years ago" is read.
 - A claim that's neither shown nor contradicted, as when a figure is missing, is unconfirmed. It can't be approved.
 - The brief uses the page's wording of a claim and not the reporter's, so it says only what was checked. Claims are read in English.
 - An approval is also withdrawn by a change to the units, to what's measured, or to the rivals or years that it's compared with. Rewording or removing a claim drops it.

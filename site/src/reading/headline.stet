@@ -111,8 +111,10 @@ fn multiple_of(said: Phrase, sheet: Sheet) -> (Multiple, Int)? fails Unclear {
 fn record_or_rank(said: Phrase, lead: Lead, sheet: Sheet) -> Check fails Unclear {
   at = said.to else sheet.stated.last
 
+  // "Since 2019" leaves 2019 out, and "between 2019 and 2022" doesn't.
+  reach_said = said.length else said.from.map(from => at - from + if said.is_range { 1 } else { 0 })
+
   // "The most last year" says when, and not how far back to look.
-  reach_said = said.length else said.from.map(from => at - from)
   length = if reach_said == 1 and said.has_any("last") { none } else { reach_said }
   is_record = length is not none or said.has_any(terms.record) or sheet.series.size == 1
   if not is_record { return :rank(at, basis_of(said, sheet), lead) }

@@ -1,6 +1,6 @@
 // Picks the names, dates and numbers out of a typed claim.
 import text_search
-import ../rules/period { Cadence, Period }
+import ../rules/period { Cadence, Period, Span }
 import ../rules/sheet { Sheet }
 import ../rules/statement { Hedge }
 import ../words/figures { listed }
@@ -27,6 +27,8 @@ pub data Phrase {
   parts: List<Part> = [],
   from: Period? = none,
   to: Period? = none,
+  // They were given together, as in "between 2019 and 2022".
+  is_range: Bool = false,
   // A stretch of time, such as "ten years", in the table's periods.
   length: Int? = none,
   // The words that are left.
@@ -72,8 +74,8 @@ const rephrasings: List<(Text, Text)> = [
   ("year over year", "year-on-year"),
   ("quarter on quarter", "quarter-on-quarter"),
   ("quarter over quarter", "quarter-on-quarter"),
-  ("never been higher", "record high"),
-  ("never been lower", "record low"),
+  ("never been higher", "never-been high"),
+  ("never been lower", "never-been low"),
 ]
 
 pub fn read(text: Str, sheet: Sheet) -> Phrase fails Unclear {
@@ -181,29 +183,85 @@ const date_leads =
   "in since from between and to on during for of until through throughout before after"
 
 // Each `take_` method reads from the word at `at`, and returns how many words it used.
-fn Phrase.take_period(edit self, at: Int, sheet: Sheet) -> Int? {
+fn Phrase.take_period(edit self, at: Int, sheet: Sheet) -> Int? fails Unclear {
+  (span, count) =
+    try (@written_date(at, sheet) else @this_period(at, sheet) else @bare_month(at, sheet))
   before = @before(at)
+  if span.first < span.last { @note_time(:from(span.first), at, count) }
+  if span.first == span.last and before is "since" | "from" | "between" | "on" | "than" {
+    @note_time(:from(span.first), at, count)
+  } else {
+    @is_range = span.first < span.last or @from is not none and before is "and" | "to" | "until"
+    @note_time(:to(span.last), at, count)
+  }
+
+  count
+}
+
+// These three return the date at `at`, and how many words it has.
+fn Phrase.written_date(self, at: Int, sheet: Sheet) -> (Span, Int)? {
+  before = @before(at)
+  is_figure = size.number(@word(at)) is not none
+    and (@word(at).has('.') or size.unit_at(@typed[at + 1..]) is not none)
+  if is_figure and not is_one_of(before, date_leads) { return none }
+
   for count in [2, 1] {
-    span =
-      sheet.cadence.read_span((@typed.slice(at, at + count) else continue).join(" ")) else continue
+    // As in "November of 2023".
+    end = if count == 2 and @word(at + 1) == "of" { at + 3 } else { at + count }
+    words = (@typed.slice(at, end) else continue).filter(word => word != "of")
+    if words.size < count { continue }
+    span = sheet.cadence.read_span(words.join(" ")) else continue
 
-    // "rose by 2000" is a size, unless the table has that year. "2000%" and "1.2024" always are.
+    // "rose by 2000" is a size, unless the table has that year.
     if (@lead(at) == "by" or before == "than") and not sheet.extent().has(span.last) { return none }
-    is_figure = size.number(@word(at)) is not none
-      and (@word(at).has('.') or size.unit_at(@typed[at + 1..]) is not none)
-    if is_figure and not is_one_of(before, date_leads) { return none }
-    if span.first < span.last { @note_time(:from(span.first), at, count) }
-    if span.first == span.last and before is "since" | "from" | "between" | "on" | "than" {
-      @note_time(:from(span.first), at, count)
-    } else {
-      @note_time(:to(span.last), at, count)
-    }
-
-    return count
+    return (span, end - at)
   }
 
   none
 }
+
+fn Phrase.this_period(self, at: Int, sheet: Sheet) -> (Span, Int)? fails Unclear {
+  (unit, noun) = (@word(at + 1), sheet.cadence.noun)
+  if @word(at) != "this" or unit is not "year" | "quarter" | "month" or not sheet.is_dated() {
+    return none
+  }
+
+  if unit != noun {
+    unclear("This table goes by {noun}s, so say “this {noun}” or give the date.")
+  }
+
+  (Span { first: sheet.stated.last, last: sheet.stated.last }, 2)
+}
+
+fn Phrase.bare_month(self, at: Int, sheet: Sheet) -> (Span, Int)? fails Unclear {
+  if sheet.cadence != :monthly { return none }
+  month = try period.month_named(@word(at))
+
+  // In "prices may have risen", it's a verb.
+  is_verb = @word(at) == "may"
+    and not is_one_of(@before(at), "{date_leads} by than last")
+    and is_one_of(@word(at + 1), "have be well soon still yet rise fall grow drop climb double")
+  if is_verb { return none }
+
+  // What comes next may be its year, as in "Nov 23" or "November last year".
+  next = if @word(at + 1) == "of" { at + 2 } else { at + 1 }
+  is_size = size.read(@typed[min(next, @typed.size)..], "")?.quantity?.form == :with_unit
+  if has_digit(@word(next)) and not is_size
+      or @word(next) is "last" | "next" and @word(next + 1) == "year" {
+    ask_for_date(sheet.cadence)
+  }
+
+  latest = sheet.stated.latest(month) else unclear(
+    "There's no {period.month_names[month]} in {sheet.cadence.span_label(sheet.stated.first, sheet.stated.last)}. Give one of those months, or add the year."
+  )
+  (Span { first: latest, last: latest }, 1)
+}
+
+fn ask_for_date(cadence: Cadence) -> never fails Unclear {
+  unclear("Write dates as the table does, such as “{cadence.label(2020 * cadence.per_year)}”.")
+}
+
+fn has_digit(word: Str) -> Bool { word.bytes.any(byte => byte.is_digit()) }
 
 // The page doesn't read these, so a number that's joined to one isn't the whole of it.
 const large_numbers =
@@ -220,6 +278,8 @@ fn Phrase.take_size(edit self, at: Int, sheet: Sheet) -> Int? fails Unclear {
     return none
   }
 
+  if form is :half | :fraction and @is_share_of_time(at, end) { count_whole(sheet.cadence) }
+
   // Without an "a", these are fractions in "up by third" but not in "the final quarter".
   if form == :half and @before(at) is "first" | "second" | "last" | "latter" | "the" { return none }
   if form is none | :fraction
@@ -229,7 +289,7 @@ fn Phrase.take_size(edit self, at: Int, sheet: Sheet) -> Int? fails Unclear {
     return none
   }
 
-  if form == :bare and @looks_like_date(at) { return none }
+  if form == :bare and @looks_like_date(at, sheet.cadence) { return none }
   if @is_end_of_number(at) or is_one_of(@word(end), large_numbers) { unclear(write_in_figures) }
   meaning: Meaning = if found.quantity is some(quantity) { :size(quantity) } else { :unread }
   @parts.push(Part { meaning, start: at, end })
@@ -265,9 +325,19 @@ fn Phrase.is_time(self, start: Int, end: Int, cadence: Cadence) -> Bool {
       and months * cadence.per_year >= 12
 }
 
+// As in "in half a decade".
+fn Phrase.is_share_of_time(self, start: Int, end: Int) -> Bool {
+  link = if @word(end) == "of" { end + 1 } else { end }
+  @word(link) == "a" and is_time_noun(@word(link + 1)) and @lead(start) != "by"
+}
+
+fn count_whole(cadence: Cadence) -> never fails Unclear {
+  unclear("This table goes by {cadence.noun}s, so count in those.")
+}
+
 // Reads "ten years", "18 months", "fifth straight year", "decade" or "last year".
 fn Phrase.take_length(edit self, at: Int, cadence: Cadence) -> Int? fails Unclear {
-  words = @typed[at..].first_items(4).list()
+  words = @typed[at..].first_items(5).list()
   (count, used) = match words[..] {
     ["decade", ..] => (1, 1)
     ["a" | "last" | "past", "year" | "month" | "decade", ..] | ["last" | "past", "quarter", ..] =>
@@ -284,12 +354,19 @@ fn Phrase.take_length(edit self, at: Int, cadence: Cadence) -> Int? fails Unclea
     unclear("To give a size in {words[used - 1]}, fill those in as the table's units.")
   }
 
-  if months * cadence.per_year % 12 != 0 {
-    unclear("This table goes by {cadence.noun}s, so count in those.")
+  after = words[used..].join(" ")
+  if months * cadence.per_year % 12 != 0 or after.starts_with("and a half") { count_whole(cadence) }
+
+  // "The third quarter" and "two years ago" are dates, unlike "a third year running" and "up on two
+  // years ago".
+  looks_back = @word(at + used) is "ago" | "earlier"
+  is_streak = used == 3 or after.starts_with("running") or after.starts_with("in a row")
+  if size.ordinal(words[0]) is not none and not is_streak
+      or @word(at + used) == "ago"
+        and not @typed[..at].any(word => word is "since" | "from" | "on" | "than" | "what") {
+    ask_for_date(cadence)
   }
 
-  looks_back =
-    words.get(used) is some("ago" | "earlier") and @before(at) is "since" | "from" | "on" | "than"
   @note_time(:length(months * cadence.per_year / 12), at, if looks_back { used + 1 } else { used })
   @words.extend(words[..used].filter(word => word is "last" | "straight" | "consecutive"))
   used
@@ -311,16 +388,10 @@ fn Phrase.note_time(edit self, meaning: Meaning, at: Int, count: Int) {
 }
 
 fn Phrase.take_word(edit self, at: Int, cadence: Cadence) -> Int fails Unclear {
-  if @looks_like_date(at) {
-    unclear("Write dates as the table does, such as “{cadence.label(2020 * cadence.per_year)}”.")
-  }
-
+  if @looks_like_date(at, cadence) { ask_for_date(cadence) }
   if size.number(@word(at)) is not none {
     // Any other number that's left counts time, as in "3 weeks" or "2.5 years".
-    if @before(at) != "per" {
-      unclear("This table goes by {cadence.noun}s, so count in those.")
-    }
-
+    if @before(at) != "per" { count_whole(cadence) }
     @parts.push(Part { meaning: :people, start: at, end: at + 1 })
   }
 
@@ -328,8 +399,15 @@ fn Phrase.take_word(edit self, at: Int, cadence: Cadence) -> Int fails Unclear {
   1
 }
 
-fn Phrase.looks_like_date(self, at: Int) -> Bool {
-  @before(at) is "since" | "in" | "between" and @word(at).bytes.any(byte => byte.is_digit())
+// As in "since 2019-20", "during 2024" or "15 November", where the table's dates aren't like that.
+fn Phrase.looks_like_date(self, at: Int, cadence: Cadence) -> Bool {
+  (word, before) = (@word(at), @before(at))
+  has_digit(word)
+    and (before is "since" | "in" | "between"
+      or Cadence.yearly.read(word) is not none
+        and before is not "to" | "from" | "of"
+        and is_one_of(before, date_leads)
+      or cadence == :monthly and period.month_named(@word(at + 1)) is not none)
 }
 
 fn is_time_noun(word: Str) -> Bool {

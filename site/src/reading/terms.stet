@@ -7,7 +7,7 @@ pub const high = "highest high most top tops leads biggest largest peak peaked"
 pub const low = "lowest low least fewest bottom smallest"
 pub const fastest = "fastest quickest"
 pub const streak = "every each straight consecutive running row"
-pub const record = "record records ever time peak peaked"
+pub const record = "record records ever never-been time peak peaked"
 pub const joint = "joint jointly tied ties equal equals equaled equalled matched matches"
 pub const in_total = "total overall"
 

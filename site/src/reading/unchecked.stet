@@ -10,7 +10,7 @@ const filler = "the a an its their it this that has have had is are was were be 
 
 // Words that are next to each other are named together.
 pub fn words(said: Phrase, check: Check, sheet: Sheet) -> List<Text> {
-  known = "{filler} {vocabulary(check, sheet)}"
+  known = "{filler} {vocabulary(check, said, sheet)}"
   var is_named = said.typed.map(
     word => says_something(word) and not known.words().has(word) and not said.describes_table(word)
   )
@@ -43,7 +43,7 @@ fn says_something(word: Str) -> Bool {
 }
 
 // The words that would lead to this check.
-fn vocabulary(check: Check, sheet: Sheet) -> Text {
+fn vocabulary(check: Check, said: Phrase, sheet: Sheet) -> Text {
   direction = check.direction()
   movement = terms.movement(direction)
   match check {
@@ -54,7 +54,15 @@ fn vocabulary(check: Check, sheet: Sheet) -> Text {
     :fastest(_, lead) => "{movement} {terms.fastest} {shared(lead)}"
     // A record that isn't shared beats the figure before it, so it's a rise or a fall too.
     :record(_, reach, lead) => {
-      how_far = if reach == :ever { "{terms.record} all began" } else { "record" }
+      // "A five-year record" is tested, but "a record high, up on 2020" goes back no further.
+      how_far = if reach == :ever {
+        "{terms.record} all began"
+      } else if said.has_any(terms.extreme(direction)) {
+        "never-been"
+      } else {
+        "record"
+      }
+
       "{terms.extreme(direction)} {how_far} {if lead.is_joint { terms.joint } else { movement }}"
     }
     :rank(_, basis, lead) => "{terms.extreme(direction)} {shared(lead)} " + match basis {
@@ -74,7 +82,7 @@ fn shared(lead: Lead) -> Str {
 fn is_tested(meaning: Meaning, check: Check, sheet: Sheet) -> Bool {
   (from, to) = periods_of(check)
   match meaning {
-    :from(period) => period == from
+    :from(period) => period == from or check is :record(_, _, _) and period - 1 == from
     :to(period) => period == to
     // "The most last year" says when, and not how far back to look.
     :length(length) => if from is some(start) {

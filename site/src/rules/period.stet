@@ -33,7 +33,19 @@ pub fn Span.union(self, other: Span) -> Span {
 
 pub fn Span.periods(self) -> List<Int> { List.filled_by(@size(), offset => @first + offset) }
 
-const month_names: List<Text> = [
+// The last period in a span of months that's this month of its year, counted from 0.
+pub fn Span.latest(self, month: Int) -> Period? {
+  require 0 <= month < 12
+  claim if result is some(found) { @has(found) and found % 12 == month }
+  claim every period in @first..=@last {
+    if period % 12 == month { result is some(found) and period <= found }
+  }
+
+  latest = @last - (@last - month).floor_mod(12)
+  if latest >= @first { latest } else { none }
+}
+
+pub const month_names: List<Text> = [
   "January", "February", "March", "April", "May", "June", "July", "August", "September", "October",
   "November", "December",
 ]
@@ -118,8 +130,10 @@ fn read_part(text: Str, count: Int) -> Int? {
   if 1 <= number <= count { number - 1 } else { none }
 }
 
-fn read_month(text: Str) -> Int? {
-  if read_part(text, 12) is some(month) { return month }
+fn read_month(text: Str) -> Int? { read_part(text, 12) else month_named(text) }
+
+// Reads "nov" or "november", and counts from 0.
+pub fn month_named(text: Str) -> Int? {
   if text.size < 3 { return none }
   month_names.find_where(name => name.lower_ascii().starts_with(text))
 }
