@@ -94,3 +94,26 @@ test "this year is the last one of the period" {
   expect verdict_on(tab, "York fell this year") == "York fell between 2023 and 2024: Checks out"
   expect verdict_on(tab, "York rose") == "York rose between 2019 and 2024: Checks out"
 }
+
+test "a kind of claim that isn't tested is refused, with what to type instead" {
+  tab = start_with(thefts)
+  for (text, advice) in [
+    ("York peaked in 2020", "“hit a record high”"),
+    ("York rose at its fastest pace since 2019", "“grew fastest”"),
+    ("York rose at the fastest rate on record", "“grew fastest”"),
+    ("Hull rose for the first time since 2019", "“rose”"),
+    ("Hull rose 25% a year since 2019", "“rose 25%”"),
+    ("York grew fastest and hit a record high", "one at a time"),
+    ("York accounts for half of all thefts", "“has the most”"),
+    ("Hull saw double-digit growth", "“rose at least 10%”"),
+  ] {
+    expect refusal_of(tab, text).contains(advice)
+  }
+
+  expect verdict_on(tab, "York grew fastest since 2019")
+    == "York grew fastest between 2019 and 2024: Checks out"
+  expect verdict_on(tab, "York hit a record high in 2020")
+    == "York hit a record high in 2020: Checks out"
+  expect verdict_on(tab, "York rose to a record high in 2023")
+    == "York hit a record high in 2023: Checks out"
+}
