@@ -1,0 +1,86 @@
+import ../rules/helpers { sheet_of }
+import ../words/sentence
+import ./headline
+import ./phrase { Unclear }
+import ./samples { jobless, thefts }
+
+// Makes a headline by choosing one of the alternatives in each pair of brackets.
+fn drawn(pattern: Str, picks: [u8]) -> Text {
+  var text = ""
+  for at, piece in pattern.replace("]", "[").split('[').list() {
+    choices = piece.split('|').list()
+    text.add(choices[Int(picks.get(at / 2) else 0) % choices.size])
+  }
+
+  text
+}
+
+const moved = "rose|fell|grew|is up|has dropped|climbs"
+const dated = "[|since 2019|in 2022|this year|in five years|between 2020 and 2023]"
+const sized = "[25%|by 10|2pp|by a quarter|nearly 4 percent|by half]"
+
+const kinds: List<Text> = [
+  // A peak, which later figures can contradict.
+  "York [peaked|has peaked|peaks|bottomed out|hit a peak|was at its peak|was at its highest|hit its low point] [|in 2020|in 2023]",
+  // The pace of a change, against the same series' earlier ones.
+  "York [{moved}] at its [fastest|quickest|steepest|highest] [pace|rate] {dated}",
+  "York [{moved}] at the [fastest|quickest|sharpest] [pace|rate] [since 2019|in five years|on record|ever]",
+  "York saw [its|the] [fastest|steepest|sharpest] [rise|growth|annual fall] [since 2019|in a decade|on record]",
+  // A first.
+  "York [{moved}|doubled|hit a record high] for [the first|a second|a third] time {dated}",
+  "York saw its first [|annual|ever][ rise| fall| increase| drop] {dated}",
+  // A change for each period.
+  "York [{moved}] {sized} [a year|per year|each year|every year|annually|a month|on average|per annum] [since 2019|over five years|]",
+  "York [doubled|halves] [every|each] [year|two years]",
+  "York saw [annual|average|yearly] growth of {sized} since 2019",
+  // A share.
+  "York [accounts for|makes up|made up|has|saw] [half|a third|nearly two thirds|60%|most] of [all thefts|the rise|the total] {dated}",
+  "York [accounts for|makes up|has] [half|over half] [the|all] thefts {dated}",
+  // A count of digits.
+  "York [saw|posts|has had] [double|triple|single][-| ]digit [growth|falls|rise] {dated}",
+  "York [{moved}] [by|in] [double|triple] [digits|figures]",
+]
+
+test "a claim of a kind that isn't tested is refused, however it's put" (picks: List<u8>) {
+  text = drawn(each(kinds), picks)
+  expect headline.read(text, sheet_of(thefts)) fails Unclear { .. }
+}
+
+test "any two claims that are joined are refused" {
+  claims = [
+    "rose", "fell by a third", "doubled", "halved", "grew fastest", "rose every year",
+    "hit a record high", "is lowest in five years", "has the most",
+  ]
+
+  text =
+    "York {each(claims)} {each("and", "but", "since 2020, and then", "while it")} {each(claims)}"
+  expect headline.read(text, sheet_of(thefts)) fails Unclear { .. }
+}
+
+// How a claim is read, or none if it's refused.
+fn heard(table: Str, text: Str) -> Text? {
+  sheet = sheet_of(table)
+  sentence.write(headline.read(text, sheet).statement, sheet) catch _ { none }
+}
+
+// Each of these is near to a wording on the other side of the line.
+test heard {
+  thefts, "York grew fastest, hitting a record high"             => none
+  thefts, "York doubled to a record high"                        => none
+  thefts, "York hit a record high three years running"           => none
+  jobless, "Unemployment was lowest in 2022"                     => none
+  jobless, "Unemployment is at its highest"                      => "Unemployment hit a record high in 2024"
+  jobless, "Unemployment hit a new low in 2022"                  => "Unemployment hit a record low in 2022"
+  jobless, "Rose to its highest rate since 2021"                 => "Unemployment hit a 3-year high in 2024"
+  thefts, "York hit a three-year peak in 2023"                   => "York hit a 3-year high in 2023"
+  thefts, "York has the fastest growth rate"                     => "York grew fastest between 2019 and 2024"
+  thefts, "York grew at the fastest rate of any city since 2020" => "York grew fastest between 2020 and 2024"
+  thefts, "York accounts for the most thefts"                    => "York ranked highest in 2024"
+  thefts, "York has the most of any city"                        => "York ranked highest in 2024"
+  thefts, "York rose 25% in just a year"                         => "York rose 25% between 2023 and 2024"
+  thefts, "York saw an annual rise of 20% in 2022"               => "York rose 20% between 2021 and 2022"
+  thefts, "Average York thefts rose 5% since 2020"               => "York rose 5% between 2020 and 2024"
+  thefts, "York is half what it was four years ago"              => "York halved between 2020 and 2024"
+  thefts, "York rose between 2019 and 2023 to a record high"     => "York hit a 5-year high in 2023"
+  thefts, "York rose and the mayor is worried"                   => "York rose between 2019 and 2024"
+}
