@@ -38,6 +38,21 @@ These are proved too:
 
 The rest is only tested: reading tables and claims, sizes of change, percent and points, other rankings, growth, streaks, cautions, charts, links and saving. Rankings, growth and streaks are compared with a plain model on generated tables.
 
+## Claims that are refused
+
+These kinds aren't tested. They get no verdict and can't be added, and the page says what can be typed instead.
+
+| | |
+|-|-|
+| A peak or a trough | "peaked in 2020", "was at its highest in 2020" |
+| A pace, against earlier ones | "its fastest pace since 2019", "the fastest rise on record" |
+| A first | "for the first time since 2019", "its first fall" |
+| A change for each period | "25% a year", "doubled every year" |
+| Two claims in one | "grew fastest and hit a record high", "doubled to a record high" |
+| A share | "accounts for half of all thefts" |
+| A count of digits | "double-digit growth" |
+| A place that's neither first nor last | "second highest" |
+
 ## Words that aren't checked
 
 Beside the verdict on a typed claim, the page names the words that played no part in its reading, and says that they weren't checked. It leaves out filler such as "the" and "has", and the words of the measure and the units. The named words don't change the verdict or stop the claim being added.

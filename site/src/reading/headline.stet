@@ -9,6 +9,7 @@ import ./phrase { Phrase, Unclear, unclear }
 import ./size { Quantity }
 import ./terms { falling, high, is_one_of, low, rising }
 import ./unchecked
+import ./untested
 
 // `unchecked` are the words that played no part in the statement.
 pub data Heard { statement: Statement, unchecked: List<Text> }
@@ -19,6 +20,7 @@ pub fn read(text: Str, sheet: Sheet) -> Heard fails Unclear {
     unclear("Say what did happen, and not what didn't.")
   }
 
+  untested.refuse(said, sheet)
   if said.has_any("slowest slower faster")
       or said.has_any("second third fourth fifth 2nd 3rd")
         and said.has_any("{high} {low} fastest") {
@@ -84,7 +86,7 @@ fn check_of(said: Phrase, sheet: Sheet) -> Check fails Unclear {
 
 fn direction_of(said: Phrase, up: Str, down: Str) -> Direction? fails Unclear {
   match (said.has_any(up), said.has_any(down)) {
-    (true, true) => unclear("That's two claims. Add them one at a time.")
+    (true, true) => unclear(untested.two_claims)
     (true, false) => :up
     (false, true) => :down
     (false, false) => none

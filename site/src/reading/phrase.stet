@@ -38,6 +38,16 @@ pub data Phrase {
 // `choices` are separated by spaces.
 pub fn Phrase.has_any(self, choices: Str) -> Bool { choices.words().any(word => @words.has(word)) }
 
+// Whether one of `firsts` is followed, within that many words, by one of `seconds`.
+pub fn Phrase.has_pair(self, firsts: Str, seconds: Str, within: Size = 1) -> Bool {
+  for at, word in @typed {
+    following = @typed[at + 1..].first_items(within)
+    if is_one_of(word, firsts) and following.any(next => is_one_of(next, seconds)) { return true }
+  }
+
+  false
+}
+
 pub fn Phrase.describes_table(self, word: Str) -> Bool {
   @table_words.any(known => size.is_same(word, known))
 }
@@ -307,6 +317,8 @@ fn Phrase.is_end_of_number(self, at: Int) -> Bool {
   size.number(@word(at)) is not none and (before == "twenty" or is_one_of(before, large_numbers))
 }
 
+const time_leads = "in for within after during last past"
+
 // Whether these words count time, as in "5 years", "a third straight rise" or "in three quarters".
 fn Phrase.is_time(self, start: Int, end: Int, cadence: Cadence) -> Bool {
   next = @word(end)
@@ -317,7 +329,7 @@ fn Phrase.is_time(self, start: Int, end: Int, cadence: Cadence) -> Bool {
   months = unit_of(@word(end - 1)) else return false
   is_one_of(next, "running ago earlier high low")
     or @typed[end..].first_items(3).join(" ") == "in a row"
-    or is_one_of(@lead(start), "in for within after during last past") and next != "of"
+    or is_one_of(@lead(start), time_leads) and next != "of"
     // "up over three quarters" is a size if the table can't count in quarters.
     or @word(start - 1) == "over"
       and @lead(start) != "by"
@@ -328,7 +340,9 @@ fn Phrase.is_time(self, start: Int, end: Int, cadence: Cadence) -> Bool {
 // As in "in half a decade".
 fn Phrase.is_share_of_time(self, start: Int, end: Int) -> Bool {
   link = if @word(end) == "of" { end + 1 } else { end }
-  @word(link) == "a" and is_time_noun(@word(link + 1)) and @lead(start) != "by"
+  @word(link) == "a"
+    and is_time_noun(@word(link + 1))
+    and (is_one_of(@lead(start), time_leads) or @word(start - 1) == "over" and @lead(start) != "by")
 }
 
 fn count_whole(cadence: Cadence) -> never fails Unclear {
@@ -410,7 +424,7 @@ fn Phrase.looks_like_date(self, at: Int, cadence: Cadence) -> Bool {
       or cadence == :monthly and period.month_named(@word(at + 1)) is not none)
 }
 
-fn is_time_noun(word: Str) -> Bool {
+pub fn is_time_noun(word: Str) -> Bool {
   unit_of(word) is not none or is_one_of(word, "day days week weeks century centuries")
 }
 

@@ -1,1 +1,186 @@
 // Refuses the kinds of claim that the page doesn't test, and that have the keywords of one it does.
+import ../rules/sheet { Sheet }
+import ../rules/statement { Multiple }
+import ./phrase { Phrase, is_time_noun, unclear }
+import ./terms { falling, high, is_one_of, low, rising }
+
+pub const two_claims = "That's two claims. Add them one at a time."
+
+pub fn refuse(said: Phrase, sheet: Sheet) fails phrase.Unclear {
+  noun = sheet.cadence.noun
+  if said.has_pair("single double triple two three", "digit digits figure figures") {
+    unclear("A count of digits can't be checked. Give the size, as in “rose at least 10%”.")
+  }
+
+  if is_share(said) {
+    unclear(
+      "A share of a total can't be checked. Try “has the most”, or a change such as “rose 25%”."
+    )
+  }
+
+  if is_first(said) {
+    unclear("A first time can't be checked. Say “rose” or “fell”, with the {noun} that it did.")
+  }
+
+  if is_rate(said, sheet) {
+    unclear(
+      "A change for each {noun} can't be checked. Give the whole change, as in “rose 25%”, or say “rose every {noun}”."
+    )
+  }
+
+  if is_joined(said) or is_mixed(said) { unclear(two_claims) }
+  if is_pace(said) {
+    unclear(
+      "A pace can't be compared with earlier ones. Give the size of the change, or say “grew fastest” to compare it with the others in the table."
+    )
+  }
+
+  if is_peak(said, sheet) {
+    unclear(
+      "A peak or a trough can't be checked. Say “hit a record high” or “hit a record low”, which looks only at earlier {noun}s."
+    )
+  }
+}
+
+const movements = "{rising} {falling}"
+const extremes = "{high} {low}"
+const changes = "rise increase jump growth fall drop decline decrease"
+
+fn multiples() -> Text {
+  Multiple.all.map(multiple => Text(terms.multiple(multiple))).join(" ")
+}
+
+// "Accounts for half of all thefts", but not "accounts for the most" or "half of what it was".
+fn is_share(said: Phrase) -> Bool {
+  for at, word in said.typed {
+    is_verb = word is "accounts" | "account" | "accounted" | "accounting"
+        and said.word(at + 1) == "for"
+      or word is "makes" | "make" | "made" | "making" and said.word(at + 1) == "up"
+    is_ranking =
+      said.word(at + 2) == "the" and is_one_of(said.word(at + 3), "{extremes} {terms.fastest}")
+    if is_verb and not is_ranking { return true }
+    if word == "most" and said.word(at + 1) == "of" and said.word(at - 1) != "the" { return true }
+  }
+
+  said.parts.any(part => {
+    :size(quantity) = part.meaning else return false
+    has_of = said.word(part.end) == "of"
+    if is_one_of(said.word(if has_of { part.end + 1 } else { part.end }), "what its their as") {
+      return false
+    }
+
+    has_of and quantity.scale == :percent
+      or quantity.form == :half
+        and not said.has_any(movements)
+        and said.lead(part.start) is not "by" | "in" | "to"
+  })
+}
+
+// "For the first time", "a third time" or "its first annual fall".
+fn is_first(said: Phrase) -> Bool {
+  said.has_pair("first second third fourth fifth", "time")
+    or said.has_pair("first", changes, within: 2)
+}
+
+// "25% a year" or "doubles every year", but not "25% in a year" or "an annual rise of 4% in 2022".
+fn is_rate(said: Phrase, sheet: Sheet) -> Bool {
+  var size_ends = said.parts.filter(part => part.meaning is :size(_)).map(part => part.end)
+  if said.typed.find_where(word => is_one_of(word, multiples())) is some(at) {
+    size_ends.push(at + 1)
+  }
+
+  if size_ends.is_empty() { return false }
+
+  // One word can come between, as in "10 thefts a year".
+  is_each = size_ends.any(
+    end => [end, end + 1].any(
+      at => said.word(at) == "a"
+        and is_time_noun(said.word(at + 1))
+        and not is_one_of(
+          said.word(at - 1),
+          "in over within inside after for on from since than or",
+        )
+        and not is_one_of(said.word(at + 2), "ago earlier later after on")
+    )
+  )
+  if is_each
+      or said.has_pair(
+        "per each every",
+        "annum year years quarter quarters month months",
+        within: 2,
+      ) {
+    return true
+  }
+
+  is_one_period = said.from is none and said.length is none and said.to is not none
+  adjectives = "annual annualized annualised yearly quarterly monthly average"
+  not is_one_period
+    and (said.has_any("annually p.a")
+      or said.has_pair("on", "average")
+      or said.has_pair(adjectives, "{changes} rate of")
+      or size_ends.any(end => is_one_of(said.word(end), adjectives))
+      // "Year on year since 2019".
+      or said.length == sheet.cadence.per_year
+        and said.from is some(from)
+        and from + sheet.cadence.per_year != (said.to else sheet.stated.last))
+}
+
+// Something is claimed on each side of a word such as "and".
+fn is_joined(said: Phrase) -> Bool {
+  keywords = "{movements} {extremes} {multiples()} {terms.fastest} record"
+  first = said.typed.find_where(word => is_one_of(word, keywords)) else return false
+  last = said.typed.find_last_where(word => is_one_of(word, keywords)) else return false
+  for at in first..last {
+    is_in_part = said.parts.any(
+      part => part.start < at < part.end
+        or said.is_range and part.start == at + 1 and part.meaning is :to(_)
+    )
+    if said.word(at) is "and" | "but" | "while" | "then" and not is_in_part { return true }
+  }
+
+  false
+}
+
+// It has the keywords of two kinds of claim. A rise is part of most kinds, so that isn't one.
+fn is_mixed(said: Phrase) -> Bool {
+  is_record = said.has_any("highest lowest")
+    or said.has_pair("{terms.record} new year quarter month", "high low")
+  is_streak = said.has_any(terms.streak) and said.has_any(movements)
+    or said.has_any("straight consecutive running row") and said.length is not none
+  kinds = [said.has_any(terms.fastest), is_record, is_streak].list()
+    + Multiple.all.map(multiple => said.has_any(terms.multiple(multiple)))
+  kinds.count(is_said => is_said) > 1
+}
+
+// "Its fastest pace" or "the fastest rise since 2019", but not "the fastest rise of any city".
+fn is_pace(said: Phrase) -> Bool {
+  if said.has_any(movements)
+      and (said.has_any("steepest sharpest strongest")
+        or said.has_pair(extremes, "pace")
+        or said.has_pair(movements, "at") and said.has_pair(extremes, "rate")) {
+    return true
+  }
+
+  looks_back = said.has_any("since") or said.length is not none
+  said.has_pair("its their", terms.fastest, within: 2)
+    or said.has_any(terms.fastest)
+      and (said.has_any("record records ever yet history") or said.has_pair("all", "time"))
+    or said.has_pair(terms.fastest, "{changes} pace rate speed", within: 2)
+      and looks_back
+      and not said.has_any("any all among")
+}
+
+// The highest of all its own figures, later ones too. "A three-year peak" is just a high.
+fn is_peak(said: Phrase, sheet: Sheet) -> Bool {
+  if said.has_any("peaked peaks peaking bottomed bottoms trough troughed") { return true }
+  looks_back = (said.length else 0) > 1
+    or said.from is not none
+    or said.has_any("record records ever never-been time new yet")
+  if looks_back { return false }
+  if said.has_any("peak") { return true }
+
+  // With rivals, these would be read as a ranking. With none, they're a record at the period's end.
+  is_own = said.has_pair("its their", extremes) or said.has_pair(extremes, "point")
+  if sheet.series.size > 1 { return is_own }
+  (is_own or said.has_any("highest lowest")) and said.to is some(to) and to < sheet.stated.last
+}
