@@ -117,3 +117,23 @@ test "a kind of claim that isn't tested is refused, with what to type instead" {
   expect verdict_on(tab, "York rose to a record high in 2023")
     == "York hit a record high in 2023: Checks out"
 }
+
+test "the page's own wording is read back, where a series has a keyword for its name" {
+  tab = start_with("Year,High,Low\n2023,30,4\n2024,31,5")
+  expect verdict_on(tab, "Low sees record numbers") == "Low hit a record high in 2024: Checks out"
+  expect verdict_on(tab, "Low hit a record high in 2024")
+    == "Low hit a record high in 2024: Checks out"
+  expect tab.count(css(".unchecked")) == 0
+}
+
+test "a claim that's saved in the page's own wording is the same claim, and stays approved" {
+  wording = "Unemployment rose 2 percentage points between 2023 and 2024"
+  tab = start_with(jobless)
+  tab.type("New claim", "Unemployment rose by 2 in 2024")
+  tab.click("Add claim")
+  tab.click("Approve: {wording}")
+  tab.click("More for: {wording}")
+  tab.click("Reword")
+  tab.click("Save")
+  expect tab.is_checked("Approve: {wording}")
+}
