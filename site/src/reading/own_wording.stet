@@ -1,0 +1,1 @@
+// Recognizes a claim that's typed in the page's own wording.
