@@ -75,12 +75,13 @@ The limit is that the page goes by keywords, and doesn't know what the other wor
 | highest, most, lowest | it leads in total, and per person too if any populations are given |
 | joint, matched | it ties for the lead. Without one of these words, a tie is rejected |
 
-- A size takes only the unit and the hedge that are beside it. "Half a percent" is 0.5%, and "half a million" is 500,000. A level, such as "rose to 6%", is refused.
+- A size takes only the unit and the hedge that are beside it. "Half a percent" is 0.5%, and "half a million" is 500,000. A size with no unit is in the table's own, which for percentages are points. A level, such as "rose to 6%", is refused.
 - A claim with no dates covers the stated period, or its end.
 - In a table of months, a month with no year is the latest such month in the stated period, and is refused if there's none.
 - "This year", "this quarter" or "this month" is the last one of the stated period, as if its date had been typed. It's refused in a table that goes by another unit, and named as not checked in one with no dates.
 - Dates that would take a guess, such as "the third quarter", "Nov 23" or "two years ago", are refused. "Up on two years ago" is read.
 - A claim that's neither shown nor contradicted, as when a figure is missing, is unconfirmed. It can't be approved.
+- The page's own wording of a claim, typed back in, is read as that claim, with no words left unchecked.
 - The brief uses the page's wording of a claim and not the reporter's, so it says only what was checked. Claims are read in English.
 - An approval is also withdrawn by a change to the units, to what's measured, or to the rivals or years that it's compared with. Rewording or removing a claim drops it.
 - A series called Total, All, Overall or Average starts out unranked, and the Ranking menu changes that. Each series has one population, whatever the year.

@@ -5,6 +5,7 @@ import ../rules/sheet { Sheet }
 import ../rules/statement {
   Basis, Check, Direction, Hedge, Interval, Lead, Length, Multiple, Stated, Statement,
 }
+import ./own_wording
 import ./phrase { Phrase, Unclear, unclear }
 import ./size { Quantity }
 import ./terms { falling, high, is_one_of, low, rising }
@@ -15,6 +16,10 @@ import ./untested
 pub data Heard { statement: Statement, unchecked: List<Text> }
 
 pub fn read(text: Str, sheet: Sheet) -> Heard fails Unclear {
+  if own_wording.read(text.trim(), sheet) is some(statement) {
+    return Heard { statement, unchecked: [] }
+  }
+
   said = phrase.read(text, sheet)
   if said.has_any("not never no nor hasn't haven't didn't isn't wasn't") {
     unclear("Say what did happen, and not what didn't.")

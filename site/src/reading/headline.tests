@@ -151,6 +151,11 @@ test "every sentence that the page writes reads back as the same claim" (choices
 
   for check in checks {
     statement = Statement { series: "New York", check }
-    expect read(sentence.write(statement, sheet), sheet) == Heard { statement, unchecked: [] }
+    wording = sentence.write(statement, sheet)
+
+    // With a full stop, it's read by its keywords.
+    for text in [wording, "{wording}."] {
+      expect read(text, sheet) == Heard { statement, unchecked: [] }
+    }
   }
 }

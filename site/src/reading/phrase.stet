@@ -301,7 +301,14 @@ fn Phrase.take_size(edit self, at: Int, sheet: Sheet) -> Int? fails Unclear {
 
   if form == :bare and @looks_like_date(at, sheet.cadence) { return none }
   if @is_end_of_number(at) or is_one_of(@word(end), large_numbers) { unclear(write_in_figures) }
-  meaning: Meaning = if found.quantity is some(quantity) { :size(quantity) } else { :unread }
+  meaning: Meaning = match found.quantity {
+    // A percentage's own units are points, and that's how the page words them.
+    some(quantity) if quantity.scale == :units and sheet.units.kind == :percentage =>
+      :size(Quantity { ..quantity, scale: :points })
+    some(quantity) => :size(quantity)
+    none => :unread
+  }
+
   @parts.push(Part { meaning, start: at, end })
 
   // These are places in "a third highest".

@@ -50,6 +50,9 @@ fn size_of(stated: Stated, units: Units) -> Text {
 
   if figures.is_currency(units.label) {
     "by {hedge}{units.label}{number}"
+  } else if units.label.lower_ascii() is "%" | "percent" | "per cent" | "pct" | "pc" {
+    // From 4 to 6 isn't "2 percent", whatever the figures are in.
+    "by {hedge}{number}"
   } else {
     "by {hedge}{number} {units.label}".trim()
   }
