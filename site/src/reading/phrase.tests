@@ -105,3 +105,19 @@ test "a date that can't be tested as it's given is refused" {
   )
   expect heard(table, text) is none
 }
+
+test "a date that's compared with is where the change starts" {
+  comparison =
+    each("than in 2020", "than it was in 2020", "from its 2020 level", "on their 2020 levels")
+  expect heard(thefts, "York is a third higher {comparison}")
+    == "York rose 33% between 2020 and 2024"
+}
+
+test "a multiple of an earlier level starts from it" {
+  expect heard(thefts, "York is double {each("its 2020 level", "what it was in 2020")}")
+    == "York doubled between 2020 and 2024"
+}
+
+test "this decade isn't the last ten years" {
+  expect heard(thefts, "York rose this decade") == "York rose between 2019 and 2024 | decade"
+}
