@@ -198,7 +198,7 @@ fn Phrase.take_period(edit self, at: Int, sheet: Sheet) -> Int? fails Unclear {
     try (@written_date(at, sheet) else @this_period(at, sheet) else @bare_month(at, sheet))
   before = @before(at)
   if span.first < span.last { @note_time(:from(span.first), at, count) }
-  if span.first == span.last and before is "since" | "from" | "between" | "on" | "than" {
+  if span.first == span.last and @is_baseline(at, at + count) {
     @note_time(:from(span.first), at, count)
   } else {
     @is_range = span.first < span.last or @from is not none and before is "and" | "to" | "until"
@@ -206,6 +206,16 @@ fn Phrase.take_period(edit self, at: Int, sheet: Sheet) -> Int? fails Unclear {
   }
 
   count
+}
+
+// Whether a date is where a change starts, as in "since 2019", "than in 2019" or "its 2019 level".
+fn Phrase.is_baseline(self, start: Int, end: Int) -> Bool {
+  lead = @typed[..start].last_where(
+    word => not is_one_of(word, "in it was they were its their the at-least")
+  )
+  @before(start) is "between" | "on"
+    or lead is some("since" | "from" | "than" | "what")
+    or @before(start) is "its" | "their" and @word(end) is "level" | "levels" | "figure" | "total"
 }
 
 // These three return the date at `at`, and how many words it has.
@@ -360,7 +370,7 @@ fn count_whole(cadence: Cadence) -> never fails Unclear {
 fn Phrase.take_length(edit self, at: Int, cadence: Cadence) -> Int? fails Unclear {
   words = @typed[at..].first_items(5).list()
   (count, used) = match words[..] {
-    ["decade", ..] => (1, 1)
+    ["decade", ..] if @before(at) != "this" => (1, 1)
     ["a" | "last" | "past", "year" | "month" | "decade", ..] | ["last" | "past", "quarter", ..] =>
       (1, 2)
     ["year-on-year" | "quarter-on-quarter", ..] => (1, 1)
