@@ -65,8 +65,7 @@ fn check_of(said: Phrase, sheet: Sheet) -> Check fails Unclear {
   }
 
   if direction_of(said, high, low) is some(end) {
-    if said.has_any("rise increase growth jump fall drop decline decrease")
-        or movement is not none and said.has_any("most least") {
+    if said.has_any(terms.changes) or movement is not none and said.has_any("most least") {
       unclear("To compare changes, say “grew fastest” or “fell fastest”.")
     }
 

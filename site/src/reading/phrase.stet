@@ -1,9 +1,10 @@
-// Picks the names, dates and numbers out of a typed claim.
+// Picks the names, dates and sizes out of a typed claim.
 import text_search
-import ../rules/period { Cadence, Period, Span }
+import ../rules/period { Cadence, Period }
 import ../rules/sheet { Sheet }
 import ../rules/statement { Hedge }
 import ../words/figures { listed }
+import ./dates
 import ./size { Quantity }
 import ./terms { is_one_of }
 
@@ -108,9 +109,9 @@ pub fn read(text: Str, sheet: Sheet) -> Phrase fails Unclear {
 
   var at = 0
   while at < phrase.typed.size {
-    at += phrase.take_period(at, sheet)
+    at += dates.take_period(edit phrase, at, sheet)
       else phrase.take_size(at, sheet)
-      else phrase.take_length(at, sheet.cadence)
+      else dates.take_length(edit phrase, at, sheet.cadence)
       else phrase.take_word(at, sheet.cadence)
   }
 
@@ -185,103 +186,10 @@ fn take_name(edit rest: Text, name: Str, sheet: Sheet) -> ignorable Bool {
   true
 }
 
-fn Phrase.before(self, at: Int) -> Text {
+// The word before this one, as "since" is in "since at least 2019".
+pub fn Phrase.before(self, at: Int) -> Text {
   @typed[..at].last_where(word => word != "at-least") else ""
 }
-
-const date_leads =
-  "in since from between and to on during for of until through throughout before after"
-
-// Each `take_` method reads from the word at `at`, and returns how many words it used.
-fn Phrase.take_period(edit self, at: Int, sheet: Sheet) -> Int? fails Unclear {
-  (span, count) =
-    try (@written_date(at, sheet) else @this_period(at, sheet) else @bare_month(at, sheet))
-  before = @before(at)
-  if span.first < span.last { @note_time(:from(span.first), at, count) }
-  if span.first == span.last and @is_baseline(at, at + count) {
-    @note_time(:from(span.first), at, count)
-  } else {
-    @is_range = span.first < span.last or @from is not none and before is "and" | "to" | "until"
-    @note_time(:to(span.last), at, count)
-  }
-
-  count
-}
-
-// Whether a date is where a change starts, as in "since 2019", "than in 2019" or "its 2019 level".
-fn Phrase.is_baseline(self, start: Int, end: Int) -> Bool {
-  lead = @typed[..start].last_where(
-    word => not is_one_of(word, "in it was they were its their the at-least")
-  )
-  @before(start) is "between" | "on"
-    or lead is some("since" | "from" | "than" | "what")
-    or @before(start) is "its" | "their" and @word(end) is "level" | "levels" | "figure" | "total"
-}
-
-// These three return the date at `at`, and how many words it has.
-fn Phrase.written_date(self, at: Int, sheet: Sheet) -> (Span, Int)? {
-  before = @before(at)
-  is_figure = size.number(@word(at)) is not none
-    and (@word(at).has('.') or size.unit_at(@typed[at + 1..]) is not none)
-  if is_figure and not is_one_of(before, date_leads) { return none }
-
-  for count in [2, 1] {
-    // As in "November of 2023".
-    end = if count == 2 and @word(at + 1) == "of" { at + 3 } else { at + count }
-    words = (@typed.slice(at, end) else continue).filter(word => word != "of")
-    if words.size < count { continue }
-    span = sheet.cadence.read_span(words.join(" ")) else continue
-
-    // "rose by 2000" is a size, unless the table has that year.
-    if (@lead(at) == "by" or before == "than") and not sheet.extent().has(span.last) { return none }
-    return (span, end - at)
-  }
-
-  none
-}
-
-fn Phrase.this_period(self, at: Int, sheet: Sheet) -> (Span, Int)? fails Unclear {
-  (unit, noun) = (@word(at + 1), sheet.cadence.noun)
-  if @word(at) != "this" or unit is not "year" | "quarter" | "month" or not sheet.is_dated() {
-    return none
-  }
-
-  if unit != noun {
-    unclear("This table goes by {noun}s, so say “this {noun}” or give the date.")
-  }
-
-  (Span { first: sheet.stated.last, last: sheet.stated.last }, 2)
-}
-
-fn Phrase.bare_month(self, at: Int, sheet: Sheet) -> (Span, Int)? fails Unclear {
-  if sheet.cadence != :monthly { return none }
-  month = try period.month_named(@word(at))
-
-  // In "prices may have risen", it's a verb.
-  is_verb = @word(at) == "may"
-    and not is_one_of(@before(at), "{date_leads} by than last")
-    and is_one_of(@word(at + 1), "have be well soon still yet rise fall grow drop climb double")
-  if is_verb { return none }
-
-  // What comes next may be its year, as in "Nov 23" or "November last year".
-  next = if @word(at + 1) == "of" { at + 2 } else { at + 1 }
-  is_size = size.read(@typed[min(next, @typed.size)..], "")?.quantity?.form == :with_unit
-  if has_digit(@word(next)) and not is_size
-      or @word(next) is "last" | "next" and @word(next + 1) == "year" {
-    ask_for_date(sheet.cadence)
-  }
-
-  latest = sheet.stated.latest(month) else unclear(
-    "There's no {period.month_names[month]} in {sheet.cadence.span_label(sheet.stated.first, sheet.stated.last)}. Give one of those months, or add the year."
-  )
-  (Span { first: latest, last: latest }, 1)
-}
-
-fn ask_for_date(cadence: Cadence) -> never fails Unclear {
-  unclear("Write dates as the table does, such as “{cadence.label(2020 * cadence.per_year)}”.")
-}
-
-fn has_digit(word: Str) -> Bool { word.bytes.any(byte => byte.is_digit()) }
 
 // The page doesn't read these, so a number that's joined to one isn't the whole of it.
 const large_numbers =
@@ -293,12 +201,14 @@ fn Phrase.take_size(edit self, at: Int, sheet: Sheet) -> Int? fails Unclear {
   is_own_unit = sheet.units.kind != :percentage and size.unit_at([label])?.scale != :percent
   found = try size.read(@typed[at..], if is_own_unit { label } else { "" })
   (form, end) = (found.quantity?.form, at + found.used)
-  if @is_time(at, end, sheet.cadence)
-      and (form != :with_unit or unit_of(@word(end - 1)) is not none) {
+  if dates.is_time(self, at, end, sheet.cadence)
+      and (form != :with_unit or dates.unit_of(@word(end - 1)) is not none) {
     return none
   }
 
-  if form is :half | :fraction and @is_share_of_time(at, end) { count_whole(sheet.cadence) }
+  if form is :half | :fraction and dates.is_share_of_time(self, at, end) {
+    dates.count_whole(sheet.cadence)
+  }
 
   // Without an "a", these are fractions in "up by third" but not in "the final quarter".
   if form == :half and @before(at) is "first" | "second" | "last" | "latter" | "the" { return none }
@@ -309,8 +219,9 @@ fn Phrase.take_size(edit self, at: Int, sheet: Sheet) -> Int? fails Unclear {
     return none
   }
 
-  if form == :bare and @looks_like_date(at, sheet.cadence) { return none }
-  if @is_end_of_number(at) or is_one_of(@word(end), large_numbers) { unclear(write_in_figures) }
+  if form == :bare and dates.looks_like_date(self, at, sheet.cadence) { return none }
+  @need_start_of_number(at)
+  if is_one_of(@word(end), large_numbers) { unclear(write_in_figures) }
   meaning: Meaning = match found.quantity {
     // A percentage's own units are points, and that's how the page words them.
     some(quantity) if quantity.scale == :units and sheet.units.kind == :percentage =>
@@ -328,132 +239,22 @@ fn Phrase.take_size(edit self, at: Int, sheet: Sheet) -> Int? fails Unclear {
 
 const write_in_figures = "Write the number out in figures, such as 35 or 2,000."
 
-// As "five" is in "thirty-five" and "a hundred and five".
-fn Phrase.is_end_of_number(self, at: Int) -> Bool {
+// Refuses the "five" of "thirty-five" or "a hundred and five".
+pub fn Phrase.need_start_of_number(self, at: Int) fails Unclear {
   before = @word(if @word(at - 1) == "and" { at - 2 } else { at - 1 })
-  size.number(@word(at)) is not none and (before == "twenty" or is_one_of(before, large_numbers))
-}
-
-const time_leads = "in for within after during last past"
-
-// Whether these words count time, as in "5 years", "a third straight rise" or "in three quarters".
-fn Phrase.is_time(self, start: Int, end: Int, cadence: Cadence) -> Bool {
-  next = @word(end)
-  if is_time_noun(next) or next is "straight" | "consecutive" | "successive" | "time" {
-    return true
+  if size.number(@word(at)) is not none and is_one_of(before, "twenty {large_numbers}") {
+    unclear(write_in_figures)
   }
-
-  months = unit_of(@word(end - 1)) else return false
-  is_one_of(next, "running ago earlier high low")
-    or @typed[end..].first_items(3).join(" ") == "in a row"
-    or is_one_of(@lead(start), time_leads) and next != "of"
-    // "up over three quarters" is a size if the table can't count in quarters.
-    or @word(start - 1) == "over"
-      and @lead(start) != "by"
-      and @word(start) != "a"
-      and months * cadence.per_year >= 12
-}
-
-// As in "in half a decade".
-fn Phrase.is_share_of_time(self, start: Int, end: Int) -> Bool {
-  link = if @word(end) == "of" { end + 1 } else { end }
-  @word(link) == "a"
-    and is_time_noun(@word(link + 1))
-    and (is_one_of(@lead(start), time_leads) or @word(start - 1) == "over" and @lead(start) != "by")
-}
-
-fn count_whole(cadence: Cadence) -> never fails Unclear {
-  unclear("This table goes by {cadence.noun}s, so count in those.")
-}
-
-// Reads "ten years", "18 months", "fifth straight year", "decade" or "last year".
-fn Phrase.take_length(edit self, at: Int, cadence: Cadence) -> Int? fails Unclear {
-  words = @typed[at..].first_items(5).list()
-  (count, used) = match words[..] {
-    ["decade", ..] if @before(at) != "this" => (1, 1)
-    ["a" | "last" | "past", "year" | "month" | "decade", ..] | ["last" | "past", "quarter", ..] =>
-      (1, 2)
-    ["year-on-year" | "quarter-on-quarter", ..] => (1, 1)
-    [number, "straight" | "consecutive", _, ..] => (try count_of(number), 3)
-    [number, _, ..] => (try count_of(number), 2)
-    else => return none
-  }
-
-  months = count * try unit_of(words[used - 1].cut('-').0)
-  if @is_end_of_number(at) { unclear(write_in_figures) }
-  if @lead(at) == "by" and used > 1 and words[0] is not "last" | "past" {
-    unclear("To give a size in {words[used - 1]}, fill those in as the table's units.")
-  }
-
-  after = words[used..].join(" ")
-  if months * cadence.per_year % 12 != 0 or after.starts_with("and a half") { count_whole(cadence) }
-
-  // "The third quarter" and "two years ago" are dates, unlike "a third year running" and "up on two
-  // years ago".
-  looks_back = @word(at + used) is "ago" | "earlier"
-  is_streak = used == 3 or after.starts_with("running") or after.starts_with("in a row")
-  if size.ordinal(words[0]) is not none and not is_streak
-      or @word(at + used) == "ago"
-        and not @typed[..at].any(word => word is "since" | "from" | "on" | "than" | "what") {
-    ask_for_date(cadence)
-  }
-
-  @note_time(:length(months * cadence.per_year / 12), at, if looks_back { used + 1 } else { used })
-  @words.extend(words[..used].filter(word => word is "last" | "straight" | "consecutive"))
-  used
-}
-
-// A date or a length replaces an earlier one of its kind. Its part takes in a lead such as "over",
-// though not that of "in over a decade", which says more than is tested.
-fn Phrase.note_time(edit self, meaning: Meaning, at: Int, count: Int) {
-  match meaning {
-    :from(period) => @from = period
-    :to(period) => @to = period
-    :length(length) => @length = length
-    else => {}
-  }
-
-  has_lead =
-    @before(at) is "last" | "past" or @before(at) == "over" and @before(at - 1) is not "in" | "for"
-  @parts.push(Part { meaning, start: if has_lead { at - 1 } else { at }, end: at + count })
 }
 
 fn Phrase.take_word(edit self, at: Int, cadence: Cadence) -> Int fails Unclear {
-  if @looks_like_date(at, cadence) { ask_for_date(cadence) }
+  if dates.looks_like_date(self, at, cadence) { dates.ask_for_date(cadence) }
   if size.number(@word(at)) is not none {
     // Any other number that's left counts time, as in "3 weeks" or "2.5 years".
-    if @before(at) != "per" { count_whole(cadence) }
+    if @before(at) != "per" { dates.count_whole(cadence) }
     @parts.push(Part { meaning: :people, start: at, end: at + 1 })
   }
 
   @words.push(@typed[at])
   1
 }
-
-// As in "since 2019-20", "during 2024" or "15 November", where the table's dates aren't like that.
-fn Phrase.looks_like_date(self, at: Int, cadence: Cadence) -> Bool {
-  (word, before) = (@word(at), @before(at))
-  has_digit(word)
-    and (before is "since" | "in" | "between"
-      or Cadence.yearly.read(word) is not none
-        and before is not "to" | "from" | "of"
-        and is_one_of(before, date_leads)
-      or cadence == :monthly and period.month_named(@word(at + 1)) is not none)
-}
-
-pub fn is_time_noun(word: Str) -> Bool {
-  unit_of(word) is not none or is_one_of(word, "day days week weeks century centuries")
-}
-
-// How many months one of these is.
-fn unit_of(word: Str) -> Int? {
-  match word.trim_suffix("s") {
-    "month" => 1
-    "quarter" => 3
-    "year" => 12
-    "decade" => 120
-    else => none
-  }
-}
-
-fn count_of(word: Str) -> Int? { size.whole_number(word) else size.ordinal(word) }

@@ -117,7 +117,7 @@ fn fraction_at(words: [Text]) -> Count? {
   Count { top: above * one, bottom: below, parts: below, used }
 }
 
-pub fn denominator(word: Str) -> Int? {
+fn denominator(word: Str) -> Int? {
   match word.trim_suffix("s") {
     "half" | "halve" => if word == "halve" { none } else { 2 }
     "quarter" => 4

@@ -1,12 +1,13 @@
 // Refuses the kinds of claim that the page doesn't test, and that have the keywords of one it does.
 import ../rules/sheet { Sheet }
 import ../rules/statement { Multiple }
-import ./phrase { Phrase, is_time_noun, unclear }
-import ./terms { falling, high, is_one_of, low, rising }
+import ./dates { is_time_noun }
+import ./phrase { Phrase, Unclear, unclear }
+import ./terms { changes, falling, high, is_one_of, low, rising }
 
 pub const two_claims = "That's two claims. Add them one at a time."
 
-pub fn refuse(said: Phrase, sheet: Sheet) fails phrase.Unclear {
+pub fn refuse(said: Phrase, sheet: Sheet) fails Unclear {
   noun = sheet.cadence.noun
   if said.has_pair("single double triple two three", "digit digits figure figures") {
     unclear("A count of digits can't be checked. Give the size, as in “rose at least 10%”.")
@@ -44,7 +45,6 @@ pub fn refuse(said: Phrase, sheet: Sheet) fails phrase.Unclear {
 
 const movements = "{rising} {falling}"
 const extremes = "{high} {low}"
-const changes = "rise increase jump growth fall drop decline decrease"
 
 fn multiples() -> Text {
   Multiple.all.map(multiple => Text(terms.multiple(multiple))).join(" ")

@@ -1,5 +1,4 @@
 import ../rules/helpers { sheet_of }
-import ../rules/period { Span }
 import ../words/sentence
 import ./headline { Heard }
 import ./samples { prices, thefts }
