@@ -2,6 +2,7 @@ import ../rules/helpers { between, sheet_of }
 import ../rules/sheet { Units }
 import ../rules/statement { Hedge, Scale }
 import ../words/sentence
+import ./samples
 import ../rules/amount { Amount }
 
 const cities = "Year,York,New York,Total | 2010,1,2,3 | 2024,4,5,9"
@@ -117,6 +118,15 @@ test "no run of words panics" (picks: List<u8>) {
   words = "York doubled rose fell highest record over since in by per to 2019 2015-2020 9999 0 99999999999999 billion % years straight decade a".words()
     .list()
   expect heard(picks.map(pick => words[Int(pick) % words.size]).join(" ")) != ""
+}
+
+test "no run of sizes and dates panics, and what's read from one reads back" (picks: List<u8>) {
+  words = "York rose fell halved high fastest by a an of and in on over than this last first year years quarter quarters half thirds two 0 5 3/4 0/0 99999999999999 billion pp bps % Nov may 2024 ago per".words()
+    .list()
+  sheet = sheet_of(each(samples.thefts, samples.prices))
+  text = "York rose {picks.first_items(6).map(pick => words[Int(pick) % words.size]).join(" ")}"
+  statement = read(text, sheet).statement catch _ { return }
+  expect read(sentence.write(statement, sheet), sheet) == Heard { statement, unchecked: [] }
 }
 
 data Choices { hedge: Hedge, multiple: Multiple, basis: Basis, scale: Scale, lead: Lead, size: u16 }

@@ -171,14 +171,14 @@ fn take_series(edit rest: Text, sheet: Sheet) -> Text fails Unclear {
 
 // Takes a name out of the text, if it's there. A column called Percent isn't meant in "up 2
 // percent".
-fn take_name(edit rest: Text, name: Str, sheet: Sheet) -> ignorable Bool {
+fn take_name(edit rest: Text, name: Str, sheet: Sheet) -> ignorable Bool fails Unclear {
   (head, some(tail)) = rest.cut_text(spaced(name)) else return false
   words = words_of(spaced(name))
   if size.unit_at(words) is some(unit)
       and unit.used == words.size
       and (unit.scale == :percent or sheet.units.kind == :percentage)
       and head.cut_last(' ').1 is some(last)
-      and (last == "a" or size.number(last) is not none) {
+      and (last == "a" or size.read([Text(last)], "") is not none) {
     return false
   }
 

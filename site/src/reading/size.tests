@@ -4,7 +4,7 @@ import ../rules/sheet { Sheet, Units }
 import ../rules/statement { Hedge, Scale, Stated }
 import ../words/sentence
 import ./headline
-import ./samples { jobless, thefts }
+import ./samples { jobless, prices, thefts }
 
 const hedges: List<(Text, Hedge)> = [
   ("", :plain), ("about", :about), ("almost", :nearly), ("at least", :at_least),
@@ -127,8 +127,27 @@ test "a size in the table's own units is read in those" {
 
 test "a column called Percent doesn't take the unit from a size" {
   name = each("Percent", "%")
-  expect headline.read(
-    "Rose 2 {name} in 2024",
-    sheet_of(jobless.replace("Unemployment", name)),
-  ).statement.check.stated()?.scale == :percent
+  sheet = sheet_of(jobless.replace("Unemployment", name))
+  expect heard_in(sheet, "Rose 2 {name}") == "{name} rose 2% between 2021 and 2024"
+  expect heard_in(sheet, "Rose half {name}") == "{name} rose 0.5% between 2021 and 2024"
+}
+
+const clutter = "rose up fell by a an the of and in on to over nearly than at least this last year years quarter quarters half third thirds two 5 0 2023 1/2 99999999999999 billion hundred November may since ago high record first full per"
+
+test "whatever is round it, a size is tested on its own scale, or is named or refused" (
+  before: List<u8>,
+  after: List<u8>,
+) {
+  words = clutter.words().list()
+  (unit, scale) =
+    each(("%", Scale.percent), ("pp", Scale.points), (" percentage points", Scale.points))
+  around = [before, after].map(
+    picks => picks.first_items(4).map(pick => words[Int(pick) % words.size]).join(" ")
+  )
+  sheet = sheet_of(each(jobless, prices))
+  found = headline.read("Rose {around[0]} 7.25{unit} {around[1]}", sheet) catch _ { return }
+  expect found.unchecked.any(run => run.contains("7.25"))
+    or found.statement.check.stated() is some(stated)
+      and stated.scale == scale
+      and stated.amount == if around[1].starts_with("and a half") { 7.75 } else { 7.25 }
 }
