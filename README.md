@@ -4,7 +4,7 @@ A graphics desk's request form. It tests a reporter's claims against their numbe
 
 1. **Paste a table** from a spreadsheet, or open one of the three examples. Years, quarters or months can run down or across, or be left out. Add a row or column called Population to rank per person.
 2. **Fill in** its units, source and period.
-3. **Type each claim** as you'd write it: "Northgate has doubled since 2015", "fastest growing", "highest in ten years", "up 2 points". The page says how it read the claim, and gives a verdict. One that fails comes with wordings that the numbers do support, if it finds any.
+3. **Type each claim** as you'd write it: "Northgate has doubled since 2015", "fastest growing", "highest in ten years", "up 2 points". The page says how it read the claim, gives a verdict, and names any words that it didn't check. One that fails comes with wordings that the numbers do support, if it finds any.
 4. **Approve** the claims that check out, and send the brief as a link, as text or on paper. It has a rough chart and the supporting rows for each one, and lists what the chart should not say.
 
 ```
@@ -14,13 +14,11 @@ stet test --thorough --scripts     # needs Node 22.15 and Chromium
 stet release                       # writes the site to site/dist
 ```
 
-## Open questions
+## What the owner has settled
 
-The brief leaves these open, and the page takes the careful side.
-
-- **Who approves?** The reporter does, and only a claim that checks out. There are no accounts, so a link doesn't show who approved it.
-- **Is a bare "has the most" wrong if it reverses per person?** Here it's rejected until it says "in total", and then the brief carries a warning.
-- **Can a brief be taken back?** No. A link is a copy, so a later edit doesn't reach one that's been sent.
+- **The reporter approves,** and only a claim that checks out. There are no accounts, so a link doesn't show who approved it.
+- **A bare "has the most" is rejected if it reverses per person,** until it says "in total", and then the brief carries a warning.
+- **A link is a copy,** so a later edit doesn't reach one that's been sent.
 
 ## The rules that it keeps
 
@@ -30,11 +28,18 @@ The brief leaves these open, and the page takes the careful side.
 
 **Editing a number withdraws the approval of each claim that depended on it.** A verdict is reached from a list of figures alone, and an approval keeps that list. It's proved that a change to any figure on the list withdraws the approval, that an approval whose list is unchanged stays, and that to put the number back doesn't restore it. It's also proved that a claim counts as approved only while the table confirms it, even in a link that's been altered. That the page's fields call this code, and that the brief lists just the approved claims, are only tested.
 
-These are proved too:
+Three rules about typed claims are only tested, on generated wordings and tables:
+
+- **A size or a date is tested as it was typed,** or the claim is refused, or those words are named as not checked.
+- **A size in points is never read as a percent,** or a percent as points.
+- **The page's own wording of a claim, typed back in, is read as that claim,** with no words left unchecked.
+
+These are proved:
 
 - A bare "doubled" is confirmed exactly when the first figure is above zero and the second is at least twice it.
 - A bare "highest" is never confirmed while a ranked rival has as much, or, in a table of totals, has a population and as much per person.
 - Every suggested wording is confirmed, because each is checked before it's offered.
+- The date found for a month with no year is the latest such month in the stated period, and is found whenever there's one. Picking the month's name out of a claim is only tested.
 
 The rest is only tested: reading tables and claims, sizes of change, percent and points, other rankings, growth, streaks, cautions, charts, links and saving. Rankings, growth and streaks are compared with a plain model on generated tables.
 
@@ -81,7 +86,6 @@ The limit is that the page goes by keywords, and doesn't know what the other wor
 - "This year", "this quarter" or "this month" is the last one of the stated period, as if its date had been typed. It's refused in a table that goes by another unit, and named as not checked in one with no dates.
 - Dates that would take a guess, such as "the third quarter", "Nov 23" or "two years ago", are refused. "Up on two years ago" is read.
 - A claim that's neither shown nor contradicted, as when a figure is missing, is unconfirmed. It can't be approved.
-- The page's own wording of a claim, typed back in, is read as that claim, with no words left unchecked.
 - The brief uses the page's wording of a claim and not the reporter's, so it says only what was checked. Claims are read in English.
 - An approval is also withdrawn by a change to the units, to what's measured, or to the rivals or years that it's compared with. Rewording or removing a claim drops it.
 - A series called Total, All, Overall or Average starts out unranked, and the Ranking menu changes that. Each series has one population, whatever the year.
@@ -95,7 +99,7 @@ It's in site/src.
 | | |
 |-|-|
 | rules/ | Tables, claims, verdicts and approvals. Start with promises.stet and request.stet, which state what's proved |
-| reading/ | Reads pasted tables and typed claims |
+| reading/ | Reads pasted tables and typed claims. For claims, start with headline.stet |
 | words/ | Writes sentences, reasons, cautions and the brief |
 | charts/ | Works out where lines and bars go |
 | views/, app.stet, requests.stet | The screens, and what's saved |

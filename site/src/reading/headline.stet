@@ -1,5 +1,6 @@
 // Reads a claim as a reporter would type it. The page shows how it was read before it's added, and
-// keeps only that reading, so a word that's missed here can't reach the desk unchecked.
+// keeps only that reading. The reporter may file their own wording, so the words that are missed
+// here are named.
 import ../rules/period { Period }
 import ../rules/sheet { Sheet }
 import ../rules/statement {
