@@ -30,6 +30,11 @@ pub fn decide_multiple(entry: Entry, hedge: Hedge, multiple: Multiple) -> Verdic
 }
 
 pub fn decide_streak(steps: [Entry], direction: Direction) -> Verdict {
+  claim (result == :confirmed)
+    == every step in steps { moved(step, direction) is some(distance) and distance > 0 }
+  claim (result is :rejected(_))
+    == any step in steps { moved(step, direction) is some(distance) and distance <= 0 }
+
   breaks = steps.filter(step => moved(step, direction) is some(distance) and distance <= 0)
   if not breaks.is_empty() {
     return reject(:wrong_direction, breaks[0], others: breaks[1..])

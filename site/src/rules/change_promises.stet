@@ -1,0 +1,206 @@
+// What a verdict on a rise, a fall or a streak can be trusted to mean. Each rule is stated from the
+// table's own figures, and shares no arithmetic with the code. All of it is proved.
+import ./change
+import ./evidence { gather, growth }
+import ./judge { judge }
+import ./sheet { Sheet }
+import ./statement { Check, Direction, Hedge, Interval, Multiple, Scale, Stated, Statement }
+import ./verdict { Fault, Verdict }
+
+// A series' figures at two dates, in ten-thousandths.
+spec data Ends { earlier: Int, later: Int }
+
+spec fn ends(sheet: Sheet, name: Text, from: Int, to: Int) -> Ends? {
+  Ends {
+    earlier: (try sheet.amount(:figure(name, from))).units,
+    later: (try sheet.amount(:figure(name, to))).units,
+  }
+}
+
+spec fn distance(figures: Ends, direction: Direction) -> Int {
+  if direction == :up { figures.later - figures.earlier } else { figures.earlier - figures.later }
+}
+
+// What a 1 is worth in the last decimal place that isn't a zero.
+spec fn precision(size: Int) -> Int {
+  if size % 10 != 0 { return 1 }
+  if size % 100 != 0 { return 10 }
+  if size % 1000 != 0 { return 100 }
+  if size % 10_000 != 0 { 1000 } else { 10_000 }
+}
+
+// Whether top / bottom may be called this size.
+spec fn is_fair(top: Int, bottom: Int, hedge: Hedge, size: Int) -> Bool {
+  said = size * bottom
+  step = precision(size) * bottom
+  rounds_to_it = 2 * said - step <= 2 * top < 2 * said + step
+  match hedge {
+    :plain => rounds_to_it
+    :about => rounds_to_it or 10 * (top - said).abs() <= said
+    :nearly => 0 < 10 * (said - top) <= said
+    :at_least => top >= said
+    :more_than => top > said
+  }
+}
+
+// A percent is a share of the earlier figure. Points and units are the plain difference.
+spec fn moved_by(figures: Ends, direction: Direction, size: Stated, scale: Scale) -> Bool {
+  moved = distance(figures, direction)
+  moved > 0
+    and if scale == :percent {
+      figures.earlier > 0
+        and is_fair(moved * 1_000_000, figures.earlier, size.hedge, size.amount.units)
+    } else {
+      is_fair(moved, 1, size.hedge, size.amount.units)
+    }
+}
+
+spec fn is_rejected_for(verdict: Verdict, fault: Fault) -> Bool {
+  verdict is :rejected(objection) and objection.fault == fault
+}
+
+// "Rose" is confirmed if the figure rose, and rejected if it fell or stood still.
+pub proof fn a_bare_change_has_its_direction(
+  sheet: Sheet,
+  name: Text,
+  interval: Interval,
+  direction: Direction,
+) {
+  spec verdict = judge(Statement { series: name, check: :change(interval, direction, none) }, sheet)
+  spec known = ends(sheet, name, interval.from, interval.to)
+  claim (verdict == :confirmed) == (known is some(figures) and distance(figures, direction) > 0)
+  claim (verdict is :rejected(_)) == (known is some(figures) and distance(figures, direction) <= 0)
+}
+
+// A size is confirmed exactly when it's fair on its own scale, with its own hedge. Otherwise it's
+// rejected, unless a figure is missing, or it's a percent of a figure that isn't above zero.
+pub proof fn a_size_is_judged_as_stated(
+  sheet: Sheet,
+  name: Text,
+  interval: Interval,
+  direction: Direction,
+  size: Stated,
+) {
+  spec verdict = judge(Statement { series: name, check: :change(interval, direction, size) }, sheet)
+  spec known = ends(sheet, name, interval.from, interval.to)
+  claim (verdict == :confirmed)
+    == (known is some(figures)
+      and moved_by(figures, direction, size, size.scale)
+      and (size.scale != :points or sheet.units.kind == :percentage))
+  claim (verdict is :unconfirmed(_, _))
+    == (if known is some(figures) {
+      size.scale == :percent and figures.earlier <= 0 and distance(figures, direction) > 0
+    })
+}
+
+// In a table of percentages, a size is called a mix-up exactly when it's wrong on its own scale and
+// right on the other.
+pub proof fn a_mix_up_is_named(
+  sheet: Sheet,
+  name: Text,
+  interval: Interval,
+  direction: Direction,
+  size: Stated,
+) {
+  spec verdict = judge(Statement { series: name, check: :change(interval, direction, size) }, sheet)
+  spec known = ends(sheet, name, interval.from, interval.to)
+  claim is_rejected_for(verdict, :points_called_percent)
+    == (sheet.units.kind == :percentage
+      and size.scale == :percent
+      and known is some(figures)
+      and figures.earlier > 0
+      and moved_by(figures, direction, size, :points)
+      and not moved_by(figures, direction, size, :percent))
+  claim is_rejected_for(verdict, :percent_called_points)
+    == (sheet.units.kind == :percentage
+      and size.scale != :percent
+      and known is some(figures)
+      and moved_by(figures, direction, size, :percent)
+      and not moved_by(figures, direction, size, :points))
+}
+
+// Whatever the hedge and the rounding, a confirmed size is never over twice the real change.
+pub proof fn no_size_is_blown_up(
+  sheet: Sheet,
+  name: Text,
+  interval: Interval,
+  direction: Direction,
+  size: Stated,
+) {
+  claim if judge(Statement { series: name, check: :change(interval, direction, size) }, sheet)
+      == :confirmed {
+    ends(sheet, name, interval.from, interval.to) is some(figures)
+      and if size.scale == :percent {
+        figures.earlier > 0
+          and size.amount.units * figures.earlier <= 2 * distance(figures, direction) * 1_000_000
+      } else {
+        size.amount.units <= 2 * distance(figures, direction)
+      }
+  }
+}
+
+// Doubled, tripled, quadrupled and halved, with each hedge. A tenth is of the change and not of the
+// figure, so 100 has nearly tripled from 280, and nearly halved from 55.
+pub proof fn a_multiple_is_that_many_times(
+  sheet: Sheet,
+  name: Text,
+  interval: Interval,
+  hedge: Hedge,
+  multiple: Multiple,
+) {
+  spec verdict =
+    judge(Statement { series: name, check: :multiple(interval, hedge, multiple) }, sheet)
+  spec known = ends(sheet, name, interval.from, interval.to)
+  claim (verdict == :confirmed)
+    == (known is some(figures) and figures.earlier > 0 and is_multiple(figures, hedge, multiple))
+  claim if known is some(figures) and figures.earlier > 0 { verdict is not :unconfirmed(_, _) }
+}
+
+spec fn is_multiple(figures: Ends, hedge: Hedge, multiple: Multiple) -> Bool {
+  (earlier, later) = (figures.earlier, figures.later)
+
+  // How far it went beyond the mark, and how far away the mark was.
+  (beyond, way) = match multiple {
+    :doubled => (later - 2 * earlier, earlier)
+    :tripled => (later - 3 * earlier, 2 * earlier)
+    :quadrupled => (later - 4 * earlier, 3 * earlier)
+    :halved => (earlier - 2 * later, earlier)
+  }
+
+  match hedge {
+    :plain | :at_least => beyond >= 0
+    :more_than => beyond > 0
+    :nearly => -way <= 10 * beyond < 0
+    :about => -way <= 10 * beyond <= way
+  }
+}
+
+// A streak is confirmed exactly when every step is there and goes its way, and is rejected exactly
+// when one that's there doesn't.
+pub proof fn a_streak_is_every_step(
+  sheet: Sheet,
+  name: Text,
+  interval: Interval,
+  direction: Direction,
+) {
+  spec verdict = judge(Statement { series: name, check: :streak(interval, direction) }, sheet)
+  claim (verdict == :confirmed) == every period in interval.from..interval.to {
+    ends(sheet, name, period, period + 1) is some(step) and distance(step, direction) > 0
+  }
+
+  claim (verdict is :rejected(_)) == any period in interval.from..interval.to {
+    ends(sheet, name, period, period + 1) is some(step) and distance(step, direction) <= 0
+  }
+
+  spec evidence = gather(Statement { series: name, check: :streak(interval, direction) }, sheet)
+  spec steps = evidence.others + [evidence.subject]
+  prove verdict == change.decide_streak(steps, direction)
+  prove steps.size == interval.to - interval.from
+  prove every i in 0..steps.size {
+    steps[i] == growth(sheet, name, interval.from + i, interval.from + i + 1)
+  }
+
+  prove every period in interval.from..interval.to {
+    steps[period - interval.from] == growth(sheet, name, period, period + 1)
+  }
+}
