@@ -41,12 +41,21 @@ pub spec fn contradicts(rival: Entry, subject: Entry, lead: Lead, fault: Fault) 
   }
 }
 
+// It has a rival, can be placed beside each one, is behind none, and ties just if it's said to.
+pub spec fn is_won(subject: Entry, rivals: [Entry], lead: Lead) -> Bool {
+  not rivals.is_empty()
+    and (every rival in rivals {
+      place(rival, subject, lead.direction) is some(:level | :behind)
+    })
+    and lead.is_joint == any rival in rivals { place(rival, subject, lead.direction) == :level }
+}
+
 pub fn decide(subject: Entry, rivals: [Entry], lead: Lead) -> Verdict {
   spec is_beaten = any rival in rivals { place(rival, subject, lead.direction) == :ahead }
   spec is_tied = any rival in rivals { place(rival, subject, lead.direction) == :level }
   spec is_known = not rivals.is_empty()
     and every rival in rivals { place(rival, subject, lead.direction) is not none }
-  claim (result == :confirmed) == (is_known and not is_beaten and is_tied == lead.is_joint)
+  claim (result == :confirmed) == is_won(subject, rivals, lead)
   claim (result is :rejected(_))
     == (is_beaten or if lead.is_joint { is_known and not is_tied } else { is_tied })
   claim if result is :rejected(objection) {

@@ -1,0 +1,211 @@
+// What a verdict on a ranking or on "fastest" can be trusted to mean. Each rule is stated from the
+// table's own figures, and shares no arithmetic with the code. All of it is proved.
+import ./amount { Amount }
+import ./contest
+import ./evidence { Entry, gather, growth, level, per_person, rivals }
+import ./judge { judge }
+import ./period { Period }
+import ./sheet { Sheet }
+import ./statement { Check, Direction, Interval, Lead, Statement }
+
+// What the series are ranked by.
+type Measure = total(Period) | per_person(Period) | growth(Interval)
+
+spec data Ratio { top: Int, bottom: Int }
+
+// This is none if either is missing, or the second isn't above zero.
+spec fn ratio(top: Amount?, bottom: Amount?) -> Ratio? {
+  if (try bottom) > 0 { Ratio { top: (try top).units, bottom: (try bottom).units } } else { none }
+}
+
+spec fn measured(sheet: Sheet, name: Text, measure: Measure) -> Ratio? {
+  match measure {
+    :total(at) => Ratio { top: (try sheet.amount(:figure(name, at))).units, bottom: 1 }
+    :per_person(at) => ratio(sheet.amount(:figure(name, at)), sheet.amount(:population(name)))
+    :growth(span) =>
+      ratio(sheet.amount(:figure(name, span.to)), sheet.amount(:figure(name, span.from)))
+  }
+}
+
+type Outcome = wins | ties | loses | unknown
+
+// How one series fares against another.
+spec fn outcome(
+  sheet: Sheet,
+  name: Text,
+  rival: Text,
+  measure: Measure,
+  direction: Direction,
+) -> Outcome {
+  ours = measured(sheet, name, measure) else return :unknown
+  theirs = measured(sheet, rival, measure) else return :unknown
+  margin = ours.top * theirs.bottom - theirs.top * ours.bottom
+  if margin == 0 { return :ties }
+  if (if direction == :up { margin > 0 } else { margin < 0 }) { :wins } else { :loses }
+}
+
+// Whether it fares that way against any other series that's ranked.
+spec fn ever(
+  wanted: Outcome,
+  sheet: Sheet,
+  name: Text,
+  measure: Measure,
+  direction: Direction,
+) -> Bool {
+  any rival, series in sheet.series {
+    rival != name and series.is_ranked and outcome(sheet, name, rival, measure, direction) == wanted
+  }
+}
+
+// It has a rival, every figure is known, it loses to none, and it ties just if it's said to.
+spec fn leads(sheet: Sheet, name: Text, measure: Measure, lead: Lead) -> Bool {
+  opaque
+
+  ties = ever(:ties, sheet, name, measure, lead.direction)
+  (ties or ever(:wins, sheet, name, measure, lead.direction))
+    and not ever(:unknown, sheet, name, measure, lead.direction)
+    and not ever(:loses, sheet, name, measure, lead.direction)
+    and ties == lead.is_joint
+}
+
+// These four cover the highest and the lowest, shared or not.
+pub proof fn a_ranking_in_total(sheet: Sheet, name: Text, at: Period, lead: Lead) {
+  spec statement = Statement { series: name, check: :rank(at, :in_total, lead) }
+  claim (judge(statement, sheet) == :confirmed) == leads(sheet, name, :total(at), lead)
+
+  a_contest_is_the_lead(sheet, name, :total(at), lead, gather(statement, sheet).others)
+}
+
+pub proof fn a_ranking_per_person(sheet: Sheet, name: Text, at: Period, lead: Lead) {
+  spec statement = Statement { series: name, check: :rank(at, :per_person, lead) }
+  claim (judge(statement, sheet) == :confirmed)
+    == (sheet.units.kind == :total and leads(sheet, name, :per_person(at), lead))
+
+  if sheet.units.kind == :total {
+    a_contest_is_the_lead(sheet, name, :per_person(at), lead, gather(statement, sheet).others)
+  }
+}
+
+// One that doesn't say which has to hold per person too, once it or a rival has a population.
+pub proof fn a_bare_ranking(sheet: Sheet, name: Text, at: Period, lead: Lead) {
+  spec statement = Statement { series: name, check: :rank(at, :unsaid, lead) }
+  spec has_people = sheet.units.kind == :total and any other, series in sheet.series {
+    (other == name or series.is_ranked) and series.population is :number(_)
+  }
+
+  claim (judge(statement, sheet) == :confirmed)
+    == (leads(sheet, name, :total(at), lead)
+      and if has_people { leads(sheet, name, :per_person(at), lead) })
+
+  spec others = gather(statement, sheet).others
+  prove has_people == (gather(statement, sheet).subject.base is not none)
+  if has_people {
+    spec totals = others.map(entry => entry.without_base())
+    a_contest_is_the_lead(sheet, name, :total(at), lead, totals)
+    a_contest_is_the_lead(sheet, name, :per_person(at), lead, others)
+  } else {
+    a_contest_is_the_lead(sheet, name, :total(at), lead, others)
+  }
+}
+
+// To grow fastest, it has to grow, and to fall fastest, it has to fall.
+pub proof fn the_fastest(sheet: Sheet, name: Text, interval: Interval, lead: Lead) {
+  spec statement = Statement { series: name, check: :fastest(interval, lead) }
+  claim (judge(statement, sheet) == :confirmed)
+    == (leads(sheet, name, :growth(interval), lead)
+      and sheet.amount(:figure(name, interval.from)) is some(earlier)
+      and sheet.amount(:figure(name, interval.to)) is some(later)
+      and if lead.direction == :up { later > earlier } else { later < earlier })
+
+  a_contest_is_the_lead(sheet, name, :growth(interval), lead, gather(statement, sheet).others)
+}
+
+// Two ranked series are never both confirmed as first, unless it's said to be shared.
+pub proof fn only_one_comes_first(sheet: Sheet, one: Text, other: Text, check: Check) {
+  require one != other
+  require sheet.series.get(one)?.is_ranked == true and sheet.series.get(other)?.is_ranked == true
+  require check is :rank(_, _, lead) | :fastest(_, lead) and not lead.is_joint
+  claim judge(Statement { series: one, check }, sheet) != :confirmed
+    or judge(Statement { series: other, check }, sheet) != :confirmed
+
+  match check {
+    :rank(at, :in_total, lead) => {
+      a_ranking_in_total(sheet, one, at, lead)
+      a_ranking_in_total(sheet, other, at, lead)
+    }
+    :rank(at, :per_person, lead) => {
+      a_ranking_per_person(sheet, one, at, lead)
+      a_ranking_per_person(sheet, other, at, lead)
+    }
+    :rank(at, :unsaid, lead) => {
+      a_bare_ranking(sheet, one, at, lead)
+      a_bare_ranking(sheet, other, at, lead)
+    }
+    :fastest(span, lead) => {
+      the_fastest(sheet, one, span, lead)
+      the_fastest(sheet, other, span, lead)
+    }
+    else => {}
+  }
+}
+
+spec fn entry_of(sheet: Sheet, name: Text, measure: Measure) -> Entry {
+  match measure {
+    :total(at) => level(sheet, name, at)
+    :per_person(at) => per_person(sheet, name, at)
+    :growth(span) => growth(sheet, name, span.from, span.to)
+  }
+}
+
+spec fn outcome_of(rival: Entry, subject: Entry, direction: Direction) -> Outcome {
+  match contest.place(rival, subject, direction) {
+    some(:behind) => :wins
+    some(:level) => :ties
+    some(:ahead) => :loses
+    none => :unknown
+  }
+}
+
+proof fn a_place_is_an_outcome(
+  sheet: Sheet,
+  name: Text,
+  rival: Text,
+  measure: Measure,
+  direction: Direction,
+) {
+  claim outcome(sheet, name, rival, measure, direction)
+    == outcome_of(entry_of(sheet, rival, measure), entry_of(sheet, name, measure), direction)
+}
+
+proof fn a_contest_is_the_lead(
+  sheet: Sheet,
+  name: Text,
+  measure: Measure,
+  lead: Lead,
+  entries: [Entry],
+) {
+  spec names = rivals(sheet, name)
+
+  require entries.size == names.size
+  require every i, rival in names { entries[i] == entry_of(sheet, rival, measure) }
+
+  claim contest.is_won(entry_of(sheet, name, measure), entries, lead)
+    == leads(sheet, name, measure, lead)
+
+  spec subject = entry_of(sheet, name, measure)
+  prove every i, rival in names {
+    outcome(sheet, name, rival, measure, lead.direction)
+      == outcome_of(entries[i], subject, lead.direction)
+  } by {
+    a_place_is_an_outcome(sheet, name, rival, measure, lead.direction)
+  }
+
+  prove every rival, series in sheet.series {
+    names.has(rival) == (rival != name and series.is_ranked)
+  }
+
+  prove every wanted: Outcome {
+    ever(wanted, sheet, name, measure, lead.direction)
+      == any entry in entries { outcome_of(entry, subject, lead.direction) == wanted }
+  }
+}
