@@ -3,7 +3,7 @@ import ./amount { Amount }
 import ./evidence { Entry, Evidence, gather, level, rivals }
 import ./judge { judge, weigh }
 import ./period { Period }
-import ./sheet { Sheet }
+import ./sheet { Sheet, Spot }
 import ./statement { Check, Direction, Interval, Lead, Reach, Statement }
 
 spec fn first_period(reach: Reach, at: Period, sheet: Sheet) -> Int {
@@ -105,6 +105,57 @@ pub spec fn is_in(sheet: Sheet, entry: Entry) -> Bool {
 pub proof fn evidence_is_from_the_table(statement: Statement, sheet: Sheet) {
   claim is_in(sheet, gather(statement, sheet).subject)
   claim every entry in gather(statement, sheet).others { is_in(sheet, entry) }
+}
+
+// The numbers that a claim is about, worked out from what it says and not from its evidence.
+pub spec fn depends_on(statement: Statement, sheet: Sheet, spot: Spot) -> Bool {
+  is_ours = spot.series() == statement.series
+  is_compared = is_ours or sheet.series.get(spot.series())?.is_ranked == true
+  match (statement.check, spot) {
+    (:change(span, _, _) | :multiple(span, _, _), :figure(_, period)) =>
+      is_ours and (period == span.from or period == span.to)
+    (:streak(span, _), :figure(_, period)) => is_ours and span.from <= period <= span.to
+    (:record(at, reach, _), :figure(_, period)) =>
+      is_ours and first_period(reach, at, sheet) <= period <= at
+    (:fastest(span, _), :figure(_, period)) =>
+      is_compared and (period == span.from or period == span.to)
+    (:rank(at, _, _), :figure(_, period)) => is_compared and period == at
+    (:rank(_, basis, _), :population(_)) =>
+      is_compared and basis != :in_total and sheet.units.kind == :total
+    else => false
+  }
+}
+
+// The evidence leaves out none of those numbers, so it changes whenever one of them does.
+pub proof fn evidence_has_every_dependency(
+  statement: Statement,
+  before: Sheet,
+  after: Sheet,
+  spot: Spot,
+) {
+  spec evidence = gather(statement, before)
+  claim if depends_on(statement, before, spot) and evidence == gather(statement, after) {
+    after.amount(spot) == before.amount(spot)
+  }
+
+  if not depends_on(statement, before, spot) or evidence != gather(statement, after) { return }
+  evidence_is_from_the_table(statement, before)
+  evidence_is_from_the_table(statement, after)
+
+  // Where it is among the others, unless it's in the subject.
+  spec position: Int = match (statement.check, spot) {
+    (:streak(span, _), :figure(_, period)) => period - span.from
+    (:record(at, reach, _), :figure(_, period)) => period - first_period(reach, at, before)
+    else => rivals(before, statement.series).find(spot.series()) else -1
+  }
+
+  if evidence.others.get(position) is some(entry) {
+    prove is_in(before, entry) and is_in(after, entry)
+    prove entry.figure.spot.series() == spot.series()
+    prove if statement.check is :rank(_, _, _) {
+      rivals(after, statement.series).get(position) == spot.series()
+    }
+  }
 }
 
 // Every rejection has figures, none of them is missing, and each is as the table has it.

@@ -3,7 +3,7 @@ import json { Json }
 import ./amount { Amount }
 import ./evidence { Evidence, Reading, gather }
 import ./judge { judge }
-import ./promises { evidence_is_from_the_table, is_in }
+import ./promises { depends_on, evidence_has_every_dependency, evidence_is_from_the_table, is_in }
 import ./sheet { Cell, Sheet, Spot }
 import ./statement { Statement }
 
@@ -33,6 +33,28 @@ pub type Request {
   pub lead_id: Int? = none,
   next_id: Int = 1,
 }
+  // These bind every way of changing a request, including one that's added later. Only `approve`
+  // makes a claim approved, and it leaves the table alone.
+  claim every method except [approve] {
+    every entry in @claims {
+      if stands(entry, @sheet) { (old @claims).has(entry) and stands(entry, old @sheet) }
+    }
+  }
+
+// Its approval was given on just the figures that this table has.
+spec fn stands(entry: Claim, sheet: Sheet) -> Bool {
+  entry.approval is :given(evidence) and evidence == gather(entry.statement, sheet)
+}
+
+// So a claim that's still approved after a change has had none of its numbers changed.
+pub proof fn an_approval_pins_its_numbers(entry: Claim, before: Sheet, after: Sheet, spot: Spot) {
+  claim if stands(entry, before) and stands(entry, after) {
+    after.units == before.units
+      and if depends_on(entry.statement, before, spot) { after.amount(spot) == before.amount(spot) }
+  }
+
+  evidence_has_every_dependency(entry.statement, before, after, spot)
+}
 
 pub Request is Json
 
@@ -40,7 +62,7 @@ pub fn Request.new(sheet: Sheet) -> Request { Request { sheet } }
 
 // A saved request or a link may have been altered, so the record of an approval isn't enough.
 pub fn Request.is_approved(self, entry: Claim) -> Bool {
-  claim if result { judge(entry.statement, @sheet) == :confirmed }
+  claim result == (stands(entry, @sheet) and judge(entry.statement, @sheet) == :confirmed)
   claim if result {
     entry.approval is :given(evidence) and is_current(evidence, @sheet)
   }
@@ -64,31 +86,34 @@ spec fn rests_on(evidence: Evidence, spot: Spot, amount: Amount?) -> Bool {
 // Takes a changed table, and withdraws each approval that rested on something that's changed.
 pub fn Request.revise(edit self, take sheet: Sheet) {
   claim @sheet == sheet and @claims.size == old @claims.size
-  claim every i, before in old @claims { @claims[i] == reviewed(before, sheet) }
+  claim every i, before in old @claims { @claims[i] == reviewed(before, old @sheet, sheet) }
 
   // No approval is left standing on a number that the table no longer has.
   claim every after in @claims {
     if after.approval is :given(evidence) { is_current(evidence, sheet) }
   }
 
-  @claims = @claims.map(entry => reviewed(entry, sheet))
+  @claims = @claims.map(entry => reviewed(entry, @sheet, sheet))
   @sheet = sheet
 }
 
-fn reviewed(entry: Claim, sheet: Sheet) -> Claim {
+// An approval from a link may not have fitted the earlier table, and an edit mustn't bring it to
+// life.
+fn reviewed(entry: Claim, earlier: Sheet, sheet: Sheet) -> Claim {
   claim result.id == entry.id and result.statement == entry.statement
   claim result.approval
-    == if entry.approval is :given(evidence) and evidence != gather(entry.statement, sheet) {
-      :withdrawn(evidence)
-    } else {
-      entry.approval
-    }
+    == if entry.approval is :given(evidence)
+        and not (stands(entry, earlier) and stands(entry, sheet)) {
+          :withdrawn(evidence)
+        } else {
+          entry.approval
+        }
 
   claim if result.approval is :given(evidence) { is_current(evidence, sheet) }
 
   proof evidence_is_from_the_table(entry.statement, sheet)
   :given(evidence) = entry.approval else return entry
-  if evidence == gather(entry.statement, sheet) {
+  if evidence == gather(entry.statement, sheet) and evidence == gather(entry.statement, earlier) {
     entry
   } else {
     Claim { ..entry, approval: :withdrawn(evidence) }

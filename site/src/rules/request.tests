@@ -80,6 +80,14 @@ test "an approval that's been carried onto other figures doesn't count" {
   expect approved_ids(json.decode<Request>(altered)) == [2, 3]
 }
 
+test "nor does it come back when its own figures are typed in again" {
+  altered =
+    json.encode(approved_request()).replace(`[2021,{"number":10.0000}]`, `[2021,{"number":9}]`)
+  var request = json.decode<Request>(altered)
+  request.set_cell(:figure("A", 2021), Cell("10"))
+  expect approved_ids(request) == [2, 3]
+}
+
 test "a fresh paste keeps the units, unless it's about something else" {
   var request = Request(sheet_of("Year,Rent | 2024,£900"))
   request.replace_table(sheet_of("Year,Rent | 2024,950"))
