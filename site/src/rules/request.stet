@@ -121,6 +121,15 @@ fn reviewed(entry: Claim, earlier: Sheet, sheet: Sheet) -> Claim {
 }
 
 pub fn Request.set_cell(edit self, spot: Spot, cell: Cell) {
+  claim every other: Spot {
+    @sheet.cell(other)
+      == if other == spot and (old @sheet).has_spot(spot) {
+        some(cell)
+      } else {
+        old @sheet.cell(other)
+      }
+  }
+
   // To change a number withdraws each approval that was given on it.
   claim every i, before in old @claims {
     if before.approval is :given(evidence)

@@ -86,6 +86,10 @@ pub fn Sheet.fits(self) -> Bool {
   periods <= max_periods and 1 <= @series.size <= max_cells / periods
 }
 
+pub spec fn Sheet.has_spot(self, spot: Spot) -> Bool {
+  @series.has(spot.series()) and if spot is :figure(_, period) { @extent().has(period) }
+}
+
 // Does nothing if the spot is outside the table.
 pub fn Sheet.set(edit self, spot: Spot, cell: Cell) {
   match spot {
