@@ -97,6 +97,10 @@ pub fn Entry.readings(self) -> List<Reading> {
   if @base is some(base) { [base, @figure] } else { [@figure] }
 }
 
-pub fn Evidence.entries(self) -> List<Entry> { [@subject].list() + @others }
+pub fn Evidence.entries(self) -> List<Entry> {
+  claim result.first() == @subject and every entry in @others { result.has(entry) }
+
+  [@subject].list() + @others
+}
 
 pub fn Evidence.readings(self) -> List<Reading> { @entries().flat_map(entry => entry.readings()) }

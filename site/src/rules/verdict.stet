@@ -35,7 +35,11 @@ pub fn doubt(entries: List<Entry>) -> Verdict {
   )
 }
 
-pub fn Objection.entries(self) -> List<Entry> { [@subject].list() + @others }
+pub fn Objection.entries(self) -> List<Entry> {
+  claim result.first() == @subject and every entry in @others { result.has(entry) }
+
+  [@subject].list() + @others
+}
 
 // The entries to point at. In a ranking those are the rivals, and not the claim's own figure.
 pub fn Objection.culprits(self) -> List<Entry> {

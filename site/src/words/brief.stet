@@ -1,5 +1,6 @@
 // What the graphics desk receives.
 import ../rules/request { Claim, Request }
+import ../rules/sheet { Sheet }
 import ../rules/statement { Statement }
 import ./figures { capitalized }
 import ./finding { Finding }
@@ -24,7 +25,27 @@ pub data Brief {
 
 pub data Item { key id: Int, statement: Statement, found: Finding }
 
+spec fn Item.is_for(self, entry: Claim, sheet: Sheet) -> Bool {
+  @id == entry.id and @statement == entry.statement and @found.is_about(entry.statement, sheet)
+}
+
 pub fn draw_up(request: Request) -> Brief {
+  // The chart is asked to say only what's approved, and so only what the table confirms.
+  claim every said in result.statements {
+    said.found.verdict == :confirmed and any entry in request.claims {
+      request.is_approved(entry) and said.is_for(entry, request.sheet)
+    }
+  }
+
+  // No claim is left out, and each has its figures.
+  claim every entry in request.claims {
+    if request.is_approved(entry) {
+      any said in result.statements { said.is_for(entry, request.sheet) }
+    } else {
+      any held in result.held_back { held.is_for(entry, request.sheet) }
+    }
+  }
+
   (details, units, period) = (request.details, request.sheet.units, period_of(request))
   facts: List<(Text, Text)> = [
     ("Reporter", details.reporter),
@@ -44,18 +65,28 @@ pub fn draw_up(request: Request) -> Brief {
     ),
     source: details.source.trim(),
     notes: details.notes.trim(),
-    statements: request.approved()
-      .map(entry => item(entry, request))
-      .sorted_by(it => it.id != request.headline()?.id),
-    held_back: request.claims
-      .filter(entry => not request.is_approved(entry))
-      .map(entry => item(entry, request)),
+    statements: items(request.approved(), request).sorted_by(it => it.id != request.headline()?.id),
+    held_back: items(request.claims.filter(entry => not request.is_approved(entry)), request),
     gaps: layout.gaps(request.sheet),
     lacking: lacking(request),
   }
 }
 
+fn items(entries: [Claim], request: Request) -> List<Item> {
+  claim every entry in entries {
+    any made in result { made.is_for(entry, request.sheet) }
+  }
+
+  claim every made in result {
+    any entry in entries { made.is_for(entry, request.sheet) }
+  }
+
+  entries.map(entry => item(entry, request))
+}
+
 fn item(entry: Claim, request: Request) -> Item {
+  claim result.is_for(entry, request.sheet)
+
   Item {
     id: entry.id,
     statement: entry.statement,

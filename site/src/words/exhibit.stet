@@ -3,7 +3,7 @@ import fields
 import ../rules/amount
 import ../rules/change
 import ../rules/contest
-import ../rules/evidence { Entry }
+import ../rules/evidence { Entry, Reading }
 import ../rules/sheet { Sheet }
 import ../rules/statement { Check }
 import ./figures { Style, capitalized, period_of }
@@ -14,22 +14,67 @@ pub data Row { cells: List<Text>, is_subject: Bool }
 
 pub Row is fields.Fields
 
+// The entry has a row, which begins with its period or its name, and then its figures in full.
+pub spec fn Exhibit.shows(self, entry: Entry, check: Check, sheet: Sheet) -> Bool {
+  any row in @rows { is_row_of(row, entry, check, sheet) }
+}
+
+spec fn is_row_of(row: Row, entry: Entry, check: Check, sheet: Sheet) -> Bool {
+  spot = entry.figure.spot
+  label = if check is :record(_, _, _) | :streak(_, _) {
+    period_of(spot, sheet)
+  } else {
+    spot.series()
+  }
+
+  row.cells.get(0) == label and match entry.base {
+    none => is_written(row.cells.get(1), entry.figure, sheet)
+    some(base) if base.spot is :population(_) => is_written(row.cells.get(1), entry.figure, sheet)
+      and is_written(row.cells.get(2), base, sheet)
+    some(base) => is_written(row.cells.get(1), base, sheet)
+      and is_written(row.cells.get(2), entry.figure, sheet)
+  }
+}
+
+spec fn is_written(cell: Text?, reading: Reading, sheet: Sheet) -> Bool {
+  number = reading.amount else return cell == "missing"
+  if reading.spot is :population(_) { return cell == amount.write(number) }
+  cell == figures.with_symbol(amount.write(number, min_decimals: sheet.decimals()), sheet.units)
+}
+
 // `entries` begins with the one that the claim is about, and all have the same kind of base.
 pub fn lay_out(check: Check, entries: [Entry], style: Style, sheet: Sheet) -> Exhibit {
-  is_by_period = check is :record(_, _, _) | :streak(_, _)
+  claim if style.units == sheet.units and style.decimals == sheet.decimals() {
+    every entry in entries { result.shows(entry, check, sheet) }
+  }
+
   subject = entries[0]
-  ordered = if is_by_period { entries.sorted_by(period_number) } else { ranked(check, entries) }
+  ordered = if is_by_period(check) {
+    entries.sorted_by(period_number)
+  } else {
+    ranked(check, entries)
+  }
+
   Exhibit {
-    headings: [if is_by_period { capitalized(sheet.cadence.noun) } else { Text("Name") }].list()
-      + headings(check, subject, style, sheet),
-    rows: ordered.map(entry => {
-      spot = entry.figure.spot
-      label = if is_by_period { period_of(spot, sheet) } else { spot.series() }
-      Row {
-        cells: [label].list() + cells(entry, style),
-        is_subject: entry == subject and check is not :streak(_, _),
-      }
-    }),
+    headings: [
+      if is_by_period(check) { capitalized(sheet.cadence.noun) } else { Text("Name") },
+    ].list() + headings(check, subject, style, sheet),
+    rows: ordered.map(entry => row_of(entry, subject, check, style, sheet)),
+  }
+}
+
+fn is_by_period(check: Check) -> Bool { check is :record(_, _, _) | :streak(_, _) }
+
+fn row_of(entry: Entry, subject: Entry, check: Check, style: Style, sheet: Sheet) -> Row {
+  claim if style.units == sheet.units and style.decimals == sheet.decimals() {
+    is_row_of(result, entry, check, sheet)
+  }
+
+  spot = entry.figure.spot
+  label = if is_by_period(check) { period_of(spot, sheet) } else { spot.series() }
+  Row {
+    cells: [label].list() + cells(entry, style),
+    is_subject: entry == subject and check is not :streak(_, _),
   }
 }
 
@@ -39,6 +84,8 @@ fn period_number(entry: Entry) -> Int {
 
 // The leader comes first, and whatever can't be ranked comes last.
 pub fn ranked(check: Check, entries: [Entry]) -> List<Entry> {
+  claim every entry in entries { result.has(entry) }
+
   contest.in_order(entries, check.direction())
     + entries.filter(entry => contest.score(entry) is none)
 }

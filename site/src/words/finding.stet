@@ -1,9 +1,9 @@
 // All that the page and the brief say about one claim.
-import ../rules/evidence { gather }
+import ../rules/evidence { Entry, gather }
 import ../rules/judge { judge }
 import ../rules/rewording
 import ../rules/sheet { Sheet }
-import ../rules/statement { Statement }
+import ../rules/statement { Check, Statement }
 import ../rules/verdict { Verdict }
 import ./cautions
 import ./exhibit { Exhibit }
@@ -24,10 +24,31 @@ pub data Finding {
   suggestions: List<Statement>,
 }
 
+// It has the statement's own wording and verdict. A rejection has a row for each figure that
+// contradicts it, and a confirmation for each that it rests on.
+pub spec fn Finding.is_about(self, statement: Statement, sheet: Sheet) -> Bool {
+  opaque
+
+  @sentence == sentence.write(statement, sheet)
+    and @verdict == judge(statement, sheet)
+    and match @verdict {
+      :rejected(objection) => @has_rows(objection.entries(), statement.check, sheet)
+      :confirmed => @has_rows(gather(statement, sheet).entries(), statement.check, sheet)
+      :unconfirmed(_, _) => true
+    }
+}
+
+spec fn Finding.has_rows(self, entries: [Entry], check: Check, sheet: Sheet) -> Bool {
+  @exhibit is some(table) and every entry in entries { table.shows(entry, check, sheet) }
+}
+
 pub fn find(statement: Statement, sheet: Sheet) -> Finding {
+  claim result.is_about(statement, sheet)
+
   (check, evidence, verdict) = (statement.check, gather(statement, sheet), judge(statement, sheet))
   entries = if verdict is :rejected(objection) { objection.entries() } else { evidence.entries() }
   style = figures.style_for(check, entries, sheet)
+  prove style.units == sheet.units and style.decimals == sheet.decimals()
   Finding {
     sentence: sentence.write(statement, sheet),
     verdict,
