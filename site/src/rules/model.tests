@@ -2,8 +2,10 @@
 import ./amount
 import ./helpers { about, between, sheet_of }
 import ./judge { judge }
+import ./request { Request }
 import ./sheet { Cell, Kind, Sheet, Spot }
 import ./statement { Basis, Check, Direction, Hedge, Lead, Multiple, Scale, Stated }
+import ../words/brief
 import ../words/finding
 
 type Small = u8 where it <= 5
@@ -112,5 +114,31 @@ test "no other number could save a rejected claim" (table: Table, other: Table, 
     }
 
     expect not holds(check, changed)
+  }
+}
+
+test "a brief's text says just what's approved, and has the rows of each rejection" (
+  table: Table,
+  choices: Choices,
+  ticks: [Bool; 7],
+) {
+  var request = Request(table.sheet())
+  for at, check in choices.checks() {
+    id = request.add(about("A", check))
+    if ticks[at] { request.approve(id) }
+  }
+
+  text = brief.draw_up(request).text()
+  (to_say, not_to_say) = text.cut_text("THE CHART SHOULD NOT SAY")
+  for at, check in choices.checks() {
+    found = finding.find(about("A", check), request.sheet)
+    is_approved = ticks[at] and holds(check, request.sheet)
+    expect to_say.contains("\n{found.sentence}\n") == is_approved
+    if not is_approved and found.verdict is not :rejected(_) { continue }
+
+    section = if is_approved { to_say } else { not_to_say else "" }
+    (paragraph, _) = (section.cut_text("\n{found.sentence}\n").1 else "").cut_text("\n\n")
+    rows = (found.exhibit else panic("a verdict has an exhibit")).rows
+    expect paragraph.ends_with(rows.map(row => "\n  {row.cells.join(" | ")}").join(""))
   }
 }
