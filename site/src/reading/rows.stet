@@ -39,6 +39,11 @@ pub fn split(text: Str) -> Rows fails Unreadable {
 }
 
 pub fn transposed(rows: [List<Text>]) -> List<List<Text>> {
+  claim result.size == (rows.first()?.size else 0)
+  claim every across, column in result {
+    column.size == rows.size and every down, cell in column { rows[down].get(across) == cell }
+  }
+
   List.filled_by(rows.first()?.size else 0, column => rows.map(row => row[column]))
 }
 

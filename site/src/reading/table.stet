@@ -1,6 +1,6 @@
 // Works out what a pasted table means. Its periods may run down the side or along the top, it may
 // have a row for each place and period, or it may have no periods at all.
-import ../rules/amount { Mark }
+import ../rules/amount { Amount, Mark }
 import ../rules/period { Cadence, Period, Span }
 import ../rules/sheet { Cell, Series, Sheet, Units }
 import ./population
@@ -130,20 +130,77 @@ fn has_figures(column: [Text]) -> Bool {
   column[1..].any(cell => Mark.all.any(mark => amount.read(cell, mark: mark) is not none))
 }
 
+spec fn is_from(
+  series: Map<Text, Series>,
+  grid: [List<Text>],
+  cadence: Cadence,
+  mark: Mark,
+) -> Bool {
+  every name, one in series {
+    every period, cell in one.cells {
+      if cell is :number(number) { has_number(grid, cadence, mark, name, period, number) }
+    }
+  }
+}
+
+// The table has this very number under that name, in a row for that period.
+spec fn has_number(
+  grid: [List<Text>],
+  cadence: Cadence,
+  mark: Mark,
+  name: Text,
+  period: Int,
+  number: Amount,
+) -> Bool {
+  grid.size > 0 and any row in grid[1..] {
+    row.first() is some(label) and period_of(cadence, label) == period and any at in 1..row.size {
+      grid[0].get(at) == name and amount.read(row[at], mark: mark) == number
+    }
+  }
+}
+
 fn fill_sheet(edit table: Upright, mark: Mark) -> Sheet fails Unreadable {
+  // No figure is made up, or taken from another cell. So a blank, a note and a skipped period are
+  // all missing.
+  claim if succeeds {
+    is_from(result.series, old table.rows, old table.cadence, mark)
+  }
+
+  // A period is covered even if it has no figures, so a record can't start after it.
+  claim if succeeds {
+    every row in old table.rows[1..] {
+      if row.first() is some(label) and period_of(old table.cadence, label) is some(period) {
+        result.covered.has(period)
+      }
+    }
+  }
+
   names = table.rows[0][1..].list()
   var series = empty_series(names), periods = List<Period>(), has_populations = false
-  for row in table.rows[1..] {
+  for done, row in table.rows[1..] {
+    invariant is_from(series, table.rows, table.cadence, mark)
+    invariant every earlier in table.rows[1..][..done] {
+      if earlier.first() is some(label) and period_of(table.cadence, label) is some(period) {
+        periods.has(period)
+      }
+    }
+
     if period_of(table.cadence, row[0]) is some(period) {
       if periods.has(period) {
         refuse("{table.cadence.label(period)} is in the table twice.")
       }
 
       periods.push(period)
-      for at, name in names { series[name].cells[period] = Cell(row[at + 1], mark: mark) }
+      for at, name in names {
+        invariant is_from(series, table.rows, table.cadence, mark)
+
+        series[name].cells[period] = Cell(row[at + 1], mark: mark)
+      }
     } else if not has_populations and population.scale_of(row[0]) is some(scale) {
       has_populations = true
       for at, name in names {
+        invariant is_from(series, table.rows, table.cadence, mark)
+
         series[name].population = population.read(row[at + 1], scale, mark)
       }
     } else if row[0].is_empty() {

@@ -19,10 +19,15 @@ pub table Mark | decimal: Ascii | thousands: Ascii {
 // Anything doubtful, such as "<5", "12*" or "1,23", isn't a number, since a guess could confirm a
 // claim.
 pub fn read(text: Str, mark: Mark = :point) -> Amount? {
+  // A blank, a dash or an "n/a" is never a number, not even zero.
+  claim if result is not none {
+    any byte in text.bytes { '0' <= byte <= '9' }
+  }
+
+  if not text.bytes.any(byte => byte.is_digit()) { return none }
   (is_negative, digits) = without_symbols(text)
   (whole, after_mark) = digits.cut(mark.decimal)
   fraction = after_mark else ""
-  if whole.is_empty() and fraction.is_empty() { return none }
   if not fraction.bytes.all(byte => byte.is_digit()) { return none }
 
   ones = if whole.is_empty() { 0 } else { try read_whole(whole, mark) }

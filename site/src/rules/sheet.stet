@@ -101,12 +101,22 @@ pub fn Sheet.set(edit self, spot: Spot, cell: Cell) {
   }
 }
 
+pub spec fn Sheet.has_figures_of(self, other: Sheet) -> Bool {
+  @covered == other.covered
+    and every spot: Spot { spot is :population(_) or @cell(spot) == other.cell(spot) }
+}
+
 // Carries over what a reporter had filled in on the table that this one replaces.
 pub fn Sheet.inherit(edit self, earlier: Sheet) {
+  // An old figure never fills a gap in the new table.
+  claim @has_figures_of(old self)
+
   // A table that shares no series with the old one is about something else.
   if not earlier.series.any((name, _) => @series.has(name)) { return }
 
   for name, before in earlier.series {
+    invariant @has_figures_of(old self)
+
     if edit @series.get(name) is some(series) {
       series.is_ranked = before.is_ranked
       if series.population == :other("") { series.population = before.population }
