@@ -2,6 +2,8 @@
 // report.
 import csv
 import unicode
+import ../rules/amount
+import ../rules/period { Cadence }
 
 // Why a table can't be used, in words for the reporter.
 pub data Unreadable { reason: Text }
@@ -35,7 +37,7 @@ pub fn split(text: Str) -> Rows fails Unreadable {
     }
   }
 
-  Rows { rows: squared(rows), skipped, has_semicolons: separator == ';' }
+  Rows { rows: squared(rows, separator), skipped, has_semicolons: separator == ';' }
 }
 
 pub fn transposed(rows: [List<Text>]) -> List<List<Text>> {
@@ -62,6 +64,12 @@ fn split_at_spaces(text: Str, separator: csv.Separator) -> List<List<Text>>? {
   lines = text.lines().filter(line => not line.is_blank())
   if text.has('\t') or (try lines.first()).has(separator) { return none }
 
+  // An empty cell over the first column would hide one in each of the rows.
+  if lines.get(1) is some(next)
+      and indent(lines[0]) >= indent(next) + next.trim().cut_text("  ").0.size {
+    return none
+  }
+
   gap = if lines.all(line => line.trim().contains("  ")) { "  " } else { " " }
   rows = lines.map(
     line => line.split_text(gap).filter(cell => not cell.is_blank()).map(cell => Text(cell))
@@ -69,24 +77,43 @@ fn split_at_spaces(text: Str, separator: csv.Separator) -> List<List<Text>>? {
   if rows.all(row => row.size == rows[0].size) { rows } else { none }
 }
 
+fn indent(line: Str) -> Int { line.size - line.trim_start().size }
+
 // Markdown draws a line of dashes under the headings.
 fn is_rule(cell: Text) -> Bool { cell.size >= 3 and cell.bytes.all(byte => byte is '-' | ':') }
 
 fn is_footnote(first_cell: Str) -> Bool {
+  // "*2019" is the year that a footnote is about.
+  if not first_cell.starts_with("* ")
+      and Cadence.all.any(cadence => cadence.read(first_cell) is not none) {
+    return false
+  }
+
   lower = first_cell.lower_ascii()
   ["source:", "sources:", "note:", "notes:", "*"].any(start => lower.starts_with(start))
 }
 
 // Pads the short rows, and drops the columns that have nothing in them.
-fn squared(rows: [List<Text>]) -> List<List<Text>> fails Unreadable {
+fn squared(rows: [List<Text>], separator: csv.Separator) -> List<List<Text>> fails Unreadable {
   width = rows[0].size
-  if rows.first_where(row => row.size > width and row[width..].any(cell => not cell.is_empty()))
-      is some(long) {
+
+  // Unless every row ends with a spare comma, an empty cell too many may have been pushed there.
+  may_be_pushed = separator == ',' and rows[1..].any(row => row.size <= width)
+  overlong = rows.find_where(
+    row => row.size > width
+      and (row[width..].any(cell => not cell.is_empty()) or may_be_pushed and has_split_number(row))
+  )
+  if overlong is some(at) {
     fail Unreadable {
-      reason: "The row “{long[0]}” has more cells than there are headings. If its numbers have commas in them, paste it straight from the spreadsheet.",
+      reason: "The row “{rows[at][0]}” has more cells than there are headings. If its numbers have commas in them, paste it straight from the spreadsheet.",
     }
   }
 
   columns = List.filled_by(width, column => rows.map(row => Text(row.get(column) else "")))
   transposed(columns.filter(column => column.any(cell => not cell.is_empty())))
+}
+
+// As in "1" and then "200".
+fn has_split_number(row: [Text]) -> Bool {
+  any at in 1..row.size { amount.read("{row[at - 1]},{row[at]}") is not none }
 }

@@ -85,7 +85,7 @@ fn unstack(columns: [List<Text>]) -> Upright? fails Unreadable {
   has_repeats = columns[..labels_at + 1].any(column => Set.of(column).size < column.size)
   are_periods = labels[1..].all(label => cadence.read(label) is not none)
   are_names = names[1..].all(name => not name.is_empty() and amount.read(name) is none)
-  if not (has_repeats and are_periods and are_names) or cadence.read(labels[0]) is not none {
+  if not (has_repeats and are_periods and are_names) or cadence_of(labels[..1]) is not none {
     return none
   }
 
@@ -205,7 +205,7 @@ fn fill_sheet(edit table: Upright, mark: Mark) -> Sheet fails Unreadable {
       }
     } else if row[0].is_empty() {
       refuse("One set of figures has no {table.cadence.noun}. Give it one, or take it out.")
-    } else if row[0][0].is_digit() {
+    } else if row[0][0].is_digit() or begins_with_period(row[0], table.cadence) {
       // To leave this out could hide the very figure that beats a record.
       refuse(
         "“{row[0]}” doesn't read as a {table.cadence.noun} like the others. Write it as they are, or take it out."
@@ -243,6 +243,15 @@ fn fill_sheet(edit table: Upright, mark: Mark) -> Sheet fails Unreadable {
 
 fn period_of(cadence: Cadence, label: Str) -> Period? {
   if cadence == :undated and label.is_empty() { 0 } else { cadence.read(label) }
+}
+
+// As "Q1 2019 (est)" does, and "Change since Q1 2019" doesn't.
+fn begins_with_period(label: Str, cadence: Cadence) -> Bool {
+  for size in 1..=min(label.size, "September, 2024".size) {
+    if cadence.read(label.first_bytes(size)) is not none { return true }
+  }
+
+  false
 }
 
 fn empty_series(names: [Text]) -> Map<Text, Series> fails Unreadable {

@@ -109,3 +109,110 @@ test "a column of ranks or codes isn't taken for the names" {
   pasted = read("Rank,City,Thefts\n1,Leeds,9\n2,York,4")
   expect pasted.sheet.series.keys() == ["Leeds", "York"] and pasted.notes == ["Left out “Rank”."]
 }
+
+table Gap   | text: Str {
+  blank     | ""
+  space     | " "
+  note      | "n/a"
+  formula   | "#N/A"
+  dash      | "-"
+  long_dash | "—"
+  rule      | "---"
+  dots      | ".."
+  star      | "*"
+  percent   | "%"
+  bound     | "<5"
+}
+
+type Entered = figure(u16) | gap(Gap)
+
+// York's cell and Hull's, for each of five periods in a row. A period that's none is skipped.
+type Drawn = [[Entered; 2]?; 5]
+
+type Shape = down | newest_first | across | stacked
+
+fn Entered.text(self) -> Text {
+  match self {
+    :figure(number) => "{number}"
+    :gap(gap) => gap.text
+  }
+}
+
+fn grid_of(drawn: Drawn, shape: Shape, cadence: Cadence) -> List<List<Text>> {
+  var lines: List<List<Text>> = [["Date", "York", "Hull"]]
+  var stacked: List<List<Text>> = [["City", "Date", "Thefts"]]
+  for offset, row in drawn {
+    cells = row else continue
+    label = cadence.label(2020 * cadence.per_year + offset)
+    lines.insert(if shape == :newest_first { 1 } else { lines.size }, [
+      label,
+      cells[0].text(),
+      cells[1].text(),
+    ])
+    stacked.push(["York", label, cells[0].text()])
+    stacked.push(["Hull", label, cells[1].text()])
+  }
+
+  match shape {
+    :down | :newest_first => lines
+    :across => List.filled_by(3, column => lines.map(line => line[column]))
+    :stacked => stacked
+  }
+}
+
+test "in any shape of paste, each gap is missing and each figure is in its place" (drawn: Drawn) {
+  shape = each(Shape.all)
+  cadence = each(Cadence.yearly, Cadence.split_year, Cadence.quarterly, Cadence.monthly)
+  start = 2020 * cadence.per_year
+  has_a_figure = drawn.any(row => row is some(cells) and cells.any(cell => cell is :figure(_)))
+  for (edge, separator) in [("", "\t"), ("", ","), ("", ";"), ("|", " | ")] {
+    text =
+      grid_of(drawn, shape, cadence).map(line => "{edge}{line.join(separator)}{edge}").join("\n")
+    if not has_a_figure {
+      expect refusal(text)
+        .starts_with(if drawn.any(row => row is not none) { no_figures } else { "A table needs a" })
+      continue
+    }
+
+    sheet = read(text).sheet
+    expect sheet.cadence == cadence and sheet.series.keys() == ["York", "Hull"]
+    for offset, row in drawn {
+      if row is not none { expect sheet.covered.has(start + offset) }
+      for column, name in ["York", "Hull"] {
+        expect sheet.amount(:figure(name, start + offset))?.units
+          == if row is some(cells) and cells[column] is :figure(number) {
+            some(Int(number) * 10_000)
+          } else {
+            none
+          }
+      }
+    }
+  }
+}
+
+// If such a row were left out, a record would be confirmed on the periods after it.
+test "a period with a note beside it is never left out" {
+  (noted, next) =
+    each(("Q1 2019 (est)", "Q2 2019"), ("Jan 2019p", "Feb 2019"), ("FY2019 [a]", "FY2020"))
+  expect refusal("Date,A\n{noted},n/a\n{next},1").starts_with("“{noted}” doesn't read as")
+  expect refusal("City,{noted},{next}\nA,n/a,1").starts_with("“{noted}” doesn't read as")
+  expect read("Date,A\n{next},1\nChange since {next},0").notes
+    == ["Left out “Change since {next}”."]
+}
+
+test "a starred year isn't a footnote" {
+  pasted = read("Year,A\n*2019,n/a\n2020,1\n2021,2\n*Not counted\n* 2019, as above")
+  expect figures(pasted.sheet, "A") == "? 1 2" and pasted.notes.size == 2
+}
+
+test "a blank isn't filled by the figure beside it" {
+  expect refusal("Year,A,B\n2020,1,200,\n2021,900,800").starts_with("The row “2020” has more cells")
+  expect refusal("      York  Hull\n2023        5\n2024  3") != "accepted"
+  expect figures(read("Year,A,B\n2020,1,200,\n2021,900,800,").sheet, "B") == "200 800"
+  expect figures(read("   Month  Rain\nJan 2024     5").sheet, "Rain") == "5"
+}
+
+test "figures that look like years aren't taken for them under a heading of another cadence" {
+  sheet = read("Date,2022/23,2024/25\nYork,1600,0\nHull,1600,0").sheet
+  expect sheet.cadence == :split_year and figures(sheet, "York") == "1,600 ? 0"
+}
