@@ -122,11 +122,12 @@ fn words_of(text: Str) -> List<Text> { text.words().map(word => Text(word)) }
 
 // Folds the text, and leaves one space round each word, so that whole words can be searched for.
 fn spaced(text: Str) -> Text {
-  var plain = text_search.fold(text)
+  var plain = text_search.fold(with_breaks(text))
     .replace("’", "'")
     .replace("'s ", " ")
     .replace("per cent", "percent")
     .replace("per-cent", "percent")
+    .replace("%age", " percentage")
     .replace("%", " % ")
   for (sign, fraction) in [("½", "1/2"), ("⅓", "1/3"), ("⅔", "2/3"), ("¼", "1/4"), ("¾", "3/4")] {
     plain = plain.replace(sign, " {fraction}")
@@ -143,6 +144,18 @@ fn spaced(text: Str) -> Text {
   })
 
   " {words.join(" ")} "
+}
+
+// Punctuation is about to be dropped, so a bar keeps "2%, points out" from becoming "2% points".
+fn with_breaks(text: Str) -> Text {
+  marks = [",", ".", ":", ";", "!", "?", "…", "—", "”", "\"", ")"]
+  var pieces = text.lower_ascii().split_text("point").map(piece => Text(piece))
+  for at in 0..pieces.size - 1 {
+    lead = pieces[at].trim_end()
+    if marks.any(mark => lead.ends_with(mark)) and not lead.ends_with("pct.") { pieces[at].add(" | ") }
+  }
+
+  pieces.join("point")
 }
 
 // The longest names go first, so that "New York" isn't taken for "York".
@@ -175,15 +188,29 @@ fn take_name(edit rest: Text, name: Str, sheet: Sheet) -> ignorable Bool fails U
   (head, some(tail)) = rest.cut_text(spaced(name)) else return false
   words = words_of(spaced(name))
   if size.unit_at(words) is some(unit)
-      and unit.used == words.size
       and (unit.scale == :percent or sheet.units.kind == :percentage)
-      and head.cut_last(' ').1 is some(last)
-      and (last == "a" or size.read([Text(last)], "") is not none) {
-    return false
+      and ends_a_size(words, words_of(head)) {
+    if unit.used == words.size { return false }
+
+    // A longer name may have lent its first word, as in "up 2 percent unemployed".
+    last = head.cut_last(' ').1 else ""
+    if name != sheet.units.label and last != "a" and Cadence.yearly.read(last) is none {
+      unclear("Put “{name}” first, so that it isn't taken for the unit of the size.")
+    }
   }
 
   rest = "{head} {tail}"
   true
+}
+
+// Whether a size that starts in `before` would run on into `words`. The longest count is "two and
+// three quarters full".
+fn ends_a_size(words: [Text], before: [Text]) -> Bool fails Unclear {
+  for count in 1..=min(before.size, 5) {
+    if size.read(before.last_items(count).list() + words, "") is some(found) and found.used > count { return true }
+  }
+
+  false
 }
 
 // The word before this one, as "since" is in "since at least 2019".
@@ -222,6 +249,12 @@ fn Phrase.take_size(edit self, at: Int, sheet: Sheet) -> Int? fails Unclear {
   if form == :bare and dates.looks_like_date(self, at, sheet.cadence) { return none }
   @need_start_of_number(at)
   if is_one_of(@word(end), large_numbers) { unclear(write_in_figures) }
+
+  // In "a rise of 2% points to a slump", it may be a verb.
+  if @word(end - 2) is "%" | "percent" | "pct" | "pc" and @word(end - 1) is "point" | "points" and @word(end) is "to" | "out" {
+    unclear(one_unit)
+  }
+
   meaning: Meaning = match found.quantity {
     // A percentage's own units are points, and that's how the page words them.
     some(quantity) if quantity.scale == :units and sheet.units.kind == :percentage =>
@@ -236,6 +269,8 @@ fn Phrase.take_size(edit self, at: Int, sheet: Sheet) -> Int? fails Unclear {
   @words.extend(@typed[at..end].filter(word => size.ordinal(word) is not none))
   found.used
 }
+
+const one_unit = "Give the size one unit, as in “2%” or “2 percentage points”."
 
 const write_in_figures = "Write the number out in figures, such as 35 or 2,000."
 

@@ -2,7 +2,6 @@
 import ../rules/amount { Amount, one }
 import ../rules/statement { Scale }
 import ./phrase { Unclear, unclear }
-import ./terms { is_one_of }
 
 // "300" is `bare`, and "5pp" and "half a point" are `with_unit`. The rest are percents, but a fall
 // by `half` is a halving.
@@ -135,30 +134,35 @@ table multiplier(word: Str) -> Int? {
   else       => none
 }
 
-const percent_words = "% percent pct pc percentage"
-const point_words = "point points pp p.p ppt ppts pt pts"
+pub table scale_of(word: Str) -> Scale? {
+  "%" or "percent" or "percents" or "percentage" or "pct" or "pc" or "p.c" => :percent
+  "point" or "points" or "pt" or "pts" or "bp" or "bps" => :points
+  "pp" or "pps" or "p.p" or "ppt" or "ppts" => :points
+  else                                      => none
+}
 
 // Reads a unit of change, such as "%", "percentage points" or "bps".
 pub fn unit_at(words: [Text]) -> Unit? {
   first = try words.first()
-
-  // In "rose 2%, points to a slump", it's a verb.
-  has_points = is_one_of(words.get(1) else "", point_words)
-    and (first is "percentage" | "basis" or words.get(2) != "to")
+  second = words.get(1) else ""
+  has_points = scale_of(second) == :points and second is not "bp" | "bps"
   if first == "basis" and has_points { return Unit { scale: :points, per: 100, used: 2 } }
   if first is "bp" | "bps" { return Unit { scale: :points, per: 100 } }
-  if is_one_of(first, point_words) { return Unit { scale: :points } }
-  if not is_one_of(first, percent_words) { return none }
-  if has_points { Unit { scale: :points, used: 2 } } else { Unit { scale: :percent } }
+  scale = try scale_of(first)
+  if scale == :percent and has_points { Unit { scale: :points, used: 2 } } else { Unit { scale } }
 }
 
-// Puts a space in "5pp".
+const letters = ascii_set_where(byte => byte is 'a'..='z')
+
+// Puts a space in "5pp", and in "percent…".
 pub fn unglued(word: Str) -> Text {
-  unit = Text(word.trim_start_chars(ascii_set("0123456789.,/+-")))
-  if unit_at([unit]) is none and unit != "basis" {
+  rest = word.trim_start_chars(ascii_set("0123456789.,/+-"))
+  end = rest.bytes.skip(if rest.starts_with("p.") { 2 } else { 0 }, letters)
+  unit = rest[..end]
+  if scale_of(unit) is none and unit != "basis" or rest.bytes.get(end) is some('0'..='9') {
     word
   } else {
-    "{word.trim_suffix(unit).trim_suffix("-")} {unit}"
+    "{word.trim_suffix(rest).trim_suffix("-")} {unit} {rest[end..]}"
   }
 }
 

@@ -151,3 +151,50 @@ test "whatever is round it, a size is tested on its own scale, or is named or re
       and stated.scale == scale
       and stated.amount == if around[1].starts_with("and a half") { 7.75 } else { 7.25 }
 }
+
+// The scale of the size that's tested, or "refused".
+fn scale_under(name: Str, text: Str) -> Text {
+  sheet = sheet_of(jobless.replace("Unemployment", name))
+  found = headline.read(text, sheet) catch _ { return "refused" }
+  found.statement.check.stated()?.scale.name else "no size"
+}
+
+const sizes: List<(Text, Text)> = [
+  ("2%", "percent"), ("2 percent", "percent"), ("2 per cent", "percent"), ("2pc", "percent"),
+  ("2 p.c.", "percent"), ("2 percents", "percent"), ("2 full percent", "percent"),
+  ("two thirds of a percent", "percent"), ("2 points", "points"), ("half a point", "points"),
+  ("2 percentage points", "points"), ("2% points", "points"), ("2%age points", "points"),
+  ("2 pct. points", "points"), ("two thirds pp", "points"), ("a quarter pps", "points"),
+  ("half a percentage point", "points"), ("half a p.p.", "points"), ("50bps", "points"),
+]
+
+test "a size keeps its scale whatever punctuation follows it, and whatever comes after that" {
+  (size, scale) = each(sizes)
+  for mark in [",", ".", ":", ";", "!", "?", "…", "...", "*", "'", "’", "]", ",”", " -", "—"] {
+    for rest in ["", " says the ONS", " points out the ONS", " Points to a slump"] {
+      expect scale_under("Jobless", "Fell {size}{mark}{rest}") == scale
+    }
+  }
+
+  for rest in [",says the ONS", "—points out the ONS", "/year"] {
+    expect scale_under("Jobless", "Fell {size}{rest}") == scale
+  }
+}
+
+test "a size keeps its scale in a column that's named after a unit" {
+  name = each("Percent", "%", "Percentage", "PC", "Points", "Point", "PP", "Percentage points")
+  for (size, scale) in sizes { expect scale_under(name, "Fell {size}") == scale }
+}
+
+test scale_under {
+  "Jobless", "rose 2 pct pts to 2024"                              => "points"
+  "Jobless", "rose 2 percentage points to 2024"                    => "points"
+  "Jobless", "rose 2 percent points to 2024"                       => "refused"
+  "Jobless", "rise of 2% points to a slump"                        => "refused"
+  "Jobless", "fell by half, points out the ONS"                    => "refused"
+  "Percent unemployed", "rose 2 percent unemployed"                => "refused"
+  "Percent unemployed", "In 2024 percent unemployed rose 2 points" => "points"
+  "Point Reyes", "fell by half, Point Reyes says"                  => "percent"
+  "Point Reyes", "In 2024 Point Reyes fell by half"                => "percent"
+  "PC sales", "a PC sales rise of 2 points"                        => "points"
+}
