@@ -7,7 +7,7 @@ import ../rules/statement {
   Basis, Check, Direction, Hedge, Interval, Lead, Length, Multiple, Stated, Statement,
 }
 import ./own_wording
-import ./phrase { Phrase, Unclear, unclear }
+import ./phrase { Part, Phrase, Unclear, unclear }
 import ./size { Quantity }
 import ./terms { falling, high, is_one_of, low, rising }
 import ./unchecked
@@ -17,6 +17,15 @@ import ./untested
 pub data Heard { statement: Statement, unchecked: List<Text> }
 
 pub fn read(text: Str, sheet: Sheet) -> Heard fails Unclear {
+  // Unless it's in the page's own wording, the size that's tested is one that was typed, and isn't
+  // on a scale that its words rule out.
+  claim if succeeds and result.statement.check is :change(_, _, some(stated)) {
+    own_wording.read(text.trim(), sheet) == result.statement
+      or phrase.read(text, sheet) returns said and any part in said.parts {
+        gives(part, stated) and size.may_be_on(said.with_units(part, sheet), stated.scale)
+      }
+  }
+
   if own_wording.read(text.trim(), sheet) is some(statement) {
     return Heard { statement, unchecked: [] }
   }
@@ -55,7 +64,17 @@ pub fn read(text: Str, sheet: Sheet) -> Heard fails Unclear {
   }
 }
 
+spec fn gives(part: Part, stated: Stated) -> Bool {
+  part.meaning is :size(quantity)
+    and quantity.amount == stated.amount
+    and quantity.scale == stated.scale
+}
+
 fn check_of(said: Phrase, sheet: Sheet) -> Check fails Unclear {
+  claim if succeeds and result is :change(_, _, some(stated)) {
+    any part in said.parts { gives(part, stated) }
+  }
+
   movement = direction_of(said, rising, falling)
   if said.has_any(terms.fastest) {
     return :fastest(interval_of(said, sheet), lead_of(said, movement else :up))

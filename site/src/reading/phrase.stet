@@ -2,7 +2,7 @@
 import text_search
 import ../rules/period { Cadence, Period }
 import ../rules/sheet { Sheet }
-import ../rules/statement { Hedge }
+import ../rules/statement { Hedge, Scale }
 import ../words/figures { listed }
 import ./dates
 import ./size { Quantity }
@@ -55,6 +55,10 @@ pub fn Phrase.describes_table(self, word: Str) -> Bool {
 
 // Each size, and where it starts.
 pub fn Phrase.sizes(self) -> List<(Quantity, Int)> {
+  claim every found in result {
+    any part in @parts { part.meaning == :size(found.0) }
+  }
+
   @parts.filter_map(part => if part.meaning is :size(quantity) {
     (quantity, part.start)
   } else {
@@ -90,6 +94,40 @@ const rephrasings: List<(Text, Text)> = [
 ]
 
 pub fn read(text: Str, sheet: Sheet) -> Phrase fails Unclear {
+  claim if succeeds {
+    every part in result.parts {
+      if part.meaning is :size(quantity) {
+        size.may_be_on(result.with_units(part, sheet), quantity.scale)
+      }
+    }
+  }
+
+  phrase = pick_apart(text, sheet)
+  for part in phrase.parts {
+    if part.meaning is :size(quantity)
+        and size.is_at_odds(phrase.with_units(part, sheet), quantity.scale) {
+      unclear(one_unit)
+    }
+  }
+
+  phrase
+}
+
+// A size's words, and any more units that come next, as in "2% (in percentage points)".
+pub fn Phrase.with_units(self, part: Part, sheet: Sheet) -> [Text] {
+  claim every at in part.start..=part.end {
+    if @typed.get(at) is some(word) and (at < part.end or size.scale_of(word) is not none) {
+      result.get(at - part.start) == word
+    }
+  }
+
+  var end = part.end
+  if sheet.units.kind == :percentage and @word(end) == "in" { end += 1 }
+  while size.scale_of(@word(end)) is not none { end += 1 }
+  @typed[part.start..end]
+}
+
+fn pick_apart(text: Str, sheet: Sheet) -> Phrase fails Unclear {
   var rest = spaced(text)
   series = take_series(edit rest, sheet)
 
@@ -150,12 +188,15 @@ fn spaced(text: Str) -> Text {
 fn with_breaks(text: Str) -> Text {
   marks = [",", ".", ":", ";", "!", "?", "…", "—", "”", "\"", ")"]
   var pieces = text.lower_ascii().split_text("point").map(piece => Text(piece))
-  for at in 0..pieces.size - 1 {
-    lead = pieces[at].trim_end()
-    if marks.any(mark => lead.ends_with(mark)) and not lead.ends_with("pct.") { pieces[at].add(" | ") }
-  }
-
-  pieces.join("point")
+  last = pieces.pop() else ""
+  pieces
+      .map(piece => {
+        lead = piece.trim_end()
+        is_break = marks.any(mark => lead.ends_with(mark)) and not lead.ends_with("pct.")
+        if is_break { "{piece} | point" } else { "{piece}point" }
+      })
+      .join("")
+    + last
 }
 
 // The longest names go first, so that "New York" isn't taken for "York".
@@ -207,7 +248,10 @@ fn take_name(edit rest: Text, name: Str, sheet: Sheet) -> ignorable Bool fails U
 // three quarters full".
 fn ends_a_size(words: [Text], before: [Text]) -> Bool fails Unclear {
   for count in 1..=min(before.size, 5) {
-    if size.read(before.last_items(count).list() + words, "") is some(found) and found.used > count { return true }
+    if size.read(before.last_items(count).list() + words, "") is some(found)
+        and found.used > count {
+      return true
+    }
   }
 
   false
@@ -251,7 +295,9 @@ fn Phrase.take_size(edit self, at: Int, sheet: Sheet) -> Int? fails Unclear {
   if is_one_of(@word(end), large_numbers) { unclear(write_in_figures) }
 
   // In "a rise of 2% points to a slump", it may be a verb.
-  if @word(end - 2) is "%" | "percent" | "pct" | "pc" and @word(end - 1) is "point" | "points" and @word(end) is "to" | "out" {
+  if @word(end - 2) is "%" | "percent" | "pct" | "pc"
+      and @word(end - 1) is "point" | "points"
+      and @word(end) is "to" | "out" {
     unclear(one_unit)
   }
 

@@ -141,6 +141,28 @@ pub table scale_of(word: Str) -> Scale? {
   else                                      => none
 }
 
+// Words that say points aren't a percent, and words that say only percent aren't points. It has its
+// own lists, so that a slip in `scale_of` would be noticed.
+pub spec fn may_be_on(words: [Text], scale: Scale) -> Bool {
+  says_points = any word in words {
+    word is "point" | "points" | "pt" | "pts" | "pp" | "pps" | "p.p" | "ppt" | "ppts" | "bp" | "bps"
+  }
+
+  says_percent = any word in words {
+    word is "%" | "percent" | "percents" | "percentage" | "pct" | "pc" | "p.c"
+  }
+
+  if says_points { scale != :percent } else { not says_percent or scale != :points }
+}
+
+// Whether a unit among these words is at odds with the scale that they were read on.
+pub fn is_at_odds(words: [Text], scale: Scale) -> Bool {
+  claim result == not may_be_on(words, scale)
+
+  if words.any(word => scale_of(word) == :points) { return scale == :percent }
+  scale == :points and words.any(word => scale_of(word) == :percent)
+}
+
 // Reads a unit of change, such as "%", "percentage points" or "bps".
 pub fn unit_at(words: [Text]) -> Unit? {
   first = try words.first()

@@ -198,3 +198,14 @@ test scale_under {
   "Point Reyes", "In 2024 Point Reyes fell by half"                => "percent"
   "PC sales", "a PC sales rise of 2 points"                        => "points"
 }
+
+test "a size with two units is refused" {
+  size = each(
+    "2% percentage points",
+    "2% (in percentage points)",
+    "50% bps",
+    "2% and a half point",
+    "2 in percentage terms",
+  )
+  expect scale_under("Jobless", "Rose {size}") == "refused"
+}

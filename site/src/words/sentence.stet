@@ -42,6 +42,11 @@ fn subject_of(name: Str, sheet: Sheet) -> Text {
 }
 
 fn size_of(stated: Stated, units: Units) -> Text {
+  claim if stated.scale == :percent { result.ends_with("%") }
+  claim if stated.scale == :points {
+    result.ends_with(" percentage point") or result.ends_with(" percentage points")
+  }
+
   (hedge, number) = (stated.hedge.words, amount.write(stated.amount))
   if stated.scale == :percent { return "{hedge}{number}%" }
   if stated.scale == :points or units.kind == :percentage {
