@@ -22,26 +22,49 @@ stet release                       # writes the site to site/dist
 
 ## The rules that it keeps
 
-**A record high is never confirmed across a period with missing values.** That's proved, for lows and shared records too. It's also proved that a record which isn't shared is confirmed exactly when it beats every earlier figure in its period. Reading a blank, an "n/a" or a skipped year from the paste as missing is only tested.
+**A record high is never confirmed across a period with missing values.**
 
-**Every rejected claim shows the figures that contradict it.** It's proved that a rejection has figures, that they're the table's own, and that they'd reject the claim with no others. Putting them into words and on the screen is only tested.
+- Proved: the rule itself, for lows and shared records too. A record that isn't shared is confirmed exactly when it has earlier figures in its period, and beats them all.
+- Proved: once a paste has been split into cells and turned so that its periods run down, each figure is the reading of a cell under its own name and period, and a cell with no digit is never a number. So a blank, an "n/a" or a skipped year is missing. A period whose row has no figures still counts as part of the table, and an old figure never fills a gap in a new paste.
+- Only tested: splitting the text, choosing which way to turn it, reading its dates and digits, and that a note such as "<5" is missing. Generated tables with gaps are pasted in four shapes, at four cadences and with four separators.
 
-**Editing a number withdraws the approval of each claim that depended on it.** A verdict is reached from a list of figures alone, and an approval keeps that list. It's proved that a change to any figure on the list withdraws the approval, that an approval whose list is unchanged stays, and that to put the number back doesn't restore it. It's also proved that a claim counts as approved only while the table confirms it, even in a link that's been altered. That the page's fields call this code, and that the brief lists just the approved claims, are only tested.
+**Every rejected claim shows the figures that contradict it.**
 
-Three rules about typed claims are only tested, on generated wordings and tables:
+- Proved: a rejection has figures, they're the table's own, and they'd reject the claim with no others. Each has a row, with its name or period, in what the form and the brief are given to draw. The brief leaves out no claim.
+- Only tested: writing a number's digits, the sentence that explains a verdict, the percents and rates beside the figures, and drawing the rows. Each kind of rejection is read back from the form, the brief, its text and its link. A long one is scrolled and printed.
 
-- **A size or a date is tested as it was typed,** or the claim is refused, or those words are named as not checked.
-- **A size in points is never read as a percent,** or a percent as points.
-- **The page's own wording of a claim, typed back in, is read as that claim,** with no words left unchecked.
+**Editing a number withdraws the approval of each claim that depended on it.** A verdict is reached from a list of figures alone, and an approval keeps that list.
 
-These are proved:
+- Proved, for every method that changes a request, including one that's added later: a claim that's approved afterward was approved before, with the same units and the same numbers wherever the claim looks. The one exception is approving, which leaves the table alone. So to put a number back doesn't restore an approval.
+- Proved: setting a cell changes that cell and no other, and an approved claim whose list is unchanged stays approved. A claim counts as approved only while the table confirms it, even in a link that's been altered. The brief's list of what the chart should say has all the approved claims, and no others.
+- Only tested: that the page's controls call those methods for the right cell and never put back an older copy of a request, and that the brief is drawn and written from its list. A typed cell, a pasted cell, a population, a new paste, a file, the period, the kind of figure and the Ranking menu are each followed to the brief.
 
-- A bare "doubled" is confirmed exactly when the first figure is above zero and the second is at least twice it.
-- A bare "highest" is never confirmed while a ranked rival has as much, or, in a table of totals, has a population and as much per person.
+**A size in points is never read as a percent,** or a percent as points.
+
+- Checked on every claim, once it's split into words: a size isn't a percent if a word for points is in it or next after it, and isn't points if those words say only percent. Otherwise it's refused. It's proved that every size of a rise or fall has passed that check, unless the claim is letter for letter the page's own wording. That's proved to write a percent with "%" and points with "percentage points".
+- Only tested: splitting a claim into words, taking out the table's names, finding where a size ends, that "by half" becomes "halved", and that fair wordings aren't refused. A misspelled unit isn't known, so it's named as not checked, and the size is read without it.
+
+These verdicts are proved, against the table's own figures and with the meanings [below](#what-the-words-mean):
+
+| | |
+|-|-|
+| Rose, fell | With any size, hedge and scale, it's confirmed exactly when it holds. Otherwise it's rejected, unless a figure is missing or it's a percent of a figure that isn't above zero. A confirmed size is never over twice the real change |
+| Percent or points | A rejection is called a mix-up exactly when the figures are percentages and the size would be right on the other scale. Points are never confirmed of other figures |
+| Doubled, tripled, quadrupled, halved | With any hedge, it's confirmed exactly when the first figure is above zero and it holds |
+| Streaks | It's confirmed exactly when every step is there and goes its way, and rejected exactly when one that's there doesn't |
+| Rankings, fastest | Highest or lowest, shared or not, in total, per person or both, it's confirmed exactly when it has a rival, all the figures are usable, and it holds. Two ranked series are never both confirmed as the sole leader. Which reason a failed one gets is only tested |
+
+So are these:
+
 - Every suggested wording is confirmed, because each is checked before it's offered.
 - The date found for a month with no year is the latest such month in the stated period, and is found whenever there's one. Picking the month's name out of a claim is only tested.
 
-The rest is only tested: reading tables and claims, sizes of change, percent and points, other rankings, growth, streaks, cautions, charts, links and saving. Rankings, growth and streaks are compared with a plain model on generated tables.
+Two rules about typed claims are only tested, on generated wordings and tables:
+
+- **A size or a date is tested as it was typed,** or the claim is refused, or those words are named as not checked.
+- **The page's own wording of a claim, typed back in, is read as that claim,** with no words left unchecked.
+
+The rest is only tested too: reading tables, populations and claims, when a shared record holds, cautions, charts, links and saving. No proof says that the page never panics.
 
 ## Claims that are refused
 
@@ -81,6 +104,8 @@ The limit is that the page goes by keywords, and doesn't know what the other wor
 | joint, matched | it ties for the lead. Without one of these words, a tie is rejected |
 
 - A size takes only the unit and the hedge that are beside it. "Half a percent" is 0.5%, and "half a million" is 500,000. A size with no unit is in the table's own, which for percentages are points. A level, such as "rose to 6%", is refused.
+- A size that could be on either scale, such as "2% points to a slump" or "2% (in percentage points)", is refused.
+- The tenth that "nearly" and "roughly" allow is a tenth of the change, so 100 has nearly tripled at 280.
 - A claim with no dates covers the stated period, or its end.
 - In a table of months, a month with no year is the latest such month in the stated period, and is refused if there's none.
 - "This year", "this quarter" or "this month" is the last one of the stated period, as if its date had been typed. It's refused in a table that goes by another unit, and named as not checked in one with no dates.
@@ -88,6 +113,8 @@ The limit is that the page goes by keywords, and doesn't know what the other wor
 - A claim that's neither shown nor contradicted, as when a figure is missing, is unconfirmed. It can't be approved.
 - The brief uses the page's wording of a claim and not the reporter's, so it says only what was checked. Claims are read in English.
 - An approval is also withdrawn by a change to the units, to what's measured, or to the rivals or years that it's compared with. Rewording or removing a claim drops it.
+- A paste is refused if a period has a note after it, as in "Q1 2019 (est)". A row whose label doesn't begin with a period or a digit is left out, and is named before the table is used.
+- A new paste keeps a series' old population if it gives none, even where that cell is blank.
 - A series called Total, All, Overall or Average starts out unranked, and the Ranking menu changes that. Each series has one population, whatever the year.
 - Figures are exact to four decimal places, and below 100 trillion. A table can have 1,200 periods and 20,000 figures. A link holds the whole table, so a large one is better sent as text and CSV.
 - A brief can't be copied or printed from its buttons until it has units, a source, a period and an approved claim.
@@ -98,7 +125,7 @@ It's in site/src.
 
 | | |
 |-|-|
-| rules/ | Tables, claims, verdicts and approvals. Start with promises.stet and request.stet, which state what's proved |
+| rules/ | Tables, claims, verdicts and approvals. Start with promises.stet, change_promises.stet, ranking_promises.stet and request.stet, which state what's proved about them |
 | reading/ | Reads pasted tables and typed claims. For claims, start with headline.stet |
 | words/ | Writes sentences, reasons, cautions and the brief |
 | charts/ | Works out where lines and bars go |
