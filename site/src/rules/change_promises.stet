@@ -196,9 +196,6 @@ pub proof fn a_streak_is_every_step(
   spec steps = evidence.others + [evidence.subject]
   prove verdict == change.decide_streak(steps, direction)
   prove steps.size == interval.to - interval.from
-  prove every i in 0..steps.size {
-    steps[i] == growth(sheet, name, interval.from + i, interval.from + i + 1)
-  }
 
   prove every period in interval.from..interval.to {
     steps[period - interval.from] == growth(sheet, name, period, period + 1)

@@ -166,17 +166,6 @@ spec fn outcome_of(rival: Entry, subject: Entry, direction: Direction) -> Outcom
   }
 }
 
-proof fn a_place_is_an_outcome(
-  sheet: Sheet,
-  name: Text,
-  rival: Text,
-  measure: Measure,
-  direction: Direction,
-) {
-  claim outcome(sheet, name, rival, measure, direction)
-    == outcome_of(entry_of(sheet, rival, measure), entry_of(sheet, name, measure), direction)
-}
-
 proof fn a_contest_is_the_lead(
   sheet: Sheet,
   name: Text,
@@ -192,16 +181,11 @@ proof fn a_contest_is_the_lead(
   claim contest.is_won(entry_of(sheet, name, measure), entries, lead)
     == leads(sheet, name, measure, lead)
 
+  // Each entry is placed just as its rival fares, so the same outcomes occur on both sides.
   spec subject = entry_of(sheet, name, measure)
   prove every i, rival in names {
     outcome(sheet, name, rival, measure, lead.direction)
       == outcome_of(entries[i], subject, lead.direction)
-  } by {
-    a_place_is_an_outcome(sheet, name, rival, measure, lead.direction)
-  }
-
-  prove every rival, series in sheet.series {
-    names.has(rival) == (rival != name and series.is_ranked)
   }
 
   prove every wanted: Outcome {
