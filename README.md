@@ -36,13 +36,13 @@ stet release                       # writes the site to site/dist
 **Editing a number withdraws the approval of each claim that depended on it.** A verdict is reached from a list of figures alone, and an approval keeps that list.
 
 - Proved, for every method that changes a request, including one that's added later: a claim that's approved afterward was approved before, with the same units and the same numbers wherever the claim looks. The one exception is approving, which leaves the table alone. So to put a number back doesn't restore an approval.
-- Proved: setting a cell changes that cell and no other, and an approved claim whose list is unchanged stays approved. A claim counts as approved only while the table confirms it, even in a link that's been altered. The brief's list of what the chart should say has all the approved claims, and no others.
+- Proved: setting a cell changes that cell and no other, and keeps each approval whose list is unchanged. A claim counts as approved only while the table confirms it, even in a link that's been altered. The brief's list of what the chart should say has all the approved claims, and no others.
 - Only tested: that the page's controls call those methods for the right cell and never put back an older copy of a request, and that the brief is drawn and written from its list. A typed cell, a pasted cell, a population, a new paste, a file, the period, the kind of figure and the Ranking menu are each followed to the brief.
 
 **A size in points is never read as a percent,** or a percent as points.
 
-- Checked on every claim, once it's split into words: a size isn't a percent if a word for points is in it or next after it, and isn't points if those words say only percent. Otherwise it's refused. It's proved that every size of a rise or fall has passed that check, unless the claim is letter for letter the page's own wording. That's proved to write a percent with "%" and points with "percentage points".
-- Only tested: splitting a claim into words, taking out the table's names, finding where a size ends, that "by half" becomes "halved", and that fair wordings aren't refused. A misspelled unit isn't known, so it's named as not checked, and the size is read without it.
+- Checked on every claim, once it's split into words: a size isn't a percent if a word for points is in it or next after it, and isn't points if those words say only percent. Otherwise it's refused. It's proved that every size of a rise or fall has passed that check, unless the claim is letter for letter the page's own wording. The page is proved to write a percent size with "%", and one in points with "percentage points".
+- Only tested: splitting a claim into words, taking out the table's names, finding where a size ends, that "by half" becomes "halved", putting the size into the page's sentence, and that fair wordings aren't refused. A misspelled unit isn't known, so it's named as not checked, and the size is read without it.
 
 These verdicts are proved, against the table's own figures and with the meanings [below](#what-the-words-mean):
 
@@ -113,7 +113,7 @@ The limit is that the page goes by keywords, and doesn't know what the other wor
 - A claim that's neither shown nor contradicted, as when a figure is missing, is unconfirmed. It can't be approved.
 - The brief uses the page's wording of a claim and not the reporter's, so it says only what was checked. Claims are read in English.
 - An approval is also withdrawn by a change to the units, to what's measured, or to the rivals or years that it's compared with. Rewording or removing a claim drops it.
-- A paste is refused if a period has a note after it, as in "Q1 2019 (est)". A row whose label doesn't begin with a period or a digit is left out, and is named before the table is used.
+- A paste is refused if a period has a note after it, as in "Q1 2019 (est)". A row that's neither a period nor a population, such as "Change since 2019", is left out, and is named before the table is used.
 - A new paste keeps a series' old population if it gives none, even where that cell is blank.
 - A series called Total, All, Overall or Average starts out unranked, and the Ranking menu changes that. Each series has one population, whatever the year.
 - Figures are exact to four decimal places, and below 100 trillion. A table can have 1,200 periods and 20,000 figures. A link holds the whole table, so a large one is better sent as text and CSV.

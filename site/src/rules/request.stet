@@ -33,7 +33,7 @@ pub type Request {
   pub lead_id: Int? = none,
   next_id: Int = 1,
 }
-  // These bind every way of changing a request, including one that's added later. Only `approve`
+  // This binds every way of changing a request, including one that's added later. Only `approve`
   // makes a claim approved, and it leaves the table alone.
   claim every method except [approve] {
     every entry in @claims {
@@ -137,6 +137,10 @@ pub fn Request.set_cell(edit self, spot: Spot, cell: Cell) {
         and @sheet.amount(spot) != old @sheet.amount(spot) {
       @claims[i].approval == :withdrawn(evidence)
     }
+  }
+
+  claim every i, before in old @claims {
+    if stands(before, old @sheet) and stands(before, @sheet) { @claims[i] == before }
   }
 
   var sheet = @sheet
