@@ -216,3 +216,13 @@ test "figures that look like years aren't taken for them under a heading of anot
   sheet = read("Date,2022/23,2024/25\nYork,1600,0\nHull,1600,0").sheet
   expect sheet.cadence == :split_year and figures(sheet, "York") == "1,600 ? 0"
 }
+
+test "a starred name isn't a footnote" {
+  expect read("City,Thefts\n*York,9\nHull,4\n*Bath,n/a\n*Provisional").sheet.series.keys()
+    == ["*York", "Hull", "*Bath"]
+}
+
+test "a period with something in front of it is never left out" {
+  (noted, next) = each(("Est. 2019", "2020"), ("(2019)", "2020"), ("Dec-19", "Jan 2020*"))
+  expect refusal("Date,A\n{noted},9\n{next},1").starts_with("“{noted}” doesn't read as")
+}
