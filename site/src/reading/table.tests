@@ -190,6 +190,50 @@ test "in any shape of paste, each gap is missing and each figure is in its place
   }
 }
 
+// What a source may put in front of a label, and after it.
+const marks: List<(Text, Text)> = [
+  ("*", ""), ("* ", ""), ("**", ""), ("†", ""), ("\u{200e}", ""), ("(", ")"), ("c.", ""),
+  ("Est. ", ""), ("Year to ", ""), ("", "*"), ("", " [a]"),
+]
+
+// The lines of a table, with one of its labels marked.
+fn marked(drawn: Drawn, shape: Shape, cadence: Cadence, label: Str, pick: u8) -> Text {
+  (front, back) = marks[Int(pick) % marks.size]
+  grid_of(drawn, shape, cadence)
+    .map(line => line.map(cell => if cell == label { "{front}{cell}{back}" } else { cell }))
+    .map(line => line.join(","))
+    .join("\n")
+}
+
+test "however a period is marked, it's in the table or the paste is refused" (
+  drawn: Drawn,
+  pick: u8,
+) {
+  cadence = each(Cadence.yearly, Cadence.split_year, Cadence.quarterly, Cadence.monthly)
+  shape = each(Shape.down, Shape.newest_first, Shape.across)
+  periods = List
+    .filled_by(5, at => at)
+    .filter(at => drawn[at] is not none)
+    .map(at => 2020 * cadence.per_year + at)
+  if periods.size < 2 { return }
+  for period in periods {
+    pasted = read(marked(drawn, shape, cadence, cadence.label(period), pick)) catch _ { continue }
+    expect pasted.sheet.series["York"].cells.keys().sorted() == periods
+  }
+}
+
+test "however a name is marked, its figures are in the table" (drawn: Drawn, pick: u8) {
+  shape = each(Shape.all)
+  plain = read(marked(drawn, shape, :yearly, "none of them", pick)).sheet catch _ { return }
+  for name in ["York", "Hull"] {
+    // With nothing beside it, a starred last line can't be told from a footnote.
+    is_bare = plain.series[name].cells.all((_, cell) => cell == :other(""))
+    if is_bare and name == "Hull" and shape == :across { continue }
+    expect read(marked(drawn, shape, :yearly, name, pick)).sheet.series.values()
+      == plain.series.values()
+  }
+}
+
 // If such a row were left out, a record would be confirmed on the periods after it.
 test "a period with a note beside it is never left out" {
   (noted, next) =
