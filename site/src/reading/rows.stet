@@ -16,15 +16,20 @@ pub fn split(text: Str) -> Rows fails Unreadable {
   separator: csv.Separator = if text.has('\t') { '\t' } else { csv.guess_separator(text) }
   lines = split_at_spaces(text, separator) else split_at(text, separator)
 
+  trimmed = lines
+    .map(line => line.map(cell => Text(unicode.trim(cell))))
+    .filter(cells => not filled_in(cells).all(is_rule))
+
+  // A star further up marks the name or the year that a footnote is about.
+  last_row = trimmed.find_last_where(cells => not is_note(cells) and not is_starred_note(cells))
+
   var rows = List<List<Text>>(), skipped = List<Text>()
-  for line in lines {
-    cells = line.map(cell => Text(unicode.trim(cell)))
-    filled = cells.filter(cell => not cell.is_empty())
-    if filled.all(is_rule) { continue }
+  for at, cells in trimmed {
+    filled = filled_in(cells)
 
     // A lone name further down is kept, since it's a place or a year whose figures are missing.
     is_title = rows.is_empty() and filled.size == 1 and not cells[0].is_empty()
-    if is_title or is_footnote(filled[0]) {
+    if is_title or is_note(cells) or at > (last_row else -1) {
       skipped.push(filled.join(" "))
     } else {
       rows.push(cells)
@@ -82,15 +87,22 @@ fn indent(line: Str) -> Int { line.size - line.trim_start().size }
 // Markdown draws a line of dashes under the headings.
 fn is_rule(cell: Text) -> Bool { cell.size >= 3 and cell.bytes.all(byte => byte is '-' | ':') }
 
-fn is_footnote(first_cell: Str) -> Bool {
-  // "*2019" is the year that a footnote is about.
-  if not first_cell.starts_with("* ")
-      and Cadence.all.any(cadence => cadence.read(first_cell) is not none) {
-    return false
-  }
+fn filled_in(cells: [Text]) -> List<Text> { cells.filter(cell => not cell.is_empty()) }
 
-  lower = first_cell.lower_ascii()
-  ["source:", "sources:", "note:", "notes:", "*"].any(start => lower.starts_with(start))
+fn is_note(cells: [Text]) -> Bool {
+  lower = filled_in(cells)[0].lower_ascii()
+  ["source:", "sources:", "note:", "notes:"].any(start => lower.starts_with(start))
+}
+
+// As "*Provisional" and "* 2019, as above" are, and "*2019" and "*York,n/a" aren't.
+fn is_starred_note(cells: [Text]) -> Bool {
+  filled = filled_in(cells)
+  (label, rest) = (filled[0], filled[1..])
+  if not label.starts_with("*") { return false }
+  if label.bytes.all(byte => byte == '*') { return true }
+  is_period = Cadence.all.any(cadence => cadence.read(label) is not none)
+  if is_period and (rest.is_empty() or not label.starts_with("* ")) { return false }
+  rest.all(cell => cell.has(' ') and amount.read(cell) is none)
 }
 
 // Pads the short rows, and drops the columns that have nothing in them.

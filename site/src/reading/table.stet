@@ -176,6 +176,7 @@ fn fill_sheet(edit table: Upright, mark: Mark) -> Sheet fails Unreadable {
   }
 
   names = table.rows[0][1..].list()
+  dated = table.rows[1..].filter_map(row => period_of(table.cadence, row[0]))
   var series = empty_series(names), periods = List<Period>(), has_populations = false
   for done, row in table.rows[1..] {
     invariant is_from(series, table.rows, table.cadence, mark)
@@ -205,7 +206,7 @@ fn fill_sheet(edit table: Upright, mark: Mark) -> Sheet fails Unreadable {
       }
     } else if row[0].is_empty() {
       refuse("One set of figures has no {table.cadence.noun}. Give it one, or take it out.")
-    } else if row[0][0].is_digit() or begins_with_period(row[0], table.cadence) {
+    } else if may_be_a_period(row[0], table.cadence, dated) {
       // To leave this out could hide the very figure that beats a record.
       refuse(
         "“{row[0]}” doesn't read as a {table.cadence.noun} like the others. Write it as they are, or take it out."
@@ -245,13 +246,30 @@ fn period_of(cadence: Cadence, label: Str) -> Period? {
   if cadence == :undated and label.is_empty() { 0 } else { cadence.read(label) }
 }
 
-// As "Q1 2019 (est)" does, and "Change since Q1 2019" doesn't.
-fn begins_with_period(label: Str, cadence: Cadence) -> Bool {
-  for size in 1..=min(label.size, "September, 2024".size) {
-    if cadence.read(label.first_bytes(size)) is not none { return true }
-  }
+// As "Q1 2019 (est)", "Est. 2019" and "Dec-19" may. "Change since 2019" isn't, if 2019 is among the
+// periods that have rows of their own.
+fn may_be_a_period(label: Str, cadence: Cadence, dated: [Period]) -> Bool {
+  if population.is_heading(label) { return false }
+  if label[0].is_digit() or not periods_starting(label, cadence).is_empty() { return true }
 
-  false
+  // The number in "Rate per 10,000" is of people.
+  (lead, _) = label.lower_ascii().cut_text("per ")
+  has_year = lead.bytes
+    .chunks_by(byte => byte.is_digit())
+    .any(
+      run => run[0].is_digit()
+        and (run.size == 2 or Cadence.yearly.read(run.utf8_lossy()) is not none)
+    )
+  has_year and not any at in 1..label.size {
+    label[at - 1] is ' ' | '(' and periods_starting(label[at..], cadence).any(it => dated.has(it))
+  }
+}
+
+// The periods that the start of this text can be read as.
+fn periods_starting(text: Str, cadence: Cadence) -> List<Period> {
+  List
+    .filled_by(min(text.size, "September, 2024".size), last => text.first_bytes(last + 1))
+    .filter_map(start => cadence.read(start))
 }
 
 fn empty_series(names: [Text]) -> Map<Text, Series> fails Unreadable {

@@ -270,3 +270,15 @@ test "a period with something in front of it is never left out" {
   (noted, next) = each(("Est. 2019", "2020"), ("(2019)", "2020"), ("Dec-19", "Jan 2020*"))
   expect refusal("Date,A\n{noted},9\n{next},1").starts_with("“{noted}” doesn't read as")
 }
+
+test "a column that isn't a period is still left out" {
+  label = each(
+    "Change 2019-20",
+    "% change (2019 to 2020)",
+    "Rate per 10,000",
+    "Area (km2)",
+    "Population 2011",
+  )
+  expect read("City,2019,2020,Population,\"{label}\"\nYork,1,2,3,4").notes
+    == ["Left out “{label}”."]
+}
