@@ -282,3 +282,8 @@ test "a column that isn't a period is still left out" {
   expect read("City,2019,2020,Population,\"{label}\"\nYork,1,2,3,4").notes
     == ["Left out “{label}”."]
 }
+
+test "a blank isn't filled by the figure beside it when every row is too long" {
+  text = each("Year,A,B\n2020,1,200,\n2021,1,900,", "Year,A,B\n2020,1,200,,\n2021,5,6,")
+  expect refusal(text).starts_with("The row “2020” has more cells")
+}
