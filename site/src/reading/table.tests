@@ -287,3 +287,29 @@ test "a blank isn't filled by the figure beside it when every row is too long" {
   text = each("Year,A,B\n2020,1,200,\n2021,1,900,", "Year,A,B\n2020,1,200,,\n2021,5,6,")
   expect refusal(text).starts_with("The row “2020” has more cells")
 }
+
+// Each row has a figure for A, and may have one for B.
+test "a CSV with unquoted commas in its numbers is read rightly or refused" (
+  drawn: [(u16, u16?); 2],
+  has_spare_commas: Bool,
+) {
+  var text = "Year,A,B"
+  for at, (first, second) in drawn {
+    text.add(
+      "\n{2020 + at},{Int(first).with_commas()},{second.map(it => Int(it).with_commas()) else ""}"
+    )
+    if has_spare_commas { text.add(",") }
+  }
+
+  sheet = read(text).sheet catch _ {
+    // Before a spare comma, "1,200" may be one figure or two.
+    largest = if has_spare_commas { 99 } else { 999 }
+    expect drawn.any(((first, second)) => Int(max(first, second else 0)) > largest)
+    return
+  }
+
+  for at, (first, second) in drawn {
+    expect sheet.amount(:figure("A", 2020 + at))?.units == Int(first) * 10_000
+    expect sheet.amount(:figure("B", 2020 + at))?.units == second.map(it => Int(it) * 10_000)
+  }
+}
