@@ -109,8 +109,10 @@ fn is_starred_note(cells: [Text]) -> Bool {
 fn squared(rows: [List<Text>], separator: csv.Separator) -> List<List<Text>> fails Unreadable {
   width = rows[0].size
 
-  // Unless every row ends with a spare comma, an empty cell too many may have been pushed there.
-  may_be_pushed = separator == ',' and rows[1..].any(row => row.size <= width)
+  // An empty cell too many may have been pushed there by a comma in a number. It's a spare comma
+  // only if the rows are all as long as one that has no such number.
+  may_be_pushed = separator == ','
+    and (rows[1..].any(row => row.size != rows[1].size) or rows[1..].all(has_split_number))
   overlong = rows.find_where(
     row => row.size > width
       and (row[width..].any(cell => not cell.is_empty()) or may_be_pushed and has_split_number(row))

@@ -252,7 +252,8 @@ test "a starred year isn't a footnote" {
 test "a blank isn't filled by the figure beside it" {
   expect refusal("Year,A,B\n2020,1,200,\n2021,900,800").starts_with("The row “2020” has more cells")
   expect refusal("      York  Hull\n2023        5\n2024  3") != "accepted"
-  expect figures(read("Year,A,B\n2020,1,200,\n2021,900,800,").sheet, "B") == "200 800"
+  expect refusal("Year,A,B\n2020,1,200,\n2021,900,800,").starts_with("The row “2020” has more")
+  expect figures(read("Year,A,B\n2020,1,200,\n2021,900,80,").sheet, "B") == "200 80"
   expect figures(read("   Month  Rain\nJan 2024     5").sheet, "Rain") == "5"
 }
 
