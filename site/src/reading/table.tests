@@ -314,3 +314,8 @@ test "a CSV with unquoted commas in its numbers is read rightly or refused" (
     expect sheet.amount(:figure("B", 2020 + at))?.units == second.map(it => Int(it) * 10_000)
   }
 }
+
+test "places that tie on a figure such as 2000 aren't taken to be dated by it" {
+  sheet = read("City,Thefts,Population\nLeeds,2000,800\nYork,2000,200").sheet
+  expect sheet.cadence == :undated and figures(sheet, "York") == "2,000"
+}
