@@ -319,3 +319,12 @@ test "places that tie on a figure such as 2000 aren't taken to be dated by it" {
   sheet = read("City,Thefts,Population\nLeeds,2000,800\nYork,2000,200").sheet
   expect sheet.cadence == :undated and figures(sheet, "York") == "2,000"
 }
+
+test "a table with no dates keeps its figures, however like years they are" (drawn: [u8; 3]) {
+  thefts = drawn.map(pick => 1999 + Int(pick) % 3)
+  names = ["Leeds", "York", "Hull"]
+  lines = List.filled_by(3, at => "{names[at]},{thefts[at]},5")
+  sheet = read("City,Thefts,{each("Population", "Fires")}\n{lines.join("\n")}").sheet
+  expect sheet.cadence == :undated
+  for at, name in names { expect figures(sheet, name) == thefts[at].with_commas() }
+}
