@@ -81,8 +81,10 @@ fn unstack(columns: [List<Text>]) -> Upright? fails Unreadable {
   names = columns[1 - labels_at]
   cadence = try cadence_of(labels[1..])
 
-  // Without a repeat, this could be a column of figures that happen to look like years.
-  has_repeats = columns[..labels_at + 1].any(column => Set.of(column).size < column.size)
+  // Figures can look like years, and can tie. So a repeat among those counts only under a heading
+  // such as Year.
+  are_dates = cadence != :yearly or is_named(labels[0], date_headings)
+  has_repeats = has_a_repeat(columns[0]) or are_dates and has_a_repeat(labels)
   are_periods = labels[1..].all(label => cadence.read(label) is not none)
   are_names = names[1..].all(name => not name.is_empty() and amount.read(name) is none)
   if not (has_repeats and are_periods and are_names) or cadence_of(labels[..1]) is not none {
@@ -104,6 +106,12 @@ fn unstack(columns: [List<Text>]) -> Upright? fails Unreadable {
 
   Upright { cadence, rows: table, measure: figures[0] }
 }
+
+const date_headings: List<Str> = [
+  "year", "yr", "calendar year", "financial year", "fiscal year", "date", "period", "time",
+]
+
+fn has_a_repeat(column: [Text]) -> Bool { Set.of(column).size < column.size }
 
 // Takes the first column of figures, and the populations if they're beside it.
 fn undated(columns: [List<Text>]) -> Upright fails Unreadable {

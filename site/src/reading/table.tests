@@ -328,3 +328,8 @@ test "a table with no dates keeps its figures, however like years they are" (dra
   expect sheet.cadence == :undated
   for at, name in names { expect figures(sheet, name) == thefts[at].with_commas() }
 }
+
+test "a stacked table of one year is still dated" {
+  sheet = read("City,Year,Thefts\nLeeds,2000,9\nYork,2000,4").sheet
+  expect sheet.covered == Span { first: 2000, last: 2000 } and figures(sheet, "York") == "4"
+}
