@@ -95,3 +95,9 @@ test "a fresh paste keeps the units, unless it's about something else" {
   request.replace_table(sheet_of("Year,Rain | 2024,12"))
   expect (request.sheet.units.measure, request.sheet.units.label) == ("Rain", "")
 }
+
+test "a population that a fresh paste leaves blank is missing, and withdraws the ranking" {
+  var request = approved_request()
+  request.replace_table(sheet_of(table_text.replace("100,90", "100,")))
+  expect request.sheet.amount(:population("B")) is none and approved_ids(request) == [1, 2]
+}
