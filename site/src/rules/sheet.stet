@@ -101,9 +101,16 @@ pub fn Sheet.set(edit self, spot: Spot, cell: Cell) {
   }
 }
 
+pub fn Sheet.gives_populations(self) -> Bool {
+  @series.any((_, series) => series.population != :other(""))
+}
+
+// Its populations are the other's too, blanks and all, unless the other gives none.
 pub spec fn Sheet.has_figures_of(self, other: Sheet) -> Bool {
   @covered == other.covered
-    and every spot: Spot { spot is :population(_) or @cell(spot) == other.cell(spot) }
+    and every spot: Spot {
+      @cell(spot) == other.cell(spot) or spot is :population(_) and not other.gives_populations()
+    }
 }
 
 // Carries over what a reporter had filled in on the table that this one replaces.
