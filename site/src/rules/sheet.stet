@@ -121,12 +121,13 @@ pub fn Sheet.inherit(edit self, earlier: Sheet) {
   // A table that shares no series with the old one is about something else.
   if not earlier.series.any((name, _) => @series.has(name)) { return }
 
+  keeps_populations = not @gives_populations()
   for name, before in earlier.series {
     invariant @has_figures_of(old self)
 
     if edit @series.get(name) is some(series) {
       series.is_ranked = before.is_ranked
-      if series.population == :other("") { series.population = before.population }
+      if keeps_populations { series.population = before.population }
     }
   }
 

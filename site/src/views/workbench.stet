@@ -58,6 +58,9 @@ pub view Workbench(id: Int, request: Request) {
               "This table's periods are of another kind, so your claims will be removed."
             </p>
           }
+          if request.sheet.gives_populations() and not pasted.gives_populations() {
+            <p class="muted">"It has no populations, so each place keeps the one that it had."</p>
+          }
         }
       </PasteForm>
     </dialog.Dialog>

@@ -82,6 +82,7 @@ test "a new table withdraws the claims whose figures it changes, adds to or leav
     ("2023,60,20,6\n", "", [doubled, ranked]),
     ("2022,", "2021,1,1,1\n2022,", [doubled, ranked]),
     (",300", ",301", [doubled, record]),
+    (",300", ",", [doubled, record]),
     ("Hull", "Leeds", [doubled]),
   ]
   (from, to, left) = each(changes)
@@ -100,6 +101,19 @@ test "so does one that's opened from a file" {
   tab.type(css("input[type=file]"), "new.csv")
   tab.click("Replace the table")
   expect_left(tab, [record, ranked])
+}
+
+test "a new table with no populations says that it keeps the old ones" {
+  set_time_limit(120s)
+  notice = "It has no populations, so each place keeps the one that it had."
+  tab = with_all_approved()
+  tab.click("Paste a new table")
+  tab.type("Paste your table", cities)
+  expect not tab.is_visible(notice)
+  tab.type("Paste your table", cities.replace("100,200,300", ",,"))
+  expect tab.is_visible(notice)
+  tab.click("Replace the table")
+  expect_left(tab, [doubled, record, ranked])
 }
 
 test "a longer period withdraws a record, and a new kind of figure withdraws everything" {
