@@ -1,5 +1,6 @@
 import ./helpers { about, between, highest, sheet_of }
 import ./period { Span }
+import ./sheet { Units }
 
 const table_text = "Year,A,B | 2021,10,5 | 2022,15,6 | 2023,18,7 | 2024,20,8 | Population,100,90"
 
@@ -100,4 +101,17 @@ test "a population that a fresh paste leaves blank is missing, and withdraws the
   var request = approved_request()
   request.replace_table(sheet_of(table_text.replace("100,90", "100,")))
   expect request.sheet.amount(:population("B")) is none and approved_ids(request) == [1, 2]
+}
+
+test "a fresh paste doesn't swap the units that were typed for its own symbol" {
+  sheet = sheet_of("Year,Rent | 2024,£900")
+  var request = Request(Sheet { ..sheet, units: Units { measure: "rent", label: "£ thousands" } })
+  request.replace_table(sheet)
+  expect request.sheet.units.label == "£ thousands"
+}
+
+test "a fresh paste of fires isn't called thefts" {
+  var request = Request(sheet_of("City,Thefts | York,9 | Hull,4"))
+  request.replace_table(sheet_of("City,Fires | York,1 | Hull,3"))
+  expect request.sheet.units.measure == "Fires"
 }
