@@ -1,6 +1,6 @@
 import ./helpers { about, between, highest, sheet_of }
 import ./period { Span }
-import ./sheet { Units }
+import ./sheet { Kind, Units }
 
 const table_text = "Year,A,B | 2021,10,5 | 2022,15,6 | 2023,18,7 | 2024,20,8 | Population,100,90"
 
@@ -114,4 +114,31 @@ test "a fresh paste of fires isn't called thefts" {
   var request = Request(sheet_of("City,Thefts | York,9 | Hull,4"))
   request.replace_table(sheet_of("City,Fires | York,1 | Hull,3"))
   expect request.sheet.units.measure == "Fires"
+}
+
+// Each has # for its heading, and ~ for a figure.
+const layouts: List<Text> = [
+  "Year,# | 2023,~ | 2024,~",
+  "City,# | York,~ | Hull,~",
+  "City,Year,# | York,2023,~ | York,2024,~",
+]
+
+fn headed(layout: Str, heading: Str, figure: Str) -> Sheet {
+  sheet_of(layout.replace("#", heading).replace("~", figure))
+}
+
+test "what the reporter filled in outlasts a paste under the same heading, and no other" (
+  measure: Text,
+  label: Text,
+  kind: Kind,
+) {
+  (layout, figure) = (each(layouts), each("4", "4%", "£4"))
+  typed = Units { measure: "all {measure}", label, kind }
+  var request = Request(Sheet { ..headed(layout, "Thefts", figure), units: typed })
+  request.replace_table(headed(layout, "Thefts", figure.replace("4", "5")))
+  expect request.sheet.units == typed
+
+  other = headed(layout, "Fires", each("4", "4%", "£4"))
+  request.replace_table(other)
+  expect request.sheet.units == other.units
 }
