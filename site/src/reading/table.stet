@@ -229,12 +229,14 @@ fn fill_sheet(edit table: Upright, mark: Mark) -> Sheet fails Unreadable {
     last: periods.max() else refuse(no_figures),
   }
 
+  units = guess_units(table)
   filled = Sheet {
     cadence: table.cadence,
     series,
     covered,
     stated: covered,
-    units: guess_units(table),
+    units,
+    pasted_units: units,
   }
 
   if not series.any((_, one) => one.cells.any((_, cell) => cell is :number(_))) {

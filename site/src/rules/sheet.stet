@@ -38,6 +38,8 @@ pub data Sheet {
   // The period that the reporter says the chart is about.
   stated: Span,
   units: Units = Units {},
+  // The units as the paste gave them, before the reporter filled any in.
+  pasted_units: Units = Units {},
 }
 
 pub Sheet is Json
@@ -131,15 +133,22 @@ pub fn Sheet.inherit(edit self, earlier: Sheet) {
     }
   }
 
-  if not earlier.units.measure.is_empty() { @units.measure = earlier.units.measure }
-  if @units.label.is_empty() or @units.label == earlier.units.label {
-    (@units.label, @units.kind) = (earlier.units.label, earlier.units.kind)
-  }
-
+  @units = @units_after(earlier)
   if @cadence == earlier.cadence and earlier.stated != earlier.covered {
     @stated = earlier.stated
     if not @fits() { @stated = @covered }
   }
+}
+
+// What the reporter filled in stands, unless the paste now has another heading or another symbol.
+fn Sheet.units_after(self, earlier: Sheet) -> Units {
+  (before, typed) = (earlier.pasted_units, earlier.units)
+  has_headings = not @units.measure.is_empty() and not before.measure.is_empty()
+  if has_headings and not @units.measure.equals_no_case_ascii(before.measure) { return @units }
+
+  measure = if typed.measure.is_empty() { @units.measure } else { typed.measure }
+  is_same_symbol = @units.label == before.label or typed.label.contains(@units.label)
+  if is_same_symbol { Units { ..typed, measure } } else { Units { ..@units, measure } }
 }
 
 // The periods in which a series has no number.
