@@ -155,3 +155,9 @@ test "the largest and smallest figures don't overflow" {
   )
   expect outcome(sheet, :fastest(between(2020, 2021), highest)) == "confirmed"
 }
+
+test "a bare ranking isn't confirmed beside populations that can't be read" {
+  sheet = sheet_of("City,Thefts,Population | York,9,148k | Hull,4,12k")
+  expect judge(about("York", :rank(0, :unsaid, highest)), sheet) is :unconfirmed(:missing, _)
+  expect judge(about("York", :rank(0, :in_total, highest)), sheet) == :confirmed
+}
