@@ -86,11 +86,12 @@ pub proof fn a_ranking_per_person(sheet: Sheet, name: Text, at: Period, lead: Le
   }
 }
 
-// One that doesn't say which has to hold per person too, once it or a rival has a population.
+// One that doesn't say which has to hold per person too, once it or a rival has anything down as
+// its population.
 pub proof fn a_bare_ranking(sheet: Sheet, name: Text, at: Period, lead: Lead) {
   spec statement = Statement { series: name, check: :rank(at, :unsaid, lead) }
   spec has_people = sheet.units.kind == :total and any other, series in sheet.series {
-    (other == name or series.is_ranked) and series.population is :number(_)
+    (other == name or series.is_ranked) and series.population != :other("")
   }
 
   claim (judge(statement, sheet) == :confirmed)
