@@ -64,8 +64,9 @@ pub fn rivals(sheet: Sheet, name: Str) -> List<Text> {
 }
 
 fn counts_people(sheet: Sheet, name: Str, basis: Basis) -> Bool {
-  has_population = sheet.amount(:population(name)) is not none
-    or rivals(sheet, name).any(rival => sheet.amount(:population(rival)) is not none)
+  has_population = sheet.series.any(
+    (other, series) => (other == name or series.is_ranked) and series.gives_population()
+  )
   sheet.units.kind == :total and (basis == :per_person or basis == :unsaid and has_population)
 }
 

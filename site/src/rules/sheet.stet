@@ -103,9 +103,10 @@ pub fn Sheet.set(edit self, spot: Spot, cell: Cell) {
   }
 }
 
-pub fn Sheet.gives_populations(self) -> Bool {
-  @series.any((_, series) => series.population != :other(""))
-}
+// It may still be missing, as "148k" and "n/a" are.
+pub fn Series.gives_population(self) -> Bool { @population != :other("") }
+
+pub fn Sheet.gives_populations(self) -> Bool { @series.any((_, series) => series.gives_population()) }
 
 // Its populations are the other's too, blanks and all, unless the other gives none.
 pub spec fn Sheet.has_figures_of(self, other: Sheet) -> Bool {
