@@ -166,3 +166,13 @@ test "an approval goes as soon as its figure is typed over, and the next click s
   tab.click("Approve: {doubled}")
   expect tab.value("Hull in 2023") == "1,210" and not tab.is_checked("Approve: {doubled}")
 }
+
+test "taking a suggestion that's already approved leaves it approved" {
+  in_total = "Northgate ranked highest for total bike thefts in 2024"
+  tab = open_tab("/")
+  tab.click("Open the example: Bike theft")
+  add_claim(tab, in_total)
+  tab.click("Approve: {in_total}")
+  tab.click(css(".suggestions button", text: in_total))
+  expect tab.is_checked("Approve: {in_total}") and tab.is_visible("2 of 5 claims approved")
+}
