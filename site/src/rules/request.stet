@@ -161,6 +161,11 @@ pub fn Request.replace_table(edit self, take pasted: Sheet) {
   @revise(pasted)
 }
 
+// Whatever is done to one claim, each of the others is still there, with its approval.
+spec fn Request.keeps_the_rest(self, earlier: [Claim], id: Int) -> Bool {
+  every before in earlier { before.id == id or @claims.has(before) }
+}
+
 // Returns the claim's id. To make the same claim twice adds nothing.
 pub fn Request.add(edit self, statement: Statement) -> ignorable Int {
   if @claims.first_where(entry => entry.statement == statement) is some(same) { return same.id }
@@ -171,13 +176,19 @@ pub fn Request.add(edit self, statement: Statement) -> ignorable Int {
 
 // A new wording needs a new approval. If another claim already says this, that one goes.
 pub fn Request.reword(edit self, id: Int, statement: Statement) {
+  claim @keeps_the_rest(old @claims, id)
+
   at = @position(id) else return
   if @claims[at].statement == statement { return }
   @claims[at] = Claim { id, statement }
   @claims.retain(entry => entry.id == id or entry.statement != statement)
 }
 
-pub fn Request.remove(edit self, id: Int) { @claims.retain(entry => entry.id != id) }
+pub fn Request.remove(edit self, id: Int) {
+  claim @keeps_the_rest(old @claims, id)
+
+  @claims.retain(entry => entry.id != id)
+}
 
 // Does nothing unless the numbers confirm the claim.
 pub fn Request.approve(edit self, id: Int) {
@@ -198,6 +209,8 @@ pub fn Request.approve(edit self, id: Int) {
 }
 
 pub fn Request.unapprove(edit self, id: Int) {
+  claim @keeps_the_rest(old @claims, id)
+
   @claims[@position(id) else return].approval = :pending
 }
 

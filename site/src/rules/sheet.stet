@@ -106,14 +106,15 @@ pub fn Sheet.set(edit self, spot: Spot, cell: Cell) {
 // It may still be missing, as "148k" and "n/a" are.
 pub fn Series.gives_population(self) -> Bool { @population != :other("") }
 
-pub fn Sheet.gives_populations(self) -> Bool { @series.any((_, series) => series.gives_population()) }
+pub fn Sheet.gives_populations(self) -> Bool {
+  @series.any((_, series) => series.gives_population())
+}
 
 // Its populations are the other's too, blanks and all, unless the other gives none.
 pub spec fn Sheet.has_figures_of(self, other: Sheet) -> Bool {
-  @covered == other.covered
-    and every spot: Spot {
-      @cell(spot) == other.cell(spot) or spot is :population(_) and not other.gives_populations()
-    }
+  @covered == other.covered and every spot: Spot {
+    @cell(spot) == other.cell(spot) or spot is :population(_) and not other.gives_populations()
+  }
 }
 
 // Carries over what a reporter had filled in on the table that this one replaces.
