@@ -174,14 +174,17 @@ pub fn Request.add(edit self, statement: Statement) -> ignorable Int {
   @next_id - 1
 }
 
-// A new wording needs a new approval. If another claim already says this, that one goes.
+// A new wording needs a new approval. If another claim already says this, this one goes.
 pub fn Request.reword(edit self, id: Int, statement: Statement) {
   claim @keeps_the_rest(old @claims, id)
 
   at = @position(id) else return
   if @claims[at].statement == statement { return }
-  @claims[at] = Claim { id, statement }
-  @claims.retain(entry => entry.id == id or entry.statement != statement)
+  if @claims.any(entry => entry.statement == statement) {
+    @remove(id)
+  } else {
+    @claims[at] = Claim { id, statement }
+  }
 }
 
 pub fn Request.remove(edit self, id: Int) {

@@ -52,7 +52,9 @@ test "rewording withdraws an approval, and never leaves two claims the same" {
   request.reword(2, request.claims[1].statement)
   expect approved_ids(request) == [1, 2, 3]
   request.reword(2, request.claims[2].statement)
-  expect request.claims.map(entry => entry.id) == [1, 2] and approved_ids(request) == [1]
+  expect request.claims.map(entry => entry.id) == [1, 3] and approved_ids(request) == [1, 3]
+  request.reword(3, about("A", :rank(2024, :in_total, highest)))
+  expect request.claims.map(entry => entry.id) == [1, 3] and approved_ids(request) == [1]
   expect request.add(request.claims[0].statement) == 1
 }
 
