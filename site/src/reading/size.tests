@@ -209,3 +209,8 @@ test "a size with two units is refused" {
   )
   expect scale_under("Jobless", "Rose {size}") == "refused"
 }
+
+test "a misspelled unit isn't read as the other one" {
+  size = each("2 precent", "half a ponit", "50 percentage pionts")
+  expect scale_under("Jobless", "Rose {size} in 2024") == "refused"
+}
