@@ -214,3 +214,25 @@ test "a misspelled unit isn't read as the other one" {
   size = each("2 precent", "half a ponit", "50 percentage pionts")
   expect scale_under("Jobless", "Rose {size} in 2024") == "refused"
 }
+
+// The word with any one letter dropped, doubled, mistyped or swapped with the next.
+fn slips_of(word: Str) -> List<Text> {
+  List.filled_by(word.size, at => at).flat_map(at => {
+    (before, letter, after) = (word[..at], word[at..at + 1], word[at + 1..])
+    (next, rest) = (after.first_bytes(1), after[min(after.size, 1)..])
+    ["", "{letter}{letter}", "s", "k"].map(typed => "{before}{typed}{after}")
+      + ["{before}{next}{letter}{rest}"]
+  })
+}
+
+test "with any slip in its unit, a size keeps its scale or is refused" {
+  (size, scale) = each(sizes)
+  verb = each("Rose", "Fell")
+  for word in size.words() {
+    if not word.starts_with("percent") and not word.starts_with("point") { continue }
+    for slip in slips_of(word) {
+      found = scale_under("Jobless", "{verb} {size.replace(word, slip)} in 2024")
+      expect found == scale or found == "refused"
+    }
+  }
+}
