@@ -58,10 +58,9 @@ pub fn read(text: Str, sheet: Sheet) -> Heard fails Unclear {
     unclear("Leave the figure out. The brief will give it.")
   }
 
-  Heard {
-    statement: Statement { series: said.series, check },
-    unchecked: unchecked.words(said, check, sheet),
-  }
+  named = unchecked.words(said, check, sheet)
+  need_known_unit(said, named, sheet)
+  Heard { statement: Statement { series: said.series, check }, unchecked: named }
 }
 
 spec fn gives(part: Part, stated: Stated) -> Bool {
@@ -214,6 +213,21 @@ fn need_unit_beside(quantity: Quantity, said: Phrase, sheet: Sheet) fails Unclea
 
     if is_in_doubt {
       unclear("Put the unit right after the size, as in “2 points” or “2%”.")
+    }
+  }
+}
+
+// An unknown word after a size may be its unit, as in "2 precent" or "half a ponit", and to read
+// the size without it could take one scale for the other.
+fn need_known_unit(said: Phrase, named: [Text], sheet: Sheet) fails Unclear {
+  for part in said.parts {
+    :size(quantity) = part.meaning else continue
+    next = said.typed[part.end..].first_where(word => not is_one_of(word, "of a full whole"))
+      else continue
+    may_be_unit =
+      size.is_nearly_a_unit(next) or quantity.form == :bare and sheet.units.kind == :percentage
+    if may_be_unit and named.any(run => is_one_of(next, run)) {
+      unclear("“{next}” isn't a unit that's known. Write the size as in “2%” or “2 points”.")
     }
   }
 }

@@ -174,6 +174,23 @@ pub fn unit_at(words: [Text]) -> Unit? {
   if scale == :percent and has_points { Unit { scale: :points, used: 2 } } else { Unit { scale } }
 }
 
+pub fn is_nearly_a_unit(word: Str) -> Bool {
+  ["percent", "percents", "percentage", "point", "points"].any(unit => is_one_slip(word, unit))
+}
+
+// Whether they differ by one letter, or by two that are swapped.
+fn is_one_slip(word: [u8], meant: [u8]) -> Bool {
+  var same = 0
+  while word.get(same) is some(letter) and meant.get(same) == letter { same += 1 }
+  (typed, rest) = (word[same..], meant[same..])
+  match (typed, rest) {
+    ([], [_]) | ([_], []) => true
+    ([], _) | (_, []) => false
+    ([a, b, ..], [c, d, ..]) if (a, b) == (d, c) and typed[2..] == rest[2..] => true
+    else => typed[1..] == rest[1..] or typed[1..] == rest or typed == rest[1..]
+  }
+}
+
 const letters = ascii_set_where(byte => byte is 'a'..='z')
 
 // Puts a space in "5pp", and in "percent…".

@@ -189,6 +189,10 @@ test "a size keeps its scale in a column that's named after a unit" {
 test scale_under {
   "Jobless", "rose 2 pct pts to 2024"                              => "points"
   "Jobless", "rose 2 percentage points to 2024"                    => "points"
+  "Jobless", "rose 2 pursent"                                      => "refused"
+  "Jobless", "rose 2 in 2024, say parents"                         => "points"
+  "Jobless", "rose by a third, parents say"                        => "percent"
+  "Print", "rose 2%, print sales show"                             => "percent"
   "Jobless", "rose 2 percent points to 2024"                       => "refused"
   "Jobless", "rise of 2% points to a slump"                        => "refused"
   "Jobless", "fell by half, points out the ONS"                    => "refused"
