@@ -1,4 +1,5 @@
 import ../rules/helpers { sheet_of }
+import ../rules/judge { judge }
 import ../words/sentence
 import ./headline
 import ./phrase { Unclear }
@@ -83,4 +84,17 @@ test heard {
   thefts, "York is half what it was four years ago"              => "York halved between 2020 and 2024"
   thefts, "York rose between 2019 and 2023 to a record high"     => "York hit a 5-year high in 2023"
   thefts, "York rose and the mayor is worried"                   => "York rose between 2019 and 2024"
+}
+
+fn checks_out(table: Str, text: Str) -> Bool {
+  sheet = sheet_of(table)
+  (judge(headline.read(text, sheet).statement, sheet) == :confirmed) catch _ { false }
+}
+
+const with_a_gap =
+  "Year,York,Hull | 2019,n/a,1 | 2020,2,1 | 2021,3,1 | 2022,4,1 | 2023,5,1 | 2024,6,1"
+
+test "a date beside a record high doesn't hide a gap before it" {
+  expect not checks_out(with_a_gap, "York hit a record high, up on 2020")
+  expect checks_out(with_a_gap, "York hit a five-year record")
 }
