@@ -1,5 +1,6 @@
 import ../rules/helpers { sheet_of }
 import ../rules/judge { judge }
+import ../rules/period { Cadence }
 import ../words/sentence
 import ./headline
 import ./phrase { Unclear }
@@ -97,4 +98,17 @@ const with_a_gap =
 test "a date beside a record high doesn't hide a gap before it" {
   expect not checks_out(with_a_gap, "York hit a record high, up on 2020")
   expect checks_out(with_a_gap, "York hit a five-year record")
+}
+
+const records = "[hit a record high|sees record numbers|is the highest ever|is at an all-time high|has never been higher|is highest on record|is highest since records began]"
+
+const looking_back = "[|, up on 2020|, higher than in 2021| since 2020| for three years| last year| between 2021 and 2024|, up year on year| in 2023]"
+
+test "however a record is put, it never checks out after a gap or a higher figure" (
+  picks: List<u8>,
+) {
+  text = drawn("York {records}{looking_back}", picks)
+  months = List.filled_by(18, at => "{Cadence.monthly.label(2023 * 12 + at)},{at},1")
+  table = each(with_a_gap, "Month,York,Hull | Dec 2022,n/a,1 | {months.join(" | ")}")
+  expect not checks_out(table.replace("n/a", each("n/a", "99")), text)
 }
