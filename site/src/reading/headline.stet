@@ -146,10 +146,25 @@ fn record_or_rank(said: Phrase, lead: Lead, sheet: Sheet) -> Check fails Unclear
 
   need_dates(sheet)
   periods = length else return :record(at, :ever, lead)
+  if is_for_all_time(said) {
+    unclear(
+      "A record is tested against everything earlier. Leave out how far back, or say just that, as in “highest in five years”."
+    )
+  }
+
   reach = Length.of(periods) else unclear(
     "A high or a low has to cover from 2 to {period.max_periods.with_commas()} {sheet.cadence.noun}s."
   )
   :record(at, :last(reach), lead)
+}
+
+// "A record high" is, and "a five-year record" isn't.
+fn is_for_all_time(said: Phrase) -> Bool {
+  is_bounded =
+    said.parts.any(part => part.meaning is :length(_) and said.word(part.end) == "record")
+  said.has_any("records ever never-been")
+    or said.has_pair("all", "time")
+    or said.has_any("record") and not is_bounded
 }
 
 fn basis_of(said: Phrase, sheet: Sheet) -> Basis {

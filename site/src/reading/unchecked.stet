@@ -10,7 +10,7 @@ const filler = "the a an its their it they this that what has have had is are wa
 
 // Words that are next to each other are named together.
 pub fn words(said: Phrase, check: Check, sheet: Sheet) -> List<Text> {
-  known = "{filler} {vocabulary(check, said, sheet)}"
+  known = "{filler} {vocabulary(check, sheet)}"
   var is_named = said.typed.map(
     word => says_something(word) and not known.words().has(word) and not said.describes_table(word)
   )
@@ -43,7 +43,7 @@ fn says_something(word: Str) -> Bool {
 }
 
 // The words that would lead to this check.
-fn vocabulary(check: Check, said: Phrase, sheet: Sheet) -> Text {
+fn vocabulary(check: Check, sheet: Sheet) -> Text {
   direction = check.direction()
   movement = terms.movement(direction)
   match check {
@@ -54,15 +54,7 @@ fn vocabulary(check: Check, said: Phrase, sheet: Sheet) -> Text {
     :fastest(_, lead) => "{movement} {terms.fastest} {shared(lead)}"
     // A record that isn't shared beats the figure before it, so it's a rise or a fall too.
     :record(_, reach, lead) => {
-      // "A five-year record" is tested, but "a record high, up on 2020" goes back no further.
-      how_far = if reach == :ever {
-        "{terms.record} all began"
-      } else if said.has_any(terms.extreme(direction)) {
-        "never-been"
-      } else {
-        "record"
-      }
-
+      how_far = if reach == :ever { "{terms.record} all began" } else { "record" }
       "{terms.extreme(direction)} {how_far} {if lead.is_joint { terms.joint } else { movement }}"
     }
     :rank(_, basis, lead) => "{terms.extreme(direction)} {shared(lead)} " + match basis {

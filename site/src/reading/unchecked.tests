@@ -60,7 +60,6 @@ test named {
   "York rose in November 2022"                    => ["november"]
   "York rose by half to a record high in 2023"    => ["half"]
   "York fell to a record high in 2023"            => ["fell"]
-  "York hit a record high, up on 2020"            => ["record"]
   "York nearly hit a record high"                 => ["nearly"]
   "York highest in at least five years"           => ["at least"]
   "York highest in over a decade"                 => ["over"]

@@ -83,7 +83,10 @@ test heard {
   thefts, "York saw an annual rise of 20% in 2022"               => "York rose 20% between 2021 and 2022"
   thefts, "Average York thefts rose 5% since 2020"               => "York rose 5% between 2020 and 2024"
   thefts, "York is half what it was four years ago"              => "York halved between 2020 and 2024"
-  thefts, "York rose between 2019 and 2023 to a record high"     => "York hit a 5-year high in 2023"
+  thefts, "York rose between 2019 and 2023 to a record high"     => none
+  thefts, "York rose between 2019 and 2023 to a new high"        => "York hit a 5-year high in 2023"
+  thefts, "York hit a record high, up on 2020"                   => none
+  thefts, "York hit a record high in 2023"                       => "York hit a record high in 2023"
   thefts, "York rose and the mayor is worried"                   => "York rose between 2019 and 2024"
 }
 
