@@ -115,3 +115,7 @@ test "however a record is put, it never checks out after a gap or a higher figur
   table = each(with_a_gap, "Month,York,Hull | Dec 2022,n/a,1 | {months.join(" | ")}")
   expect not checks_out(table.replace("n/a", each("n/a", "99")), text)
 }
+
+test "a claim that's denied isn't read as the opposite" {
+  expect heard(thefts, "York doesn't have the most") is none
+}
