@@ -119,3 +119,15 @@ test "however a record is put, it never checks out after a gap or a higher figur
 test "a claim that's denied isn't read as the opposite" {
   expect heard(thefts, "York doesn't have the most") is none
 }
+
+test "no way of denying a claim is read as making it" {
+  verb = each("do does did has have had is are was were wo ca could would".words().list())
+  claim_text = each("up since 2019", "double", "the most", "at a record high", "growing fastest")
+  for denial in ["{verb}n't", "{verb}n’t", "{verb}nt", "{verb} not"] {
+    expect heard(thefts, "York {denial} {claim_text}") is none
+  }
+
+  for denial in ["cannot", "never", "neither", "fails to", "failed to", "has yet to"] {
+    expect heard(thefts, "York {denial} {claim_text}") is none
+  }
+}
