@@ -31,10 +31,6 @@ pub fn read(text: Str, sheet: Sheet) -> Heard fails Unclear {
   }
 
   said = phrase.read(text, sheet)
-  if said.has_any("not never no nor hasn't haven't didn't isn't wasn't") {
-    unclear("Say what did happen, and not what didn't.")
-  }
-
   untested.refuse(said, sheet)
   if said.has_any("slowest slower faster")
       or said.has_any("second third fourth fifth 2nd 3rd")

@@ -9,6 +9,7 @@ pub const two_claims = "That's two claims. Add them one at a time."
 
 pub fn refuse(said: Phrase, sheet: Sheet) fails Unclear {
   noun = sheet.cadence.noun
+  if is_denied(said) { unclear("Say what did happen, and not what didn't.") }
   if said.has_pair("single double triple two three", "digit digits figure figures") {
     unclear("A count of digits can't be checked. Give the size, as in “rose at least 10%”.")
   }
@@ -48,6 +49,16 @@ const extremes = "{high} {low}"
 
 fn multiples() -> Text {
   Multiple.all.map(multiple => Text(terms.multiple(multiple))).join(" ")
+}
+
+// "Not", "doesn't" with or without its apostrophe, or "failed to".
+fn is_denied(said: Phrase) -> Bool {
+  verbs = "do does did has have had is are was were wo ca could would"
+  said.has_any("not never no nor neither cannot")
+    or said.words.any(
+      word => word.ends_with("n't") or is_one_of(word.strip_suffix("nt") else "", verbs)
+    )
+    or said.has_pair("fail fails failed failing yet", "to")
 }
 
 // "Accounts for half of all thefts", but not "accounts for the most" or "half of what it was".
