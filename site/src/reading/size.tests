@@ -240,3 +240,5 @@ test "with any slip in its unit, a size keeps its scale or is refused" {
     }
   }
 }
+
+test "a level isn't read as the size of a change" { expect heard("rose to a level of 200") is none }
