@@ -242,3 +242,11 @@ test "with any slip in its unit, a size keeps its scale or is refused" {
 }
 
 test "a level isn't read as the size of a change" { expect heard("rose to a level of 200") is none }
+
+test "the same words are a level after to, from or at, and a size after by" {
+  words = each("", "just", "only", "some", "a total of", "a level of", "a rate of", "an average of")
+  for size in ["200", "nearly 67%", "2 points"] {
+    for lead in ["to", "from", "at"] { expect heard("rose {lead} {words} {size}") is none }
+    if not words.contains("average") { expect heard("rose by {words} {size}") is not none }
+  }
+}
