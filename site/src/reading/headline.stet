@@ -197,10 +197,18 @@ fn figures_of(said: Phrase) -> List<(Quantity, Int)> {
 
 const level_leads = "to from at above below past hit hits hitting reached reaches reaching"
 
+// As in "to nearly 6%" or "to a rate of 6%".
+fn is_level(said: Phrase, at: Int) -> Bool {
+  lead = said.typed[..said.hedge_before(at).1].last_where(
+    word => not is_one_of(word, "just only some a an new total level rate average of")
+  )
+  is_one_of(lead else "", level_leads)
+}
+
 fn size_of(said: Phrase, sheet: Sheet) -> Stated? fails Unclear {
   figures = figures_of(said)
   (quantity, at) = try (figures.first() else said.sizes().first())
-  if figures.size > 1 or is_one_of(said.lead(at), level_leads) {
+  if figures.size > 1 or is_level(said, at) {
     unclear("Give the size of the change, and not where it began or ended.")
   }
 
