@@ -131,3 +131,7 @@ test "no way of denying a claim is read as making it" {
     expect heard(thefts, "York {denial} {claim_text}") is none
   }
 }
+
+test "the year that records began isn't the year of the record" {
+  expect heard(thefts, "York is highest since records began in 2020") is none
+}
