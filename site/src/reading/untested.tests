@@ -135,3 +135,13 @@ test "no way of denying a claim is read as making it" {
 test "the year that records began isn't the year of the record" {
   expect heard(thefts, "York is highest since records began in 2020") is none
 }
+
+test "saying when records began never moves the date that's tested" {
+  began = "since {each("records began", "records started", "data began", "counting began")}"
+  for claim_text in ["is highest", "hit a record low in 2023", "has doubled"] {
+    for year in 2018..=2024 {
+      found = heard(thefts, "York {claim_text} {began} in {year}")
+      expect found is none or found == heard(thefts, "York {claim_text} {began}")
+    }
+  }
+}
