@@ -14,6 +14,10 @@ pub fn refuse(said: Phrase, sheet: Sheet) fails Unclear {
     unclear("A count of digits can't be checked. Give the size, as in “rose at least 10%”.")
   }
 
+  if said.has_pair("records", "began started") and said.has_pair("began started", "in") {
+    unclear("Leave out when records began, and make that the start of the period.")
+  }
+
   if is_share(said) {
     unclear(
       "A share of a total can't be checked. Try “has the most”, or a change such as “rose 25%”."
