@@ -14,6 +14,14 @@ stet test --thorough --scripts     # needs Node 22.15 and Chromium
 stet release                       # writes the site to site/dist
 ```
 
+## Questions for the owner
+
+- **Should the brief say what was left out of a paste?** Today only the paste box does. A row called "Latest", a column called "Total population", or a starred last line with no figure is named there and then forgotten, so a record or a ranking can be confirmed without it.
+- **Should a table have more than one kind of figure?** Today a "%" in any heading, as in "% change" or "Top 10%", marks them all as percentages. Nothing is ranked per person until the reporter changes that.
+- **Should the reporter choose the decimal mark?** Today one figure such as "1,23" makes every comma a decimal mark, and the paste box says so.
+- **Should loose wordings be refused?** Today "has risen for five years" is the whole change and not a streak, "had doubled by 2022" starts from 2021, and "hit a high" is a ranking if there are rivals. Only the sentence after "Read as" shows it.
+- **Is rounding too kind to small sizes?** Today a rise of half a point confirms "rose 1 point", and "rose 1.0 points" too.
+
 ## What the owner has settled
 
 - **The reporter approves,** and only a claim that checks out. There are no accounts, so a link doesn't show who approved it.
@@ -25,8 +33,9 @@ stet release                       # writes the site to site/dist
 **A record high is never confirmed across a period with missing values.**
 
 - Proved: the rule itself, for lows and shared records too. A record that isn't shared is confirmed exactly when it has earlier figures in its period, and beats them all.
-- Proved: once a paste has been split into cells and turned so that its periods run down, each figure is the reading of a cell under its own name and period, and a cell with no digit is never a number. So a blank, an "n/a" or a skipped year is missing. A period whose row has no figures still counts as part of the table, and an old figure never fills a gap in a new paste.
-- Only tested: splitting the text, choosing which way to turn it, reading its dates and digits, and that a note such as "<5" is missing. Generated tables with gaps are pasted in four shapes, at four cadences and with four separators.
+- Proved: once a paste has been split into cells and turned so that its periods run down, each figure is the reading of a cell under its own name and period, and a cell with no digit is never a number. So a blank, an "n/a" or a skipped year is missing. A period whose row has no figures still counts as part of the table, and an old figure never fills a gap in a new paste. Nor does an old population, if the paste gives any.
+- Only tested: splitting the text, choosing which way to turn it, which rows are left out, reading its dates and digits, and that a note such as "<5" is missing. Generated tables with gaps are pasted in four shapes, at four cadences and with four separators, and as CSV with marks on their labels.
+- Only tested: that a typed claim of a record is read as one, and isn't cut short by a date beside it.
 
 **Every rejected claim shows the figures that contradict it.**
 
@@ -36,13 +45,13 @@ stet release                       # writes the site to site/dist
 **Editing a number withdraws the approval of each claim that depended on it.** A verdict is reached from a list of figures alone, and an approval keeps that list.
 
 - Proved, for every method that changes a request, including one that's added later: a claim that's approved afterward was approved before, with the same units and the same numbers wherever the claim looks. The one exception is approving, which leaves the table alone. So to put a number back doesn't restore an approval.
-- Proved: setting a cell changes that cell and no other, and keeps each approval whose list is unchanged. A claim counts as approved only while the table confirms it, even in a link that's been altered. The brief's list of what the chart should say has all the approved claims, and no others.
+- Proved: setting a cell changes that cell and no other, and keeps each approval whose list is unchanged. Rewording, removing or unapproving a claim leaves the others as they were. A claim counts as approved only while the table confirms it, even in a link that's been altered. The brief's list of what the chart should say has all the approved claims, and no others.
 - Only tested: that the page's controls call those methods for the right cell and never put back an older copy of a request, and that the brief is drawn and written from its list. A typed cell, a pasted cell, a population, a new paste, a file, the period, the kind of figure and the Ranking menu are each followed to the brief.
 
 **A size in points is never read as a percent,** or a percent as points.
 
 - Checked on every claim, once it's split into words: a size isn't a percent if a word for points is in it or next after it, and isn't points if those words say only percent. Otherwise it's refused. It's proved that every size of a rise or fall has passed that check, unless the claim is letter for letter the page's own wording. The page is proved to write a percent size with "%", and one in points with "percentage points".
-- Only tested: splitting a claim into words, taking out the table's names, finding where a size ends, that "by half" becomes "halved", putting the size into the page's sentence, and that fair wordings aren't refused. A misspelled unit isn't known, so it's named as not checked, and the size is read without it.
+- Only tested: splitting a claim into words, taking out the table's names, finding where a size ends, that "by half" becomes "halved", putting the size into the page's sentence, and that fair wordings aren't refused. So is refusing a misspelled unit. That covers a word one slip from "percent" or "point", and in a table of percentages any unknown word after a bare number. Any other is named as not checked, and the size is read without it.
 
 These verdicts are proved, against the table's own figures and with the meanings [below](#what-the-words-mean):
 
@@ -77,6 +86,8 @@ These kinds aren't tested. They get no verdict and can't be added, and the page 
 | A first | "for the first time since 2019", "its first fall" |
 | A change for each period | "25% a year", "doubled every year" |
 | Two claims in one | "grew fastest and hit a record high", "doubled to a record high" |
+| A record with a start | "a record high, up on 2020", "highest since records began in 1990" |
+| A denial | "doesn't have the most", "failed to rise" |
 | A share | "accounts for half of all thefts" |
 | A count of digits | "double-digit growth" |
 | A place that's neither first nor last | "second highest" |
@@ -98,12 +109,12 @@ The limit is that the page goes by keywords, and doesn't know what the other wor
 | nearly, roughly | it's at most a tenth short, or within a tenth either way. A change that rounds to it is roughly it too |
 | rose every year | each year is above the one before, and none is missing |
 | highest in ten years | it beats the nine years before it. "Since 2014" in 2024 means the same, and so does "between 2015 and 2024" |
-| a record high | it beats everything earlier in the table, and in the stated period if that's longer |
+| a record high | it beats everything earlier in the table, and in the stated period if that's longer. "A five-year record" is a five-year high |
 | grew fastest | it grew, and by a larger percent than every ranked rival |
-| highest, most, lowest | it leads in total, and per person too if any populations are given |
+| highest, most, lowest | it leads in total, and per person too if any populations are given. One such as "148k" or "n/a" is given but missing |
 | joint, matched | it ties for the lead. Without one of these words, a tie is rejected |
 
-- A size takes only the unit and the hedge that are beside it. "Half a percent" is 0.5%, and "half a million" is 500,000. A size with no unit is in the table's own, which for percentages are points. A level, such as "rose to 6%", is refused.
+- A size takes only the unit and the hedge that are beside it. "Half a percent" is 0.5%, and "half a million" is 500,000. A size with no unit is in the table's own, which for percentages are points. A level, such as "rose to 6%" or "to a rate of 6%", is refused.
 - A size that could be on either scale, such as "2% points to a slump" or "2% (in percentage points)", is refused.
 - The tenth that "nearly" and "roughly" allow is a tenth of the change, so 100 has nearly tripled at 280.
 - A claim with no dates covers the stated period, or its end.
@@ -112,9 +123,11 @@ The limit is that the page goes by keywords, and doesn't know what the other wor
 - Dates that would take a guess, such as "the third quarter", "Nov 23" or "two years ago", are refused. "Up on two years ago" is read.
 - A claim that's neither shown nor contradicted, as when a figure is missing, is unconfirmed. It can't be approved.
 - The brief uses the page's wording of a claim and not the reporter's, so it says only what was checked. Claims are read in English.
-- An approval is also withdrawn by a change to the units, to what's measured, or to the rivals or years that it's compared with. Rewording or removing a claim drops it.
-- A paste is refused if a period has a note after it, as in "Q1 2019 (est)". A row that's neither a period nor a population, such as "Change since 2019", is left out, and is named before the table is used.
-- A new paste keeps a series' old population if it gives none, even where that cell is blank.
+- An approval is also withdrawn by a change to the units, to what's measured, or to the rivals or years that it's compared with. Rewording or removing a claim drops it. A claim that's reworded to say what another says is removed.
+- A paste is refused if a label may be a period that's written another way, as "Q1 2019 (est)", "Est. 2019" and "Dec-19" may. That's any label with a year or a two-digit number in it, unless it's about a period that has its own row, as in "Change since 2019". Any other row that's neither a period nor a population is left out, and is named before the table is used.
+- A line that starts with a star is a footnote only if it's under the table and has no figure or "n/a" beside it. So "*York" is a place.
+- A CSV is refused if an unquoted 1,200 may have pushed a figure into a blank. That can't be noticed in a row that's the same length as the headings.
+- A new paste keeps the old populations only if it gives none at all, and says so. It keeps the units and the measure that were typed, unless its figures have another heading or another symbol.
 - A series called Total, All, Overall or Average starts out unranked, and the Ranking menu changes that. Each series has one population, whatever the year.
 - Figures are exact to four decimal places, and below 100 trillion. A table can have 1,200 periods and 20,000 figures. A link holds the whole table, so a large one is better sent as text and CSV.
 - A brief can't be copied or printed from its buttons until it has units, a source, a period and an approved claim.
