@@ -124,7 +124,7 @@ The limit is that the page goes by keywords, and doesn't know what the other wor
 - A claim that's neither shown nor contradicted, as when a figure is missing, is unconfirmed. It can't be approved.
 - The brief uses the page's wording of a claim and not the reporter's, so it says only what was checked. Claims are read in English.
 - An approval is also withdrawn by a change to the units, to what's measured, or to the rivals or years that it's compared with. Rewording or removing a claim drops it. A claim that's reworded to say what another says is removed.
-- A paste is refused if a label may be a period that's written another way, as "Q1 2019 (est)", "Est. 2019" and "Dec-19" may. That's any label with a year or a two-digit number in it, unless it's about a period that has its own row, as in "Change since 2019". Any other row that's neither a period nor a population is left out, and is named before the table is used.
+- A paste is refused if a label may be a period that's written another way, as "Q1 2019 (est)", "Est. 2019" and "Dec-19" may. That's any label with a year or a two-digit number in it, unless it's a population, a rate "per 10,000", or about a period that has its own row, as in "Change since 2019". Any other row that's neither a period nor a population is left out, and is named before the table is used.
 - A line that starts with a star is a footnote only if it's under the table and has no figure or "n/a" beside it. So "*York" is a place.
 - A CSV is refused if an unquoted 1,200 may have pushed a figure into a blank. That can't be noticed in a row that's the same length as the headings.
 - A new paste keeps the old populations only if it gives none at all, and says so. It keeps the units and the measure that were typed, unless its figures have another heading or another symbol.
