@@ -106,3 +106,17 @@ test "a long rejection can be scrolled to its end, and is printed whole" {
   tab.set_printing(true)
   expect figures(tab, ".refused", 2) == rows
 }
+
+test "a brief is printed with all its rows, however far they've been scrolled" {
+  set_time_limit(120s)
+  rows = List.filled_by(120, at => "Town {120 - at}|{120 - at}")
+  table = "City,Thefts\n{rows.join("\n").replace("|", ",")}"
+  (said, section) =
+    each(("Town 1 has the most", ".refused"), ("Town 120 has the most", ".statement"))
+  var request = request_with(table, said)
+  request.approve(1)
+  tab = open_tab("/#{link.to_fragment(request)}")
+  tab.scroll_by(css(".exhibit"), 0, each(0.0, 1000.0, 100_000.0))
+  tab.set_printing(true)
+  expect figures(tab, section, 2) == rows
+}
