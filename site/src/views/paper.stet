@@ -56,7 +56,7 @@ view Supported(item: Item, is_headline: Bool, brief: Brief, sheet: Sheet) {
       <Stamp found={item.found}/>
       <p>{item.found.reason}</p>
       if item.found.exhibit is some(exhibit) {
-        <Rows exhibit={exhibit} label="The rows that support it"/>
+        <Rows exhibit={exhibit} label="The rows that support it" is_whole/>
       }
       <Cautions found={item.found}/>
     </div>
@@ -77,7 +77,7 @@ view HeldBack(item: Item) {
       }
     </div>
     if found.verdict is :rejected(_) and found.exhibit is some(exhibit) {
-      <Rows exhibit={exhibit} label="The figures that contradict it"/>
+      <Rows exhibit={exhibit} label="The figures that contradict it" is_whole/>
     }
   </div>
 }

@@ -2,7 +2,7 @@
 import icons { Icon }
 import extra/data_table
 import ../rules/verdict { Verdict }
-import ../words/exhibit { Exhibit }
+import ../words/exhibit { Exhibit, Row }
 import ../words/finding { Finding }
 import ./columns
 
@@ -36,7 +36,9 @@ pub view Cautions(found: Finding) {
   }
 }
 
-pub view Rows(exhibit: Exhibit, label: Str) {
+// A long table draws only the rows that are in view, and once it's been scrolled, a print can miss
+// some. So the brief's are `is_whole`.
+pub view Rows(exhibit: Exhibit, label: Str, is_whole: Bool = false) {
   live table = data_table.table(
     exhibit.rows,
     row => row.cells[0],
@@ -46,12 +48,23 @@ pub view Rows(exhibit: Exhibit, label: Str) {
 
   <div class="rows" class.narrow={exhibit.headings.size == 2}>
     <p class="kicker">{label}</p>
-    <data_table.Table table={@table} label={label} class="exhibit" cards={false}>
-      view cell(row, field) {
-        <span class.subject={row.is_subject}>
-          {row.cells.get(columns.position_of(field)) else ""}
-        </span>
-      }
-    </data_table.Table>
+    if is_whole {
+      <data_table.Table table={@table} label={label} class="exhibit" cards={false}>
+        view body() {
+          <tbody>
+            for index, position in @table.positions key position {
+              row = @table.row_at(position) else panic("a position is of a row")
+              <data_table.TableRow table={@table} index={index} row={row} cell={Figure}/>
+            }
+          </tbody>
+        }
+      </data_table.Table>
+    } else {
+      <data_table.Table table={@table} label={label} class="exhibit" cards={false} cell={Figure}/>
+    }
   </div>
+}
+
+view Figure(row: Row, field: Text) {
+  <span class.subject={row.is_subject}>{row.cells.get(columns.position_of(field)) else ""}</span>
 }

@@ -95,7 +95,6 @@ test "every kind of rejection has its figures on the form, and in each form of t
   expect figures(tab, ".refused", width) == rows
 }
 
-// On the screen, a long table draws only the rows that are in view.
 test "a long rejection can be scrolled to its end, and is printed whole" {
   set_time_limit(120s)
   rows = List.filled_by(120, at => "Town {120 - at}|{120 - at}")
