@@ -51,12 +51,10 @@ pub view Rows(exhibit: Exhibit, label: Str, is_whole: Bool = false) {
     if is_whole {
       <data_table.Table table={@table} label={label} class="exhibit" cards={false}>
         view body() {
-          <tbody>
-            for index, position in @table.positions key position {
-              row = @table.row_at(position) else panic("a position is of a row")
-              <data_table.TableRow table={@table} index={index} row={row} cell={Figure}/>
-            }
-          </tbody>
+          for index, position in @table.positions key position {
+            row = @table.row_at(position) else panic("a position is of a row")
+            <data_table.TableRow table={@table} index={index} row={row} cell={Figure}/>
+          }
         }
       </data_table.Table>
     } else {

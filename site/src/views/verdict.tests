@@ -119,3 +119,10 @@ test "a brief is printed with all its rows, however far they've been scrolled" {
   tab.set_printing(true)
   expect figures(tab, section, 2) == rows
 }
+
+test "the brief's figures are under their headings" {
+  set_time_limit(120s)
+  tab = open_tab("/#{link.to_fragment(request_with(jobless, "York fell"))}")
+  heading = tab.bounding_box(css(".exhibit thead th:last-child"))
+  expect tab.bounding_box(css(".exhibit tbody td:last-child")).x == heading.x
+}
