@@ -333,3 +333,43 @@ test "a stacked table of one year is still dated" {
   sheet = read("City,Year,Thefts\nLeeds,2000,9\nYork,2000,4").sheet
   expect sheet.covered == Span { first: 2000, last: 2000 } and figures(sheet, "York") == "4"
 }
+
+const counts_and_changes = "Year,Thefts,% change\n2022,440,\n2023,484,10\n2024,500,3.3"
+
+test "counts beside percentages are refused, with the name of each" {
+  (text, name) = each(
+    (counts_and_changes, "% change"),
+    ("Year,Thefts,Change\n2022,440,\n2023,484,10%\n2024,500,3.3%", "Change"),
+  )
+  expect refusal(text)
+    == "“{name}” is marked as percentages, and “Thefts” isn't. Take one kind out, or mark them all with a %."
+}
+
+test "a % after a number in a heading is part of the name" {
+  text = each(
+    "Year,Top 10%,Bottom 50%\n2022,95000,20500\n2023,99000,21000",
+    "Year,Top 10 %\n2022,95000",
+    "Top 1% income,York,Hull\n2022,95000,90000",
+    "City,Top 0.1%\nYork,95000",
+  )
+  expect read(text).sheet.units.kind == :total
+}
+
+test "a % in the corner, or over all of the figures, marks every series" {
+  text = each(
+    "Jobless (%),York,Hull\n2023,4.0,3.0\n2024,5.0,3.5",
+    "Jobless (%),Year,Rate\nYork,2023,4.0\nHull,2023,3.0",
+    "City,Year,Jobless (%)\nYork,2023,4.0\nHull,2023,3.0",
+    "City,Top 10% share (%)\nYork,40\nHull,30",
+  )
+  expect read(text).sheet.units.kind == :percentage
+}
+
+test "populations beside percentages don't stop the paste, and don't become percentages" {
+  pasted = read("Year,Jobless (%),Population\n2023,4.0,9000\n2024,5.0,9100")
+  expect pasted.sheet.units.kind == :percentage and pasted.sheet.series.keys() == ["Jobless (%)"]
+  expect pasted.notes == ["Left out “Population”."]
+
+  sheet = read("City,2024,Population,Change\nYork,4%,9000,2\nHull,3%,5000,1").sheet
+  expect sheet.units.kind == :percentage and sheet.amount(:population("York")) == 9000
+}

@@ -144,3 +144,11 @@ test "what the reporter filled in outlasts a paste under the same heading, and n
   request.replace_table(other)
   expect request.sheet.units == other.units
 }
+
+test "counts aren't percentages because the last paste's other series were" {
+  var request = Request(sheet_of("Year,York,Hull | 2024,4%,3%"))
+  request.replace_table(sheet_of("Year,York,Hull | 2024,5,3"))
+  expect request.sheet.units.kind == :percentage
+  request.replace_table(sheet_of("Year,York,Bath | 2024,400,300"))
+  expect request.sheet.units == Units {}
+}
