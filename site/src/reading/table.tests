@@ -373,3 +373,56 @@ test "populations beside percentages don't stop the paste, and don't become perc
   sheet = read("City,2024,Population,Change\nYork,4%,9000,2\nHull,3%,5000,1").sheet
   expect sheet.units.kind == :percentage and sheet.amount(:population("York")) == 9000
 }
+
+// `#` stands for a name.
+table Heading | text: Str           | is_marked: Bool {
+  plain       | "#"                 | false
+  bracketed   | "# (%)"             | true
+  leading     | "% #"               | true
+  numbered    | "# top 10%"         | false
+  both        | "# top 10% share %" | true
+}
+
+table Cells | first: Str | second: Str | is_marked: Bool | has_figures: Bool {
+  plain     | "4"        | "5"         | false           | true
+  signed    | "4%"       | "5%"        | true            | true
+  one_sign  | "4"        | "5 %"       | true            | true
+  bound     | "<1%"      | "5"         | true            | true
+  missing   | "n/a"      | "n/a"       | false           | false
+}
+
+data Column { heading: Heading, cells: Cells }
+
+fn Column.is_marked(self) -> Bool { @heading.is_marked or @cells.is_marked }
+
+test "in any shape of paste, a series is percentages just if it or the corner is marked" (
+  corner: Heading,
+  columns: [Column; 3],
+) {
+  if columns.all(column => not column.cells.has_figures) { return }
+  names =
+    List.filled_by(3, at => columns[at].heading.text.replace("#", ["York", "Hull", "Ely"][at]))
+  top = corner.text.replace("#", "Jobless")
+
+  // Neither the populations nor the changes, which are left out, have any say.
+  var across = "{top},2023,2024,Population,% change", stacked = "{top},Year,Figure"
+  for at, column in columns {
+    across.add("\n{names[at]},{column.cells.first},{column.cells.second},9000,25%")
+    stacked.add("\n{names[at]},2023,{column.cells.first}\n{names[at]},2024,{column.cells.second}")
+  }
+
+  down = rows.transposed(rows.split(across).rows).map(row => row.join(",")).join("\n")
+  marked_at = columns.find_where(column => corner.is_marked or column.is_marked())
+  plain_at = columns.find_where(
+    column => column.cells.has_figures and not (corner.is_marked or column.is_marked())
+  )
+  for text in [across, down, stacked] {
+    if (marked_at, plain_at) is (some(one), some(other)) {
+      expect refusal(text).contains("“{names[one]}”") and refusal(text).contains("“{names[other]}”")
+    } else {
+      sheet = read(text).sheet
+      expect sheet.series.keys() == names
+      expect (sheet.units.kind == :percentage) == (marked_at is not none)
+    }
+  }
+}
