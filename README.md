@@ -17,7 +17,6 @@ stet release                       # writes the site to site/dist
 ## Questions for the owner
 
 - **Should the brief say what was left out of a paste?** Today only the paste box does. A row called "Latest", a column called "Total population", or a starred last line with no figure is named there and then forgotten, so a record or a ranking can be confirmed without it.
-- **Should a table have more than one kind of figure?** Today a "%" in any heading, as in "% change" or "Top 10%", marks them all as percentages. Nothing is ranked per person until the reporter changes that.
 - **Should the reporter choose the decimal mark?** Today one figure such as "1,23" makes every comma a decimal mark, and the paste box says so.
 - **Should loose wordings be refused?** Today "has risen for five years" is the whole change and not a streak, "had doubled by 2022" starts from 2021, and "hit a high" is a ranking if there are rivals. Only the sentence after "Read as" shows it.
 - **Is rounding too kind to small sizes?** Today a rise of half a point confirms "rose 1 point", and "rose 1.0 points" too.
@@ -125,9 +124,11 @@ The limit is that the page goes by keywords, and doesn't know what the other wor
 - The brief uses the page's wording of a claim and not the reporter's, so it says only what was checked. Claims are read in English.
 - An approval is also withdrawn by a change to the units, to what's measured, or to the rivals or years that it's compared with. Rewording or removing a claim drops it. A claim that's reworded to say what another says is removed.
 - A paste is refused if a label may be a period that's written another way, as "Q1 2019 (est)", "Est. 2019" and "Dec-19" may. That's any label with a year or a two-digit number in it, unless it's a population, a rate "per 10,000", or about a period that has its own row, as in "Change since 2019". Any other row that's neither a period nor a population is left out, and is named before the table is used.
+- A table has one kind of figure. A series is marked as percentages by a "%" in its heading or in any of its cells. One in the corner heading marks them all, as does one over a single column of figures. In a heading, a "%" after a number, as in "Top 10%" or "Top 10 %", is only part of the name.
+- A paste is refused if some series are marked, and others that have figures aren't. Populations don't count, nor does anything that's left out. So beside percentages, an unmarked series of populations, with a figure for each year, is left out too.
 - A line that starts with a star is a footnote only if it's under the table and has no figure or "n/a" beside it. So "*York" is a place.
 - A CSV is refused if an unquoted 1,200 may have pushed a figure into a blank. That can't be noticed in a row that's the same length as the headings.
-- A new paste keeps the old populations only if it gives none at all, and says so. It keeps the units and the measure that were typed, unless its figures have another heading or another symbol.
+- A new paste keeps the old populations only if it gives none at all, and says so. It keeps the units and the measure that were typed, unless its figures have another heading or another symbol. A "%" that only an earlier paste gave is kept just if the series are the same.
 - A series called Total, All, Overall or Average starts out unranked, and the Ranking menu changes that. Each series has one population, whatever the year.
 - Figures are exact to four decimal places, and below 100 trillion. A table can have 1,200 periods and 20,000 figures. A link holds the whole table, so a large one is better sent as text and CSV.
 - A brief can't be copied or printed from its buttons until it has units, a source, a period and an approved claim.

@@ -1,5 +1,6 @@
 // Works out what a pasted table means. Its periods may run down the side or along the top, it may
 // have a row for each place and period, or it may have no periods at all.
+import unicode
 import ../rules/amount { Amount, Mark }
 import ../rules/period { Cadence, Period, Span }
 import ../rules/sheet { Cell, Series, Sheet, Units }
@@ -91,7 +92,7 @@ fn unstack(columns: [List<Text>]) -> Upright? fails Unreadable {
     return none
   }
 
-  var headings: List<Text> = [""], by_label = Map<Text, Map<Text, Text>>()
+  var headings = List<Text>(), by_label = Map<Text, Map<Text, Text>>()
   for at in 1..figures.size {
     if not headings.has(names[at]) { headings.push(names[at]) }
     edit row = by_label.get_or_insert(labels[at], Map())
@@ -99,9 +100,9 @@ fn unstack(columns: [List<Text>]) -> Upright? fails Unreadable {
     row[names[at]] = figures[at]
   }
 
-  var table = [headings].list()
+  var table = [[columns[0][0]].list() + headings].list()
   for label, row in by_label {
-    table.push([label].list() + headings[1..].map(name => Text(row.get(name) else "")))
+    table.push([label].list() + headings.map(name => Text(row.get(name) else "")))
   }
 
   Upright { cadence, rows: table, measure: figures[0] }
@@ -229,7 +230,9 @@ fn fill_sheet(edit table: Upright, mark: Mark) -> Sheet fails Unreadable {
     last: periods.max() else refuse(no_figures),
   }
 
-  units = guess_units(table)
+  marked = marked_as_percentages(table)
+  table.skipped.extend(keep_to_one_kind(edit series, marked))
+  units = guess_units(table, not marked.is_empty())
   filled = Sheet {
     cadence: table.cadence,
     series,
@@ -239,9 +242,7 @@ fn fill_sheet(edit table: Upright, mark: Mark) -> Sheet fails Unreadable {
     pasted_units: units,
   }
 
-  if not series.any((_, one) => one.cells.any((_, cell) => cell is :number(_))) {
-    refuse(no_figures)
-  }
+  if not series.any((_, one) => one.has_figures()) { refuse(no_figures) }
 
   if not filled.fits() {
     refuse(
@@ -312,15 +313,59 @@ fn reads_only_with(figure: Str, mark: Mark, other: Mark) -> Bool {
   amount.read(figure, mark: mark) is not none and amount.read(figure, mark: other) is none
 }
 
-fn guess_units(table: Upright) -> Units {
-  headings = table.rows[0] + [table.measure]
-  figures = table.rows[1..]
-    .filter(row => period_of(table.cadence, row[0]) is not none)
-    .flat_map(row => row[1..].list())
-  if figures.any(figure => figure.has('%')) or headings.any(heading => heading.has('%')) {
+fn Upright.dated_rows(self) -> List<List<Text>> {
+  @rows[1..].filter(row => period_of(@cadence, row[0]) is not none)
+}
+
+// The names of the series that have a "%" of their own, or are under one that covers them all.
+fn marked_as_percentages(table: Upright) -> Set<Text> {
+  (headings, dated) = (table.rows[0], table.dated_rows())
+  marks_all = says_percent(headings[0]) or says_percent(table.measure)
+  var marked = Set<Text>()
+  for at in 1..headings.size {
+    if marks_all or says_percent(headings[at]) or dated.any(row => row[at].has('%')) {
+      marked.add(headings[at])
+    }
+  }
+
+  marked
+}
+
+// As "% change" and "Jobless (%)" do, and "Top 10%" doesn't.
+fn says_percent(heading: Str) -> Bool {
+  pieces = heading.split('%').list()
+  pieces[..pieces.size - 1].any(before => unicode.trim(before).bytes.last() is not some('0'..='9'))
+}
+
+// Refuses a table that has other figures beside its percentages. A series of populations is no
+// reason to, so that's taken out, and its name is returned.
+fn keep_to_one_kind(edit series: Map<Text, Series>, marked: Set<Text>) -> List<Text>
+    fails Unreadable {
+  // No series with figures is left to become percentages by another's mark.
+  claim if succeeds and not marked.is_empty() {
+    every name, one in series { marked.has(name) or not one.has_figures() }
+  }
+
+  claim every name, one in series { (old series).get(name) == one }
+
+  example = marked.keys().first() else return []
+  others = series.keys().filter(name => not marked.has(name) and series[name].has_figures())
+  if others.first_where(name => not population.is_heading(name)) is some(other) {
+    refuse(
+      "“{example}” is marked as percentages, and “{other}” isn't. Take one kind out, or mark them all with a %."
+    )
+  }
+
+  series.retain((name, _) => not others.has(name))
+  others
+}
+
+fn guess_units(table: Upright, is_percentages: Bool) -> Units {
+  if is_percentages {
     return Units { measure: table.measure, label: "%", kind: :percentage }
   }
 
+  figures = table.dated_rows().flat_map(row => row[1..].list())
   currency =
     ["$", "£", "€", "¥", "₹"].first_where(symbol => figures.any(figure => figure.contains(symbol)))
   Units { measure: table.measure, label: currency else "" }

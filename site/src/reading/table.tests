@@ -165,12 +165,23 @@ test "in any shape of paste, each gap is missing and each figure is in its place
   cadence = each(Cadence.yearly, Cadence.split_year, Cadence.quarterly, Cadence.monthly)
   start = 2020 * cadence.per_year
   has_a_figure = drawn.any(row => row is some(cells) and cells.any(cell => cell is :figure(_)))
+  kept = drawn.filter_map(row => row)
+  is_marked = [0, 1].map(column => kept.any(cells => cells[column] == :gap(:percent)))
+  is_mixed = is_marked.has(true)
+    and [0, 1].any(
+      column => not is_marked[column] and kept.any(cells => cells[column] is :figure(_))
+    )
   for (edge, separator) in [("", "\t"), ("", ","), ("", ";"), ("|", " | ")] {
     text =
       grid_of(drawn, shape, cadence).map(line => "{edge}{line.join(separator)}{edge}").join("\n")
     if not has_a_figure {
       expect refusal(text)
         .starts_with(if drawn.any(row => row is not none) { no_figures } else { "A table needs a" })
+      continue
+    }
+
+    if is_mixed {
+      expect refusal(text).contains("is marked as percentages")
       continue
     }
 

@@ -103,6 +103,8 @@ pub fn Sheet.set(edit self, spot: Spot, cell: Cell) {
   }
 }
 
+pub fn Series.has_figures(self) -> Bool { @cells.any((_, cell) => cell is :number(_)) }
+
 // It may still be missing, as "148k" and "n/a" are.
 pub fn Series.gives_population(self) -> Bool { @population != :other("") }
 
@@ -136,6 +138,7 @@ pub fn Sheet.inherit(edit self, earlier: Sheet) {
   }
 
   @units = @units_after(earlier)
+  if earlier.has_pasted_percent() and @units.kind == :percentage { @pasted_units.set_label("%") }
   if @cadence == earlier.cadence and earlier.stated != earlier.covered {
     @stated = earlier.stated
     if not @fits() { @stated = @covered }
@@ -150,7 +153,15 @@ fn Sheet.units_after(self, earlier: Sheet) -> Units {
 
   measure = if typed.measure.is_empty() { @units.measure } else { typed.measure }
   is_same_symbol = @units.label == before.label or typed.label.contains(@units.label)
-  if is_same_symbol { Units { ..typed, measure } } else { Units { ..@units, measure } }
+
+  // A mark on those series says nothing about a table of others.
+  is_stale = earlier.has_pasted_percent() and Set.of(@series.keys()) != Set.of(earlier.series.keys())
+  if is_same_symbol and not is_stale { Units { ..typed, measure } } else { Units { ..@units, measure } }
+}
+
+// Whether it's percentages by a paste's mark, and not by anything that the reporter filled in.
+fn Sheet.has_pasted_percent(self) -> Bool {
+  @pasted_units.kind == :percentage and @units.kind == :percentage and @units.label == "%"
 }
 
 // The periods in which a series has no number.

@@ -137,3 +137,19 @@ test "a claim that's saved in the page's own wording is the same claim, and stay
   tab.click("Save")
   expect tab.is_checked("Approve: {wording}")
 }
+
+test "counts and incomes are checked as totals, and percentages in points" {
+  tab = start_with("Year,Thefts\n2022,440\n2023,484\n2024,500")
+  expect verdict_on(tab, "Thefts rose by 16 in 2024")
+    == "Thefts rose by 16 between 2023 and 2024: Checks out"
+  expect reason(tab).starts_with("It went from 484 in 2023 to 500 in 2024")
+
+  incomes = start_with("Year,Top 10%,Bottom 50%\n2022,95000,20500\n2023,99000,21000")
+  expect verdict_on(incomes, "Top 10% rose by 4,000 in 2023")
+    == "Top 10% rose by 4,000 between 2022 and 2023: Checks out"
+  expect reason(incomes).starts_with("It went from 95,000 in 2022 to 99,000 in 2023")
+
+  rates = start_with("Jobless (%),York,Hull\n2023,4.0,3.0\n2024,5.0,3.5")
+  expect verdict_on(rates, "York rose 1 point")
+    == "York rose 1 percentage point between 2023 and 2024: Checks out"
+}
