@@ -6,3 +6,6 @@ pub const prices =
   "Month,Inflation\nAug 2024,3.0%\nSep 2024,1.7%\nOct 2024,2.3%\nNov 2024,2.6%\nDec 2024,2.5%"
 
 pub const thefts = "Year,York,Hull\n2019,300,200\n2020,450,210\n2021,400,220\n2022,480,230\n2023,520,240\n2024,500,250"
+
+// York has one dip, and Hull has none.
+pub const rising_thefts = "Year,York,Hull\n2019,300,200\n2020,450,210\n2021,400,220\n2022,600,230\n2023,620,240\n2024,640,250"

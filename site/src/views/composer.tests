@@ -1,6 +1,6 @@
 import test_tabs { BrowserTab, css }
-import ../helpers { start_with }
-import ../reading/samples { jobless, prices, thefts }
+import ../helpers { enter, start_with }
+import ../reading/samples { jobless, prices, rising_thefts, thefts }
 
 with test_tabs
 
@@ -152,4 +152,14 @@ test "counts and incomes are checked as totals, and percentages in points" {
   rates = start_with("Jobless (%),York,Hull\n2023,4.0,3.0\n2024,5.0,3.5")
   expect verdict_on(rates, "York rose 1 point")
     == "York rose 1 percentage point between 2023 and 2024: Checks out"
+}
+
+test "a high or a new high is a record, even where there are rivals" {
+  tab = start_with(rising_thefts)
+  expect verdict_on(tab, "York hit a new high in 2021") == "York hit a record high in 2021: Not so"
+  expect reason(tab) == "2021 (400) is beaten by 2020 (450)." and tab.count(css(".unchecked")) == 0
+  expect verdict_on(tab, "York was highest in 2021") == "York ranked highest in 2021: Checks out"
+  expect verdict_on(tab, "Hull hit a high") == "Hull hit a record high in 2024: Checks out"
+  enter(tab, "Hull in 2021", "")
+  expect verdict_on(tab, "Hull hit a high") == "Hull hit a record high in 2024: Missing figures"
 }
