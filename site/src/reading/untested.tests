@@ -145,3 +145,32 @@ test "saying when records began never moves the date that's tested" {
     }
   }
 }
+
+const reaching = "[hit a|hits|has hit a new|hits new|hit a fresh|reached a|is at a|is at a new|set a new|saw a new|hit its new]"
+
+test "however a series reaches a high or a low, that's its record, with or without rivals" (
+  picks: List<u8>,
+) {
+  (end, when) = (each("high", "low"), each("", "in 2021", "this year"))
+  text = drawn("York {reaching} {end} {when}", picks)
+  for table in [thefts, "Year,York | 2019,1 | 2024,2"] {
+    expect heard(table, text)
+      == "York hit a record {end} in {if when == "in 2021" { 2021 } else { 2024 }}"
+  }
+}
+
+test "a rise beside a high doesn't hide a gap or a higher figure before it" (picks: List<u8>) {
+  rise = "[|, up on 2020|, higher than in 2021|, compared with 2022|, up year on year| after rising since 2020| and doubled|, doubling]"
+  text = drawn("York {reaching} high{rise}", picks)
+  expect not checks_out(with_a_gap.replace("n/a", each("n/a", "99")), text)
+}
+
+test "a high that says how far back, or that describes something, is read as it says" {
+  for text in ["hit a five-year high", "rises to five-year high", "hit a new high since 2019"] {
+    expect heard(thefts, "York {text}") == "York hit a 5-year high in 2024"
+  }
+
+  expect heard(thefts, "York hit a new high since 2020") == "York hit a 4-year high in 2024"
+  expect heard(thefts, "York has a high rate") == "York ranked highest per person in 2024"
+  expect heard(thefts, "York grew fastest, hitting a high") is none
+}
