@@ -85,7 +85,7 @@ These kinds aren't tested. They get no verdict and can't be added, and the page 
 | A first | "for the first time since 2019", "its first fall" |
 | A change for each period | "25% a year", "doubled every year" |
 | Two claims in one | "grew fastest and hit a record high", "doubled to a record high" |
-| A record with a start | "a record high, up on 2020", "highest since records began in 1990" |
+| A record with a start | "a record high, up on 2020", "a new high, up on 2020", "highest since records began in 1990" |
 | A denial | "doesn't have the most", "failed to rise" |
 | A share | "accounts for half of all thefts" |
 | A count of digits | "double-digit growth" |
@@ -108,7 +108,7 @@ The limit is that the page goes by keywords, and doesn't know what the other wor
 | nearly, roughly | it's at most a tenth short, or within a tenth either way. A change that rounds to it is roughly it too |
 | rose every year | each year is above the one before, and none is missing |
 | highest in ten years | it beats the nine years before it. "Since 2014" in 2024 means the same, and so does "between 2015 and 2024" |
-| a record high | it beats everything earlier in the table, and in the stated period if that's longer. "A five-year record" is a five-year high |
+| a record high, a new high, hit a high | it beats everything earlier in the table, and in the stated period if that's longer, with or without rivals. "A five-year record" is a five-year high |
 | grew fastest | it grew, and by a larger percent than every ranked rival |
 | highest, most, lowest | it leads in total, and per person too if any populations are given. One such as "148k" or "n/a" is given but missing |
 | joint, matched | it ties for the lead. Without one of these words, a tie is rejected |

@@ -137,12 +137,16 @@ fn record_or_rank(said: Phrase, lead: Lead, sheet: Sheet) -> Check fails Unclear
 
   // "The most last year" says when, and not how far back to look.
   length = if reach_said == 1 and said.has_any("last") { none } else { reach_said }
-  is_record = length is not none or said.has_any(terms.record) or sheet.series.size == 1
+  is_record = length is not none
+    or said.has_any(terms.record)
+    or said.reaches_an_end()
+    or sheet.series.size == 1
   if not is_record { return :rank(at, basis_of(said, sheet), lead) }
 
   need_dates(sheet)
   periods = length else return :record(at, :ever, lead)
-  if is_for_all_time(said) {
+  is_cut_short = at - periods >= sheet.extent().first
+  if is_for_all_time(said) or is_cut_short and is_beside_a_change(said) {
     unclear(
       "A record is tested against everything earlier. Leave out how far back, or say just that, as in “highest in five years”."
     )
@@ -161,6 +165,13 @@ fn is_for_all_time(said: Phrase) -> Bool {
   said.has_any("records ever never-been")
     or said.has_pair("all", "time")
     or said.has_any("record") and not is_bounded
+}
+
+// In "a new high, up on 2020", the date is where the rise starts, and not where the record does.
+fn is_beside_a_change(said: Phrase) -> Bool {
+  said.reaches_an_end()
+    and said.has_any("{rising} {falling} from")
+    and not said.has_pair("year quarter month decade", "high low")
 }
 
 fn basis_of(said: Phrase, sheet: Sheet) -> Basis {

@@ -49,6 +49,11 @@ pub fn Phrase.has_pair(self, firsts: Str, seconds: Str, within: Size = 1) -> Boo
   false
 }
 
+// As "hit a high", "at a fresh low" and "a new high" do, and "has a high rate" doesn't.
+pub fn Phrase.reaches_an_end(self) -> Bool {
+  @has_pair(terms.reaching, "high low", within: 3) or @has_pair("new", "high low")
+}
+
 pub fn Phrase.describes_table(self, word: Str) -> Bool {
   @table_words.any(known => size.is_same(word, known))
 }

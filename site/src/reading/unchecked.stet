@@ -10,7 +10,9 @@ const filler = "the a an its their it they this that what has have had is are wa
 
 // Words that are next to each other are named together.
 pub fn words(said: Phrase, check: Check, sheet: Sheet) -> List<Text> {
-  known = "{filler} {vocabulary(check, sheet)}"
+  // Elsewhere it may be part of a name, as in "New York".
+  new = if check is :record(_, _, _) and said.has_pair("new", "high low") { "new" } else { "" }
+  known = "{filler} {new} {vocabulary(check, sheet)}"
   var is_named = said.typed.map(
     word => says_something(word) and not known.words().has(word) and not said.describes_table(word)
   )

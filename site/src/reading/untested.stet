@@ -159,7 +159,8 @@ fn is_joined(said: Phrase) -> Bool {
 // It has the keywords of two kinds of claim. A rise is part of most kinds, so that isn't one.
 fn is_mixed(said: Phrase) -> Bool {
   is_record = said.has_any("highest lowest")
-    or said.has_pair("{terms.record} new year quarter month", "high low")
+    or said.reaches_an_end()
+    or said.has_pair("{terms.record} year quarter month", "high low")
   is_streak = said.has_any(terms.streak) and said.has_any(movements)
     or said.has_any("straight consecutive running row") and said.length is not none
   kinds = [said.has_any(terms.fastest), is_record, is_streak].list()
