@@ -163,3 +163,15 @@ test "a high or a new high is a record, even where there are rivals" {
   enter(tab, "Hull in 2021", "")
   expect verdict_on(tab, "Hull hit a high") == "Hull hit a record high in 2024: Missing figures"
 }
+
+test "to rise for some years is a streak, and to rise over them is the whole change" {
+  tab = start_with(rising_thefts)
+  expect verdict_on(tab, "York has risen for five years")
+    == "York rose every year between 2019 and 2024: Wrong direction"
+  expect reason(tab).starts_with("It went from 450 in 2020 to 400 in 2021")
+  expect verdict_on(tab, "York has risen for three years")
+    == "York rose every year between 2021 and 2024: Checks out"
+  expect verdict_on(tab, "York has risen over five years")
+    == "York rose between 2019 and 2024: Checks out"
+  expect reason(tab).starts_with("It went from 300 in 2019 to 640 in 2024")
+}
