@@ -1,4 +1,5 @@
 import ../rules/helpers { sheet_of }
+import ../rules/judge { judge }
 import ../words/sentence
 import ./headline { Heard }
 import ./samples { prices, thefts }
@@ -119,4 +120,41 @@ test "a multiple of an earlier level starts from it" {
 
 test "this decade isn't the last ten years" {
   expect heard(thefts, "York rose this decade") == "York rose between 2019 and 2024 | decade"
+}
+
+const leads: List<(Text, Bool)> = [
+  ("for", true), ("for the past", true), ("for the last", true), ("for at least", true),
+  ("for over", true), ("for more than", true), ("over", false), ("over the past", false),
+  ("in", false), ("in the last", false),
+]
+
+test "a rise for some periods checks out just if each one rose, and over them just if the ends did" (
+  figures: [u8; 5],
+  pick: u8,
+) {
+  cadence = each(Cadence.yearly, Cadence.split_year, Cadence.quarterly, Cadence.monthly)
+  (verb, sign) = each(("has risen", 1), ("has been falling", -1))
+  rows = List.filled_by(5, at => "{cadence.label(2020 * cadence.per_year + at)},{figures[at]}")
+  sheet = sheet_of("Period,Rain | {rows.join(" | ")}")
+  count = 2 + Int(pick) % 3
+  last = figures[4 - count..].map(figure => sign * Int(figure))
+  for (lead, is_streak) in leads {
+    found = headline.read("Rain {verb} {lead} {count} {cadence.noun}s", sheet)
+    expect (judge(found.statement, sheet) == :confirmed)
+      == if is_streak {
+        every at in 0..count { last[at] < last[at + 1] }
+      } else {
+        last[0] < last[count]
+      }
+  }
+}
+
+test "with a size or a record, for says only how far back" {
+  expect heard(thefts, "York is up 25% for the past three years")
+    == "York rose 25% between 2021 and 2024"
+  expect heard(thefts, "York rose to its highest for five years")
+    == "York hit a 5-year high in 2024"
+  expect heard(thefts, "York grew fastest for five years")
+    == "York grew fastest between 2019 and 2024"
+  expect heard(thefts, "York has risen for five years to its highest level") is none
 }
