@@ -107,6 +107,7 @@ The limit is that the page goes by keywords, and doesn't know what the other wor
 | a tenth, two thirds | it changed by that percent, to the nearest whole one. That goes for halves, thirds, quarters, fifths and tenths, but "fell by half" is halved |
 | nearly, roughly | it's at most a tenth short, or within a tenth either way. A change that rounds to it is roughly it too |
 | rose every year | each year is above the one before, and none is missing |
+| has risen for five years, or for the past five | it rose every year for five years. A size, or "over five years", makes it the whole change. The steps are the table's own, so two years of quarters are eight |
 | highest in ten years | it beats the nine years before it. "Since 2014" in 2024 means the same, and so does "between 2015 and 2024" |
 | a record high, a new high, hit a high | it beats everything earlier in the table, and in the stated period if that's longer, with or without rivals. "A five-year record" is a five-year high |
 | grew fastest | it grew, and by a larger percent than every ranked rival |

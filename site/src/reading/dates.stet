@@ -176,6 +176,7 @@ pub fn take_length(edit said: Phrase, at: Int, cadence: Cadence) -> Int? fails U
     at,
     if looks_back { used + 1 } else { used },
   )
+  said.is_lasting = said.before_any(said.hedge_before(at).1, "the past last over at-least") == "for"
   said.words.extend(words[..used].filter(word => word is "last" | "straight" | "consecutive"))
   used
 }

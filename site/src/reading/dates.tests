@@ -123,9 +123,17 @@ test "this decade isn't the last ten years" {
 }
 
 const leads: List<(Text, Bool)> = [
-  ("for", true), ("for the past", true), ("for the last", true), ("for at least", true),
-  ("for over", true), ("for more than", true), ("over", false), ("over the past", false),
-  ("in", false), ("in the last", false),
+  ("for", true),
+  ("for the past", true),
+  ("for the last", true),
+  ("for at least", true),
+  ("for over", true),
+  ("for at least the past", true),
+  ("for more than", true),
+  ("over", false),
+  ("over the past", false),
+  ("in", false),
+  ("in the last", false),
 ]
 
 test "a rise for some periods checks out just if each one rose, and over them just if the ends did" (

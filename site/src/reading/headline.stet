@@ -100,6 +100,7 @@ fn check_of(said: Phrase, sheet: Sheet) -> Check fails Unclear {
     unclear("Try doubled, tripled, quadrupled, halved or a percentage.")
   }
 
+  if said.is_lasting and said.sizes().is_empty() { return :streak(interval_of(said, sheet), direction) }
   :change(interval_of(said, sheet), direction, size_of(said, sheet))
 }
 

@@ -32,6 +32,8 @@ pub data Phrase {
   is_range: Bool = false,
   // A stretch of time, such as "ten years", in the table's periods.
   length: Int? = none,
+  // It lasted that long, as in "for the past ten years".
+  is_lasting: Bool = false,
   // The words that are left.
   words: List<Text> = [],
 }
@@ -262,9 +264,14 @@ fn ends_a_size(words: [Text], before: [Text]) -> Bool fails Unclear {
   false
 }
 
+// The nearest word before this one that isn't among `skipped`.
+pub fn Phrase.before_any(self, at: Int, skipped: Str) -> Text {
+  @typed[..at].last_where(word => not is_one_of(word, skipped)) else ""
+}
+
 // The word before this one, as "since" is in "since at least 2019".
 pub fn Phrase.before(self, at: Int) -> Text {
-  @typed[..at].last_where(word => word != "at-least") else ""
+  @before_any(at, "at-least")
 }
 
 // The page doesn't read these, so a number that's joined to one isn't the whole of it.

@@ -163,6 +163,7 @@ fn is_mixed(said: Phrase) -> Bool {
     or said.has_pair("{terms.record} year quarter month", "high low")
   is_streak = said.has_any(terms.streak) and said.has_any(movements)
     or said.has_any("straight consecutive running row") and said.length is not none
+    or said.is_lasting and said.has_pair(movements, "for")
   kinds = [said.has_any(terms.fastest), is_record, is_streak].list()
     + Multiple.all.map(multiple => said.has_any(terms.multiple(multiple)))
   kinds.count(is_said => is_said) > 1
