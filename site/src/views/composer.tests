@@ -175,3 +175,14 @@ test "to rise for some years is a streak, and to rise over them is the whole cha
     == "York rose between 2019 and 2024: Checks out"
   expect reason(tab).starts_with("It went from 300 in 2019 to 640 in 2024")
 }
+
+test "a change by a date runs from the start of the period" {
+  tab = start_with(rising_thefts)
+  expect verdict_on(tab, "York had doubled by 2022")
+    == "York doubled between 2019 and 2022: Checks out"
+  expect verdict_on(tab, "York had fallen by 2021")
+    == "York fell between 2019 and 2021: Wrong direction"
+  expect reason(tab).starts_with("It went from 300 in 2019 to 400 in 2021")
+  enter(tab, "Period", "2020 to 2024")
+  expect verdict_on(tab, "York had fallen by 2021") == "York fell between 2020 and 2021: Checks out"
+}
