@@ -166,3 +166,33 @@ test "with a size or a record, for says only how far back" {
     == "York grew fastest between 2019 and 2024"
   expect heard(thefts, "York has risen for five years to its highest level") is none
 }
+
+test "any change by a date starts with the stated period, unless it gives a start" (
+  start: u8,
+  length: u8,
+  pick: u8,
+) {
+  cadence = each(Cadence.yearly, Cadence.split_year, Cadence.quarterly, Cadence.monthly)
+  sheet = stated_within(cadence, start, length)
+  change = ["rose", "had doubled", "fell by 5%", "rose by a third", "grew fastest"][Int(pick) % 5]
+  (first, last) = (sheet.stated.first, sheet.stated.last)
+  at = max(first + Int(pick) % sheet.stated.size(), sheet.covered.first)
+  date = cadence.label(at)
+  for (text, from, to) in [
+    ("Rain # by {date}", first, at),
+    ("By {date}, rain #", first, at),
+    ("Rain # by the end of {date}", first, at),
+    ("Rain # by this {cadence.noun}", first, last),
+    ("Rain # by last {cadence.noun}", first, last),
+    ("Rain # from {cadence.label(at - 3)} by {date}", at - 3, at),
+    ("Rain # in 2 {cadence.noun}s by {date}", at - 2, at),
+    ("Rain # in {date}", at - 1, at),
+  ] {
+    between = "Rain # between {cadence.label(from)} and {cadence.label(to)}"
+    expect reading(text, change, sheet)?.statement == reading(between, change, sheet)?.statement
+  }
+}
+
+test "a change for each year by a date isn't read as the whole change" {
+  expect heard(thefts, "York rose 60% annually by 2022") is none
+}
