@@ -18,7 +18,6 @@ stet release                       # writes the site to site/dist
 
 - **Should the brief say what was left out of a paste?** Today only the paste box does. A row called "Latest", a column called "Total population", or a starred last line with no figure is named there and then forgotten, so a record or a ranking can be confirmed without it.
 - **Should the reporter choose the decimal mark?** Today one figure such as "1,23" makes every comma a decimal mark, and the paste box says so.
-- **Should loose wordings be refused?** Today "has risen for five years" is the whole change and not a streak, "had doubled by 2022" starts from 2021, and "hit a high" is a ranking if there are rivals. Only the sentence after "Read as" shows it.
 - **Is rounding too kind to small sizes?** Today a rise of half a point confirms "rose 1 point", and "rose 1.0 points" too.
 
 ## What the owner has settled
@@ -118,6 +117,7 @@ The limit is that the page goes by keywords, and doesn't know what the other wor
 - A size that could be on either scale, such as "2% points to a slump" or "2% (in percentage points)", is refused.
 - The tenth that "nearly" and "roughly" allow is a tenth of the change, so 100 has nearly tripled at 280.
 - A claim with no dates covers the stated period, or its end.
+- A change "by" a date, with no start given, runs from the start of the stated period. "By last year" is by its end.
 - In a table of months, a month with no year is the latest such month in the stated period, and is refused if there's none.
 - "This year", "this quarter" or "this month" is the last one of the stated period, as if its date had been typed. It's refused in a table that goes by another unit, and named as not checked in one with no dates.
 - Dates that would take a guess, such as "the third quarter", "Nov 23" or "two years ago", are refused. "Up on two years ago" is read.

@@ -20,6 +20,7 @@ pub fn take_period(edit said: Phrase, at: Int, sheet: Sheet) -> Int? fails Uncle
   } else {
     said.is_range =
       span.first < span.last or said.from is not none and before is "and" | "to" | "until"
+    said.is_by_then = said.before_any(at, "the end of year") == "by"
     note_time(edit said, :to(span.last), at, count)
   }
 
@@ -64,7 +65,10 @@ fn written_date(said: Phrase, at: Int, sheet: Sheet) -> (Span, Int)? {
 
 fn this_period(said: Phrase, at: Int, sheet: Sheet) -> (Span, Int)? fails Unclear {
   (unit, noun) = (said.word(at + 1), sheet.cadence.noun)
-  if said.word(at) != "this" or unit is not "year" | "quarter" | "month" or not sheet.is_dated() {
+
+  // Elsewhere, "last year" is a stretch of time.
+  is_latest = said.word(at) == "this" or said.word(at) == "last" and said.before(at) == "by"
+  if not is_latest or unit is not "year" | "quarter" | "month" or not sheet.is_dated() {
     return none
   }
 

@@ -100,7 +100,10 @@ fn check_of(said: Phrase, sheet: Sheet) -> Check fails Unclear {
     unclear("Try doubled, tripled, quadrupled, halved or a percentage.")
   }
 
-  if said.is_lasting and said.sizes().is_empty() { return :streak(interval_of(said, sheet), direction) }
+  if said.is_lasting and said.sizes().is_empty() {
+    return :streak(interval_of(said, sheet), direction)
+  }
+
   :change(interval_of(said, sheet), direction, size_of(said, sheet))
 }
 
@@ -187,7 +190,7 @@ fn is_per_person(said: Phrase) -> Bool { said.has_any("per") }
 fn interval_of(said: Phrase, sheet: Sheet) -> Interval fails Unclear {
   need_dates(sheet)
   to = said.to else sheet.stated.last
-  usual_start = if said.to is none { sheet.stated.first } else { to - 1 }
+  usual_start = if said.to is none or said.is_by_then { sheet.stated.first } else { to - 1 }
   start = said.from else said.length.map(length => to - length) else usual_start
   if Period.of(start) is some(from) and 0 < to - from <= period.max_periods {
     return Interval { from, to }

@@ -30,6 +30,8 @@ pub data Phrase {
   to: Period? = none,
   // They were given together, as in "between 2019 and 2022".
   is_range: Bool = false,
+  // Something had happened by then, as in "by 2022".
+  is_by_then: Bool = false,
   // A stretch of time, such as "ten years", in the table's periods.
   length: Int? = none,
   // It lasted that long, as in "for the past ten years".

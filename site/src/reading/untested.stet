@@ -127,7 +127,8 @@ fn is_rate(said: Phrase, sheet: Sheet) -> Bool {
     return true
   }
 
-  is_one_period = said.from is none and said.length is none and said.to is not none
+  is_one_period =
+    said.from is none and said.length is none and said.to is not none and not said.is_by_then
   adjectives = "annual annualized annualised yearly quarterly monthly average"
   not is_one_period
     and (said.has_any("annually p.a")
