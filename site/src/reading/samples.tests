@@ -9,3 +9,6 @@ pub const thefts = "Year,York,Hull\n2019,300,200\n2020,450,210\n2021,400,220\n20
 
 // York has one dip, and Hull has none.
 pub const rising_thefts = "Year,York,Hull\n2019,300,200\n2020,450,210\n2021,400,220\n2022,600,230\n2023,620,240\n2024,640,250"
+
+pub const with_populations =
+  "City,2023,2024,% change,Total population\nYork,90,100,11.1,1000000\nHull,15,20,33.3,50000"

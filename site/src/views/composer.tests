@@ -1,6 +1,6 @@
 import test_tabs { BrowserTab, css }
 import ../helpers { enter, start_with }
-import ../reading/samples { jobless, prices, rising_thefts, thefts }
+import ../reading/samples { jobless, prices, rising_thefts, thefts, with_populations }
 
 with test_tabs
 
@@ -185,4 +185,11 @@ test "a change by a date runs from the start of the period" {
   expect reason(tab).starts_with("It went from 300 in 2019 to 400 in 2021")
   enter(tab, "Period", "2020 to 2024")
   expect verdict_on(tab, "York had fallen by 2021") == "York fell between 2020 and 2021: Checks out"
+}
+
+test "a column called Total population is ranked by" {
+  tab = start_with(with_populations)
+  expect verdict_on(tab, "York has the most") == "York ranked highest in 2024: Reverses per person"
+  expect reason(tab)
+    .ends_with("York (10.0 per 100,000 people) is beaten by Hull (40.0 per 100,000 people).")
 }
