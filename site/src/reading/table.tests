@@ -437,3 +437,23 @@ test "in any shape of paste, a series is percentages just if it or the corner is
     }
   }
 }
+
+// Each has # where a population's heading goes.
+const populated: List<Text> = [
+  "Year,York,Hull\n2024,9,4\n#,800,200",
+  "City,2023,2024,#\nYork,8,9,800\nHull,3,4,200",
+  "City,#,Thefts\nYork,800,9\nHull,200,4",
+  "Year,York,Hull,#\n2024,9,4,1000",
+  "City,Year,Thefts\nYork,2024,9\nHull,2024,4\n#,2024,1000",
+]
+
+test "a total, resident or estimated population is read just as a population is" {
+  kind = each("Total population", "RESIDENT POPULATION", "Estimated Population")
+  layout = each(populated)
+  for rest in ["", " (000s)", " in millions", " 2021", " density"] {
+    (ours, plain) =
+      (read(layout.replace("#", kind + rest)), read(layout.replace("#", "Population{rest}")))
+    expect ours.sheet.series.values() == plain.sheet.series.values()
+    expect ours.notes.size == plain.notes.size
+  }
+}
