@@ -2,7 +2,7 @@
 
 A graphics desk's request form. It tests a reporter's claims against their numbers before anyone draws the chart. It runs in the browser with no server, and keeps its requests there. It's written in Stet, whose pages are experimental, and it's been tried only in Chromium.
 
-1. **Paste a table** from a spreadsheet, or open one of the three examples. Years, quarters or months can run down or across, or be left out. Add a row or column called Population to rank per person.
+1. **Paste a table** from a spreadsheet, or open one of the three examples. Years, quarters or months can run down or across, or be left out. Add a row or column called Population to rank per person. Total, Resident or Estimated population will do too.
 2. **Fill in** its units, source and period.
 3. **Type each claim** as you'd write it: "Northgate has doubled since 2015", "fastest growing", "highest in ten years", "up 2 points". The page says how it read the claim, gives a verdict, and names any words that it didn't check. One that fails comes with wordings that the numbers do support, if it finds any.
 4. **Approve** the claims that check out, and send the brief as a link, as text or on paper. It has a rough chart and the supporting rows for each one, and lists what the chart should not say.

@@ -7,7 +7,7 @@ const separators = ascii_set(" .,()'-/")
 // How many people a 1 under this heading stands for. It's none for any other heading, such as
 // "Population density".
 pub fn scale_of(heading: Str) -> Int? {
-  lower = heading.lower_ascii()
+  lower = plain(heading)
   words = lower.split_in(separators).filter(word => not word.is_empty())
   if try words.first() is not "population" | "pop" | "residents" | "inhabitants" { return none }
 
@@ -22,6 +22,14 @@ pub fn scale_of(heading: Str) -> Int? {
   }
 
   scale
+}
+
+// A heading in lower case, with "Total population" and the like shortened to "population".
+pub fn plain(heading: Str) -> Text {
+  lower = heading.lower_ascii()
+  (kinds, some(rest)) = lower.cut_text("population") else return lower
+  is_plain = kinds.words().all(word => word is "total" | "resident" | "estimated")
+  if is_plain { "population{rest}" } else { lower }
 }
 
 pub fn is_heading(heading: Str) -> Bool { scale_of(heading) is not none }

@@ -288,7 +288,7 @@ fn empty_series(names: [Text]) -> Map<Text, Series> fails Unreadable {
   for name in names {
     if name.is_empty() { refuse("One set of figures has no name. Give it a heading.") }
     if series.has(name) { refuse("“{name}” is in the table twice.") }
-    is_summary = is_named(name, [
+    is_summary = is_named(population.plain(name), [
       "total", "grand total", "all", "overall", "average", "national average", "population",
     ])
     series[name] = Series { is_ranked: not is_summary }
