@@ -1,5 +1,6 @@
 import test_tabs { BrowserTab, css, open_tab }
 import ../helpers { add_claim, enter, figures, start_with, towns }
+import ../reading/samples
 
 with test_tabs
 
@@ -116,4 +117,47 @@ test "a ranking that's approved in total reaches the desk with its warning" {
   expect tab.texts(css(".headline .cautions li")) == [
     "The ranking is different per person. Hull (15.0 per 1,000 people) is beaten by York (45.0 per 1,000 people).",
   ]
+}
+
+test "the form, the brief, its text, its link and its print say what the latest paste left out" {
+  set_time_limit(120s)
+  (table, said) = ("Year,York\n2021,10\n2022,20\n2023,30", "York hit a record high in 2023")
+  note = "Left out “Latest”."
+  tab = start_with("{table}\nLatest,5")
+  enter(tab, "Units", "reports")
+  enter(tab, "Source", "Police")
+  add_claim(tab, "York hit a record high")
+  tab.click("Approve: {said}")
+  tab.reload()
+  expect tab.is_visible(note)
+
+  tab.click("Brief for the desk")
+  expect tab.is_visible(note)
+  tab.click("Copy as text")
+  expect (tab.copied() else "").contains(note)
+  tab.click("Copy a link for the desk")
+  (_, fragment) = (tab.copied() else "").cut('#')
+  desk = open_tab("/#{fragment else ""}", browser: "desk")
+  expect desk.is_visible(note)
+  desk.set_printing(true)
+  expect desk.is_visible(note)
+
+  tab.click("Check the claims")
+  tab.click("Paste a new table")
+  tab.type("Paste your table", table)
+  tab.click("Replace the table")
+  expect not tab.screen().contains("Latest") and tab.is_checked("Approve: {said}")
+  tab.click("Brief for the desk")
+  expect not tab.screen().contains("Latest") and tab.texts(css(".statement h2")) == [said]
+}
+
+test "they say so of a column too, and if commas were read as decimal marks" {
+  (table, note) = each(
+    (samples.with_populations, "Left out “% change”."),
+    ("Year;York\n2023;1,5\n2024;2,5", "Read commas as decimal marks, so 1,5 is one and a half."),
+  )
+  tab = start_with(table)
+  expect tab.value("The figures are") == "total" and tab.is_visible(note)
+  tab.click("Brief for the desk")
+  expect tab.is_visible(note)
 }
