@@ -52,3 +52,65 @@ test "a brief says what it still needs" {
   request = Request(sheet_of("City,Thefts | York,4"))
   expect lacking(request) == ["the units", "a source", "a period", "an approved claim"]
 }
+
+// A table, and the columns and the rows that can be added to it. Each # is a name of its own.
+data Paste { rows: List<Text>, columns: List<Text>, lines: List<Text> }
+
+const pastes: List<Paste> = [
+  Paste {
+    rows: ["Year,York", "2023,4%", "2024,5%"],
+    columns: [],
+    lines: ["#,5", "#,n/a", "#", "Source: #"],
+  },
+  Paste {
+    rows: ["City,2023,2024", "York,4,5", "Hull,1,2"],
+    columns: ["#", "# (%)"],
+    lines: ["Note: #"],
+  },
+  Paste {
+    rows: ["City,Thefts", "York,4", "Hull,1"],
+    columns: ["#", "# rate"],
+    lines: ["Notes: #"],
+  },
+]
+
+test "every row and column that isn't in the table is named in the brief, however many there are" (
+  picks: List<u8>,
+  has_title: Bool,
+  has_ranks: Bool,
+  has_footnote: Bool,
+) {
+  paste = each(pastes)
+  var rows = paste.rows, lines = List<Text>(), names = List<Text>()
+  for at, pick in picks.first_items(12) {
+    name = "Extra {Char(u8(65 + at))}"
+    names.push(name)
+    choice = Int(pick) % (paste.columns.size + paste.lines.size)
+    if paste.columns.get(choice) is some(heading) {
+      rows = [rows[0] + ",{heading.replace("#", name)}"].list() + rows[1..].map(row => "{row},7")
+    } else {
+      lines.push(paste.lines[choice - paste.columns.size].replace("#", name))
+    }
+  }
+
+  if has_ranks and lines.is_empty() {
+    rows = [["Rank,{rows[0]}"].list(), rows[1..].map(row => "1,{row}")].flat_map(it => it)
+  }
+
+  text = (rows + lines).join("\n")
+  whole = "{if has_title { "Table one\n" } else { "" }}{text}{if has_footnote { "\n*Provisional" } else { "" }}"
+  told = draw_up(Request(sheet_of(whole))).text()
+  for name in names { expect told.contains(name) }
+  for name in ["Table one", "Rank", "*Provisional"] {
+    expect told.contains(name) == whole.contains(name)
+  }
+}
+
+test "so is a column that repeats another, has no heading, or has populations beside percentages" {
+  (text, note) = each(
+    ("City,Thefts,Thefts | York,4,4", "Left out “Thefts”."),
+    ("City,Thefts, | York,4,5", "Left out a column with no heading."),
+    ("Year,Jobless (%),Population | 2024,4,9000", "Left out “Population”."),
+  )
+  expect draw_up(Request(sheet_of(text))).text().contains(note)
+}
