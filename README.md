@@ -16,14 +16,13 @@ stet release                       # writes the site to site/dist
 
 ## Questions for the owner
 
-- **Should the brief say what was left out of a paste?** Today only the paste box does. A row called "Latest", a column called "Total population", or a starred last line with no figure is named there and then forgotten, so a record or a ranking can be confirmed without it.
-- **Should the reporter choose the decimal mark?** Today one figure such as "1,23" makes every comma a decimal mark, and the paste box says so.
 - **Is rounding too kind to small sizes?** Today a rise of half a point confirms "rose 1 point", and "rose 1.0 points" too.
 
 ## What the owner has settled
 
 - **The reporter approves,** and only a claim that checks out. There are no accounts, so a link doesn't show who approved it.
 - **A bare "has the most" is rejected if it reverses per person,** until it says "in total", and then the brief carries a warning.
+- **The reporter doesn't choose the decimal mark.** One figure such as "1,23" makes every comma a decimal mark, and the form and the brief say so.
 - **A link is a copy,** so a later edit doesn't reach one that's been sent.
 
 ## The rules that it keeps
@@ -125,6 +124,7 @@ The limit is that the page goes by keywords, and doesn't know what the other wor
 - The brief uses the page's wording of a claim and not the reporter's, so it says only what was checked. Claims are read in English.
 - An approval is also withdrawn by a change to the units, to what's measured, or to the rivals or years that it's compared with. Rewording or removing a claim drops it. A claim that's reworded to say what another says is removed.
 - A paste is refused if a label may be a period that's written another way, as "Q1 2019 (est)", "Est. 2019" and "Dec-19" may. That's any label with a year or a two-digit number in it, unless it's a population, a rate "per 10,000", or about a period that has its own row, as in "Change since 2019". Any other row that's neither a period nor a population is left out, and is named before the table is used.
+- The request keeps the names of what its paste left out, titles and footnotes too, and whether commas were read as decimal marks. A new paste replaces these notes. They change no verdict or approval, and don't stop the brief being sent. A request that was saved before they were kept has none.
 - A table has one kind of figure. A series is marked as percentages by a "%" in its heading or in any of its cells. One in the corner heading marks them all, as does one over a single column of figures. In a heading, a "%" after a number, as in "Top 10%" or "Top 10 %", is only part of the name.
 - A paste is refused if some series are marked, and others that have figures aren't. Populations don't count, nor does anything that's left out. So beside percentages, an unmarked series of populations, with a figure for each year, is left out too.
 - A line that starts with a star is a footnote only if it's under the table and has no figure or "n/a" beside it. So "*York" is a place.

@@ -4,6 +4,7 @@ import unicode
 import ../rules/amount { Amount, Mark }
 import ../rules/period { Cadence, Period, Span }
 import ../rules/sheet { Cell, Series, Sheet, Units }
+import ../words/layout
 import ./population
 import ./rows { Unreadable }
 
@@ -27,14 +28,11 @@ pub fn read(text: Str) -> Pasted fails Unreadable {
   var table = upright(found.rows)
   figures = table.rows[1..].flat_map(row => row[1..].list())
   mark = decimal_mark(figures, found.has_semicolons)
-  sheet = fill_sheet(edit table, mark)
+  var sheet = fill_sheet(edit table, mark)
+  sheet.left_out = found.skipped + table.skipped
+  sheet.has_decimal_commas = mark == :comma
 
-  var notes = List<Text>()
-  for label in found.skipped + table.skipped { notes.push("Left out “{label}”.") }
-  if mark == :comma {
-    notes.push("Read commas as decimal marks, so 1,5 is one and a half.")
-  }
-
+  var notes = layout.paste_notes(sheet)
   if figures.any(figure => amount.is_rounded(figure, mark)) {
     notes.push("Rounded some figures to four decimal places.")
   }
@@ -125,8 +123,9 @@ fn undated(columns: [List<Text>]) -> Upright fails Unreadable {
   if amount.read(figures[0]) is not none { refuse(no_headings) }
 
   var table = [columns[0], [Text("")].list() + figures[1..].list()].list(), skipped = List<Text>()
-  for column in columns[1..] {
-    if column == figures { continue }
+  figures_at = columns[1..].find(figures)
+  for at, column in columns[1..] {
+    if at == figures_at { continue }
     if population.is_heading(column[0]) { table.push(column) } else { skipped.push(column[0]) }
   }
 

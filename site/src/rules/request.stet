@@ -151,7 +151,7 @@ pub fn Request.set_cell(edit self, spot: Spot, cell: Cell) {
 // Takes a fresh paste of the table, and keeps what the reporter had added to the old one. A claim
 // about years means nothing in a table of months, so a change of cadence drops the claims.
 pub fn Request.replace_table(edit self, take pasted: Sheet) {
-  claim @sheet.has_figures_of(old pasted)
+  claim @sheet.has_figures_of(old pasted) and @sheet.has_notes_of(old pasted)
   claim every after in @claims {
     if after.approval is :given(evidence) { is_current(evidence, @sheet) }
   }

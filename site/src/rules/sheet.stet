@@ -40,6 +40,9 @@ pub data Sheet {
   units: Units = Units {},
   // The units as the paste gave them, before the reporter filled any in.
   pasted_units: Units = Units {},
+  // The names of the rows and columns that the paste left out. No verdict depends on these two.
+  left_out: List<Text> = [],
+  has_decimal_commas: Bool = false,
 }
 
 pub Sheet is Json
@@ -119,17 +122,21 @@ pub spec fn Sheet.has_figures_of(self, other: Sheet) -> Bool {
   }
 }
 
+pub spec fn Sheet.has_notes_of(self, other: Sheet) -> Bool {
+  @left_out == other.left_out and @has_decimal_commas == other.has_decimal_commas
+}
+
 // Carries over what a reporter had filled in on the table that this one replaces.
 pub fn Sheet.inherit(edit self, earlier: Sheet) {
   // An old figure never fills a gap in the new table.
-  claim @has_figures_of(old self)
+  claim @has_figures_of(old self) and @has_notes_of(old self)
 
   // A table that shares no series with the old one is about something else.
   if not earlier.series.any((name, _) => @series.has(name)) { return }
 
   keeps_populations = not @gives_populations()
   for name, before in earlier.series {
-    invariant @has_figures_of(old self)
+    invariant @has_figures_of(old self) and @has_notes_of(old self)
 
     if edit @series.get(name) is some(series) {
       series.is_ranked = before.is_ranked

@@ -41,3 +41,5 @@
 .legend .end { margin-left: auto }
 .legend i { width: 0.8rem; height: 0.8rem; border: 1px solid; border-radius: 2px }
 .legend .used { color: var(--subject) }
+
+.paste-note { margin: 0.35rem 0 0; color: var(--doubt); font-size: 0.875rem; overflow-wrap: anywhere }

@@ -58,6 +58,7 @@ pub view Numbers(id: Int, sheet: Sheet, statement: Statement?) {
     if not @against.is_empty() { <span><i class="against"></i>"Contradicts it"</span> }
     <span class="end">"Click a figure to correct it"</span>
   </p>
+  for at, note in layout.paste_notes(sheet) key at { <p class="paste-note">{note}</p> }
 }
 
 fn contradicting(statement: Statement, sheet: Sheet) -> List<Spot> {

@@ -10,7 +10,8 @@ dd { margin: 0.1rem 0 0; overflow-wrap: anywhere }
 .paper .notes { margin-top: 0.5rem; padding-left: 0.75rem; border-left: 3px solid var(--border); white-space: pre-wrap }
 
 section { display: grid; grid-template-columns: minmax(0, 1fr); gap: 1.25rem; padding-top: 1rem; border-top: 2px solid var(--foreground) }
-.gaps { gap: 0.5rem }
+.gaps, .paste-notes { gap: 0.5rem }
+.paste-notes { overflow-wrap: anywhere }
 
 .statement, .refused { display: grid; grid-template-columns: minmax(0, 6fr) minmax(0, 5fr); align-items: start; gap: 1rem 2.5rem }
 .refused + .refused { padding-top: 1.25rem; border-top: 1px solid var(--border) }

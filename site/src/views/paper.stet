@@ -36,6 +36,12 @@ pub view Paper(brief: Brief, sheet: Sheet) {
         <p>{brief.gaps.join(" ")}</p>
       </section>
     }
+    if not brief.paste_notes.is_empty() {
+      <section class="paste-notes">
+        <h2 class="kicker">"How the table was read"</h2>
+        for at, note in brief.paste_notes key at { <p>{note}</p> }
+      </section>
+    }
   </article>
 }
 

@@ -19,6 +19,7 @@ pub data Brief {
   // The rest, so that the desk knows what the chart mustn't say.
   held_back: List<Item>,
   gaps: List<Text>,
+  paste_notes: List<Text>,
   // What has to be filled in before the brief can be sent.
   lacking: List<Text>,
 }
@@ -46,6 +47,11 @@ pub fn draw_up(request: Request) -> Brief {
     }
   }
 
+  // Every row or column that the paste left out is named.
+  claim every name in request.sheet.left_out {
+    name.is_empty() or result.paste_notes.has("Left out “{name}”.")
+  }
+
   (details, units, period) = (request.details, request.sheet.units, period_of(request))
   facts: List<(Text, Text)> = [
     ("Reporter", details.reporter),
@@ -68,6 +74,7 @@ pub fn draw_up(request: Request) -> Brief {
     statements: items(request.approved(), request).sorted_by(it => it.id != request.headline()?.id),
     held_back: items(request.claims.filter(entry => not request.is_approved(entry)), request),
     gaps: layout.gaps(request.sheet),
+    paste_notes: layout.paste_notes(request.sheet),
     lacking: lacking(request),
   }
 }
@@ -136,6 +143,10 @@ pub fn Brief.text(self) -> Text {
   }
 
   if not @gaps.is_empty() { parts.push("GAPS IN THE DATA\n{@gaps.join("\n")}") }
+  if not @paste_notes.is_empty() {
+    parts.push("HOW THE TABLE WAS READ\n{@paste_notes.join("\n")}")
+  }
+
   parts.join("\n\n")
 }
 
