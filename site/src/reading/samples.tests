@@ -12,3 +12,6 @@ pub const rising_thefts = "Year,York,Hull\n2019,300,200\n2020,450,210\n2021,400,
 
 pub const with_populations =
   "City,2023,2024,% change,Total population\nYork,90,100,11.1,1000000\nHull,15,20,33.3,50000"
+
+// It rises by half a point, and then by 1.6.
+pub const small_rises = "Year,Unemployment\n2022,3.5%\n2023,4.0%\n2024,5.6%"

@@ -1,6 +1,6 @@
 import test_tabs { BrowserTab, css }
 import ../helpers { enter, start_with }
-import ../reading/samples { jobless, prices, rising_thefts, thefts, with_populations }
+import ../reading/samples { jobless, prices, rising_thefts, small_rises, thefts, with_populations }
 
 with test_tabs
 
@@ -192,4 +192,17 @@ test "a column called Total population is ranked by" {
   expect verdict_on(tab, "York has the most") == "York ranked highest in 2024: Reverses per person"
   expect reason(tab)
     .ends_with("York (10.0 per 100,000 people) is beaten by Hull (40.0 per 100,000 people).")
+}
+
+test "a size that ends in a zero is tested to that place, and keeps it" {
+  tab = start_with(small_rises)
+  expect verdict_on(tab, "Unemployment rose 1.0 points in 2023")
+    == "Unemployment rose 1.0 percentage points between 2022 and 2023: Not so"
+  expect verdict_on(tab, "Unemployment rose 2.0 points in 2024")
+    == "Unemployment rose 2.0 percentage points between 2023 and 2024: Not so"
+  expect verdict_on(tab, "Unemployment rose 40.0% in 2024")
+    == "Unemployment rose 40.0% between 2023 and 2024: Checks out"
+  tab.click("Add claim")
+  tab.reload()
+  expect tab.texts(css(".claim.good h3")) == ["Unemployment rose 40.0% between 2023 and 2024"]
 }
