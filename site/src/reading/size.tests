@@ -1,5 +1,6 @@
 import ../rules/amount { Amount }
 import ../rules/helpers { between, sheet_of }
+import ../rules/judge { judge }
 import ../rules/sheet { Sheet, Units }
 import ../rules/statement { Hedge, Scale, Stated }
 import ../words/sentence
@@ -249,4 +250,48 @@ test "the same words are a level after to, from or at, and a size after by" {
     for lead in ["to", "from", "at"] { expect heard("rose {lead} {words} {size}") is none }
     if not words.contains("average") { expect heard("rose by {words} {size}") is not none }
   }
+}
+
+// `digits` with a point put before the last few.
+fn with_places(digits: Int, places: Int) -> Text {
+  if places == 0 { return "{digits}" }
+  "{digits / 10.pow(places)}.{(digits % 10.pow(places)).zero_pad(places)}"
+}
+
+test "a size checks out just if the change rounds to it at the last place that was typed" (
+  pick: u8,
+  miss: i8,
+) {
+  // The figures start from a million, so a change of 1% is 10,000.
+  (unit, shift) = each(("%", 4), (" points", 0), ("pp", 0), ("", 0), (" basis points", -2))
+  places = each(0..=6)
+  digits = (Int(pick) + 1) * each(1, 10, 1000)
+
+  // Whole basis points have no decimal place, and are as many points.
+  if shift < 0 and places == 0 { return }
+
+  // The last place and the change are in ten-thousandths, and it's off by up to nine tenths of one.
+  step = 10.pow(max(4 + shift - places, 0))
+  change = digits * step + Int(miss) % 10 * step / 10
+  sheet = sheet_of("Year,A | 2023,1000000% | 2024,{with_places(10_000_000_000 + change, 4)}%")
+  size = with_places(digits, places)
+  found = headline.read("A rose by {size}{unit}", sheet) catch _ {
+    expect places - min(shift, 0) > 4
+    return
+  }
+
+  expect (judge(found.statement, sheet) == :confirmed)
+    == (-step <= 2 * (change - digits * step) < step)
+
+  wording = sentence.write(found.statement, sheet)
+  expect shift < 0 or wording.replace(",", "").starts_with("A rose {size}")
+  expect headline.read(wording, sheet).statement == found.statement
+}
+
+test "a size's zeros are kept, unless it's in thousands or millions" {
+  expect heard("rose by £2.50") == "rose by 2.50"
+  expect heard("rose about 2.50%") == "rose roughly 2.50%"
+  expect heard("rose 50.0 bps") == "rose 0.500 percentage points"
+  expect heard("rose by 2.50 million") == "rose by 2,500,000"
+  expect heard("rose by 1.000000 thousand") == "rose by 1,000"
 }
