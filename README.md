@@ -100,7 +100,7 @@ The limit is that the page goes by keywords, and doesn't know what the other wor
 | A claim that says | Holds if |
 |-|-|
 | doubled, tripled, quadrupled, halved | it changed at least that much. Over a tenth more gets a caution |
-| rose 12%, fell 2 points, rose by 300 | the change rounds to that, at its last decimal place that isn't a zero |
+| rose 12%, fell 2 points, rose by 300 | the change rounds to that, at the last decimal place that was typed. So "1.0" and "2.50" keep their zeros, but "2.50 million" is 2,500,000, unless millions are the table's units |
 | half a point, a quarter point, 5pp, 50 basis points | it changed by 0.5, 0.25, 5 or 0.5 percentage points. A third of a point is 0.3333 |
 | a tenth, two thirds | it changed by that percent, to the nearest whole one. That goes for halves, thirds, quarters, fifths and tenths, but "fell by half" is halved |
 | nearly, roughly | it's at most a tenth short, or within a tenth either way. A change that rounds to it is roughly it too |
@@ -113,6 +113,7 @@ The limit is that the page goes by keywords, and doesn't know what the other wor
 | joint, matched | it ties for the lead. Without one of these words, a tie is rejected |
 
 - A size takes only the unit and the hedge that are beside it. "Half a percent" is 0.5%, and "half a million" is 500,000. A size with no unit is in the table's own, which for percentages are points. A level, such as "rose to 6%" or "to a rate of 6%", is refused.
+- A size with more than four decimal places is refused, since it couldn't be tested to the last. Basis points count as points, so "50.0 basis points" is 0.500.
 - A size that could be on either scale, such as "2% points to a slump" or "2% (in percentage points)", is refused.
 - The tenth that "nearly" and "roughly" allow is a tenth of the change, so 100 has nearly tripled at 280.
 - A claim with no dates covers the stated period, or its end.

@@ -62,6 +62,7 @@ pub fn read(text: Str, sheet: Sheet) -> Heard fails Unclear {
 spec fn gives(part: Part, stated: Stated) -> Bool {
   part.meaning is :size(quantity)
     and quantity.amount == stated.amount
+    and quantity.min_decimals == stated.min_decimals
     and quantity.scale == stated.scale
 }
 
@@ -230,7 +231,12 @@ fn size_of(said: Phrase, sheet: Sheet) -> Stated? fails Unclear {
   if quantity.amount <= 0 { unclear("The size of a change has to be above zero.") }
   if not figures.is_empty() and said.has_any("less under fewer") { unclear(no_upper_bound) }
   need_unit_beside(quantity, said, sheet)
-  Stated { hedge: hedge_of(said, at), amount: quantity.amount, scale: quantity.scale }
+  Stated {
+    hedge: hedge_of(said, at),
+    amount: quantity.amount,
+    scale: quantity.scale,
+    min_decimals: quantity.min_decimals,
+  }
 }
 
 // A unit that's elsewhere in the claim may belong to the size or not, and a guess could take points

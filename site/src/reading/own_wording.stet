@@ -1,7 +1,7 @@
 // Recognizes a claim that's typed in the page's own wording. Keywords can't, since a name or a unit
 // may be one too, as in "Low hit a record high". So each claim that the text could be is written
 // out, and compared with it.
-import ../rules/amount { Amount }
+import ../rules/amount { Amount, Places }
 import ../rules/period { Cadence, Period }
 import ../rules/sheet { Sheet }
 import ../rules/statement {
@@ -28,7 +28,7 @@ fn guesses(words: [Text], sheet: Sheet) -> List<Check> {
     sheet.stated.last
   }
 
-  numbers = Set.of(words.filter_map(word => amount.read(word.cut('-').0))).keys()
+  numbers = Set.of(words.filter_map(word => number_in(word.cut('-').0))).keys()
   from = last_date(words.first_items(max(words.size - width - 1, 0)), width, sheet.cadence)
 
   var checks = List<Check>()
@@ -38,7 +38,7 @@ fn guesses(words: [Text], sheet: Sheet) -> List<Check> {
       checks.extend(Basis.all.map(basis => Check.rank(at, basis, lead)))
       if not sheet.is_dated() { continue }
       checks.push(:record(at, :ever, lead))
-      for number in numbers {
+      for (number, _) in numbers {
         count = number.units / amount.one
         for periods in [count, count * sheet.cadence.per_year] {
           checks.push(:record(at, :last(Length.of(periods) else continue), lead))
@@ -54,11 +54,17 @@ fn guesses(words: [Text], sheet: Sheet) -> List<Check> {
   checks
 }
 
+// A number, and the `min_decimals` that it was written with.
+fn number_in(word: Str) -> (Amount, Places)? {
+  number = try amount.read(word)
+  (number, try amount.padding(number, amount.places_in(word)))
+}
+
 fn last_date(words: [Text], width: Size, cadence: Cadence) -> Period? {
   cadence.read(words.last_items(width).join(" "))
 }
 
-fn changes(interval: Interval, direction: Direction, numbers: [Amount]) -> List<Check> {
+fn changes(interval: Interval, direction: Direction, numbers: [(Amount, Places)]) -> List<Check> {
   var checks: List<Check> = [:change(interval, direction, none), :streak(interval, direction)]
   for is_joint in [false, true] {
     checks.push(:fastest(interval, Lead { direction, is_joint }))
@@ -69,10 +75,15 @@ fn changes(interval: Interval, direction: Direction, numbers: [Amount]) -> List<
       if multiple.direction == direction { checks.push(:multiple(interval, hedge, multiple)) }
     }
 
-    for number in numbers {
+    for (number, min_decimals) in numbers {
       if number <= 0 { continue }
       for scale in Scale.all {
-        checks.push(:change(interval, direction, Stated { hedge, amount: number, scale }))
+        checks.push(:change(interval, direction, Stated {
+          hedge,
+          amount: number,
+          scale,
+          min_decimals,
+        }))
       }
     }
   }

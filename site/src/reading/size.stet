@@ -1,5 +1,5 @@
 // Reads how large a change is said to be. A size takes only the unit that's beside it.
-import ../rules/amount { Amount, one }
+import ../rules/amount { Amount, Places, one }
 import ../rules/statement { Scale }
 import ./phrase { Unclear, unclear }
 
@@ -7,13 +7,14 @@ import ./phrase { Unclear, unclear }
 // by `half` is a halving.
 pub type Form = bare | with_unit | fraction | half
 
-pub data Quantity { amount: Amount, scale: Scale, form: Form }
+pub data Quantity { amount: Amount, scale: Scale, form: Form, min_decimals: Places = 0 }
 
 // What some words come to, and how many they are. A fraction such as "a sixth" has no quantity.
 pub data Found { quantity: Quantity?, used: Int }
 
-// top / bottom, in an Amount's units. `parts` is the denominator of a fraction that's by itself.
-data Count { top: i128, bottom: Int = 1, parts: Int? = none, used: Int }
+// top / bottom, in an Amount's units. `parts` is the denominator of a fraction that's by itself,
+// and `places` are the decimal places that were typed.
+data Count { top: i128, bottom: Int = 1, parts: Int? = none, places: Int = 0, used: Int }
 
 // `per` of these make one of the scale.
 pub data Unit { scale: Scale, per: Int = 1, used: Int = 1 }
@@ -34,17 +35,30 @@ pub fn read(words: [Text], label: Str) -> Found? fails Unclear {
     count = Count {
       top: count.top * 2 + count.bottom * one,
       bottom: count.bottom * 2,
+      places: count.places,
       used: count.used + 3,
     }
   }
 
-  quantity = Quantity {
-    amount: rounded(count.top * (times else 1), count.bottom * per),
-    scale,
-    form: if unit is none { :bare } else { :with_unit },
+  // "2.0 million" is a whole number, and a tenth of a basis point is a point's third place.
+  places = if times is not none or count.places == 0 {
+    0
+  } else if per == 100 {
+    count.places + 2
+  } else {
+    count.places
   }
 
-  Found { quantity, used: count.used }
+  size = rounded(count.top * (times else 1), count.bottom * per)
+  form: Form = if unit is none { :bare } else { :with_unit }
+  Found { quantity: to_places(size, places, scale, form), used: count.used }
+}
+
+// To round a size with more places would test it less closely than it was typed.
+fn to_places(size: Amount, places: Int, scale: Scale, form: Form) -> Quantity fails Unclear {
+  min_decimals =
+    amount.padding(size, places) else unclear("A size can be checked only to four decimal places.")
+  Quantity { amount: size, scale, form, min_decimals }
 }
 
 fn without_unit(first: Str, count: Count) -> Found? fails Unclear {
@@ -56,7 +70,7 @@ fn without_unit(first: Str, count: Count) -> Found? fails Unclear {
     }
     some(_) => none
     none if first is "a" | "an" => return none
-    none => Quantity { amount: rounded(count.top, count.bottom), scale: :units, form: :bare }
+    none => to_places(rounded(count.top, count.bottom), count.places, :units, :bare)
   }
 
   Found { quantity, used: count.used }
@@ -86,17 +100,18 @@ fn past_link(words: [Text], count: Count) -> Int {
 fn number_at(words: [Text]) -> Count? {
   first = try words.first()
   if first is "a" | "an" { return Count { top: one, used: 1 } }
-  whole = i128((try number(first)).units)
+  (whole, places) = (i128((try number(first)).units), amount.places_in(first))
   start = if words.get(1) == "and" { 2 } else { 1 }
   if fraction_at(words[start..]) is some(part) and (start == 2 or words[1].has('/')) {
     return Count {
       top: whole * part.bottom + part.top,
       bottom: part.bottom,
+      places,
       used: start + part.used,
     }
   }
 
-  Count { top: whole, used: 1 }
+  Count { top: whole, places, used: 1 }
 }
 
 // Reads "two thirds", "a tenth", "3/4" or "half".

@@ -3,6 +3,8 @@ import unicode
 
 pub const places = 4
 
+pub type Places = Int where 0 <= it <= places
+
 // The number of an Amount's units that make 1.
 pub const one = 10_000
 
@@ -85,9 +87,18 @@ pub fn decimals(amount: Amount) -> Int {
   if units % 10 == 0 { 3 } else { 4 }
 }
 
-// What a 1 in this amount's last decimal place is worth, in units.
-pub fn last_place(amount: Amount) -> Int {
-  match decimals(amount) {
+// How many decimal places a number is written with, zeros and all.
+pub fn places_in(text: Str) -> Int { (without_symbols(text).1.cut('.').1 else "").size }
+
+// The `min_decimals` that writes an amount with that many places. It's 0 if no zeros are needed, so
+// that sizes which read the same are equal, and none if an amount can't have so many.
+pub fn padding(amount: Amount, written: Int) -> Places? {
+  if written > decimals(amount) { Places.of(written) } else { 0 }
+}
+
+// What a 1 is worth, in units, in the last decimal place that `write` gives.
+pub fn last_place(amount: Amount, min_decimals: Places) -> Int {
+  match max(decimals(amount), min_decimals) {
     0 => 10_000
     1 => 1000
     2 => 100

@@ -1,6 +1,6 @@
 // Whether a figure rose or fell as it's said to have. Each entry here is a figure whose base is an
 // earlier one.
-import ./amount { Amount, one }
+import ./amount { one }
 import ./evidence { Entry }
 import ./sheet { Kind }
 import ./statement { Direction, Hedge, Multiple, Scale, Stated }
@@ -54,22 +54,22 @@ fn fault_of_percentages(entry: Entry, direction: Direction, stated: Stated) -> F
 // This is none for a percentage of a figure that isn't above zero.
 fn is_size(entry: Entry, direction: Direction, stated: Stated) -> Bool? {
   distance = i128(try moved(entry, direction))
-  if stated.scale != :percent { return fits(distance, 1, stated.hedge, stated.amount) }
+  if stated.scale != :percent { return fits(distance, 1, stated) }
   start = (try (try entry.base).amount).units
   if start > 0 {
-    fits(distance * 100 * one, start, stated.hedge, stated.amount)
+    fits(distance * 100 * one, start, stated)
   } else {
     none
   }
 }
 
-// Whether top / bottom, in an Amount's units, can fairly be called `amount`. A plain amount has to
+// Whether top / bottom, in an Amount's units, can fairly be called this size. A plain one has to
 // be right to its last decimal place, and "about" and "nearly" allow a tenth of it.
-pub fn fits(top: i128, bottom: Int, hedge: Hedge, stated: Amount) -> Bool {
-  target = i128(stated.units) * bottom
-  last_place = i128(amount.last_place(stated)) * bottom
+pub fn fits(top: i128, bottom: Int, stated: Stated) -> Bool {
+  target = i128(stated.amount.units) * bottom
+  last_place = i128(amount.last_place(stated.amount, stated.min_decimals)) * bottom
   rounds_to_it = -last_place <= 2 * (top - target) < last_place
-  match hedge {
+  match stated.hedge {
     :plain => rounds_to_it
     :about => rounds_to_it or 9 * target <= 10 * top <= 11 * target
     :nearly => 9 * target <= 10 * top and top < target

@@ -21,20 +21,21 @@ spec fn distance(figures: Ends, direction: Direction) -> Int {
   if direction == :up { figures.later - figures.earlier } else { figures.earlier - figures.later }
 }
 
-// What a 1 is worth in the last decimal place that isn't a zero.
-spec fn precision(size: Int) -> Int {
-  if size % 10 != 0 { return 1 }
-  if size % 100 != 0 { return 10 }
-  if size % 1000 != 0 { return 100 }
-  if size % 10_000 != 0 { 1000 } else { 10_000 }
+// What a 1 is worth in a size's last decimal place, which may be a zero that was typed.
+spec fn precision(size: Stated) -> Int {
+  (units, typed) = (size.amount.units, size.min_decimals)
+  if units % 10 != 0 or typed == 4 { return 1 }
+  if units % 100 != 0 or typed == 3 { return 10 }
+  if units % 1000 != 0 or typed == 2 { return 100 }
+  if units % 10_000 != 0 or typed == 1 { 1000 } else { 10_000 }
 }
 
 // Whether top / bottom may be called this size.
-spec fn is_fair(top: Int, bottom: Int, hedge: Hedge, size: Int) -> Bool {
-  said = size * bottom
+spec fn is_fair(top: Int, bottom: Int, size: Stated) -> Bool {
+  said = size.amount.units * bottom
   step = precision(size) * bottom
   rounds_to_it = 2 * said - step <= 2 * top < 2 * said + step
-  match hedge {
+  match size.hedge {
     :plain => rounds_to_it
     :about => rounds_to_it or 10 * (top - said).abs() <= said
     :nearly => 0 < 10 * (said - top) <= said
@@ -49,9 +50,9 @@ spec fn moved_by(figures: Ends, direction: Direction, size: Stated, scale: Scale
   moved > 0
     and if scale == :percent {
       figures.earlier > 0
-        and is_fair(moved * 1_000_000, figures.earlier, size.hedge, size.amount.units)
+        and is_fair(moved * 1_000_000, figures.earlier, size)
     } else {
-      is_fair(moved, 1, size.hedge, size.amount.units)
+      is_fair(moved, 1, size)
     }
 }
 

@@ -1,6 +1,6 @@
 // What a reporter can claim. The page calls these claims, but in Stet that word is taken.
 import json { Json }
-import ./amount { Amount }
+import ./amount { Amount, Places }
 import ./period { Period, max_periods }
 
 pub data Statement { series: Text, check: Check }
@@ -33,8 +33,8 @@ pub table Hedge | words: Str {
 // From 4% to 6% is 50 `percent`, and 2 `points`. `units` are the table's own.
 pub type Scale = percent | points | units
 
-// How large a change is said to be, as in "nearly 12%".
-pub data Stated { hedge: Hedge, amount: Amount, scale: Scale } where amount > 0
+// How large a change is said to be, as in "nearly 12%". `min_decimals` keeps the zero of "2.50".
+pub data Stated { hedge: Hedge, amount: Amount, scale: Scale, min_decimals: Places = 0 } where amount > 0
 
 pub table Multiple | direction: Direction | percent: Amount {
   doubled          | :up                  | 100

@@ -61,8 +61,8 @@ fn Style.hides_a_miss(self, entry: Entry, size: Stated?) -> Bool {
   shown = amount.read(@percent(entry) else "") else return false
   exact = (i128(growth.top) - growth.bottom).abs() * 100 * one
   stated.scale == :percent
-    and change.fits(exact, growth.bottom, stated.hedge, stated.amount)
-      != change.fits(shown.units, 1, stated.hedge, stated.amount)
+    and change.fits(exact, growth.bottom, stated)
+      != change.fits(shown.units, 1, stated)
 }
 
 pub fn Style.figure(self, figure: Amount?) -> Text {
