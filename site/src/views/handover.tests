@@ -161,3 +161,19 @@ test "they say so of a column too, and if commas were read as decimal marks" {
   tab.click("Brief for the desk")
   expect tab.is_visible(note)
 }
+
+test "a size that holds only by generous rounding has the real change beside it, in the brief too" {
+  said = "Unemployment rose 1 percentage point between 2022 and 2023"
+  caution = "This holds only by rounding. The change is 0.5 percentage points."
+  tab = start_with(samples.small_rises)
+  enter(tab, "Source", "ONS")
+  add_claim(tab, "Unemployment rose 14% in 2023")
+  expect tab.count(css(".claim.good")) == 1 and not tab.screen().contains("rounding")
+  add_claim(tab, "Unemployment rose 1 point in 2023")
+  expect tab.is_visible(caution)
+  tab.click("Approve: {said}")
+  tab.click("Brief for the desk")
+  expect tab.texts(css(".headline .cautions li")) == [caution]
+  tab.click("Copy as text")
+  expect (tab.copied() else "").contains("Careful: {caution}")
+}
