@@ -1,5 +1,6 @@
+import ../rules/amount { Amount }
 import ../rules/helpers { about, between, highest, sheet_of }
-import ../rules/statement { Check, Stated }
+import ../rules/statement { Check, Hedge, Scale, Stated }
 import ./finding
 
 fn cautions(text: Str, check: Check) -> List<Text> {
@@ -58,4 +59,28 @@ test "a ranking says how it would look another way, and who's left out" {
     "Year,A,B | 2020,100,1000 | 2021,150,1200",
     :fastest(between(2020, 2021), highest),
   ) == ["That's in proportion. B had the largest rise, at 200 against 50."]
+}
+
+test "a size that's over a tenth from the real change is cautioned, unless it's only a floor" (
+  pick: u8,
+  miss: i8,
+) {
+  (hedge, scale, place) = (each(Hedge.all), each(Scale.percent, Scale.points), each(10_000, 100))
+  size = (Int(pick) % 7 + 1) * place
+  real = size + Int(miss) * place / 200
+  stated = Stated { hedge, amount: Amount.units(size), scale }
+
+  // From 100, a change is the same in percent as in points.
+  sheet = sheet_of("Year,A | 2020,100% | 2021,{amount.write(Amount.units(1_000_000 - real))}%")
+  found = finding.find(about("A", :change(between(2020, 2021), :down, stated)), sheet)
+  caution = found.cautions.first_where(it => it.contains("rounding"))
+  is_far = 10 * (real - size).abs() > size
+  expect (caution is not none)
+    == (found.verdict == :confirmed and is_far and hedge is not :at_least | :more_than)
+
+  // What it gives is nearer to the real change than the size was, and shows why it's cautioned.
+  figure =
+    (caution else return).words().list().filter_map(word => amount.read(word.trim_suffix(".")))[0]
+  expect (figure.units - real).abs() < (size - real).abs()
+    and 10 * (figure.units - size).abs() > size
 }
