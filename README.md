@@ -14,10 +14,6 @@ stet test --thorough --scripts     # needs Node 22.15 and Chromium
 stet release                       # writes the site to site/dist
 ```
 
-## Questions for the owner
-
-- **Is rounding too kind to small sizes?** Today a rise of half a point confirms "rose 1 point", and "rose 1.0 points" too.
-
 ## What the owner has settled
 
 - **The reporter approves,** and only a claim that checks out. There are no accounts, so a link doesn't show who approved it.
@@ -101,6 +97,7 @@ The limit is that the page goes by keywords, and doesn't know what the other wor
 |-|-|
 | doubled, tripled, quadrupled, halved | it changed at least that much. Over a tenth more gets a caution |
 | rose 12%, fell 2 points, rose by 300 | the change rounds to that, at the last decimal place that was typed. So "1.0" and "2.50" keep their zeros, but "2.50 million" is 2,500,000, unless millions are the table's units |
+| rose 1 point, when it rose by half of one | it does hold. But where a size holds only by rounding, and the real change is over a tenth of it away, a caution gives the real change |
 | half a point, a quarter point, 5pp, 50 basis points | it changed by 0.5, 0.25, 5 or 0.5 percentage points. A third of a point is 0.3333 |
 | a tenth, two thirds | it changed by that percent, to the nearest whole one. That goes for halves, thirds, quarters, fifths and tenths, but "fell by half" is halved |
 | nearly, roughly | it's at most a tenth short, or within a tenth either way. A change that rounds to it is roughly it too |

@@ -51,16 +51,29 @@ fn fault_of_percentages(entry: Entry, direction: Direction, stated: Stated) -> F
   if other == :points { :points_called_percent } else { :percent_called_points }
 }
 
-// This is none for a percentage of a figure that isn't above zero.
 fn is_size(entry: Entry, direction: Direction, stated: Stated) -> Bool? {
+  (top, bottom) = try real_size(entry, direction, stated.scale)
+  fits(top, bottom, stated)
+}
+
+// Whether the size holds only by rounding, and the real change is over a tenth of it away.
+pub fn is_stretched(entry: Entry, direction: Direction, stated: Stated) -> Bool {
+  (top, bottom) = real_size(entry, direction, stated.scale) else return false
+  fits_loosely(top, bottom, stated)
+}
+
+// The change on a scale, as top / bottom. It's none for a percentage of a figure that isn't above
+// zero.
+fn real_size(entry: Entry, direction: Direction, scale: Scale) -> (i128, Int)? {
   distance = i128(try moved(entry, direction))
-  if stated.scale != :percent { return fits(distance, 1, stated) }
+  if scale != :percent { return (distance, 1) }
   start = (try (try entry.base).amount).units
-  if start > 0 {
-    fits(distance * 100 * one, start, stated)
-  } else {
-    none
-  }
+  if start > 0 { (distance * 100 * one, start) } else { none }
+}
+
+pub fn fits_loosely(top: i128, bottom: Int, stated: Stated) -> Bool {
+  target = i128(stated.amount.units) * bottom
+  stated.hedge is :plain | :about and fits(top, bottom, stated) and 10 * (top - target).abs() > target
 }
 
 // Whether top / bottom, in an Amount's units, can fairly be called this size. A plain one has to

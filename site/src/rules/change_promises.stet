@@ -140,6 +140,32 @@ pub proof fn no_size_is_blown_up(
   }
 }
 
+// A confirmed size is called stretched, which gets it a caution, exactly when the real change is
+// over a tenth of it away. "At least" and "more than" don't hold by rounding.
+pub proof fn a_stretched_size_is_noticed(
+  sheet: Sheet,
+  name: Text,
+  interval: Interval,
+  direction: Direction,
+  size: Stated,
+) {
+  spec statement = Statement { series: name, check: :change(interval, direction, size) }
+  claim if judge(statement, sheet) == :confirmed {
+    ends(sheet, name, interval.from, interval.to) is some(figures)
+      and change.is_stretched(gather(statement, sheet).subject, direction, size)
+        == (size.hedge is not :at_least | :more_than and is_far(figures, direction, size))
+  }
+}
+
+spec fn is_far(figures: Ends, direction: Direction, size: Stated) -> Bool {
+  (moved, said) = (distance(figures, direction), size.amount.units)
+  if size.scale == :percent {
+    10 * (moved * 1_000_000 - said * figures.earlier).abs() > said * figures.earlier
+  } else {
+    10 * (moved - said).abs() > said
+  }
+}
+
 // Doubled, tripled, quadrupled and halved, with each hedge. A tenth is of the change and not of the
 // figure, so 100 has nearly tripled from 280, and nearly halved from 55.
 pub proof fn a_multiple_is_that_many_times(

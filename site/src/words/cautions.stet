@@ -5,7 +5,9 @@ import ../rules/evidence { Entry, gather, level, rivals }
 import ../rules/judge { judge }
 import ../rules/rewording
 import ../rules/sheet { Sheet }
-import ../rules/statement { Basis, Direction, Hedge, Interval, Lead, Multiple, Reach, Statement }
+import ../rules/statement {
+  Basis, Direction, Hedge, Interval, Lead, Multiple, Reach, Stated, Statement,
+}
 import ../rules/period { Period, Span }
 import ./figures { Style, listed }
 import ./reasons
@@ -17,6 +19,7 @@ pub fn for_confirmed(statement: Statement, style: Style, sheet: Sheet) -> List<T
   (name, subject) = (statement.series, gather(statement, sheet).subject)
   found: List<Text?> = match statement.check {
     :change(interval, direction, stated) => [
+      if stated is some(size) { stretched(subject, direction, size, style) } else { none },
       if stated?.scale == :percent { relative_change(subject, style) } else { none },
       gap_between(name, interval, sheet),
       flattering_start(name, interval, direction, sheet),
@@ -42,6 +45,12 @@ pub fn for_confirmed(statement: Statement, style: Style, sheet: Sheet) -> List<T
   }
 
   found.filter_map(caution => caution)
+}
+
+fn stretched(subject: Entry, direction: Direction, size: Stated, style: Style) -> Text? {
+  if not change.is_stretched(subject, direction, size) { return none }
+  real = if size.scale == :percent { style.percent(subject) } else { style.distance(subject) }
+  "This holds only by rounding. The change is {try real}."
 }
 
 fn relative_change(subject: Entry, style: Style) -> Text? {

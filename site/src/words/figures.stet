@@ -54,15 +54,16 @@ fn Style.hides_a_difference(self, entries: [Entry]) -> Bool {
   )
 }
 
-// So would "up 100.0%, which hasn't doubled".
+// So would "up 100.0%, which hasn't doubled", or a caution that 0.1% is really 0.1%.
 fn Style.hides_a_miss(self, entry: Entry, size: Stated?) -> Bool {
   stated = size else return false
   growth = score(entry) else return false
   shown = amount.read(@percent(entry) else "") else return false
   exact = (i128(growth.top) - growth.bottom).abs() * 100 * one
   stated.scale == :percent
-    and change.fits(exact, growth.bottom, stated)
-      != change.fits(shown.units, 1, stated)
+    and (change.fits(exact, growth.bottom, stated) != change.fits(shown.units, 1, stated)
+      or change.fits_loosely(exact, growth.bottom, stated)
+        != change.fits_loosely(shown.units, 1, stated))
 }
 
 pub fn Style.figure(self, figure: Amount?) -> Text {

@@ -47,7 +47,8 @@ fn size_of(stated: Stated, units: Units) -> Text {
     result.ends_with(" percentage point") or result.ends_with(" percentage points")
   }
 
-  (hedge, number) = (stated.hedge.words, amount.write(stated.amount, min_decimals: stated.min_decimals))
+  (hedge, number) =
+    (stated.hedge.words, amount.write(stated.amount, min_decimals: stated.min_decimals))
   if stated.scale == :percent { return "{hedge}{number}%" }
   if stated.scale == :points or units.kind == :percentage {
     return "{hedge}{figures.points(number)}"
