@@ -46,6 +46,21 @@ stet release                       # writes the site to site/dist
 - Checked on every claim, once it's split into words: a size isn't a percent if a word for points is in it or next after it, and isn't points if those words say only percent. Otherwise it's refused. It's proved that every size of a rise or fall has passed that check, unless the claim is letter for letter the page's own wording. The page is proved to write a percent size with "%", and one in points with "percentage points".
 - Only tested: splitting a claim into words, taking out the table's names, finding where a size ends, that "by half" becomes "halved", putting the size into the page's sentence, and that fair wordings aren't refused. So is refusing a misspelled unit. That covers a word one slip from "percent" or "point", and in a table of percentages any unknown word after a bare number. Any other is named as not checked, and the size is read without it.
 
+**A paste never turns a series into percentages because of a mark on another series.**
+
+- Proved: given which series are marked, if any is, the paste is refused or keeps no unmarked series that has figures.
+- Only tested: finding the marks, setting the kind of figure from them, that a table of one kind isn't refused, and that a new paste of other series doesn't keep the old one's "%".
+
+**Every row or column that a paste left out is named in the brief.**
+
+- Proved: what the brief is given to draw names each one that the table recorded, however many there are. A new paste's record replaces the old one's.
+- Only tested: that the paste records them all, the note for a column with no heading, and that the form, the brief, its text, its link and its print show them.
+
+**A size is tested to the last decimal place that was typed.**
+
+- Proved: once a size has been read with its decimal places, it's judged to the last of them. It's picked out for a caution about rounding exactly when it's confirmed, isn't "at least" or "more than", and is over a tenth from the real change.
+- Only tested: counting the places that were typed, writing their zeros back, and writing and showing the caution. Generated sizes with up to six places are followed from their words to their verdict.
+
 These verdicts are proved, against the table's own figures and with the meanings [below](#what-the-words-mean):
 
 | | |
@@ -66,7 +81,7 @@ Two rules about typed claims are only tested, on generated wordings and tables:
 - **A size or a date is tested as it was typed,** or the claim is refused, or those words are named as not checked.
 - **The page's own wording of a claim, typed back in, is read as that claim,** with no words left unchecked.
 
-The rest is only tested too: reading tables, populations and claims, when a shared record holds, cautions, charts, links and saving. No proof says that the page never panics.
+The rest is only tested too: reading tables, populations and claims, when a shared record holds, the other cautions, charts, links and saving. No proof says that the page never panics.
 
 ## Claims that are refused
 
