@@ -8,6 +8,9 @@ import ./terms { is_one_of }
 const date_leads =
   "in since from between and to on during for of until through throughout before after"
 
+// As in "by the end of 2022" and "by mid-2022".
+const parts_of_a_date = "the of year start beginning middle end early mid late"
+
 // Each `take_` function reads from the word at `at`, and returns how many words it used.
 pub fn take_period(edit said: Phrase, at: Int, sheet: Sheet) -> Int? fails Unclear {
   (span, count) = try (written_date(said, at, sheet)
@@ -20,7 +23,7 @@ pub fn take_period(edit said: Phrase, at: Int, sheet: Sheet) -> Int? fails Uncle
   } else {
     said.is_range =
       span.first < span.last or said.from is not none and before is "and" | "to" | "until"
-    said.is_by_then = said.before_any(at, "the end of year") == "by"
+    said.is_by_then = said.before_any(said.hedge_before(at).1, parts_of_a_date) == "by"
     note_time(edit said, :to(span.last), at, count)
   }
 

@@ -182,6 +182,9 @@ test "any change by a date starts with the stated period, unless it gives a star
     ("Rain # by {date}", first, at),
     ("By {date}, rain #", first, at),
     ("Rain # by the end of {date}", first, at),
+    ("Rain # by the start of {date}", first, at),
+    ("Rain # by late {date}", first, at),
+    ("Rain # by about {date}", first, at),
     ("Rain # by this {cadence.noun}", first, last),
     ("Rain # by last {cadence.noun}", first, last),
     ("Rain # from {cadence.label(at - 3)} by {date}", at - 3, at),
