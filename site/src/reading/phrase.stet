@@ -272,9 +272,7 @@ pub fn Phrase.before_any(self, at: Int, skipped: Str) -> Text {
 }
 
 // The word before this one, as "since" is in "since at least 2019".
-pub fn Phrase.before(self, at: Int) -> Text {
-  @before_any(at, "at-least")
-}
+pub fn Phrase.before(self, at: Int) -> Text { @before_any(at, "at-least") }
 
 // The page doesn't read these, so a number that's joined to one isn't the whole of it.
 const large_numbers =

@@ -9,8 +9,10 @@ pub const low = "lowest low least fewest bottom smallest"
 pub const fastest = "fastest quickest"
 pub const streak = "every each straight consecutive running row"
 pub const record = "record records ever never-been time peak"
+
 pub const reaching =
   "hit hits hitting reached reaches reaching set sets matched matches equaled equalled at to"
+
 pub const joint = "joint jointly tied ties equal equals equaled equalled matched matches"
 pub const in_total = "total overall"
 

@@ -73,7 +73,9 @@ fn real_size(entry: Entry, direction: Direction, scale: Scale) -> (i128, Int)? {
 
 pub fn fits_loosely(top: i128, bottom: Int, stated: Stated) -> Bool {
   target = i128(stated.amount.units) * bottom
-  stated.hedge is :plain | :about and fits(top, bottom, stated) and 10 * (top - target).abs() > target
+  stated.hedge is :plain | :about
+    and fits(top, bottom, stated)
+    and 10 * (top - target).abs() > target
 }
 
 // Whether top / bottom, in an Amount's units, can fairly be called this size. A plain one has to

@@ -49,8 +49,7 @@ spec fn moved_by(figures: Ends, direction: Direction, size: Stated, scale: Scale
   moved = distance(figures, direction)
   moved > 0
     and if scale == :percent {
-      figures.earlier > 0
-        and is_fair(moved * 1_000_000, figures.earlier, size)
+      figures.earlier > 0 and is_fair(moved * 1_000_000, figures.earlier, size)
     } else {
       is_fair(moved, 1, size)
     }

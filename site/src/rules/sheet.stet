@@ -162,8 +162,13 @@ fn Sheet.units_after(self, earlier: Sheet) -> Units {
   is_same_symbol = @units.label == before.label or typed.label.contains(@units.label)
 
   // A mark on those series says nothing about a table of others.
-  is_stale = earlier.has_pasted_percent() and Set.of(@series.keys()) != Set.of(earlier.series.keys())
-  if is_same_symbol and not is_stale { Units { ..typed, measure } } else { Units { ..@units, measure } }
+  is_stale =
+    earlier.has_pasted_percent() and Set.of(@series.keys()) != Set.of(earlier.series.keys())
+  if is_same_symbol and not is_stale {
+    Units { ..typed, measure }
+  } else {
+    Units { ..@units, measure }
+  }
 }
 
 // Whether it's percentages by a paste's mark, and not by anything that the reporter filled in.

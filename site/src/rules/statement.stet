@@ -34,7 +34,8 @@ pub table Hedge | words: Str {
 pub type Scale = percent | points | units
 
 // How large a change is said to be, as in "nearly 12%". `min_decimals` keeps the zero of "2.50".
-pub data Stated { hedge: Hedge, amount: Amount, scale: Scale, min_decimals: Places = 0 } where amount > 0
+pub data Stated { hedge: Hedge, amount: Amount, scale: Scale, min_decimals: Places = 0 }
+  where amount > 0
 
 pub table Multiple | direction: Direction | percent: Amount {
   doubled          | :up                  | 100

@@ -81,9 +81,12 @@ pub fn Layout.csv(self) -> Text {
 pub fn paste_notes(sheet: Sheet) -> List<Text> {
   claim every name in sheet.left_out { name.is_empty() or result.has("Left out “{name}”.") }
 
-  var notes = sheet.left_out.map(
-    name => if name.is_empty() { "Left out a column with no heading." } else { "Left out “{name}”." }
-  )
+  var notes = sheet.left_out.map(name => if name.is_empty() {
+    "Left out a column with no heading."
+  } else {
+    "Left out “{name}”."
+  })
+
   if sheet.has_decimal_commas {
     notes.push("Read commas as decimal marks, so 1,5 is one and a half.")
   }
