@@ -4,7 +4,7 @@ A graphics desk's request form. It tests a reporter's claims against their numbe
 
 1. **Paste a table** from a spreadsheet, or open one of the three examples. Years, quarters or months can run down or across, or be left out. Add a row or column called Population to rank per person. Total, Resident or Estimated population will do too.
 2. **Fill in** its units, source and period.
-3. **Type each claim** as you'd write it: "Northgate has doubled since 2015", "fastest growing", "highest in ten years", "up 2 points". The page says how it read the claim, gives a verdict, and names any words that it didn't check. One that fails comes with wordings that the numbers do support, if it finds any.
+3. **Type each claim** as you'd write it: "Northgate has doubled since 2015", "fastest growing", "highest in ten years", "up 2 points", "rose 9% to 861". The page says how it read the claim, gives a verdict, and names any words that it didn't check. One that fails comes with wordings that the numbers do support, if it finds any.
 4. **Approve** the claims that check out, and send the brief as a link, as text or on paper. It has a rough chart and the supporting rows for each one, and lists what the chart should not say.
 
 ```
@@ -61,6 +61,10 @@ stet release                       # writes the site to site/dist
 - Proved: once a size has been read with its decimal places, it's judged to the last of them. It's picked out for a caution about rounding exactly when it's confirmed, isn't "at least" or "more than", and is over a tenth from the real change.
 - Only tested: counting the places that were typed, writing their zeros back, and writing and showing the caution. Generated sizes with up to six places are followed from their words to their verdict.
 
+**A claim with a figure checks out only if the figure is right, and the rest of the claim checks out without it.**
+
+**A figure that was typed is tested, or the claim is refused.** It's never dropped, or taken for the size of a change.
+
 These verdicts are proved, against the table's own figures and with the meanings [below](#what-the-words-mean):
 
 | | |
@@ -99,6 +103,7 @@ These kinds aren't tested. They get no verdict and can't be added, and the page 
 | A share | "accounts for half of all thefts" |
 | A count of digits | "double-digit growth" |
 | A place that's neither first nor last | "second highest" |
+| A figure that fits none of the [forms](#figures) | "was above 800", "slumped to 861", "rose to 410 per 100,000" |
 
 ## Words that aren't checked
 
@@ -111,7 +116,7 @@ The limit is that the page goes by keywords, and doesn't know what the other wor
 | A claim that says | Holds if |
 |-|-|
 | doubled, tripled, quadrupled, halved | it changed at least that much. Over a tenth more gets a caution |
-| rose 12%, fell 2 points, rose by 300 | the change rounds to that, at the last decimal place that was typed. So "1.0" and "2.50" keep their zeros, but "2.50 million" is 2,500,000, unless millions are the table's units |
+| rose 12%, fell 2 points, rose by 300 | the change rounds to that, at the last decimal place that was typed. So "1.0" and "2.50" keep their zeros, and "2.50 million" is tested to the nearest 10,000 |
 | rose 1 point, when it rose by half of one | it does hold. But where a size holds only by rounding, and the real change is over a tenth of it away, a caution gives the real change |
 | half a point, a quarter point, 5pp, 50 basis points | it changed by 0.5, 0.25, 5 or 0.5 percentage points. A third of a point is 0.3333 |
 | a tenth, two thirds | it changed by that percent, to the nearest whole one. That goes for halves, thirds, quarters, fifths and tenths, but "fell by half" is halved |
@@ -119,12 +124,12 @@ The limit is that the page goes by keywords, and doesn't know what the other wor
 | rose every year | each year is above the one before, and none is missing |
 | has risen for five years, or for the past five | it rose every year for five years. A size, or "over five years", makes it the whole change. The steps are the table's own, so two years of quarters are eight |
 | highest in ten years | it beats the nine years before it. "Since 2014" in 2024 means the same, and so does "between 2015 and 2024" |
-| a record high, a new high, hit a high | it beats everything earlier in the table, and in the stated period if that's longer, with or without rivals. "A five-year record" is a five-year high |
+| a record high, a new high, hit a high, had a high, saw a low | it beats everything earlier in the table, and in the stated period if that's longer, with or without rivals. "A five-year record" is a five-year high |
 | grew fastest | it grew, and by a larger percent than every ranked rival |
 | highest, most, lowest | it leads in total, and per person too if any populations are given. One such as "148k" or "n/a" is given but missing |
 | joint, matched | it ties for the lead. Without one of these words, a tie is rejected |
 
-- A size takes only the unit and the hedge that are beside it. "Half a percent" is 0.5%, and "half a million" is 500,000. A size with no unit is in the table's own, which for percentages are points. A level, such as "rose to 6%" or "to a rate of 6%", is refused.
+- A size takes only the unit and the hedge that are beside it. "Half a percent" is 0.5%, and "half a million" is 0.5 million. A size with no unit is in the table's own, which for percentages are points.
 - A size with more than four decimal places is refused, since it couldn't be tested to the last. Basis points count as points, so "50.0 basis points" is 0.500.
 - A size that could be on either scale, such as "2% points to a slump" or "2% (in percentage points)", is refused.
 - The tenth that "nearly" and "roughly" allow is a tenth of the change, so 100 has nearly tripled at 280.
@@ -146,6 +151,28 @@ The limit is that the page goes by keywords, and doesn't know what the other wor
 - A series called Total, All, Overall or Average starts out unranked, and the Ranking menu changes that. Each series has one population, whatever the year.
 - Figures are exact to four decimal places, and below 100 trillion. A table can have 1,200 periods and 20,000 figures. A link holds the whole table, so a large one is better sent as text and CSV.
 - A brief can't be copied or printed from its buttons until it has units, a source, a period and an approved claim.
+
+## Figures
+
+| A claim that says | Holds if |
+|-|-|
+| had 861, was 861, hit 861, stood at 861 | that period's figure rounds to it, at the last place that was typed. It may be zero or negative |
+| nearly, roughly, at least, more than, topped, under, fewer than | as for a size. "Topped" is "more than". "Nearly" and "roughly" are refused unless the figure is above zero |
+| passed 800, rose above 800 | the figure is above 800, and the period before wasn't. "Fell below" is the reverse |
+| rose from 790 to 861, doubled to 861, a record 861, has the most, with 861 | every part does. The figure is for the claim's last period, and a "from" figure is for its first |
+| 410 per 100,000 people | the figure over the series' population comes to that. Without one, it's unconfirmed |
+| 6.1 million, 6.1m, £2bn, 861k | it rounds to that in that unit, so 6.1 million runs from 6,050,000 to just under 6,150,000. Sizes are the same |
+
+- A claim is rejected if any part is contradicted, even if another is unconfirmed. The verdict says which parts failed, and shows their figures. Where only a figure is wrong, the page offers the claim with the right one.
+- A figure with "%" is refused unless the table is of percentages.
+- A rate can stand alone or be in a ranking, and is refused in any other claim. Where the table's own figures are that rate, it's their unit.
+- A round number is converted to the table's thousands, millions or billions, if its units or the series' heading say so. A number that's written out in full isn't.
+- A figure gets the same caution about rounding as a size, and the rough chart labels it.
+
+There are two limits:
+
+- **A number that could be a year is read as one.** So "York had 2020" has no figure. A comma, as in "2,020", makes it one.
+- **A claim with a figure that fits none of these forms is refused.**
 
 ## The code
 
