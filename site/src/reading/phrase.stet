@@ -26,6 +26,8 @@ pub data Phrase {
   // Every word but for the name and the measure, and the parts that were found among them.
   typed: List<Text>,
   parts: List<Part> = [],
+  // The words that came after a pause, such as a comma beside a keyword.
+  breaks: List<Int> = [],
   from: Period? = none,
   to: Period? = none,
   // They were given together, as in "between 2019 and 2022".
@@ -53,9 +55,22 @@ pub fn Phrase.has_pair(self, firsts: Str, seconds: Str, within: Size = 1) -> Boo
   false
 }
 
-// As "hit a high", "at a fresh low" and "a new high" do, and "has a high rate" doesn't.
+// As "hit a high", "at a fresh low", "a new high" and "saw a low" do, and "has a high rate"
+// doesn't.
 pub fn Phrase.reaches_an_end(self) -> Bool {
-  @has_pair(terms.reaching, "high low", within: 3) or @has_pair("new", "high low")
+  @has_pair(terms.reaching, "high low", within: 3)
+    or @has_pair("new", "high low")
+    or any at in 0..@typed.size { @is_an_end_that_was_had(at) }
+}
+
+fn Phrase.is_an_end_that_was_had(self, at: Int) -> Bool {
+  article = if @word(at - 1) == "a" { at - 1 } else { at - 2 }
+  next = @word(at + 1)
+  describes_nothing = next == "" or @breaks.has(at + 1) or is_one_of(next, terms.after_a_noun)
+  @word(at) is "high" | "low"
+    and @word(article) is "a" | "an"
+    and is_one_of(@word(article - 1), terms.having)
+    and describes_nothing
 }
 
 pub fn Phrase.describes_table(self, word: Str) -> Bool {
@@ -156,6 +171,12 @@ fn pick_apart(text: Str, sheet: Sheet) -> Phrase fails Unclear {
 
   var at = 0
   while at < phrase.typed.size {
+    if phrase.typed[at] == pause {
+      _ = phrase.typed.remove(at)
+      phrase.breaks.push(at)
+      continue
+    }
+
     at += dates.take_period(edit phrase, at, sheet)
       else phrase.take_size(at, sheet)
       else dates.take_length(edit phrase, at, sheet.cadence)
@@ -169,7 +190,7 @@ fn words_of(text: Str) -> List<Text> { text.words().map(word => Text(word)) }
 
 // Folds the text, and leaves one space round each word, so that whole words can be searched for.
 fn spaced(text: Str) -> Text {
-  var plain = text_search.fold(with_breaks(text))
+  var plain = with_pauses(text_search.fold(with_breaks(text)))
     .replace("’", "'")
     .replace("'s ", " ")
     .replace("per cent", "percent")
@@ -208,6 +229,25 @@ fn with_breaks(text: Str) -> Text {
     + last
 }
 
+// It stands for punctuation until the words are picked apart.
+const pause = "¦"
+
+// A comma is all that tells "had a high, police say" from "had a high police count".
+fn with_pauses(text: Str) -> Text {
+  words = text.words().list()
+  var marked = ""
+  for at, word in words {
+    before = if at == 0 { "" } else { words[at - 1] }
+    is_pause = before.bytes.last() is some(',' | ';' | ':') or at > 0 and word.starts_with("(")
+    if is_pause and [before, word].any(is_keyword) { marked.add(" {pause}") }
+    marked.add(" {word}")
+  }
+
+  marked
+}
+
+fn is_keyword(word: Str) -> Bool { is_one_of(word.trim_chars(ascii_set(",;:.()")), "high low") }
+
 // The longest names go first, so that "New York" isn't taken for "York".
 fn take_series(edit rest: Text, sheet: Sheet) -> Text fails Unclear {
   var named = List<Text>()
@@ -235,8 +275,10 @@ fn take_series(edit rest: Text, sheet: Sheet) -> Text fails Unclear {
 // Takes a name out of the text, if it's there. A column called Percent isn't meant in "up 2
 // percent".
 fn take_name(edit rest: Text, name: Str, sheet: Sheet) -> ignorable Bool fails Unclear {
-  (head, some(tail)) = rest.cut_text(spaced(name)) else return false
-  words = words_of(spaced(name))
+  written = spaced(name)
+  typed = if rest.contains(written) { written } else { written.replace(" {pause}", "") }
+  (head, some(tail)) = rest.cut_text(typed) else return false
+  words = words_of(typed)
   if size.unit_at(words) is some(unit)
       and (unit.scale == :percent or sheet.units.kind == :percentage)
       and ends_a_size(words, words_of(head)) {

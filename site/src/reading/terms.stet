@@ -13,6 +13,12 @@ pub const record = "record records ever never-been time peak"
 pub const reaching =
   "hit hits hitting reached reaches reaching set sets matched matches equaled equalled at to"
 
+pub const having = "had has have saw sees see seen"
+
+// These follow "a high" where it's a noun, as it isn't in "a high rate".
+pub const after_a_noun =
+  "in of on at by for since during this last and but as after with when from up down - – —"
+
 pub const joint = "joint jointly tied ties equal equals equaled equalled matched matches"
 pub const in_total = "total overall"
 

@@ -146,7 +146,7 @@ test "saying when records began never moves the date that's tested" {
   }
 }
 
-const reaching = "[hit a|hits|has hit a new|hits new|hit a fresh|reached a|is at a|is at a new|set a new|saw a new|hit its new]"
+const reaching = "[hit a|hits|has hit a new|hits new|hit a fresh|reached a|is at a|is at a new|set a new|saw a new|hit its new|had a|saw a|has seen a|sees a fresh]"
 
 test "however a series reaches a high or a low, that's its record, with or without rivals" (
   picks: List<u8>,
@@ -173,4 +173,18 @@ test "a high that says how far back, or that describes something, is read as it 
   expect heard(thefts, "York hit a new high since 2020") == "York hit a 4-year high in 2024"
   expect heard(thefts, "York has a high rate") == "York ranked highest per person in 2024"
   expect heard(thefts, "York grew fastest, hitting a high") is none
+}
+
+test "a high that was had is a record, unless it describes something" {
+  for rest in [" in 2024", " this year", ", police say", " (say police)", "."] {
+    expect heard(thefts, "York had a high{rest}") == "York hit a record high in 2024"
+  }
+
+  expect heard(thefts, "York had a high {each("number", "count of thefts", "police caseload")}")
+    == "York ranked highest in 2024"
+}
+
+test "a name with a comma beside a keyword can be typed with or without it" {
+  table = "Year\tHigh, Peak\tHull\n2023\t1\t2\n2024\t3\t4"
+  expect heard(table, "High{each(",", "")} Peak rose") == "High, Peak rose between 2023 and 2024"
 }
