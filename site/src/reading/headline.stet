@@ -63,6 +63,7 @@ spec fn gives(part: Part, stated: Stated) -> Bool {
   part.meaning is :size(quantity)
     and quantity.amount == stated.amount
     and quantity.min_decimals == stated.min_decimals
+    and quantity.magnitude == stated.magnitude
     and quantity.scale == stated.scale
 }
 
@@ -236,6 +237,7 @@ fn size_of(said: Phrase, sheet: Sheet) -> Stated? fails Unclear {
     amount: quantity.amount,
     scale: quantity.scale,
     min_decimals: quantity.min_decimals,
+    magnitude: quantity.magnitude,
   }
 }
 

@@ -27,7 +27,7 @@ test "changes" {
   expect heard("York down two points from 2012 to 2014")
     == "York fell 2 percentage points between 2012 and 2014"
   expect heard("York rose by at least 1.5 million")
-    == "York rose by at least 1,500,000 between 2010 and 2024"
+    == "York rose by at least 1.5 million between 2010 and 2024"
   expect heard("York rose by 2000 last year") == "York rose by 2,000 between 2023 and 2024"
   expect heard("York rose by about a third") == "York rose roughly 33% between 2010 and 2024"
 }

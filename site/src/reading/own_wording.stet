@@ -5,7 +5,8 @@ import ../rules/amount { Amount, Places }
 import ../rules/period { Cadence, Period }
 import ../rules/sheet { Sheet }
 import ../rules/statement {
-  Basis, Check, Direction, Hedge, Interval, Lead, Length, Multiple, Scale, Stated, Statement,
+  Basis, Check, Direction, Hedge, Interval, Lead, Length, Magnitude, Multiple, Scale, Stated,
+  Statement,
 }
 import ../words/sentence
 
@@ -28,7 +29,7 @@ fn guesses(words: [Text], sheet: Sheet) -> List<Check> {
     sheet.stated.last
   }
 
-  numbers = Set.of(words.filter_map(word => number_in(word.cut('-').0))).keys()
+  numbers = numbers_in(words)
   from = last_date(words.first_items(max(words.size - width - 1, 0)), width, sheet.cadence)
 
   var checks = List<Check>()
@@ -38,8 +39,8 @@ fn guesses(words: [Text], sheet: Sheet) -> List<Check> {
       checks.extend(Basis.all.map(basis => Check.rank(at, basis, lead)))
       if not sheet.is_dated() { continue }
       checks.push(:record(at, :ever, lead))
-      for (number, _) in numbers {
-        count = number.units / amount.one
+      for number in numbers {
+        count = number.amount.units / amount.one
         for periods in [count, count * sheet.cadence.per_year] {
           checks.push(:record(at, :last(Length.of(periods) else continue), lead))
         }
@@ -54,17 +55,29 @@ fn guesses(words: [Text], sheet: Sheet) -> List<Check> {
   checks
 }
 
-// A number, and the `min_decimals` that it was written with.
-fn number_in(word: Str) -> (Amount, Places)? {
-  number = try amount.read(word)
-  (number, try amount.padding(number, amount.places_in(word)))
+// Each number, with the zeros that it was written with. A word such as "million" after it may be
+// its own, or may be the table's units.
+fn numbers_in(words: [Text]) -> List<Number> {
+  var found = Set<Number>()
+  for at, word in words {
+    digits = word.cut('-').0
+    number = amount.read(digits) else continue
+    min_decimals = amount.padding(number, amount.places_in(digits)) else continue
+    found.add(Number { amount: number, min_decimals })
+    magnitude = Magnitude.from_name(words.get(at + 1) else "") else continue
+    found.add(Number { amount: number, min_decimals, magnitude })
+  }
+
+  found.keys()
 }
+
+data Number { amount: Amount, min_decimals: Places, magnitude: Magnitude = :ones }
 
 fn last_date(words: [Text], width: Size, cadence: Cadence) -> Period? {
   cadence.read(words.last_items(width).join(" "))
 }
 
-fn changes(interval: Interval, direction: Direction, numbers: [(Amount, Places)]) -> List<Check> {
+fn changes(interval: Interval, direction: Direction, numbers: [Number]) -> List<Check> {
   var checks: List<Check> = [:change(interval, direction, none), :streak(interval, direction)]
   for is_joint in [false, true] {
     checks.push(:fastest(interval, Lead { direction, is_joint }))
@@ -75,14 +88,16 @@ fn changes(interval: Interval, direction: Direction, numbers: [(Amount, Places)]
       if multiple.direction == direction { checks.push(:multiple(interval, hedge, multiple)) }
     }
 
-    for (number, min_decimals) in numbers {
-      if number <= 0 { continue }
+    for number in numbers {
+      if number.amount <= 0 { continue }
       for scale in Scale.all {
+        if scale == :percent and number.magnitude != :ones { continue }
         checks.push(:change(interval, direction, Stated {
           hedge,
-          amount: number,
+          amount: number.amount,
           scale,
-          min_decimals,
+          min_decimals: number.min_decimals,
+          magnitude: number.magnitude,
         }))
       }
     }

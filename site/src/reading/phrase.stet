@@ -1,8 +1,9 @@
 // Picks the names, dates and sizes out of a typed claim.
 import text_search
+import ../rules/heading
 import ../rules/period { Cadence, Period }
 import ../rules/sheet { Sheet }
-import ../rules/statement { Hedge, Scale }
+import ../rules/statement { Hedge, Magnitude, Scale }
 import ../words/figures { listed }
 import ./dates
 import ./size { Quantity }
@@ -158,8 +159,14 @@ fn pick_apart(text: Str, sheet: Sheet) -> Phrase fails Unclear {
   // A measure such as "falls in hospital", or a unit such as "cases per month", has words that
   // would be taken for the claim.
   if not sheet.units.measure.is_blank() { take_name(edit rest, sheet.units.measure, sheet) }
-  if sheet.units.kind != :percentage and sheet.units.label.trim().has(' ') {
-    take_name(edit rest, sheet.units.label, sheet)
+  label = if label_magnitude(sheet) is none {
+    sheet.units.label
+  } else {
+    heading.without_magnitude(sheet.units.label)
+  }
+
+  if sheet.units.kind != :percentage and label.trim().has(' ') {
+    take_name(edit rest, label, sheet)
   }
 
   for (usual, plain) in rephrasings { rest = rest.replace(" {usual} ", " {plain} ") }
@@ -186,6 +193,10 @@ fn pick_apart(text: Str, sheet: Sheet) -> Phrase fails Unclear {
   phrase
 }
 
+// The word that units such as "million tonnes" begin with, which a round number would be typed
+// with.
+fn label_magnitude(sheet: Sheet) -> Magnitude? { Magnitude.from_name(sheet.units.label.cut(' ').0) }
+
 fn words_of(text: Str) -> List<Text> { text.words().map(word => Text(word)) }
 
 // Folds the text, and leaves one space round each word, so that whole words can be searched for.
@@ -205,10 +216,11 @@ fn spaced(text: Str) -> Text {
     plain = "{plain} ".replace(mark, " ")
   }
 
-  // A hyphen stays in a date such as 2019-20.
+  // A hyphen stays in a date such as 2019-20, and in "-2bn".
   words = words_of(plain.words().map(size.unglued).join(" ")).flat_map(word => {
-    if not word.bytes.any(byte => byte is 'a'..='z') { return [word] }
-    words_of(word.replace("-", " "))
+    letter = word.bytes.find_where(byte => byte is 'a'..='z') else return [word]
+    sign = word[..word.bytes[..letter].find_where(byte => byte.is_digit()) else 0]
+    words_of(sign + word.trim_prefix(sign).replace("-", " "))
   })
 
   " {words.join(" ")} "
@@ -317,14 +329,11 @@ pub fn Phrase.before_any(self, at: Int, skipped: Str) -> Text {
 pub fn Phrase.before(self, at: Int) -> Text { @before_any(at, "at-least") }
 
 // The page doesn't read these, so a number that's joined to one isn't the whole of it.
-const large_numbers =
-  "thirty forty fifty sixty seventy eighty ninety hundred dozen trillion bn mn k"
+const large_numbers = "thirty forty fifty sixty seventy eighty ninety hundred dozen trillion tn thousand million billion bn mn k"
 
 fn Phrase.take_size(edit self, at: Int, sheet: Sheet) -> Int? fails Unclear {
   if @before(at) == "per" { return none }
-  label = Text(spaced(sheet.units.label).trim())
-  is_own_unit = sheet.units.kind != :percentage and size.unit_at([label])?.scale != :percent
-  found = try size.read(@typed[at..], if is_own_unit { label } else { "" })
+  found = try size.read(@typed[at..], @own_unit(at, sheet))
   (form, end) = (found.quantity?.form, at + found.used)
   if dates.is_time(self, at, end, sheet.cadence)
       and (form != :with_unit or dates.unit_of(@word(end - 1)) is not none) {
@@ -358,8 +367,8 @@ fn Phrase.take_size(edit self, at: Int, sheet: Sheet) -> Int? fails Unclear {
   meaning: Meaning = match found.quantity {
     // A percentage's own units are points, and that's how the page words them.
     some(quantity) if quantity.scale == :units and sheet.units.kind == :percentage =>
-      :size(Quantity { ..quantity, scale: :points })
-    some(quantity) => :size(quantity)
+      :size(Quantity { ..quantity.in_full(), scale: :points })
+    some(quantity) => :size(as_worded(quantity, sheet))
     none => :unread
   }
 
@@ -368,6 +377,21 @@ fn Phrase.take_size(edit self, at: Int, sheet: Sheet) -> Int? fails Unclear {
   // These are places in "a third highest".
   @words.extend(@typed[at..end].filter(word => size.ordinal(word) is not none))
   found.used
+}
+
+// The table's unit, as it may follow the number at `at`. In a table of meters, "5m" isn't millions.
+fn Phrase.own_unit(self, at: Int, sheet: Sheet) -> Text {
+  if sheet.units.kind == :percentage { return "" }
+  suffix = size.split_round(@word(at))?.1 else @word(at + 1)
+  if suffix == "m" and ["m", "meter", "metre"].any(unit => @describes_table(unit)) { return "m" }
+  label = spaced(sheet.units.label).trim()
+  if size.unit_at([label])?.scale == :percent { "" } else { label }
+}
+
+// Under the units "million tonnes", 2 is worded just as 2 million is, so they're the same claim.
+fn as_worded(quantity: Quantity, sheet: Sheet) -> Quantity {
+  if label_magnitude(sheet) != quantity.magnitude { return quantity }
+  Quantity { ..quantity, magnitude: :ones }
 }
 
 const one_unit = "Give the size one unit, as in “2%” or “2 percentage points”."

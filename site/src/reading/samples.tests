@@ -13,5 +13,9 @@ pub const rising_thefts = "Year,York,Hull\n2019,300,200\n2020,450,210\n2021,400,
 pub const with_populations =
   "City,2023,2024,% change,Total population\nYork,90,100,11.1,1000000\nHull,15,20,33.3,50000"
 
+pub const passengers = "Year,Passengers\n2022,4000000\n2023,5520000\n2024,6140000"
+
+pub const passengers_in_thousands = "Year,Passengers (thousands)\n2022,4000\n2023,5520\n2024,6140"
+
 // It rises by half a point, and then by 1.6.
 pub const small_rises = "Year,Unemployment\n2022,3.5%\n2023,4.0%\n2024,5.6%"

@@ -1,13 +1,20 @@
 // Reads how large a change is said to be. A size takes only the unit that's beside it.
 import ../rules/amount { Amount, Places, one }
-import ../rules/statement { Scale }
+import ../rules/heading
+import ../rules/statement { Magnitude, Scale }
 import ./phrase { Unclear, unclear }
 
 // "300" is `bare`, and "5pp" and "half a point" are `with_unit`. The rest are percents, but a fall
 // by `half` is a halving.
 pub type Form = bare | with_unit | fraction | half
 
-pub data Quantity { amount: Amount, scale: Scale, form: Form, min_decimals: Places = 0 }
+pub data Quantity {
+  amount: Amount,
+  scale: Scale,
+  form: Form,
+  min_decimals: Places = 0,
+  magnitude: Magnitude = :ones,
+}
 
 // What some words come to, and how many they are. A fraction such as "a sixth" has no quantity.
 pub data Found { quantity: Quantity?, used: Int }
@@ -21,13 +28,33 @@ pub data Unit { scale: Scale, per: Int = 1, used: Int = 1 }
 
 // Reads from the start of `words`. `label` is the table's own unit, such as "years".
 pub fn read(words: [Text], label: Str) -> Found? fails Unclear {
+  (digits, suffix) = split_round(try words.first()) else return read_apart(words, label)
+  found = try read_apart([digits, suffix].list() + words[1..].list(), label)
+  Found { ..found, used: found.used - 1 }
+}
+
+// Splits "6.1m" or "-£2bn".
+pub fn split_round(word: Str) -> (Text, Text)? {
+  digits = word.trim_end_chars(letters)
+  suffix = word.trim_prefix(digits)
+  if heading.magnitude_named(suffix) is none or amount.read(digits) is none { return none }
+  (digits, suffix)
+}
+
+fn read_apart(words: [Text], label: Str) -> Found? fails Unclear {
   var count = try (fraction_at(words) else number_at(words))
   start = past_link(words, count)
-  is_label = words.get(start) is some(word) and is_same(word, label)
-  times = if is_label { none } else { multiplier(words.get(start) else "") }
-  unit_start = if times is none { start } else { start + 1 }
+  next = words.get(start) else ""
+  magnitude = if next == label and next is "m" | "thousands" | "millions" | "billions" {
+    Magnitude.ones
+  } else {
+    heading.magnitude_named(next) else :ones
+  }
+
+  unit_start = if magnitude == :ones { start } else { start + 1 }
+  is_label = words.get(unit_start) is some(word) and is_same(word, label)
   unit = if is_label { some(Unit { scale: :units }) } else { unit_at(words[unit_start..]) }
-  if times is none and unit is none { return without_unit(words[0], count) }
+  if magnitude == :ones and unit is none { return without_unit(words[0], count) }
 
   Unit { scale, per, used } = (unit else Unit { scale: :units, used: 0 })
   count.used = unit_start + used
@@ -40,24 +67,29 @@ pub fn read(words: [Text], label: Str) -> Found? fails Unclear {
     }
   }
 
-  // "2.0 million" is a whole number, and a tenth of a basis point is a point's third place.
-  places = if times is not none or count.places == 0 {
-    0
-  } else if per == 100 {
-    count.places + 2
-  } else {
-    count.places
-  }
-
-  size = rounded(count.top * (times else 1), count.bottom * per)
+  // A tenth of a basis point is a point's third place.
+  places = if per == 100 and count.places > 0 { count.places + 2 } else { count.places }
   form: Form = if unit is none { :bare } else { :with_unit }
-  Found { quantity: to_places(size, places, scale, form), used: count.used }
+  size = to_places(rounded(count.top, count.bottom * per), places, scale, form)
+  round = Quantity { ..size, magnitude }
+  full = round.in_full()
+  Found { quantity: if scale == :units { round } else { full }, used: count.used }
+}
+
+// Only the table's own units are counted in thousands or millions, and not percents or points.
+pub fn Quantity.in_full(self) -> Quantity fails Unclear {
+  if @magnitude == :ones { return self }
+  Quantity {
+    amount: rounded(i128(@amount.units) * @magnitude.times, 1),
+    scale: @scale,
+    form: @form,
+  }
 }
 
 // To round a size with more places would test it less closely than it was typed.
 fn to_places(size: Amount, places: Int, scale: Scale, form: Form) -> Quantity fails Unclear {
-  min_decimals =
-    amount.padding(size, places) else unclear("A size can be checked only to four decimal places.")
+  min_decimals = amount.padding(size, places)
+    else unclear("A number can be checked only to four decimal places.")
   Quantity { amount: size, scale, form, min_decimals }
 }
 
@@ -140,13 +172,6 @@ fn denominator(word: Str) -> Int? {
     "hundredth" => 100
     other => if ordinal(other) is some(place) and place >= 3 { place } else { none }
   }
-}
-
-table multiplier(word: Str) -> Int? {
-  "thousand" => 1000
-  "million"  => 1_000_000
-  "billion"  => 1_000_000_000
-  else       => none
 }
 
 pub table scale_of(word: Str) -> Scale? {

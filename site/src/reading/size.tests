@@ -84,7 +84,7 @@ test heard {
   "rose an eighth of a point" => "rose 0.125 percentage points"
   "rose a point and a half"   => "rose 1.5 percentage points"
   "rose 2½ points"            => "rose 2.5 percentage points"
-  "rose by half a million"    => "rose by 500,000"
+  "rose by half a million"    => "rose by 0.5 million"
   "rose by nearly 2000"       => "rose by nearly 2,000"
   "up by third"               => "rose 33%"
   "almost cut in half"        => "nearly halved | cut"
@@ -92,7 +92,12 @@ test heard {
   "rose 10% over lockdown"    => "rose 10% | over lockdown"
   "rose 2%, a turning point"  => "rose 2% | turning point"
   "rose by three eighths"     => "rose | three eighths"
-  "rose 5k"                   => "rose | 5k"
+  "rose 5k"                   => "rose by 5 thousand"
+  "rose 5 bn"                 => "rose by 5 billion"
+  "rose £2bn"                 => "rose by 2 billion"
+  "rose 2000k"                => "rose by 2,000 thousand"
+  "rose a million and a half" => "rose by 1.5 million"
+  "rose 2 thousand percent"   => "rose 2,000%"
   "rose 20%, or a fifth"      => "rose 20% | or"
   "rose 20%, or a third"      => "rose 20% | or a third"
 }
@@ -102,7 +107,10 @@ test "a size that can't be tested as it's given is refused" {
     each(
       "rose thirty-five percent",
       "rose two hundred percent",
-      "rose 5 bn",
+      "rose 5 trillion",
+      "rose 5 thousand million",
+      "rose -5k",
+      "rose by 1.000000 thousand",
       "rose 50 in percent terms",
       "rose half a whopping point",
       "rose by 300, a turning point",
@@ -288,10 +296,50 @@ test "a size checks out just if the change rounds to it at the last place that w
   expect headline.read(wording, sheet).statement == found.statement
 }
 
-test "a size's zeros are kept, unless it's in thousands or millions" {
+test "a size's zeros are kept" {
   expect heard("rose by £2.50") == "rose by 2.50"
   expect heard("rose about 2.50%") == "rose roughly 2.50%"
   expect heard("rose 50.0 bps") == "rose 0.500 percentage points"
-  expect heard("rose by 2.50 million") == "rose by 2,500,000"
-  expect heard("rose by 1.000000 thousand") == "rose by 1,000"
+  expect heard("rose by 2.50 million") == "rose by 2.50 million"
+}
+
+test "a round size is tested to its last place, whatever the table is counted in" (
+  pick: u8,
+  miss: i8,
+) {
+  (suffix, zeros) = each(("k", 3), (" thousand", 3), ("m", 6), (" million", 6), ("bn", 9))
+  (heading, shift) = each(("A", 0), ("A (thousands)", 3), ("A (£m)", 6))
+  places = each(0, 1)
+
+  // The last place and the change are in ten-thousandths of the table's units.
+  step = 10.pow(4 + zeros - places - shift)
+  digits = Int(pick) + 1
+  change = digits * step + Int(miss) % 10 * step / 10
+  sheet = sheet_of("Year,{heading} | 2023,0 | 2024,{with_places(change, 4)}")
+  statement = headline.read("rose {with_places(digits, places)}{suffix}", sheet).statement
+  expect (judge(statement, sheet) == :confirmed) == (-step <= 2 * (change - digits * step) < step)
+  expect headline.read(sentence.write(statement, sheet), sheet).statement == statement
+}
+
+// How a rise is worded under these units.
+fn under(label: Str, size: Str) -> Text? {
+  sheet = Sheet { ..sheet_of(thefts), units: Units { label } }
+  statement = headline.read("York rose {size}", sheet).statement
+  expect headline.read(sentence.write(statement, sheet), sheet).statement == statement
+  (try heard_in(sheet, "York rose {size}")).replace(" between 2019 and 2024", "")
+    .trim_prefix("York rose by ")
+}
+
+test under {
+  "£", "£2bn"                          => "£2 billion"
+  "£m", "£2bn"                         => "£2 billion"
+  "thousands of cars", "1.5m"          => "1.5 million cars"
+  "millions", "1.5 million"            => "1.5 million"
+  "million", "1.5m"                    => "1.5 million"
+  "million tonnes", "2m"               => "2 million tonnes"
+  "million tonnes", "2k"               => "2 thousand tonnes"
+  "million tonnes", "2 million tonnes" => "2 million tonnes"
+  "meters", "1.5m"                     => "1.5 meters"
+  "m", "1.5 m"                         => "1.5 m"
+  "points", "2k points"                => "2 thousand points"
 }

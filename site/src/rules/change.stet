@@ -2,7 +2,8 @@
 // earlier one.
 import ./amount { one }
 import ./evidence { Entry }
-import ./sheet { Kind }
+import ./heading
+import ./sheet { Units }
 import ./statement { Direction, Hedge, Multiple, Scale, Stated }
 import ./verdict { Fault, Verdict, doubt, reject }
 
@@ -13,20 +14,21 @@ pub fn moved(entry: Entry, direction: Direction) -> Int? {
   if direction == :up { later.units - earlier.units } else { earlier.units - later.units }
 }
 
-pub fn decide(entry: Entry, direction: Direction, size: Stated?, kind: Kind) -> Verdict {
+pub fn decide(entry: Entry, direction: Direction, size: Stated?, units: Units) -> Verdict {
   distance = moved(entry, direction) else return doubt([entry])
   if distance <= 0 { return reject(:wrong_direction, entry) }
   stated = size else return :confirmed
-  if stated.scale == :points and kind != :percentage { return reject(:not_percentages, entry) }
-  if (is_size(entry, direction, stated) else return doubt([entry])) { return :confirmed }
+  is_percentage = units.kind == :percentage
+  if stated.scale == :points and not is_percentage { return reject(:not_percentages, entry) }
+  if (is_size(entry, direction, stated, units) else return doubt([entry])) { return :confirmed }
   reject(
-    if kind == :percentage { fault_of_percentages(entry, direction, stated) } else { :wrong_size },
+    if is_percentage { fault_of_percentages(entry, direction, stated, units) } else { :wrong_size },
     entry,
   )
 }
 
 pub fn decide_multiple(entry: Entry, hedge: Hedge, multiple: Multiple) -> Verdict {
-  decide(entry, multiple.direction, multiple.stated(hedge), :total)
+  decide(entry, multiple.direction, multiple.stated(hedge), Units {})
 }
 
 pub fn decide_streak(steps: [Entry], direction: Direction) -> Verdict {
@@ -45,28 +47,36 @@ pub fn decide_streak(steps: [Entry], direction: Direction) -> Verdict {
 }
 
 // A wrong size that's right on the other scale is the usual mix-up.
-fn fault_of_percentages(entry: Entry, direction: Direction, stated: Stated) -> Fault {
+fn fault_of_percentages(entry: Entry, direction: Direction, stated: Stated, units: Units) -> Fault {
   other: Scale = if stated.scale == :percent { :points } else { :percent }
-  if is_size(entry, direction, Stated { ..stated, scale: other }) != true { return :wrong_size }
+  if is_size(entry, direction, Stated { ..stated, scale: other }, units) != true {
+    return :wrong_size
+  }
+
   if other == :points { :points_called_percent } else { :percent_called_points }
 }
 
-fn is_size(entry: Entry, direction: Direction, stated: Stated) -> Bool? {
-  (top, bottom) = try real_size(entry, direction, stated.scale)
+fn is_size(entry: Entry, direction: Direction, stated: Stated, units: Units) -> Bool? {
+  (top, bottom) = try real_size(entry, direction, stated, units)
   fits(top, bottom, stated)
 }
 
 // Whether the size holds only by rounding, and the real change is over a tenth of it away.
-pub fn is_stretched(entry: Entry, direction: Direction, stated: Stated) -> Bool {
-  (top, bottom) = real_size(entry, direction, stated.scale) else return false
+pub fn is_stretched(entry: Entry, direction: Direction, stated: Stated, units: Units) -> Bool {
+  (top, bottom) = real_size(entry, direction, stated, units) else return false
   fits_loosely(top, bottom, stated)
 }
 
-// The change on a scale, as top / bottom. It's none for a percentage of a figure that isn't above
-// zero.
-fn real_size(entry: Entry, direction: Direction, scale: Scale) -> (i128, Int)? {
+// The change on a size's scale and in its magnitude, as top / bottom. It's none for a percentage of
+// a figure that isn't above zero.
+fn real_size(entry: Entry, direction: Direction, stated: Stated, units: Units) -> (i128, Int)? {
   distance = i128(try moved(entry, direction))
-  if scale != :percent { return (distance, 1) }
+  if stated.scale != :percent {
+    if stated.magnitude == :ones { return (distance, 1) }
+    worth = heading.magnitude(units, entry.figure.spot.series())
+    return (distance * worth.times, stated.magnitude.times)
+  }
+
   start = (try (try entry.base).amount).units
   if start > 0 { (distance * 100 * one, start) } else { none }
 }

@@ -2,18 +2,22 @@
 // table's own figures, and shares no arithmetic with the code. All of it is proved.
 import ./change
 import ./evidence { gather, growth }
+import ./heading
 import ./judge { judge }
 import ./sheet { Sheet }
-import ./statement { Check, Direction, Hedge, Interval, Multiple, Scale, Stated, Statement }
+import ./statement {
+  Check, Direction, Hedge, Interval, Magnitude, Multiple, Scale, Stated, Statement,
+}
 import ./verdict { Fault, Verdict }
 
-// A series' figures at two dates, in ten-thousandths.
-spec data Ends { earlier: Int, later: Int }
+// A series' figures at two dates, in ten-thousandths, and what the table says they're counted in.
+spec data Ends { earlier: Int, later: Int, counted_in: Magnitude }
 
 spec fn ends(sheet: Sheet, name: Text, from: Int, to: Int) -> Ends? {
   Ends {
     earlier: (try sheet.amount(:figure(name, from))).units,
     later: (try sheet.amount(:figure(name, to))).units,
+    counted_in: heading.magnitude(sheet.units, name),
   }
 }
 
@@ -44,6 +48,21 @@ spec fn is_fair(top: Int, bottom: Int, size: Stated) -> Bool {
   }
 }
 
+pub spec fn worth(magnitude: Magnitude) -> Int {
+  match magnitude {
+    :ones => 1
+    :thousand => 1000
+    :million => 1000 * 1000
+    :billion => 1000 * 1000 * 1000
+  }
+}
+
+// The plain difference. Beside a round number it's written out in full, and otherwise it's in the
+// table's own units.
+spec fn difference(figures: Ends, direction: Direction, size: Stated) -> Int {
+  distance(figures, direction) * if size.magnitude == :ones { 1 } else { worth(figures.counted_in) }
+}
+
 // A percent is a share of the earlier figure. Points and units are the plain difference.
 spec fn moved_by(figures: Ends, direction: Direction, size: Stated, scale: Scale) -> Bool {
   moved = distance(figures, direction)
@@ -51,7 +70,7 @@ spec fn moved_by(figures: Ends, direction: Direction, size: Stated, scale: Scale
     and if scale == :percent {
       figures.earlier > 0 and is_fair(moved * 1_000_000, figures.earlier, size)
     } else {
-      is_fair(moved, 1, size)
+      is_fair(difference(figures, direction, size), worth(size.magnitude), size)
     }
 }
 
@@ -134,7 +153,7 @@ pub proof fn no_size_is_blown_up(
         figures.earlier > 0
           and size.amount.units * figures.earlier <= 2 * distance(figures, direction) * 1_000_000
       } else {
-        size.amount.units <= 2 * distance(figures, direction)
+        size.amount.units * worth(size.magnitude) <= 2 * difference(figures, direction, size)
       }
   }
 }
@@ -151,7 +170,7 @@ pub proof fn a_stretched_size_is_noticed(
   spec statement = Statement { series: name, check: :change(interval, direction, size) }
   claim if judge(statement, sheet) == :confirmed {
     ends(sheet, name, interval.from, interval.to) is some(figures)
-      and change.is_stretched(gather(statement, sheet).subject, direction, size)
+      and change.is_stretched(gather(statement, sheet).subject, direction, size, sheet.units)
         == (size.hedge is not :at_least | :more_than and is_far(figures, direction, size))
   }
 }
@@ -161,7 +180,8 @@ spec fn is_far(figures: Ends, direction: Direction, size: Stated) -> Bool {
   if size.scale == :percent {
     10 * (moved * 1_000_000 - said * figures.earlier).abs() > said * figures.earlier
   } else {
-    10 * (moved - said).abs() > said
+    in_full = said * worth(size.magnitude)
+    10 * (difference(figures, direction, size) - in_full).abs() > in_full
   }
 }
 

@@ -12,8 +12,7 @@ pub fn judge(statement: Statement, sheet: Sheet) -> Verdict {
 
 pub fn weigh(check: Check, evidence: Evidence) -> Verdict {
   match check {
-    :change(_, direction, size) =>
-      change.decide(evidence.subject, direction, size, evidence.units.kind)
+    :change(_, direction, size) => change.decide(evidence.subject, direction, size, evidence.units)
     :multiple(_, hedge, multiple) => change.decide_multiple(evidence.subject, hedge, multiple)
     :streak(_, direction) => change.decide_streak(evidence.others + [evidence.subject], direction)
     :record(_, _, lead) => contest.decide(evidence.subject, evidence.others, lead)

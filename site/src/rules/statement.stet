@@ -33,9 +33,23 @@ pub table Hedge | words: Str {
 // From 4% to 6% is 50 `percent`, and 2 `points`. `units` are the table's own.
 pub type Scale = percent | points | units
 
-// How large a change is said to be, as in "nearly 12%". `min_decimals` keeps the zero of "2.50".
-pub data Stated { hedge: Hedge, amount: Amount, scale: Scale, min_decimals: Places = 0 }
-  where amount > 0
+// What a round number is counted in. One that's written out in full is in `ones`.
+pub table Magnitude | times: Int {
+  ones              | 1
+  thousand          | 1000
+  million           | 1_000_000
+  billion           | 1_000_000_000
+}
+
+// How large a change is said to be, as in "nearly 12%". `min_decimals` keeps the zero of "2.50",
+// and "1.5 million" is an amount of 1.5. A percent is never a round number.
+pub data Stated {
+  hedge: Hedge,
+  amount: Amount,
+  scale: Scale,
+  min_decimals: Places = 0,
+  magnitude: Magnitude = :ones,
+} where amount > 0
 
 pub table Multiple | direction: Direction | percent: Amount {
   doubled          | :up                  | 100

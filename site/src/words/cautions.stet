@@ -48,9 +48,9 @@ pub fn for_confirmed(statement: Statement, style: Style, sheet: Sheet) -> List<T
 }
 
 fn stretched(subject: Entry, direction: Direction, size: Stated, style: Style) -> Text? {
-  if not change.is_stretched(subject, direction, size) { return none }
+  if not change.is_stretched(subject, direction, size, style.units) { return none }
   real = if size.scale == :percent { style.percent(subject) } else { style.distance(subject) }
-  "This holds only by rounding. The change is {try real}."
+  "This holds only by rounding. The change is {try real}{style.worth(subject, size.magnitude)}."
 }
 
 fn relative_change(subject: Entry, style: Style) -> Text? {

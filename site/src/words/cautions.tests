@@ -1,3 +1,4 @@
+import ../reading/samples
 import ../rules/amount { Amount }
 import ../rules/helpers { about, between, highest, sheet_of }
 import ../rules/statement { Check, Hedge, Scale, Stated }
@@ -83,4 +84,15 @@ test "a size that's over a tenth from the real change is cautioned, unless it's 
     (caution else return).words().list().filter_map(word => amount.read(word.trim_suffix(".")))[0]
   expect (figure.units - real).abs() < (size - real).abs()
     and 10 * (figure.units - size).abs() > size
+}
+
+test "a round size that's stretched has the real change beside it, in the table's own units" {
+  size = Stated { hedge: :plain, amount: 1, scale: :units, magnitude: :million }
+  (table, change) =
+    each((samples.passengers, "620,000"), (samples.passengers_in_thousands, "620 thousand"))
+  sheet = sheet_of(table)
+  expect finding.find(
+    about(sheet.series.keys()[0], :change(between(2023, 2024), :up, size)),
+    sheet,
+  ).cautions == ["This holds only by rounding. The change is {change}."]
 }

@@ -4,8 +4,9 @@ import ../rules/amount { Amount, one }
 import ../rules/change
 import ../rules/contest { score }
 import ../rules/evidence { Entry, Reading }
+import ../rules/heading
 import ../rules/sheet { Sheet, Spot, Units }
-import ../rules/statement { Check, Stated }
+import ../rules/statement { Check, Magnitude, Stated }
 
 // How one claim's figures are written.
 pub data Style {
@@ -105,6 +106,17 @@ pub fn Style.percent(self, entry: Entry) -> Text? {
 pub fn Style.distance(self, entry: Entry) -> Text? {
   size = amount.write_ratio((try change.moved(entry, :up)).abs(), one, @decimals)
   if @units.kind == :percentage { points(size) } else { with_symbol(size, @units) }
+}
+
+// Beside a round number, 620 in a table of thousands has to say that it's 620 thousand.
+pub fn Style.worth(self, entry: Entry, beside: Magnitude) -> Text {
+  if beside == :ones { return "" }
+  in_words(heading.magnitude(@units, entry.figure.spot.series()))
+}
+
+// What follows a round number's digits.
+pub fn in_words(magnitude: Magnitude) -> Text {
+  if magnitude == :ones { "" } else { " {magnitude.name}" }
 }
 
 pub fn Style.per_people(self) -> Text {

@@ -1,9 +1,10 @@
 // Puts a statement into words. A claim has no other wording, so what the desk reads is always just
 // what was checked.
 import ../rules/amount
+import ../rules/heading
 import ../rules/period { Cadence }
 import ../rules/sheet { Sheet, Units }
-import ../rules/statement { Basis, Interval, Lead, Reach, Stated, Statement }
+import ../rules/statement { Basis, Interval, Lead, Magnitude, Reach, Stated, Statement }
 import ./figures { capitalized }
 
 pub fn write(statement: Statement, sheet: Sheet) -> Text {
@@ -51,16 +52,23 @@ fn size_of(stated: Stated, units: Units) -> Text {
     (stated.hedge.words, amount.write(stated.amount, min_decimals: stated.min_decimals))
   if stated.scale == :percent { return "{hedge}{number}%" }
   if stated.scale == :points or units.kind == :percentage {
-    return "{hedge}{figures.points(number)}"
+    return "{hedge}{figures.points(number + figures.in_words(stated.magnitude))}"
   }
 
-  if figures.is_currency(units.label) {
-    "by {hedge}{units.label}{number}"
-  } else if units.label.lower_ascii() is "%" | "percent" | "per cent" | "pct" | "pc" {
+  "by {hedge}{in_units(number, stated.magnitude, units)}"
+}
+
+// A round number takes the place of the units' own thousands or millions.
+fn in_units(digits: Str, magnitude: Magnitude, units: Units) -> Text {
+  label = if magnitude == :ones { units.label } else { heading.without_magnitude(units.label) }
+  number = "{digits}{figures.in_words(magnitude)}"
+  if figures.is_currency(label) {
+    figures.with_symbol(number, Units { label })
+  } else if label.lower_ascii() is "%" | "percent" | "per cent" | "pct" | "pc" {
     // From 4 to 6 isn't "2 percent", whatever the figures are in.
-    "by {hedge}{number}"
+    number
   } else {
-    "by {hedge}{number} {units.label}".trim()
+    "{number} {label}".trim()
   }
 }
 

@@ -1,0 +1,43 @@
+fn of_heading(text: Str) -> Magnitude { magnitude(Units {}, text) }
+
+test of_heading {
+  "Passengers (thousands)"  => :thousand
+  "Passengers, in Millions" => :million
+  "Million passengers"      => :million
+  "Sales 2024 (bn)"         => :billion
+  "Group A (millions)"      => :million
+  "Sales £m"                => :million
+  "Sales (US$ billion)"     => :billion
+  "Jobs ('000)"             => :thousand
+  "Jobs (000s)"             => :thousand
+  "Passengers"              => :ones
+  "Thousand Oaks"           => :ones
+  "Vitamin K"               => :ones
+  "Deaths per million"      => :ones
+  "Deaths (per 100,000)"    => :ones
+  "Homes over £1 million"   => :ones
+  "Homes (over £1m)"        => :ones
+}
+
+test "the units come before the heading, and percentages are never in millions" {
+  expect magnitude(Units { label: "£bn" }, "Sales (millions)") == :billion
+  expect magnitude(Units { label: "£", measure: "Sales (thousands)" }, "York") == :thousand
+  expect magnitude(Units { label: "%", kind: :percentage }, "Sales (millions)") == :ones
+}
+
+test without_magnitude {
+  "millions"                  => ""
+  "in millions"               => ""
+  "£m"                        => "£"
+  "£'000"                     => "£"
+  "£ thousands"               => "£"
+  "thousands of cars"         => "cars"
+  "million tonnes"            => "tonnes"
+  "passengers (in thousands)" => "passengers"
+  "parts per million"         => "parts per million"
+}
+
+test "no units make it panic" (before: Text, after: Text) {
+  label = "{before}{each("", " £m ", "(’000")}{after}"
+  expect (magnitude(Units { label }, "") == :ones) == (without_magnitude(label) == label)
+}
