@@ -68,7 +68,7 @@ fn periods_of(statement: Statement, sheet: Sheet) -> (Int, Int) {
     :change(span, _, _) | :multiple(span, _, _) | :streak(span, _) | :fastest(span, _) =>
       (span.from, span.to)
     :record(at, reach, _) => (start_of(reach, at, sheet), at)
-    :rank(at, _, _) => (at, at)
+    :rank(at, _, _) | :level(at, _) => (at, at)
   }
 
   (min(from, sheet.stated.first), max(to, sheet.stated.last))

@@ -1,12 +1,12 @@
 // Recognizes a claim that's typed in the page's own wording. Keywords can't, since a name or a unit
 // may be one too, as in "Low hit a record high". So each claim that the text could be is written
 // out, and compared with it.
-import ../rules/amount { Amount, Places }
+import ../rules/amount
 import ../rules/period { Cadence, Period }
 import ../rules/sheet { Sheet }
 import ../rules/statement {
-  Basis, Check, Direction, Hedge, Interval, Lead, Length, Magnitude, Multiple, Scale, Stated,
-  Statement,
+  Basis, Bound, Check, Direction, Hedge, Interval, Lead, Length, Magnitude, Multiple, Number, Quote,
+  Scale, Stated, Statement,
 }
 import ../words/sentence
 
@@ -32,7 +32,7 @@ fn guesses(words: [Text], sheet: Sheet) -> List<Check> {
   numbers = numbers_in(words)
   from = last_date(words.first_items(max(words.size - width - 1, 0)), width, sheet.cadence)
 
-  var checks = List<Check>()
+  var checks = quotes_of(numbers).map(quote => Check.level(at, quote))
   for direction in Direction.all {
     for is_joint in [false, true] {
       lead = Lead { direction, is_joint }
@@ -60,18 +60,22 @@ fn guesses(words: [Text], sheet: Sheet) -> List<Check> {
 fn numbers_in(words: [Text]) -> List<Number> {
   var found = Set<Number>()
   for at, word in words {
-    digits = word.cut('-').0
+    digits = if word.starts_with("-") { word[..] } else { word.cut('-').0 }
     number = amount.read(digits) else continue
-    min_decimals = amount.padding(number, amount.places_in(digits)) else continue
-    found.add(Number { amount: number, min_decimals })
-    magnitude = Magnitude.from_name(words.get(at + 1) else "") else continue
-    found.add(Number { amount: number, min_decimals, magnitude })
+    next = (words.get(at + 1) else "").trim_suffix("%")
+    for magnitude in [Magnitude.ones, Magnitude.from_name(next) else :ones] {
+      found.add(Number.checked(number, amount.places_in(digits), magnitude) else continue)
+    }
   }
 
   found.keys()
 }
 
-data Number { amount: Amount, min_decimals: Places, magnitude: Magnitude = :ones }
+// Each figure that could be written with one of these numbers.
+fn quotes_of(numbers: [Number]) -> List<Quote> {
+  bounds = Hedge.all.map(hedge => Bound.hedged(hedge)).list() + [Bound.under]
+  numbers.flat_map(number => bounds.filter_map(bound => Quote.checked(number, bound)))
+}
 
 fn last_date(words: [Text], width: Size, cadence: Cadence) -> Period? {
   cadence.read(words.last_items(width).join(" "))

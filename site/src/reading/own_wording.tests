@@ -1,7 +1,9 @@
 import ../rules/amount { Amount }
 import ../rules/helpers { between, sheet_of }
 import ../rules/sheet { Kind, Series, Sheet, Units }
-import ../rules/statement { Basis, Check, Hedge, Lead, Multiple, Scale, Stated, Statement }
+import ../rules/statement {
+  Basis, Check, Hedge, Lead, Multiple, Number, Quote, Scale, Stated, Statement,
+}
 import ../words/sentence
 import ./headline { Heard }
 import ./samples
@@ -47,9 +49,20 @@ data Names { series: Name, rival: Name, measure: Name, label: Name, kind: Kind }
 
 data Choices { hedge: Hedge, multiple: Multiple, basis: Basis, scale: Scale, lead: Lead, size: u32 }
 
+// Under the units "million", 2 million is worded as 2 is, and is read as that.
+fn as_read(quote: Quote, sheet: Sheet) -> Quote {
+  is_own = sheet.units.label == quote.number.magnitude.name and sheet.units.kind != :percentage
+  if is_own {
+    Quote { ..quote, number: Number { ..quote.number, magnitude: :ones } }
+  } else {
+    quote
+  }
+}
+
 test "every sentence that the page writes is read as its claim, in any table" (
   names: Names,
   choices: Choices,
+  quote: Quote,
 ) {
   name = names.series.chosen()
   if name.is_empty() { return }
@@ -67,7 +80,10 @@ test "every sentence that the page writes is read as its claim, in any table" (
   }
 
   (at, direction) = (sheet.covered.last, choices.lead.direction)
-  var checks: List<Check> = [:rank(at, choices.basis, choices.lead)]
+  var checks: List<Check> = [
+    :rank(at, choices.basis, choices.lead),
+    :level(at, as_read(quote, sheet)),
+  ]
   if sheet.is_dated() {
     span = between(sheet.covered.first + 1, at - 1)
 

@@ -46,6 +46,7 @@ pub fn gather(statement: Statement, sheet: Sheet) -> Evidence {
       others = rivals(sheet, name).map(rival => level(sheet, rival, at))
       Evidence { units, subject: level(sheet, name, at), others }
     }
+    :level(at, _) => Evidence { units, subject: level(sheet, name, at) }
   }
 }
 

@@ -1,7 +1,8 @@
 // Tables and statements for the tests of the rules.
 import ../reading/table
+import ./amount { Amount }
 import ./sheet { Sheet }
-import ./statement { Check, Interval, Lead, Statement }
+import ./statement { Check, Interval, Lead, Number, Quote, Statement }
 
 pub const highest = Lead { direction: :up }
 pub const lowest = Lead { direction: :down }
@@ -15,3 +16,5 @@ pub fn sheet_of(text: Str) -> Sheet {
 pub fn about(series: Str, check: Check) -> Statement { Statement { series, check } }
 
 pub fn between(from: Int, to: Int) -> Interval { Interval { from, to } }
+
+pub fn exactly(amount: Amount) -> Quote { Quote { number: Number { amount } } }

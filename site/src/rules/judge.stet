@@ -2,6 +2,7 @@
 import ./change
 import ./contest
 import ./evidence { Evidence, gather }
+import ./quoting
 import ./sheet { Sheet }
 import ./statement { Basis, Check, Lead, Statement }
 import ./verdict { Verdict, reject }
@@ -18,6 +19,7 @@ pub fn weigh(check: Check, evidence: Evidence) -> Verdict {
     :record(_, _, lead) => contest.decide(evidence.subject, evidence.others, lead)
     :fastest(_, lead) => weigh_fastest(evidence, lead)
     :rank(_, basis, lead) => weigh_rank(evidence, basis, lead)
+    :level(_, quote) => quoting.decide(evidence.subject, quote, evidence.units)
   }
 }
 

@@ -120,6 +120,7 @@ pub spec fn depends_on(statement: Statement, sheet: Sheet, spot: Spot) -> Bool {
     (:fastest(span, _), :figure(_, period)) =>
       is_compared and (period == span.from or period == span.to)
     (:rank(at, _, _), :figure(_, period)) => is_compared and period == at
+    (:level(at, _), :figure(_, period)) => is_ours and period == at
     (:rank(_, basis, _), :population(_)) =>
       is_compared and basis != :in_total and sheet.units.kind == :total
     else => false

@@ -5,9 +5,11 @@ import ./contest
 import ./evidence { Entry, gather, growth, level }
 import ./judge { judge }
 import ./period { Period }
+import ./quoting
 import ./sheet { Sheet }
 import ./statement {
-  Basis, Check, Direction, Hedge, Interval, Lead, Length, Multiple, Stated, Statement,
+  Basis, Check, Direction, Hedge, Interval, Lead, Length, Multiple, Number, Quote, Stated,
+  Statement,
 }
 
 // The guesses can be loose, since each is judged like any other claim.
@@ -49,7 +51,31 @@ fn guesses(statement: Statement, sheet: Sheet) -> List<Statement> {
           .map(either => Statement { series: first, check: :rank(at, each_basis, either) })
       })
     }
+    :level(at, quote) => [
+      Statement {
+        series: name,
+        check: :level(at, corrected(quote, name, at, sheet) else return []),
+      },
+    ]
   }
+}
+
+// The right figure, put as the typed one was. It gets more decimal places if it would otherwise
+// need a caution, and all that it has if it's written out in full.
+fn corrected(quote: Quote, name: Str, at: Period, sheet: Sheet) -> Quote? {
+  entry = level(sheet, name, at)
+  (top, bottom) = try quoting.real_figure(entry, quote, sheet.units)
+  typed = max(amount.decimals(quote.number.amount), quote.number.min_decimals)
+  exact = if quote.number.magnitude == :ones { amount.decimals(try entry.figure.amount) } else { 0 }
+  for places in max(typed, exact)..=amount.places {
+    rounded = amount.read(amount.write_ratio(top, bottom * one, places)) else continue
+    number = Number.checked(rounded, places, quote.number.magnitude) else continue
+    right = Quote { ..quote, number, bound: :hedged(:plain) }
+    if not quoting.is_stretched(entry, right, sheet.units) { return right }
+  }
+
+  // It's too small to show in millions.
+  Quote { number: Number { amount: try entry.figure.amount } }
 }
 
 fn both_leads(lead: Lead) -> List<Lead> {

@@ -1,6 +1,6 @@
 // What a reporter can claim. The page calls these claims, but in Stet that word is taken.
 import json { Json }
-import ./amount { Amount, Places }
+import ./amount { Amount, Places, decimals, padding }
 import ./period { Period, max_periods }
 
 pub data Statement { series: Text, check: Check }
@@ -14,6 +14,7 @@ pub type Check =
   | record(Period, Reach, Lead)
   | fastest(Interval, Lead)
   | rank(Period, Basis, Lead)
+  | level(Period, Quote)
 
 pub data Interval { from: Period, to: Period } where from < to
 
@@ -51,6 +52,18 @@ pub data Stated {
   magnitude: Magnitude = :ones,
 } where amount > 0
 
+// A number as it was typed, such as "-2.50" or "6.1 million". In full, it's still an Amount.
+pub data Number { amount: Amount, min_decimals: Places = 0, magnitude: Magnitude = :ones }
+  where i128(amount.units).abs() * magnitude.times < 1_000_000_000_000_000_000
+    and (min_decimals == 0 or min_decimals > decimals(amount))
+
+// A figure can be hedged as a size can, or be said to be `under` its number.
+pub type Bound = hedged(Hedge) | under
+
+// A figure that a claim quotes, as in "nearly 900".
+pub data Quote { number: Number, bound: Bound = :hedged(:plain) }
+  where number.amount > 0 or bound is not :hedged(:about | :nearly)
+
 pub table Multiple | direction: Direction | percent: Amount {
   doubled          | :up                  | 100
   tripled          | :up                  | 200
@@ -68,6 +81,18 @@ pub data Lead { direction: Direction, is_joint: Bool = false }
 
 // A ranking that doesn't say which it means has to hold both in total and per person.
 pub type Basis = unsaid | in_total | per_person
+
+// `places` are the decimal places that it's written with.
+pub fn Number.checked(amount: Amount, places: Int, magnitude: Magnitude) -> Number? {
+  if i128(amount.units).abs() * magnitude.times >= 1_000_000_000_000_000_000 { return none }
+  Number { amount, min_decimals: try padding(amount, places), magnitude }
+}
+
+// "Nearly" and "roughly" allow a tenth of the figure, so it has to be above zero.
+pub fn Quote.checked(number: Number, bound: Bound) -> Quote? {
+  if number.amount <= 0 and bound is :hedged(:about | :nearly) { return none }
+  Quote { number, bound }
+}
 
 pub fn Direction.opposite(self) -> Direction {
   if self == :up { :down } else { :up }
@@ -95,5 +120,7 @@ pub fn Check.direction(self) -> Direction {
     :change(_, direction, _) | :streak(_, direction) => direction
     :multiple(_, _, multiple) => multiple.direction
     :record(_, _, lead) | :fastest(_, lead) | :rank(_, _, lead) => lead.direction
+    // A figure alone goes neither way, and has no others to be put in order.
+    :level(_, _) => :up
   }
 }

@@ -18,6 +18,7 @@ pub type Fault =
   | points_called_percent
   | percent_called_points
   | not_percentages
+  | wrong_figure
 
 // `bad_base` is a starting figure or a population that isn't above zero, so nothing can be divided
 // by it.

@@ -6,7 +6,7 @@ import ../rules/statement { Statement }
 
 pub view Chart(statement: Statement, sheet: Sheet) {
   <div class="chart">
-    if statement.check is :fastest(_, _) | :rank(_, _, _) {
+    if statement.check is :fastest(_, _) | :rank(_, _, _) or not sheet.is_dated() {
       for at, panel in bars.panels(statement, sheet) key at { <Bars panel={panel}/> }
     } else {
       <Line plot={line.plot(statement, sheet)} name={statement.series}/>

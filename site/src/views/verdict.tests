@@ -64,6 +64,11 @@ fn case_of(fault: Fault) -> Case {
       said: "York rose 2 points",
       rows: ["York|4|6|+50%"],
     }
+    :wrong_figure => Case {
+      table: jobless,
+      said: "York stood at 6.4% in 2024",
+      rows: ["2024|6.5%"],
+    }
   }
 }
 

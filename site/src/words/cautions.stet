@@ -3,14 +3,16 @@ import ../rules/change
 import ../rules/contest
 import ../rules/evidence { Entry, gather, level, rivals }
 import ../rules/judge { judge }
+import ../rules/quoting
 import ../rules/rewording
 import ../rules/sheet { Sheet }
 import ../rules/statement {
-  Basis, Direction, Hedge, Interval, Lead, Multiple, Reach, Stated, Statement,
+  Basis, Direction, Hedge, Interval, Lead, Multiple, Quote, Reach, Stated, Statement,
 }
 import ../rules/period { Period, Span }
 import ./figures { Style, listed }
 import ./reasons
+import ./sentence
 
 // Below this, a handful of cases makes a large percentage.
 const small_count = 20
@@ -42,6 +44,7 @@ pub fn for_confirmed(statement: Statement, style: Style, sheet: Sheet) -> List<T
       left_out(name, sheet),
     ]
     :rank(at, basis, lead) => [per_person(name, at, basis, lead, sheet), left_out(name, sheet)]
+    :level(at, quote) => [stretched_figure(subject, at, quote, style, sheet)]
   }
 
   found.filter_map(caution => caution)
@@ -51,6 +54,11 @@ fn stretched(subject: Entry, direction: Direction, size: Stated, style: Style) -
   if not change.is_stretched(subject, direction, size, style.units) { return none }
   real = if size.scale == :percent { style.percent(subject) } else { style.distance(subject) }
   "This holds only by rounding. The change is {try real}{style.worth(subject, size.magnitude)}."
+}
+
+fn stretched_figure(subject: Entry, at: Int, quote: Quote, style: Style, sheet: Sheet) -> Text? {
+  if not quoting.is_stretched(subject, quote, sheet.units) { return none }
+  "This holds only by rounding. The figure{sentence.when(at, sheet)} is {style.quoted(subject, quote)}."
 }
 
 fn relative_change(subject: Entry, style: Style) -> Text? {

@@ -21,7 +21,8 @@ pub spec fn Exhibit.shows(self, entry: Entry, check: Check, sheet: Sheet) -> Boo
 
 spec fn is_row_of(row: Row, entry: Entry, check: Check, sheet: Sheet) -> Bool {
   spot = entry.figure.spot
-  label = if check is :record(_, _, _) | :streak(_, _) {
+  label = if check is :record(_, _, _) | :streak(_, _)
+      or check is :level(_, _) and sheet.is_dated() {
     period_of(spot, sheet)
   } else {
     spot.series()
@@ -49,7 +50,7 @@ pub fn lay_out(check: Check, entries: [Entry], style: Style, sheet: Sheet) -> Ex
   }
 
   subject = entries[0]
-  ordered = if is_by_period(check) {
+  ordered = if is_by_period(check, sheet) {
     entries.sorted_by(period_number)
   } else {
     ranked(check, entries)
@@ -57,13 +58,15 @@ pub fn lay_out(check: Check, entries: [Entry], style: Style, sheet: Sheet) -> Ex
 
   Exhibit {
     headings: [
-      if is_by_period(check) { capitalized(sheet.cadence.noun) } else { Text("Name") },
+      if is_by_period(check, sheet) { capitalized(sheet.cadence.noun) } else { Text("Name") },
     ].list() + headings(check, subject, style, sheet),
     rows: ordered.map(entry => row_of(entry, subject, check, style, sheet)),
   }
 }
 
-fn is_by_period(check: Check) -> Bool { check is :record(_, _, _) | :streak(_, _) }
+fn is_by_period(check: Check, sheet: Sheet) -> Bool {
+  check is :record(_, _, _) | :streak(_, _) or check is :level(_, _) and sheet.is_dated()
+}
 
 fn row_of(entry: Entry, subject: Entry, check: Check, style: Style, sheet: Sheet) -> Row {
   claim if style.units == sheet.units and style.decimals == sheet.decimals() {
@@ -71,7 +74,7 @@ fn row_of(entry: Entry, subject: Entry, check: Check, style: Style, sheet: Sheet
   }
 
   spot = entry.figure.spot
-  label = if is_by_period(check) { period_of(spot, sheet) } else { spot.series() }
+  label = if is_by_period(check, sheet) { period_of(spot, sheet) } else { spot.series() }
   Row {
     cells: [label].list() + cells(entry, style),
     is_subject: entry == subject and check is not :streak(_, _),
@@ -93,7 +96,7 @@ pub fn ranked(check: Check, entries: [Entry]) -> List<Entry> {
 fn headings(check: Check, subject: Entry, style: Style, sheet: Sheet) -> List<Text> {
   period = period_of(subject.figure.spot, sheet)
   base = subject.base
-    else return [if check is :record(_, _, _) { subject.figure.spot.series() } else { period }]
+    else return [if is_by_period(check, sheet) { subject.figure.spot.series() } else { period }]
   if base.spot is :population(_) {
     return [period, "Population", capitalized(style.per_people())]
   }

@@ -6,7 +6,7 @@ import ../rules/contest { score }
 import ../rules/evidence { Entry, Reading }
 import ../rules/heading
 import ../rules/sheet { Sheet, Spot, Units }
-import ../rules/statement { Check, Magnitude, Stated }
+import ../rules/statement { Check, Magnitude, Quote, Stated }
 
 // How one claim's figures are written.
 pub data Style {
@@ -106,6 +106,11 @@ pub fn Style.percent(self, entry: Entry) -> Text? {
 pub fn Style.distance(self, entry: Entry) -> Text? {
   size = amount.write_ratio((try change.moved(entry, :up)).abs(), one, @decimals)
   if @units.kind == :percentage { points(size) } else { with_symbol(size, @units) }
+}
+
+// The real figure that a quoted one is tested against.
+pub fn Style.quoted(self, entry: Entry, quote: Quote) -> Text {
+  "{@result(entry)}{@worth(entry, quote.number.magnitude)}"
 }
 
 // Beside a round number, 620 in a table of thousands has to say that it's 620 thousand.

@@ -77,6 +77,7 @@ fn label_of(verdict: Verdict) -> Str {
     :confirmed => "Checks out"
     :rejected(objection) => match objection.fault {
       :beaten | :wrong_size | :not_tied => "Not so"
+      :wrong_figure => "Wrong figure"
       :tied => "It's a tie"
       :reversed_per_person => "Reverses per person"
       :wrong_direction => "Wrong direction"

@@ -3,9 +3,10 @@ import ../rules/change
 import ../rules/contest
 import ../rules/evidence { Entry, Evidence }
 import ../rules/sheet { Sheet, Spot }
-import ../rules/statement { Check }
+import ../rules/statement { Check, Quote }
 import ../rules/verdict { Doubt, Objection }
 import ./figures { Style, listed, name_of, period_of }
+import ./sentence
 
 pub fn for_confirmed(check: Check, evidence: Evidence, style: Style, sheet: Sheet) -> Text {
   (subject, count) = (evidence.subject, evidence.others.size)
@@ -15,6 +16,7 @@ pub fn for_confirmed(check: Check, evidence: Evidence, style: Style, sheet: Shee
       whole = Entry { ..subject, base: (evidence.others.first() else subject).base }
       "That's {(count + 1).with_noun(direction.noun, "{direction.noun}s")} in a row. {movement(whole, style, sheet)}"
     }
+    :level(at, quote) => "{real_figure(subject, at, quote, style, sheet)}."
     else => {
       ours = standing(check, subject, style, sheet)
       nearest = contest.in_order(evidence.others, check.direction())[0]
@@ -56,6 +58,10 @@ pub fn for_rejected(check: Check, objection: Objection, style: Style, sheet: She
     :percent_called_points =>
       "{movement(subject, style, sheet)} The claim gives the percent as points."
     :not_percentages => "{movement(subject, style, sheet)} Only percentages change by points, and these figures aren't marked as percentages."
+    :wrong_figure => {
+      :level(at, quote) = check else panic("only a quoted figure is a wrong one")
+      "{real_figure(subject, at, quote, style, sheet)}, which isn't {sentence.quoted(quote, style.units)}."
+    }
   }
 }
 
@@ -104,6 +110,10 @@ pub fn standing(check: Check, entry: Entry, style: Style, sheet: Sheet) -> Text 
   label = if check is :record(_, _, _) { period_of(spot, sheet) } else { spot.series() }
   per = if entry.base?.spot is some(:population(_)) { " {style.per_people()}" } else { "" }
   "{label} ({style.result(entry)}{per})"
+}
+
+fn real_figure(entry: Entry, at: Int, quote: Quote, style: Style, sheet: Sheet) -> Text {
+  "It was {style.quoted(entry, quote)}{sentence.when(at, sheet)}"
 }
 
 fn movement(entry: Entry, style: Style, sheet: Sheet) -> Text {

@@ -4,7 +4,9 @@ import ../rules/amount
 import ../rules/heading
 import ../rules/period { Cadence }
 import ../rules/sheet { Sheet, Units }
-import ../rules/statement { Basis, Interval, Lead, Magnitude, Reach, Stated, Statement }
+import ../rules/statement {
+  Basis, Interval, Lead, Magnitude, Number, Quote, Reach, Stated, Statement,
+}
 import ./figures { capitalized }
 
 pub fn write(statement: Statement, sheet: Sheet) -> Text {
@@ -25,11 +27,24 @@ pub fn write(statement: Statement, sheet: Sheet) -> Text {
     }
     :fastest(interval, lead) =>
       "{fastest(name, lead, sheet.units.measure.trim())} {between(interval, cadence)}"
-    :rank(at, basis, lead) => {
-      when = if sheet.is_dated() { " in {cadence.label(at)}" } else { "" }
-      "{name} ranked {joint(lead)}{lead.direction.extreme}{ranked_for(basis, sheet.units.measure.trim())}{when}"
-    }
+    :rank(at, basis, lead) => "{name} ranked {joint(lead)}{lead.direction.extreme}{ranked_for(basis, sheet.units.measure.trim())}{when(at, sheet)}"
+    :level(at, quote) => "{subject} stood at {quoted(quote, sheet.units)}{when(at, sheet)}"
   }
+}
+
+pub fn when(at: Int, sheet: Sheet) -> Text {
+  if sheet.is_dated() { " in {sheet.cadence.label(at)}" } else { "" }
+}
+
+pub fn quoted(quote: Quote, units: Units) -> Text {
+  bound = if quote.bound is :hedged(hedge) { hedge.words } else { "less than " }
+  "{bound}{figure(quote.number, units)}"
+}
+
+fn figure(number: Number, units: Units) -> Text {
+  digits = amount.write(number.amount, min_decimals: number.min_decimals)
+  if units.kind == :percentage { return "{digits}{figures.in_words(number.magnitude)}%" }
+  in_units(digits, number.magnitude, units)
 }
 
 fn subject_of(name: Str, sheet: Sheet) -> Text {

@@ -1,0 +1,47 @@
+// Whether a figure is what a claim says that it is.
+import ./evidence { Entry }
+import ./heading
+import ./sheet { Units }
+import ./statement { Number, Quote }
+import ./amount
+import ./verdict { Verdict, doubt, reject }
+
+pub fn decide(entry: Entry, quote: Quote, units: Units) -> Verdict {
+  (top, bottom) = real_figure(entry, quote, units) else return doubt([entry])
+  if fits(top, bottom, quote) { :confirmed } else { reject(:wrong_figure, entry) }
+}
+
+// Whether the figure holds only by rounding, and the real one is over a tenth of it away.
+pub fn is_stretched(entry: Entry, quote: Quote, units: Units) -> Bool {
+  (top, bottom) = real_figure(entry, quote, units) else return false
+  target = i128(quote.number.amount.units) * bottom
+  quote.bound is :hedged(:plain | :about)
+    and fits(top, bottom, quote)
+    and 10 * (top - target).abs() > target.abs()
+}
+
+// The table's figure in the quote's own terms, as top / bottom of an Amount's units. A number
+// that's written out in full is in the table's units, whatever those are.
+pub fn real_figure(entry: Entry, quote: Quote, units: Units) -> (i128, i128)? {
+  figure = i128((try entry.figure.amount).units)
+  if quote.number.magnitude == :ones { return (figure, 1) }
+  worth = heading.magnitude(units, entry.figure.spot.series())
+  (figure * worth.times, quote.number.magnitude.times)
+}
+
+// The hedges are a size's. A half rounds away from zero, as it does when the page writes a number.
+pub fn fits(top: i128, bottom: i128, quote: Quote) -> Bool {
+  Number { amount: said, min_decimals, .. } = quote.number
+  target = i128(said.units) * bottom
+  last_place = i128(amount.last_place(said, min_decimals)) * bottom
+  miss = 2 * (top - target).abs()
+  rounds_to_it = miss < last_place or miss == last_place and top.abs() < target.abs()
+  match quote.bound {
+    :hedged(:plain) => rounds_to_it
+    :hedged(:about) => rounds_to_it or 9 * target <= 10 * top <= 11 * target
+    :hedged(:nearly) => 9 * target <= 10 * top and top < target
+    :hedged(:at_least) => top >= target
+    :hedged(:more_than) => top > target
+    :under => top < target
+  }
+}

@@ -1,0 +1,93 @@
+import ../words/finding
+import ../words/sentence
+import ./amount { Amount }
+import ./helpers { about, exactly, sheet_of }
+import ./judge { judge }
+import ./statement { Bound }
+
+fn holds(cell: Str, quote: Quote) -> Bool {
+  judge(about("A", :level(2024, quote)), sheet_of("Year,A | 2024,{cell}")) == :confirmed
+}
+
+fn rounds_to(cell: Str, said: Amount) -> Bool { holds(cell, exactly(said)) }
+
+test rounds_to {
+  "860.5", 861       => true
+  "861.4999", 861    => true
+  "861.5", 861       => false
+  "-2.5", -3         => true
+  "-2.5", -2         => false
+  "2.5", -2.5        => false
+  "-0.4999", 0       => true
+  "0.5", 0           => false
+  "-0.5", 0          => false
+  "6140000", 6100000 => false
+}
+
+fn is_900(cell: Str, bound: Bound) -> Bool { holds(cell, Quote { ..exactly(900), bound }) }
+
+test is_900 {
+  "810", :hedged(:nearly)    => true
+  "809", :hedged(:nearly)    => false
+  "900", :hedged(:nearly)    => false
+  "990", :hedged(:about)     => true
+  "991", :hedged(:about)     => false
+  "900", :hedged(:at_least)  => true
+  "900", :hedged(:more_than) => false
+  "899.9", :under            => true
+  "900", :under              => false
+}
+
+test "6.1 million runs from 6,050,000 to just under 6,150,000" {
+  quote = Quote { number: Number { amount: 6.1, magnitude: :million } }
+  expect ["6049999.9", "6050000", "6149999.9", "6150000"].map(cell => holds(cell, quote))
+    == [false, true, true, false]
+}
+
+test "a plain figure holds just if the page would write the real one that way" (
+  real: i16,
+  miss: i8,
+) {
+  (places, units) = (each(0, 1, 2), Int(real) * 50)
+  written = amount.write_ratio(units, amount.one, places)
+  near = amount.read(written) else panic("it's a number")
+  said = Amount.units(near.units + Int(miss) % 2 * 10.pow(4 - places))
+  min_decimals = amount.padding(said, places) else panic("it has few places")
+  expect holds(amount.write(Amount.units(units)).replace(",", ""), Quote {
+    number: Number { amount: said, min_decimals },
+  }) == (said == near)
+}
+
+// The verdict's reason, its cautions and what's offered in its place.
+fn told(heading: Str, cell: Str, number: Number) -> List<Text> {
+  sheet = sheet_of("Year,{heading} | 2023,1 | 2024,{cell}")
+  found = finding.find(about(heading, :level(2024, Quote { number })), sheet)
+  [found.reason].list() + found.cautions + found.suggestions.map(it => sentence.write(it, sheet))
+}
+
+test "a wrong figure is shown beside the right one, which is offered in the same unit" {
+  expect told("A", "861.2", Number { amount: 860 })
+    == ["It was 861.2 in 2024, which isn't 860.", "A stood at 861.2 in 2024"]
+  expect told("A (thousands)", "6140", Number { amount: 6.1, min_decimals: 2, magnitude: :million })
+    == [
+      "It was 6,140 thousand in 2024, which isn't 6.10 million.",
+      "A (thousands) stood at 6.14 million in 2024",
+    ]
+  expect told("A", "1400000", Number { amount: 2, magnitude: :million })[1]
+    == "A stood at 1.4 million in 2024"
+  expect told("A", "7", Number { amount: 2, magnitude: :billion })[1] == "A stood at 7 in 2024"
+  expect told("A", "", Number { amount: 2 }) == ["A has no figure for 2024."]
+}
+
+test "a figure that rounding stretches by over a tenth is cautioned" {
+  expect told("A", "1400000", Number { amount: 1, magnitude: :million })[1]
+    == "This holds only by rounding. The figure in 2024 is 1,400,000."
+  expect told("A", "-1.1", Number { amount: -1 }) == ["It was -1.1 in 2024."]
+}
+
+test "whatever figure is wrong, a right one is offered" (real: Amount, quote: Quote) {
+  heading = each("A", "A (millions)")
+  sheet = sheet_of("Year,{heading} | 2024,{amount.write(real).replace(",", "")}")
+  found = finding.find(about(heading, :level(2024, quote)), sheet)
+  expect found.suggestions.size == if found.verdict == :confirmed { 0 } else { 1 }
+}
