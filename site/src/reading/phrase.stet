@@ -27,8 +27,8 @@ pub data Phrase {
   // Every word but for the name and the measure, and the parts that were found among them.
   typed: List<Text>,
   parts: List<Part> = [],
-  // The words that came after a pause, such as a comma beside a keyword.
-  breaks: List<Int> = [],
+  // The words that come after a pause, such as a comma.
+  pauses: List<Int> = [],
   from: Period? = none,
   to: Period? = none,
   // They were given together, as in "between 2019 and 2022".
@@ -67,7 +67,7 @@ pub fn Phrase.reaches_an_end(self) -> Bool {
 fn Phrase.is_an_end_that_was_had(self, at: Int) -> Bool {
   article = if @word(at - 1) == "a" { at - 1 } else { at - 2 }
   next = @word(at + 1)
-  describes_nothing = next == "" or @breaks.has(at + 1) or is_one_of(next, terms.after_a_noun)
+  describes_nothing = next == "" or @pauses.has(at + 1) or is_one_of(next, terms.after_a_noun)
   @word(at) is "high" | "low"
     and @word(article) is "a" | "an"
     and is_one_of(@word(article - 1), terms.having)
@@ -153,7 +153,7 @@ pub fn Phrase.with_units(self, part: Part, sheet: Sheet) -> [Text] {
 }
 
 fn pick_apart(text: Str, sheet: Sheet) -> Phrase fails Unclear {
-  var rest = spaced(text)
+  var rest = with_pauses(text)
   series = take_series(edit rest, sheet)
 
   // A measure such as "falls in hospital", or a unit such as "cases per month", has words that
@@ -169,21 +169,25 @@ fn pick_apart(text: Str, sheet: Sheet) -> Phrase fails Unclear {
     take_name(edit rest, label, sheet)
   }
 
-  for (usual, plain) in rephrasings { rest = rest.replace(" {usual} ", " {plain} ") }
+  for (usual, plain) in rephrasings {
+    for (before, after) in [(" ", " "), (" ", pause), (pause, " "), (pause, pause)] {
+      rest = rest.replace("{before}{usual}{after}", "{before}{plain}{after}")
+    }
+  }
+
   var phrase = Phrase {
     series,
     table_words: words_of(spaced("{series} {sheet.units.measure} {sheet.units.label}")),
-    typed: words_of(rest),
+    typed: [],
+  }
+
+  for clause in rest.split_text(pause) {
+    phrase.pauses.push(phrase.typed.size)
+    phrase.typed.extend(words_of(clause))
   }
 
   var at = 0
   while at < phrase.typed.size {
-    if phrase.typed[at] == pause {
-      _ = phrase.typed.remove(at)
-      phrase.breaks.push(at)
-      continue
-    }
-
     at += dates.take_period(edit phrase, at, sheet)
       else phrase.take_size(at, sheet)
       else dates.take_length(edit phrase, at, sheet.cadence)
@@ -200,8 +204,14 @@ fn label_magnitude(sheet: Sheet) -> Magnitude? { Magnitude.from_name(sheet.units
 fn words_of(text: Str) -> List<Text> { text.words().map(word => Text(word)) }
 
 // Folds the text, and leaves one space round each word, so that whole words can be searched for.
-fn spaced(text: Str) -> Text {
-  var plain = with_pauses(text_search.fold(with_breaks(text)))
+fn spaced(text: Str) -> Text { with_pauses(text).replace(pause, " ") }
+
+// It takes the place of the space between two words that had punctuation between them. That's all
+// that tells "was 861, up on 2023" from "was 71 up on 2023".
+const pause = "\t"
+
+fn with_pauses(text: Str) -> Text {
+  var plain = text_search.fold(with_breaks(text))
     .replace("’", "'")
     .replace("'s ", " ")
     .replace("per cent", "percent")
@@ -212,18 +222,24 @@ fn spaced(text: Str) -> Text {
     plain = plain.replace(sign, " {fraction}")
   }
 
-  for mark in [", ", ". ", ":", ";", "!", "?", "(", ")", "\"", "“", "”"] {
-    plain = "{plain} ".replace(mark, " ")
+  plain = "{plain.replace(pause, " ")} "
+  for mark in [", ", ". ", ":", ";", "!", "?", "(", ")"] {
+    plain = plain.replace(mark, " {pause} ")
   }
 
-  // A hyphen stays in a date such as 2019-20, and in "-2bn".
-  words = words_of(plain.words().map(size.unglued).join(" ")).flat_map(word => {
+  for mark in ["\"", "“", "”"] { plain = plain.replace(mark, " ") }
+  " {plain.split_text(pause).map(split_words).filter(clause => clause != "").join(pause)} "
+}
+
+// A hyphen stays in a date such as 2019-20, and in "-2bn".
+fn split_words(clause: Str) -> Text {
+  words = words_of(clause.words().map(size.unglued).join(" ")).flat_map(word => {
     letter = word.bytes.find_where(byte => byte is 'a'..='z') else return [word]
     sign = word[..word.bytes[..letter].find_where(byte => byte.is_digit()) else 0]
     words_of(sign + word.trim_prefix(sign).replace("-", " "))
   })
 
-  " {words.join(" ")} "
+  words.join(" ")
 }
 
 // Punctuation is about to be dropped, so a bar keeps "2%, points out" from becoming "2% points".
@@ -240,25 +256,6 @@ fn with_breaks(text: Str) -> Text {
       .join("")
     + last
 }
-
-// It stands for punctuation until the words are picked apart.
-const pause = "¦"
-
-// A comma is all that tells "had a high, police say" from "had a high police count".
-fn with_pauses(text: Str) -> Text {
-  words = text.words().list()
-  var marked = ""
-  for at, word in words {
-    before = if at == 0 { "" } else { words[at - 1] }
-    is_pause = before.bytes.last() is some(',' | ';' | ':') or at > 0 and word.starts_with("(")
-    if is_pause and [before, word].any(is_keyword) { marked.add(" {pause}") }
-    marked.add(" {word}")
-  }
-
-  marked
-}
-
-fn is_keyword(word: Str) -> Bool { is_one_of(word.trim_chars(ascii_set(",;:.()")), "high low") }
 
 // The longest names go first, so that "New York" isn't taken for "York".
 fn take_series(edit rest: Text, sheet: Sheet) -> Text fails Unclear {
@@ -287,10 +284,9 @@ fn take_series(edit rest: Text, sheet: Sheet) -> Text fails Unclear {
 // Takes a name out of the text, if it's there. A column called Percent isn't meant in "up 2
 // percent".
 fn take_name(edit rest: Text, name: Str, sheet: Sheet) -> ignorable Bool fails Unclear {
-  written = spaced(name)
-  typed = if rest.contains(written) { written } else { written.replace(" {pause}", "") }
-  (head, some(tail)) = rest.cut_text(typed) else return false
-  words = words_of(typed)
+  (written, plain) = (spaced(name), rest.replace(pause, " "))
+  (head, some(_)) = plain.cut_text(written) else return false
+  words = words_of(written)
   if size.unit_at(words) is some(unit)
       and (unit.scale == :percent or sheet.units.kind == :percentage)
       and ends_a_size(words, words_of(head)) {
@@ -303,7 +299,9 @@ fn take_name(edit rest: Text, name: Str, sheet: Sheet) -> ignorable Bool fails U
     }
   }
 
-  rest = "{head} {tail}"
+  (start, end) = (head.size, head.size + written.size)
+  is_at_pause = rest[start..].starts_with(pause) or rest[..end].ends_with(pause)
+  rest = "{rest[..start]}{if is_at_pause { pause } else { " " }}{rest[end..]}"
   true
 }
 

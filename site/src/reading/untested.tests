@@ -184,7 +184,8 @@ test "a high that was had is a record, unless it describes something" {
     == "York ranked highest in 2024"
 }
 
-test "a name with a comma beside a keyword can be typed with or without it" {
-  table = "Year\tHigh, Peak\tHull\n2023\t1\t2\n2024\t3\t4"
-  expect heard(table, "High{each(",", "")} Peak rose") == "High, Peak rose between 2023 and 2024"
+test "a name can be typed with or without a comma in it" {
+  name = each("Bath, Avon", "Bath Avon")
+  table = "Year\t{name}\tHull\n2023\t1\t2\n2024\t3\t4"
+  expect heard(table, "Bath{each(",", "")} Avon rose") == "{name} rose between 2023 and 2024"
 }
