@@ -6,6 +6,7 @@ import ../rules/sheet { Sheet }
 import ../rules/statement {
   Basis, Check, Direction, Hedge, Interval, Lead, Length, Multiple, Stated, Statement,
 }
+import ./mention
 import ./own_wording
 import ./phrase { Part, Phrase, Unclear, unclear }
 import ./size { Quantity }
@@ -54,6 +55,8 @@ pub fn read(text: Str, sheet: Sheet) -> Heard fails Unclear {
     unclear("Leave the figure out. The brief will give it.")
   }
 
+  if not said.mentions.is_empty() and check is not :level(_, _) { unclear(mention.no_such_form) }
+
   named = unchecked.words(said, check, sheet)
   need_known_unit(said, named, sheet)
   Heard { statement: Statement { series: said.series, check }, unchecked: named }
@@ -94,6 +97,7 @@ fn check_of(said: Phrase, sheet: Sheet) -> Check fails Unclear {
     return record_or_rank(said, lead_of(said, :up), sheet)
   }
 
+  if movement is none and not said.mentions.is_empty() { return level_of(said, sheet) }
   direction =
     movement else unclear("Try a word such as doubled, rose, fell, fastest, highest or record.")
   if said.has_any(terms.streak) { return :streak(interval_of(said, sheet), direction) }
@@ -107,6 +111,25 @@ fn check_of(said: Phrase, sheet: Sheet) -> Check fails Unclear {
   }
 
   :change(interval_of(said, sheet), direction, size_of(said, sheet))
+}
+
+fn level_of(said: Phrase, sheet: Sheet) -> Check fails Unclear {
+  [only] = said.mentions[..] else unclear(untested.two_claims)
+  if not said.sizes().is_empty() or said.has_any("{terms.streak} times twice") {
+    unclear(mention.no_such_form)
+  }
+
+  :level(one_period(said, sheet), only.quote)
+}
+
+// "Last year" says when, and any other stretch of time would make the figure a sum or an average.
+fn one_period(said: Phrase, sheet: Sheet) -> Period fails Unclear {
+  is_last = said.length == 1 and said.has_any("last")
+  if said.from is not none or said.length is not none and not is_last {
+    unclear("A figure is for one {sheet.cadence.noun}. Say which, or leave the date out.")
+  }
+
+  said.to else sheet.stated.last
 }
 
 fn direction_of(said: Phrase, up: Str, down: Str) -> Direction? fails Unclear {

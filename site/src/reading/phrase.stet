@@ -6,6 +6,7 @@ import ../rules/sheet { Sheet }
 import ../rules/statement { Hedge, Magnitude, Scale }
 import ../words/figures { listed }
 import ./dates
+import ./mention { Mention }
 import ./size { Quantity }
 import ./terms { is_one_of }
 
@@ -24,9 +25,11 @@ pub data Phrase {
   series: Text,
   // The words of the series' name, the measure and the units.
   table_words: List<Text>,
-  // Every word but for the name and the measure, and the parts that were found among them.
+  // Every word but for the name, the measure and the figures, and the parts that were found among
+  // them.
   typed: List<Text>,
   parts: List<Part> = [],
+  mentions: List<Mention> = [],
   // The words that come after a pause, such as a comma.
   pauses: List<Int> = [],
   from: Period? = none,
@@ -93,6 +96,17 @@ pub fn Phrase.sizes(self) -> List<(Quantity, Int)> {
 
 // This is empty past either end.
 pub fn Phrase.word(self, at: Int) -> Str { @typed.get(at) else "" }
+
+// The words before this one, back to the last pause.
+pub fn Phrase.clause_before(self, at: Int) -> [Text] {
+  @typed[(@pauses.filter(start => start <= at).max() else 0)..at]
+}
+
+// Leaves a pause in their place. No part has been found among them, or after them.
+pub fn Phrase.cut_out(edit self, from: Int, to: Int) {
+  @typed.remove_range(from, to)
+  @pauses = @pauses.map(at => if at >= to { at - (to - from) } else { min(at, from) }) + [from]
+}
 
 // The hedge that ends just before this word, and where it starts.
 pub fn Phrase.hedge_before(self, at: Int) -> (Hedge, Int) {
@@ -329,6 +343,7 @@ pub fn Phrase.before(self, at: Int) -> Text { @before_any(at, "at-least") }
 // The page doesn't read these, so a number that's joined to one isn't the whole of it.
 const large_numbers = "thirty forty fifty sixty seventy eighty ninety hundred dozen trillion tn thousand million billion bn mn k"
 
+// Returns how far to move on, which is backward if a figure and its hedge were cut out.
 fn Phrase.take_size(edit self, at: Int, sheet: Sheet) -> Int? fails Unclear {
   if @before(at) == "per" { return none }
   found = try size.read(@typed[at..], @own_unit(at, sheet))
@@ -362,6 +377,10 @@ fn Phrase.take_size(edit self, at: Int, sheet: Sheet) -> Int? fails Unclear {
     unclear(one_unit)
   }
 
+  if mention.take_figure(edit self, found.quantity, at, end, sheet) is some(next) {
+    return next - at
+  }
+
   meaning: Meaning = match found.quantity {
     // A percentage's own units are points, and that's how the page words them.
     some(quantity) if quantity.scale == :units and sheet.units.kind == :percentage =>
@@ -387,7 +406,7 @@ fn Phrase.own_unit(self, at: Int, sheet: Sheet) -> Text {
 }
 
 // Under the units "million tonnes", 2 is worded just as 2 million is, so they're the same claim.
-fn as_worded(quantity: Quantity, sheet: Sheet) -> Quantity {
+pub fn as_worded(quantity: Quantity, sheet: Sheet) -> Quantity {
   if label_magnitude(sheet) != quantity.magnitude { return quantity }
   Quantity { ..quantity, magnitude: :ones }
 }

@@ -13,6 +13,10 @@ pub const rising_thefts = "Year,York,Hull\n2019,300,200\n2020,450,210\n2021,400,
 pub const with_populations =
   "City,2023,2024,% change,Total population\nYork,90,100,11.1,1000000\nHull,15,20,33.3,50000"
 
+pub const two_towns = "Year,York,Hull\n2019,420,620\n2020,900,600\n2021,640,650\n2022,720,700\n2023,790,740\n2024,861,755\nPopulation,210000,340000"
+
+pub const jobless_dip = "Year,Unemployment\n2020,6.4%\n2021,5.1%\n2022,3.9%\n2023,4.4%\n2024,6.0%"
+
 pub const passengers = "Year,Passengers\n2022,4000000\n2023,5520000\n2024,6140000"
 
 pub const passengers_in_thousands = "Year,Passengers (thousands)\n2022,4000\n2023,5520\n2024,6140"

@@ -15,6 +15,9 @@ pub const reaching =
 
 pub const having = "had has have saw sees see seen"
 
+// These come before a figure, as in "had 861" and "stood at 861".
+pub const being = "{having} was were is are at with hit hits hitting reached reaches reaching"
+
 // These follow "a high" where it's a noun, as it isn't in "a high rate".
 pub const after_a_noun =
   "in of on at by for since during this last and but as after with when from up down - – —"

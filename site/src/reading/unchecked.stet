@@ -12,7 +12,8 @@ const filler = "the a an its their it they this that what has have had is are wa
 pub fn words(said: Phrase, check: Check, sheet: Sheet) -> List<Text> {
   // Elsewhere it may be part of a name, as in "New York".
   new = if check is :record(_, _, _) and said.has_pair("new", "high low") { "new" } else { "" }
-  known = "{filler} {new} {vocabulary(check, sheet)}"
+  leads = if said.mentions.is_empty() { "" } else { "{terms.being} stood stands stand" }
+  known = "{filler} {new} {leads} {vocabulary(check, sheet)}"
   var is_named = said.typed.map(
     word => says_something(word) and not known.words().has(word) and not said.describes_table(word)
   )

@@ -28,7 +28,10 @@ pub fn write(statement: Statement, sheet: Sheet) -> Text {
     :fastest(interval, lead) =>
       "{fastest(name, lead, sheet.units.measure.trim())} {between(interval, cadence)}"
     :rank(at, basis, lead) => "{name} ranked {joint(lead)}{lead.direction.extreme}{ranked_for(basis, sheet.units.measure.trim())}{when(at, sheet)}"
-    :level(at, quote) => "{subject} stood at {quoted(quote, sheet.units)}{when(at, sheet)}"
+    :level(at, quote) => {
+      verb = if quote.bound == :hedged(:at_least) { "reached" } else { "stood at" }
+      "{subject} {verb} {quoted(quote, sheet.units)}{when(at, sheet)}"
+    }
   }
 }
 

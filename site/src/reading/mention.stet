@@ -1,0 +1,129 @@
+// Reads the figures that a claim quotes. The words before a number say whether it's one, and it's
+// then cut out, so that the rest of the claim is read as it would be without it.
+import ../rules/period { Cadence }
+import ../rules/sheet { Sheet }
+import ../rules/statement { Bound, Hedge, Number, Quote }
+import ./dates
+import ./phrase { Phrase, Unclear, unclear }
+import ./size { Quantity }
+import ./terms { changes, is_one_of }
+
+// `lead` is the word that made it a figure, and `at` is where it was cut out.
+pub data Mention { quote: Quote, lead: Text, at: Int }
+
+// What may come between a number and its lead, as in "to a total of just 861".
+const links = "just only some now still well exactly a an new total level rate average of"
+
+const topping = "topped tops topping"
+
+// Cuts out the number from `at` to `end` if it's a figure, and returns the word to go on from.
+pub fn take_figure(edit said: Phrase, quantity: Quantity?, at: Int, end: Int, sheet: Sheet) -> Int?
+    fails Unclear {
+  is_negative = said.word(at - 1) == "minus"
+  (hedged, start) = bound_before(said, if is_negative { at - 1 } else { at })
+  lead_at = try lead_of(said, start)
+  if said.word(start - 1) is "a" | "an" or is_before_a_change(said, end) { return none }
+
+  // "Fell to half" is halved.
+  if quantity?.form == :half { return none }
+  number = number_of(quantity, is_negative, sheet)
+  lead = copy said.word(lead_at)
+  need_nothing_after(said, end, sheet)
+
+  // A hedge may also come before the verb or last, as in "nearly hit 900" and "hit 900 at least".
+  var bound = hedged, from = start, to = end
+  if is_one_of(lead, topping) {
+    if bound != :hedged(:plain) { unclear(no_such_form) }
+    (bound, from) = (:hedged(:more_than), lead_at)
+  } else if bound == :hedged(:plain) and loose_hedge(said, lead_at) is some((hedge, before)) {
+    (bound, from) = (:hedged(hedge), before)
+  } else if bound == :hedged(:plain)
+      and loose_hedge(said, said.typed.size) is some((hedge, last))
+      and last == end {
+    (bound, to) = (:hedged(hedge), said.typed.size)
+  }
+
+  quote =
+    Quote.checked(number, bound) else unclear("“Nearly” and “roughly” need a figure above zero.")
+  said.words.truncate(said.words.size - (at - from))
+  said.cut_out(from, to)
+  said.mentions.push(Mention { quote, lead, at: from })
+  from
+}
+
+pub const no_such_form =
+  "That figure can't be checked as it's put. Try “had 861”, “rose to 861” or “passed 800”."
+
+fn bound_before(said: Phrase, at: Int) -> (Bound, Int) {
+  if said.word(at - 1) == "under" { return (:under, at - 1) }
+  if said.word(at - 1) == "than" and said.word(at - 2) is "less" | "fewer" {
+    return (:under, at - 2)
+  }
+
+  (hedge, start) = said.hedge_before(at)
+  (:hedged(hedge), start)
+}
+
+// Away from a number, "over", "about" and "around" are more often other things.
+fn loose_hedge(said: Phrase, before: Int) -> (Hedge, Int)? {
+  (hedge, start) = said.hedge_before(before)
+  if hedge == :plain or said.word(start) is "over" | "about" | "around" { return none }
+  (hedge, start)
+}
+
+// Where the word is that makes a figure of the number at `start`, if there's one.
+fn lead_of(said: Phrase, start: Int) -> Int? {
+  var next = start
+  while not said.pauses.has(next) and is_one_of(said.word(next - 1), links) { next -= 1 }
+  (at, lead) = (next - 1, said.word(next - 1))
+  if said.pauses.has(next) { return none }
+
+  // In "the rise was 71", it's the size.
+  if said.clause_before(at).any(word => is_one_of(word, changes)) { return none }
+  if is_one_of(lead, "{terms.being} {topping}") { at } else { none }
+}
+
+const comparing = "higher lower more fewer less extra above below ahead behind short bigger larger smaller times fold digit digits figure figures"
+
+// As in "a 9% rise", "6% annual growth" and "71 higher", but not "861 up 9%".
+fn is_before_a_change(said: Phrase, end: Int) -> Bool {
+  if said.pauses.has(end) { return false }
+  next = said.word(end)
+  if next is "up" | "down" {
+    after = said.word(if said.word(end + 1) is "from" | "by" { end + 2 } else { end + 1 })
+    return size.number(after) is none or Cadence.yearly.read(after) is not none
+  }
+
+  is_adjective = said.describes_table(next)
+    or is_one_of(next, "annual yearly quarterly monthly year-on-year quarter-on-quarter overall")
+  noun = said.word(if is_adjective and not said.pauses.has(end + 1) { end + 1 } else { end })
+  is_one_of(next, comparing) or is_one_of(noun.trim_suffix("s"), changes)
+}
+
+// A figure is in the table's own units.
+fn number_of(found: Quantity?, is_negative: Bool, sheet: Sheet) -> Number fails Unclear {
+  quantity = found else unclear(no_such_form)
+  if quantity.form == :fraction or quantity.scale == :points { unclear(no_such_form) }
+  if quantity.scale == :percent and sheet.units.kind != :percentage {
+    unclear("These figures aren't percentages. Give the figure as the table has it.")
+  }
+
+  Number.checked(
+    if is_negative { -quantity.amount } else { quantity.amount },
+    quantity.min_decimals,
+    phrase.as_worded(quantity, sheet).magnitude,
+  ) else unclear("That number is too large.")
+}
+
+// Refuses what would make it another figure, as in "60% of all thefts" or "861 a day".
+fn need_nothing_after(said: Phrase, end: Int, sheet: Sheet) fails Unclear {
+  next = said.word(end)
+  if size.scale_of(next) is not none { unclear(no_such_form) }
+  if said.pauses.has(end) { return }
+  is_share = next == "of" and not sheet.units.label.contains(" of ")
+  is_for_each = next == "a"
+    and dates.is_time_noun(said.word(end + 1))
+    and not is_one_of(said.word(end + 2), "ago earlier")
+  is_misspelled = size.is_nearly_a_unit(next) and not said.describes_table(next)
+  if is_share or is_for_each or is_misspelled { unclear(no_such_form) }
+}

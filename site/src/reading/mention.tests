@@ -1,0 +1,97 @@
+import ../rules/helpers { sheet_of }
+import ../rules/sheet { Kind, Units }
+import ../words/finding
+import ./headline { Heard }
+import ./samples { jobless_dip, passengers, passengers_in_thousands, two_towns }
+
+// How a claim is read, its verdict and the words that are named, or none if it's refused. Its
+// wording has to read back as the same claim.
+fn heard_in(sheet: Sheet, text: Str) -> Text? {
+  Heard { statement, unchecked } = headline.read(text, sheet) catch _ { return none }
+  found = finding.find(statement, sheet)
+  expect headline.read(found.sentence, sheet) == Heard { statement, unchecked: [] }
+  (["{found.sentence}: {found.label}"].list() + unchecked).join(" | ")
+}
+
+fn york(text: Str) -> Text? {
+  (try heard_in(sheet_of(two_towns), "York {text}")).trim_prefix("York ")
+}
+
+fn heard(table: Str, text: Str) -> Text? { heard_in(sheet_of(table), text) }
+
+test york {
+  "had 861"                       => "stood at 861 in 2024: Checks out"
+  "had 860"                       => "stood at 860 in 2024: Wrong figure"
+  "was 790 in 2023"               => "stood at 790 in 2023: Checks out"
+  "stands at 861.0 this year"     => "stood at 861.0 in 2024: Checks out"
+  "hit 861 last year, police say" => "stood at 861 in 2024: Checks out | police say"
+  "had nearly 900"                => "stood at nearly 900 in 2024: Checks out"
+  "almost hit 900"                => "stood at nearly 900 in 2024: Checks out"
+  "had about 800"                 => "stood at roughly 800 in 2024: Checks out"
+  "had 800 at least"              => "reached at least 800 in 2024: Checks out"
+  "had more than 800 in 2020"     => "stood at more than 800 in 2020: Checks out"
+  "topped 700"                    => "stood at more than 700 in 2024: Checks out"
+  "tops 861"                      => "stood at more than 861 in 2024: Wrong figure"
+  "had fewer than 861"            => "stood at less than 861 in 2024: Wrong figure"
+  "was just under 0.9k"           => "stood at less than 0.9 thousand in 2024: Checks out | just"
+  "had zero"                      => "stood at 0 in 2024: Wrong figure"
+  "was minus 5"                   => "stood at -5 in 2024: Wrong figure"
+  "was -£1.5m"                    => "stood at -1.5 million in 2024: Wrong figure"
+  "had 2,020"                     => "stood at 2,020 in 2024: Wrong figure"
+  "had 861 in 2018"               => "stood at 861 in 2018: Missing figures"
+}
+
+test "a figure alone that fits no form is refused" {
+  for text in [
+    "had 861%",
+    "had 861 precent",
+    "had 861 points",
+    "had 2020",
+    "had nearly 0",
+    "was roughly -5",
+    "had at most 900",
+    "had up to 900",
+    "was above 800",
+    "had 861 since 2019",
+    "had 861 in five years",
+    "had 861 between 2019 and 2024",
+    "had 861 a day",
+    "had 861 every year",
+    "had 861 more",
+    "had a 861 slump",
+    "had 861 of them",
+    "had a third",
+    "had 700 to 900",
+    "topped nearly 800",
+    "had 790 in 2023 and hit 861",
+    "had 861.00001",
+    "had 99999999999999 billion",
+  ] {
+    expect (text, york(text)) == (text, none)
+  }
+}
+
+test heard {
+  jobless_dip, "Unemployment was 5% in 2021"            => "Unemployment stood at 5% in 2021: Checks out"
+  jobless_dip, "Unemployment was 5.0% in 2021"          => "Unemployment stood at 5.0% in 2021: Wrong figure"
+  jobless_dip, "Unemployment hit 6"                     => "Unemployment stood at 6% in 2024: Checks out"
+  jobless_dip, "Unemployment was 6 points"              => none
+  jobless_dip, "Unemployment was 6% of all"             => none
+  passengers, "Passengers hit 6.1 million"              => "Passengers stood at 6.1 million in 2024: Checks out"
+  passengers, "Passengers hit 6.10 million"             => "Passengers stood at 6.10 million in 2024: Wrong figure"
+  passengers, "Passengers hit 6,100,000"                => "Passengers stood at 6,100,000 in 2024: Wrong figure"
+  passengers_in_thousands, "Passengers hit 6.1 million" => "Passengers (thousands) stood at 6.1 million in 2024: Checks out"
+  passengers_in_thousands, "Passengers hit 6,140"       => "Passengers (thousands) stood at 6,140 in 2024: Checks out"
+  "City,Balance | York,-£30 | Hull,£4", "York was -£30" => "Balance in York stood at -£30: Checks out"
+}
+
+test "a figure can be followed by the table's own units" {
+  (label, kind, text, worded) = each(
+    ("meters", Kind.average, "6m", "6 meters"),
+    ("years", Kind.average, "6 years", "6 years"),
+    ("points", Kind.total, "6 points", "6 points"),
+    ("% of the workforce", Kind.percentage, "6% of the workforce", "6%"),
+  )
+  table = Sheet { ..sheet_of("Year,Level | 2024,6"), units: Units { label, kind } }
+  expect heard_in(table, "It was {text}") == "Level stood at {worded} in 2024: Checks out"
+}
