@@ -13,15 +13,43 @@ import ../words/sentence
 pub fn read(text: Str, sheet: Sheet) -> Statement? {
   claim if result is some(statement) { sentence.write(statement, sheet) == text }
 
-  checks = guesses(text.words().map(word => Text(word)), sheet)
+  words = text.words().map(word => Text(word.trim_suffix(",")))
+  numbers = numbers_in(words)
+  quotes = quotes_of(numbers).filter(quote => {
+    written = sentence.quoted(quote, sheet.units)
+    ["from", "to", "of", "with", "at", "reached"].any(lead => text.contains(" {lead} {written}"))
+  })
+
+  (checks, ends) = (guesses(words, numbers, quotes, sheet), ends_in(text, quotes, sheet))
   sheet.series.keys()
     .filter(name => sheet.series.size == 1 or text.contains(name))
-    .flat_map(series => checks.map(check => Statement { series, check }))
+    .flat_map(
+      series => ends.flat_map(
+        ((first, last)) => checks.filter_map(check => Statement.checked(series, check, first, last))
+      )
+    )
     .first_where(statement => sentence.write(statement, sheet) == text)
 }
 
+// The figures that it may quote for its first period and its last.
+fn ends_in(text: Str, quotes: [Quote], sheet: Sheet) -> List<(Quote?, Quote?)> {
+  var choices: List<Quote?> = [none]
+  for quote in quotes { choices.push(quote) }
+  var found = List<(Quote?, Quote?)>()
+  for first in choices {
+    if not text.contains(sentence.from_and_to(first, none, sheet.units)) { continue }
+    for last in choices {
+      if first is none or text.contains(sentence.from_and_to(first, last, sheet.units)) {
+        found.push((first, last))
+      }
+    }
+  }
+
+  found
+}
+
 // A sentence ends with its dates, and a size or a reach is one of the numbers in it.
-fn guesses(words: [Text], sheet: Sheet) -> List<Check> {
+fn guesses(words: [Text], numbers: [Number], quotes: [Quote], sheet: Sheet) -> List<Check> {
   width = sheet.cadence.label(sheet.stated.last).words().list().size
   at = if sheet.is_dated() {
     last_date(words, width, sheet.cadence) else return []
@@ -29,10 +57,9 @@ fn guesses(words: [Text], sheet: Sheet) -> List<Check> {
     sheet.stated.last
   }
 
-  numbers = numbers_in(words)
   from = last_date(words.first_items(max(words.size - width - 1, 0)), width, sheet.cadence)
 
-  var checks = quotes_of(numbers).map(quote => Check.level(at, quote))
+  var checks = quotes.map(quote => Check.level(at, quote))
   for direction in Direction.all {
     for is_joint in [false, true] {
       lead = Lead { direction, is_joint }

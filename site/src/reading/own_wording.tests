@@ -63,6 +63,8 @@ test "every sentence that the page writes is read as its claim, in any table" (
   names: Names,
   choices: Choices,
   quote: Quote,
+  first: Quote?,
+  last: Quote?,
 ) {
   name = names.series.chosen()
   if name.is_empty() { return }
@@ -110,9 +112,13 @@ test "every sentence that the page writes is read as its claim, in any table" (
   }
 
   for check in checks {
-    statement = Statement { series: name, check }
-    expect headline.read(sentence.write(statement, sheet), sheet)
-      == Heard { statement, unchecked: [] }
+    (from, to) = (first.map(it => as_read(it, sheet)), last.map(it => as_read(it, sheet)))
+    ends: List<(Quote?, Quote?)> = [(none, none), (none, to), (from, to)]
+    for (start, end) in ends {
+      statement = Statement.checked(name, check, start, end) else continue
+      expect headline.read(sentence.write(statement, sheet), sheet)
+        == Heard { statement, unchecked: [] }
+    }
   }
 }
 

@@ -3,7 +3,7 @@
 import json { Json }
 import ./amount { Amount }
 import ./sheet { Sheet, Spot, Units }
-import ./statement { Basis, Interval, Reach, Statement }
+import ./statement { Basis, Check, Interval, Reach, Statement }
 
 // What the table had at a spot. A missing value is evidence too.
 pub data Reading { spot: Spot, amount: Amount? }
@@ -12,13 +12,33 @@ pub data Reading { spot: Spot, amount: Amount? }
 pub data Entry { figure: Reading, base: Reading? = none }
 
 // `subject` is what the statement is about. `others` are its rivals, or a streak's earlier steps.
-pub data Evidence { units: Units, subject: Entry, others: List<Entry> = [] }
+// `first` and `last` are what its quoted figures are tested against.
+pub data Evidence {
+  units: Units,
+  subject: Entry,
+  others: List<Entry> = [],
+  first: Entry? = none,
+  last: Entry? = none,
+}
 
 pub Evidence is Json
 
 pub fn gather(statement: Statement, sheet: Sheet) -> Evidence {
-  (name, units) = (statement.series, sheet.units)
-  match statement.check {
+  Statement { series: name, check, first, last } = statement
+  Evidence {
+    ..for_check(name, check, sheet),
+    first: if first is not none and check.start() is some(at) {
+      level(sheet, name, at)
+    } else {
+      none
+    },
+    last: if last is not none { level(sheet, name, check.end()) } else { none },
+  }
+}
+
+fn for_check(name: Text, check: Check, sheet: Sheet) -> Evidence {
+  units = sheet.units
+  match check {
     :change(interval, _, _) | :multiple(interval, _, _) => Evidence {
       units,
       subject: growth(sheet, name, interval.from, interval.to),
@@ -95,6 +115,11 @@ pub fn Entry.is_complete(self) -> Bool {
 
 pub fn Entry.without_base(self) -> Entry { Entry { figure: @figure } }
 
+// Whether this entry has all of the other's numbers.
+pub fn Entry.includes(self, other: Entry) -> Bool {
+  self == other or other.base is none and (@figure == other.figure or @base == other.figure)
+}
+
 pub fn Entry.readings(self) -> List<Reading> {
   if @base is some(base) { [base, @figure] } else { [@figure] }
 }
@@ -105,4 +130,6 @@ pub fn Evidence.entries(self) -> List<Entry> {
   [@subject].list() + @others
 }
 
-pub fn Evidence.readings(self) -> List<Reading> { @entries().flat_map(entry => entry.readings()) }
+pub fn Evidence.readings(self) -> List<Reading> {
+  (@entries() + [@first, @last].filter_map(quoted => quoted)).flat_map(entry => entry.readings())
+}

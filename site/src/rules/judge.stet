@@ -1,14 +1,30 @@
 // Tests a statement against a table.
 import ./change
 import ./contest
-import ./evidence { Evidence, gather }
+import ./evidence { Entry, Evidence, gather }
 import ./quoting
-import ./sheet { Sheet }
-import ./statement { Basis, Check, Lead, Statement }
+import ./sheet { Sheet, Units }
+import ./statement { Basis, Check, Lead, Quote, Statement }
 import ./verdict { Verdict, reject }
 
 pub fn judge(statement: Statement, sheet: Sheet) -> Verdict {
-  weigh(statement.check, gather(statement, sheet))
+  evidence = gather(statement, sheet)
+  weigh(statement.check, evidence)
+    .along_with(weigh_figure(statement.first, evidence.first, evidence.units))
+    .along_with(weigh_figure(statement.last, evidence.last, evidence.units))
+}
+
+// Every entry that contradicts some part of a statement.
+pub fn culprits(statement: Statement, sheet: Sheet) -> List<Entry> {
+  statement.parts().flat_map(part => match judge(part, sheet) {
+    :rejected(objection) => objection.culprits()
+    else => []
+  })
+}
+
+fn weigh_figure(quoted: Quote?, entry: Entry?, units: Units) -> Verdict {
+  quote = quoted else return :confirmed
+  quoting.decide(entry else panic("a quoted figure has its evidence"), quote, units)
 }
 
 pub fn weigh(check: Check, evidence: Evidence) -> Verdict {

@@ -96,7 +96,7 @@ test "every rejection is explained with a table of its figures" (table: Table, c
   for check in choices.checks() {
     found = finding.find(about("A", check), sheet)
     :rejected(objection) = found.verdict else continue
-    rows = (found.exhibit else panic("a rejection has an exhibit")).rows
+    rows = found.exhibits.flat_map(exhibit => exhibit.rows)
     expect rows.size == objection.entries().size
     for reading in objection.entries().flat_map(entry => entry.readings()) {
       figure = amount.write(reading.amount else panic("a rejection's figures are all there"))
@@ -138,7 +138,7 @@ test "a brief's text says just what's approved, and has the rows of each rejecti
 
     section = if is_approved { to_say } else { not_to_say else "" }
     (paragraph, _) = (section.cut_text("\n{found.sentence}\n").1 else "").cut_text("\n\n")
-    rows = (found.exhibit else panic("a verdict has an exhibit")).rows
+    rows = found.exhibits[0].rows
     expect paragraph.ends_with(rows.map(row => "\n  {row.cells.join(" | ")}").join(""))
   }
 }

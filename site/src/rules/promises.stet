@@ -105,6 +105,8 @@ pub spec fn is_in(sheet: Sheet, entry: Entry) -> Bool {
 pub proof fn evidence_is_from_the_table(statement: Statement, sheet: Sheet) {
   claim is_in(sheet, gather(statement, sheet).subject)
   claim every entry in gather(statement, sheet).others { is_in(sheet, entry) }
+  claim if gather(statement, sheet).first is some(entry) { is_in(sheet, entry) }
+  claim if gather(statement, sheet).last is some(entry) { is_in(sheet, entry) }
 }
 
 // The numbers that a claim is about, worked out from what it says and not from its evidence.

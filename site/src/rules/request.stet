@@ -1,7 +1,7 @@
 // A chart request: the table, the claims about it, and which of those have been approved.
 import json { Json }
 import ./amount { Amount }
-import ./evidence { Evidence, Reading, gather }
+import ./evidence { Entry, Evidence, Reading, gather }
 import ./judge { judge }
 import ./promises { depends_on, evidence_has_every_dependency, evidence_is_from_the_table, is_in }
 import ./sheet { Cell, Sheet, Spot }
@@ -73,14 +73,23 @@ pub fn Request.is_approved(self, entry: Claim) -> Bool {
 }
 
 spec fn is_current(evidence: Evidence, sheet: Sheet) -> Bool {
-  is_in(sheet, evidence.subject) and every entry in evidence.others { is_in(sheet, entry) }
+  is_in(sheet, evidence.subject)
+    and (every entry in evidence.others { is_in(sheet, entry) })
+    and (if evidence.first is some(entry) { is_in(sheet, entry) })
+    and (if evidence.last is some(entry) { is_in(sheet, entry) })
 }
 
 spec fn rests_on(evidence: Evidence, spot: Spot, amount: Amount?) -> Bool {
   reading = Reading { spot, amount }
   evidence.subject.figure == reading
     or evidence.subject.base == reading
-    or any entry in evidence.others { entry.figure == reading or entry.base == reading }
+    or (any entry in evidence.others { entry.figure == reading or entry.base == reading })
+    or has_reading(evidence.first, reading)
+    or has_reading(evidence.last, reading)
+}
+
+spec fn has_reading(quoted: Entry?, reading: Reading) -> Bool {
+  quoted is some(entry) and (entry.figure == reading or entry.base == reading)
 }
 
 // Takes a changed table, and withdraws each approval that rested on something that's changed.

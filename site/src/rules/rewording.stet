@@ -16,7 +16,31 @@ import ./statement {
 pub fn suggest(statement: Statement, sheet: Sheet) -> List<Statement> {
   claim every suggestion in result { judge(suggestion, sheet) == :confirmed }
 
-  Set.of(guesses(statement, sheet)).keys().filter(guess => judge(guess, sheet) == :confirmed)
+  rest = statement.rest()
+  is_right = judge(rest, sheet) == :confirmed
+  wordings = if is_right { [rest].list() } else { guesses(rest, sheet) }
+  Set.of(wordings.map(guess => with_figures(guess, statement, sheet)))
+    .keys()
+    .filter(guess => judge(guess, sheet) == :confirmed)
+}
+
+// Gives a guess the figures that were typed, each put right for its own series and periods.
+fn with_figures(guess: Statement, typed: Statement, sheet: Sheet) -> Statement {
+  if guess.check is :level(_, _) { return guess }
+  Statement {
+    ..guess,
+    first: kept_or_corrected(typed.first, guess.series, guess.check.start(), sheet),
+    last: kept_or_corrected(typed.last, guess.series, guess.check.end(), sheet),
+  }
+}
+
+fn kept_or_corrected(typed: Quote?, name: Str, period: Period?, sheet: Sheet) -> Quote? {
+  (quote, at) = (try typed, try period)
+  if judge(Statement { series: name, check: :level(at, quote) }, sheet) == :confirmed {
+    return quote
+  }
+
+  corrected(quote, name, at, sheet)
 }
 
 fn guesses(statement: Statement, sheet: Sheet) -> List<Statement> {

@@ -1,5 +1,5 @@
 import ../words/sentence
-import ./helpers { about, between, highest, sheet_of }
+import ./helpers { about, between, exactly, highest, sheet_of }
 
 const towns = "Year,York,Hull | 2019,40,90 | 2020,95, | 2021,70,95 | 2022,60,100 | 2023,70,120 | 2024,78,135 | Population,2000,9000"
 
@@ -34,4 +34,21 @@ test "a ranking names the real leader, each way" {
     == ["Hull ranked highest in total in 2024", "York ranked highest per person in 2024"]
   expect instead(towns, "Hull", :fastest(between(2019, 2024), highest))
     == ["York grew fastest between 2019 and 2024"]
+}
+
+test "a wrong figure is put right, and the figures follow a wording that's offered" {
+  sheet = sheet_of(towns)
+  (typed, offered) = each(
+    (Check.change(between(2023, 2024), :up, none), "York rose from 70 to 78 between 2023 and 2024"),
+    (
+      Check.change(between(2020, 2024), :up, none),
+      "York fell 18% from 95 to 78 between 2020 and 2024",
+    ),
+    (
+      Check.streak(between(2019, 2024), :up),
+      "York rose every year, from 60 to 78, between 2022 and 2024",
+    ),
+  )
+  statement = Statement { ..about("York", typed), first: exactly(70), last: exactly(87) }
+  expect sentence.write(suggest(statement, sheet)[0], sheet) == offered
 }

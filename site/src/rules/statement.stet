@@ -3,7 +3,9 @@ import json { Json }
 import ./amount { Amount, Places, decimals, padding }
 import ./period { Period, max_periods }
 
-pub data Statement { series: Text, check: Check }
+// `first` and `last` are the figures that it quotes for its first period and its last.
+pub data Statement { series: Text, check: Check, first: Quote? = none, last: Quote? = none }
+  where (first is none or check.start() is not none) and (last is none or check is not :level(_, _))
 
 pub Statement is Json
 
@@ -106,6 +108,48 @@ pub fn Multiple.stated(self, hedge: Hedge) -> Stated {
     scale: :percent,
   }
 }
+
+// The period that a change is measured from.
+pub fn Check.start(self) -> Period? {
+  match self {
+    :change(span, _, _) | :multiple(span, _, _) | :streak(span, _) | :fastest(span, _) => span.from
+    else => none
+  }
+}
+
+// The period that it's about.
+pub fn Check.end(self) -> Period {
+  match self {
+    :change(span, _, _) | :multiple(span, _, _) | :streak(span, _) | :fastest(span, _) => span.to
+    :record(at, _, _) | :rank(at, _, _) | :level(at, _) => at
+  }
+}
+
+// Only a change has a first figure, and a figure alone has no other.
+pub fn Statement.checked(series: Text, check: Check, first: Quote?, last: Quote?) -> Statement? {
+  if first is not none and check.start() is none { return none }
+  if last is not none and check is :level(_, _) { return none }
+  Statement { series, check, first, last }
+}
+
+// What it claims without its figures.
+pub fn Statement.rest(self) -> Statement { Statement { ..self, first: none, last: none } }
+
+// Each of its figures, as a claim by itself.
+pub fn Statement.figures(self) -> List<Statement> {
+  var found = List<Statement>()
+  if @first is some(quote) and @check.start() is some(start) {
+    found.push(Statement { ..@rest(), check: :level(start, quote) })
+  }
+
+  if @last is some(quote) {
+    found.push(Statement { ..@rest(), check: :level(@check.end(), quote) })
+  }
+
+  found
+}
+
+pub fn Statement.parts(self) -> List<Statement> { [@rest()].list() + @figures() }
 
 pub fn Check.stated(self) -> Stated? {
   match self {

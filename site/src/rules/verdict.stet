@@ -36,6 +36,12 @@ pub fn doubt(entries: List<Entry>) -> Verdict {
   )
 }
 
+// The verdict on two parts of one claim. A rejection counts for more than a doubt.
+pub fn Verdict.along_with(self, other: Verdict) -> Verdict {
+  if self is :rejected(_) or other == :confirmed { return self }
+  if self == :confirmed or other is :rejected(_) { other } else { self }
+}
+
 pub fn Objection.entries(self) -> List<Entry> {
   claim result.first() == @subject and every entry in @others { result.has(entry) }
 

@@ -9,7 +9,7 @@ import ../words/sentence
 import ../words/withdrawal
 import ./chart { Chart }
 import ./composer { Composer }
-import ./verdict { Cautions, Rows, Stamp, tone }
+import ./verdict { Cautions, Exhibits, Stamp, tone }
 
 pub view Card(id: Int, request: Request, entry: Claim, is_open: Bool, on.toggle) {
   var draft = ""
@@ -109,13 +109,7 @@ pub view Card(id: Int, request: Request, entry: Claim, is_open: Bool, on.toggle)
 
 // The figures that contradict a claim are never folded away.
 view Figures(found: Finding, is_open: Bool) {
-  exhibit = found.exhibit else return
-
-  if found.verdict is :rejected(_) {
-    <Rows exhibit={exhibit} label="The figures that contradict it"/>
-  } else if is_open {
-    <Rows exhibit={exhibit} label="The rows that support it"/>
-  }
+  if found.verdict is :rejected(_) or is_open { <Exhibits found={found}/> }
 }
 
 view Approve(id: Int, entry: Claim, is_approved: Bool, sentence: Str) {

@@ -2,7 +2,7 @@
 import extra/data_table
 import ../requests
 import ../rules/evidence { gather }
-import ../rules/judge { judge }
+import ../rules/judge { culprits }
 import ../rules/sheet { Cell, Sheet, Spot }
 import ../rules/statement { Statement }
 import ../words/figures
@@ -62,6 +62,5 @@ pub view Numbers(id: Int, sheet: Sheet, statement: Statement?) {
 }
 
 fn contradicting(statement: Statement, sheet: Sheet) -> List<Spot> {
-  :rejected(objection) = judge(statement, sheet) else return []
-  objection.culprits().flat_map(entry => entry.readings()).map(reading => reading.spot)
+  culprits(statement, sheet).flat_map(entry => entry.readings()).map(reading => reading.spot)
 }

@@ -2,7 +2,7 @@
 import ../rules/sheet { Sheet }
 import ../words/brief as briefs { Brief, Item }
 import ./chart { Chart }
-import ./verdict { Cautions, Rows, Stamp, tone }
+import ./verdict { Cautions, Exhibits, Stamp, tone }
 
 pub view Paper(brief: Brief, sheet: Sheet) {
   <article class="paper sheet">
@@ -61,9 +61,7 @@ view Supported(item: Item, is_headline: Bool, brief: Brief, sheet: Sheet) {
     <div class="backing">
       <Stamp found={item.found}/>
       <p>{item.found.reason}</p>
-      if item.found.exhibit is some(exhibit) {
-        <Rows exhibit={exhibit} label="The rows that support it" is_whole/>
-      }
+      <Exhibits found={item.found} is_whole/>
       <Cautions found={item.found}/>
     </div>
   </section>
@@ -82,8 +80,8 @@ view HeldBack(item: Item) {
         <p>{found.reason}</p>
       }
     </div>
-    if found.verdict is :rejected(_) and found.exhibit is some(exhibit) {
-      <Rows exhibit={exhibit} label="The figures that contradict it" is_whole/>
+    if found.verdict is :rejected(_) {
+      <div class="backing"><Exhibits found={found} is_whole/></div>
     }
   </div>
 }

@@ -36,9 +36,25 @@ pub view Cautions(found: Finding) {
   }
 }
 
+pub view Exhibits(found: Finding, is_whole: Bool = false) {
+  label = if found.verdict == :confirmed {
+    "The rows that support it"
+  } else {
+    "The figures that contradict it"
+  }
+
+  for at, exhibit in found.exhibits key at {
+    <Rows
+      exhibit={exhibit}
+      label={if at == 0 { label } else { "The figures that it quotes" }}
+      is_whole={is_whole}
+    />
+  }
+}
+
 // A long table draws only the rows that are in view, and once it's been scrolled, a print can miss
 // some. So the brief's are `is_whole`.
-pub view Rows(exhibit: Exhibit, label: Str, is_whole: Bool = false) {
+view Rows(exhibit: Exhibit, label: Str, is_whole: Bool) {
   live table = data_table.table(
     exhibit.rows,
     row => row.cells[0],

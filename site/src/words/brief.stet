@@ -153,7 +153,7 @@ pub fn Brief.text(self) -> Text {
 fn paragraph(found: Finding) -> Text {
   var lines: List<Text> = [found.sentence, found.reason]
   for caution in found.cautions { lines.push("Careful: {caution}") }
-  if found.exhibit is some(table) {
+  for table in found.exhibits {
     lines.push("  {table.headings.join(" | ")}")
     for row in table.rows { lines.push("  {row.cells.join(" | ")}") }
   }

@@ -7,7 +7,7 @@ import ../rules/statement { Check, Statement }
 import ../rules/verdict { Verdict }
 import ./cautions
 import ./exhibit { Exhibit }
-import ./figures
+import ./figures { Style }
 import ./reasons
 import ./sentence
 
@@ -18,57 +18,138 @@ pub data Finding {
   label: Text,
   reason: Text,
   // The rows that support the claim or that contradict it. An unconfirmed claim has neither.
-  exhibit: Exhibit?,
+  exhibits: List<Exhibit>,
   cautions: List<Text>,
   // True things to say in place of a claim that isn't confirmed.
   suggestions: List<Statement>,
 }
 
 // It has the statement's own wording and verdict. A rejection has a row for each figure that
-// contradicts it, and a confirmation for each that it rests on.
+// contradicts any part of it, and a confirmation for each that any part rests on.
 pub spec fn Finding.is_about(self, statement: Statement, sheet: Sheet) -> Bool {
   opaque
 
+  rows = rows_needed(statement.rest(), @verdict, sheet)
   @sentence == sentence.write(statement, sheet)
     and @verdict == judge(statement, sheet)
-    and match @verdict {
-      :rejected(objection) => @has_rows(objection.entries(), statement.check, sheet)
-      :confirmed => @has_rows(gather(statement, sheet).entries(), statement.check, sheet)
-      :unconfirmed(_, _) => true
+    and (every entry in rows { @has_row(entry, statement.check, sheet) })
+    and every figure in statement.figures() {
+      every entry in rows_needed(figure, @verdict, sheet) {
+        @has_row(entry, figure.check, sheet) or any row in rows { row.includes(entry) }
+      }
     }
 }
 
-spec fn Finding.has_rows(self, entries: [Entry], check: Check, sheet: Sheet) -> Bool {
-  @exhibit is some(table) and every entry in entries { table.shows(entry, check, sheet) }
+spec fn rows_needed(part: Statement, whole: Verdict, sheet: Sheet) -> List<Entry> {
+  if judge(part, sheet) is :rejected(objection) { return objection.entries() }
+  if whole == :confirmed { gather(part, sheet).entries() } else { [] }
+}
+
+spec fn Finding.has_row(self, entry: Entry, check: Check, sheet: Sheet) -> Bool {
+  any table in @exhibits { table.shows(entry, check, sheet) }
+}
+
+// The rest of a claim or one of its figures, judged by itself. `entries` are those that contradict
+// it, or else all that it depends on.
+data Part { statement: Statement, verdict: Verdict, entries: List<Entry>, style: Style }
+
+fn part_of(statement: Statement, sheet: Sheet) -> Part {
+  verdict = judge(statement, sheet)
+  entries = if verdict is :rejected(objection) {
+    objection.entries()
+  } else {
+    gather(statement, sheet).entries()
+  }
+
+  Part { statement, verdict, entries, style: figures.style_for(statement.check, entries, sheet) }
 }
 
 pub fn find(statement: Statement, sheet: Sheet) -> Finding {
   claim result.is_about(statement, sheet)
 
-  (check, evidence, verdict) = (statement.check, gather(statement, sheet), judge(statement, sheet))
-  entries = if verdict is :rejected(objection) { objection.entries() } else { evidence.entries() }
-  style = figures.style_for(check, entries, sheet)
-  prove style.units == sheet.units and style.decimals == sheet.decimals()
+  rest = part_of(statement.rest(), sheet)
+  quoted = statement.figures().map(figure => part_of(figure, sheet))
+  verdict = if quoted.is_empty() { rest.verdict } else { judge(statement, sheet) }
   Finding {
     sentence: sentence.write(statement, sheet),
     verdict,
     label: label_of(verdict),
-    reason: match verdict {
-      :confirmed => reasons.for_confirmed(check, evidence, style, sheet)
-      :rejected(objection) => reasons.for_rejected(check, objection, style, sheet)
-      :unconfirmed(doubt, unusable) => reasons.for_unconfirmed(check, doubt, unusable, sheet)
-    },
-    exhibit: if verdict is :unconfirmed(_, _) {
-      none
+    reason: explain(verdict, rest, quoted, sheet),
+    exhibits: if verdict is :unconfirmed(_, _) {
+      []
     } else {
-      exhibit.lay_out(check, entries, style, sheet)
+      exhibits(verdict, rest, quoted, sheet)
     },
     cautions: if verdict == :confirmed {
-      cautions.for_confirmed(statement, style, sheet)
+      ([rest].list() + quoted).flat_map(
+        part => cautions.for_confirmed(part.statement, part.style, sheet)
+      )
     } else {
       []
     },
     suggestions: if verdict == :confirmed { [] } else { rewording.suggest(statement, sheet) },
+  }
+}
+
+// The rows for the rest of the claim, if it has the same verdict, and then those for any figures
+// that they leave out.
+fn exhibits(verdict: Verdict, rest: Part, quoted: [Part], sheet: Sheet) -> List<Exhibit> {
+  is_shown = verdict == :confirmed or rest.verdict is :rejected(_)
+  var found = List<Exhibit>()
+  if is_shown {
+    found.push(exhibit.lay_out(rest.statement.check, rest.entries, rest.style, sheet))
+  }
+
+  left = quoted.filter(
+    figure => figure.verdict is not :unconfirmed(_, _)
+      and not (is_shown and rest.entries.any(row => row.includes(figure.entries[0])))
+  )
+  if left.first() is some(figure) {
+    entries = left.map(part => part.entries[0])
+    found.push(exhibit.lay_out(figure.statement.check, entries, figure.style, sheet))
+  }
+
+  found
+}
+
+fn explain(verdict: Verdict, rest: Part, quoted: [Part], sheet: Sheet) -> Text {
+  if quoted.is_empty() { return rest.reason(sheet) }
+  parts = [rest].list() + quoted.list()
+  told: List<Text> = match verdict {
+    // A ranking's reason gives only what it's ranked by.
+    :confirmed => parts
+      .filter(
+        part => part == rest
+          or rest.statement.check is :rank(_, _, _) and part.entries[0] != rest.entries[0]
+      )
+      .map(part => part.reason(sheet))
+    :unconfirmed(_, _) =>
+      parts.filter(part => part.verdict != :confirmed)[..1].map(part => part.reason(sheet))
+    :rejected(_) => parts
+      .sorted_by(part => part.verdict is not :rejected(_))
+      .map(part => part.outcome(rest.statement.check, sheet))
+  }
+
+  told.join(" ")
+}
+
+// Names a part of a rejected claim, and says how it fared.
+fn Part.outcome(self, whole: Check, sheet: Sheet) -> Text {
+  name = reasons.name_of_part(@statement.check, @verdict, whole)
+  match @verdict {
+    :rejected(_) => "{name} is wrong. {@reason(sheet)}"
+    :unconfirmed(_, _) => "{name} is unconfirmed. {@reason(sheet)}"
+    :confirmed if @statement.check is :level(_, _) => "{name} is right."
+    :confirmed => "{name} is right. {@reason(sheet)}"
+  }
+}
+
+fn Part.reason(self, sheet: Sheet) -> Text {
+  check = @statement.check
+  match @verdict {
+    :confirmed => reasons.for_confirmed(check, gather(@statement, sheet), @style, sheet)
+    :rejected(objection) => reasons.for_rejected(check, objection, @style, sheet)
+    :unconfirmed(doubt, unusable) => reasons.for_unconfirmed(check, doubt, unusable, sheet)
   }
 }
 

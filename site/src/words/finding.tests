@@ -1,13 +1,15 @@
-import ../rules/helpers { about, between, highest, joint_highest, sheet_of }
+import ../rules/helpers { about, between, exactly, highest, joint_highest, sheet_of }
 import ../rules/statement { Check, Stated }
 
 const towns = "Year,York,Hull | 2020,40,90 | 2021,70, | 2022,60,100 | 2023,70,120 | 2024,90,135 | Population,2000,9000"
 
 // A finding's label, its reason and then each line of its table.
-fn told(text: Str, name: Str, check: Check) -> List<Text> {
-  finding = find(about(name, check), sheet_of(text))
+fn told(text: Str, name: Str, check: Check) -> List<Text> { told_of(text, about(name, check)) }
+
+fn told_of(text: Str, statement: Statement) -> List<Text> {
+  finding = find(statement, sheet_of(text))
   var lines: List<Text> = [finding.label, finding.reason]
-  if finding.exhibit is some(table) {
+  for table in finding.exhibits {
     lines.push(table.headings.join("|"))
     for row in table.rows { lines.push(row.cells.join("|")) }
   }
@@ -89,5 +91,40 @@ test "a ranking that holds names the runner-up" {
     "Name|2020|2024|Change",
     "York|40|90|+125%",
     "Hull|90|135|+50%",
+  ]
+}
+
+test "a wrong figure is named, and is shown with any other that's quoted" {
+  rise = about("York", :change(between(2023, 2024), :up, none))
+  expect told_of(towns, Statement { ..rise, first: exactly(71), last: exactly(90) }) == [
+    "Wrong figure",
+    "The first figure is wrong. It was 70 in 2023, which isn't 71. The rise is right. It went from 70 in 2023 to 90 in 2024, a rise of 20, or 28.6%. The figure is right.",
+    "Year|York",
+    "2023|70",
+    "2024|90",
+  ]
+}
+
+test "each part that fails is named, and has its rows" {
+  streak = about("York", :streak(between(2020, 2024), :up))
+  expect told_of(towns, Statement { ..streak, last: exactly(99) }) == [
+    "Wrong direction",
+    "The streak is wrong. It went from 70 in 2021 to 60 in 2022, a fall of 10, or 14.3%. The figure is wrong. It was 90 in 2024, which isn't 99.",
+    "Year|Year before|York|Change",
+    "2022|70|60|-14.3%",
+    "Year|York",
+    "2024|90",
+  ]
+}
+
+test "a wrong figure rejects a record that's unconfirmed, and a right one leaves it so" {
+  record = about("Hull", :record(2024, :ever, highest))
+  gap = "Hull has no figure for 2021. A record can't be confirmed across a gap."
+  expect told_of(towns, Statement { ..record, last: exactly(135) }) == ["Missing figures", gap]
+  expect told_of(towns, Statement { ..record, last: exactly(153) }) == [
+    "Wrong figure",
+    "The figure is wrong. It was 135 in 2024, which isn't 153. The record is unconfirmed. {gap}",
+    "Year|Hull",
+    "2024|135",
   ]
 }

@@ -4,7 +4,7 @@ import ../rules/contest
 import ../rules/evidence { Entry, Evidence }
 import ../rules/sheet { Sheet, Spot }
 import ../rules/statement { Check, Quote }
-import ../rules/verdict { Doubt, Objection }
+import ../rules/verdict { Doubt, Objection, Verdict }
 import ./figures { Style, listed, name_of, period_of }
 import ./sentence
 
@@ -76,6 +76,22 @@ pub fn for_unconfirmed(check: Check, doubt: Doubt, entries: [Entry], sheet: Shee
     :no_rivals => "There's nothing in the table to compare it with."
     :not_totals =>
       "These figures are already percentages or rates, so they can't be divided by a population."
+  }
+}
+
+// What to call one part of a claim that has figures. `whole` is the rest of that claim.
+pub fn name_of_part(part: Check, verdict: Verdict, whole: Check) -> Text {
+  is_size = verdict is :rejected(objection) and objection.fault != :wrong_direction
+  match part {
+    :change(_, _, _) | :multiple(_, _, _) => if is_size {
+      "The size"
+    } else {
+      "The {part.direction().noun}"
+    }
+    :streak(_, _) => "The streak"
+    :record(_, _, _) => "The record"
+    :fastest(_, _) | :rank(_, _, _) => "The ranking"
+    :level(at, _) => if at == whole.end() { "The figure" } else { "The first figure" }
   }
 }
 

@@ -12,27 +12,42 @@ import ./figures { capitalized }
 pub fn write(statement: Statement, sheet: Sheet) -> Text {
   (name, cadence) = (statement.series, sheet.cadence)
   subject = subject_of(name, sheet)
+  ends = from_and_to(statement.first, statement.last, sheet.units)
+  aside = if ends.is_empty() { "" } else { ",{ends}," }
   match statement.check {
     :change(interval, direction, stated) => {
       size = if stated is some(given) { " {size_of(given, sheet.units)}" } else { "" }
-      "{subject} {direction.verb}{size} {between(interval, cadence)}"
+      "{subject} {direction.verb}{size}{ends} {between(interval, cadence)}"
     }
     :multiple(interval, hedge, multiple) =>
-      "{subject} {hedge.words}{multiple.name} {between(interval, cadence)}"
+      "{subject} {hedge.words}{multiple.name}{ends} {between(interval, cadence)}"
     :streak(interval, direction) =>
-      "{subject} {direction.verb} every {cadence.noun} {between(interval, cadence)}"
+      "{subject} {direction.verb} every {cadence.noun}{aside} {between(interval, cadence)}"
     :record(at, reach, lead) => {
       verb = if lead.is_joint { "matched" } else { "hit" }
-      "{subject} {verb} {kind_of_record(reach, cadence)} {lead.direction.end} in {cadence.label(at)}"
+      "{subject} {verb} {kind_of_record(reach, cadence)} {lead.direction.end}{clause("of", statement.last, sheet.units)} in {cadence.label(at)}"
     }
     :fastest(interval, lead) =>
-      "{fastest(name, lead, sheet.units.measure.trim())} {between(interval, cadence)}"
-    :rank(at, basis, lead) => "{name} ranked {joint(lead)}{lead.direction.extreme}{ranked_for(basis, sheet.units.measure.trim())}{when(at, sheet)}"
+      "{fastest(name, lead, sheet.units.measure.trim())}{aside} {between(interval, cadence)}"
+    :rank(at, basis, lead) => {
+      place = "{joint(lead)}{lead.direction.extreme}{ranked_for(basis, sheet.units.measure.trim())}"
+      if statement.last is none { return "{name} ranked {place}{when(at, sheet)}" }
+      date = if sheet.is_dated() { ",{when(at, sheet)}" } else { "" }
+      "{name} ranked {place},{clause("with", statement.last, sheet.units)}{date}"
+    }
     :level(at, quote) => {
       verb = if quote.bound == :hedged(:at_least) { "reached" } else { "stood at" }
       "{subject} {verb} {quoted(quote, sheet.units)}{when(at, sheet)}"
     }
   }
+}
+
+pub fn from_and_to(first: Quote?, last: Quote?, units: Units) -> Text {
+  clause("from", first, units) + clause("to", last, units)
+}
+
+fn clause(lead: Str, quote: Quote?, units: Units) -> Text {
+  " {lead} {quoted(quote else return "", units)}"
 }
 
 pub fn when(at: Int, sheet: Sheet) -> Text {
