@@ -18,7 +18,15 @@ pub fn take_period(edit said: Phrase, at: Int, sheet: Sheet) -> Int? fails Uncle
     else bare_month(said, at, sheet))
   before = said.before(at)
   if span.first < span.last { note_time(edit said, :from(span.first), at, count) }
-  if span.first == span.last and is_baseline(said, at, at + count) {
+
+  // Nothing comes after the period's end, so "up from 790 in 2024" says when it rose.
+  is_the_end = said.mentions.last() is some(figure)
+    and figure.role == :first
+    and figure.at == at - 1
+    and span.last == sheet.stated.last
+    and said.to is none
+    and not said.typed[at + count..].any(word => has_digit(word))
+  if span.first == span.last and is_baseline(said, at, at + count) and not is_the_end {
     note_time(edit said, :from(span.first), at, count)
   } else {
     said.is_range =

@@ -4,9 +4,9 @@
 import ../rules/period { Period }
 import ../rules/sheet { Sheet }
 import ../rules/statement {
-  Basis, Check, Direction, Hedge, Interval, Lead, Length, Multiple, Stated, Statement,
+  Basis, Check, Direction, Hedge, Interval, Lead, Length, Multiple, Quote, Stated, Statement,
 }
-import ./mention
+import ./mention { Mention, Role }
 import ./own_wording
 import ./phrase { Part, Phrase, Unclear, unclear }
 import ./size { Quantity }
@@ -52,14 +52,50 @@ pub fn read(text: Str, sheet: Sheet) -> Heard fails Unclear {
   }
 
   if not figures_of(said).is_empty() and check is not :change(_, _, _) {
-    unclear("Leave the figure out. The brief will give it.")
+    unclear(mention.no_such_form)
   }
 
-  if not said.mentions.is_empty() and check is not :level(_, _) { unclear(mention.no_such_form) }
-
+  statement = with_figures(check, said, sheet)
   named = unchecked.words(said, check, sheet)
   need_known_unit(said, named, sheet)
-  Heard { statement: Statement { series: said.series, check }, unchecked: named }
+  Heard { statement, unchecked: named }
+}
+
+fn with_figures(check: Check, said: Phrase, sheet: Sheet) -> Statement fails Unclear {
+  for figure in said.mentions {
+    // In a table of percentages, "grew fastest, at 6%" may be the growth.
+    may_be_a_size =
+      check is :fastest(_, _) and sheet.units.kind == :percentage and figure.lead is "at" | "with"
+    if may_be_a_size { unclear(mention.no_such_form) }
+    if not is_for_its_own_date(figure, check, said) {
+      unclear(
+        "A figure has to be for the claim's last {sheet.cadence.noun}, or after “from” for its first."
+      )
+    }
+  }
+
+  (first, last) = (only_figure(said, :first), only_figure(said, :last))
+  Statement.checked(said.series, check, first, if check is :level(_, _) { none } else { last })
+    else unclear("Only a change has a figure that it's from.")
+}
+
+fn only_figure(said: Phrase, role: Role) -> Quote? fails Unclear {
+  found = said.mentions.filter(figure => figure.role == role)
+  if found.size > 1 {
+    unclear("That's two figures for one date. Add them one at a time.")
+  }
+
+  found.first()?.quote
+}
+
+// "Had 420 in 2019 and doubled by 2024" has a date beside its figure that isn't the one tested.
+fn is_for_its_own_date(figure: Mention, check: Check, said: Phrase) -> Bool {
+  if said.word(figure.at) != "in" { return true }
+  said.parts.filter(part => part.start == figure.at + 1).all(part => match part.meaning {
+    :from(period) => period == check.start()
+    :to(period) => period == check.end()
+    else => true
+  })
 }
 
 spec fn gives(part: Part, stated: Stated) -> Bool {
@@ -92,9 +128,11 @@ fn check_of(said: Phrase, sheet: Sheet) -> Check fails Unclear {
     return record_or_rank(said, lead_of(said, end), sheet)
   }
 
-  // "A record number" is a high.
-  if movement is none and said.has_any("record") {
-    return record_or_rank(said, lead_of(said, :up), sheet)
+  // "A record number" is a high, and "fell to a record 3%" is a low.
+  is_to_a_record = said.has_pair("to", "record", within: 3)
+    and said.mentions.any(figure => figure.lead == "record")
+  if movement is none and said.has_any("record") or is_to_a_record {
+    return record_or_rank(said, lead_of(said, movement else :up), sheet)
   }
 
   if movement is none and not said.mentions.is_empty() { return level_of(said, sheet) }
@@ -115,7 +153,9 @@ fn check_of(said: Phrase, sheet: Sheet) -> Check fails Unclear {
 
 fn level_of(said: Phrase, sheet: Sheet) -> Check fails Unclear {
   [only] = said.mentions[..] else unclear(untested.two_claims)
-  if not said.sizes().is_empty() or said.has_any("{terms.streak} times twice") {
+  if only.lead is "to" | "from"
+      or not said.sizes().is_empty()
+      or said.has_any("{terms.streak} times twice") {
     unclear(mention.no_such_form)
   }
 
@@ -239,18 +279,15 @@ const level_leads = "to from at above below past hit hits hitting reached reache
 
 // As in "to nearly 6%" or "to a rate of 6%".
 fn is_level(said: Phrase, at: Int) -> Bool {
-  lead = said.typed[..said.hedge_before(at).1].last_where(
-    word => not is_one_of(word, "just only some a an new total level rate average of")
-  )
+  lead = said.clause_before(said.hedge_before(at).1)
+    .last_where(word => not is_one_of(word, "just only some a an new total level rate average of"))
   is_one_of(lead else "", level_leads)
 }
 
 fn size_of(said: Phrase, sheet: Sheet) -> Stated? fails Unclear {
   figures = figures_of(said)
   (quantity, at) = try (figures.first() else said.sizes().first())
-  if figures.size > 1 or is_level(said, at) {
-    unclear("Give the size of the change, and not where it began or ended.")
-  }
+  if figures.size > 1 or is_level(said, at) { unclear(mention.no_such_form) }
 
   if quantity.amount <= 0 { unclear("The size of a change has to be above zero.") }
   if not figures.is_empty() and said.has_any("less under fewer") { unclear(no_upper_bound) }

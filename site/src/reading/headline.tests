@@ -81,6 +81,11 @@ test "rankings" {
     == "York ranked lowest per person in 2024"
 }
 
+test "figures" {
+  expect heard("York rose from 4 to 6") == "York rose from 4 to 6 between 2010 and 2024"
+  expect heard("York hit a record high of 90") == "York hit a record high of 90 in 2024"
+}
+
 test "months are counted in months, and a lone series needn't be named" {
   table = "Month,Rain | Jan 2020,1 | Mar 2024,2"
   expect heard_in(table, "highest in two years") == "Rain hit a 2-year high in Mar 2024"
@@ -97,7 +102,6 @@ test "what can't be checked is refused, and isn't read as something that can" {
     "York rose faster than New York",
     "York is second highest",
     "York rose to 6%",
-    "York rose from 4 to 6",
     "York doubled per person",
     "York had the biggest rise",
     "York rose 0%",
@@ -109,7 +113,6 @@ test "what can't be checked is refused, and isn't read as something that can" {
     "York doubled since the pandemic",
     "York highest in 1 year",
     "York rose in 7 months",
-    "York hit a record high of 90",
   )
   expect read(text, sheet_of(cities)) fails Unclear { .. }
 }

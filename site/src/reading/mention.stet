@@ -6,10 +6,13 @@ import ../rules/statement { Bound, Hedge, Number, Quote }
 import ./dates
 import ./phrase { Phrase, Unclear, unclear }
 import ./size { Quantity }
-import ./terms { changes, is_one_of }
+import ./terms { changes, falling, is_one_of, rising }
+
+// Which of a claim's periods a figure is for.
+pub type Role = first | last
 
 // `lead` is the word that made it a figure, and `at` is where it was cut out.
-pub data Mention { quote: Quote, lead: Text, at: Int }
+pub data Mention { role: Role, quote: Quote, lead: Text, at: Int }
 
 // What may come between a number and its lead, as in "to a total of just 861".
 const links = "just only some now still well exactly a an new total level rate average of"
@@ -28,6 +31,7 @@ pub fn take_figure(edit said: Phrase, quantity: Quantity?, at: Int, end: Int, sh
   if quantity?.form == :half { return none }
   number = number_of(quantity, is_negative, sheet)
   lead = copy said.word(lead_at)
+  need_not_a_year(said.word(at), lead, sheet)
   need_nothing_after(said, end, sheet)
 
   // A hedge may also come before the verb or last, as in "nearly hit 900" and "hit 900 at least".
@@ -43,11 +47,20 @@ pub fn take_figure(edit said: Phrase, quantity: Quantity?, at: Int, end: Int, sh
     (bound, to) = (:hedged(hedge), said.typed.size)
   }
 
+  // "With a total of 861" doesn't make a ranking one in total.
+  if said.word(from - 2) == "total" and said.word(from - 1) == "of" { from -= 2 }
+
   quote =
     Quote.checked(number, bound) else unclear("“Nearly” and “roughly” need a figure above zero.")
   said.words.truncate(said.words.size - (at - from))
   said.cut_out(from, to)
-  said.mentions.push(Mention { quote, lead, at: from })
+  said.mentions.push(Mention {
+    role: if lead == "from" { :first } else { :last },
+    quote,
+    lead,
+    at: from,
+  })
+
   from
 }
 
@@ -76,11 +89,38 @@ fn lead_of(said: Phrase, start: Int) -> Int? {
   var next = start
   while not said.pauses.has(next) and is_one_of(said.word(next - 1), links) { next -= 1 }
   (at, lead) = (next - 1, said.word(next - 1))
-  if said.pauses.has(next) { return none }
+  is_lead = match lead {
+    // "By a record 71" is a size.
+    "record" | "high" | "low" =>
+      not is_one_of(said.before_any(at, "a an new record all time"), "by {rising} {falling}")
+    _ if said.pauses.has(next) => false
+    "from" => true
+    "to" => not is_a_hedge_with_to(said, at)
+    // So are "the rise was 71" and "grew at 6%".
+    else => is_one_of(lead, "{terms.being} {topping}")
+      and not said.clause_before(at).any(word => is_one_of(word, changes))
+      and not (lead == "at" and is_a_verb_of_change(said.clause_before(at).last() else ""))
+  }
 
-  // In "the rise was 71", it's the size.
-  if said.clause_before(at).any(word => is_one_of(word, changes)) { return none }
-  if is_one_of(lead, "{terms.being} {topping}") { at } else { none }
+  if is_lead { at } else { none }
+}
+
+fn is_a_verb_of_change(word: Str) -> Bool {
+  is_one_of(word, "{rising} {falling}") and word is not "up" | "down" | "higher" | "lower"
+}
+
+// As in "close to 900" and "by up to 70", but not "is up to 861".
+fn is_a_hedge_with_to(said: Phrase, at: Int) -> Bool {
+  is_one_of(
+    said.word(at - 1),
+    "close closer near nearer next equal equivalent due thanks amounting",
+  )
+    or said.word(at - 1) == "up"
+      and not said.pauses.has(at - 1)
+      and is_one_of(
+        said.word(at - 2),
+        "by at with to of hit reached {terms.having} {rising} {falling}",
+      )
 }
 
 const comparing = "higher lower more fewer less extra above below ahead behind short bigger larger smaller times fold digit digits figure figures"
@@ -113,6 +153,15 @@ fn number_of(found: Quantity?, is_negative: Bool, sheet: Sheet) -> Number fails 
     quantity.min_decimals,
     phrase.as_worded(quantity, sheet).magnitude,
   ) else unclear("That number is too large.")
+}
+
+// In a table of months, "from 2023" isn't a date that can be read, but nor is it a figure.
+fn need_not_a_year(word: Str, lead: Str, sheet: Sheet) fails Unclear {
+  year = Cadence.yearly.read(word) else return
+  (extent, per_year) = (sheet.extent(), sheet.cadence.per_year)
+  if lead is "from" | "to" and extent.first / per_year <= year <= extent.last / per_year + 1 {
+    dates.ask_for_date(sheet.cadence)
+  }
 }
 
 // Refuses what would make it another figure, as in "60% of all thefts" or "861 a day".

@@ -2,7 +2,7 @@ import ../rules/helpers { sheet_of }
 import ../rules/sheet { Kind, Units }
 import ../words/finding
 import ./headline { Heard }
-import ./samples { jobless_dip, passengers, passengers_in_thousands, two_towns }
+import ./samples { jobless_dip, passengers, passengers_in_thousands, prices, two_towns }
 
 // How a claim is read, its verdict and the words that are named, or none if it's refused. Its
 // wording has to read back as the same claim.
@@ -41,6 +41,68 @@ test york {
   "had 861 in 2018"               => "stood at 861 in 2018: Missing figures"
 }
 
+test "every kind of claim can carry a figure, and its dates are read as they would be without it" {
+  for (text, expected) in [
+    ("rose 9% to 861 in 2024", "rose 9% to 861 between 2023 and 2024: Checks out"),
+    ("rose 9% to 816 in 2024", "rose 9% to 816 between 2023 and 2024: Wrong figure"),
+    ("rose 12% to 861 in 2024", "rose 12% to 861 between 2023 and 2024: Not so"),
+    ("rose to nearly 900", "rose to nearly 900 between 2019 and 2024: Checks out"),
+    ("is up to 861", "rose to 861 between 2019 and 2024: Checks out"),
+    (
+      "fell by 260 to under 700 in 2021",
+      "fell by 260 to less than 700 between 2020 and 2021: Checks out",
+    ),
+    ("had 861, up 9% on 2023", "rose 9% to 861 between 2023 and 2024: Checks out"),
+    ("hit 861, 71 higher than in 2023", "rose by 71 to 861 between 2023 and 2024: Checks out"),
+    (
+      "rose from 790 in 2023 to 861 in 2024",
+      "rose from 790 to 861 between 2023 and 2024: Checks out",
+    ),
+    ("rose from 780 to 861 in 2024", "rose from 780 to 861 between 2023 and 2024: Wrong figure"),
+    ("rose to 861 from 720 in 2022", "rose from 720 to 861 between 2022 and 2024: Checks out"),
+    ("rose to 861 from 790 in 2024", "rose from 790 to 861 between 2023 and 2024: Checks out"),
+    ("rose from 790 a year ago", "rose from 790 between 2023 and 2024: Checks out"),
+    ("doubled to 861", "doubled to 861 between 2019 and 2024: Checks out"),
+    (
+      "has risen for three years to 861",
+      "rose every year, to 861, between 2021 and 2024: Checks out",
+    ),
+    (
+      "grew fastest, from 420 to 861",
+      "grew fastest, from 420 to 861, between 2019 and 2024: Checks out",
+    ),
+    ("hit a record 861", "hit a record high of 861 in 2024: Not so"),
+    ("rose to a record 900 in 2020", "hit a record high of 900 in 2020: Checks out"),
+    ("in 2020 had 900, a high", "hit a record high of 900 in 2020: Checks out"),
+    ("hit a three-year high of 861", "hit a 3-year high of 861 in 2024: Checks out"),
+    ("has the most, with 861", "ranked highest, with 861, in 2024: Checks out"),
+    ("has the most, with a total of 860", "ranked highest, with 860, in 2024: Wrong figure"),
+  ] {
+    expect york(text) == expected
+  }
+}
+
+test "a figure within a claim is refused if it's for no period, or could be something else" {
+  for text in [
+    "slumped to 861",
+    "rose to 861%",
+    "rose by up to 71",
+    "rose close to 900",
+    "grew at 71",
+    "rose by a record 71",
+    "rose 9% to a record 861",
+    "doubled to a record high of 861",
+    "rose to 790 and to 861",
+    "hit a record 861, up from 790",
+    "had 420 in 2019 and doubled by 2024",
+    "grew fastest, by 441",
+    "rose to 861 a year",
+    "rose to 861 for the first time",
+  ] {
+    expect (text, york(text)) == (text, none)
+  }
+}
+
 test "a figure alone that fits no form is refused" {
   for text in [
     "had 861%",
@@ -72,17 +134,28 @@ test "a figure alone that fits no form is refused" {
 }
 
 test heard {
-  jobless_dip, "Unemployment was 5% in 2021"            => "Unemployment stood at 5% in 2021: Checks out"
-  jobless_dip, "Unemployment was 5.0% in 2021"          => "Unemployment stood at 5.0% in 2021: Wrong figure"
-  jobless_dip, "Unemployment hit 6"                     => "Unemployment stood at 6% in 2024: Checks out"
-  jobless_dip, "Unemployment was 6 points"              => none
-  jobless_dip, "Unemployment was 6% of all"             => none
-  passengers, "Passengers hit 6.1 million"              => "Passengers stood at 6.1 million in 2024: Checks out"
-  passengers, "Passengers hit 6.10 million"             => "Passengers stood at 6.10 million in 2024: Wrong figure"
-  passengers, "Passengers hit 6,100,000"                => "Passengers stood at 6,100,000 in 2024: Wrong figure"
-  passengers_in_thousands, "Passengers hit 6.1 million" => "Passengers (thousands) stood at 6.1 million in 2024: Checks out"
-  passengers_in_thousands, "Passengers hit 6,140"       => "Passengers (thousands) stood at 6,140 in 2024: Checks out"
-  "City,Balance | York,-£30 | Hull,£4", "York was -£30" => "Balance in York stood at -£30: Checks out"
+  jobless_dip, "Unemployment rose 1.6 points to 6% in 2024"              => "Unemployment rose 1.6 percentage points to 6% between 2023 and 2024: Checks out"
+  jobless_dip, "Unemployment rose to 6% in 2024"                         => "Unemployment rose to 6% between 2023 and 2024: Checks out"
+  jobless_dip, "Unemployment hit 6%, the highest since 2020"             => "Unemployment hit a 4-year high of 6% in 2024: Checks out"
+  jobless_dip, "Unemployment rose 6% in 2024"                            => "Unemployment rose 6% between 2023 and 2024: Not so"
+  jobless_dip, "Unemployment rose 1.6% to 6% in 2024"                    => "Unemployment rose 1.6% to 6% between 2023 and 2024: Percent or points"
+  jobless_dip, "Unemployment fell to a record 3.9% in 2022"              => "Unemployment hit a record low of 3.9% in 2022: Checks out"
+  passengers, "Passengers rose 1.5m to 5.5m in 2023"                     => "Passengers rose by 1.5 million to 5.5 million between 2022 and 2023: Checks out"
+  passengers_in_thousands, "Passengers rose 1.5m to 5.5m in 2023"        => "Passengers (thousands) rose by 1.5 million to 5.5 million between 2022 and 2023: Checks out"
+  prices, "Rose from 2.3% in October to 2.6% in November"                => "Inflation rose from 2.3% to 2.6% between Oct 2024 and Nov 2024: Checks out"
+  prices, "Rose from 2023 to 2024"                                       => none
+  "Year,York,Hull | 2023,4%,5% | 2024,6%,5%", "York grew fastest, at 6%" => none
+  jobless_dip, "Unemployment was 5% in 2021"                             => "Unemployment stood at 5% in 2021: Checks out"
+  jobless_dip, "Unemployment was 5.0% in 2021"                           => "Unemployment stood at 5.0% in 2021: Wrong figure"
+  jobless_dip, "Unemployment hit 6"                                      => "Unemployment stood at 6% in 2024: Checks out"
+  jobless_dip, "Unemployment was 6 points"                               => none
+  jobless_dip, "Unemployment was 6% of all"                              => none
+  passengers, "Passengers hit 6.1 million"                               => "Passengers stood at 6.1 million in 2024: Checks out"
+  passengers, "Passengers hit 6.10 million"                              => "Passengers stood at 6.10 million in 2024: Wrong figure"
+  passengers, "Passengers hit 6,100,000"                                 => "Passengers stood at 6,100,000 in 2024: Wrong figure"
+  passengers_in_thousands, "Passengers hit 6.1 million"                  => "Passengers (thousands) stood at 6.1 million in 2024: Checks out"
+  passengers_in_thousands, "Passengers hit 6,140"                        => "Passengers (thousands) stood at 6,140 in 2024: Checks out"
+  "City,Balance | York,-£30 | Hull,£4", "York was -£30"                  => "Balance in York stood at -£30: Checks out"
 }
 
 test "a figure can be followed by the table's own units" {

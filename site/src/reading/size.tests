@@ -93,6 +93,7 @@ test heard {
   "rose 2%, a turning point"  => "rose 2% | turning point"
   "rose by three eighths"     => "rose | three eighths"
   "rose 5k"                   => "rose by 5 thousand"
+  "rose and hit 200"          => "rose to 200"
   "rose 5 bn"                 => "rose by 5 billion"
   "rose £2bn"                 => "rose by 2 billion"
   "rose 2000k"                => "rose by 2,000 thousand"
@@ -119,7 +120,6 @@ test "a size that can't be tested as it's given is refused" {
       "rose to nearly 50%",
       "fell to a third",
       "fell below 5%",
-      "rose and hit 200",
       "rose by 2 years",
       "rose -5pp",
       "rose 0.001 basis points",
@@ -155,10 +155,18 @@ test "whatever is round it, a size is tested on its own scale, or is named or re
   )
   sheet = sheet_of(each(jobless, prices))
   found = headline.read("Rose {around[0]} 7.25{unit} {around[1]}", sheet) catch _ { return }
+  typed: Amount = if around[1].starts_with("and a half") { 7.75 } else { 7.25 }
+  if found.statement.last?.number.amount == typed {
+    // It's a figure, which takes a word to say so, and is never in points.
+    expect scale == :percent
+    expect around[0].words().any(word => word is "to" | "at" | "high" | "record")
+    return
+  }
+
   expect found.unchecked.any(run => run.contains("7.25"))
     or found.statement.check.stated() is some(stated)
       and stated.scale == scale
-      and stated.amount == if around[1].starts_with("and a half") { 7.75 } else { 7.25 }
+      and stated.amount == typed
 }
 
 // The scale of the size that's tested, or "refused".
@@ -250,12 +258,18 @@ test "with any slip in its unit, a size keeps its scale or is refused" {
   }
 }
 
-test "a level isn't read as the size of a change" { expect heard("rose to a level of 200") is none }
+test "a level isn't read as the size of a change" {
+  expect heard("rose to a level of 200") == "rose to 200"
+}
 
 test "the same words are a level after to, from or at, and a size after by" {
   words = each("", "just", "only", "some", "a total of", "a level of", "a rate of", "an average of")
   for size in ["200", "nearly 67%", "2 points"] {
-    for lead in ["to", "from", "at"] { expect heard("rose {lead} {words} {size}") is none }
+    for lead in ["to", "from", "at"] {
+      found = heard("rose {lead} {words} {size}").map(it => Text(it.cut_text(" | ").0))
+      expect found == if size == "200" and lead != "at" { some("rose {lead} 200") } else { none }
+    }
+
     if not words.contains("average") { expect heard("rose by {words} {size}") is not none }
   }
 }
