@@ -172,6 +172,12 @@ pub fn take_length(edit said: Phrase, at: Int, cadence: Cadence) -> Int? fails U
     unclear("To give a size in {words[used - 1]}, fill those in as the table's units.")
   }
 
+  if said.lead(at) == "to"
+      and words[used - 1].ends_with("s")
+      and said.word(at + used) is not "high" | "low" {
+    unclear("To give a figure in {words[used - 1]}, fill those in as the table's units.")
+  }
+
   after = words[used..].join(" ")
   if months * cadence.per_year % 12 != 0 or after.starts_with("and a half") { count_whole(cadence) }
 

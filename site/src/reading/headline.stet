@@ -275,19 +275,15 @@ fn figures_of(said: Phrase) -> List<(Quantity, Int)> {
   said.sizes().filter(((quantity, _)) => quantity.form is :bare | :with_unit)
 }
 
-const level_leads = "to from at above below past hit hits hitting reached reaches reaching"
-
-// As in "to nearly 6%" or "to a rate of 6%".
-fn is_level(said: Phrase, at: Int) -> Bool {
-  lead = said.clause_before(said.hedge_before(at).1)
-    .last_where(word => not is_one_of(word, "just only some a an new total level rate average of"))
-  is_one_of(lead else "", level_leads)
-}
-
 fn size_of(said: Phrase, sheet: Sheet) -> Stated? fails Unclear {
   figures = figures_of(said)
   (quantity, at) = try (figures.first() else said.sizes().first())
-  if figures.size > 1 or is_level(said, at) { unclear(mention.no_such_form) }
+  if figures.size > 1 { unclear(mention.no_such_form) }
+  if said.parts.any(
+    part => part.start == at and not mention.is_a_size(said, part, quantity, sheet)
+  ) {
+    unclear("Say whether that's the change or the figure, as in “rose by 71” or “rose to 861”.")
+  }
 
   if quantity.amount <= 0 { unclear("The size of a change has to be above zero.") }
   if not figures.is_empty() and said.has_any("less under fewer") { unclear(no_upper_bound) }

@@ -4,7 +4,7 @@ import ../rules/period { Cadence }
 import ../rules/sheet { Sheet }
 import ../rules/statement { Bound, Hedge, Number, Quote }
 import ./dates
-import ./phrase { Phrase, Unclear, unclear }
+import ./phrase { Part, Phrase, Unclear, unclear }
 import ./size { Quantity }
 import ./terms { changes, falling, is_one_of, rising }
 
@@ -66,6 +66,71 @@ pub fn take_figure(edit said: Phrase, quantity: Quantity?, at: Int, end: Int, sh
 
 pub const no_such_form =
   "That figure can't be checked as it's put. Try “had 861”, “rose to 861” or “passed 800”."
+
+// Refuses a word such as "2tn", "800-900" or "ninety" where a figure would be. To name it as
+// unchecked would let the claim check out without its figure.
+pub fn need_no_unread_figure(said: Phrase, at: Int) fails Unclear {
+  word = said.word(at)
+  is_number = word.bytes.find_where(byte => byte.is_digit()) is some(digit)
+      and not word.bytes[..digit].any(byte => byte is 'a'..='z')
+      and word.last_bytes(2) is not "st" | "nd" | "rd" | "th"
+    or is_one_of(word.trim_suffix("s"), "{phrase.large_numbers} nothing none nil")
+  if not is_number { return }
+  start = bound_before(said, at).1
+  lead = lead_of_size(said, start)
+  if lead_of(said, start) is not none
+      or is_one_of(lead, level_leads)
+      or lead == ""
+      or lead.ends_with("ing") {
+    unclear(phrase.write_in_figures)
+  }
+}
+
+const level_leads = "to from at above below past hit hits hitting reached reaches reaching"
+
+// Whether the words round a number say that it's the size of a change. One that could be a figure
+// needs them to, and any other only needs them not to say that it's a level.
+pub fn is_a_size(said: Phrase, part: Part, quantity: Quantity, sheet: Sheet) -> Bool {
+  start = said.hedge_before(part.start).1
+  lead = lead_of_size(said, start)
+  if is_one_of(lead, level_leads) { return false }
+  may_be_a_figure = match quantity.form {
+    :bare => true
+    :with_unit =>
+      quantity.scale == :units or quantity.scale == :percent and sheet.units.kind == :percentage
+    :fraction | :half => false
+  }
+
+  // As in "a 6% rent rise".
+  is_adjective = said.word(start - 1) is "a" | "an"
+    and not said.pauses.has(part.end + 1)
+    and is_one_of(said.word(part.end + 1), changes)
+  not may_be_a_figure
+    or is_one_of(lead, "by {rising} {falling}")
+    or is_before_a_change(said, part.end)
+    or is_adjective
+}
+
+// The word that a number hangs on, past any dates and such words as "sharply" and "a whopping".
+// It's empty if the clause has none.
+fn lead_of_size(said: Phrase, start: Int) -> Text {
+  clause = said.clause_before(start)
+  for at in reverse start - clause.size..start {
+    word = said.word(at)
+    is_date = said.parts.any(
+      part => part.meaning is :from(_) | :to(_) | :length(_) and part.start - 1 <= at < part.end
+    )
+    is_adjective = said.word(at - 1) is "a" | "an" and not is_one_of(word, level_leads)
+    is_aside = is_date
+      or is_adjective
+      or word.ends_with("ly")
+      or said.describes_table(word)
+      or is_one_of(word, "{links} in the was is were are another as much many like something")
+    if is_one_of(word, "{rising} {falling}") or not is_aside { return word }
+  }
+
+  ""
+}
 
 fn bound_before(said: Phrase, at: Int) -> (Bound, Int) {
   if said.word(at - 1) == "under" { return (:under, at - 1) }

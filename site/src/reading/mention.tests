@@ -168,3 +168,77 @@ test "a figure can be followed by the table's own units" {
   table = Sheet { ..sheet_of("Year,Level | 2024,6"), units: Units { label, kind } }
   expect heard_in(table, "It was {text}") == "Level stood at {worded} in 2024: Checks out"
 }
+
+test "a number that could be a figure is a size only if the words round it say so" {
+  for text in [
+    "rose 71", "rose by 71", "rose sharply by 71", "rose a further 71", "was up 71", "was 71 up",
+    "had 71 more, a rise", "saw a rise of 71", "saw a 71 rise", "is 71 higher",
+  ] {
+    expect (text, york("{text} in 2024")?.cut_text(" | ").0)
+      == (text, some("rose by 71 between 2023 and 2024: Checks out"))
+  }
+
+  for text in [
+    "rose to an estimated 71", "rose, totalling 71", "rose (71)", "rose: 71", "rose on 71",
+    "rose towards 71", "rose and totalled 71", "'s 71 is up", "rose to an estimated 9%",
+    "had 9%, up on 2023",
+  ] {
+    expect (text, york("{text} in 2024")) == (text, none)
+  }
+
+  for text in ["rose, with 71", "had 71, up on 2023", "was 71, higher than in 2023"] {
+    expect york("{text} in 2024") == "rose to 71 between 2023 and 2024: Wrong figure"
+  }
+}
+
+test "a figure that can't be read isn't left out of the claim" {
+  figure = each(
+    "2tn",
+    "861ish",
+    "861+",
+    "800-900",
+    "1,23",
+    "ninety",
+    "a hundred",
+    "millions",
+    "a sixth",
+    "3 years",
+  )
+  for frame in [
+    "rose to #",
+    "doubled to nearly #",
+    "hit a record high of #",
+    "has the most, with #",
+  ] {
+    if figure == "3 years" and not frame.contains("to") { continue }
+    expect york(frame.replace("#", figure)) is none
+  }
+}
+
+const clutter = "rose up fell doubled fastest record high most had was hit topped by to from at with of a the and in on than nearly under minus total estimated totalling , ( 2023 year last 9% 71 half"
+
+test "whatever is round a number, it's tested as a figure, or as a size after a change, or refused" (
+  before: List<u8>,
+  after: List<u8>,
+) {
+  words = clutter.words().list()
+  [lead, rest] = [before, after].map(
+    picks => picks.first_items(5).map(pick => words[Int(pick) % words.size]).join(" ")
+  )[..] else return
+  statement = headline.read("York {lead} 777 {rest}", sheet_of(two_towns)).statement catch _ {
+    return
+  }
+
+  is_figure = statement.parts()
+    .any(part => part.check is :level(_, quote) and quote.number.amount.units.abs() == 7_770_000)
+  is_size = statement.check.stated()?.amount == 777
+
+  // "777 year" is a stretch of time, and "777 half" and "777 and a half" are other numbers.
+  next = rest.words().filter(word => word is not "," | "(").join(" ")
+  is_other =
+    ["year", "half", "and half", "and a half", "and 71 half"].any(it => next.starts_with(it))
+  expect is_figure != is_size or is_other and not is_figure
+  if is_size {
+    expect lead.words().list().last() is not some("to" | "from" | "at" | "hit")
+  }
+}

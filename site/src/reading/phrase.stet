@@ -341,7 +341,7 @@ pub fn Phrase.before_any(self, at: Int, skipped: Str) -> Text {
 pub fn Phrase.before(self, at: Int) -> Text { @before_any(at, "at-least") }
 
 // The page doesn't read these, so a number that's joined to one isn't the whole of it.
-const large_numbers = "thirty forty fifty sixty seventy eighty ninety hundred dozen trillion tn thousand million billion bn mn k"
+pub const large_numbers = "thirty forty fifty sixty seventy eighty ninety hundred dozen trillion tn thousand million billion bn mn k"
 
 // Returns how far to move on, which is backward if a figure and its hedge were cut out.
 fn Phrase.take_size(edit self, at: Int, sheet: Sheet) -> Int? fails Unclear {
@@ -413,7 +413,7 @@ pub fn as_worded(quantity: Quantity, sheet: Sheet) -> Quantity {
 
 const one_unit = "Give the size one unit, as in “2%” or “2 percentage points”."
 
-const write_in_figures = "Write the number out in figures, such as 35 or 2,000."
+pub const write_in_figures = "Write the number out in figures, such as 35 or 2,000."
 
 // Refuses the "five" of "thirty-five" or "a hundred and five".
 pub fn Phrase.need_start_of_number(self, at: Int) fails Unclear {
@@ -431,6 +431,7 @@ fn Phrase.take_word(edit self, at: Int, cadence: Cadence) -> Int fails Unclear {
     @parts.push(Part { meaning: :people, start: at, end: at + 1 })
   }
 
+  if @before(at) != "per" { mention.need_no_unread_figure(self, at) }
   @words.push(@typed[at])
   1
 }
