@@ -2,11 +2,13 @@
 // of the plot, from its top left corner.
 import ../rules/amount { Amount, one }
 import ../rules/contest
-import ../rules/evidence { Entry, gather, start_of }
-import ../rules/judge { judge }
+import ../rules/evidence { gather, growth, start_of }
+import ../rules/heading
+import ../rules/judge
 import ../rules/sheet { Sheet }
 import ../rules/statement { Statement }
 import ../words/figures { Style }
+import ../words/sentence
 
 pub data Plot {
   ticks: List<Mark>,
@@ -68,6 +70,7 @@ fn periods_of(statement: Statement, sheet: Sheet) -> (Int, Int) {
     :change(span, _, _) | :multiple(span, _, _) | :streak(span, _) | :fastest(span, _) =>
       (span.from, span.to)
     :record(at, reach, _) => (start_of(reach, at, sheet), at)
+    :crossing(at, _, _) => (at - 1, at)
     :rank(at, _, _) | :level(at, _) => (at, at)
   }
 
@@ -134,6 +137,15 @@ fn guide_for(statement: Statement, style: Style, sheet: Sheet) -> (Int, Text)? {
   subject = gather(statement, sheet).subject
   match statement.check {
     :record(at, _, _) => ((try subject.figure.amount).units, "{sheet.cadence.label(at)} level")
+    :crossing(_, _, line) => {
+      worth = if line.magnitude == :ones {
+        1
+      } else {
+        heading.magnitude(sheet.units, statement.series).times
+      }
+
+      (line.amount.units * line.magnitude.times / worth, sentence.figure(line, sheet.units))
+    }
     :multiple(_, _, multiple) => {
       start = (try (try subject.base).amount).units
       (target, word) = match multiple {
@@ -153,24 +165,20 @@ fn guide_for(statement: Statement, style: Style, sheet: Sheet) -> (Int, Text)? {
   }
 }
 
-// The claim's own figures are labeled, and so is the one that most contradicts it.
+// The claim's own figures are labeled, and so is the one that most contradicts each part of it.
 fn callouts(statement: Statement, frame: Frame, style: Style, sheet: Sheet) -> List<Callout> {
-  evidence = gather(statement, sheet)
-  own = if statement.check is :streak(_, _) {
-    Entry { ..evidence.subject, base: (evidence.others.first() else evidence.subject).base }
+  own = if statement.check.start() is some(start) {
+    growth(sheet, statement.series, start, statement.check.end())
   } else {
-    evidence.subject
+    gather(statement, sheet).subject
   }
 
-  culprits: List<Entry> = if judge(statement, sheet) is :rejected(objection) {
-    objection.culprits()
-  } else {
-    []
-  }
+  against = statement.parts().flat_map(part => {
+    culprits = judge.culprits(part, sheet)
+    (contest.in_order(culprits, part.check.direction()).first() else culprits.first())?.readings()
+      else []
+  })
 
-  against = (contest.in_order(culprits, statement.check.direction()).first()
-      else culprits.first())?.readings()
-    else []
   Set.of(own.readings() + against).keys().filter_map(reading => {
     :figure(_, period) = reading.spot else return none
     point = Point { x: frame.x(period), y: frame.y((try reading.amount).units) }

@@ -1,4 +1,5 @@
-import ../rules/helpers { about, between, highest, sheet_of }
+import ../rules/helpers { about, between, exactly, highest, sheet_of }
+import ../rules/statement { Number }
 
 fn labels(marks: [Mark]) -> List<Text> { marks.map(mark => "{mark.label}@{mark.at}") }
 
@@ -56,4 +57,21 @@ test "labels that are close together go on opposite sides of the line" {
   )
   expect drawn.callouts.map(callout => (callout.label, callout.is_below))
     == [("99", true), ("100", false)]
+}
+
+test "a line that's crossed is drawn in the table's units, with the figures on each side of it" {
+  line = Number { amount: 6, magnitude: :million }
+  drawn = plot(
+    about("A (thousands)", :crossing(2024, :up, line)),
+    sheet_of("Year,A (thousands) | 2022,1000 | 2023,4000 | 2024,8000"),
+  )
+  expect drawn.guide == Mark { at: 25, label: "6 million" }
+  expect drawn.callouts.map(callout => callout.label) == ["4,000", "8,000"]
+}
+
+test "a wrong figure is marked, as well as what contradicts the rest" {
+  statement = Statement { ..about("A", :record(2024, :ever, highest)), last: exactly(31) }
+  drawn = plot(statement, sheet_of("Year,A | 2022,40 | 2023,20 | 2024,30"))
+  expect drawn.callouts.map(callout => (callout.label, callout.is_against))
+    == [("30", true), ("40", true)]
 }

@@ -112,6 +112,10 @@ fn check_of(said: Phrase, sheet: Sheet) -> Check fails Unclear {
   }
 
   movement = direction_of(said, rising, falling)
+  if said.mentions.any(figure => figure.role is :line(_)) {
+    return crossing_of(said, movement, sheet)
+  }
+
   if said.has_any(terms.fastest) {
     return :fastest(interval_of(said, sheet), lead_of(said, movement else :up))
   }
@@ -160,6 +164,24 @@ fn level_of(said: Phrase, sheet: Sheet) -> Check fails Unclear {
   }
 
   :level(one_period(said, sheet), only.quote)
+}
+
+fn crossing_of(said: Phrase, movement: Direction?, sheet: Sheet) -> Check fails Unclear {
+  need_dates(sheet)
+  [line] =
+    said.mentions.filter(figure => figure.role is :line(_))[..] else unclear(untested.two_claims)
+  direction: Direction = if line.role == :line(:up) { :up } else { :down }
+  keywords = "{high} {low} {terms.fastest} {terms.streak} {untested.multiples()} record times twice"
+  if movement == direction.opposite() or not said.sizes().is_empty() or said.has_any(keywords) {
+    unclear(untested.two_claims)
+  }
+
+  // "By 2022" would allow any year until then.
+  if said.is_by_then {
+    unclear("Say which {sheet.cadence.noun} it crossed the line in.")
+  }
+
+  :crossing(one_period(said, sheet), direction, line.quote.number)
 }
 
 // "Last year" says when, and any other stretch of time would make the figure a sum or an average.

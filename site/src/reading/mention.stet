@@ -2,14 +2,14 @@
 // then cut out, so that the rest of the claim is read as it would be without it.
 import ../rules/period { Cadence }
 import ../rules/sheet { Sheet }
-import ../rules/statement { Bound, Hedge, Number, Quote }
+import ../rules/statement { Bound, Direction, Hedge, Number, Quote }
 import ./dates
 import ./phrase { Part, Phrase, Unclear, unclear }
 import ./size { Quantity }
 import ./terms { changes, falling, is_one_of, rising }
 
-// Which of a claim's periods a figure is for.
-pub type Role = first | last
+// A figure is for a claim's first period or its last, or is a line that's crossed.
+pub type Role = first | last | line(Direction)
 
 // `lead` is the word that made it a figure, and `at` is where it was cut out.
 pub data Mention { role: Role, quote: Quote, lead: Text, at: Int }
@@ -18,6 +18,17 @@ pub data Mention { role: Role, quote: Quote, lead: Text, at: Int }
 const links = "just only some now still well exactly a an new total level rate average of"
 
 const topping = "topped tops topping"
+
+const passing = "passed passes passing surpassed surpasses surpassing"
+
+fn role_of(lead: Str) -> Role {
+  match lead {
+    "from" => :first
+    "below" => :line(:down)
+    "above" | "past" => :line(:up)
+    else => if is_one_of(lead, passing) { :line(:up) } else { :last }
+  }
+}
 
 // Cuts out the number from `at` to `end` if it's a figure, and returns the word to go on from.
 pub fn take_figure(edit said: Phrase, quantity: Quantity?, at: Int, end: Int, sheet: Sheet) -> Int?
@@ -36,9 +47,11 @@ pub fn take_figure(edit said: Phrase, quantity: Quantity?, at: Int, end: Int, sh
 
   // A hedge may also come before the verb or last, as in "nearly hit 900" and "hit 900 at least".
   var bound = hedged, from = start, to = end
-  if is_one_of(lead, topping) {
+  role = role_of(lead)
+  if is_one_of(lead, topping) or role is :line(_) {
     if bound != :hedged(:plain) { unclear(no_such_form) }
-    (bound, from) = (:hedged(:more_than), lead_at)
+    if role == :last { bound = :hedged(:more_than) }
+    from = lead_at
   } else if bound == :hedged(:plain) and loose_hedge(said, lead_at) is some((hedge, before)) {
     (bound, from) = (:hedged(hedge), before)
   } else if bound == :hedged(:plain)
@@ -54,13 +67,7 @@ pub fn take_figure(edit said: Phrase, quantity: Quantity?, at: Int, end: Int, sh
     Quote.checked(number, bound) else unclear("“Nearly” and “roughly” need a figure above zero.")
   said.words.truncate(said.words.size - (at - from))
   said.cut_out(from, to)
-  said.mentions.push(Mention {
-    role: if lead == "from" { :first } else { :last },
-    quote,
-    lead,
-    at: from,
-  })
-
+  said.mentions.push(Mention { role, quote, lead, at: from })
   from
 }
 
@@ -160,9 +167,11 @@ fn lead_of(said: Phrase, start: Int) -> Int? {
       not is_one_of(said.before_any(at, "a an new record all time"), "by {rising} {falling}")
     _ if said.pauses.has(next) => false
     "from" => true
+    "above" | "past" => is_one_of(said.before_any(at, "back"), rising)
+    "below" => is_one_of(said.before_any(at, "back"), falling)
     "to" => not is_a_hedge_with_to(said, at)
     // So are "the rise was 71" and "grew at 6%".
-    else => is_one_of(lead, "{terms.being} {topping}")
+    else => is_one_of(lead, "{terms.being} {topping} {passing}")
       and not said.clause_before(at).any(word => is_one_of(word, changes))
       and not (lead == "at" and is_a_verb_of_change(said.clause_before(at).last() else ""))
   }

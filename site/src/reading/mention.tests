@@ -242,3 +242,27 @@ test "whatever is round a number, it's tested as a figure, or as a size after a 
     expect lead.words().list().last() is not some("to" | "from" | "at" | "hit")
   }
 }
+
+fn crossed(text: Str) -> Text? { york(text) }
+
+test crossed {
+  "passed 800 in 2024"             => "rose above 800 in 2024: Checks out"
+  "climbs back above 0.8k"         => "rose above 0.8 thousand in 2024: Checks out"
+  "fell below 700 in 2021"         => "fell below 700 in 2021: Checks out"
+  "passed 790 last year"           => "rose above 790 in 2024: Checks out"
+  "passed 790 in 2023"             => "rose above 790 in 2023: Not so"
+  "passed 700 in 2024"             => "rose above 700 in 2024: Not so"
+  "passed 400 in 2019"             => "rose above 400 in 2019: Missing figures"
+  "passed 800, hitting 861"        => "rose above 800, to 861, in 2024: Checks out"
+  "rose above 800 from 780 to 861" => "rose above 800, from 780 to 861, in 2024: Wrong figure"
+  "passed 800 for the first time"  => none
+  "passed 800 by 2024"             => none
+  "passed 800 since 2019"          => none
+  "passed nearly 800"              => none
+  "passed 800, a record high"      => none
+  "passed 800, up 9%"              => none
+  "rose below 900"                 => none
+  "fell and passed 700"            => none
+  "rose, staying above 700"        => none
+  "fell to below 700 in 2021"      => none
+}

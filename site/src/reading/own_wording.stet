@@ -74,6 +74,10 @@ fn guesses(words: [Text], numbers: [Number], quotes: [Quote], sheet: Sheet) -> L
       }
     }
 
+    if sheet.is_dated() {
+      checks.extend(numbers.map(line => Check.crossing(at, direction, line)))
+    }
+
     if from is some(start) and start < at {
       checks.extend(changes(Interval { from: start, to: at }, direction, numbers))
     }

@@ -108,6 +108,7 @@ test "every sentence that the page writes is read as its claim, in any table" (
       :record(at, :ever, choices.lead),
       :record(at - 1, :last(Int(choices.size) % 1199 + 2), choices.lead),
       :fastest(span, choices.lead),
+      :crossing(at, direction, as_read(quote, sheet).number),
     ])
   }
 

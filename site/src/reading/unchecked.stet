@@ -66,6 +66,7 @@ fn vocabulary(check: Check, sheet: Sheet) -> Text {
       :per_person => "per rate person people head capita resident residents"
     }
     :level(_, _) => ""
+    :crossing(_, _, _) => "{movement} back"
   }
 }
 
@@ -99,6 +100,6 @@ fn periods_of(check: Check) -> (Int?, Int) {
     :change(span, _, _) | :multiple(span, _, _) | :streak(span, _) | :fastest(span, _) =>
       (span.from, span.to)
     :record(at, :last(length), _) => (at - length, at)
-    :record(at, :ever, _) | :rank(at, _, _) | :level(at, _) => (none, at)
+    :record(at, :ever, _) | :rank(at, _, _) | :level(at, _) | :crossing(at, _, _) => (none, at)
   }
 }

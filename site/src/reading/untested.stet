@@ -51,7 +51,7 @@ pub fn refuse(said: Phrase, sheet: Sheet) fails Unclear {
 const movements = "{rising} {falling}"
 const extremes = "{high} {low}"
 
-fn multiples() -> Text {
+pub fn multiples() -> Text {
   Multiple.all.map(multiple => Text(terms.multiple(multiple))).join(" ")
 }
 

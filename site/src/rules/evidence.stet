@@ -67,6 +67,11 @@ fn for_check(name: Text, check: Check, sheet: Sheet) -> Evidence {
       Evidence { units, subject: level(sheet, name, at), others }
     }
     :level(at, _) => Evidence { units, subject: level(sheet, name, at) }
+    :crossing(at, _, _) => Evidence {
+      units,
+      subject: level(sheet, name, at),
+      others: [level(sheet, name, at - 1)],
+    }
   }
 }
 

@@ -36,6 +36,8 @@ pub fn weigh(check: Check, evidence: Evidence) -> Verdict {
     :fastest(_, lead) => weigh_fastest(evidence, lead)
     :rank(_, basis, lead) => weigh_rank(evidence, basis, lead)
     :level(_, quote) => quoting.decide(evidence.subject, quote, evidence.units)
+    :crossing(at, direction, line) =>
+      quoting.decide_crossing(evidence.entries(), at, direction, line, evidence.units)
   }
 }
 

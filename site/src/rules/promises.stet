@@ -123,6 +123,7 @@ pub spec fn depends_on(statement: Statement, sheet: Sheet, spot: Spot) -> Bool {
       is_compared and (period == span.from or period == span.to)
     (:rank(at, _, _), :figure(_, period)) => is_compared and period == at
     (:level(at, _), :figure(_, period)) => is_ours and period == at
+    (:crossing(at, _, _), :figure(_, period)) => is_ours and at - 1 <= period <= at
     (:rank(_, basis, _), :population(_)) =>
       is_compared and basis != :in_total and sheet.units.kind == :total
     else => false
@@ -149,6 +150,7 @@ pub proof fn evidence_has_every_dependency(
   spec position: Int = match (statement.check, spot) {
     (:streak(span, _), :figure(_, period)) => period - span.from
     (:record(at, reach, _), :figure(_, period)) => period - first_period(reach, at, before)
+    (:crossing(_, _, _), _) => 0
     else => rivals(before, statement.series).find(spot.series()) else -1
   }
 

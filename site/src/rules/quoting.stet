@@ -1,14 +1,39 @@
 // Whether a figure is what a claim says that it is.
+import ./amount
 import ./evidence { Entry }
 import ./heading
 import ./sheet { Units }
-import ./statement { Number, Quote }
-import ./amount
+import ./statement { Direction, Number, Quote }
 import ./verdict { Verdict, doubt, reject }
 
 pub fn decide(entry: Entry, quote: Quote, units: Units) -> Verdict {
   (top, bottom) = real_figure(entry, quote, units) else return doubt([entry])
   if fits(top, bottom, quote) { :confirmed } else { reject(:wrong_figure, entry) }
+}
+
+// The figure for `at` has to be beyond the line, and the one before it mustn't be. Either is enough
+// to reject the claim, even if the other is missing.
+pub fn decide_crossing(
+  entries: [Entry],
+  at: Int,
+  direction: Direction,
+  line: Number,
+  units: Units,
+) -> Verdict {
+  beyond = Quote {
+    number: line,
+    bound: if direction == :up { :hedged(:more_than) } else { :under },
+  }
+
+  wrong = entries.filter(entry => {
+    (top, bottom) = real_figure(entry, beyond, units) else return false
+    fits(top, bottom, beyond) != (entry.figure.spot is :figure(_, period) and period == at)
+  })
+
+  if not wrong.is_empty() { return reject(:not_crossed, wrong[0], others: wrong[1..]) }
+
+  unknown = entries.filter(entry => not entry.is_complete())
+  if unknown.is_empty() { :confirmed } else { doubt(unknown) }
 }
 
 // Whether the figure holds only by rounding, and the real one is over a tenth of it away.

@@ -91,3 +91,21 @@ test "whatever figure is wrong, a right one is offered" (real: Amount, quote: Qu
   found = finding.find(about(heading, :level(2024, quote)), sheet)
   expect found.suggestions.size == if found.verdict == :confirmed { 0 } else { 1 }
 }
+
+// Why a rise above 10 is rejected, or else its verdict.
+fn past_ten(before: Str, after: Str) -> Text {
+  sheet = sheet_of("Year,A | 2022,1 | 2023,{before} | 2024,{after}")
+  found = finding.find(about("A", :crossing(2024, :up, Number { amount: 10 })), sheet)
+  if found.verdict is :rejected(_) { found.reason } else { found.label }
+}
+
+test past_ten {
+  "10", "11" => "Checks out"
+  "9", "10"  => "It was 10 in 2024, which isn't above 10."
+  "11", "12" => "It was 11 in 2023, which is already above 10."
+  "11", "9"  => "It was 9 in 2024, which isn't above 10. It was 11 in 2023, which is already above 10."
+  "", "11"   => "Missing figures"
+  "9", ""    => "Missing figures"
+  "", "9"    => "It was 9 in 2024, which isn't above 10."
+  "11", ""   => "It was 11 in 2023, which is already above 10."
+}

@@ -75,13 +75,14 @@ fn guesses(statement: Statement, sheet: Sheet) -> List<Statement> {
           .map(either => Statement { series: first, check: :rank(at, each_basis, either) })
       })
     }
-    :level(at, quote) => [
-      Statement {
-        series: name,
-        check: :level(at, corrected(quote, name, at, sheet) else return []),
-      },
-    ]
+    :level(at, quote) => true_level(quote, name, at, sheet)
+    :crossing(at, _, line) => true_level(Quote { number: line }, name, at, sheet)
   }
+}
+
+fn true_level(quote: Quote, name: Str, at: Period, sheet: Sheet) -> List<Statement> {
+  right = corrected(quote, name, at, sheet) else return []
+  [Statement { series: name, check: :level(at, right) }]
 }
 
 // The right figure, put as the typed one was. It gets more decimal places if it would otherwise

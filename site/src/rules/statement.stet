@@ -17,12 +17,13 @@ pub type Check =
   | fastest(Interval, Lead)
   | rank(Period, Basis, Lead)
   | level(Period, Quote)
+  | crossing(Period, Direction, Number)
 
 pub data Interval { from: Period, to: Period } where from < to
 
-pub table Direction | verb: Str | noun: Str | extreme: Str | end: Str {
-  up                | "rose"    | "rise"    | "highest"    | "high"
-  down              | "fell"    | "fall"    | "lowest"     | "low"
+pub table Direction | verb: Str | noun: Str | extreme: Str | end: Str | side: Str {
+  up                | "rose"    | "rise"    | "highest"    | "high"   | "above"
+  down              | "fell"    | "fall"    | "lowest"     | "low"    | "below"
 }
 
 pub table Hedge | words: Str {
@@ -113,6 +114,7 @@ pub fn Multiple.stated(self, hedge: Hedge) -> Stated {
 pub fn Check.start(self) -> Period? {
   match self {
     :change(span, _, _) | :multiple(span, _, _) | :streak(span, _) | :fastest(span, _) => span.from
+    :crossing(at, _, _) => Period.of(at - 1)
     else => none
   }
 }
@@ -121,7 +123,7 @@ pub fn Check.start(self) -> Period? {
 pub fn Check.end(self) -> Period {
   match self {
     :change(span, _, _) | :multiple(span, _, _) | :streak(span, _) | :fastest(span, _) => span.to
-    :record(at, _, _) | :rank(at, _, _) | :level(at, _) => at
+    :record(at, _, _) | :rank(at, _, _) | :level(at, _) | :crossing(at, _, _) => at
   }
 }
 
@@ -161,7 +163,7 @@ pub fn Check.stated(self) -> Stated? {
 
 pub fn Check.direction(self) -> Direction {
   match self {
-    :change(_, direction, _) | :streak(_, direction) => direction
+    :change(_, direction, _) | :streak(_, direction) | :crossing(_, direction, _) => direction
     :multiple(_, _, multiple) => multiple.direction
     :record(_, _, lead) | :fastest(_, lead) | :rank(_, _, lead) => lead.direction
     // A figure alone goes neither way, and has no others to be put in order.

@@ -19,6 +19,7 @@ pub type Fault =
   | percent_called_points
   | not_percentages
   | wrong_figure
+  | not_crossed
 
 // `bad_base` is a starting figure or a population that isn't above zero, so nothing can be divided
 // by it.

@@ -64,6 +64,7 @@ fn case_of(fault: Fault) -> Case {
       said: "York rose 2 points",
       rows: ["York|4|6|+50%"],
     }
+    :not_crossed => Case { table: jobless, said: "York passed 3%", rows: ["2023|4.0%"] }
     :wrong_figure => Case {
       table: jobless,
       said: "York stood at 6.4% in 2024",

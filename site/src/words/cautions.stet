@@ -33,7 +33,7 @@ pub fn for_confirmed(statement: Statement, style: Style, sheet: Sheet) -> List<T
       flattering_start(name, interval, multiple.direction, sheet),
       small_base(subject, style),
     ]
-    :streak(_, _) => []
+    :streak(_, _) | :crossing(_, _, _) => []
     :record(at, reach, lead) => [
       start_of_records(reach, sheet),
       beaten_since(statement, at, lead, style, sheet),

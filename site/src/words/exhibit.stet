@@ -21,7 +21,7 @@ pub spec fn Exhibit.shows(self, entry: Entry, check: Check, sheet: Sheet) -> Boo
 
 spec fn is_row_of(row: Row, entry: Entry, check: Check, sheet: Sheet) -> Bool {
   spot = entry.figure.spot
-  label = if check is :record(_, _, _) | :streak(_, _)
+  label = if check is :record(_, _, _) | :streak(_, _) | :crossing(_, _, _)
       or check is :level(_, _) and sheet.is_dated() {
     period_of(spot, sheet)
   } else {
@@ -65,7 +65,8 @@ pub fn lay_out(check: Check, entries: [Entry], style: Style, sheet: Sheet) -> Ex
 }
 
 fn is_by_period(check: Check, sheet: Sheet) -> Bool {
-  check is :record(_, _, _) | :streak(_, _) or check is :level(_, _) and sheet.is_dated()
+  check is :record(_, _, _) | :streak(_, _) | :crossing(_, _, _)
+    or check is :level(_, _) and sheet.is_dated()
 }
 
 fn row_of(entry: Entry, subject: Entry, check: Check, style: Style, sheet: Sheet) -> Row {

@@ -157,7 +157,7 @@ fn label_of(verdict: Verdict) -> Str {
   match verdict {
     :confirmed => "Checks out"
     :rejected(objection) => match objection.fault {
-      :beaten | :wrong_size | :not_tied => "Not so"
+      :beaten | :wrong_size | :not_tied | :not_crossed => "Not so"
       :wrong_figure => "Wrong figure"
       :tied => "It's a tie"
       :reversed_per_person => "Reverses per person"

@@ -16,6 +16,8 @@ pub fn for_confirmed(check: Check, evidence: Evidence, style: Style, sheet: Shee
       whole = Entry { ..subject, base: (evidence.others.first() else subject).base }
       "That's {(count + 1).with_noun(direction.noun, "{direction.noun}s")} in a row. {movement(whole, style, sheet)}"
     }
+    :crossing(_, _, _) =>
+      movement(Entry { ..subject, base: evidence.others[0].figure }, style, sheet)
     :level(at, quote) => "{real_figure(subject, at, quote, style, sheet)}."
     else => {
       ours = standing(check, subject, style, sheet)
@@ -58,6 +60,21 @@ pub fn for_rejected(check: Check, objection: Objection, style: Style, sheet: She
     :percent_called_points =>
       "{movement(subject, style, sheet)} The claim gives the percent as points."
     :not_percentages => "{movement(subject, style, sheet)} Only percentages change by points, and these figures aren't marked as percentages."
+    :not_crossed => {
+      :crossing(at, direction, line) = check else panic("only a crossing has a line")
+      side = "{direction.side} {sentence.figure(line, style.units)}"
+      objection.entries()
+        .map(entry => {
+          :figure(_, period) = entry.figure.spot else panic("a line is crossed by a figure")
+          was = real_figure(entry, period, Quote { number: line }, style, sheet)
+          if period == at {
+            "{was}, which isn't {side}."
+          } else {
+            "{was}, which is already {side}."
+          }
+        })
+        .join(" ")
+    }
     :wrong_figure => {
       :level(at, quote) = check else panic("only a quoted figure is a wrong one")
       "{real_figure(subject, at, quote, style, sheet)}, which isn't {sentence.quoted(quote, style.units)}."
@@ -89,6 +106,7 @@ pub fn name_of_part(part: Check, verdict: Verdict, whole: Check) -> Text {
       "The {part.direction().noun}"
     }
     :streak(_, _) => "The streak"
+    :crossing(_, _, _) => "The crossing"
     :record(_, _, _) => "The record"
     :fastest(_, _) | :rank(_, _, _) => "The ranking"
     :level(at, _) => if at == whole.end() { "The figure" } else { "The first figure" }

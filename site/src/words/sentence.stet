@@ -35,6 +35,7 @@ pub fn write(statement: Statement, sheet: Sheet) -> Text {
       date = if sheet.is_dated() { ",{when(at, sheet)}" } else { "" }
       "{name} ranked {place},{clause("with", statement.last, sheet.units)}{date}"
     }
+    :crossing(at, direction, line) => "{subject} {direction.verb} {direction.side} {figure(line, sheet.units)}{aside}{when(at, sheet)}"
     :level(at, quote) => {
       verb = if quote.bound == :hedged(:at_least) { "reached" } else { "stood at" }
       "{subject} {verb} {quoted(quote, sheet.units)}{when(at, sheet)}"
@@ -59,7 +60,7 @@ pub fn quoted(quote: Quote, units: Units) -> Text {
   "{bound}{figure(quote.number, units)}"
 }
 
-fn figure(number: Number, units: Units) -> Text {
+pub fn figure(number: Number, units: Units) -> Text {
   digits = amount.write(number.amount, min_decimals: number.min_decimals)
   if units.kind == :percentage { return "{digits}{figures.in_words(number.magnitude)}%" }
   in_units(digits, number.magnitude, units)
