@@ -63,8 +63,8 @@ pub fn take_figure(edit said: Phrase, quantity: Quantity?, at: Int, end: Int, sh
   // "With a total of 861" doesn't make a ranking one in total.
   if said.word(from - 2) == "total" and said.word(from - 1) == "of" { from -= 2 }
 
-  quote =
-    Quote.checked(number, bound) else unclear("“Nearly” and “roughly” need a figure above zero.")
+  quote = Quote.checked(number, bound, none)
+    else unclear("“Nearly” and “roughly” need a figure above zero.")
   said.words.truncate(said.words.size - (at - from))
   said.cut_out(from, to)
   said.mentions.push(Mention { role, quote, lead, at: from })

@@ -2,11 +2,12 @@
 // may be one too, as in "Low hit a record high". So each claim that the text could be is written
 // out, and compared with it.
 import ../rules/amount
+import ../rules/heading
 import ../rules/period { Cadence, Period }
 import ../rules/sheet { Sheet }
 import ../rules/statement {
-  Basis, Bound, Check, Direction, Hedge, Interval, Lead, Length, Magnitude, Multiple, Number, Quote,
-  Scale, Stated, Statement,
+  Basis, Bound, Check, Direction, Hedge, Interval, Lead, Length, Magnitude, Multiple, Number,
+  People, Quote, Scale, Stated, Statement,
 }
 import ../words/sentence
 
@@ -15,7 +16,7 @@ pub fn read(text: Str, sheet: Sheet) -> Statement? {
 
   words = text.words().map(word => Text(word.trim_suffix(",")))
   numbers = numbers_in(words)
-  quotes = quotes_of(numbers).filter(quote => {
+  quotes = quotes_of(numbers, words).filter(quote => {
     written = sentence.quoted(quote, sheet.units)
     ["from", "to", "of", "with", "at", "reached"].any(lead => text.contains(" {lead} {written}"))
   })
@@ -103,9 +104,22 @@ fn numbers_in(words: [Text]) -> List<Number> {
 }
 
 // Each figure that could be written with one of these numbers.
-fn quotes_of(numbers: [Number]) -> List<Quote> {
+fn quotes_of(numbers: [Number], words: [Text]) -> List<Quote> {
   bounds = Hedge.all.map(hedge => Bound.hedged(hedge)).list() + [Bound.under]
-  numbers.flat_map(number => bounds.filter_map(bound => Quote.checked(number, bound)))
+  var rates: List<People?> = [none]
+  for at, word in words {
+    if word == "per" {
+      rates.push(People.of(heading.rate_of(words[at + 1..])?.count else continue))
+    }
+  }
+
+  Set.of(rates)
+    .keys()
+    .flat_map(
+      per => numbers.flat_map(
+        number => bounds.filter_map(bound => Quote.checked(number, bound, per))
+      )
+    )
 }
 
 fn last_date(words: [Text], width: Size, cadence: Cadence) -> Period? {

@@ -49,13 +49,15 @@ data Names { series: Name, rival: Name, measure: Name, label: Name, kind: Kind }
 
 data Choices { hedge: Hedge, multiple: Multiple, basis: Basis, scale: Scale, lead: Lead, size: u32 }
 
-// Under the units "million", 2 million is worded as 2 is, and is read as that.
+// Under the units "million", 2 million is worded as 2 is, and is read as that. So is 2 per person
+// under "per person".
 fn as_read(quote: Quote, sheet: Sheet) -> Quote {
-  is_own = sheet.units.label == quote.number.magnitude.name and sheet.units.kind != :percentage
-  if is_own {
-    Quote { ..quote, number: Number { ..quote.number, magnitude: :ones } }
-  } else {
-    quote
+  if sheet.units.kind == :percentage { return quote }
+  is_own = quote.per is none and sheet.units.label == quote.number.magnitude.name
+  Quote {
+    ..quote,
+    number: if is_own { Number { ..quote.number, magnitude: :ones } } else { quote.number },
+    per: if quote.per == 1 and sheet.units.label == "per person" { none } else { quote.per },
   }
 }
 
@@ -108,7 +110,7 @@ test "every sentence that the page writes is read as its claim, in any table" (
       :record(at, :ever, choices.lead),
       :record(at - 1, :last(Int(choices.size) % 1199 + 2), choices.lead),
       :fastest(span, choices.lead),
-      :crossing(at, direction, as_read(quote, sheet).number),
+      :crossing(at, direction, as_read(Quote { ..quote, per: none }, sheet).number),
     ])
   }
 

@@ -117,9 +117,12 @@ pub fn write_ratio(top: i128, bottom: i128, decimal_places: Int) -> Text {
   require bottom > 0 and 0 <= decimal_places <= 8
 
   scale = 10.pow(decimal_places)
-  scaled = (top.abs() * scale * 2 + bottom) / (bottom * 2)
-  sign = if top < 0 and scaled > 0 { "-" } else { "" }
-  whole = "{scaled / scale}".with_commas()
+
+  // Only the remainder is scaled, since a rate's top may already fill an i128.
+  part = (top.abs() % bottom * scale * 2 + bottom) / (bottom * 2)
+  ones = top.abs() / bottom + part / scale
+  sign = if top < 0 and (ones > 0 or part > 0) { "-" } else { "" }
+  whole = "{ones}".with_commas()
   if decimal_places == 0 { return "{sign}{whole}" }
-  "{sign}{whole}.{Int(scaled % scale).zero_pad(decimal_places)}"
+  "{sign}{whole}.{Int(part % scale).zero_pad(decimal_places)}"
 }

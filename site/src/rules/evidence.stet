@@ -2,8 +2,9 @@
 // table, so a statement can't depend on a number that isn't listed here.
 import json { Json }
 import ./amount { Amount }
+import ./heading
 import ./sheet { Sheet, Spot, Units }
-import ./statement { Basis, Check, Interval, Reach, Statement }
+import ./statement { Basis, Check, Interval, Quote, Reach, Statement }
 
 // What the table had at a spot. A missing value is evidence too.
 pub data Reading { spot: Spot, amount: Amount? }
@@ -32,7 +33,7 @@ pub fn gather(statement: Statement, sheet: Sheet) -> Evidence {
     } else {
       none
     },
-    last: if last is not none { level(sheet, name, check.end()) } else { none },
+    last: if last is some(quote) { quoted(sheet, name, check.end(), quote) } else { none },
   }
 }
 
@@ -66,7 +67,7 @@ fn for_check(name: Text, check: Check, sheet: Sheet) -> Evidence {
       others = rivals(sheet, name).map(rival => level(sheet, rival, at))
       Evidence { units, subject: level(sheet, name, at), others }
     }
-    :level(at, _) => Evidence { units, subject: level(sheet, name, at) }
+    :level(at, quote) => Evidence { units, subject: quoted(sheet, name, at, quote) }
     :crossing(at, _, _) => Evidence {
       units,
       subject: level(sheet, name, at),
@@ -94,6 +95,19 @@ fn counts_people(sheet: Sheet, name: Str, basis: Basis) -> Bool {
     (other, series) => (other == name or series.is_ranked) and series.gives_population()
   )
   sheet.units.kind == :total and (basis == :per_person or basis == :unsaid and has_population)
+}
+
+// Only totals can be divided among people, and not figures whose heading says that they're a rate.
+pub fn is_divided(quote: Quote, units: Units, name: Str) -> Bool {
+  quote.per is not none and units.kind == :total and heading.rate(units, name) is none
+}
+
+fn quoted(sheet: Sheet, name: Str, at: Int, quote: Quote) -> Entry {
+  if is_divided(quote, sheet.units, name) {
+    per_person(sheet, name, at)
+  } else {
+    level(sheet, name, at)
+  }
 }
 
 fn range(from: Int, before: Int) -> List<Int> {
@@ -136,5 +150,5 @@ pub fn Evidence.entries(self) -> List<Entry> {
 }
 
 pub fn Evidence.readings(self) -> List<Reading> {
-  (@entries() + [@first, @last].filter_map(quoted => quoted)).flat_map(entry => entry.readings())
+  (@entries() + [@first, @last].filter_map(entry => entry)).flat_map(entry => entry.readings())
 }

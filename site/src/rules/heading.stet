@@ -1,4 +1,5 @@
 // What a table's units and headings say about its figures.
+import ./amount
 import ./sheet { Units }
 import ./statement { Magnitude }
 
@@ -26,6 +27,52 @@ pub fn without_magnitude(label: Str) -> Text {
   after = label[found.end..].split_in(brackets).join(" ")
   rest = " {before}".trim_suffix(" in ").trim_end().trim_suffix(",") + after.trim_prefix(" of")
   rest.words().list().join(" ")
+}
+
+// "Per 1,000 births" has a `count` of 1000, and isn't `of_people`. `used` counts the words after
+// "per", and "births" isn't one.
+pub data Rate { count: Int, of_people: Bool, used: Int }
+
+// The rate that the table's own figures already are, as in "thefts per 100,000 people".
+pub fn rate(units: Units, series: Str) -> Rate? {
+  for text in [units.label[..], series, units.measure[..]] {
+    words =
+      text.lower_ascii().split_in(ascii_set(" ;:()[]")).map(word => Text(word.trim_suffix(",")))
+    at = words.find("per") else continue
+    return rate_of(words[at + 1..]) else continue
+  }
+
+  none
+}
+
+// Reads what follows "per", such as "head", "100,000 people", "100k" or "million".
+pub fn rate_of(words: [Text]) -> Rate? {
+  first = try words.first()
+  if first is "person" | "head" | "capita" | "resident" | "inhabitant" {
+    return Rate { count: 1, of_people: true, used: 1 + people_words(words[1..]) }
+  }
+
+  digits = first.trim_end_chars(ascii_set_where(byte => byte is 'a'..='z'))
+  is_apart = digits == first and magnitude_named(words.get(1) else "") is not none
+  unit = if is_apart { words[1][..] } else { first.trim_prefix(digits) }
+  number = if digits.is_empty() { amount.one } else { (try amount.read(digits)).units }
+  times = if unit.is_empty() { 1 } else { (try magnitude_named(unit)).times }
+  units = try number.checked_mul(times)
+  if units <= 0 or units % amount.one != 0 { return none }
+
+  rest = words[if is_apart { 2 } else { 1 }..]
+  named = people_words(rest)
+  of_people = named > 0 or (rest.first() else "") == ""
+  Rate { count: units / amount.one, of_people, used: words.size - rest.size + named }
+}
+
+fn people_words(words: [Text]) -> Int {
+  match words {
+    ["people" | "persons" | "residents" | "inhabitants" | "population" | "pop", ..] => 1
+    ["of", "population", ..] => 2
+    ["of", "the", "population", ..] => 3
+    else => 0
+  }
 }
 
 data Mention { magnitude: Magnitude, start: Int, end: Int }

@@ -41,3 +41,19 @@ test "no units make it panic" (before: Text, after: Text) {
   label = "{before}{each("", " £m ", "(’000")}{after}"
   expect (magnitude(Units { label }, "") == :ones) == (without_magnitude(label) == label)
 }
+
+fn rate_in(label: Str) -> (Int, Bool)? {
+  found = try rate(Units { label }, "York")
+  (found.count, found.of_people)
+}
+
+test rate_in {
+  "thefts per 100,000 people" => (100_000, true)
+  "Thefts (per 100k)"         => (100_000, true)
+  "deaths per million"        => (1_000_000, true)
+  "per 1.5 million residents" => (1_500_000, true)
+  "£ per head"                => (1, true)
+  "per 1,000 live births"     => (1000, false)
+  "cases per month"           => none
+  "per cent"                  => none
+}

@@ -1,6 +1,7 @@
 // What a verdict can be trusted to mean, stated in terms of the table itself. All of it is proved.
 import ./amount { Amount }
 import ./evidence { Entry, Evidence, gather, level, rivals }
+import ./heading
 import ./judge { judge, weigh }
 import ./period { Period }
 import ./sheet { Sheet, Spot }
@@ -113,6 +114,10 @@ pub proof fn evidence_is_from_the_table(statement: Statement, sheet: Sheet) {
 pub spec fn depends_on(statement: Statement, sheet: Sheet, spot: Spot) -> Bool {
   is_ours = spot.series() == statement.series
   is_compared = is_ours or sheet.series.get(spot.series())?.is_ranked == true
+  is_divided = statement.rate() is not none
+    and sheet.units.kind == :total
+    and heading.rate(sheet.units, statement.series) is none
+  if is_divided and spot == :population(statement.series) { return true }
   match (statement.check, spot) {
     (:change(span, _, _) | :multiple(span, _, _), :figure(_, period)) =>
       is_ours and (period == span.from or period == span.to)

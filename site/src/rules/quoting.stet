@@ -1,12 +1,18 @@
 // Whether a figure is what a claim says that it is.
 import ./amount
-import ./evidence { Entry }
+import ./evidence { Entry, is_divided }
 import ./heading
 import ./sheet { Units }
 import ./statement { Direction, Number, Quote }
 import ./verdict { Verdict, doubt, reject }
 
 pub fn decide(entry: Entry, quote: Quote, units: Units) -> Verdict {
+  name = entry.figure.spot.series()
+  if quote.per is some(people) and not is_divided(quote, units, name) {
+    is_own_rate = heading.rate(units, name) is some(own) and own.of_people and own.count == people
+    if not is_own_rate { return :unconfirmed(:not_totals, []) }
+  }
+
   (top, bottom) = real_figure(entry, quote, units) else return doubt([entry])
   if fits(top, bottom, quote) { :confirmed } else { reject(:wrong_figure, entry) }
 }
@@ -46,12 +52,18 @@ pub fn is_stretched(entry: Entry, quote: Quote, units: Units) -> Bool {
 }
 
 // The table's figure in the quote's own terms, as top / bottom of an Amount's units. A number
-// that's written out in full is in the table's units, whatever those are.
+// that's written out in full is in the table's units, unless it's a rate that's worked out here.
 pub fn real_figure(entry: Entry, quote: Quote, units: Units) -> (i128, i128)? {
   figure = i128((try entry.figure.amount).units)
-  if quote.number.magnitude == :ones { return (figure, 1) }
-  worth = heading.magnitude(units, entry.figure.spot.series())
-  (figure * worth.times, quote.number.magnitude.times)
+  (name, magnitude) = (entry.figure.spot.series(), quote.number.magnitude)
+  in_full = figure * heading.magnitude(units, name).times
+  if quote.per is some(people) and is_divided(quote, units, name) {
+    population = (try (try entry.base).amount).units
+    if population <= 0 { return none }
+    return (in_full * people * amount.one, i128(population) * magnitude.times)
+  }
+
+  if magnitude == :ones { (figure, 1) } else { (in_full, magnitude.times) }
 }
 
 // The hedges are a size's. A half rounds away from zero, as it does when the page writes a number.

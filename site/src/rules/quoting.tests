@@ -3,6 +3,7 @@ import ../words/sentence
 import ./amount { Amount }
 import ./helpers { about, exactly, sheet_of }
 import ./judge { judge }
+import ./sheet { Sheet }
 import ./statement { Bound }
 
 fn holds(cell: Str, quote: Quote) -> Bool {
@@ -86,8 +87,9 @@ test "a figure that rounding stretches by over a tenth is cautioned" {
 }
 
 test "whatever figure is wrong, a right one is offered" (real: Amount, quote: Quote) {
-  heading = each("A", "A (millions)")
-  sheet = sheet_of("Year,{heading} | 2024,{amount.write(real).replace(",", "")}")
+  (heading, people) = (each("A", "A (billions)"), each("0.0001", "70", "99999999999999"))
+  sheet =
+    sheet_of("Year,{heading} | 2024,{amount.write(real).replace(",", "")} | Population,{people}")
   found = finding.find(about(heading, :level(2024, quote)), sheet)
   expect found.suggestions.size == if found.verdict == :confirmed { 0 } else { 1 }
 }
@@ -108,4 +110,29 @@ test past_ten {
   "9", ""    => "Missing figures"
   "", "9"    => "It was 9 in 2024, which isn't above 10."
   "11", ""   => "It was 11 in 2023, which is already above 10."
+}
+
+// The verdict on a rate per 1,000 people, in a table where 90 is shared among that many.
+fn per_thousand(units: Units, people: Str, said: Amount) -> Text {
+  sheet = Sheet { ..sheet_of("Year,A | 2024,90 | Population,{people}"), units }
+  found = finding.find(about("A", :level(2024, Quote { ..exactly(said), per: 1000 })), sheet)
+  "{found.label}: {found.reason}"
+}
+
+test per_thousand {
+  Units {}, "7000", 13                     => "Checks out: It was 90 in 2024 for a population of 7,000, or 12.9 per 1,000 people."
+  Units {}, "7000", 12.85                  => "Wrong figure: It was 90 in 2024 for a population of 7,000, or 12.86 per 1,000 people, which isn't 12.85 per 1,000 people."
+  Units { label: "£m" }, "9000000", 10_000 => "Checks out: It was 90 million in 2024 for a population of 9,000,000, or 10,000.0 per 1,000 people."
+  Units {}, "", 13                         => "Missing figures: The table has no population for A."
+  Units {}, "0", 13                        => "Can't be checked: This means dividing by the population of A, which isn't above zero."
+  Units { label: "per 1,000" }, "7000", 90 => "Checks out: It was 90 in 2024."
+}
+
+test "figures that are already some other rate aren't divided again" {
+  units = each(
+    Units { label: "per 100,000 people" },
+    Units { measure: "deaths per 1,000 births" },
+    Units { kind: :average },
+  )
+  expect per_thousand(units, "1000", 90).starts_with("Can't be checked: These figures are already")
 }

@@ -1,6 +1,7 @@
-import ./helpers { about, between, highest, sheet_of }
+import ./helpers { about, between, exactly, highest, sheet_of }
 import ./period { Span }
 import ./sheet { Kind, Units }
+import ./statement { Quote }
 
 const table_text = "Year,A,B | 2021,10,5 | 2022,15,6 | 2023,18,7 | 2024,20,8 | Population,100,90"
 
@@ -151,4 +152,24 @@ test "counts aren't percentages because the last paste's other series were" {
   expect request.sheet.units.kind == :percentage
   request.replace_table(sheet_of("Year,York,Bath | 2024,400,300"))
   expect request.sheet.units == Units {}
+}
+
+test "a quoted figure's approval goes with any number that it used, even if it rounds the same" {
+  rate = Quote { ..exactly(200), per: 1000 }
+  var request = Request(sheet_of(table_text))
+  request.approve(request.add(about("A", :level(2024, exactly(20)))))
+  request.approve(request.add(about("A", :level(2024, rate))))
+  request.approve(request.add(Statement {
+    ..about("A", :rank(2024, :in_total, highest)),
+    last: rate,
+  }))
+
+  (spot, text, kept) = each(
+    (Spot.population("A"), "100.01", [1].list()),
+    (Spot.population("B"), "1", [1, 2, 3].list()),
+    (Spot.figure("A", 2024), "20.01", List<Int>()),
+  )
+  request.set_cell(spot, Cell(text))
+  expect approved_ids(request) == kept
+  expect request.claims.all(entry => judge(entry.statement, request.sheet) == :confirmed)
 }

@@ -36,11 +36,13 @@ fn with_figures(guess: Statement, typed: Statement, sheet: Sheet) -> Statement {
 
 fn kept_or_corrected(typed: Quote?, name: Str, period: Period?, sheet: Sheet) -> Quote? {
   (quote, at) = (try typed, try period)
-  if judge(Statement { series: name, check: :level(at, quote) }, sheet) == :confirmed {
-    return quote
-  }
+  if holds(quote, name, at, sheet) { return quote }
+  right = try corrected(quote, name, at, sheet)
+  if holds(right, name, at, sheet) { right } else { none }
+}
 
-  corrected(quote, name, at, sheet)
+fn holds(quote: Quote, name: Str, at: Period, sheet: Sheet) -> Bool {
+  judge(Statement { series: name, check: :level(at, quote) }, sheet) == :confirmed
 }
 
 fn guesses(statement: Statement, sheet: Sheet) -> List<Statement> {
@@ -88,10 +90,11 @@ fn true_level(quote: Quote, name: Str, at: Period, sheet: Sheet) -> List<Stateme
 // The right figure, put as the typed one was. It gets more decimal places if it would otherwise
 // need a caution, and all that it has if it's written out in full.
 fn corrected(quote: Quote, name: Str, at: Period, sheet: Sheet) -> Quote? {
-  entry = level(sheet, name, at)
+  entry = gather(Statement { series: name, check: :level(at, quote) }, sheet).subject
   (top, bottom) = try quoting.real_figure(entry, quote, sheet.units)
   typed = max(amount.decimals(quote.number.amount), quote.number.min_decimals)
-  exact = if quote.number.magnitude == :ones { amount.decimals(try entry.figure.amount) } else { 0 }
+  is_exact = quote.number.magnitude == :ones and entry.base is none
+  exact = if is_exact { amount.decimals(try entry.figure.amount) } else { 0 }
   for places in max(typed, exact)..=amount.places {
     rounded = amount.read(amount.write_ratio(top, bottom * one, places)) else continue
     number = Number.checked(rounded, places, quote.number.magnitude) else continue
@@ -99,7 +102,7 @@ fn corrected(quote: Quote, name: Str, at: Period, sheet: Sheet) -> Quote? {
     if not quoting.is_stretched(entry, right, sheet.units) { return right }
   }
 
-  // It's too small to show in millions.
+  // It's too small to show in millions, or for so few people.
   Quote { number: Number { amount: try entry.figure.amount } }
 }
 

@@ -5,7 +5,14 @@ import ./period { Period, max_periods }
 
 // `first` and `last` are the figures that it quotes for its first period and its last.
 pub data Statement { series: Text, check: Check, first: Quote? = none, last: Quote? = none }
-  where (first is none or check.start() is not none) and (last is none or check is not :level(_, _))
+  where can_carry(check, first, last)
+
+// Only a change has a first figure, a figure alone has no other, and only a ranking has a rate.
+fn can_carry(check: Check, first: Quote?, last: Quote?) -> Bool {
+  (first is none or check.start() is not none and first?.per is none)
+    and (last is none or check is not :level(_, _))
+    and (last?.per is none or check is :rank(_, _, _))
+}
 
 pub Statement is Json
 
@@ -63,8 +70,11 @@ pub data Number { amount: Amount, min_decimals: Places = 0, magnitude: Magnitude
 // A figure can be hedged as a size can, or be said to be `under` its number.
 pub type Bound = hedged(Hedge) | under
 
-// A figure that a claim quotes, as in "nearly 900".
-pub data Quote { number: Number, bound: Bound = :hedged(:plain) }
+// The limit lets a rate be compared exactly in an i128.
+pub type People = Int where 1 <= it <= 1_000_000
+
+// A figure that a claim quotes, as in "nearly 900". A rate is `per` so many people.
+pub data Quote { number: Number, bound: Bound = :hedged(:plain), per: People? = none }
   where number.amount > 0 or bound is not :hedged(:about | :nearly)
 
 pub table Multiple | direction: Direction | percent: Amount {
@@ -92,9 +102,9 @@ pub fn Number.checked(amount: Amount, places: Int, magnitude: Magnitude) -> Numb
 }
 
 // "Nearly" and "roughly" allow a tenth of the figure, so it has to be above zero.
-pub fn Quote.checked(number: Number, bound: Bound) -> Quote? {
+pub fn Quote.checked(number: Number, bound: Bound, per: People?) -> Quote? {
   if number.amount <= 0 and bound is :hedged(:about | :nearly) { return none }
-  Quote { number, bound }
+  Quote { number, bound, per }
 }
 
 pub fn Direction.opposite(self) -> Direction {
@@ -127,11 +137,8 @@ pub fn Check.end(self) -> Period {
   }
 }
 
-// Only a change has a first figure, and a figure alone has no other.
 pub fn Statement.checked(series: Text, check: Check, first: Quote?, last: Quote?) -> Statement? {
-  if first is not none and check.start() is none { return none }
-  if last is not none and check is :level(_, _) { return none }
-  Statement { series, check, first, last }
+  if can_carry(check, first, last) { Statement { series, check, first, last } } else { none }
 }
 
 // What it claims without its figures.
@@ -149,6 +156,12 @@ pub fn Statement.figures(self) -> List<Statement> {
   }
 
   found
+}
+
+// The rate that it quotes, alone or in a ranking.
+pub fn Statement.rate(self) -> Quote? {
+  quote = if @check is :level(_, alone) { alone } else { try @last }
+  if quote.per is none { none } else { quote }
 }
 
 pub fn Statement.parts(self) -> List<Statement> { [@rest()].list() + @figures() }

@@ -22,7 +22,7 @@ pub spec fn Exhibit.shows(self, entry: Entry, check: Check, sheet: Sheet) -> Boo
 spec fn is_row_of(row: Row, entry: Entry, check: Check, sheet: Sheet) -> Bool {
   spot = entry.figure.spot
   label = if check is :record(_, _, _) | :streak(_, _) | :crossing(_, _, _)
-      or check is :level(_, _) and sheet.is_dated() {
+      or check is :level(_, _) and sheet.is_dated() and entry.base is none {
     period_of(spot, sheet)
   } else {
     spot.series()
@@ -50,7 +50,7 @@ pub fn lay_out(check: Check, entries: [Entry], style: Style, sheet: Sheet) -> Ex
   }
 
   subject = entries[0]
-  ordered = if is_by_period(check, sheet) {
+  ordered = if is_by_period(check, subject, sheet) {
     entries.sorted_by(period_number)
   } else {
     ranked(check, entries)
@@ -58,15 +58,19 @@ pub fn lay_out(check: Check, entries: [Entry], style: Style, sheet: Sheet) -> Ex
 
   Exhibit {
     headings: [
-      if is_by_period(check, sheet) { capitalized(sheet.cadence.noun) } else { Text("Name") },
+      if is_by_period(check, subject, sheet) {
+        capitalized(sheet.cadence.noun)
+      } else {
+        Text("Name")
+      },
     ].list() + headings(check, subject, style, sheet),
     rows: ordered.map(entry => row_of(entry, subject, check, style, sheet)),
   }
 }
 
-fn is_by_period(check: Check, sheet: Sheet) -> Bool {
+fn is_by_period(check: Check, entry: Entry, sheet: Sheet) -> Bool {
   check is :record(_, _, _) | :streak(_, _) | :crossing(_, _, _)
-    or check is :level(_, _) and sheet.is_dated()
+    or check is :level(_, _) and sheet.is_dated() and entry.base is none
 }
 
 fn row_of(entry: Entry, subject: Entry, check: Check, style: Style, sheet: Sheet) -> Row {
@@ -75,7 +79,7 @@ fn row_of(entry: Entry, subject: Entry, check: Check, style: Style, sheet: Sheet
   }
 
   spot = entry.figure.spot
-  label = if is_by_period(check, sheet) { period_of(spot, sheet) } else { spot.series() }
+  label = if is_by_period(check, entry, sheet) { period_of(spot, sheet) } else { spot.series() }
   Row {
     cells: [label].list() + cells(entry, style),
     is_subject: entry == subject and check is not :streak(_, _),
@@ -96,8 +100,9 @@ pub fn ranked(check: Check, entries: [Entry]) -> List<Entry> {
 
 fn headings(check: Check, subject: Entry, style: Style, sheet: Sheet) -> List<Text> {
   period = period_of(subject.figure.spot, sheet)
-  base = subject.base
-    else return [if is_by_period(check, sheet) { subject.figure.spot.series() } else { period }]
+  base = subject.base else return [
+    if is_by_period(check, subject, sheet) { subject.figure.spot.series() } else { period },
+  ]
   if base.spot is :population(_) {
     return [period, "Population", capitalized(style.per_people())]
   }

@@ -5,6 +5,7 @@ import ../rules/change
 import ../rules/contest { score }
 import ../rules/evidence { Entry, Reading }
 import ../rules/heading
+import ../rules/quoting
 import ../rules/sheet { Sheet, Spot, Units }
 import ../rules/statement { Check, Magnitude, Quote, Stated }
 
@@ -16,21 +17,27 @@ pub data Style {
   ratio_decimals: Int,
   // A rate is for this many people.
   people: Int,
+  // What a 1 in the table stands for, where a rate has to be in the terms that it was quoted in.
+  times: Int = 1,
 }
 
 // `entries` begins with the one that the claim is about.
-pub fn style_for(check: Check, entries: [Entry], sheet: Sheet) -> Style {
+// `rate` is one that the claim quotes.
+pub fn style_for(check: Check, entries: [Entry], sheet: Sheet, rate: Quote? = none) -> Style {
+  name = entries[0].figure.spot.series()
   usual = Style {
     units: sheet.units,
     decimals: sheet.decimals(),
     ratio_decimals: 1,
-    people: people_for(entries),
+    people: rate?.per else people_for(entries),
+    times: if rate is none { 1 } else { heading.magnitude(sheet.units, name).times },
   }
 
   for ratio_decimals in 1..8 {
     style = Style { ..usual, ratio_decimals }
     if not style.hides_a_difference(entries)
-        and not style.hides_a_miss(entries[0], check.stated()) {
+        and not style.hides_a_miss(entries[0], check.stated())
+        and not style.hides_a_rate(entries[0], rate) {
       return style
     }
   }
@@ -67,6 +74,18 @@ fn Style.hides_a_miss(self, entry: Entry, size: Stated?) -> Bool {
         != change.fits_loosely(shown.units, 1, stated))
 }
 
+// And "4.1, which isn't 4.10".
+fn Style.hides_a_rate(self, entry: Entry, rate: Quote?) -> Bool {
+  quote = rate else return false
+  if entry.base is none { return false }
+  (top, bottom) = quoting.real_figure(entry, quote, @units) else return false
+  shown = amount.read(@result(entry)) else return false
+  number = quote.number
+  number.magnitude == :ones
+      and @ratio_decimals < max(amount.decimals(number.amount), number.min_decimals)
+    or quoting.fits(top, bottom, quote) != quoting.fits(shown.units, number.magnitude.times, quote)
+}
+
 pub fn Style.figure(self, figure: Amount?) -> Text {
   with_symbol(amount.write(figure else return "missing", min_decimals: @decimals), @units)
 }
@@ -85,7 +104,7 @@ pub fn Style.result(self, entry: Entry) -> Text {
   ratio = score(entry) else return "–"
   if base.spot is :population(_) {
     return with_symbol(
-      amount.write_ratio(i128(ratio.top) * @people, ratio.bottom, @ratio_decimals),
+      amount.write_ratio(i128(ratio.top) * @people * @times, ratio.bottom, @ratio_decimals),
       @units,
     )
   }
@@ -110,6 +129,7 @@ pub fn Style.distance(self, entry: Entry) -> Text? {
 
 // The real figure that a quoted one is tested against.
 pub fn Style.quoted(self, entry: Entry, quote: Quote) -> Text {
+  if entry.base is not none { return "{@result(entry)} {@per_people()}" }
   "{@result(entry)}{@worth(entry, quote.number.magnitude)}"
 }
 
@@ -124,8 +144,10 @@ pub fn in_words(magnitude: Magnitude) -> Text {
   if magnitude == :ones { "" } else { " {magnitude.name}" }
 }
 
-pub fn Style.per_people(self) -> Text {
-  if @people == 1 { "per person" } else { "per {@people.with_commas()} people" }
+pub fn Style.per_people(self) -> Text { per(@people) }
+
+pub fn per(people: Int) -> Text {
+  if people == 1 { "per person" } else { "per {people.with_commas()} people" }
 }
 
 pub fn points(size: Str) -> Text {

@@ -3,7 +3,7 @@ import ../rules/evidence { Entry, gather }
 import ../rules/judge { judge }
 import ../rules/rewording
 import ../rules/sheet { Sheet }
-import ../rules/statement { Check, Statement }
+import ../rules/statement { Check, Quote, Statement }
 import ../rules/verdict { Verdict }
 import ./cautions
 import ./exhibit { Exhibit }
@@ -53,7 +53,7 @@ spec fn Finding.has_row(self, entry: Entry, check: Check, sheet: Sheet) -> Bool 
 // it, or else all that it depends on.
 data Part { statement: Statement, verdict: Verdict, entries: List<Entry>, style: Style }
 
-fn part_of(statement: Statement, sheet: Sheet) -> Part {
+fn part_of(statement: Statement, rate: Quote?, sheet: Sheet) -> Part {
   verdict = judge(statement, sheet)
   entries = if verdict is :rejected(objection) {
     objection.entries()
@@ -61,14 +61,19 @@ fn part_of(statement: Statement, sheet: Sheet) -> Part {
     gather(statement, sheet).entries()
   }
 
-  Part { statement, verdict, entries, style: figures.style_for(statement.check, entries, sheet) }
+  Part {
+    statement,
+    verdict,
+    entries,
+    style: figures.style_for(statement.check, entries, sheet, rate: rate),
+  }
 }
 
 pub fn find(statement: Statement, sheet: Sheet) -> Finding {
   claim result.is_about(statement, sheet)
 
-  rest = part_of(statement.rest(), sheet)
-  quoted = statement.figures().map(figure => part_of(figure, sheet))
+  rest = part_of(statement.rest(), statement.rate(), sheet)
+  quoted = statement.figures().map(figure => part_of(figure, statement.rate(), sheet))
   verdict = if quoted.is_empty() { rest.verdict } else { judge(statement, sheet) }
   Finding {
     sentence: sentence.write(statement, sheet),

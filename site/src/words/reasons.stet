@@ -2,6 +2,7 @@
 import ../rules/change
 import ../rules/contest
 import ../rules/evidence { Entry, Evidence }
+import ../rules/heading
 import ../rules/sheet { Sheet, Spot }
 import ../rules/statement { Check, Quote }
 import ../rules/verdict { Doubt, Objection, Verdict }
@@ -147,7 +148,10 @@ pub fn standing(check: Check, entry: Entry, style: Style, sheet: Sheet) -> Text 
 }
 
 fn real_figure(entry: Entry, at: Int, quote: Quote, style: Style, sheet: Sheet) -> Text {
-  "It was {style.quoted(entry, quote)}{sentence.when(at, sheet)}"
+  (real, when) = (style.quoted(entry, quote), sentence.when(at, sheet))
+  people = entry.base else return "It was {real}{when}"
+  total = "{style.reading(entry.figure)}{figures.in_words(heading.magnitude(sheet.units, people.spot.series()))}"
+  "It was {total}{when} for a population of {style.reading(people)}, or {real}"
 }
 
 fn movement(entry: Entry, style: Style, sheet: Sheet) -> Text {

@@ -57,7 +57,12 @@ pub fn when(at: Int, sheet: Sheet) -> Text {
 
 pub fn quoted(quote: Quote, units: Units) -> Text {
   bound = if quote.bound is :hedged(hedge) { hedge.words } else { "less than " }
-  "{bound}{figure(quote.number, units)}"
+  people = quote.per else return "{bound}{figure(quote.number, units)}"
+
+  // A rate isn't in the table's thousands or millions, so it takes only their currency.
+  symbol = heading.without_magnitude(units.label)
+  label = if figures.is_currency(symbol) { symbol } else { "" }
+  "{bound}{figure(quote.number, Units { ..units, label })} {figures.per(people)}"
 }
 
 pub fn figure(number: Number, units: Units) -> Text {
