@@ -1,6 +1,7 @@
 // Reads a claim as a reporter would type it. The page shows how it was read before it's added, and
 // keeps only that reading. The reporter may file their own wording, so the words that are missed
 // here are named.
+import ../rules/heading
 import ../rules/period { Period }
 import ../rules/sheet { Sheet }
 import ../rules/statement {
@@ -47,9 +48,7 @@ pub fn read(text: Str, sheet: Sheet) -> Heard fails Unclear {
   }
 
   check = check_of(said, sheet)
-  if is_per_person(said) and check is not :rank(_, _, _) {
-    unclear("Figures per person can be checked only in a ranking.")
-  }
+  if is_per_person(said) and check is not :rank(_, _, _) { unclear(mention.no_rate_here) }
 
   if not figures_of(said).is_empty() and check is not :change(_, _, _) {
     unclear(mention.no_such_form)
@@ -67,6 +66,19 @@ fn with_figures(check: Check, said: Phrase, sheet: Sheet) -> Statement fails Unc
     may_be_a_size =
       check is :fastest(_, _) and sheet.units.kind == :percentage and figure.lead is "at" | "with"
     if may_be_a_size { unclear(mention.no_such_form) }
+    if figure.quote.per is not none and check is not :level(_, _) | :rank(_, _, _) {
+      unclear(mention.no_rate_here)
+    }
+
+    // So may "the most per 1,000 people, at 4" be a rate or a total.
+    may_be_a_rate = check is :rank(_, :per_person, _)
+      and (figure.lead == "at" or said.parts.any(part => part.meaning == :people))
+    if may_be_a_rate
+        and figure.quote.per is none
+        and heading.rate(sheet.units, said.series) is none {
+      unclear("Put the rate beside the figure, as in “at 4.1 per 1,000 people”.")
+    }
+
     if not is_for_its_own_date(figure, check, said) {
       unclear(
         "A figure has to be for the claim's last {sheet.cadence.noun}, or after “from” for its first."

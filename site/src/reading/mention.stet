@@ -1,8 +1,9 @@
 // Reads the figures that a claim quotes. The words before a number say whether it's one, and it's
 // then cut out, so that the rest of the claim is read as it would be without it.
+import ../rules/heading
 import ../rules/period { Cadence }
 import ../rules/sheet { Sheet }
-import ../rules/statement { Bound, Direction, Hedge, Number, Quote }
+import ../rules/statement { Bound, Direction, Hedge, Number, People, Quote }
 import ./dates
 import ./phrase { Part, Phrase, Unclear, unclear }
 import ./size { Quantity }
@@ -40,7 +41,8 @@ pub fn take_figure(edit said: Phrase, quantity: Quantity?, at: Int, end: Int, sh
 
   // "Fell to half" is halved.
   if quantity?.form == :half { return none }
-  number = number_of(quantity, is_negative, sheet)
+  per = take_rate(edit said, end, sheet)
+  number = number_of(quantity, is_negative, per, sheet)
   lead = copy said.word(lead_at)
   need_not_a_year(said.word(at), lead, sheet)
   need_nothing_after(said, end, sheet)
@@ -50,6 +52,7 @@ pub fn take_figure(edit said: Phrase, quantity: Quantity?, at: Int, end: Int, sh
   role = role_of(lead)
   if is_one_of(lead, topping) or role is :line(_) {
     if bound != :hedged(:plain) { unclear(no_such_form) }
+    if role != :last and per is not none { unclear(no_rate_here) }
     if role == :last { bound = :hedged(:more_than) }
     from = lead_at
   } else if bound == :hedged(:plain) and loose_hedge(said, lead_at) is some((hedge, before)) {
@@ -63,13 +66,45 @@ pub fn take_figure(edit said: Phrase, quantity: Quantity?, at: Int, end: Int, sh
   // "With a total of 861" doesn't make a ranking one in total.
   if said.word(from - 2) == "total" and said.word(from - 1) == "of" { from -= 2 }
 
-  quote = Quote.checked(number, bound, none)
+  quote = Quote.checked(number, bound, per)
     else unclear("“Nearly” and “roughly” need a figure above zero.")
   said.words.truncate(said.words.size - (at - from))
   said.cut_out(from, to)
   said.mentions.push(Mention { role, quote, lead, at: from })
   from
 }
+
+// Cuts out a rate after the figure that ends at `end`, as in "410 thefts per 100,000 people". It's
+// none if the table's own figures are that rate, since that's then their unit.
+fn take_rate(edit said: Phrase, end: Int, sheet: Sheet) -> People? fails Unclear {
+  var at = end
+  while said.word(at) != "per" {
+    is_its_noun = at < end + 2
+      and not is_one_of(said.word(at), "the a {terms.after_a_noun} {terms.high} {terms.low}")
+    if said.pauses.has(at) or not is_its_noun { return none }
+    at += 1
+  }
+
+  if said.pauses.has(at) { return none }
+  rate = try heading.rate_of(said.typed[at + 1..])
+  after = at + 1 + rate.used
+  names_people = rate.noun == :people
+  names_nothing = said.word(after) == ""
+    or said.pauses.has(after)
+    or is_one_of(said.word(after), terms.after_a_noun)
+  is_own = heading.rate(sheet.units, said.series) is some(own)
+    and own.count == rate.count
+    and ((own.noun != :other) == names_people or not names_people and names_nothing)
+  said.cut_out(at, after)
+  if is_own { return none }
+  if not names_people and not names_nothing {
+    unclear("A rate can be checked only for people, as in “per 100,000 people”.")
+  }
+
+  People.of(rate.count) else unclear("A rate can be for up to a million people.")
+}
+
+pub const no_rate_here = "A figure per person can be checked only by itself or in a ranking."
 
 pub const no_such_form =
   "That figure can't be checked as it's put. Try “had 861”, “rose to 861” or “passed 800”."
@@ -215,7 +250,8 @@ fn is_before_a_change(said: Phrase, end: Int) -> Bool {
 }
 
 // A figure is in the table's own units.
-fn number_of(found: Quantity?, is_negative: Bool, sheet: Sheet) -> Number fails Unclear {
+fn number_of(found: Quantity?, is_negative: Bool, per: People?, sheet: Sheet) -> Number
+    fails Unclear {
   quantity = found else unclear(no_such_form)
   if quantity.form == :fraction or quantity.scale == :points { unclear(no_such_form) }
   if quantity.scale == :percent and sheet.units.kind != :percentage {
@@ -225,7 +261,7 @@ fn number_of(found: Quantity?, is_negative: Bool, sheet: Sheet) -> Number fails 
   Number.checked(
     if is_negative { -quantity.amount } else { quantity.amount },
     quantity.min_decimals,
-    phrase.as_worded(quantity, sheet).magnitude,
+    if per is none { phrase.as_worded(quantity, sheet).magnitude } else { quantity.magnitude },
   ) else unclear("That number is too large.")
 }
 

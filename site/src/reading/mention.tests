@@ -266,3 +266,48 @@ test crossed {
   "rose, staying above 700"        => none
   "fell to below 700 in 2021"      => none
 }
+
+fn per_person(text: Str) -> Text? { york(text) }
+
+test per_person {
+  "had 410 per 100,000 people"                => "stood at 410 per 100,000 people in 2024: Checks out"
+  "had 376 thefts per 100k in 2023"           => "stood at 376 per 100,000 people in 2023: Checks out | thefts"
+  "had under 0.005 per head"                  => "stood at less than 0.005 per person in 2024: Checks out"
+  "had 4.1k per million residents"            => "stood at 4.1 thousand per 1,000,000 people in 2024: Checks out"
+  "had 861 per 100,000 people"                => "stood at 861 per 100,000 people in 2024: Wrong figure"
+  "has the most per person, at 4.1 per 1,000" => "ranked highest per person, with 4.1 per 1,000 people, in 2024: Checks out"
+  "has the most, at 4.1 per 1,000"            => "ranked highest, with 4.1 per 1,000 people, in 2024: Checks out"
+  "had 861, the most per person"              => "ranked highest per person, with 861, in 2024: Checks out"
+  "has the most per 1,000 people, with 4.1"   => none
+  "has the highest rate, at 861"              => none
+  "had 4.1 per 1,000 homes"                   => none
+  "had 861 per month"                         => none
+  "had 861, per person"                       => none
+  "rose to 410 per 100,000 people"            => none
+  "rose from 376 per 100,000 people"          => none
+  "passed 400 per 100,000 people"             => none
+  "hit a record 410 per 100,000 people"       => none
+}
+
+test "where the table's own figures are that rate, it's their unit, in any claim" {
+  units = each(
+    Units { label: "per 100,000 people" },
+    Units { label: "thefts per 100,000", kind: :average },
+    Units { measure: "Thefts (per 100k)" },
+  )
+  sheet = Sheet { ..sheet_of(two_towns), units }
+  rate = each("per 100,000 people", "per 100,000", "per 100k residents")
+  for text in ["had 861", "rose from 420 to 861", "passed 800", "has the most, at 861"] {
+    expect heard_in(sheet, "York {text} {rate}") == heard_in(sheet, "York {text}")
+    expect (heard_in(sheet, "York {text}") else "").ends_with("Checks out")
+  }
+
+  expect (heard_in(sheet, "York had 4.1 per 1,000 people") else "").ends_with("Can't be checked")
+}
+
+test "a rate for something else is a unit too, but isn't one for people" {
+  sheet = Sheet { ..sheet_of(two_towns), units: Units { label: "deaths per 1,000 births" } }
+  expect heard_in(sheet, "York had 861 per 1,000 {each("births", "in 2024")}")
+    == "York stood at 861 deaths per 1,000 births in 2024: Checks out"
+  expect (heard_in(sheet, "York had 861 per 1,000 people") else "").ends_with("Can't be checked")
+}

@@ -29,9 +29,11 @@ pub fn without_magnitude(label: Str) -> Text {
   rest.words().list().join(" ")
 }
 
-// "Per 1,000 births" has a `count` of 1000, and isn't `of_people`. `used` counts the words after
-// "per", and "births" isn't one.
-pub data Rate { count: Int, of_people: Bool, used: Int }
+// "Per 1,000 births" has a `count` of 1000. `used` counts the words after "per", but not a noun
+// other than one for people.
+pub data Rate { count: Int, noun: Noun, used: Int }
+
+pub type Noun = people | unsaid | other
 
 // The rate that the table's own figures already are, as in "thefts per 100,000 people".
 pub fn rate(units: Units, series: Str) -> Rate? {
@@ -49,7 +51,7 @@ pub fn rate(units: Units, series: Str) -> Rate? {
 pub fn rate_of(words: [Text]) -> Rate? {
   first = try words.first()
   if first is "person" | "head" | "capita" | "resident" | "inhabitant" {
-    return Rate { count: 1, of_people: true, used: 1 + people_words(words[1..]) }
+    return Rate { count: 1, noun: :people, used: 1 + people_words(words[1..]) }
   }
 
   digits = first.trim_end_chars(ascii_set_where(byte => byte is 'a'..='z'))
@@ -62,8 +64,15 @@ pub fn rate_of(words: [Text]) -> Rate? {
 
   rest = words[if is_apart { 2 } else { 1 }..]
   named = people_words(rest)
-  of_people = named > 0 or (rest.first() else "") == ""
-  Rate { count: units / amount.one, of_people, used: words.size - rest.size + named }
+  noun: Noun = if named > 0 {
+    :people
+  } else if (rest.first() else "") == "" {
+    :unsaid
+  } else {
+    :other
+  }
+
+  Rate { count: units / amount.one, noun, used: words.size - rest.size + named }
 }
 
 fn people_words(words: [Text]) -> Int {

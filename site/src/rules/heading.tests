@@ -44,7 +44,7 @@ test "no units make it panic" (before: Text, after: Text) {
 
 fn rate_in(label: Str) -> (Int, Bool)? {
   found = try rate(Units { label }, "York")
-  (found.count, found.of_people)
+  (found.count, found.noun != :other)
 }
 
 test rate_in {

@@ -9,7 +9,8 @@ import ./verdict { Verdict, doubt, reject }
 pub fn decide(entry: Entry, quote: Quote, units: Units) -> Verdict {
   name = entry.figure.spot.series()
   if quote.per is some(people) and not is_divided(quote, units, name) {
-    is_own_rate = heading.rate(units, name) is some(own) and own.of_people and own.count == people
+    is_own_rate =
+      heading.rate(units, name) is some(own) and own.noun != :other and own.count == people
     if not is_own_rate { return :unconfirmed(:not_totals, []) }
   }
 
