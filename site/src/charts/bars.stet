@@ -1,5 +1,5 @@
-// Works out the rough bar charts for a claim that ranks one series against the others. Positions
-// are percentages of the plot's width.
+// Works out the rough bar charts for a claim that ranks one series against the others, or quotes a
+// figure that a line wouldn't show. Positions are percentages of the plot's width.
 import ../rules/contest
 import ../rules/evidence { Entry, gather }
 import ../rules/judge { judge }
@@ -17,21 +17,32 @@ pub data Bar { name: Text, label: Text, left: F64, width: F64, role: Role }
 
 pub type Role = subject | against | other
 
-// A ranking that has to hold both ways gets a panel for each, so that a reversal can be seen.
+pub fn are_needed(statement: Statement, sheet: Sheet) -> Bool {
+  statement.check is :fastest(_, _) | :rank(_, _, _)
+    or statement.check is :level(_, _)
+      and (not sheet.is_dated() or gather(statement, sheet).subject.base is not none)
+}
+
+// A ranking that has to hold both ways gets a panel for each, so that a reversal can be seen. So
+// does a figure that it quotes and isn't ranked by.
 pub fn panels(statement: Statement, sheet: Sheet) -> List<Panel> {
-  entries = gather(statement, sheet).entries()
-  if statement.check is :rank(_, :unsaid, _) and entries[0].base is not none {
-    return [
-      panel(statement, entries.map(entry => entry.without_base()), sheet),
-      panel(statement, entries, sheet),
-    ]
+  evidence = gather(statement, sheet)
+  var groups: List<List<Entry>> = [evidence.entries()]
+  if statement.check is :rank(_, :unsaid, _) and evidence.subject.base is not none {
+    groups.insert(0, groups[0].map(entry => entry.without_base()))
   }
 
-  [panel(statement, entries, sheet)]
+  if statement.check is :rank(_, _, _)
+      and evidence.last is some(quoted)
+      and groups.all(entries => entries[0] != quoted) {
+    groups.push([quoted])
+  }
+
+  groups.map(entries => panel(statement, entries, sheet))
 }
 
 fn panel(statement: Statement, entries: [Entry], sheet: Sheet) -> Panel {
-  style = figures.style_for(statement.check, entries, sheet)
+  style = figures.style_for(statement.check, entries, sheet, rate: statement.rate())
   culprits: List<Entry> = if judge(statement, sheet) is :rejected(objection) {
     objection.culprits()
   } else {

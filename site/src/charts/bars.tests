@@ -1,4 +1,5 @@
-import ../rules/helpers { about, between, highest, sheet_of }
+import ../rules/helpers { about, between, exactly, highest, sheet_of }
+import ../rules/statement { Basis, Quote }
 
 fn described(panel: Panel) -> List<Text> {
   panel.bars.map(
@@ -33,4 +34,19 @@ test "a long ranking is cut short, but keeps the claim's own bar" {
   rows = List.filled_by(12, n => "Town {n},{n + 1}").join(" | ")
   drawn = panels(about("Town 0", :rank(0, :unsaid, highest)), sheet_of("Town,Thefts | {rows}"))[0]
   expect (drawn.bars.size, drawn.unshown, drawn.bars[7].name) == (8, 4, "Town 0")
+}
+
+// Each panel's title, and the label of the claim's own bar.
+fn quoting(basis: Basis, per: Int?) -> List<Text> {
+  quote = Quote { ..exactly(80), per: if per is some(people) { people } else { none } }
+  statement = Statement { ..about("A", :rank(2024, basis, highest)), last: quote }
+  panels(statement, sheet_of("City,2024,Population | A,80,8000 | B,40,9000"))
+    .map(panel => "{panel.title}: {panel.bars[0].label}")
+}
+
+test "a ranking labels the figure that it quotes, as a rate for as many people as it says" {
+  expect quoting(:in_total, none) == ["In total, 2024: 80"]
+  expect quoting(:per_person, none) == ["Per 1,000 people, 2024: 10.0", "In total, 2024: 80"]
+  expect quoting(each(Basis.in_total, Basis.unsaid), 100_000)
+    == ["In total, 2024: 80", "Per 100,000 people, 2024: 1,000.0"]
 }

@@ -180,7 +180,8 @@ fn callouts(statement: Statement, frame: Frame, style: Style, sheet: Sheet) -> L
   })
 
   Set.of(own.readings() + against).keys().filter_map(reading => {
-    :figure(_, period) = reading.spot else return none
+    :figure(name, period) = reading.spot else return none
+    if name != statement.series { return none }
     point = Point { x: frame.x(period), y: frame.y((try reading.amount).units) }
     Callout { point, label: style.reading(reading), is_against: against.has(reading) }
   })

@@ -236,6 +236,8 @@ pub fn Request.headline(self) -> Claim? {
   approved.first_where(entry => entry.id == @lead_id) else approved.first()
 }
 
+pub fn Request.has_rates(self) -> Bool { @claims.any(entry => entry.statement.rate() is not none) }
+
 pub fn Request.title(self) -> Text {
   if not @details.story.is_blank() { return @details.story.trim() }
   if @sheet.units.measure.is_blank() { "Untitled request" } else { @sheet.units.measure.trim() }

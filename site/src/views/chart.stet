@@ -6,9 +6,13 @@ import ../rules/statement { Statement }
 
 pub view Chart(statement: Statement, sheet: Sheet) {
   <div class="chart">
-    if statement.check is :fastest(_, _) | :rank(_, _, _) or not sheet.is_dated() {
+    has_bars = bars.are_needed(statement, sheet)
+    if has_bars {
       for at, panel in bars.panels(statement, sheet) key at { <Bars panel={panel}/> }
-    } else {
+    }
+
+    // The bars for "fastest" show only percents, so it takes a line to label its figures.
+    if not has_bars or statement.check is :fastest(_, _) and not statement.figures().is_empty() {
       <Line plot={line.plot(statement, sheet)} name={statement.series}/>
     }
   </div>

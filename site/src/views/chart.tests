@@ -1,5 +1,6 @@
 import test_tabs { css }
 import ../helpers { add_claim, start_with }
+import ../reading/samples { two_towns }
 
 with test_tabs
 
@@ -26,4 +27,23 @@ test "dots, the guide and the gap are where the scale puts them" {
   expect middles == [(30, 5), (50, 5), (10, 7.5), (90, 0)]
   expect tab.texts(css(".tick")) == ["0", "10", "20", "30", "40"]
   expect tab.texts(css(".period")) == ["2020", "2021", "2022", "2023", "2024"]
+}
+
+test "every kind of claim has its figures labeled" {
+  set_time_limit(120s)
+  tab = start_with(two_towns)
+  for (text, labels) in [
+    ("York had 790 in 2023", "790"),
+    ("York rose every year from 640 in 2021 to 861", "640 861"),
+    ("York passed 800, hitting 861", "790 861"),
+    ("York had 410 per 100,000 people", "410.0"),
+    ("Hull grew fastest, from 620 to 755", "+105% +21.8% 620 755"),
+  ] {
+    add_claim(tab, text)
+    expect tab.texts(css(".callout, .bar .value")).join(" ") == labels
+  }
+
+  undated = start_with("City,Thefts\nYork,80\nHull,40")
+  add_claim(undated, "Hull had 40")
+  expect undated.texts(css(".bar span")) == ["Hull", "40"]
 }

@@ -176,3 +176,13 @@ test "taking a suggestion that's already approved leaves it approved" {
   tab.click(css(".suggestions button", text: in_total))
   expect tab.is_checked("Approve: {in_total}") and tab.is_visible("2 of 5 claims approved")
 }
+
+test "a lone series gets a field for its population once a claim quotes a rate" {
+  said = "Thefts stood at 45 per 1,000 people in 2024"
+  tab = start_with("Year,Thefts\n2023,80\n2024,90")
+  add_claim(tab, said)
+  expect tab.texts(css(".claim .reason")) == ["The table has no population for Thefts."]
+  enter(tab, "The population of Thefts", "2000")
+  tab.click("Approve: {said}")
+  expect figures(tab, ".claim", 4) == ["Thefts|90|2,000|45.0"]
+}

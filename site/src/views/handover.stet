@@ -41,7 +41,9 @@ pub view PrintButton(...button) {
 
 pub view DataButton(request: Request) {
   <button
-    on.click={Files.download(File([layout.lay_out(request.sheet).csv()], "{request.title()}.csv"))}
+    on.click={Files.download(
+      File([layout.lay_out(request.sheet, request.has_rates()).csv()], "{request.title()}.csv")
+    )}
   >
     <Icon name={icons.download}/>"Data as CSV"
   </button>

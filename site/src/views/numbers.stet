@@ -11,11 +11,11 @@ import ./columns
 import ./field { Field }
 
 // The figures that `statement` depends on are marked, and so are any that contradict it.
-pub view Numbers(id: Int, sheet: Sheet, statement: Statement?) {
+pub view Numbers(id: Int, sheet: Sheet, statement: Statement?, has_rates: Bool) {
   live used =
     Set.of(statement.map(it => gather(it, sheet).readings().map(reading => reading.spot)) else [])
   live against = Set.of(statement.map(it => contradicting(it, sheet)) else [])
-  live shown = layout.lay_out(sheet)
+  live shown = layout.lay_out(sheet, has_rates)
   live table = data_table.table(
     @shown.lines,
     line => line.label,

@@ -30,6 +30,7 @@ pub view Workbench(id: Int, request: Request) {
           id={id}
           sheet={request.sheet}
           statement={request.claims.first_where(entry => entry.id == @open)?.statement}
+          has_rates={request.has_rates()}
         />
       </section>
       <section>

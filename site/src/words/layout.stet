@@ -19,8 +19,8 @@ pub Line is fields.Fields
 
 // Whichever there are more of, periods or series, run down the side. Every period has its place,
 // so one that the paste skipped shows up as an empty row.
-pub fn lay_out(sheet: Sheet) -> Layout {
-  by_series = sheet.series.keys().map(name => spots_of(name, sheet))
+pub fn lay_out(sheet: Sheet, has_rates: Bool) -> Layout {
+  by_series = sheet.series.keys().map(name => spots_of(name, sheet, has_rates))
   periods = by_series[0].map(spot => period_of(spot, sheet))
   names = sheet.series.keys()
   if names.size > sheet.extent().size() or not sheet.is_dated() {
@@ -31,10 +31,13 @@ pub fn lay_out(sheet: Sheet) -> Layout {
   fill(sheet, capitalized(sheet.cadence.noun), names, periods, by_period)
 }
 
-// A population is only of use in ranking totals.
-fn spots_of(name: Str, sheet: Sheet) -> List<Spot> {
+// A population is only of use in ranking totals, or if a claim quotes a rate.
+fn spots_of(name: Str, sheet: Sheet, has_rates: Bool) -> List<Spot> {
   var spots = sheet.extent().periods().map(period => Spot.figure(name, period))
-  if sheet.series.size > 1 and sheet.units.kind == :total { spots.push(:population(name)) }
+  if (sheet.series.size > 1 or has_rates) and sheet.units.kind == :total {
+    spots.push(:population(name))
+  }
+
   spots
 }
 
