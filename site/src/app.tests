@@ -117,7 +117,7 @@ test "the list of requests counts each one's approved claims, and leads back to 
     tab.click("News Chart Request")
   }
 
-  expect tab.texts(css(".earlier small")) == ["1 of 2 claims approved", "1 of 5 claims approved"]
+  expect tab.texts(css(".earlier small")) == ["1 of 2 claims approved", "1 of 6 claims approved"]
   tab.click("Bike theft")
   expect tab.value("Story") == "Bike theft"
 }

@@ -36,6 +36,7 @@ pub const all: List<Example> = [
     units: Units { measure: "bike thefts", label: "reports to police" },
     claims: [
       "Northgate has doubled since 2015",
+      "Northgate rose 9% to 861 in 2024",
       "Northgate is the fastest growing",
       "Old Town is at a record high",
       "Harbor is the highest in ten years",

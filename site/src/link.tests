@@ -19,7 +19,7 @@ test "a link that's cut short is refused" {
 
 test "a link that the page couldn't have made is refused" {
   expect altered(`"id":2`, `"id":1`) is none
-  expect altered(`"next_id":6`, `"next_id":2`) is none
+  expect altered(`"next_id":7`, `"next_id":2`) is none
   expect altered(`"first":2015`, `"first":15`) is none
 }
 

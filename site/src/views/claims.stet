@@ -1,8 +1,10 @@
 // The list of claims, under the field that adds to it.
 import ../requests
+import ../rules/amount
 import ../rules/request { Request }
 import ../rules/sheet { Sheet }
 import ../rules/statement { Statement }
+import ../words/figures { with_symbol }
 import ./card { Card }
 import ./composer { Composer }
 
@@ -75,6 +77,11 @@ fn starters(sheet: Sheet) -> List<Text> {
   if sheet.series.size > 1 { found.push("ranked highest") }
   if sheet.series.size > 1 and sheet.units.kind == :total and found.size == 1 {
     found.push("ranked lowest per person")
+  }
+
+  // With its commas, the figure can't be taken for a year.
+  if sheet.amount(:figure(first_name(sheet), sheet.stated.last)) is some(latest) {
+    found.push("stood at {with_symbol(amount.write(latest), sheet.units)}")
   }
 
   found

@@ -174,7 +174,7 @@ test "taking a suggestion that's already approved leaves it approved" {
   add_claim(tab, in_total)
   tab.click("Approve: {in_total}")
   tab.click(css(".suggestions button", text: in_total))
-  expect tab.is_checked("Approve: {in_total}") and tab.is_visible("2 of 5 claims approved")
+  expect tab.is_checked("Approve: {in_total}") and tab.is_visible("2 of 6 claims approved")
 }
 
 test "a lone series gets a field for its population once a claim quotes a rate" {
@@ -185,4 +185,11 @@ test "a lone series gets a field for its population once a claim quotes a rate" 
   enter(tab, "The population of Thefts", "2000")
   tab.click("Approve: {said}")
   expect figures(tab, ".claim", 4) == ["Thefts|90|2,000|45.0"]
+}
+
+test "one starting point quotes the latest figure" {
+  tab = start_with("Year,Rent\n2023,£1900\n2024,£2020")
+  tab.click("stood at £2,020")
+  tab.click("Add claim")
+  expect tab.texts(css(".claim.good h3")) == ["Rent stood at £2,020 in 2024"]
 }
