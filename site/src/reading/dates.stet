@@ -22,7 +22,7 @@ pub fn take_period(edit said: Phrase, at: Int, sheet: Sheet) -> Int? fails Uncle
   // Nothing comes after the period's end, so "up from 790 in 2024" says when it rose.
   is_the_end = said.mentions.last() is some(figure)
     and figure.role == :first
-    and figure.at == at - 1
+    and figure.at >= at - 1
     and span.last == sheet.stated.last
     and said.to is none
     and not said.typed[at + count..].any(word => has_digit(word))
@@ -172,7 +172,7 @@ pub fn take_length(edit said: Phrase, at: Int, cadence: Cadence) -> Int? fails U
     unclear("To give a size in {words[used - 1]}, fill those in as the table's units.")
   }
 
-  if said.lead(at) == "to"
+  if said.clause_before(said.hedge_before(at).1).last() == "to"
       and words[used - 1].ends_with("s")
       and said.word(at + used) is not "high" | "low" {
     unclear("To give a figure in {words[used - 1]}, fill those in as the table's units.")

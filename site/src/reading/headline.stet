@@ -152,8 +152,9 @@ fn check_of(said: Phrase, sheet: Sheet) -> Check fails Unclear {
   }
 
   if movement is none and not said.mentions.is_empty() { return level_of(said, sheet) }
-  direction =
-    movement else unclear("Try a word such as doubled, rose, fell, fastest, highest or record.")
+  direction = movement else unclear(
+    "Try a word such as doubled, rose, fell, fastest, highest or record, or a figure, as in “had 2,020”."
+  )
   if said.has_any(terms.streak) { return :streak(interval_of(said, sheet), direction) }
 
   if said.has_any("times twice fold record") {

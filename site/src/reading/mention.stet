@@ -280,9 +280,15 @@ fn need_nothing_after(said: Phrase, end: Int, sheet: Sheet) fails Unclear {
   if size.scale_of(next) is not none { unclear(no_such_form) }
   if said.pauses.has(end) { return }
   is_share = next == "of" and not sheet.units.label.contains(" of ")
-  is_for_each = next == "a"
-    and dates.is_time_noun(said.word(end + 1))
-    and not is_one_of(said.word(end + 2), "ago earlier")
+  article = if next == "a" or is_one_of(next, "{terms.after_a_noun} over within") {
+    end
+  } else {
+    end + 1
+  }
+
+  is_for_each = said.word(article) == "a"
+    and dates.is_time_noun(said.word(article + 1))
+    and not is_one_of(said.word(article + 2), "ago earlier")
   is_misspelled = size.is_nearly_a_unit(next) and not said.describes_table(next)
   if is_share or is_for_each or is_misspelled { unclear(no_such_form) }
 }

@@ -97,6 +97,7 @@ test "a figure within a claim is refused if it's for no period, or could be some
     "had 420 in 2019 and doubled by 2024",
     "grew fastest, by 441",
     "rose to 861 a year",
+    "rose to 861 thefts a year",
     "rose to 861 for the first time",
   ] {
     expect (text, york(text)) == (text, none)
@@ -310,4 +311,58 @@ test "a rate for something else is a unit too, but isn't one for people" {
   expect heard_in(sheet, "York had 861 per 1,000 {each("births", "in 2024")}")
     == "York stood at 861 deaths per 1,000 births in 2024: Checks out"
   expect (heard_in(sheet, "York had 861 per 1,000 people") else "").ends_with("Can't be checked")
+}
+
+test "a figure changes nothing about how the rest of a claim is read, wherever it's put" {
+  sheet = sheet_of(two_towns)
+  (said, figure) = each(
+    ("rose", "to 777"),
+    ("rose 9%", "from 666 to about 777"),
+    ("fell by 71", "to under 0.7k"),
+    ("doubled", "to 777"),
+    ("rose every year", "to 777"),
+    ("grew fastest", "from 666 to 777"),
+    ("hit a record high", "of 777"),
+    ("is highest", "at 777"),
+    ("has the most", "with 777"),
+  )
+  for date in [
+    "",
+    "in 2022",
+    "since 2020",
+    "by 2022",
+    "this year",
+    "last year",
+    "year on year",
+    "over three years",
+    "in the past three years",
+    "for three years",
+    "in a decade",
+    "between 2020 and 2023",
+    "on 2021",
+    "from 2020 to 2023",
+    "compared with 2021",
+    "on a year ago",
+    "during 2022",
+    "2020-2023",
+  ] {
+    plain = rest_of("York {said} {date}", sheet)
+    for text in ["{said} {figure} {date}", "{said} {date}, {figure}", "{said} {figure}, {date}"] {
+      // "Of" has to be next to its high.
+      if text.contains(", of") { continue }
+      expect (text, rest_of("York {text}", sheet)) == (text, plain)
+    }
+  }
+}
+
+fn rest_of(text: Str, sheet: Sheet) -> Heard? {
+  found = headline.read(text, sheet) catch _ { return none }
+  Heard { ..found, statement: found.statement.rest() }
+}
+
+test "an m is millions unless the table is in meters" {
+  expect heard("Year,Smart meters | 2024,6140000", "It hit 6.1m")
+    == "Smart meters stood at 6.1 million in 2024: Checks out"
+  expect heard("Year,Depth (metres) | 2024,6.14", "It hit 6.1m")
+    == "Depth (metres) stood at 6.1 in 2024: Checks out"
 }

@@ -400,7 +400,11 @@ fn Phrase.take_size(edit self, at: Int, sheet: Sheet) -> Int? fails Unclear {
 fn Phrase.own_unit(self, at: Int, sheet: Sheet) -> Text {
   if sheet.units.kind == :percentage { return "" }
   suffix = size.split_round(@word(at))?.1 else @word(at + 1)
-  if suffix == "m" and ["m", "meter", "metre"].any(unit => @describes_table(unit)) { return "m" }
+  headings = "({sheet.units.label}) {@series} {sheet.units.measure}".lower_ascii()
+  if suffix == "m" and ["(m)", "(meter", "(metre"].any(unit => headings.contains(unit)) {
+    return "m"
+  }
+
   label = spaced(sheet.units.label).trim()
   if size.unit_at([label])?.scale == :percent { "" } else { label }
 }
