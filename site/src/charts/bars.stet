@@ -33,7 +33,7 @@ pub fn panels(statement: Statement, sheet: Sheet) -> List<Panel> {
   }
 
   if statement.check is :rank(_, _, _)
-      and evidence.last is some(quoted)
+      and evidence.last?.entry is some(quoted)
       and groups.all(entries => entries[0] != quoted) {
     groups.push([quoted])
   }

@@ -28,6 +28,15 @@ pub fn read(text: Str, sheet: Sheet) -> Heard fails Unclear {
       }
   }
 
+  // Each number that's picked out as a figure is tested as one, in its own place. None that's
+  // picked out as a size is left over in a claim that has no size.
+  claim if succeeds {
+    own_wording.read(text.trim(), sheet) == result.statement
+      or phrase.read(text, sheet) returns said
+        and (every figure in said.mentions { carries(result.statement, figure) })
+        and (figures_of(said).is_empty() or result.statement.check is :change(_, _, some(_)))
+  }
+
   if own_wording.read(text.trim(), sheet) is some(statement) {
     return Heard { statement, unchecked: [] }
   }
@@ -60,7 +69,33 @@ pub fn read(text: Str, sheet: Sheet) -> Heard fails Unclear {
   Heard { statement, unchecked: named }
 }
 
+spec fn carries(statement: Statement, figure: Mention) -> Bool {
+  match figure.role {
+    :first => statement.first == figure.quote
+    :last => statement.last == figure.quote
+      or statement.check is :level(_, quote) and quote == figure.quote
+    :line(side) => statement.check is :crossing(_, direction, line)
+      and (direction, line) == (side, figure.quote.number)
+  }
+}
+
+// A line, or a figure by itself, is part of the check.
+spec fn has_its_own(check: Check, mentions: [Mention]) -> Bool {
+  every figure in mentions {
+    if figure.role is :line(_) or check is :level(_, _) and figure.role == :last {
+      carries(Statement { series: "", check }, figure)
+    }
+  }
+}
+
 fn with_figures(check: Check, said: Phrase, sheet: Sheet) -> Statement fails Unclear {
+  claim if succeeds {
+    result.check == check
+      and if has_its_own(check, said.mentions) {
+        every figure in said.mentions { carries(result, figure) }
+      }
+  }
+
   for figure in said.mentions {
     // In a table of percentages, "grew fastest, at 6%" may be the growth.
     may_be_a_size =
@@ -92,6 +127,10 @@ fn with_figures(check: Check, said: Phrase, sheet: Sheet) -> Statement fails Unc
 }
 
 fn only_figure(said: Phrase, role: Role) -> Quote? fails Unclear {
+  claim if succeeds {
+    every figure in said.mentions { figure.role != role or result == figure.quote }
+  }
+
   found = said.mentions.filter(figure => figure.role == role)
   if found.size > 1 {
     unclear("That's two figures for one date. Add them one at a time.")
@@ -122,6 +161,9 @@ fn check_of(said: Phrase, sheet: Sheet) -> Check fails Unclear {
   claim if succeeds and result is :change(_, _, some(stated)) {
     any part in said.parts { gives(part, stated) }
   }
+
+  claim if succeeds { has_its_own(result, said.mentions) }
+  claim if succeeds and result is :change(_, _, none) { figures_of(said).is_empty() }
 
   movement = direction_of(said, rising, falling)
   if said.mentions.any(figure => figure.role is :line(_)) {

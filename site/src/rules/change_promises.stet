@@ -10,14 +10,13 @@ import ./statement {
 }
 import ./verdict { Fault, Verdict }
 
-// A series' figures at two dates, in ten-thousandths, and what the table says they're counted in.
-spec data Ends { earlier: Int, later: Int, counted_in: Magnitude }
+// A series' figures at two dates, in ten-thousandths.
+spec data Ends { earlier: Int, later: Int }
 
 spec fn ends(sheet: Sheet, name: Text, from: Int, to: Int) -> Ends? {
   Ends {
     earlier: (try sheet.amount(:figure(name, from))).units,
     later: (try sheet.amount(:figure(name, to))).units,
-    counted_in: heading.magnitude(sheet.units, name),
   }
 }
 
@@ -59,18 +58,29 @@ pub spec fn worth(magnitude: Magnitude) -> Int {
 
 // The plain difference. Beside a round number it's written out in full, and otherwise it's in the
 // table's own units.
-spec fn difference(figures: Ends, direction: Direction, size: Stated) -> Int {
-  distance(figures, direction) * if size.magnitude == :ones { 1 } else { worth(figures.counted_in) }
+spec fn difference(
+  figures: Ends,
+  direction: Direction,
+  size: Stated,
+  counted_in: Magnitude,
+) -> Int {
+  distance(figures, direction) * if size.magnitude == :ones { 1 } else { worth(counted_in) }
 }
 
 // A percent is a share of the earlier figure. Points and units are the plain difference.
-spec fn moved_by(figures: Ends, direction: Direction, size: Stated, scale: Scale) -> Bool {
+spec fn moved_by(
+  figures: Ends,
+  direction: Direction,
+  size: Stated,
+  scale: Scale,
+  counted_in: Magnitude,
+) -> Bool {
   moved = distance(figures, direction)
   moved > 0
     and if scale == :percent {
       figures.earlier > 0 and is_fair(moved * 1_000_000, figures.earlier, size)
     } else {
-      is_fair(difference(figures, direction, size), worth(size.magnitude), size)
+      is_fair(difference(figures, direction, size, counted_in), worth(size.magnitude), size)
     }
 }
 
@@ -100,11 +110,12 @@ pub proof fn a_size_is_judged_as_stated(
   direction: Direction,
   size: Stated,
 ) {
+  spec counted_in = heading.magnitude(sheet.units, name)
   spec verdict = judge(Statement { series: name, check: :change(interval, direction, size) }, sheet)
   spec known = ends(sheet, name, interval.from, interval.to)
   claim (verdict == :confirmed)
     == (known is some(figures)
-      and moved_by(figures, direction, size, size.scale)
+      and moved_by(figures, direction, size, size.scale, counted_in)
       and (size.scale != :points or sheet.units.kind == :percentage))
   claim (verdict is :unconfirmed(_, _))
     == (if known is some(figures) {
@@ -121,6 +132,7 @@ pub proof fn a_mix_up_is_named(
   direction: Direction,
   size: Stated,
 ) {
+  spec counted_in = heading.magnitude(sheet.units, name)
   spec verdict = judge(Statement { series: name, check: :change(interval, direction, size) }, sheet)
   spec known = ends(sheet, name, interval.from, interval.to)
   claim is_rejected_for(verdict, :points_called_percent)
@@ -128,14 +140,14 @@ pub proof fn a_mix_up_is_named(
       and size.scale == :percent
       and known is some(figures)
       and figures.earlier > 0
-      and moved_by(figures, direction, size, :points)
-      and not moved_by(figures, direction, size, :percent))
+      and moved_by(figures, direction, size, :points, counted_in)
+      and not moved_by(figures, direction, size, :percent, counted_in))
   claim is_rejected_for(verdict, :percent_called_points)
     == (sheet.units.kind == :percentage
       and size.scale != :percent
       and known is some(figures)
-      and moved_by(figures, direction, size, :percent)
-      and not moved_by(figures, direction, size, :points))
+      and moved_by(figures, direction, size, :percent, counted_in)
+      and not moved_by(figures, direction, size, :points, counted_in))
 }
 
 // Whatever the hedge and the rounding, a confirmed size is never over twice the real change.
@@ -146,6 +158,7 @@ pub proof fn no_size_is_blown_up(
   direction: Direction,
   size: Stated,
 ) {
+  spec counted_in = heading.magnitude(sheet.units, name)
   claim if judge(Statement { series: name, check: :change(interval, direction, size) }, sheet)
       == :confirmed {
     ends(sheet, name, interval.from, interval.to) is some(figures)
@@ -153,7 +166,8 @@ pub proof fn no_size_is_blown_up(
         figures.earlier > 0
           and size.amount.units * figures.earlier <= 2 * distance(figures, direction) * 1_000_000
       } else {
-        size.amount.units * worth(size.magnitude) <= 2 * difference(figures, direction, size)
+        size.amount.units * worth(size.magnitude)
+          <= 2 * difference(figures, direction, size, counted_in)
       }
   }
 }
@@ -167,21 +181,23 @@ pub proof fn a_stretched_size_is_noticed(
   direction: Direction,
   size: Stated,
 ) {
+  spec counted_in = heading.magnitude(sheet.units, name)
   spec statement = Statement { series: name, check: :change(interval, direction, size) }
   claim if judge(statement, sheet) == :confirmed {
     ends(sheet, name, interval.from, interval.to) is some(figures)
       and change.is_stretched(gather(statement, sheet).subject, direction, size, sheet.units)
-        == (size.hedge is not :at_least | :more_than and is_far(figures, direction, size))
+        == (size.hedge is not :at_least | :more_than
+          and is_far(figures, direction, size, counted_in))
   }
 }
 
-spec fn is_far(figures: Ends, direction: Direction, size: Stated) -> Bool {
+spec fn is_far(figures: Ends, direction: Direction, size: Stated, counted_in: Magnitude) -> Bool {
   (moved, said) = (distance(figures, direction), size.amount.units)
   if size.scale == :percent {
     10 * (moved * 1_000_000 - said * figures.earlier).abs() > said * figures.earlier
   } else {
     in_full = said * worth(size.magnitude)
-    10 * (difference(figures, direction, size) - in_full).abs() > in_full
+    10 * (difference(figures, direction, size, counted_in) - in_full).abs() > in_full
   }
 }
 
@@ -245,5 +261,15 @@ pub proof fn a_streak_is_every_step(
 
   prove every period in interval.from..interval.to {
     steps[period - interval.from] == growth(sheet, name, period, period + 1)
+  }
+
+  prove every at, step in steps {
+    step == growth(sheet, name, interval.from + at, interval.from + at + 1)
+  }
+
+  prove every at, step in steps {
+    change.moved(step, direction)
+      == ends(sheet, name, interval.from + at, interval.from + at + 1)
+        .map(it => distance(it, direction))
   }
 }

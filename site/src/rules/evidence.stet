@@ -3,6 +3,7 @@
 import json { Json }
 import ./amount { Amount }
 import ./heading
+import ./period { Period }
 import ./sheet { Sheet, Spot, Units }
 import ./statement { Basis, Check, Interval, Quote, Reach, Statement }
 
@@ -12,14 +13,16 @@ pub data Reading { spot: Spot, amount: Amount? }
 // A figure, and what it's measured against, which is an earlier figure or a population.
 pub data Entry { figure: Reading, base: Reading? = none }
 
+// A figure that a statement quotes, and what it's tested against.
+pub data Quoted { quote: Quote, entry: Entry }
+
 // `subject` is what the statement is about. `others` are its rivals, or a streak's earlier steps.
-// `first` and `last` are what its quoted figures are tested against.
 pub data Evidence {
   units: Units,
   subject: Entry,
   others: List<Entry> = [],
-  first: Entry? = none,
-  last: Entry? = none,
+  first: Quoted? = none,
+  last: Quoted? = none,
 }
 
 pub Evidence is Json
@@ -28,13 +31,13 @@ pub fn gather(statement: Statement, sheet: Sheet) -> Evidence {
   Statement { series: name, check, first, last } = statement
   Evidence {
     ..for_check(name, check, sheet),
-    first: if first is not none and check.start() is some(at) {
-      level(sheet, name, at)
-    } else {
-      none
-    },
-    last: if last is some(quote) { quoted(sheet, name, check.end(), quote) } else { none },
+    first: quoted(sheet, name, check.start(), first),
+    last: quoted(sheet, name, check.end(), last),
   }
+}
+
+fn quoted(sheet: Sheet, name: Str, at: Period?, quote: Quote?) -> Quoted? {
+  Quoted { quote: try quote, entry: behind(sheet, name, try at, try quote) }
 }
 
 fn for_check(name: Text, check: Check, sheet: Sheet) -> Evidence {
@@ -67,7 +70,7 @@ fn for_check(name: Text, check: Check, sheet: Sheet) -> Evidence {
       others = rivals(sheet, name).map(rival => level(sheet, rival, at))
       Evidence { units, subject: level(sheet, name, at), others }
     }
-    :level(at, quote) => Evidence { units, subject: quoted(sheet, name, at, quote) }
+    :level(at, quote) => Evidence { units, subject: behind(sheet, name, at, quote) }
     :crossing(at, _, _) => Evidence {
       units,
       subject: level(sheet, name, at),
@@ -102,7 +105,7 @@ pub fn is_divided(quote: Quote, units: Units, name: Str) -> Bool {
   quote.per is not none and units.kind == :total and heading.rate(units, name) is none
 }
 
-fn quoted(sheet: Sheet, name: Str, at: Int, quote: Quote) -> Entry {
+fn behind(sheet: Sheet, name: Str, at: Int, quote: Quote) -> Entry {
   if is_divided(quote, sheet.units, name) {
     per_person(sheet, name, at)
   } else {
@@ -150,5 +153,5 @@ pub fn Evidence.entries(self) -> List<Entry> {
 }
 
 pub fn Evidence.readings(self) -> List<Reading> {
-  (@entries() + [@first, @last].filter_map(entry => entry)).flat_map(entry => entry.readings())
+  (@entries() + [@first, @last].filter_map(it => it?.entry)).flat_map(entry => entry.readings())
 }

@@ -3,9 +3,6 @@ import ./amount
 import ./sheet { Units }
 import ./statement { Magnitude }
 
-const separators = ascii_set(" ,;:()[]/")
-const brackets = ascii_set("()[]")
-
 pub table magnitude_named(word: Str) -> Magnitude? {
   "thousand" or "thousands" or "k"       => :thousand
   "million" or "millions" or "m" or "mn" => :million
@@ -15,18 +12,22 @@ pub table magnitude_named(word: Str) -> Magnitude? {
 
 // What a 1 in this series stands for. The units come first, since the reporter can correct those.
 pub fn magnitude(units: Units, series: Str) -> Magnitude {
+  claim never panics
+  claim terminates
+
   if units.kind == :percentage { return :ones }
-  (mention(units.label, is_label: true) else mention(series) else mention(units.measure))?.magnitude
+  (mention(units.label, is_label: true) else mention(series) else mention(units.measure))?.0
     else :ones
 }
 
 // The units of a round number, which are "£" for "£m", and "cars" for "thousands of cars".
 pub fn without_magnitude(label: Str) -> Text {
-  found = mention(label, is_label: true) else return label
-  before = label[..found.start].split_in(brackets).join(" ")
-  after = label[found.end..].split_in(brackets).join(" ")
-  rest = " {before}".trim_suffix(" in ").trim_end().trim_suffix(",") + after.trim_prefix(" of")
-  rest.words().list().join(" ")
+  (_, at) = mention(label, is_label: true) else return label
+  var words = words_of(label)
+  words[at] = words[at].trim_suffix(without_symbol(words[at])).trim_suffix("'").trim_suffix("’")
+  if words.get(at - 1) == "in" { words[at - 1] = "" }
+  if words.get(at + 1) == "of" { words[at + 1] = "" }
+  words.filter(word => word is not "" | "(" | ")").join(" ")
 }
 
 // "Per 1,000 births" has a `count` of 1000. `used` counts the words after "per", but not a noun
@@ -37,9 +38,11 @@ pub type Noun = people | unsaid | other
 
 // The rate that the table's own figures already are, as in "thefts per 100,000 people".
 pub fn rate(units: Units, series: Str) -> Rate? {
+  claim never panics
+  claim terminates
+
   for text in [units.label[..], series, units.measure[..]] {
-    words =
-      text.lower_ascii().split_in(ascii_set(" ;:()[]")).map(word => Text(word.trim_suffix(",")))
+    words = words_of(text.lower_ascii())
     at = words.find("per") else continue
     return rate_of(words[at + 1..]) else continue
   }
@@ -66,7 +69,7 @@ pub fn rate_of(words: [Text]) -> Rate? {
   named = people_words(rest)
   noun: Noun = if named > 0 {
     :people
-  } else if (rest.first() else "") == "" {
+  } else if (rest.first() else ")") is "(" | ")" {
     :unsaid
   } else {
     :other
@@ -84,28 +87,31 @@ fn people_words(words: [Text]) -> Int {
   }
 }
 
-data Mention { magnitude: Magnitude, start: Int, end: Int }
+// A bracket is a word by itself.
+fn words_of(text: Str) -> List<Text> {
+  var spaced = Text(text)
+  for mark in [", ", ";", ":"] { spaced = spaced.replace(mark, " ") }
+  for mark in ["(", "["] { spaced = spaced.replace(mark, " ( ") }
+  for mark in [")", "]"] { spaced = spaced.replace(mark, " ) ") }
+  spaced.words().map(word => Text(word))
+}
 
-// The first word that says what the figures are counted in. It isn't one in "per million", "over
-// £1 million", "Vitamin K" or "Thousand Oaks".
-fn mention(text: Str, is_label: Bool = false) -> Mention? {
-  words = text.split_in(separators)
-  var start = 0
+// The first word that says what the figures are counted in, and where it is. It isn't one in "per
+// million", "over £1 million", "Vitamin K" or "Thousand Oaks".
+fn mention(text: Str, is_label: Bool = false) -> (Magnitude, Size)? {
+  words = words_of(text)
   for at, word in words {
     bare = without_symbol(word)
     lower = bare.lower_ascii()
     named: Magnitude? = if lower is "000" | "000s" { :thousand } else { magnitude_named(lower) }
-    before = if at == 0 { Text("") } else { words[at - 1].lower_ascii() }
+    before = (words.get(at - 1) else "").lower_ascii()
     is_counted = before is "per" | "a" | "one" or before.bytes.last() is some('0'..='9')
-    is_set_apart = is_label or bare != word or text[..start].has('(') or text[..start].has('[')
+    is_set_apart = is_label or bare != word or words[..at].has("(")
     is_in_a_name = lower.size <= 3
       or not lower.ends_with("s") and words.get(at + 1)?.bytes.first() is some('A'..='Z')
     if named is some(magnitude) and not is_counted and (is_set_apart or not is_in_a_name) {
-      symbol = word.trim_suffix(bare).trim_suffix("'").trim_suffix("’")
-      return Mention { magnitude, start: start + symbol.size, end: start + word.size }
+      return (magnitude, at)
     }
-
-    start += word.size + 1
   }
 
   none

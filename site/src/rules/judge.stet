@@ -1,17 +1,17 @@
 // Tests a statement against a table.
 import ./change
 import ./contest
-import ./evidence { Entry, Evidence, gather }
+import ./evidence { Entry, Evidence, Quoted, gather }
 import ./quoting
 import ./sheet { Sheet, Units }
-import ./statement { Basis, Check, Lead, Quote, Statement }
+import ./statement { Basis, Check, Lead, Statement }
 import ./verdict { Verdict, reject }
 
 pub fn judge(statement: Statement, sheet: Sheet) -> Verdict {
   evidence = gather(statement, sheet)
   weigh(statement.check, evidence)
-    .along_with(weigh_figure(statement.first, evidence.first, evidence.units))
-    .along_with(weigh_figure(statement.last, evidence.last, evidence.units))
+    .along_with(weigh_figure(evidence.first, evidence.units))
+    .along_with(weigh_figure(evidence.last, evidence.units))
 }
 
 // Every entry that contradicts some part of a statement.
@@ -22,9 +22,9 @@ pub fn culprits(statement: Statement, sheet: Sheet) -> List<Entry> {
   })
 }
 
-fn weigh_figure(quoted: Quote?, entry: Entry?, units: Units) -> Verdict {
-  quote = quoted else return :confirmed
-  quoting.decide(entry else panic("a quoted figure has its evidence"), quote, units)
+fn weigh_figure(figure: Quoted?, units: Units) -> Verdict {
+  quoted = figure else return :confirmed
+  quoting.decide(quoted.entry, quoted.quote, units)
 }
 
 pub fn weigh(check: Check, evidence: Evidence) -> Verdict {
@@ -36,8 +36,13 @@ pub fn weigh(check: Check, evidence: Evidence) -> Verdict {
     :fastest(_, lead) => weigh_fastest(evidence, lead)
     :rank(_, basis, lead) => weigh_rank(evidence, basis, lead)
     :level(_, quote) => quoting.decide(evidence.subject, quote, evidence.units)
-    :crossing(at, direction, line) =>
-      quoting.decide_crossing(evidence.entries(), at, direction, line, evidence.units)
+    :crossing(at, direction, line) => quoting.decide_crossing(
+      evidence.others + [evidence.subject],
+      at,
+      direction,
+      line,
+      evidence.units,
+    )
   }
 }
 

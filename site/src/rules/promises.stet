@@ -6,6 +6,7 @@ import ./judge { judge, weigh }
 import ./period { Period }
 import ./sheet { Sheet, Spot }
 import ./statement { Check, Direction, Interval, Lead, Reach, Statement }
+import ./verdict { Verdict }
 
 spec fn first_period(reach: Reach, at: Period, sheet: Sheet) -> Int {
   match reach {
@@ -106,8 +107,8 @@ pub spec fn is_in(sheet: Sheet, entry: Entry) -> Bool {
 pub proof fn evidence_is_from_the_table(statement: Statement, sheet: Sheet) {
   claim is_in(sheet, gather(statement, sheet).subject)
   claim every entry in gather(statement, sheet).others { is_in(sheet, entry) }
-  claim if gather(statement, sheet).first is some(entry) { is_in(sheet, entry) }
-  claim if gather(statement, sheet).last is some(entry) { is_in(sheet, entry) }
+  claim if gather(statement, sheet).first?.entry is some(entry) { is_in(sheet, entry) }
+  claim if gather(statement, sheet).last?.entry is some(entry) { is_in(sheet, entry) }
 }
 
 // The numbers that a claim is about, worked out from what it says and not from its evidence.
@@ -188,4 +189,18 @@ pub proof fn its_figures_are_enough(check: Check, evidence: Evidence) {
       others: objection.others,
     }) is :rejected(_)
   }
+}
+
+// A claim that's confirmed has no part that isn't, and one that isn't rejected has no part that is.
+pub proof fn the_parts_agree(statement: Statement, sheet: Sheet) {
+  spec whole = judge(statement, sheet)
+  claim agrees(judge(statement.rest(), sheet), whole)
+  claim every figure in statement.figures() {
+    figure.check is :level(_, _) and agrees(judge(figure, sheet), whole)
+  }
+}
+
+spec fn agrees(part: Verdict, whole: Verdict) -> Bool {
+  (whole != :confirmed or part == :confirmed)
+    and (part is not :rejected(_) or whole is :rejected(_))
 }

@@ -27,20 +27,27 @@ pub fn decide_crossing(
   line: Number,
   units: Units,
 ) -> Verdict {
+  wrong = entries.filter(entry => is_on_wrong_side(entry, at, direction, line, units))
+  if not wrong.is_empty() { return reject(:not_crossed, wrong[0], others: wrong[1..]) }
+
+  unknown = entries.filter(entry => not entry.is_complete())
+  if unknown.is_empty() { :confirmed } else { doubt(unknown) }
+}
+
+fn is_on_wrong_side(
+  entry: Entry,
+  at: Int,
+  direction: Direction,
+  line: Number,
+  units: Units,
+) -> Bool {
   beyond = Quote {
     number: line,
     bound: if direction == :up { :hedged(:more_than) } else { :under },
   }
 
-  wrong = entries.filter(entry => {
-    (top, bottom) = real_figure(entry, beyond, units) else return false
-    fits(top, bottom, beyond) != (entry.figure.spot is :figure(_, period) and period == at)
-  })
-
-  if not wrong.is_empty() { return reject(:not_crossed, wrong[0], others: wrong[1..]) }
-
-  unknown = entries.filter(entry => not entry.is_complete())
-  if unknown.is_empty() { :confirmed } else { doubt(unknown) }
+  (top, bottom) = real_figure(entry, beyond, units) else return false
+  fits(top, bottom, beyond) != (entry.figure.spot is :figure(_, period) and period == at)
 }
 
 // Whether the figure holds only by rounding, and the real one is over a tenth of it away.
@@ -72,8 +79,8 @@ pub fn fits(top: i128, bottom: i128, quote: Quote) -> Bool {
   Number { amount: said, min_decimals, .. } = quote.number
   target = i128(said.units) * bottom
   last_place = i128(amount.last_place(said, min_decimals)) * bottom
-  miss = 2 * (top - target).abs()
-  rounds_to_it = miss < last_place or miss == last_place and top.abs() < target.abs()
+  outward = if top < 0 { target - top } else { top - target }
+  rounds_to_it = -last_place <= 2 * outward < last_place
   match quote.bound {
     :hedged(:plain) => rounds_to_it
     :hedged(:about) => rounds_to_it or 9 * target <= 10 * top <= 11 * target

@@ -105,7 +105,7 @@ test past_ten {
   "10", "11" => "Checks out"
   "9", "10"  => "It was 10 in 2024, which isn't above 10."
   "11", "12" => "It was 11 in 2023, which is already above 10."
-  "11", "9"  => "It was 9 in 2024, which isn't above 10. It was 11 in 2023, which is already above 10."
+  "11", "9"  => "It was 11 in 2023, which is already above 10. It was 9 in 2024, which isn't above 10."
   "", "11"   => "Missing figures"
   "9", ""    => "Missing figures"
   "", "9"    => "It was 9 in 2024, which isn't above 10."

@@ -75,8 +75,8 @@ pub fn Request.is_approved(self, entry: Claim) -> Bool {
 spec fn is_current(evidence: Evidence, sheet: Sheet) -> Bool {
   is_in(sheet, evidence.subject)
     and (every entry in evidence.others { is_in(sheet, entry) })
-    and (if evidence.first is some(entry) { is_in(sheet, entry) })
-    and (if evidence.last is some(entry) { is_in(sheet, entry) })
+    and (if evidence.first?.entry is some(entry) { is_in(sheet, entry) })
+    and (if evidence.last?.entry is some(entry) { is_in(sheet, entry) })
 }
 
 spec fn rests_on(evidence: Evidence, spot: Spot, amount: Amount?) -> Bool {
@@ -84,8 +84,8 @@ spec fn rests_on(evidence: Evidence, spot: Spot, amount: Amount?) -> Bool {
   evidence.subject.figure == reading
     or evidence.subject.base == reading
     or (any entry in evidence.others { entry.figure == reading or entry.base == reading })
-    or has_reading(evidence.first, reading)
-    or has_reading(evidence.last, reading)
+    or has_reading(evidence.first?.entry, reading)
+    or has_reading(evidence.last?.entry, reading)
 }
 
 spec fn has_reading(quoted: Entry?, reading: Reading) -> Bool {

@@ -21,6 +21,10 @@ pub data Style {
   times: Int = 1,
 }
 
+pub spec fn Style.suits(self, sheet: Sheet) -> Bool {
+  @units == sheet.units and @decimals == sheet.decimals()
+}
+
 // `entries` begins with the one that the claim is about.
 // `rate` is one that the claim quotes.
 pub fn style_for(check: Check, entries: [Entry], sheet: Sheet, rate: Quote? = none) -> Style {

@@ -1,6 +1,7 @@
 // All that the page and the brief say about one claim.
 import ../rules/evidence { Entry, gather }
 import ../rules/judge { judge }
+import ../rules/promises { the_parts_agree }
 import ../rules/rewording
 import ../rules/sheet { Sheet }
 import ../rules/statement { Check, Quote, Statement }
@@ -32,10 +33,10 @@ pub spec fn Finding.is_about(self, statement: Statement, sheet: Sheet) -> Bool {
   rows = rows_needed(statement.rest(), @verdict, sheet)
   @sentence == sentence.write(statement, sheet)
     and @verdict == judge(statement, sheet)
-    and (every entry in rows { @has_row(entry, statement.check, sheet) })
+    and (every entry in rows { has_row(@exhibits, entry, statement.check, sheet) })
     and every figure in statement.figures() {
       every entry in rows_needed(figure, @verdict, sheet) {
-        @has_row(entry, figure.check, sheet) or any row in rows { row.includes(entry) }
+        has_row(@exhibits, entry, figure.check, sheet) or any row in rows { row.includes(entry) }
       }
     }
 }
@@ -45,15 +46,24 @@ spec fn rows_needed(part: Statement, whole: Verdict, sheet: Sheet) -> List<Entry
   if whole == :confirmed { gather(part, sheet).entries() } else { [] }
 }
 
-spec fn Finding.has_row(self, entry: Entry, check: Check, sheet: Sheet) -> Bool {
-  any table in @exhibits { table.shows(entry, check, sheet) }
+spec fn has_row(tables: [Exhibit], entry: Entry, check: Check, sheet: Sheet) -> Bool {
+  any table in tables { table.shows(entry, check, sheet) }
 }
 
 // The rest of a claim or one of its figures, judged by itself. `entries` are those that contradict
 // it, or else all that it depends on.
 data Part { statement: Statement, verdict: Verdict, entries: List<Entry>, style: Style }
 
+spec fn Part.is_of(self, statement: Statement, sheet: Sheet) -> Bool {
+  @statement == statement
+    and @verdict == judge(statement, sheet)
+    and @entries == rows_needed(statement, :confirmed, sheet)
+    and @style.suits(sheet)
+}
+
 fn part_of(statement: Statement, rate: Quote?, sheet: Sheet) -> Part {
+  claim result.is_of(statement, sheet)
+
   verdict = judge(statement, sheet)
   entries = if verdict is :rejected(objection) {
     objection.entries()
@@ -75,16 +85,19 @@ pub fn find(statement: Statement, sheet: Sheet) -> Finding {
   rest = part_of(statement.rest(), statement.rate(), sheet)
   quoted = statement.figures().map(figure => part_of(figure, statement.rate(), sheet))
   verdict = if quoted.is_empty() { rest.verdict } else { judge(statement, sheet) }
+  shown: [Entry] = if verdict == :confirmed or rest.verdict is :rejected(_) {
+    rest.entries
+  } else {
+    []
+  }
+
+  proof the_parts_agree(statement, sheet)
   Finding {
     sentence: sentence.write(statement, sheet),
     verdict,
     label: label_of(verdict),
     reason: explain(verdict, rest, quoted, sheet),
-    exhibits: if verdict is :unconfirmed(_, _) {
-      []
-    } else {
-      exhibits(verdict, rest, quoted, sheet)
-    },
+    exhibits: if verdict is :unconfirmed(_, _) { [] } else { exhibits(shown, rest, quoted, sheet) },
     cautions: if verdict == :confirmed {
       ([rest].list() + quoted).flat_map(
         part => cautions.for_confirmed(part.statement, part.style, sheet)
@@ -96,22 +109,33 @@ pub fn find(statement: Statement, sheet: Sheet) -> Finding {
   }
 }
 
-// The rows for the rest of the claim, if it has the same verdict, and then those for any figures
-// that they leave out.
-fn exhibits(verdict: Verdict, rest: Part, quoted: [Part], sheet: Sheet) -> List<Exhibit> {
-  is_shown = verdict == :confirmed or rest.verdict is :rejected(_)
-  var found = List<Exhibit>()
-  if is_shown {
-    found.push(exhibit.lay_out(rest.statement.check, rest.entries, rest.style, sheet))
+// The rows that are `shown` for the rest of the claim, and then those for any figures that they
+// leave out.
+fn exhibits(shown: [Entry], rest: Part, quoted: [Part], sheet: Sheet) -> List<Exhibit> {
+  proved require rest.style.suits(sheet)
+  proved require every figure in quoted {
+    figure.style.suits(sheet) and figure.statement.check is :level(_, _)
   }
 
-  left = quoted.filter(
-    figure => figure.verdict is not :unconfirmed(_, _)
-      and not (is_shown and rest.entries.any(row => row.includes(figure.entries[0])))
-  )
-  if left.first() is some(figure) {
-    entries = left.map(part => part.entries[0])
-    found.push(exhibit.lay_out(figure.statement.check, entries, figure.style, sheet))
+  claim every entry in shown { has_row(result, entry, rest.statement.check, sheet) }
+  claim every figure in quoted {
+    figure.verdict is :unconfirmed(_, _) or every entry in figure.entries {
+      has_row(result, entry, figure.statement.check, sheet)
+        or any row in shown { row.includes(entry) }
+    }
+  }
+
+  var found = List<Exhibit>()
+  if not shown.is_empty() {
+    found.push(exhibit.lay_out(rest.statement.check, shown, rest.style, sheet))
+  }
+
+  left = quoted
+    .filter(figure => figure.verdict is not :unconfirmed(_, _))
+    .flat_map(figure => figure.entries)
+    .filter(entry => not shown.any(row => row.includes(entry)))
+  if not left.is_empty() {
+    found.push(exhibit.lay_out(quoted[0].statement.check, left, quoted[0].style, sheet))
   }
 
   found
