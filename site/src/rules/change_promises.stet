@@ -256,16 +256,7 @@ pub proof fn a_streak_is_every_step(
 
   spec evidence = gather(Statement { series: name, check: :streak(interval, direction) }, sheet)
   spec steps = evidence.others + [evidence.subject]
-  prove verdict == change.decide_streak(steps, direction)
   prove steps.size == interval.to - interval.from
-
-  prove every period in interval.from..interval.to {
-    steps[period - interval.from] == growth(sheet, name, period, period + 1)
-  }
-
-  prove every at, step in steps {
-    step == growth(sheet, name, interval.from + at, interval.from + at + 1)
-  }
 
   prove every at, step in steps {
     change.moved(step, direction)

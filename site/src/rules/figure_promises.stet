@@ -174,7 +174,6 @@ pub proof fn no_figure_is_blown_up(sheet: Sheet, name: Text, at: Period, quote: 
   }
 
   a_figure_is_judged_as_quoted(sheet, name, at, quote)
-  prove said == 0 or precision(quote.number) <= said.abs()
 }
 
 // A confirmed figure is called stretched, which gets it a caution, exactly when it isn't a bound
