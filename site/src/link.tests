@@ -1,4 +1,5 @@
 import ./examples
+import ./words/finding
 import ./words/sentence
 
 fn altered(from: Str, to: Str) -> Request? {
@@ -49,4 +50,37 @@ test "a link from an earlier release has the same claim, and it's still approved
   request = from_fragment(prefix + codec.base64_url(earlier_release)) else panic("it opens")
   expect request.approved().map(entry => sentence.write(entry.statement, request.sheet))
     == ["Thefts rose 1 percentage point between 2023 and 2024"]
+}
+
+// The release before figures wrote this. It took "1.5 million" for 1,500,000 of the table's
+// millions.
+const before_figures = """
+  \{"sheet":\{"cadence":"yearly","series":\{"Trips (millions)":
+  \{"cells":[[2023,\{"number":4.0000}],[2024,\{"number":5.5000}]],
+  "population":\{"other":""},"is_ranked":true}},
+  "covered":\{"first":2023,"last":2024},"stated":\{"first":2023,"last":2024},
+  "units":\{"measure":"Trips (millions)","label":"","kind":"total"},
+  "pasted_units":\{"measure":"Trips (millions)","label":"","kind":"total"},
+  "left_out":[],"has_decimal_commas":false},
+  "claims":[\{"id":1,"statement":\{"series":"Trips (millions)","check":\{"change":
+  [\{"from":2023,"to":2024},"up",
+  \{"hedge":"plain","amount":1500000.0000,"scale":"units","min_decimals":0}]}},"approval":"pending"},
+  \{"id":2,"statement":\{"series":"Trips (millions)","check":\{"change":
+  [\{"from":2023,"to":2024},"up",\{"hedge":"plain","amount":1.5000,"scale":"units","min_decimals":0}]}},
+  "approval":\{"given":\{"units":\{"measure":"Trips (millions)","label":"","kind":"total"},
+  "subject":\{"figure":\{"spot":\{"figure":["Trips (millions)",2024]},"amount":5.5000},
+  "base":\{"spot":\{"figure":["Trips (millions)",2023]},"amount":4.0000}},"others":[]}}}],"next_id":3}
+  """
+
+test "sizes that were saved before round numbers keep their wording, verdicts and approvals" {
+  request = from_fragment(prefix + codec.base64_url(before_figures)) else panic("it opens")
+  told = request.claims.map(entry => {
+    found = finding.find(entry.statement, request.sheet)
+    (found.sentence, found.label, request.is_approved(entry))
+  })
+
+  expect told == [
+    ("Trips (millions) rose by 1,500,000 between 2023 and 2024", "Not so", false),
+    ("Trips (millions) rose by 1.5 between 2023 and 2024", "Checks out", true),
+  ]
 }
