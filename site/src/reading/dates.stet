@@ -172,9 +172,9 @@ pub fn take_length(edit said: Phrase, at: Int, cadence: Cadence) -> Int? fails U
     unclear("To give a size in {words[used - 1]}, fill those in as the table's units.")
   }
 
-  if said.clause_before(said.hedge_before(at).1).last() == "to"
+  if said.clause_before(said.hedge_before(at).1).last() is some("to" | "from")
       and words[used - 1].ends_with("s")
-      and said.word(at + used) is not "high" | "low" {
+      and said.word(at + used) is not "high" | "low" | "ago" | "earlier" | "before" {
     unclear("To give a figure in {words[used - 1]}, fill those in as the table's units.")
   }
 

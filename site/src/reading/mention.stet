@@ -109,23 +109,29 @@ pub const no_rate_here = "A figure per person can be checked only by itself or i
 pub const no_such_form =
   "That figure can't be checked as it's put. Try “had 861”, “rose to 861” or “passed 800”."
 
-// Refuses a word such as "2tn", "800-900" or "ninety" where a figure would be. To name it as
-// unchecked would let the claim check out without its figure.
+// Refuses a word such as "2tn", "US$861", "800-900" or "ninety", unless it's where only a size
+// could be. To name it as unchecked would let the claim check out without its figure.
 pub fn need_no_unread_figure(said: Phrase, at: Int) fails Unclear {
   word = said.word(at)
-  is_number = word.bytes.find_where(byte => byte.is_digit()) is some(digit)
-      and not word.bytes[..digit].any(byte => byte is 'a'..='z')
-      and word.last_bytes(2) is not "st" | "nd" | "rd" | "th"
-    or is_one_of(word.trim_suffix("s"), "{phrase.large_numbers} nothing none nil")
-  if not is_number { return }
+  if not is_like_a_number(word) { return }
   start = bound_before(said, at).1
   lead = lead_of_size(said, start)
-  if lead_of(said, start) is not none
-      or is_one_of(lead, level_leads)
-      or lead == ""
-      or lead.ends_with("ing") {
+
+  // "5G", "1990s" and the "thousands" of a heading are figures only if the words before say so.
+  may_be_a_name =
+    said.describes_table(word) or word.bytes.last_items(2) is ['0'..='9', 'a' | 'c'..='z']
+  is_a_figure = lead_of(said, start) is not none or is_one_of(lead, level_leads)
+  if is_a_figure or not may_be_a_name and not is_one_of(lead, "by {rising} {falling}") {
     unclear(phrase.write_in_figures)
   }
+}
+
+// "Covid19" and "5th" aren't.
+fn is_like_a_number(word: Str) -> Bool {
+  digit = word.bytes.find_where(byte => byte.is_digit())
+    else return is_one_of(word.trim_suffix("s"), "{phrase.large_numbers} nothing none nil")
+  word.bytes.get(digit - 1) is not some('a'..='z')
+    and word.last_bytes(2) is not "st" | "nd" | "rd" | "th"
 }
 
 const level_leads = "to from at above below past hit hits hitting reached reaches reaching"

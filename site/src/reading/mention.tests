@@ -196,6 +196,8 @@ test "a figure that can't be read isn't left out of the claim" {
   figure = each(
     "2tn",
     "861ish",
+    "US$861",
+    "c.861",
     "861+",
     "800-900",
     "1,23",
@@ -365,4 +367,15 @@ test "an m is millions unless the table is in meters" {
     == "Smart meters stood at 6.1 million in 2024: Checks out"
   expect heard("Year,Depth (metres) | 2024,6.14", "It hit 6.1m")
     == "Depth (metres) stood at 6.1 in 2024: Checks out"
+}
+
+test "nor is one after a verb that the page doesn't know" {
+  expect york("rose and totalled {each("2tn", "861ish", "ninety", "US$861")}") is none
+  expect york("rose from 3 years to 861") is none
+}
+
+test "a name with a digit, or a heading's thousands, isn't taken for an unread figure" {
+  expect york("rose after 5G came") == "rose between 2019 and 2024: Checks out | after 5g came"
+  expect heard(passengers_in_thousands, "In thousands, passengers rose")
+    == "Passengers (thousands) rose between 2022 and 2024: Checks out"
 }
