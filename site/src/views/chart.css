@@ -9,7 +9,7 @@
   print-color-adjust: exact;
 }
 
-.line { display: grid; gap: 1.6rem; padding: 1.5rem 1.5rem 0 0 }
+.line { display: grid; grid-column: 1 / -1; gap: 1.6rem; padding: 1.5rem 1.5rem 0 0 }
 .line:not(:has(.key)) { padding-bottom: 1.5rem }
 .plot { position: relative; height: var(--chart-height, 10rem) }
 .plot > * { position: absolute }

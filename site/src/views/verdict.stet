@@ -46,7 +46,7 @@ pub view Exhibits(found: Finding, is_whole: Bool = false) {
   for at, exhibit in found.exhibits key at {
     <Rows
       exhibit={exhibit}
-      label={if at == 0 { label } else { "The figures that it quotes" }}
+      label={if at == 0 { label } else { "The rows behind its figures" }}
       is_whole={is_whole}
     />
   }
