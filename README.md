@@ -2,7 +2,7 @@
 
 A graphics desk's request form. It tests a reporter's claims against their numbers before anyone draws the chart. It runs in the browser with no server, and keeps its requests there. It's written in Stet, whose pages are experimental, and it's been tried only in Chromium.
 
-1. **Paste a table** from a spreadsheet, or open one of the three examples. Years, quarters or months can run down or across, or be left out. Add a row or column called Population to rank per person. Total, Resident or Estimated population will do too.
+1. **Paste a table** from a spreadsheet, or open one of the three examples. Years, quarters or months can run down or across, or be left out. Add a row or column called Population to rank or quote figures per person. Total, Resident or Estimated population will do too.
 2. **Fill in** its units, source and period.
 3. **Type each claim** as you'd write it: "Northgate has doubled since 2015", "fastest growing", "highest in ten years", "up 2 points", "rose 9% to 861". The page says how it read the claim, gives a verdict, and names any words that it didn't check. One that fails comes with wordings that the numbers do support, if it finds any.
 4. **Approve** the claims that check out, and send the brief as a link, as text or on paper. It has a rough chart and the supporting rows for each one, and lists what the chart should not say.
@@ -32,7 +32,7 @@ stet release                       # writes the site to site/dist
 
 **Every rejected claim shows the figures that contradict it.**
 
-- Proved: a rejection has figures, they're the table's own, and they'd reject the claim with no others. Each has a row, with its name or period, in what the form and the brief are given to draw. The brief leaves out no claim.
+- Proved: a rejection has figures, they're the table's own, and they'd reject their part of the claim with no others. Each figure that contradicts any part has a row, with its name or period, in what the form and the brief are given to draw. The brief leaves out no claim.
 - Only tested: writing a number's digits, the sentence that explains a verdict, the percents and rates beside the figures, and drawing the rows. Each kind of rejection is read back from the form, the brief, its text and its link. A long one is scrolled and printed.
 
 **Editing a number withdraws the approval of each claim that depended on it.** A verdict is reached from a list of figures alone, and an approval keeps that list.
@@ -63,19 +63,30 @@ stet release                       # writes the site to site/dist
 
 **A claim with a figure checks out only if the figure is right, and the rest of the claim checks out without it.**
 
+- Proved: once a claim has been read, it's confirmed exactly when the rest is confirmed without its figures, and each figure is by itself, for its own period. It's rejected exactly when any of those is.
+- Only tested: that the rest is read as it would be without the figures, dates and all. Nine claims are tried with their figures before and after eighteen ways of giving a date.
+
 **A figure that was typed is tested, or the claim is refused.** It's never dropped, or taken for the size of a change.
+
+- Proved: each number that's picked out as a figure is in the claim that's tested, as its first figure, its last or its line, unless the claim is letter for letter the page's own wording. One that's picked out as a size, other than a fraction, gets any claim but a rise or a fall refused.
+- Only tested: telling a figure from a size or a date, reading its digits, hedge and rate, and refusing one that can't be read, such as "2tn" or "800-900". A number is put among generated words, and has to come out as just one of those or be refused.
 
 These verdicts are proved, against the table's own figures and with the meanings [below](#what-the-words-mean):
 
 | | |
 |-|-|
 | Rose, fell | With any size, hedge and scale, it's confirmed exactly when it holds. Otherwise it's rejected, unless a figure is missing or it's a percent of a figure that isn't above zero. A confirmed size is never over twice the real change |
+| A figure | With any hedge, and round or in full, it's confirmed exactly when it holds. Otherwise it's rejected, unless it's missing. Unless it's a bound such as "under", a confirmed one isn't on the other side of zero from the real one, or over twice as large. It's picked out for a caution exactly when it's confirmed, isn't a bound, and is over a tenth from the real one |
+| A rate | It's confirmed exactly when it holds, of a total over a population above zero, or of figures that are already that rate. It's unconfirmed exactly when it has neither. Its caution is only tested |
+| A line crossed | It's confirmed exactly when the figure is beyond the line and the one before isn't, and rejected exactly when either is there and is on the wrong side |
 | Percent or points | A rejection is called a mix-up exactly when the figures are percentages and the size would be right on the other scale. Points are never confirmed of other figures |
 | Doubled, tripled, quadrupled, halved | With any hedge, it's confirmed exactly when the first figure is above zero and it holds |
 | Streaks | It's confirmed exactly when every step is there and goes its way, and rejected exactly when one that's there doesn't |
 | Rankings, fastest | Highest or lowest, shared or not, in total, per person or both, it's confirmed exactly when it has a rival, all the figures are usable, and it holds. Two ranked series are never both confirmed as the sole leader. Which reason a failed one gets is only tested |
 
-So are these:
+Those proofs take it as given whether the units or a heading say thousands, millions, billions or a rate. Reading that from their words is only tested.
+
+These are proved too:
 
 - Every suggested wording is confirmed, because each is checked before it's offered.
 - The date found for a month with no year is the latest such month in the stated period, and is found whenever there's one. Picking the month's name out of a claim is only tested.
@@ -85,7 +96,7 @@ Two rules about typed claims are only tested, on generated wordings and tables:
 - **A size or a date is tested as it was typed,** or the claim is refused, or those words are named as not checked.
 - **The page's own wording of a claim, typed back in, is read as that claim,** with no words left unchecked.
 
-The rest is only tested too: reading tables, populations and claims, when a shared record holds, the other cautions, charts, links and saving. No proof says that the page never panics.
+The rest is only tested too: reading tables, populations and claims, when a shared record holds, that the right figure is offered for a wrong one, the other cautions, charts, links and saving. No proof says that the page never panics.
 
 ## Claims that are refused
 
@@ -130,7 +141,7 @@ The limit is that the page goes by keywords, and doesn't know what the other wor
 | joint, matched | it ties for the lead. Without one of these words, a tie is rejected |
 
 - A size takes only the unit and the hedge that are beside it. "Half a percent" is 0.5%, and "half a million" is 0.5 million. A size with no unit is in the table's own, which for percentages are points.
-- A size with more than four decimal places is refused, since it couldn't be tested to the last. Basis points count as points, so "50.0 basis points" is 0.500.
+- A size or a figure with more than four decimal places is refused, since it couldn't be tested to the last. Basis points count as points, so "50.0 basis points" is 0.500.
 - A size that could be on either scale, such as "2% points to a slump" or "2% (in percentage points)", is refused.
 - The tenth that "nearly" and "roughly" allow is a tenth of the change, so 100 has nearly tripled at 280.
 - A claim with no dates covers the stated period, or its end.
@@ -164,14 +175,18 @@ The limit is that the page goes by keywords, and doesn't know what the other wor
 | 6.1 million, 6.1m, £2bn, 861k | it rounds to that in that unit, so 6.1 million runs from 6,050,000 to just under 6,150,000. Sizes are the same |
 
 - A claim is rejected if any part is contradicted, even if another is unconfirmed. The verdict says which parts failed, and shows their figures. Where only a figure is wrong, the page offers the claim with the right one.
-- A figure with "%" is refused unless the table is of percentages.
-- A rate can stand alone or be in a ranking, and is refused in any other claim. Where the table's own figures are that rate, it's their unit.
-- A round number is converted to the table's thousands, millions or billions, if its units or the series' heading say so. A number that's written out in full isn't.
-- A figure gets the same caution about rounding as a size, and the rough chart labels it.
+- A figure with "%" is refused unless the table is of percentages. A half rounds away from zero, so -2.5 is -3.
+- A number that could be a figure is a size only where its words say so, as in "rose 71", "by 71", "a rise of 71" or "71 higher". "Rose, totalling 71" and "rose (71)" are refused.
+- A date just after a "from" figure is that figure's, so "rose to 861 from 720 in 2022" starts in 2022. If it's the only date and ends the stated period, it's where the change ends. A record or a ranking has no "from" figure.
+- A figure alone, or a line crossed, is for one period. With "since" or a stretch of time it's refused, and so is "passed 800 by 2024". "Rose to a record 861" is a record high, and "fell to a record 3%" a low.
+- A rate can stand alone or be in a ranking, and is refused in any other claim. It can be for up to a million people. Where the units or the heading say that the figures are that rate, it's their unit. If they say another rate, or the figures aren't totals, it's unconfirmed.
+- In a ranking per person, "with 861" is the total. "At 861" is refused, since it may be either. A table of one series gets a field for its population once a claim quotes a rate.
+- A round number is converted to the table's thousands, millions or billions, if its units, the series' heading or what's measured say so, in that order. A rate is worked out from the figure in full. A number that's written out in full isn't converted. "Per million" and "Thousand Oaks" don't count, and "5m" is meters where the units, or a heading in brackets, say "m" or meters.
+- A figure gets the same caution about rounding as a size. The rough chart labels it with the table's own number.
 
 There are two limits:
 
-- **A number that could be a year is read as one.** So "York had 2020" has no figure. A comma, as in "2,020", makes it one.
+- **A number that reads as a year is a date.** So in a table of years, "York rose to 2020" ends in 2020, and "rose to 2000 in 2024" names "2000" as not checked. A comma, as in "2,020", makes it a figure. In a table of months or quarters, "from" or "to" one of its years is refused.
 - **A claim with a figure that fits none of these forms is refused.**
 
 ## The code
@@ -180,8 +195,8 @@ It's in site/src.
 
 | | |
 |-|-|
-| rules/ | Tables, claims, verdicts and approvals. Start with promises.stet, change_promises.stet, ranking_promises.stet and request.stet, which state what's proved about them |
-| reading/ | Reads pasted tables and typed claims. For claims, start with headline.stet |
+| rules/ | Tables, claims, verdicts and approvals. Start with promises.stet, change_promises.stet, figure_promises.stet, ranking_promises.stet and request.stet, which state what's proved about them |
+| reading/ | Reads pasted tables and typed claims. For claims, start with headline.stet, and for their figures, mention.stet |
 | words/ | Writes sentences, reasons, cautions and the brief |
 | charts/ | Works out where lines and bars go |
 | views/, app.stet, requests.stet | The screens, and what's saved |
