@@ -34,3 +34,25 @@ pub fn add_claim(tab: BrowserTab, text: Str) { enter(tab, "New claim", text) }
 pub fn figures(tab: BrowserTab, selector: Str, width: Size) -> List<Text> {
   tab.texts(css("{selector} .exhibit tbody span")).chunks(width).map(cells => cells.join("|"))
 }
+
+// Types a claim, and returns its verdict, or nothing if it's refused.
+pub fn stamp(tab: BrowserTab, text: Str) -> Text {
+  tab.type("New claim", text)
+  tab.texts(css(".heard .stamp")).join("")
+}
+
+pub fn expect_right(tab: BrowserTab, texts: [Str]) {
+  for text in texts { expect (text, stamp(tab, text)) == (text, "Checks out") }
+}
+
+// Adds a claim, and returns its verdict and then its rows.
+pub fn rejection(tab: BrowserTab, text: Str, width: Size = 2) -> List<Text> {
+  add_claim(tab, text)
+  tab.texts(css(".claim.open.bad .stamp")) + figures(tab, ".claim.open", width)
+}
+
+// Types a claim that gets no verdict and can't be added, and returns what's said instead.
+pub fn refusal_of(tab: BrowserTab, text: Str) -> Text {
+  expect (text, stamp(tab, text)) == (text, "") and tab.is_disabled("Add claim")
+  tab.texts(css(".preview p")).join("")
+}

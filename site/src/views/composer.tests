@@ -1,5 +1,5 @@
 import test_tabs { BrowserTab, css }
-import ../helpers { enter, start_with }
+import ../helpers { enter, refusal_of, start_with }
 import ../reading/samples { jobless, prices, rising_thefts, small_rises, thefts, with_populations }
 
 with test_tabs
@@ -63,12 +63,6 @@ test "any other fraction is tested as a percent" {
     expect verdict_on(tab, "York up {size} since 2019")
       == "York rose 67% between 2019 and 2024: Checks out"
   }
-}
-
-// Types a claim that gets no verdict and can't be added, and returns what's said instead.
-fn refusal_of(tab: BrowserTab, text: Str) -> Text {
-  expect verdict_on(tab, text) == "" and tab.is_disabled("Add claim")
-  tab.texts(css(".preview p")).join("")
 }
 
 test "a month with no year is the latest one" {

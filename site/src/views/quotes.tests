@@ -1,25 +1,9 @@
 // Follows claims with figures from the form to the brief.
 import test_tabs { BrowserTab, css, open_tab }
-import ../helpers { add_claim, enter, figures, start_with }
+import ../helpers { add_claim, enter, expect_right, figures, rejection, stamp, start_with }
 import ../reading/samples { jobless_dip, passengers, passengers_in_thousands, two_towns }
 
 with test_tabs
-
-// Types a claim, and returns its verdict, or nothing if it's refused.
-fn stamp(tab: BrowserTab, text: Str) -> Text {
-  tab.type("New claim", text)
-  tab.texts(css(".heard .stamp")).join("")
-}
-
-fn expect_right(tab: BrowserTab, texts: [Str]) {
-  for text in texts { expect (text, stamp(tab, text)) == (text, "Checks out") }
-}
-
-// Adds a claim, and returns its verdict and then its rows.
-fn rejection(tab: BrowserTab, text: Str, width: Size = 2) -> List<Text> {
-  add_claim(tab, text)
-  tab.texts(css(".claim.open.bad .stamp")) + figures(tab, ".claim.open", width)
-}
 
 fn offered(tab: BrowserTab) -> List<Text> { tab.texts(css(".claim.open .suggestions button")) }
 
