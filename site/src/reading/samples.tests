@@ -23,3 +23,8 @@ pub const passengers_in_thousands = "Year,Passengers (thousands)\n2022,4000\n202
 
 // It rises by half a point, and then by 1.6.
 pub const small_rises = "Year,Unemployment\n2022,3.5%\n2023,4.0%\n2024,5.6%"
+
+pub const wage_growth = "Year,Wage growth (%)\n2021,4.0\n2022,6.0\n2023,7.2\n2024,5.4"
+
+// Nothing in it says what the percentages are of.
+pub const two_countries = "Year,UK,France\n2022,4.3%,2.6%\n2023,0.4%,0.9%\n2024,1.1%,1.2%"
