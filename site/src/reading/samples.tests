@@ -1,4 +1,4 @@
-// Tables for the tests of how claims are read.
+// Tables and headlines for the tests of how claims are read.
 
 pub const jobless = "Year,Unemployment\n2021,5.4%\n2022,3.5%\n2023,4.0%\n2024,6.0%"
 
@@ -28,3 +28,14 @@ pub const wage_growth = "Year,Wage growth (%)\n2021,4.0\n2022,6.0\n2023,7.2\n202
 
 // Nothing in it says what the percentages are of.
 pub const two_countries = "Year,UK,France\n2022,4.3%,2.6%\n2023,0.4%,0.9%\n2024,1.1%,1.2%"
+
+// Makes a headline by choosing one of the alternatives in each pair of brackets.
+pub fn drawn(pattern: Str, picks: [u8]) -> Text {
+  var text = ""
+  for at, piece in pattern.replace("]", "[").split('[').list() {
+    choices = piece.split('|').list()
+    text.add(choices[Int(picks.get(at / 2) else 0) % choices.size])
+  }
+
+  text
+}

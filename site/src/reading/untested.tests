@@ -4,18 +4,7 @@ import ../rules/period { Cadence }
 import ../words/sentence
 import ./headline
 import ./phrase { Unclear }
-import ./samples { jobless, thefts }
-
-// Makes a headline by choosing one of the alternatives in each pair of brackets.
-fn drawn(pattern: Str, picks: [u8]) -> Text {
-  var text = ""
-  for at, piece in pattern.replace("]", "[").split('[').list() {
-    choices = piece.split('|').list()
-    text.add(choices[Int(picks.get(at / 2) else 0) % choices.size])
-  }
-
-  text
-}
+import ./samples { drawn, jobless, thefts }
 
 const moved = "rose|fell|grew|is up|has dropped|climbs"
 const dated = "[|since 2019|in 2022|this year|in five years|between 2020 and 2023]"

@@ -1,0 +1,63 @@
+import ../rules/helpers { sheet_of }
+import ../rules/sheet { Sheet }
+import ../rules/statement { Statement }
+import ./headline
+import ./samples { drawn, two_countries }
+
+// The "#" stands for what the figures are called, in a heading or in what's measured.
+const namings: List<(Text, Text)> = [
+  ("UK", "GDP #"),
+  ("UK", "#"),
+  ("UK", "Real # in output"),
+  ("UK #", ""),
+  ("UK # (%)", ""),
+  ("UK (annual #)", ""),
+]
+
+fn called(noun: Str, naming: (Text, Text)) -> Sheet {
+  var sheet = sheet_of(two_countries.replace("UK", naming.0.replace("#", noun)))
+  sheet.units.measure = naming.1.replace("#", noun)
+  sheet
+}
+
+// What's tested, whatever the series is called, or none if it's refused.
+fn reading(text: Str, sheet: Sheet) -> Statement? {
+  Statement { ..headline.read(text, sheet).statement, series: "" } catch _ { none }
+}
+
+const about_the_figures: List<Text> = [
+  "[#|GDP #|the # rate] [was|hit|stood at|topped|passed|was under|was nearly] [1.1%|50%|-2|0.4]",
+  "[#|GDP #|its #] [rose|fell|is up|is down|grew] [|to 1.1%|from 4.3% to 0.4%|0.7 points|by 175%]",
+  "# [doubled|halved|rose every year|fell for two years|fell below 1%|rose fastest|fell joint fastest]",
+  "[had|saw|hit] [record #|the highest #|the lowest #|the most #|higher #|lower #|#] [|of 1.1%|at 4.3%]",
+  "[had|saw] [1.1%|nearly 1%|zero|a record 4.3%] [|GDP|annual] #[|, up on 2022|, a record low]",
+  "saw [a|the fastest|a 0.7 point] [rise|fall] in # [|of 0.7 points|to 1.1%]",
+]
+
+test "growth is read just as any other name for the figures would be" (picks: List<u8>) {
+  naming = each(namings)
+  for pattern in about_the_figures {
+    text = "{naming.0}: {drawn("{pattern} [|in 2024|in 2023|since 2022]", picks)}"
+    expect (text, reading(text.replace("#", "growth"), called("growth", naming)))
+      == (text, reading(text.replace("#", "inflation"), called("inflation", naming)))
+  }
+}
+
+test "a claim that doesn't say growth gets no verdict from figures that are growth" (
+  picks: List<u8>,
+) {
+  sheet = called("growth", ("UK", each("GDP #", "#", "Real # in output", "GDP-#, annual")))
+  for pattern in about_the_figures {
+    text = "UK {drawn(pattern, picks).replace("#", each("", "output", "regrowth", "growing"))}"
+    expect (text, reading(text, sheet)) == (text, none)
+  }
+}
+
+test "the fastest growth is never tested as the fastest rise in it" (picks: List<u8>) {
+  naming = each(namings)
+  text = drawn(
+    "{naming.0} [had the fastest #|has the joint quickest GDP #|# was fastest|was fastest for #|# is up, the fastest][| in 2024|, up on 2023| rising]",
+    picks,
+  )
+  expect reading(text.replace("#", "growth"), called("growth", naming)) is none
+}
