@@ -1,6 +1,7 @@
 import ../rules/helpers { sheet_of }
 import ../rules/sheet { Sheet }
 import ../rules/statement { Statement }
+import ../words/sentence
 import ./headline
 import ./samples { drawn, two_countries }
 
@@ -36,10 +37,11 @@ const about_the_figures: List<Text> = [
 
 test "growth is read just as any other name for the figures would be" (picks: List<u8>) {
   naming = each(namings)
+  (sheet, twin) = (called("growth", naming), called("inflation", ("UK", "#")))
   for pattern in about_the_figures {
-    text = "{naming.0}: {drawn("{pattern} [|in 2024|in 2023|since 2022]", picks)}"
-    expect (text, reading(text.replace("#", "growth"), called("growth", naming)))
-      == (text, reading(text.replace("#", "inflation"), called("inflation", naming)))
+    text = drawn("{pattern} [|in 2024|in 2023|since 2022]", picks)
+    expect (text, reading("{naming.0}: {text}".replace("#", "growth"), sheet))
+      == (text, reading("UK: {text}".replace("#", "inflation"), twin))
   }
 }
 
@@ -47,8 +49,9 @@ test "a claim that doesn't say growth gets no verdict from figures that are grow
   picks: List<u8>,
 ) {
   sheet = called("growth", ("UK", each("GDP #", "#", "Real # in output", "GDP-#, annual")))
+  noun = each("", "output", "regrowth", "growing")
   for pattern in about_the_figures {
-    text = "UK {drawn(pattern, picks).replace("#", each("", "output", "regrowth", "growing"))}"
+    text = "UK {drawn(pattern, picks).replace("#", noun)}"
     expect (text, reading(text, sheet)) == (text, none)
   }
 }
@@ -60,4 +63,34 @@ test "the fastest growth is never tested as the fastest rise in it" (picks: List
     picks,
   )
   expect reading(text.replace("#", "growth"), called("growth", naming)) is none
+}
+
+// How a claim is read, or why it's refused.
+fn heard(table: Str, text: Str) -> Text {
+  sheet = sheet_of(table)
+  sentence.write(headline.read(text, sheet).statement, sheet) catch problem { problem.reason }
+}
+
+const beside_prices = "Year,Pay growth,Prices | 2023,7%,6% | 2024,5%,7%"
+
+test heard {
+  beside_prices, "Pay growth fell fastest"       => "Pay growth fell fastest between 2023 and 2024"
+  beside_prices, "Prices saw growth"             => "Prices rose between 2023 and 2024"
+  beside_prices, "Prices had the fastest growth" => "Prices grew fastest between 2023 and 2024"
+  "Year,Growth | 2023,7 | 2024,5", "It fell"     => "Growth fell between 2023 and 2024"
+  "Year,Regrowth | 2023,7% | 2024,5%", "It fell" => "Regrowth fell between 2023 and 2024"
+}
+
+test "the wording to try is read, whichever figures the table has" {
+  table = each(
+    "Year,UK,France | 2023,1%,2% | 2024,-0.50%,2%",
+    "Year,UK,France | 2023,1%,2% | 2024,,2%",
+    "Year,UK,France | 2023,,2% | 2024,n/a,2%",
+    "Country,Rate | UK,1% | France,2%",
+  )
+  var sheet = sheet_of(table)
+  sheet.units.measure = "growth"
+  refusal = headline.read("UK is highest", sheet).statement.series catch problem { problem.reason }
+  wording = (refusal.cut_text("Try “").1 else "").trim_suffix("”.")
+  expect sentence.write(headline.read(wording, sheet).statement, sheet) == wording
 }

@@ -220,7 +220,7 @@ fn lead_of(said: Phrase, start: Int) -> Int? {
   if is_lead { at } else { none }
 }
 
-fn is_a_verb_of_change(word: Str) -> Bool {
+pub fn is_a_verb_of_change(word: Str) -> Bool {
   is_one_of(word, "{rising} {falling}") and word is not "up" | "down" | "higher" | "lower"
 }
 

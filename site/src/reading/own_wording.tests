@@ -36,6 +36,8 @@ const awkward: List<Text> = [
   "per person",
   "Not known",
   "total",
+  "growth",
+  "Wage growth (%)",
 ]
 
 // A name is one of those, or any text at all.

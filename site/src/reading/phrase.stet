@@ -6,6 +6,7 @@ import ../rules/sheet { Sheet }
 import ../rules/statement { Hedge, Magnitude, Scale }
 import ../words/figures { listed }
 import ./dates
+import ./growth
 import ./mention { Mention }
 import ./size { Quantity }
 import ./terms { is_one_of }
@@ -181,6 +182,11 @@ fn pick_apart(text: Str, sheet: Sheet) -> Phrase fails Unclear {
 
   if sheet.units.kind != :percentage and label.trim().has(' ') {
     take_name(edit rest, label, sheet)
+  }
+
+  if growth.is_measured(series, sheet) {
+    growth.need_said(text, series, sheet)
+    while take_name(edit rest, "growth", sheet) {}
   }
 
   for (usual, plain) in rephrasings {

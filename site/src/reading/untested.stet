@@ -2,6 +2,7 @@
 import ../rules/sheet { Sheet }
 import ../rules/statement { Multiple }
 import ./dates { is_time_noun }
+import ./growth
 import ./phrase { Phrase, Unclear, unclear }
 import ./terms { changes, falling, high, is_one_of, low, rising }
 
@@ -35,6 +36,12 @@ pub fn refuse(said: Phrase, sheet: Sheet) fails Unclear {
   }
 
   if is_joined(said) or is_mixed(said) { unclear(two_claims) }
+  if growth.is_called_fastest(said, sheet) {
+    unclear(
+      "These figures are themselves growth. Say “the highest growth” for the figures, or “growth rose fastest” for their change."
+    )
+  }
+
   if is_pace(said) {
     unclear(
       "A pace can't be compared with earlier ones. Give the size of the change, or say “grew fastest” to compare it with the others in the table."

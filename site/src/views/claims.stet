@@ -1,4 +1,5 @@
 // The list of claims, under the field that adds to it.
+import ../reading/growth
 import ../requests
 import ../rules/amount
 import ../rules/request { Request }
@@ -34,7 +35,7 @@ pub view Claims(id: Int, request: Request, edit open: Int?) {
             type="button"
             class="small"
             on.click={
-              @text = "{first_name(request.sheet)} {words}"
+              @text = "{subject(request.sheet)} {words}"
               Window.focus("new-claim")
             }
           >
@@ -63,6 +64,12 @@ pub view Claims(id: Int, request: Request, edit open: Int?) {
 }
 
 fn first_name(sheet: Sheet) -> Text { sheet.series.keys().first() else "" }
+
+// What a starting point is about. In a table of growth, it has to say so.
+fn subject(sheet: Sheet) -> Text {
+  name = first_name(sheet)
+  if growth.is_measured(name, sheet) and not growth.is_said(name) { "{name} growth" } else { name }
+}
 
 // The kinds of claim that this table could bear out.
 fn starters(sheet: Sheet) -> List<Text> {
