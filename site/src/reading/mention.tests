@@ -379,3 +379,9 @@ test "a name with a digit, or a heading's thousands, isn't taken for an unread f
   expect heard(passengers_in_thousands, "In thousands, passengers rose")
     == "Passengers (thousands) rose between 2022 and 2024: Checks out"
 }
+
+test "higher growth of 1.1% isn't a rise of 1.1%" {
+  expect heard("Year,Growth | 2023,0.4% | 2024,1.1%", "It had higher growth of 1.1% in 2024")
+    is none
+  expect heard("Year,Thefts | 2023,790 | 2024,861", "It saw increased thefts of 71") is none
+}
