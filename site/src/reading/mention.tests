@@ -2,7 +2,7 @@ import ../rules/helpers { sheet_of }
 import ../rules/sheet { Kind, Units }
 import ../words/finding
 import ./headline { Heard }
-import ./samples { jobless_dip, passengers, passengers_in_thousands, prices, two_towns }
+import ./samples { drawn, jobless_dip, passengers, passengers_in_thousands, prices, two_towns }
 
 // How a claim is read, its verdict and the words that are named, or none if it's refused. Its
 // wording has to read back as the same claim.
@@ -384,4 +384,18 @@ test "higher growth of 1.1% isn't a rise of 1.1%" {
   expect heard("Year,Growth | 2023,0.4% | 2024,1.1%", "It had higher growth of 1.1% in 2024")
     is none
   expect heard("Year,Thefts | 2023,790 | 2024,861", "It saw increased thefts of 71") is none
+}
+
+test "a number that the figures are said to be of is never a size, however they're described" (
+  picks: List<u8>,
+) {
+  var sheet = sheet_of(jobless_dip)
+  sheet.units.measure = each("unemployment", "growth")
+  described = "[higher|lower|rising|falling|growing|increasing|increased|declining|decreased|dropping|shrinking]"
+  text = drawn(
+    "It [had|saw|saw a|hit a] [|sharply] {described} # [|rate|level|total] of [|just|nearly] [7.7|7.7%] [|in 2024|since 2021]",
+    picks,
+  )
+  found = headline.read(text.replace("#", sheet.units.measure), sheet) catch _ { return }
+  expect (text, found.statement.check.stated()) == (text, none)
 }
