@@ -154,9 +154,18 @@ pub fn is_a_size(said: Phrase, part: Part, quantity: Quantity, sheet: Sheet) -> 
     and not said.pauses.has(part.end + 1)
     and is_one_of(said.word(part.end + 1), changes)
   not may_be_a_figure
-    or is_one_of(lead, "by {rising} {falling}")
+    or is_one_of(lead, "by {rising} {falling}") and not describes_a_figure(said, lead, start)
     or is_before_a_change(said, part.end)
     or is_adjective
+}
+
+// As "higher" does in "a higher rate of 6%", and "increased" doesn't in "increased a total of 71".
+fn describes_a_figure(said: Phrase, lead: Str, start: Int) -> Bool {
+  clause = said.clause_before(start)
+  between = clause[(clause.find_last_where(word => word == lead) else return false) + 1..]
+  (lead is "higher" | "lower" | "increased" | "decreased" or lead.ends_with("ing"))
+    and between.has("of")
+    and between[0] is not "a" | "an"
 }
 
 // The word that a number hangs on, past any dates and such words as "sharply" and "a whopping".

@@ -174,6 +174,7 @@ test "a number that could be a figure is a size only if the words round it say s
   for text in [
     "rose 71", "rose by 71", "rose sharply by 71", "rose a further 71", "was up 71", "was 71 up",
     "had 71 more, a rise", "saw a rise of 71", "saw a 71 rise", "is 71 higher",
+    "increased a total of 71",
   ] {
     expect (text, york("{text} in 2024")?.cut_text(" | ").0)
       == (text, some("rose by 71 between 2023 and 2024: Checks out"))
@@ -396,6 +397,10 @@ test "a number that the figures are said to be of is never a size, however they'
     "It [had|saw|saw a|hit a] [|sharply] {described} # [|rate|level|total] of [|just|nearly] [7.7|7.7%] [|in 2024|since 2021]",
     picks,
   )
-  found = headline.read(text.replace("#", sheet.units.measure), sheet) catch _ { return }
-  expect (text, found.statement.check.stated()) == (text, none)
+  size = headline.read(text.replace("#", sheet.units.measure), sheet).statement.check
+      .stated() catch _ {
+    none
+  }
+
+  expect (text, size) == (text, none)
 }
