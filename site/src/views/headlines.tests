@@ -1,7 +1,7 @@
 // Everyday headlines that are easy to misread, as they're typed into the form.
 import test_tabs { BrowserTab, css }
 import ../helpers { enter, expect_right, refusal_of, rejection, stamp, start_with }
-import ../reading/samples { two_countries, wage_growth }
+import ../reading/samples { inflation, like_years, two_countries, wage_growth }
 
 with test_tabs
 
@@ -60,4 +60,41 @@ test "in a table of growth, every starting point can be added as it is" {
   }
 
   expect tab.count(css(".claim")) == starters.size and starters.size >= 5
+}
+
+test "a rise or a fall to a figure, with no date" {
+  set_time_limit(120s)
+  tab = start_with(inflation)
+  for (text, worded) in [
+    ("Inflation falls to 2.6%", "Inflation fell to 2.6%"),
+    ("Inflation rises to 2.6%", "Inflation rose to 2.6%"),
+    ("Inflation rose to 2.6% from 2.3%", "Inflation rose from 2.3% to 2.6%"),
+  ] {
+    expect wordings_in(refusal_of(tab, text))
+      == ["{worded} between Aug 2024 and Nov 2024", "{worded} between Oct 2024 and Nov 2024"]
+  }
+
+  expect_right(tab, [
+    "Inflation rose to 2.6% between Oct 2024 and Nov 2024",
+    "Inflation fell to 2.6% between Aug 2024 and Nov 2024",
+    "Inflation rose to 2.6% in November",
+    "Inflation fell",
+  ])
+  expect stamp(tab, "Inflation fell to 2.6% between Oct 2024 and Nov 2024") == "Wrong direction"
+  expect tab.has_text(css(".heard .reason"), "It went from 2.3% in Oct 2024")
+  expect rejection(tab, "Inflation fell to 3.6%") == ["Wrong figure", "Nov 2024|2.6%"]
+}
+
+test "with no date, it's the stated period if the last step gets the same verdict" {
+  set_time_limit(120s)
+  tab = start_with(like_years)
+  for text in ["York rose to 1,961", "York doubled to 1,961"] {
+    expect_right(tab, [text])
+    expect tab.texts(css(".heard strong")) == ["{text} between 2021 and 2024"]
+  }
+
+  expect wordings_in(refusal_of(tab, "York rose 10% to 1,961")).size == 2
+  expect_right(tab, ["York rose 10% to 1,961 in 2024"])
+  enter(tab, "York in 2023", "")
+  expect wordings_in(refusal_of(tab, "York rose to 1,961")).size == 2
 }
