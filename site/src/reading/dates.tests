@@ -2,7 +2,7 @@ import ../rules/helpers { sheet_of }
 import ../rules/judge { judge }
 import ../words/sentence
 import ./headline { Heard }
-import ./samples { prices, thefts }
+import ./samples { drawn, prices, thefts }
 
 // A table of that cadence whose stated period is somewhere in and round its own.
 fn stated_within(cadence: Cadence, start: u8, length: u8) -> Sheet {
@@ -198,4 +198,60 @@ test "any change by a date starts with the stated period, unless it gives a star
 
 test "a change for each year by a date isn't read as the whole change" {
   expect heard(thefts, "York rose 60% annually by 2022") is none
+}
+
+// How a claim is read, or why it's refused.
+fn outcome(text: Str, sheet: Sheet) -> Text {
+  sentence.write(headline.read(text, sheet).statement, sheet) catch problem { problem.reason }
+}
+
+fn verdict_on(text: Str, sheet: Sheet) -> Text {
+  match judge(headline.read(text, sheet).statement, sheet) {
+    :confirmed => "confirmed"
+    :rejected(_) => "rejected"
+    :unconfirmed(_, _) => "unconfirmed"
+  }
+}
+
+test "with no date, a change to a figure is refused just if its two readings get different verdicts" (
+  figures: [u8; 5],
+  picks: List<u8>,
+  start: u8,
+) {
+  cadence = each(Cadence.yearly, Cadence.split_year, Cadence.quarterly, Cadence.monthly)
+  first = 2020 * cadence.per_year
+  rows = List.filled_by(
+    5,
+    at => "{cadence.label(first + at)},{["1", "2", "3", ""][Int(figures[at]) % 4]},1",
+  )
+  stated = Span { first: first + Int(start) % 3, last: first + 3 + Int(start) / 3 % 2 }
+  sheet = Sheet { ..sheet_of("Period,York,Hull | {rows.join(" | ")}"), stated }
+  text = drawn(
+    each(
+      "York [rose|falls|is up] [|by 1|50%] [to 2|to 3|from 1|to 2 from 3|from 1 to under 3]",
+      "York [hit|is at] [1|2|3], [up|down] [|100%|from 2]",
+    ),
+    picks,
+  )
+  [whole, step] = [stated.first, stated.last - 1].map(
+    from => outcome("{text} between {cadence.label(from)} and {cadence.label(stated.last)}", sheet)
+  )[..] else panic("there are two")
+  found = outcome(text, sheet)
+  if verdict_on(whole, sheet) == verdict_on(step, sheet) {
+    expect found == whole
+  } else {
+    expect found != whole and found.contains("“{whole}”") and found.contains("“{step}”")
+  }
+
+  for other in [
+    "doubled to 2",
+    "halved from 2",
+    "rose every {cadence.noun} to 3",
+    "grew fastest, to 3",
+    "rose 50%",
+    "fell",
+  ] {
+    expect outcome("York {other}", sheet)
+      .ends_with("between {cadence.label(stated.first)} and {cadence.label(stated.last)}")
+  }
 }

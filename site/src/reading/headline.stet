@@ -2,6 +2,7 @@
 // keeps only that reading. The reporter may file their own wording, so the words that are missed
 // here are named.
 import ../rules/heading
+import ../rules/judge { judge }
 import ../rules/period { Period }
 import ../rules/sheet { Sheet }
 import ../rules/statement {
@@ -37,6 +38,17 @@ pub fn read(text: Str, sheet: Sheet) -> Heard fails Unclear {
         and (figures_of(said).is_empty() or result.statement.check is :change(_, _, some(_)))
   }
 
+  // With no date, a rise or a fall to a figure gets only a verdict that it would get whether the
+  // whole period was meant or just its last step.
+  claim if succeeds
+      and result.statement.check is :change(_, _, _)
+      and (result.statement.first is not none or result.statement.last is not none) {
+    own_wording.read(text.trim(), sheet) == result.statement
+      or phrase.read(text, sheet) returns said
+        and (said.from is not none or said.to is not none or said.length is not none
+          or holds_either_way(result.statement, sheet))
+  }
+
   if own_wording.read(text.trim(), sheet) is some(statement) {
     return Heard { statement, unchecked: [] }
   }
@@ -67,6 +79,16 @@ pub fn read(text: Str, sheet: Sheet) -> Heard fails Unclear {
   named = unchecked.words(said, check, sheet)
   need_known_unit(said, named, sheet)
   Heard { statement, unchecked: named }
+}
+
+spec fn holds_either_way(statement: Statement, sheet: Sheet) -> Bool {
+  (given, last) = (judge(statement, sheet), sheet.stated.last)
+  statement.check is :change(span, direction, stated)
+    and (span.from, span.to) == (sheet.stated.first, last)
+    and every from in [span.from, last - 1] {
+      meant = judge(Statement { ..statement, check: :change(Interval { from, to: last }, direction, stated) }, sheet)
+      (meant == :confirmed) == (given == :confirmed) and (meant is :rejected(_)) == (given is :rejected(_))
+    }
 }
 
 spec fn carries(statement: Statement, figure: Mention) -> Bool {
