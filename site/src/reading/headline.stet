@@ -8,6 +8,7 @@ import ../rules/sheet { Sheet }
 import ../rules/statement {
   Basis, Check, Direction, Hedge, Interval, Lead, Length, Multiple, Quote, Stated, Statement,
 }
+import ../words/sentence
 import ./mention { Mention, Role }
 import ./own_wording
 import ./phrase { Part, Phrase, Unclear, unclear }
@@ -45,7 +46,9 @@ pub fn read(text: Str, sheet: Sheet) -> Heard fails Unclear {
       and (result.statement.first is not none or result.statement.last is not none) {
     own_wording.read(text.trim(), sheet) == result.statement
       or phrase.read(text, sheet) returns said
-        and (said.from is not none or said.to is not none or said.length is not none
+        and (said.from is not none
+          or said.to is not none
+          or said.length is not none
           or holds_either_way(result.statement, sheet))
   }
 
@@ -78,6 +81,10 @@ pub fn read(text: Str, sheet: Sheet) -> Heard fails Unclear {
   statement = with_figures(check, said, sheet)
   named = unchecked.words(said, check, sheet)
   need_known_unit(said, named, sheet)
+  if said.from is none and said.to is none and said.length is none {
+    need_one_verdict(statement, sheet)
+  }
+
   Heard { statement, unchecked: named }
 }
 
@@ -86,8 +93,12 @@ spec fn holds_either_way(statement: Statement, sheet: Sheet) -> Bool {
   statement.check is :change(span, direction, stated)
     and (span.from, span.to) == (sheet.stated.first, last)
     and every from in [span.from, last - 1] {
-      meant = judge(Statement { ..statement, check: :change(Interval { from, to: last }, direction, stated) }, sheet)
-      (meant == :confirmed) == (given == :confirmed) and (meant is :rejected(_)) == (given is :rejected(_))
+      meant = judge(
+        Statement { ..statement, check: :change(Interval { from, to: last }, direction, stated) },
+        sheet,
+      )
+      (meant == :confirmed) == (given == :confirmed)
+        and (meant is :rejected(_)) == (given is :rejected(_))
     }
 }
 
@@ -361,6 +372,25 @@ fn interval_of(said: Phrase, sheet: Sheet) -> Interval fails Unclear {
   }
 
   unclear("A change needs an earlier {sheet.cadence.noun} and a later one.")
+}
+
+// With no date, "falls to 2.6%" usually means the last step, but may mean the whole period.
+fn need_one_verdict(whole: Statement, sheet: Sheet) fails Unclear {
+  :change(span, direction, stated) = whole.check else return
+  if whole.first is none and whole.last is none { return }
+  step = Statement {
+    ..whole,
+    check: :change(Interval { from: span.to - 1, to: span.to }, direction, stated),
+  }
+
+  match (judge(whole, sheet), judge(step, sheet)) {
+    (:confirmed, :confirmed)
+      | (:rejected(_), :rejected(_))
+      | (:unconfirmed(_, _), :unconfirmed(_, _)) => {}
+    else => unclear(
+      "With no date, that could mean the whole period or its last {sheet.cadence.noun}, and they get different verdicts. Say “{sentence.write(whole, sheet)}” or “{sentence.write(step, sheet)}”."
+    )
+  }
 }
 
 fn need_dates(sheet: Sheet) fails Unclear {

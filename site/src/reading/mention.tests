@@ -301,7 +301,7 @@ test "where the table's own figures are that rate, it's their unit, in any claim
   )
   sheet = Sheet { ..sheet_of(two_towns), units }
   rate = each("per 100,000 people", "per 100,000", "per 100k residents")
-  for text in ["had 861", "rose from 420 to 861", "passed 800", "has the most, at 861"] {
+  for text in ["had 861", "rose since 2019 from 420 to 861", "passed 800", "has the most, at 861"] {
     expect heard_in(sheet, "York {text} {rate}") == heard_in(sheet, "York {text}")
     expect (heard_in(sheet, "York {text}") else "").ends_with("Checks out")
   }
