@@ -98,3 +98,19 @@ test "with no date, it's the stated period if the last step gets the same verdic
   enter(tab, "York in 2023", "")
   expect wordings_in(refusal_of(tab, "York rose to 1,961")).size == 2
 }
+
+test "a figure that looks like a year" {
+  set_time_limit(120s)
+  tab = start_with(like_years)
+  expect refusal_of(tab, "York rose to 1916 in 2024")
+    == "“1916” reads as a year, so it can't be checked here. If it's a figure, add a comma, as in “1,916”. Otherwise take it out."
+  for text in ["York rose to 1961 in 2024", "York rose from 1790 to 1961 in 2024"] {
+    expect refusal_of(tab, text).contains("add a comma, as in “1,961”")
+  }
+
+  expect rejection(tab, "York rose to 1,916 in 2024") == ["Wrong figure", "2024|1,961"]
+  expect_right(tab, ["York rose to 2023"])
+  expect tab.texts(css(".heard strong")) == ["York rose between 2022 and 2023"]
+  expect stamp(tab, "York rose by 1900 in 2024") == "Not so"
+  expect tab.texts(css(".heard strong")) == ["York rose by 1,900 between 2023 and 2024"]
+}
