@@ -1,0 +1,45 @@
+import ../rules/helpers { sheet_of }
+import ../rules/period { Cadence }
+import ../words/sentence
+import ./headline
+import ./samples { drawn, like_years }
+
+// Claims with a place for a figure or a size.
+const frames = "[rose to #|rose 10% to #|rose from # to 1,961|rose from 1,790 to #|rose by #|rose #|doubled to #|fell to nearly #|had #|hit #, up 10%|passed #|hit a record #|hit a record high of #|has the most, with #|rose every year, to #|grew fastest, to #|rose (#)]"
+
+test "a number that looks like a year is in the claim that's tested, or the claim is refused" (
+  picks: List<u8>,
+  offset: u16,
+) {
+  sheet = sheet_of(like_years)
+  year = each(1600 + Int(offset) % 600, 2021 + Int(offset) % 4)
+  date = each("in 2024", "this year", "between 2022 and 2024", "since 2022", "by 2023", "2022-2024")
+  said = drawn(frames, picks).replace("#", "{year}")
+  for text in ["York {said} {date}", "{date}, York {said}"] {
+    statement = headline.read(text, sheet).statement catch _ { continue }
+
+    // A record's wording leaves out the year that it looks back to.
+    back_to = if statement.check is :record(at, :last(length), _) { "{at - length}" } else { "" }
+    tested = "{sentence.write(statement, sheet)} {back_to}"
+
+    // Where it's also one of the dates, it has to be there twice.
+    expect (text, times_in(tested, year) >= times_in(text, year)) == (text, true)
+  }
+}
+
+fn times_in(text: Str, number: Int) -> Int {
+  text.replace(",", "").split_text("{number}").list().size - 1
+}
+
+test "a date that plays no part gets a claim refused, at any cadence" (picks: List<u8>) {
+  cadence = each(Cadence.yearly, Cadence.split_year, Cadence.quarterly, Cadence.monthly)
+  [first, second, last] = [2020, 2022, 2024].map(year => cadence.label(year * cadence.per_year))[..]
+    else panic("there are three")
+  sheet = sheet_of("Period,York,Hull | {first},1,1 | {last},2,1")
+  text = drawn(
+    "York [rose|doubled|had 2|has the most|grew fastest|hit a record high] [in {second} and|in {second}, in|for {first} to {second} in] {last}",
+    picks,
+  )
+  wording = sentence.write(headline.read(text, sheet).statement, sheet) catch _ { "refused" }
+  expect (text, wording) == (text, "refused")
+}
