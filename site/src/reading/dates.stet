@@ -4,6 +4,7 @@ import ../rules/sheet { Sheet }
 import ./phrase { Meaning, Part, Phrase, Unclear, unclear }
 import ./size
 import ./terms { is_one_of }
+import ./years
 
 const date_leads =
   "in since from between and to on during for of until through throughout before after"
@@ -28,6 +29,9 @@ pub fn take_period(edit said: Phrase, at: Int, sheet: Sheet) -> Int? fails Uncle
     and not said.typed[at + count..].any(word => has_digit(word))
   if span.first == span.last and is_baseline(said, at, at + count) and not is_the_end {
     note_time(edit said, :from(span.first), at, count)
+  } else if said.to is not none and span.first == span.last and years.is_in_a_name(said, at) {
+    // "In 2024, at 2015 prices" still ends in 2024.
+    said.parts.push(Part { meaning: :to(span.last), start: at, end: at + count })
   } else {
     said.is_range =
       span.first < span.last or said.from is not none and before is "and" | "to" | "until"

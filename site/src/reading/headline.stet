@@ -16,6 +16,7 @@ import ./size { Quantity }
 import ./terms { falling, high, is_one_of, low, rising }
 import ./unchecked
 import ./untested
+import ./years
 
 // `unchecked` are the words that played no part in the statement.
 pub data Heard { statement: Statement, unchecked: List<Text> }
@@ -71,6 +72,7 @@ pub fn read(text: Str, sheet: Sheet) -> Heard fails Unclear {
     unclear("Say since when, with a date that's written as the table's are.")
   }
 
+  years.need_one_for_each_end(said, sheet)
   check = check_of(said, sheet)
   if is_per_person(said) and check is not :rank(_, _, _) { unclear(mention.no_rate_here) }
 
@@ -79,6 +81,7 @@ pub fn read(text: Str, sheet: Sheet) -> Heard fails Unclear {
   }
 
   statement = with_figures(check, said, sheet)
+  years.need_all_used(said, check, sheet)
   named = unchecked.words(said, check, sheet)
   need_known_unit(said, named, sheet)
   if said.from is none and said.to is none and said.length is none {
@@ -227,6 +230,7 @@ fn check_of(said: Phrase, sheet: Sheet) -> Check fails Unclear {
   }
 
   if movement is none and not said.mentions.is_empty() { return level_of(said, sheet) }
+  if movement is none { years.need_none_quoted(said, sheet) }
   direction = movement else unclear(
     "Try a word such as doubled, rose, fell, fastest, highest or record, or a figure, as in “had 2,020”."
   )

@@ -22,6 +22,8 @@ const topping = "topped tops topping"
 
 const passing = "passed passes passing surpassed surpasses surpassing"
 
+pub const figure_verbs = "{terms.being} {topping} {passing}"
+
 fn role_of(lead: Str) -> Role {
   match lead {
     "from" => :first
@@ -221,7 +223,7 @@ fn lead_of(said: Phrase, start: Int) -> Int? {
     "below" => is_one_of(said.before_any(at, "back"), falling)
     "to" => not is_a_hedge_with_to(said, at)
     // So are "the rise was 71" and "grew at 6%".
-    else => is_one_of(lead, "{terms.being} {topping} {passing}")
+    else => is_one_of(lead, figure_verbs)
       and not said.clause_before(at).any(word => is_one_of(word, changes))
       and not (lead == "at" and is_a_verb_of_change(said.clause_before(at).last() else ""))
   }

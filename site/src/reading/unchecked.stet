@@ -6,7 +6,7 @@ import ../rules/statement { Check, Hedge, Lead }
 import ./phrase { Meaning, Phrase }
 import ./terms
 
-const filler = "the a an its their it they this that what has have had is are was were be been in on at of to by for with from since between during within than and as now there hit hits reached saw see sees seen ranked ranks level levels number numbers"
+pub const filler = "the a an its their it they this that what has have had is are was were be been in on at of to by for with from since between during within than and as now there hit hits reached saw see sees seen ranked ranks level levels number numbers"
 
 // Words that are next to each other are named together.
 pub fn words(said: Phrase, check: Check, sheet: Sheet) -> List<Text> {
@@ -76,7 +76,7 @@ fn shared(lead: Lead) -> Str {
   if lead.is_joint { terms.joint } else { "" }
 }
 
-fn is_tested(meaning: Meaning, check: Check, sheet: Sheet) -> Bool {
+pub fn is_tested(meaning: Meaning, check: Check, sheet: Sheet) -> Bool {
   (from, to) = periods_of(check)
   match meaning {
     :from(period) => period == from or check is :record(_, _, _) and period - 1 == from

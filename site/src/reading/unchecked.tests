@@ -42,19 +42,18 @@ test "any other word is named, wherever it's put, and changes nothing" (picks: L
   expect Set.of(found.unchecked.join(" ").words().map(word => Text(word))) == added
 }
 
-test "of any years that are typed, each is in the reading or is named" (picks: List<(u8, u8)>) {
+test "of any years that are typed, each is in the reading" (picks: List<(u8, u8)>) {
   sheet = sheet_of(thefts)
   dates = picks.first_items(4)
     .map(((lead, year)) => (["in", "since", "and", "to"][Int(lead) % 4], 2019 + Int(year) % 6))
   text = "York {each("rose", "doubled", "grew fastest", "fell every year")} "
     + dates.map(((lead, year)) => "{lead} {year}").join(" ")
   found = headline.read(text, sheet) catch _ { return }
-  told = "{sentence.write(found.statement, sheet)} {found.unchecked.join(" ")}"
+  told = sentence.write(found.statement, sheet)
   expect dates.all(((_, year)) => told.contains("{year}"))
 }
 
 test named {
-  "York rose in 2020 and 2022"                    => ["2020"]
   "York rose in five years since 2020"            => ["five years"]
   "York rose year on year since 2019"             => ["year on year"]
   "York rose in November 2022"                    => ["november"]

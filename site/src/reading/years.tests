@@ -43,3 +43,34 @@ test "a date that plays no part gets a claim refused, at any cadence" (picks: Li
   wording = sentence.write(headline.read(text, sheet).statement, sheet) catch _ { "refused" }
   expect (text, wording) == (text, "refused")
 }
+
+// How a claim is read under these units and the words that are named, or the number that it's
+// refused for.
+fn heard(label: Str, text: Str) -> Text {
+  var sheet = sheet_of(like_years.replace("Hull", "Class of 2020"))
+  sheet.units.label = label
+  found = headline.read(text, sheet) catch problem { return problem.reason.cut_text(", so").0 }
+  ([sentence.write(found.statement, sheet)] + found.unchecked).join(" | ")
+}
+
+test heard {
+  "", "In 2024 York rose to 1916"                       => "“1916” reads as a year"
+  "", "York rose to 2024 in 2024"                       => "“2024” reads as a year"
+  "", "York rose from 1790 in 2023 to 1,961 in 2024"    => "“1790” reads as a year"
+  "", "York hit 1961"                                   => "“1961” reads as a year"
+  "", "York passed 1800 in 2024"                        => "“1800” reads as a year"
+  "", "York rose in 2022 and 2024"                      => "“2022” reads as a year"
+  "", "York rose 2019-20"                               => "“2019-20” reads as a year"
+  "", "In 2024 York rose between 2023 and 2024"         => "York rose between 2023 and 2024"
+  "", "York rose after the 1990s"                       => "York rose between 2021 and 2024 | after | 1990s"
+  "", "Class of 2020 rose in 2024"                      => "Class of 2020 rose between 2023 and 2024"
+  "2015 prices", "York rose in 2024 at 2015 prices"     => "York rose between 2023 and 2024"
+  "£m, 2015 prices", "York rose in 2024 at 2015 prices" => "York rose between 2023 and 2024 | 2015"
+  "£m, 2015 prices", "At 2015 prices York rose to 2023" => "York rose between 2022 and 2023 | 2015"
+  "2015 prices", "York rose to 2015 in 2024"            => "“2015” reads as a year"
+}
+
+test "where a year can't be a date, it's a figure with no comma" {
+  sheet = sheet_of(each("Month,York | Oct 2024,1790 | Nov 2024,1961", "Town,Thefts | York,1961"))
+  expect headline.read("York had 1961", sheet).statement.check is :level(_, _)
+}

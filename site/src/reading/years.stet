@@ -1,0 +1,85 @@
+// A figure such as 1916 reads as a year. Unless it's then one of the claim's dates, it would go
+// untested, so the claim is refused.
+import ../rules/period { Cadence }
+import ../rules/sheet { Sheet }
+import ../rules/statement { Check }
+import ./mention
+import ./phrase { Phrase, Unclear, unclear }
+import ./terms { is_one_of }
+import ./unchecked
+
+pub fn need_all_used(said: Phrase, check: Check, sheet: Sheet) fails Unclear {
+  if not sheet.is_dated() { return }
+  for at, word in said.typed {
+    if Cadence.all.all(cadence => cadence.read_span(word) is none) { continue }
+    parts = said.parts.filter(part => part.start <= at < part.end)
+    is_used =
+      not parts.is_empty() and parts.all(part => unchecked.is_tested(part.meaning, check, sheet))
+    if is_used or is_the_tables(said, at) { continue }
+
+    // In "from 1790 in 2023 to 1,961 in 2024", the year that's left over isn't the one to mend.
+    figure = said.parts
+      .map(part => part.end - 1)
+      .first_where(
+        other => may_be_a_figure(said, other, sheet)
+          and not sheet.extent().has(Cadence.yearly.read(said.word(other)) else 0)
+      )
+    ask_for_comma(said.word(figure else at))
+  }
+}
+
+// A claim has one start and one end. Of two, one may be a figure even if they're the same, as in
+// "rose to 2024 in 2024".
+pub fn need_one_for_each_end(said: Phrase, sheet: Sheet) fails Unclear {
+  dates = said.parts.filter(part => not is_the_tables(said, part.end - 1))
+  starts = dates.filter(part => part.meaning is :from(_))
+  ends = dates.filter(part => part.meaning is :to(_))
+  for part in [starts, ends].filter(rivals => rivals.size > 1).flat_map(rivals => rivals) {
+    if may_be_a_figure(said, part.end - 1, sheet) { ask_for_comma(said.word(part.end - 1)) }
+  }
+}
+
+// For a claim that says nothing else, as "York hit 1961" doesn't.
+pub fn need_none_quoted(said: Phrase, sheet: Sheet) fails Unclear {
+  for at, word in said.typed {
+    if may_be_a_figure(said, at, sheet) and is_one_of(said.lead(at), mention.figure_verbs) {
+      ask_for_comma(word)
+    }
+  }
+}
+
+// Whether it's beside the word that it's beside in the series' name, the measure or the units, as
+// in "at 2015 prices".
+pub fn is_in_a_name(said: Phrase, at: Int) -> Bool {
+  any place in 0..said.table_words.size {
+    said.table_words[place] == said.word(at) and [-1, 1].any(side => {
+      beside = said.word(at + side)
+      said.table_words.get(place + side) == beside and not is_one_of(beside, unchecked.filler)
+    })
+  }
+}
+
+// Under the units "2015 prices", the year in "rose to 2015" is still the reporter's.
+fn is_the_tables(said: Phrase, at: Int) -> Bool {
+  is_in_a_name(said, at) or said.describes_table(said.word(at)) and not could_be_quoted(said, at)
+}
+
+fn may_be_a_figure(said: Phrase, at: Int, sheet: Sheet) -> Bool {
+  sheet.cadence == :yearly
+    and sheet.cadence.read(said.word(at)) is not none
+    and could_be_quoted(said, at)
+}
+
+fn could_be_quoted(said: Phrase, at: Int) -> Bool {
+  at > 0 and not is_one_of(said.before(at), "in since between and during the its their")
+}
+
+fn ask_for_comma(word: Str) -> never fails Unclear {
+  year = word.bytes
+      .chunks_by(byte => byte.is_digit())
+      .first_where(run => run.size == 4 and run[0].is_digit())
+    else panic("a year has four digits")
+  unclear(
+    "“{word}” reads as a year, so it can't be checked here. If it's a figure, add a comma, as in “{year.utf8_lossy().with_commas()}”. Otherwise take it out."
+  )
+}
