@@ -115,6 +115,9 @@ These kinds aren't tested. They get no verdict and can't be added, and the page 
 | A count of digits | "double-digit growth" |
 | A place that's neither first nor last | "second highest" |
 | A figure that fits none of the [forms](#figures) | "was above 800", "slumped to 861", "rose to 410 per 100,000" |
+| A claim about [growth figures](#tables-of-growth) that doesn't say "growth" | "wages fell", "UK grew fastest" |
+| A change to a figure whose verdict depends on a [date that it doesn't give](#a-change-to-a-figure-with-no-date) | "falls to 2.6%", in a month when it rose |
+| A [year](#numbers-that-look-like-years) that's neither a date nor tested | "rose to 1916 in 2024", "rose in 2020 and 2022" |
 
 ## Words that aren't checked
 
@@ -144,7 +147,7 @@ The limit is that the page goes by keywords, and doesn't know what the other wor
 - A size or a figure with more than four decimal places is refused, since it couldn't be tested to the last. Basis points count as points, so "50.0 basis points" is 0.500.
 - A size that could be on either scale, such as "2% points to a slump" or "2% (in percentage points)", is refused.
 - The tenth that "nearly" and "roughly" allow is a tenth of the change, so 100 has nearly tripled at 280.
-- A claim with no dates covers the stated period, or its end.
+- A claim with no dates covers the stated period, or its end. A rise or a fall [to a figure](#a-change-to-a-figure-with-no-date) may be refused instead.
 - A change "by" a date, with no start given, runs from the start of the stated period. "By last year" is by its end.
 - In a table of months, a month with no year is the latest such month in the stated period, and is refused if there's none.
 - "This year", "this quarter" or "this month" is the last one of the stated period, as if its date had been typed. It's refused in a table that goes by another unit, and named as not checked in one with no dates.
@@ -176,7 +179,7 @@ The limit is that the page goes by keywords, and doesn't know what the other wor
 
 - A claim is rejected if any part is contradicted, even if another is unconfirmed. The verdict says which parts failed, and shows their figures. Where only a figure is wrong, the page offers the claim with the right one.
 - A figure with "%" is refused unless the table is of percentages. A half rounds away from zero, so -2.5 is -3.
-- A number that could be a figure is a size only where its words say so, as in "rose 71", "by 71", "a rise of 71" or "71 higher". "Rose, totalling 71" and "rose (71)" are refused.
+- A number that could be a figure is a size only where its words say so, as in "rose 71", "by 71", "a rise of 71" or "71 higher". "Rose, totalling 71", "rose (71)" and "a higher rate of 6%" are refused.
 - A date just after a "from" figure is that figure's, so "rose to 861 from 720 in 2022" starts in 2022. If it's the only date and ends the stated period, it's where the change ends. A record or a ranking has no "from" figure.
 - A figure alone, or a line crossed, is for one period. With "since" or a stretch of time it's refused, and so is "passed 800 by 2024". "Rose to a record 861" is a record high, and "fell to a record 3%" a low.
 - A rate can stand alone or be in a ranking, and is refused in any other claim. It can be for up to a million people. Where the units or the heading say that the figures are that rate, it's their unit. If they say another rate, or the figures aren't totals, it's unconfirmed.
@@ -184,10 +187,45 @@ The limit is that the page goes by keywords, and doesn't know what the other wor
 - A round number is converted to the table's thousands, millions or billions, if its units, the series' heading or what's measured say so, in that order. A rate is worked out from the figure in full. A number that's written out in full isn't converted. "Per million" and "Thousand Oaks" don't count, and "5m" is meters where the units, or a heading in brackets, say "m" or meters.
 - A figure gets the same caution about rounding as a size. The rough chart labels it with the table's own number.
 
-There are two limits:
+A claim with a figure that fits none of these forms is refused.
 
-- **A number that reads as a year is a date.** So in a table of years, "York rose to 2020" ends in 2020, and "rose to 2000 in 2024" names "2000" as not checked. A comma, as in "2,020", makes it a figure. In a table of months or quarters, "from" or "to" one of its years is refused.
-- **A claim with a figure that fits none of these forms is refused.**
+### A change to a figure, with no date
+
+"Falls to 2.6%" may mean the last step of the stated period, or all of it. So a rise or a fall that has a "to" or "from" figure, and no date or stretch of time, is judged both ways. If both are confirmed, both rejected or both unconfirmed, it's read as the whole period. Otherwise it's refused, with both wordings to choose from. "Hit 2.6%, up from 2.3%" and "is down at 2.6%" count as such claims.
+
+The limits:
+
+- Multiples, streaks, lines crossed, "fastest" and claims with no figure aren't covered. So "Inflation fell" and "fell 1.4 points" check out over the whole period, even in a month when it rose.
+- No other stretch is tried. Where the two agree, the reason and the rows are the whole period's.
+- A date that the page doesn't read, such as "in November" in a table of years, counts as no date.
+
+### Numbers that look like years
+
+In a table of years, a number from 1600 to 2199 with no comma reads as a year, unless it's a size such as "by 1900". In any table with dates, a claim is refused if it has a year that's neither one of its dates nor tested. The page says to add a comma if it's a figure, and otherwise to take it out. A year that's given twice is refused too where one may be a figure, as in "rose to 2024 in 2024".
+
+The limits:
+
+- A year that can be the claim's date is taken as that. So "York rose to 2023" ends in 2023, and "rose to 1961" ends in 1961 and has missing figures. Only "2,023" or "1,961" is a figure.
+- A year that's part of the series' name, the units or what's measured doesn't count. It's taken as such beside the word that it's beside there, as in "at 2015 prices", or where no figure could be, as in "the 2015 survey". So "rose to 2015 in 2024" is refused whatever the units are.
+- In a table of months or quarters, such a number is a figure, but "from" or "to" one of the table's own years is refused.
+
+## Tables of growth
+
+A series' figures are growth if the table is of percentages, and the series' heading or what's measured has the word "growth". In a claim about that series, "growth" names the figures and never means a rise. So "growth was 5.4%", "growth fell", "record growth" and "the highest growth" are about the figures as they stand. A claim that doesn't say "growth" is refused, with a wording to try. So is "the fastest growth", though "growth rose fastest" compares the changes in it.
+
+The limits:
+
+- It goes by that one word, in those two places. A heading such as "Change (%)" or "Inflation" isn't covered, and nor is "growth" in the units or in a table's corner, or a table that isn't marked as percentages.
+- A claim only has to say "growth" somewhere. "Wages fell despite growth" is read as a fall in the figures, as the sentence after "Read as" shows.
+- A claim that's already in a request or a link keeps its meaning, its verdict and its approval. This rule, like the two above it, applies only as a claim is typed.
+
+## Naming a series
+
+A claim can leave off the "%" or the bracketed words that end a heading, so "Men" names "Men (%)", and "Sales" or "Sales (real)" names "Sales (real) (%)". The page's own wording keeps the full heading.
+
+- A heading that's typed in full wins over any short name. It isn't counted as typed where it's only part of a longer name, as "York" is in "New York", or is an unranked Total, All, Overall or Average, as in "York has the most in total".
+- A short name that could be two series is refused, naming both.
+- A short name that's made of a claim's own words, such as "Low" or "Over 65", has to come before the rest of them. So "Low hit a record high" is about "Low (°C)" and not "High (°C)".
 
 ## The code
 
