@@ -172,3 +172,18 @@ test "every sentence that the page writes reads back as the same claim" (choices
     }
   }
 }
+
+test "a heading that ends in 's names its series" {
+  expect heard_in("Year,Men's,Women's | 2023,1,2 | 2024,3,4", "Men's rose")
+    == "Men's rose between 2023 and 2024"
+}
+
+test "a heading that's typed in full names its series, wherever it is in a claim" {
+  headings = [
+    "St John", "St John's", "St. Mary’s", "Men's (%)", "Sales (real)", "Sales real", "A&E", "Köln",
+  ]
+  sheet = sheet_of("Year,{headings.join(",")} | 2023{",1%".repeat(8)} | 2024{",2%".repeat(8)}")
+  name = each(headings)
+  text = each("# rose", "It rose in #", "In #, it rose", "Up again: #.").replace("#", name)
+  expect read(text, sheet).statement.series == name
+}
