@@ -169,7 +169,7 @@ pub fn Phrase.with_units(self, part: Part, sheet: Sheet) -> [Text] {
 
 fn pick_apart(text: Str, sheet: Sheet) -> Phrase fails Unclear {
   var rest = with_pauses(text)
-  series = take_series(edit rest, sheet)
+  series = take_series(edit rest, text, sheet)
 
   // A measure such as "falls in hospital", or a unit such as "cases per month", has words that
   // would be taken for the claim.
@@ -233,7 +233,6 @@ const pause = "\t"
 fn with_pauses(text: Str) -> Text {
   var plain = text_search.fold(with_breaks(text))
     .replace("’", "'")
-    .replace("'s ", " ")
     .replace("per cent", "percent")
     .replace("per-cent", "percent")
     .replace("%age", " percentage")
@@ -248,6 +247,7 @@ fn with_pauses(text: Str) -> Text {
   }
 
   for mark in ["\"", "“", "”"] { plain = plain.replace(mark, " ") }
+  plain = plain.replace("'s ", " ")
   " {plain.split_text(pause).map(split_words).filter(clause => clause != "").join(pause)} "
 }
 
@@ -277,10 +277,13 @@ fn with_breaks(text: Str) -> Text {
     + last
 }
 
-// The longest names go first, so that "New York" isn't taken for "York".
-fn take_series(edit rest: Text, sheet: Sheet) -> Text fails Unclear {
+// The longest names go first, so that "New York" isn't taken for "York". Of two with the same words,
+// such as "St John" and "St John's", it's the one that's in the `text` as it was typed.
+fn take_series(edit rest: Text, text: Str, sheet: Sheet) -> Text fails Unclear {
+  (plain, typed) = (rest.replace(pause, " "), text.lower_ascii())
+  found = sheet.series.keys().filter(name => plain.contains(spaced(name)))
   var named = List<Text>()
-  for name in sheet.series.keys().sorted_by(name => -name.size) {
+  for name in found.sorted_by(name => (-spaced(name).size, not typed.contains(name.lower_ascii()), -name.size)) {
     if take_name(edit rest, name, sheet) { named.push(name) }
   }
 
