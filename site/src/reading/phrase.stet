@@ -4,10 +4,10 @@ import ../rules/heading
 import ../rules/period { Cadence, Period }
 import ../rules/sheet { Sheet }
 import ../rules/statement { Hedge, Magnitude, Scale }
-import ../words/figures { listed }
 import ./dates
 import ./growth
 import ./mention { Mention }
+import ./names
 import ./size { Quantity }
 import ./terms { is_one_of }
 
@@ -169,7 +169,7 @@ pub fn Phrase.with_units(self, part: Part, sheet: Sheet) -> [Text] {
 
 fn pick_apart(text: Str, sheet: Sheet) -> Phrase fails Unclear {
   var rest = with_pauses(text)
-  series = take_series(edit rest, text, sheet)
+  series = names.take_series(edit rest, text, sheet)
 
   // A measure such as "falls in hospital", or a unit such as "cases per month", has words that
   // would be taken for the claim.
@@ -224,11 +224,11 @@ fn label_magnitude(sheet: Sheet) -> Magnitude? { Magnitude.from_name(sheet.units
 fn words_of(text: Str) -> List<Text> { text.words().map(word => Text(word)) }
 
 // Folds the text, and leaves one space round each word, so that whole words can be searched for.
-fn spaced(text: Str) -> Text { with_pauses(text).replace(pause, " ") }
+pub fn spaced(text: Str) -> Text { with_pauses(text).replace(pause, " ") }
 
 // It takes the place of the space between two words that had punctuation between them. That's all
 // that tells "was 861, up on 2023" from "was 71 up on 2023".
-const pause = "\t"
+pub const pause = "\t"
 
 fn with_pauses(text: Str) -> Text {
   var plain = text_search.fold(with_breaks(text))
@@ -277,36 +277,9 @@ fn with_breaks(text: Str) -> Text {
     + last
 }
 
-// The longest names go first, so that "New York" isn't taken for "York". Of two with the same words,
-// such as "St John" and "St John's", it's the one that's in the `text` as it was typed.
-fn take_series(edit rest: Text, text: Str, sheet: Sheet) -> Text fails Unclear {
-  (plain, typed) = (rest.replace(pause, " "), text.lower_ascii())
-  found = sheet.series.keys().filter(name => plain.contains(spaced(name)))
-  var named = List<Text>()
-  for name in found.sorted_by(name => (-spaced(name).size, not typed.contains(name.lower_ascii()), -name.size)) {
-    if take_name(edit rest, name, sheet) { named.push(name) }
-  }
-
-  // "York has the most in total" isn't about the column called Total.
-  if named.size > 1 and named.count(name => sheet.series[name].is_ranked) == 1 {
-    for name in named {
-      if not sheet.series[name].is_ranked { rest.add(spaced(name)) }
-    }
-
-    named.retain(name => sheet.series[name].is_ranked)
-  }
-
-  if named.size > 1 {
-    unclear("That names {listed(named)}. Make a claim about one of them.")
-  }
-
-  if sheet.series.size == 1 { return sheet.series.keys()[0] }
-  named.first() else unclear("Say who it's about. The table has {listed(sheet.series.keys())}.")
-}
-
 // Takes a name out of the text, if it's there. A column called Percent isn't meant in "up 2
 // percent".
-fn take_name(edit rest: Text, name: Str, sheet: Sheet) -> ignorable Bool fails Unclear {
+pub fn take_name(edit rest: Text, name: Str, sheet: Sheet) -> ignorable Bool fails Unclear {
   (written, plain) = (spaced(name), rest.replace(pause, " "))
   (head, some(_)) = plain.cut_text(written) else return false
   words = words_of(written)

@@ -114,3 +114,26 @@ test "a figure that looks like a year" {
   expect stamp(tab, "York rose by 1900 in 2024") == "Not so"
   expect tab.texts(css(".heard strong")) == ["York rose by 1,900 between 2023 and 2024"]
 }
+
+test "a heading without its unit" {
+  set_time_limit(120s)
+  tab = start_with("Year,Men (%),Women (%)\n2023,5.5,3.1\n2024,6.1,3.2")
+  expect_right(tab, ["Women rose in 2024", "Men hit 6.1%"])
+  expect tab.texts(css(".heard strong")) == ["Men (%) stood at 6.1% in 2024"]
+  expect rejection(tab, "Women hit 6.1%") == ["Wrong figure", "2024|3.2%"]
+
+  towns = start_with("Year,York (thousands),Hull (thousands)\n2023,5520,310\n2024,6140,320")
+  expect_right(towns, ["York hit 6.1m"])
+}
+
+test "a short name that could be two series, and a full one that wins" {
+  set_time_limit(120s)
+  table = "Year,Sales (cash),Sales (real)\n2023,100,100\n2024,110,104"
+  expect refusal_of(start_with(table), "Sales rose 10% in 2024")
+    .contains("Sales (cash) and Sales (real)")
+
+  tab = start_with(table.replace(" (cash)", ""))
+  expect_right(tab, ["Sales rose 10% in 2024"])
+  expect rejection(tab, "Sales (real) rose 10% in 2024", width: 4)
+    == ["Not so", "Sales (real)|100|104|+4%"]
+}
