@@ -73,7 +73,11 @@ pub fn read(text: Str, sheet: Sheet) -> Heard fails Unclear {
   }
 
   years.need_one_for_each_end(said, sheet)
-  check = check_of(said, sheet)
+  check = check_of(said, sheet) catch problem {
+    years.need_no_likely_figure(said, sheet)
+    fail problem
+  }
+
   if is_per_person(said) and check is not :rank(_, _, _) { unclear(mention.no_rate_here) }
 
   if not figures_of(said).is_empty() and check is not :change(_, _, _) {
@@ -230,7 +234,6 @@ fn check_of(said: Phrase, sheet: Sheet) -> Check fails Unclear {
   }
 
   if movement is none and not said.mentions.is_empty() { return level_of(said, sheet) }
-  if movement is none { years.need_none_quoted(said, sheet) }
   direction = movement else unclear(
     "Try a word such as doubled, rose, fell, fastest, highest or record, or a figure, as in “had 2,020”."
   )

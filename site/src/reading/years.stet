@@ -18,13 +18,7 @@ pub fn need_all_used(said: Phrase, check: Check, sheet: Sheet) fails Unclear {
     if is_used or is_the_tables(said, at) { continue }
 
     // In "from 1790 in 2023 to 1,961 in 2024", the year that's left over isn't the one to mend.
-    figure = said.parts
-      .map(part => part.end - 1)
-      .first_where(
-        other => may_be_a_figure(said, other, sheet)
-          and not sheet.extent().has(Cadence.yearly.read(said.word(other)) else 0)
-      )
-    ask_for_comma(said.word(figure else at))
+    ask_for_comma(said.word(likely_figure(said, sheet) else at))
   }
 }
 
@@ -39,13 +33,19 @@ pub fn need_one_for_each_end(said: Phrase, sheet: Sheet) fails Unclear {
   }
 }
 
-// For a claim that says nothing else, as "York hit 1961" doesn't.
-pub fn need_none_quoted(said: Phrase, sheet: Sheet) fails Unclear {
-  for at, word in said.typed {
-    if may_be_a_figure(said, at, sheet) and is_one_of(said.lead(at), mention.figure_verbs) {
-      ask_for_comma(word)
-    }
-  }
+// For a claim that can't be read. A figure that was taken for its date may be why, as in "hit 1961"
+// and "doubled to 1961 since 2021".
+pub fn need_no_likely_figure(said: Phrase, sheet: Sheet) fails Unclear {
+  if likely_figure(said, sheet) is some(at) { ask_for_comma(said.word(at)) }
+}
+
+// A date that's after a verb such as "hit", or that the table doesn't have.
+fn likely_figure(said: Phrase, sheet: Sheet) -> Int? {
+  said.parts.filter(part => part.meaning is :from(_) | :to(_)).map(part => part.end - 1).first_where(at => {
+    year = Cadence.yearly.read(said.word(at)) else return false
+    may_be_a_figure(said, at, sheet) and not is_the_tables(said, at)
+      and (is_one_of(said.lead(at), mention.figure_verbs) or not sheet.extent().has(year))
+  })
 }
 
 // Whether it's beside the word that it's beside in the series' name, the measure or the units, as
