@@ -72,15 +72,48 @@ const before_figures = """
   "base":\{"spot":\{"figure":["Trips (millions)",2023]},"amount":4.0000}},"others":[]}}}],"next_id":3}
   """
 
-test "sizes that were saved before round numbers keep their wording, verdicts and approvals" {
-  request = from_fragment(prefix + codec.base64_url(before_figures)) else panic("it opens")
-  told = request.claims.map(entry => {
+// Each claim's wording and verdict, and whether it's approved.
+fn claims_in(saved: Str) -> List<(Text, Text, Bool)> {
+  request = from_fragment(prefix + codec.base64_url(saved)) else panic("it opens")
+  request.claims.map(entry => {
     found = finding.find(entry.statement, request.sheet)
     (found.sentence, found.label, request.is_approved(entry))
   })
+}
 
-  expect told == [
+test "sizes that were saved before round numbers keep their wording, verdicts and approvals" {
+  expect claims_in(before_figures) == [
     ("Trips (millions) rose by 1,500,000 between 2023 and 2024", "Not so", false),
     ("Trips (millions) rose by 1.5 between 2023 and 2024", "Checks out", true),
+  ]
+}
+
+// The release before the rules on growth and undated figures wrote this, for "Wages fell to 5.4%"
+// and "Wages grew 5.4% in 2024". Both would now be refused.
+const before_growth = """
+  \{"sheet":\{"cadence":"yearly","series":\{"Wage growth (%)":\{"cells":
+  [[2022,\{"number":6.0000}],[2023,\{"number":4.0000}],[2024,\{"number":5.4000}]],
+  "population":\{"other":""},"is_ranked":true}},
+  "covered":\{"first":2022,"last":2024},"stated":\{"first":2022,"last":2024},
+  "units":\{"measure":"Wage growth (%)","label":"%","kind":"percentage"},
+  "pasted_units":\{"measure":"Wage growth (%)","label":"%","kind":"percentage"},
+  "left_out":[],"has_decimal_commas":false},
+  "claims":[\{"id":1,"statement":\{"series":"Wage growth (%)",
+  "check":\{"change":[\{"from":2022,"to":2024},"down",null]},"last":
+  \{"number":\{"amount":5.4000,"min_decimals":0,"magnitude":"ones"},"bound":\{"hedged":"plain"}}},
+  "approval":\{"given":\{"units":\{"measure":"Wage growth (%)","label":"%","kind":"percentage"},
+  "subject":\{"figure":\{"spot":\{"figure":["Wage growth (%)",2024]},"amount":5.4000},
+  "base":\{"spot":\{"figure":["Wage growth (%)",2022]},"amount":6.0000}},"others":[],"last":\{"quote":
+  \{"number":\{"amount":5.4000,"min_decimals":0,"magnitude":"ones"},"bound":\{"hedged":"plain"}},
+  "entry":\{"figure":\{"spot":\{"figure":["Wage growth (%)",2024]},"amount":5.4000}}}}}},
+  \{"id":2,"statement":\{"series":"Wage growth (%)","check":\{"change":[\{"from":2023,"to":2024},"up",
+  \{"hedge":"plain","amount":5.4000,"scale":"percent","min_decimals":0,"magnitude":"ones"}]}},
+  "approval":"pending"}],"next_id":3}
+  """
+
+test "claims that would now be refused as they were typed keep their verdicts and approvals" {
+  expect claims_in(before_growth) == [
+    ("Wage growth (%) fell to 5.4% between 2022 and 2024", "Checks out", true),
+    ("Wage growth (%) rose 5.4% between 2023 and 2024", "Not so", false),
   ]
 }
