@@ -41,11 +41,14 @@ pub fn need_no_likely_figure(said: Phrase, sheet: Sheet) fails Unclear {
 
 // A date that's after a verb such as "hit", or that the table doesn't have.
 fn likely_figure(said: Phrase, sheet: Sheet) -> Int? {
-  said.parts.filter(part => part.meaning is :from(_) | :to(_)).map(part => part.end - 1).first_where(at => {
-    year = Cadence.yearly.read(said.word(at)) else return false
-    may_be_a_figure(said, at, sheet) and not is_the_tables(said, at)
-      and (is_one_of(said.lead(at), mention.figure_verbs) or not sheet.extent().has(year))
-  })
+  for part in said.parts {
+    at = part.end - 1
+    (:from(year) | :to(year)) = part.meaning else continue
+    if not may_be_a_figure(said, at, sheet) or is_the_tables(said, at) { continue }
+    if is_one_of(said.lead(at), mention.figure_verbs) or not sheet.extent().has(year) { return at }
+  }
+
+  none
 }
 
 // Whether it's beside the word that it's beside in the series' name, the measure or the units, as

@@ -54,9 +54,9 @@ fn heard(label: Str, text: Str) -> Text {
 }
 
 test heard {
-  "", "York doubled to 1961 since 2021" => "“1961” reads as a year"
-  "", "York fell from 1961 to 1790" => "“1961” reads as a year"
-  "", "York rose from 2024 to 2021" => "A change needs an earlier year and a later one."
+  "", "York doubled to 1961 since 2021"                 => "“1961” reads as a year"
+  "", "York fell from 1961 to 1790"                     => "“1961” reads as a year"
+  "", "York rose from 2024 to 2021"                     => "A change needs an earlier year and a later one."
   "", "In 2024 York rose to 1916"                       => "“1916” reads as a year"
   "", "York rose to 2024 in 2024"                       => "“2024” reads as a year"
   "", "York rose from 1790 in 2023 to 1,961 in 2024"    => "“1790” reads as a year"
