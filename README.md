@@ -64,12 +64,22 @@ stet release                       # writes the site to site/dist
 **A claim with a figure checks out only if the figure is right, and the rest of the claim checks out without it.**
 
 - Proved: once a claim has been read, it's confirmed exactly when the rest is confirmed without its figures, and each figure is by itself, for its own period. It's rejected exactly when any of those is.
-- Only tested: that the rest is read as it would be without the figures, dates and all. Nine claims are tried with their figures before and after eighteen ways of giving a date.
+- Only tested: that the rest is read as it would be without the figures, dates and all, unless the claim is refused for [having no date](#a-change-to-a-figure-with-no-date). Nine claims are tried with their figures before and after eighteen ways of giving a date.
 
 **A figure that was typed is tested, or the claim is refused.** It's never dropped, or taken for the size of a change.
 
 - Proved: each number that's picked out as a figure is in the claim that's tested, as its first figure, its last or its line, unless the claim is letter for letter the page's own wording. One that's picked out as a size, other than a fraction, gets any claim but a rise or a fall refused.
 - Only tested: telling a figure from a size or a date, reading its digits, hedge and rate, and refusing one that can't be read, such as "2tn" or "800-900". A number is put among generated words, and has to come out as just one of those or be refused.
+- Only tested: that a number which looks like a year is a date that's used, or is tested, or gets the claim refused. Years in and out of the table are put wherever a figure can go, beside six ways of giving a date.
+
+**With no date, a rise or a fall to a figure gets a verdict only if the whole period and its last step agree.**
+
+- Proved: if no date or stretch of time was picked out of such a claim, and it isn't refused, it's read over the stated period, and is confirmed, rejected or unconfirmed just as it would be over the last step. The page's own wording, which has its dates, is left out.
+- Only tested: picking out the dates, that it's refused only when the two differ, and that both wordings are given and can be typed. Generated tables with gaps are tried at four cadences.
+
+**Where the figures are growth, "growth" never means a rise.**
+
+- Only tested: generated claims have to be read just as they would be with "inflation" for the figures' name, and to be refused without the word.
 
 These verdicts are proved, against the table's own figures and with the meanings [below](#what-the-words-mean):
 
@@ -96,7 +106,7 @@ Two rules about typed claims are only tested, on generated wordings and tables:
 - **A size or a date is tested as it was typed,** or the claim is refused, or those words are named as not checked.
 - **The page's own wording of a claim, typed back in, is read as that claim,** with no words left unchecked.
 
-The rest is only tested too: reading tables, populations and claims, when a shared record holds, that the right figure is offered for a wrong one, the other cautions, charts, links and saving. No proof says that the page never panics.
+The rest is only tested too: reading tables, populations, short names and claims, when a shared record holds, that the right figure is offered for a wrong one, the other cautions, charts, links and saving. No proof says that the page never panics.
 
 ## Claims that are refused
 
@@ -234,7 +244,7 @@ It's in site/src.
 | | |
 |-|-|
 | rules/ | Tables, claims, verdicts and approvals. Start with promises.stet, change_promises.stet, figure_promises.stet, ranking_promises.stet and request.stet, which state what's proved about them |
-| reading/ | Reads pasted tables and typed claims. For claims, start with headline.stet, and for their figures, mention.stet |
+| reading/ | Reads pasted tables and typed claims. For claims, start with headline.stet, for their figures, mention.stet, and for their series, names.stet |
 | words/ | Writes sentences, reasons, cautions and the brief |
 | charts/ | Works out where lines and bars go |
 | views/, app.stet, requests.stet | The screens, and what's saved |
