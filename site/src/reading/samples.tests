@@ -41,8 +41,7 @@ pub fn drawn(pattern: Str, picks: [u8]) -> Text {
 }
 
 // It fell over the whole period, and rose in the last month.
-pub const inflation =
-  "Month,Inflation\nAug 2024,4.0%\nSep 2024,1.7%\nOct 2024,2.3%\nNov 2024,2.6%"
+pub const inflation = "Month,Inflation\nAug 2024,4.0%\nSep 2024,1.7%\nOct 2024,2.3%\nNov 2024,2.6%"
 
 // York's figures look like years.
 pub const like_years = "Year,York,Hull\n2021,940,650\n2022,1720,700\n2023,1790,740\n2024,1961,755"
