@@ -219,6 +219,19 @@ The limits:
 - A year that's part of the series' name, the units or what's measured doesn't count. It's taken as such beside the word that it's beside there, as in "at 2015 prices", or where no figure could be, as in "the 2015 survey". So "rose to 2015 in 2024" is refused whatever the units are.
 - In a table of months or quarters, such a number is a figure, but "from" or "to" one of the table's own years is refused.
 
+## Latest available figures
+
+A table with dates has a tick box, "Use latest available figures". It starts unticked, in older requests and links too. It's saved with the request, goes in its link, and stays as it is when a new table is pasted. While it's ticked:
+
+- A missing figure has a **stand-in**, which is the nearest earlier figure in its own series, even from before the stated period. A blank, a note such as "n/a" or "<5", and a skipped period are all missing. With none earlier, it stays missing. A population never has one. The cells, the CSV and the brief's list of gaps stay as they are.
+- A ranking or a record is judged with the stand-ins among the figures that it's compared with. The figure that it's about has to be its period's own.
+- **A stand-in can reject a record, but never confirms one.** "Highest in ten years" stays unconfirmed if one of those years is missing, since a record is never confirmed across missing values. That goes for lows and shared records too.
+- Rises, falls, multiples, streaks, "fastest", lines crossed and quoted figures use no stand-ins.
+- A stand-in is marked with the period that it comes from, as in "Greece (2023 figure)", in a verdict, its rows and its rough chart. The table of numbers highlights the cell that it comes from.
+- For an approved claim that uses any, the brief asks for a footnote that names each, as in "Greece: 2023 figure; Malta: 2022 figure". The reporter sees that on the claim before approving it.
+
+Ticking or unticking the box withdraws the approval of each claim that gains or loses a stand-in, and no other. So does editing a figure that stands in, or filling in a blank that it's carried across.
+
 ## Tables of growth
 
 A series' figures are growth if the table is of percentages, and the series' heading or what's measured has the word "growth". In a claim about that series, "growth" names the figures and never means a rise. So "growth was 5.4%", "growth fell", "record growth" and "the highest growth" are about the figures as they stand. A claim that doesn't say "growth" is refused, with a wording to try. So is "the fastest growth", though "growth rose fastest" compares the changes in it.
