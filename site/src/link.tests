@@ -117,3 +117,30 @@ test "claims that would now be refused as they were typed keep their verdicts an
     ("Wage growth (%) rose 5.4% between 2023 and 2024", "Not so", false),
   ]
 }
+
+// The release before stand-ins wrote this.
+const before_stand_ins = """
+  \{"sheet":\{"cadence":"yearly","series":\{
+  "A":\{"cells":[[2023,\{"number":4.0000}],[2024,\{"number":5.0000}]],
+  "population":\{"other":""},"is_ranked":true},
+  "B":\{"cells":[[2023,\{"number":3.0000}],[2024,\{"other":""}]],
+  "population":\{"other":""},"is_ranked":true}},
+  "covered":\{"first":2023,"last":2024},"stated":\{"first":2023,"last":2024},
+  "units":\{"measure":"","label":"","kind":"total"},
+  "pasted_units":\{"measure":"","label":"","kind":"total"},"left_out":[],"has_decimal_commas":false},
+  "claims":[\{"id":1,"statement":\{"series":"A",
+  "check":\{"rank":[2023,"unsaid",\{"direction":"up","is_joint":false}]}},
+  "approval":\{"given":\{"units":\{"measure":"","label":"","kind":"total"},
+  "subject":\{"figure":\{"spot":\{"figure":["A",2023]},"amount":4.0000}},
+  "others":[\{"figure":\{"spot":\{"figure":["B",2023]},"amount":3.0000}}]}}},
+  \{"id":2,"statement":\{"series":"A",
+  "check":\{"rank":[2024,"unsaid",\{"direction":"up","is_joint":false}]}},"approval":"pending"}],
+  "details":\{"story":"","source":"","as_of":"","reporter":"","deadline":"","notes":""},"next_id":3}
+  """
+
+test "a link from before stand-ins uses none, and keeps its approvals" {
+  expect claims_in(before_stand_ins) == [
+    ("A ranked highest in 2023", "Checks out", true),
+    ("A ranked highest in 2024", "Missing figures", false),
+  ]
+}

@@ -7,8 +7,9 @@ import ./period { Period }
 import ./sheet { Sheet, Spot, Units }
 import ./statement { Basis, Check, Interval, Quote, Reach, Statement }
 
-// What the table had at a spot. A missing value is evidence too.
-pub data Reading { spot: Spot, amount: Amount? }
+// What the table had at a spot. A missing value is evidence too. A stand-in keeps the spot that it
+// comes from, and `stands_for` is the later period that has no figure.
+pub data Reading { spot: Spot, amount: Amount?, stands_for: Int? = none }
 
 // A figure, and what it's measured against, which is an earlier figure or a population.
 pub data Entry { figure: Reading, base: Reading? = none }
@@ -64,10 +65,13 @@ fn for_check(name: Text, check: Check, sheet: Sheet) -> Evidence {
       others: rivals(sheet, name).map(rival => growth(sheet, rival, interval.from, interval.to)),
     }
     :rank(at, basis, _) => if counts_people(sheet, name, basis) {
-      others = rivals(sheet, name).map(rival => per_person(sheet, rival, at))
+      others = rivals(sheet, name).map(rival => Entry {
+        ..per_person(sheet, rival, at),
+        figure: latest(sheet, rival, at),
+      })
       Evidence { units, subject: per_person(sheet, name, at), others }
     } else {
-      others = rivals(sheet, name).map(rival => level(sheet, rival, at))
+      others = rivals(sheet, name).map(rival => Entry { figure: latest(sheet, rival, at) })
       Evidence { units, subject: level(sheet, name, at), others }
     }
     :level(at, quote) => Evidence { units, subject: behind(sheet, name, at, quote) }
@@ -118,6 +122,12 @@ fn range(from: Int, before: Int) -> List<Int> {
 }
 
 pub fn read(sheet: Sheet, spot: Spot) -> Reading { Reading { spot, amount: sheet.amount(spot) } }
+
+// A period's own figure, or else its stand-in if it has one.
+pub fn latest(sheet: Sheet, name: Str, at: Int) -> Reading {
+  from = sheet.stand_in(name, at) else return read(sheet, :figure(name, at))
+  Reading { ..read(sheet, :figure(name, from)), stands_for: at }
+}
 
 pub fn level(sheet: Sheet, name: Str, at: Int) -> Entry {
   Entry { figure: read(sheet, :figure(name, at)) }

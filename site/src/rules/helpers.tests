@@ -18,3 +18,6 @@ pub fn about(series: Str, check: Check) -> Statement { Statement { series, check
 pub fn between(from: Int, to: Int) -> Interval { Interval { from, to } }
 
 pub fn exactly(amount: Amount) -> Quote { Quote { number: Number { amount } } }
+
+// The same, with "Use latest available figures" ticked.
+pub fn ticked(text: Str) -> Sheet { Sheet { ..sheet_of(text), uses_latest: true } }

@@ -1,6 +1,6 @@
 import ./amount { Amount }
 import ./evidence { Entry }
-import ./helpers { about, between, highest, joint_highest, lowest, sheet_of }
+import ./helpers { about, between, highest, joint_highest, lowest, sheet_of, ticked }
 import ./period { Span }
 import ./statement { Hedge, Multiple, Scale, Stated }
 
@@ -160,4 +160,21 @@ test "a bare ranking isn't confirmed beside populations that can't be read" {
   sheet = sheet_of("City,Thefts,Population | York,9,148k | Hull,4,12k")
   expect judge(about("York", :rank(0, :unsaid, highest)), sheet) is :unconfirmed(:missing, _)
   expect judge(about("York", :rank(0, :in_total, highest)), sheet) == :confirmed
+}
+
+test "a rival's stand-in is its nearest earlier figure, even from before the stated period" {
+  table = "Year,A,B | 2020,1,9 | 2021,1,7 | {each("2023,1,", "2023,1,n/a", "2023,1,<5")} | 2024,5, | 2025,1,8"
+  sheet = Sheet { ..ticked(table), stated: Span { first: 2023, last: 2025 } }
+  expect outcome(sheet, :rank(2024, :unsaid, highest)) == "beaten 5 7"
+  expect outcome(sheet, :rank(2024, :unsaid, lowest)) == "confirmed"
+  expect outcome(sheet_of(table), :rank(2024, :unsaid, lowest)) == "missing ?"
+}
+
+test "nothing stands in for a ranking's own figure, a population, or a figure with none earlier" {
+  (table, missing) = each(
+    ("Year,A,B | 2023,9,1 | 2024,,2", "missing ?"),
+    ("Year,A,B | 2023,9,1 | 2024,9, | Population,10,", "missing ?:1"),
+    ("Year,A,B | 2023,9, | 2024,9, | 2025,9,1", "missing ?"),
+  )
+  expect outcome(ticked(table), :rank(2024, :unsaid, highest)) == missing
 }

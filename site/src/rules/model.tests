@@ -11,7 +11,7 @@ import ../words/finding
 type Small = u8 where it <= 5
 
 // Three series, each with the years 2021 to 2023 and then a population.
-data Table { values: [Small; 12], kind: Kind }
+data Table { values: [Small; 12], kind: Kind, uses_latest: Bool }
 
 data Choices { lead: Lead, hedge: Hedge, multiple: Multiple, scale: Scale, basis: Basis }
 
@@ -23,9 +23,16 @@ fn Table.value(self, series: Int, row: Int) -> Int? {
   if value == 0 { none } else { value - 1 }
 }
 
+// What a series is ranked by in 2023. Only a rival can fall back on an earlier year.
+fn Table.ranked(self, series: Int) -> Int? {
+  if series == 0 or not @uses_latest { return @value(series, 2) }
+  [2, 1, 0].filter_map(row => @value(series, row)).first()
+}
+
 fn Table.sheet(self) -> Sheet {
   var sheet = sheet_of("Year,A,B,C | 2021,1,1,1 | 2023,1,1,1")
   sheet.units.kind = @kind
+  sheet.uses_latest = @uses_latest
   for series, name in names {
     for row in 0..4 {
       spot: Spot = if row == 3 { :population(name) } else { :figure(name, 2021 + row) }
@@ -71,9 +78,9 @@ fn goes(earlier: Int?, later: Int?, direction: Direction) -> Bool {
 
 test "rankings, growth and streaks agree with a plain model" (table: Table, lead: Lead) {
   sheet = Table { ..table, kind: :total }.sheet()
-  in_total = leads([0, 1, 2].map(series => divided(table.value(series, 2), 1)), lead)
+  in_total = leads([0, 1, 2].map(series => divided(table.ranked(series), 1)), lead)
   per_person =
-    leads([0, 1, 2].map(series => divided(table.value(series, 2), table.value(series, 3))), lead)
+    leads([0, 1, 2].map(series => divided(table.ranked(series), table.value(series, 3))), lead)
   fastest =
     leads([0, 1, 2].map(series => divided(table.value(series, 2), table.value(series, 0))), lead)
   has_no_populations = [0, 1, 2].all(series => table.value(series, 3) is none)
@@ -108,9 +115,14 @@ test "every rejection is explained with a table of its figures" (table: Table, c
 test "no other number could save a rejected claim" (table: Table, other: Table, choices: Choices) {
   for check in choices.checks() {
     :rejected(objection) = judge(about("A", check), table.sheet()) else continue
-    var changed = Table { ..other, kind: table.kind }.sheet()
+    var changed = Table { ..table, values: other.values }.sheet()
     for reading in objection.entries().flat_map(entry => entry.readings()) {
       changed.set(reading.spot, table.sheet().cell(reading.spot) else panic("it's in the table"))
+
+      // A stand-in is only one while the periods after it have no figures.
+      if reading.spot is :figure(name, from) and reading.stands_for is some(at) {
+        for period in from + 1..=at { changed.set(:figure(name, period), Cell("")) }
+      }
     }
 
     expect not holds(check, changed)

@@ -43,6 +43,8 @@ pub data Sheet {
   // The names of the rows and columns that the paste left out. No verdict depends on these two.
   left_out: List<Text> = [],
   has_decimal_commas: Bool = false,
+  // Whether the reporter has ticked "Use latest available figures".
+  uses_latest: Bool = false,
 }
 
 pub Sheet is Json
@@ -80,6 +82,17 @@ pub fn Sheet.cell(self, spot: Spot) -> Cell? {
 
 // This is none for a blank, for a note such as "n/a", and for a row or a series that isn't there.
 pub fn Sheet.amount(self, spot: Spot) -> Amount? { (try @cell(spot)).amount() }
+
+// The period whose figure stands in for a missing one, which is the nearest earlier that has one.
+pub fn Sheet.stand_in(self, name: Str, at: Int) -> Int? {
+  if not @uses_latest or @amount(:figure(name, at)) is not none { return none }
+  series = try @series.get(name)
+  for period in reverse @covered.first..min(at, @covered.last + 1) {
+    if series.cells.get(period) is some(:number(_)) { return period }
+  }
+
+  none
+}
 
 // Every period that the table has, or that the reporter says it should have.
 pub fn Sheet.extent(self) -> Span { @covered.union(@stated) }
