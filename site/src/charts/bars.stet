@@ -13,7 +13,8 @@ const max_bars = 8
 // `unshown` counts the series that there's no room for.
 pub data Panel { title: Text, bars: List<Bar>, unshown: Int }
 
-pub data Bar { name: Text, label: Text, left: F64, width: F64, role: Role }
+// `mark` follows the name of a stand-in, and is otherwise empty.
+pub data Bar { name: Text, mark: Text, label: Text, left: F64, width: F64, role: Role }
 
 pub type Role = subject | against | other
 
@@ -59,6 +60,7 @@ fn panel(statement: Statement, entries: [Entry], sheet: Sheet) -> Panel {
   scale = if high > low { 100.0 / (high - low) } else { 0.0 }
   bars = List.filled_by(shown.size, at => Bar {
     name: shown[at].figure.spot.series(),
+    mark: figures.mark(shown[at].figure, sheet),
     label: if shown[at].is_complete() { style.result(shown[at]) } else { "missing" },
     left: (min(lengths[at], 0.0) - low) * scale,
     width: lengths[at].abs() * scale,

@@ -1,9 +1,9 @@
-import ../rules/helpers { about, between, exactly, highest, sheet_of }
+import ../rules/helpers { about, between, exactly, highest, sheet_of, ticked }
 import ../rules/statement { Basis, Quote }
 
 fn described(panel: Panel) -> List<Text> {
   panel.bars.map(
-    bar => "{bar.name} {bar.label} {bar.role.name} {bar.left.to_fixed(0)}+{bar.width.to_fixed(0)}"
+    bar => "{bar.name}{bar.mark} {bar.label} {bar.role.name} {bar.left.to_fixed(0)}+{bar.width.to_fixed(0)}"
   )
 }
 
@@ -49,4 +49,13 @@ test "a ranking labels the figure that it quotes, as a rate for as many people a
   expect quoting(:per_person, none) == ["Per 1,000 people, 2024: 10.0", "In total, 2024: 80"]
   expect quoting(each(Basis.in_total, Basis.unsaid), 100_000)
     == ["In total, 2024: 80", "Per 100,000 people, 2024: 1,000.0"]
+}
+
+test "a stand-in's bar has the period that it comes from, in total and per person" {
+  drawn = panels(
+    about("A", :rank(2024, :unsaid, highest)),
+    ticked("City,2022,2024,Population | A,1,80,8000 | B,40,,1000"),
+  )
+  expect described(drawn[0]) == ["A 80 subject 0+100", "B (2022 figure) 40 other 0+50"]
+  expect described(drawn[1]) == ["B (2022 figure) 40.0 against 0+100", "A 10.0 subject 0+25"]
 }

@@ -69,7 +69,7 @@ view Bars(panel: Panel) {
     <p class="title">{panel.title}</p>
     for bar in panel.bars key bar.name {
       <div class="bar {bar.role.name}">
-        <span class="name">{bar.name}</span>
+        <span class="name">"{bar.name}{bar.mark}"</span>
         <div class="track">
           <div style.margin-left="{bar.left}%" style.width="{bar.width}%"></div>
         </div>

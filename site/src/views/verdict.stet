@@ -57,7 +57,7 @@ pub view Exhibits(found: Finding, is_whole: Bool = false) {
 view Rows(exhibit: Exhibit, label: Str, is_whole: Bool) {
   live table = data_table.table(
     exhibit.rows,
-    row => row.cells[0],
+    row => row.name,
     columns.fitted(exhibit.headings, exhibit.rows.map(row => row.cells)),
     is_paged: false,
   )

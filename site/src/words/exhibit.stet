@@ -10,11 +10,13 @@ import ./figures { Style, capitalized, period_of }
 
 pub data Exhibit { headings: List<Text>, rows: List<Row> }
 
-pub data Row { cells: List<Text>, is_subject: Bool }
+// `name` tells it from the other rows. Its first cell has that, and then any stand-in's mark.
+pub data Row { name: Text, cells: List<Text>, is_subject: Bool }
 
 pub Row is fields.Fields
 
 // The entry has a row, which begins with its period or its name, and then its figures in full.
+// A stand-in's row also says which period it comes from.
 pub spec fn Exhibit.shows(self, entry: Entry, check: Check, sheet: Sheet) -> Bool {
   any row in @rows { is_row_of(row, entry, check, sheet) }
 }
@@ -28,7 +30,8 @@ spec fn is_row_of(row: Row, entry: Entry, check: Check, sheet: Sheet) -> Bool {
     spot.series()
   }
 
-  row.cells.get(0) == label and match entry.base {
+  mark = if entry.figure.stands_for is none { "" } else { " ({period_of(spot, sheet)} figure)" }
+  row.cells.get(0) == "{label}{mark}" and match entry.base {
     none => is_written(row.cells.get(1), entry.figure, sheet)
     some(base) if base.spot is :population(_) => is_written(row.cells.get(1), entry.figure, sheet)
       and is_written(row.cells.get(2), base, sheet)
@@ -79,9 +82,10 @@ fn row_of(entry: Entry, subject: Entry, check: Check, style: Style, sheet: Sheet
   }
 
   spot = entry.figure.spot
-  label = if is_by_period(check, entry, sheet) { period_of(spot, sheet) } else { spot.series() }
+  name = if is_by_period(check, entry, sheet) { period_of(spot, sheet) } else { spot.series() }
   Row {
-    cells: [label].list() + cells(entry, style),
+    name,
+    cells: ["{name}{figures.mark(entry.figure, sheet)}"].list() + cells(entry, style),
     is_subject: entry == subject and check is not :streak(_, _),
   }
 }

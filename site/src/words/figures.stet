@@ -174,6 +174,14 @@ pub fn period_of(spot: Spot, sheet: Sheet) -> Text {
   if spot is :figure(_, period) { sheet.cadence.label(period) } else { "Population" }
 }
 
+// Where a stand-in comes from, as in "2023 figure". It's none for a period's own figure.
+pub fn origin(reading: Reading, sheet: Sheet) -> Text? {
+  if reading.stands_for is none { none } else { "{period_of(reading.spot, sheet)} figure" }
+}
+
+// What follows a stand-in's label, as in "Greece (2023 figure)".
+pub fn mark(reading: Reading, sheet: Sheet) -> Text { " ({origin(reading, sheet) else return ""})" }
+
 // Names a cell, as in "Leeds in 2020".
 pub fn name_of(spot: Spot, sheet: Sheet) -> Text {
   match spot {

@@ -1,4 +1,6 @@
-import ../rules/helpers { about, between, exactly, highest, joint_highest, sheet_of }
+import ../rules/helpers {
+  about, between, exactly, highest, joint_highest, lowest, sheet_of, ticked,
+}
 import ../rules/statement { Check, Stated }
 
 const towns = "Year,York,Hull | 2020,40,90 | 2021,70, | 2022,60,100 | 2023,70,120 | 2024,90,135 | Population,2000,9000"
@@ -7,7 +9,10 @@ const towns = "Year,York,Hull | 2020,40,90 | 2021,70, | 2022,60,100 | 2023,70,12
 fn told(text: Str, name: Str, check: Check) -> List<Text> { told_of(text, about(name, check)) }
 
 fn told_of(text: Str, statement: Statement) -> List<Text> {
-  finding = find(statement, sheet_of(text))
+  lines_of(find(statement, sheet_of(text)))
+}
+
+fn lines_of(finding: Finding) -> List<Text> {
   var lines: List<Text> = [finding.label, finding.reason]
   for table in finding.exhibits {
     lines.push(table.headings.join("|"))
@@ -127,4 +132,32 @@ test "a wrong figure rejects a record that's unconfirmed, and a right one leaves
     "Year|Hull",
     "2024|135",
   ]
+}
+
+test "a stand-in has the period that it comes from, in a reason, a row and a caution" {
+  sheet = ticked(towns)
+  expect lines_of(find(about("York", :rank(2021, :unsaid, highest)), sheet)) == [
+    "Not so",
+    "York (70) is beaten by Hull (90, 2020 figure).",
+    "Name|2021",
+    "Hull (2020 figure)|90",
+    "York|70",
+  ]
+  expect lines_of(find(about("York", :rank(2021, :per_person, highest)), sheet)) == [
+    "Checks out",
+    "York (35.0 per 1,000 people) is the highest of 2. Next comes Hull (10.0 per 1,000 people, 2020 figure).",
+    "Name|2021|Population|Per 1,000 people",
+    "York|70|2,000|35.0",
+    "Hull (2020 figure)|90|9,000|10.0",
+  ]
+  expect find(about("York", :rank(2021, :in_total, lowest)), sheet).cautions == [
+    "The ranking is different per person. York (35.0 per 1,000 people) is beaten by Hull (10.0 per 1,000 people, 2020 figure).",
+  ]
+}
+
+test "its period is written as the table's are, and a tie with it is a tie" {
+  (earlier, later) = each(("Q4 2023", "Q1 2024"), ("Dec 2023", "Feb 2024"), ("2022/23", "2023/24"))
+  sheet = ticked("Period,A,B | {earlier},1,5 | {later},5,")
+  expect find(about("A", :rank(sheet.stated.last, :unsaid, highest)), sheet).reason
+    == "A (5) only ties with B (5, {earlier} figure)."
 }

@@ -139,12 +139,13 @@ fn absent(spots: [Spot], sheet: Sheet) -> Text {
   "The table has no figure for {listed(spots.map(spot => name_of(spot, sheet)))}."
 }
 
-// An entry and its score, as in "2019 (412)" or "York (+12.5%)".
+// An entry and its score, as in "2019 (412)", "York (+12.5%)" or "Hull (640, 2023 figure)".
 pub fn standing(check: Check, entry: Entry, style: Style, sheet: Sheet) -> Text {
   spot = entry.figure.spot
   label = if check is :record(_, _, _) { period_of(spot, sheet) } else { spot.series() }
   per = if entry.base?.spot is some(:population(_)) { " {style.per_people()}" } else { "" }
-  "{label} ({style.result(entry)}{per})"
+  origin = if figures.origin(entry.figure, sheet) is some(words) { ", {words}" } else { "" }
+  "{label} ({style.result(entry)}{per}{origin})"
 }
 
 fn real_figure(entry: Entry, at: Int, quote: Quote, style: Style, sheet: Sheet) -> Text {
