@@ -1,4 +1,5 @@
-import ../rules/helpers { about, between, exactly, highest, sheet_of }
+import ../rules/helpers { about, between, exactly, highest, sheet_of, ticked }
+import ../rules/period { Span }
 import ../rules/statement { Number }
 
 fn labels(marks: [Mark]) -> List<Text> { marks.map(mark => "{mark.label}@{mark.at}") }
@@ -74,4 +75,17 @@ test "a wrong figure is marked, as well as what contradicts the rest" {
   drawn = plot(statement, sheet_of("Year,A | 2022,40 | 2023,20 | 2024,30"))
   expect drawn.callouts.map(callout => (callout.label, callout.is_against))
     == [("30", true), ("40", true)]
+}
+
+test "a stand-in that beats a record is a marked dot in its gap, and the line doesn't join it" {
+  sheet = ticked("Year,A | 2019,40 | 2022,10 | 2023,20")
+  drawn = plot(about("A", :record(2023, :last(4), highest)), Sheet {
+    ..sheet,
+    stated: Span { first: 2020, last: 2023 },
+  })
+
+  expect drawn.callouts.map(callout => (callout.label, callout.point))
+    == [("20", Point { x: 87.5, y: 50 }), ("40 (2019 figure)", Point { x: 12.5, y: 0 })]
+  expect drawn.runs == [[Point { x: 62.5, y: 75 }, Point { x: 87.5, y: 50 }]]
+  expect drawn.gaps == [Gap { left: 0, width: 50 }]
 }

@@ -57,7 +57,8 @@ fn for_check(name: Text, check: Check, sheet: Sheet) -> Evidence {
     :record(at, reach, _) => Evidence {
       units,
       subject: level(sheet, name, at),
-      others: range(start_of(reach, at, sheet), at).map(period => level(sheet, name, period)),
+      others: range(start_of(reach, at, sheet), at)
+        .map(period => Entry { figure: latest(sheet, name, period) }),
     }
     :fastest(interval, _) => Evidence {
       units,
@@ -140,6 +141,11 @@ pub fn growth(sheet: Sheet, name: Str, from: Int, to: Int) -> Entry {
 pub fn per_person(sheet: Sheet, name: Str, at: Int) -> Entry {
   Entry { figure: read(sheet, :figure(name, at)), base: read(sheet, :population(name)) }
 }
+
+// Where it's counted, which for a stand-in is the spot that has no figure.
+pub fn Reading.counted_at(self) -> Spot { :figure(@spot.series(), @stands_for else return @spot) }
+
+pub fn Entry.is_stand_in(self) -> Bool { @figure.stands_for is not none }
 
 pub fn Entry.is_complete(self) -> Bool {
   @figure.amount is not none and (@base is none or @base?.amount is not none)

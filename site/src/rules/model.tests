@@ -76,7 +76,7 @@ fn goes(earlier: Int?, later: Int?, direction: Direction) -> Bool {
     and (if direction == :up { to > from } else { to < from })
 }
 
-test "rankings, growth and streaks agree with a plain model" (table: Table, lead: Lead) {
+test "rankings, growth, records and streaks agree with a plain model" (table: Table, lead: Lead) {
   sheet = Table { ..table, kind: :total }.sheet()
   in_total = leads([0, 1, 2].map(series => divided(table.ranked(series), 1)), lead)
   per_person =
@@ -92,6 +92,8 @@ test "rankings, growth and streaks agree with a plain model" (table: Table, lead
     == (in_total and (per_person or has_no_populations))
   expect holds(:fastest(between(2021, 2023), lead), sheet)
     == (fastest and goes(first, third, lead.direction))
+  expect holds(:record(2023, :ever, lead), sheet)
+    == leads([third, second, first].map(value => divided(value, 1)), lead)
   expect holds(:streak(between(2021, 2023), lead.direction), sheet)
     == (goes(first, second, lead.direction) and goes(second, third, lead.direction))
 }

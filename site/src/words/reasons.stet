@@ -85,8 +85,12 @@ pub fn for_rejected(check: Check, objection: Objection, style: Style, sheet: She
 
 pub fn for_unconfirmed(check: Check, doubt: Doubt, entries: [Entry], sheet: Sheet) -> Text {
   match doubt {
-    :missing => absent(missing_spots(entries), sheet)
-      + if check is :record(_, _, _) { " A record can't be confirmed across a gap." } else { "" }
+    :missing => {
+      gaps = absent(missing_spots(entries), sheet)
+      if check is not :record(_, _, _) { return gaps }
+      even = if sheet.uses_latest { ", even with the latest available figures" } else { "" }
+      "{gaps} A record can't be confirmed across a gap{even}."
+    }
     :bad_base => {
       bases = listed(entries.filter_map(entry => entry.base).map(base => name_of(base.spot, sheet)))
       "This means dividing by {bases}, which isn't above zero."
@@ -141,7 +145,7 @@ fn absent(spots: [Spot], sheet: Sheet) -> Text {
 
 // An entry and its score, as in "2019 (412)", "York (+12.5%)" or "Hull (640, 2023 figure)".
 pub fn standing(check: Check, entry: Entry, style: Style, sheet: Sheet) -> Text {
-  spot = entry.figure.spot
+  spot = entry.figure.counted_at()
   label = if check is :record(_, _, _) { period_of(spot, sheet) } else { spot.series() }
   per = if entry.base?.spot is some(:population(_)) { " {style.per_people()}" } else { "" }
   origin = if figures.origin(entry.figure, sheet) is some(words) { ", {words}" } else { "" }
