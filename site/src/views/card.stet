@@ -9,7 +9,7 @@ import ../words/sentence
 import ../words/withdrawal
 import ./chart { Chart }
 import ./composer { Composer }
-import ./verdict { Cautions, Exhibits, Stamp, tone }
+import ./verdict { Cautions, Exhibits, Footnote, Stamp, tone }
 
 pub view Card(id: Int, request: Request, entry: Claim, is_open: Bool, on.toggle) {
   var draft = ""
@@ -84,6 +84,7 @@ pub view Card(id: Int, request: Request, entry: Claim, is_open: Bool, on.toggle)
         <Chart statement={entry.statement} sheet={request.sheet}/>
       }
       <Figures found={@found} is_open={is_open}/>
+      <Footnote found={@found}/>
       <Cautions found={@found}/>
       if not @found.suggestions.is_empty() {
         <div class="suggestions">

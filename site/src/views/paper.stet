@@ -2,7 +2,7 @@
 import ../rules/sheet { Sheet }
 import ../words/brief as briefs { Brief, Item }
 import ./chart { Chart }
-import ./verdict { Cautions, Exhibits, Stamp, tone }
+import ./verdict { Cautions, Exhibits, Footnote, Stamp, tone }
 
 pub view Paper(brief: Brief, sheet: Sheet) {
   <article class="paper sheet">
@@ -57,6 +57,7 @@ view Supported(item: Item, is_headline: Bool, brief: Brief, sheet: Sheet) {
       <figcaption>{brief.subtitle}</figcaption>
       <Chart statement={item.statement} sheet={sheet}/>
       if not brief.source.is_empty() { <p class="source">"Source: {brief.source}"</p> }
+      <Footnote found={item.found}/>
     </figure>
     <div class="backing">
       <Stamp found={item.found}/>

@@ -20,6 +20,8 @@
 .cautions li { display: flex; gap: 0.5rem; margin: 0 }
 .cautions :global(svg) { flex: none; margin-top: 0.15rem; color: var(--doubt) }
 
+.footnote { margin: 0; padding-left: 0.6rem; border-left: 3px solid var(--doubt); font-size: 0.875rem; overflow-wrap: anywhere }
+
 .rows { display: grid; grid-template-columns: minmax(0, 1fr); align-content: start; gap: 0.1rem; margin-top: 0.4rem }
 .rows.narrow { max-width: 20rem }
 .exhibit { font-size: 0.85rem; font-variant-numeric: tabular-nums }

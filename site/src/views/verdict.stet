@@ -36,6 +36,10 @@ pub view Cautions(found: Finding) {
   }
 }
 
+pub view Footnote(found: Finding) {
+  if found.footnote() is some(footnote) { <p class="footnote">{footnote}</p> }
+}
+
 pub view Exhibits(found: Finding, is_whole: Bool = false) {
   label = if found.verdict == :confirmed {
     "The rows that support it"

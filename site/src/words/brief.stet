@@ -152,6 +152,7 @@ pub fn Brief.text(self) -> Text {
 
 fn paragraph(found: Finding) -> Text {
   var lines: List<Text> = [found.sentence, found.reason]
+  if found.footnote() is some(footnote) { lines.push(footnote) }
   for caution in found.cautions { lines.push("Careful: {caution}") }
   for table in found.exhibits {
     lines.push("  {table.headings.join(" | ")}")

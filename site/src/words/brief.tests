@@ -1,4 +1,4 @@
-import ../rules/helpers { about, between, highest, sheet_of }
+import ../rules/helpers { about, between, highest, sheet_of, ticked }
 import ../rules/request { Details }
 import ../rules/sheet { Sheet, Units }
 
@@ -113,4 +113,18 @@ test "so is a column that repeats another, has no heading, or has populations be
     ("Year,Jobless (%),Population | 2024,4,9000", "Left out “Population”."),
   )
   expect draw_up(Request(sheet_of(text))).text().contains(note)
+}
+
+test "the text asks for a footnote on an approved claim, naming every stand-in and no other" {
+  late = List.filled_by(12, at => "Town {at}")
+  rows = late.map(name => "{name},1,").join(" | ")
+  var request = Request(ticked("City,2023,2024 | York,8,9 | Hull,2,3 | {rows} | Total,22,"))
+  id = request.add(about("York", :rank(2024, :in_total, highest)))
+  request.add(about("Hull", :rank(2024, :in_total, highest)))
+  request.approve(request.add(about("York", :rank(2023, :in_total, highest))))
+  expect not draw_up(request).text().contains("footnote")
+
+  request.approve(id)
+  expect draw_up(request).text().lines().filter(line => line.contains("footnote"))
+    == ["The chart needs a footnote: “{late.map(name => "{name}: 2023 figure").join("; ")}”."]
 }

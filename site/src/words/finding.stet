@@ -21,6 +21,8 @@ pub data Finding {
   // The rows that support the claim or that contradict it. An unconfirmed claim has neither.
   exhibits: List<Exhibit>,
   cautions: List<Text>,
+  // Each stand-in that a confirmed claim rests on, as in "Greece: 2023 figure".
+  stand_ins: List<Text>,
   // True things to say in place of a claim that isn't confirmed.
   suggestions: List<Statement>,
 }
@@ -105,7 +107,24 @@ pub fn find(statement: Statement, sheet: Sheet) -> Finding {
     } else {
       []
     },
+    stand_ins: if verdict == :confirmed { stand_ins(rest.entries, sheet) } else { [] },
     suggestions: if verdict == :confirmed { [] } else { rewording.suggest(statement, sheet) },
+  }
+}
+
+fn stand_ins(entries: [Entry], sheet: Sheet) -> List<Text> {
+  entries.filter_map(
+    entry => figures.origin(entry.figure, sheet)
+      .map(origin => "{entry.figure.spot.series()}: {origin}")
+  )
+}
+
+// What the chart has to say about its stand-ins, however many there are.
+pub fn Finding.footnote(self) -> Text? {
+  if @stand_ins.is_empty() {
+    none
+  } else {
+    "The chart needs a footnote: “{@stand_ins.join("; ")}”."
   }
 }
 
