@@ -157,6 +157,11 @@ pub fn Request.set_cell(edit self, spot: Spot, cell: Cell) {
   @revise(sheet)
 }
 
+// Ticks or unticks "Use latest available figures".
+pub fn Request.set_uses_latest(edit self, uses_latest: Bool) {
+  @revise(Sheet { ..@sheet, uses_latest })
+}
+
 // Takes a fresh paste of the table, and keeps what the reporter had added to the old one. A claim
 // about years means nothing in a table of months, so a change of cadence drops the claims.
 pub fn Request.replace_table(edit self, take pasted: Sheet) {

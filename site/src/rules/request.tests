@@ -1,4 +1,5 @@
-import ./helpers { about, between, exactly, highest, sheet_of }
+import ../words/withdrawal
+import ./helpers { about, between, exactly, highest, sheet_of, ticked }
 import ./period { Span }
 import ./sheet { Kind, Units }
 import ./statement { Quote }
@@ -172,4 +173,63 @@ test "a quoted figure's approval goes with any number that it used, even if it r
   request.set_cell(spot, Cell(text))
   expect approved_ids(request) == kept
   expect request.claims.all(entry => judge(entry.statement, request.sheet) == :confirmed)
+}
+
+const ragged = "Year,A,B | 2021,10,4 | 2022,15,6 | 2023,18, | 2024,20,"
+
+// B's 2022 figure stands in for the first claim. The other two use no stand-in.
+fn with_a_stand_in() -> Request {
+  var request = Request(ticked(ragged))
+  request.approve(request.add(about("A", :rank(2024, :unsaid, highest))))
+  request.approve(request.add(about("A", :rank(2021, :unsaid, highest))))
+  request.approve(request.add(about("A", :record(2024, :ever, highest))))
+  request
+}
+
+fn why_withdrawn(request: Request) -> Text {
+  :withdrawn(approved) = request.claims[0].approval else return ""
+  withdrawal.explain(approved, request.claims[0].statement, request.sheet)
+}
+
+test "unticking withdraws just the claims that lose a stand-in, and ticking doesn't restore them" {
+  var request = with_a_stand_in()
+  request.set_uses_latest(true)
+  expect approved_ids(request) == [1, 2, 3]
+  request.set_uses_latest(false)
+  expect approved_ids(request) == [2, 3]
+  expect why_withdrawn(request)
+    == "It used the latest available figures, and that box was unticked."
+  request.set_uses_latest(true)
+  expect approved_ids(request) == [2, 3]
+}
+
+test "an approval goes if its stand-in is edited, or a blank after it is filled with any number" {
+  (year, text, kept, why) = each(
+    (2022, "7", [2, 3].list(), "B in 2022 changed from 6 to 7."),
+    (2022, "", [2, 3].list(), "B in 2022 changed from 6 to nothing."),
+    (2023, "6", [2, 3].list(), "B in 2023 changed from nothing to 6."),
+    (2024, "6", [2, 3].list(), "B in 2024 changed from nothing to 6."),
+    (2023, "n/a", [1, 2, 3].list(), ""),
+    (2021, "5", [1, 3].list(), ""),
+  )
+  var request = with_a_stand_in()
+  request.set_cell(:figure("B", year), Cell(text))
+  expect approved_ids(request) == kept and why_withdrawn(request) == why
+}
+
+test "a fresh paste leaves the box as it was, and withdraws a claim whose stand-in has moved" {
+  var request = with_a_stand_in()
+  request.replace_table(sheet_of(ragged))
+  expect approved_ids(request) == [1, 2, 3]
+  request.replace_table(sheet_of(ragged.replace("18,", "18,6")))
+  expect approved_ids(request) == [2, 3]
+  request.replace_table(sheet_of("Year,Rain | 2024,12"))
+  expect request.sheet.uses_latest
+}
+
+test "a link that's altered to untick the box doesn't keep an approval that needs it" {
+  saved = json.encode(with_a_stand_in())
+  expect approved_ids(json.decode<Request>(saved)) == [1, 2, 3]
+  altered = saved.replace(`"uses_latest":true`, `"uses_latest":false`)
+  expect approved_ids(json.decode<Request>(altered)) == [2, 3]
 }

@@ -144,6 +144,8 @@ pub fn Sheet.inherit(edit self, earlier: Sheet) {
   // An old figure never fills a gap in the new table.
   claim @has_figures_of(old self) and @has_notes_of(old self)
 
+  @uses_latest = earlier.uses_latest
+
   // A table that shares no series with the old one is about something else.
   if not earlier.series.any((name, _) => @series.has(name)) { return }
 
