@@ -125,6 +125,25 @@ view PeriodField(id: Int, sheet: Sheet) {
   </label>
 }
 
+pub view LatestBox(id: Int, sheet: Sheet) {
+  fn set(is_ticked: Bool) { requests.change(id, request => request.set_uses_latest(is_ticked)) }
+
+  <div class="latest">
+    <label>
+      <input
+        type="checkbox"
+        aria-describedby="latest-hint"
+        checked={sheet.uses_latest}
+        on.change={set(checked)}
+      />
+      "Use latest available figures"
+    </label>
+    <small id="latest-hint" class="muted">
+      "Where a rival's figure is missing, a ranking uses its nearest earlier one, with a footnote."
+    </small>
+  </div>
+}
+
 // Chooses which series are rivals in a ranking, since a national figure or a total isn't one.
 pub view RankedMenu(id: Int, sheet: Sheet) {
   fn toggle(name: Str) {

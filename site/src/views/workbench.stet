@@ -4,7 +4,7 @@ import widgets/dialog
 import ../requests
 import ../rules/request { Request }
 import ../rules/sheet { Sheet }
-import ./about { About, RankedMenu }
+import ./about { About, LatestBox, RankedMenu }
 import ./claims { Claims }
 import ./numbers { Numbers }
 import ./paste { PasteForm }
@@ -32,6 +32,7 @@ pub view Workbench(id: Int, request: Request) {
           statement={request.claims.first_where(entry => entry.id == @open)?.statement}
           has_rates={request.has_rates()}
         />
+        if request.sheet.is_dated() { <LatestBox id={id} sheet={request.sheet}/> }
       </section>
       <section>
         <header><h2 data-step="2">"What they are"</h2></header>
