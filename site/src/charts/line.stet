@@ -23,7 +23,15 @@ pub data Plot {
 
 pub data Mark { at: F64, label: Text }
 pub data Point { x: F64, y: F64 }
-pub data Callout { point: Point, label: Text, is_against: Bool, is_below: Bool = false }
+
+pub data Callout {
+  point: Point,
+  label: Text,
+  is_against: Bool,
+  is_stand_in: Bool,
+  is_below: Bool = false,
+}
+
 pub data Gap { left: F64, width: F64 }
 
 // `low`, `high` and `step` are in an Amount's units.
@@ -198,7 +206,12 @@ fn callouts(
     if name != statement.series { return none }
     point = Point { x: frame.x(period), y: frame.y((try reading.amount).units) }
     label = "{style.reading(reading)}{figures.mark(reading, sheet)}"
-    Callout { point, label, is_against: against.has(reading) }
+    Callout {
+      point,
+      label,
+      is_against: against.has(reading),
+      is_stand_in: reading.stands_for is not none,
+    }
   })
 }
 

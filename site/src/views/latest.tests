@@ -141,3 +141,14 @@ test "unticking the box withdraws only the claim that needed a footnote" {
   tab.click("Brief for the desk")
   expect tab.texts(css(".statement h2, .footnote")) == [earlier]
 }
+
+test "a stand-in that beats a record is marked on its chart, and the mark fits a phone" {
+  set_time_limit(120s)
+  tab = ticked("Month,York\nSep 2023,12000\nMar 2024,5000\nSep 2024,8000")
+  tab.resize(360, 740)
+  enter(tab, "Period", "Oct 2023 to Sep 2024")
+  add_claim(tab, "York was highest in 12 months")
+  expect tab.texts(css(".callout")) == ["8,000", "12,000 (Sep 2023 figure)"]
+  (label, chart) = (tab.bounding_box(css(".stand-in span")), tab.bounding_box(css(".chart")))
+  expect chart.x <= label.x and label.x + label.width <= chart.x + chart.width
+}
