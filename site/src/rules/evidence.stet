@@ -66,10 +66,8 @@ fn for_check(name: Text, check: Check, sheet: Sheet) -> Evidence {
       others: rivals(sheet, name).map(rival => growth(sheet, rival, interval.from, interval.to)),
     }
     :rank(at, basis, _) => if counts_people(sheet, name, basis) {
-      others = rivals(sheet, name).map(rival => Entry {
-        ..per_person(sheet, rival, at),
-        figure: latest(sheet, rival, at),
-      })
+      others = rivals(sheet, name)
+        .map(rival => Entry { ..per_person(sheet, rival, at), figure: latest(sheet, rival, at) })
       Evidence { units, subject: per_person(sheet, name, at), others }
     } else {
       others = rivals(sheet, name).map(rival => Entry { figure: latest(sheet, rival, at) })

@@ -1,6 +1,6 @@
 // What a verdict can be trusted to mean, stated in terms of the table itself. All of it is proved.
 import ./amount { Amount }
-import ./evidence { Entry, Evidence, gather, level, rivals }
+import ./evidence { Entry, Evidence, gather, latest, level, rivals }
 import ./heading
 import ./judge { judge, weigh }
 import ./period { Period }
@@ -31,10 +31,12 @@ proof fn a_record_reads_every_period(
   spec first = first_period(reach, at, sheet)
   claim evidence.subject == level(sheet, name, at) and evidence.others.size == max(at - first, 0)
   claim every period in first..at {
-    evidence.others[period - first] == level(sheet, name, period)
+    evidence.others[period - first] == Entry { figure: latest(sheet, name, period) }
   }
 
-  claim every i in 0..evidence.others.size { evidence.others[i] == level(sheet, name, first + i) }
+  claim every i in 0..evidence.others.size {
+    evidence.others[i] == Entry { figure: latest(sheet, name, first + i) }
+  }
 }
 
 // A record, high or low, shared or not, is never confirmed across a period with missing values.
@@ -79,12 +81,13 @@ pub proof fn doubled_is_twice(sheet: Sheet, name: Text, interval: Interval) {
 }
 
 // A bare "highest" is never confirmed while a ranked rival has as much, or has as much per person.
+// A rival with no figure is held to its stand-in.
 pub proof fn a_ranking_holds_both_ways(sheet: Sheet, name: Text, rival: Text, at: Period) {
   spec check = Check.rank(at, :unsaid, Lead { direction: :up })
   spec is_rival = rival != name and sheet.series.get(rival) is some(series) and series.is_ranked
   claim if is_rival and judge(Statement { series: name, check }, sheet) == :confirmed {
     sheet.amount(:figure(name, at)) is some(ours)
-      and sheet.amount(:figure(rival, at)) is some(theirs)
+      and sheet.amount(:figure(rival, sheet.stand_in(rival, at) else at)) is some(theirs)
       and ours > theirs
       and if sheet.units.kind == :total and sheet.amount(:population(rival)) is some(their_people) {
         sheet.amount(:population(name)) is some(our_people)
@@ -94,8 +97,9 @@ pub proof fn a_ranking_holds_both_ways(sheet: Sheet, name: Text, rival: Text, at
 
   spec others = gather(Statement { series: name, check }, sheet).others
   if rivals(sheet, name).find(rival) is some(i) {
-    prove others[i].without_base() == level(sheet, rival, at)
-    prove others.map(entry => entry.without_base())[i] == level(sheet, rival, at)
+    spec total = Entry { figure: latest(sheet, rival, at) }
+    prove others[i].without_base() == total
+    prove others.map(entry => entry.without_base())[i] == total
   }
 }
 
@@ -127,7 +131,8 @@ pub spec fn depends_on(statement: Statement, sheet: Sheet, spot: Spot) -> Bool {
       is_ours and first_period(reach, at, sheet) <= period <= at
     (:fastest(span, _), :figure(_, period)) =>
       is_compared and (period == span.from or period == span.to)
-    (:rank(at, _, _), :figure(_, period)) => is_compared and period == at
+    (:rank(at, _, _), :figure(name, period)) =>
+      is_compared and (period == at or not is_ours and sheet.stand_in(name, at) == period)
     (:level(at, _), :figure(_, period)) => is_ours and period == at
     (:crossing(at, _, _), :figure(_, period)) => is_ours and at - 1 <= period <= at
     (:rank(_, basis, _), :population(_)) =>

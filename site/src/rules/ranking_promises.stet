@@ -2,14 +2,14 @@
 // table's own figures, and shares no arithmetic with the code. All of it is proved.
 import ./amount { Amount }
 import ./contest
-import ./evidence { Entry, gather, growth, level, per_person, rivals }
+import ./evidence { Entry, gather, growth, latest, level, per_person, rivals }
 import ./judge { judge }
 import ./period { Period }
 import ./sheet { Sheet }
 import ./statement { Check, Direction, Interval, Lead, Statement }
 
 // What the series are ranked by.
-type Measure = total(Period) | per_person(Period) | growth(Interval)
+type Measure = total(Int) | per_person(Int) | growth(Interval)
 
 spec data Ratio { top: Int, bottom: Int }
 
@@ -27,6 +27,15 @@ spec fn measured(sheet: Sheet, name: Text, measure: Measure) -> Ratio? {
   }
 }
 
+// A rival that has a stand-in is ranked by that period's figure, except for growth.
+spec fn for_rival(sheet: Sheet, rival: Text, measure: Measure) -> Measure {
+  match measure {
+    :total(at) => :total(sheet.stand_in(rival, at) else at)
+    :per_person(at) => :per_person(sheet.stand_in(rival, at) else at)
+    :growth(_) => measure
+  }
+}
+
 type Outcome = wins | ties | loses | unknown
 
 // How one series fares against another.
@@ -38,7 +47,7 @@ spec fn outcome(
   direction: Direction,
 ) -> Outcome {
   ours = measured(sheet, name, measure) else return :unknown
-  theirs = measured(sheet, rival, measure) else return :unknown
+  theirs = measured(sheet, rival, for_rival(sheet, rival, measure)) else return :unknown
   margin = ours.top * theirs.bottom - theirs.top * ours.bottom
   if margin == 0 { return :ties }
   if (if direction == :up { margin > 0 } else { margin < 0 }) { :wins } else { :loses }
@@ -158,6 +167,14 @@ spec fn entry_of(sheet: Sheet, name: Text, measure: Measure) -> Entry {
   }
 }
 
+spec fn entry_of_rival(sheet: Sheet, rival: Text, measure: Measure) -> Entry {
+  own = entry_of(sheet, rival, measure)
+  match measure {
+    :total(at) | :per_person(at) => Entry { ..own, figure: latest(sheet, rival, at) }
+    :growth(_) => own
+  }
+}
+
 spec fn outcome_of(rival: Entry, subject: Entry, direction: Direction) -> Outcome {
   match contest.place(rival, subject, direction) {
     some(:behind) => :wins
@@ -177,7 +194,7 @@ proof fn a_contest_is_the_lead(
   spec names = rivals(sheet, name)
 
   require entries.size == names.size
-  require every i, rival in names { entries[i] == entry_of(sheet, rival, measure) }
+  require every i, rival in names { entries[i] == entry_of_rival(sheet, rival, measure) }
 
   claim contest.is_won(entry_of(sheet, name, measure), entries, lead)
     == leads(sheet, name, measure, lead)

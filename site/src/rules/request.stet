@@ -5,6 +5,7 @@ import ./evidence { Entry, Evidence, Reading, gather }
 import ./judge { judge }
 import ./promises { depends_on, evidence_has_every_dependency, evidence_is_from_the_table, is_in }
 import ./sheet { Cell, Sheet, Spot }
+import ./stand_in_promises { needs_stand_ins, only_a_stand_in_tells, with_box }
 import ./statement { Statement }
 
 // An approval is of particular figures, so it keeps them. Once it's withdrawn, they show what
@@ -83,7 +84,9 @@ spec fn rests_on(evidence: Evidence, spot: Spot, amount: Amount?) -> Bool {
   reading = Reading { spot, amount }
   evidence.subject.figure == reading
     or evidence.subject.base == reading
-    or (any entry in evidence.others { entry.figure == reading or entry.base == reading })
+    or (any entry in evidence.others {
+      Reading { ..entry.figure, stands_for: none } == reading or entry.base == reading
+    })
     or has_reading(evidence.first?.entry, reading)
     or has_reading(evidence.last?.entry, reading)
 }
@@ -159,7 +162,26 @@ pub fn Request.set_cell(edit self, spot: Spot, cell: Cell) {
 
 // Ticks or unticks "Use latest available figures".
 pub fn Request.set_uses_latest(edit self, uses_latest: Bool) {
+  claim identical(@sheet, Sheet { ..old @sheet, uses_latest })
+  claim @claims.size == old @claims.size
+  claim every i, before in old @claims { @claims[i] == reviewed(before, old @sheet, @sheet) }
+
   @revise(Sheet { ..@sheet, uses_latest })
+}
+
+// That withdraws an approval exactly when its claim gains or loses a stand-in.
+pub proof fn the_box_withdraws(entry: Claim, sheet: Sheet) {
+  spec after = reviewed(entry, sheet, with_box(sheet, not sheet.uses_latest))
+  claim if stands(entry, sheet) {
+    if needs_stand_ins(entry.statement, sheet) {
+      after.approval is :withdrawn(_)
+    } else {
+      after == entry
+    }
+  }
+
+  only_a_stand_in_tells(entry.statement, sheet)
+  prove identical(with_box(sheet, sheet.uses_latest), sheet)
 }
 
 // Takes a fresh paste of the table, and keeps what the reporter had added to the old one. A claim

@@ -85,6 +85,21 @@ pub fn Sheet.amount(self, spot: Spot) -> Amount? { (try @cell(spot)).amount() }
 
 // The period whose figure stands in for a missing one, which is the nearest earlier that has one.
 pub fn Sheet.stand_in(self, name: Str, at: Int) -> Int? {
+  claim if result is some(from) {
+    @uses_latest and from < at and @covered.has(from) and @amount(:figure(name, from)) is not none
+  }
+
+  claim if result is not none { @amount(:figure(name, at)) is none }
+
+  // No figure in the table is nearer, and it's only none if there's no earlier one at all.
+  claim if @uses_latest and @amount(:figure(name, at)) is none {
+    every period in @covered.first..=@covered.last {
+      if period < at and @amount(:figure(name, period)) is not none {
+        result is some(from) and period <= from
+      }
+    }
+  }
+
   if not @uses_latest or @amount(:figure(name, at)) is not none { return none }
   series = try @series.get(name)
   for period in reverse @covered.first..min(at, @covered.last + 1) {

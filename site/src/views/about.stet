@@ -126,7 +126,9 @@ view PeriodField(id: Int, sheet: Sheet) {
 }
 
 pub view LatestBox(id: Int, sheet: Sheet) {
-  fn set(is_ticked: Bool) { requests.change(id, request => request.set_uses_latest(is_ticked)) }
+  fn set(is_ticked: Bool) {
+    requests.change(id, request => request.set_uses_latest(is_ticked))
+  }
 
   <div class="latest">
     <label>

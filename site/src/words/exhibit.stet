@@ -25,7 +25,11 @@ spec fn is_row_of(row: Row, entry: Entry, check: Check, sheet: Sheet) -> Bool {
   spot = entry.figure.spot
   label = if check is :record(_, _, _) | :streak(_, _) | :crossing(_, _, _)
       or check is :level(_, _) and sheet.is_dated() and entry.base is none {
-    if entry.figure.stands_for is some(at) { sheet.cadence.label(at) } else { period_of(spot, sheet) }
+    if entry.figure.stands_for is some(at) {
+      sheet.cadence.label(at)
+    } else {
+      period_of(spot, sheet)
+    }
   } else {
     spot.series()
   }

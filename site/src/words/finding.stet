@@ -28,7 +28,8 @@ pub data Finding {
 }
 
 // It has the statement's own wording and verdict. A rejection has a row for each figure that
-// contradicts any part of it, and a confirmation for each that any part rests on.
+// contradicts any part of it, and a confirmation for each that any part rests on. A confirmation
+// also names each of its stand-ins for the footnote.
 pub spec fn Finding.is_about(self, statement: Statement, sheet: Sheet) -> Bool {
   opaque
 
@@ -36,6 +37,9 @@ pub spec fn Finding.is_about(self, statement: Statement, sheet: Sheet) -> Bool {
   @sentence == sentence.write(statement, sheet)
     and @verdict == judge(statement, sheet)
     and (every entry in rows { has_row(@exhibits, entry, statement.check, sheet) })
+    and (if @verdict == :confirmed {
+      every entry in rows { is_named(@stand_ins, entry, sheet) }
+    })
     and every figure in statement.figures() {
       every entry in rows_needed(figure, @verdict, sheet) {
         has_row(@exhibits, entry, figure.check, sheet) or any row in rows { row.includes(entry) }
@@ -46,6 +50,12 @@ pub spec fn Finding.is_about(self, statement: Statement, sheet: Sheet) -> Bool {
 spec fn rows_needed(part: Statement, whole: Verdict, sheet: Sheet) -> List<Entry> {
   if judge(part, sheet) is :rejected(objection) { return objection.entries() }
   if whole == :confirmed { gather(part, sheet).entries() } else { [] }
+}
+
+spec fn is_named(footnote: [Text], entry: Entry, sheet: Sheet) -> Bool {
+  if entry.figure.stands_for is not none and entry.figure.spot is :figure(name, from) {
+    footnote.has("{name}: {sheet.cadence.label(from)} figure")
+  }
 }
 
 spec fn has_row(tables: [Exhibit], entry: Entry, check: Check, sheet: Sheet) -> Bool {
@@ -113,6 +123,8 @@ pub fn find(statement: Statement, sheet: Sheet) -> Finding {
 }
 
 fn stand_ins(entries: [Entry], sheet: Sheet) -> List<Text> {
+  claim every entry in entries { is_named(result, entry, sheet) }
+
   entries.filter_map(
     entry => figures.origin(entry.figure, sheet)
       .map(origin => "{entry.figure.spot.series()}: {origin}")
