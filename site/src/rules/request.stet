@@ -181,7 +181,6 @@ pub proof fn the_box_withdraws(entry: Claim, sheet: Sheet) {
   }
 
   only_a_stand_in_tells(entry.statement, sheet)
-  prove identical(with_box(sheet, sheet.uses_latest), sheet)
 }
 
 // Takes a fresh paste of the table, and keeps what the reporter had added to the old one. A claim
