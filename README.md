@@ -3,7 +3,7 @@
 A graphics desk's request form. It tests a reporter's claims against their numbers before anyone draws the chart. It runs in the browser with no server, and keeps its requests there. It's written in Stet, whose pages are experimental, and it's been tried only in Chromium.
 
 1. **Paste a table** from a spreadsheet, or open one of the three examples. Years, quarters or months can run down or across, or be left out. Add a row or column called Population to rank or quote figures per person. Total, Resident or Estimated population will do too.
-2. **Fill in** its units, source and period.
+2. **Fill in** its units, source and period. If some places report late, tick [Use latest available figures](#latest-available-figures).
 3. **Type each claim** as you'd write it: "Northgate has doubled since 2015", "fastest growing", "highest in ten years", "up 2 points", "rose 9% to 861". The page says how it read the claim, gives a verdict, and names any words that it didn't check. One that fails comes with wordings that the numbers do support, if it finds any.
 4. **Approve** the claims that check out, and send the brief as a link, as text or on paper. It has a rough chart and the supporting rows for each one, and lists what the chart should not say.
 
@@ -25,7 +25,7 @@ stet release                       # writes the site to site/dist
 
 **A record high is never confirmed across a period with missing values.**
 
-- Proved: the rule itself, for lows and shared records too. A record that isn't shared is confirmed exactly when it has earlier figures in its period, and beats them all.
+- Proved: the rule itself, for lows and shared records too, and whether or not "Use latest available figures" is ticked. A record that isn't shared is confirmed exactly when it has earlier figures in its period, and beats them all.
 - Proved: once a paste has been split into cells and turned so that its periods run down, each figure is the reading of a cell under its own name and period, and a cell with no digit is never a number. So a blank, an "n/a" or a skipped year is missing. A period whose row has no figures still counts as part of the table, and an old figure never fills a gap in a new paste. Nor does an old population, if the paste gives any.
 - Only tested: splitting the text, choosing which way to turn it, which rows are left out, reading its dates and digits, and that a note such as "<5" is missing. Generated tables with gaps are pasted in four shapes, at four cadences and with four separators, and as CSV with marks on their labels.
 - Only tested: that a typed claim of a record is read as one, and isn't cut short by a date beside it.
@@ -37,9 +37,20 @@ stet release                       # writes the site to site/dist
 
 **Editing a number withdraws the approval of each claim that depended on it.** A verdict is reached from a list of figures alone, and an approval keeps that list.
 
-- Proved, for every method that changes a request, including one that's added later: a claim that's approved afterward was approved before, with the same units and the same numbers wherever the claim looks. The one exception is approving, which leaves the table alone. So to put a number back doesn't restore an approval.
+- Proved, for every method that changes a request, including one that's added later: a claim that's approved afterward was approved before, with the same units and the same numbers wherever the claim looks, including any that stand in. The one exception is approving, which leaves the table alone. So to put a number back doesn't restore an approval.
 - Proved: setting a cell changes that cell and no other, and keeps each approval whose list is unchanged. Rewording, removing or unapproving a claim leaves the others as they were. A claim counts as approved only while the table confirms it, even in a link that's been altered. The brief's list of what the chart should say has all the approved claims, and no others.
 - Only tested: that the page's controls call those methods for the right cell and never put back an older copy of a request, and that the brief is drawn and written from its list. A typed cell, a pasted cell, a population, a new paste, a file, the period, the kind of figure and the Ranking menu are each followed to the brief.
+
+**A [stand-in](#latest-available-figures) is never shown as if it were that period's own figure.**
+
+- Proved: a stand-in is the nearest earlier figure in its series, and while the box is ticked, one is found whenever the table has one. It's never a claim's own figure, a quoted one or a population. A rival's figure from another period is always recorded as a stand-in.
+- Proved: in what the form and the brief are given to draw, a stand-in that a verdict rests on has a row that says which period it comes from, and a confirmed claim lists each of its stand-ins for the footnote.
+- Only tested: the marks in reasons, cautions and charts, writing a period's name, and that the footnote is written from that list and names nothing else. It's read back from the form, the brief, its text, its link and its print.
+
+**With that box unticked, no verdict uses a stand-in.**
+
+- Proved: the rule itself, and that any claim but a ranking or a record has the same verdict either way. Ticking or unticking changes no cell, and withdraws an approval exactly when its claim needs a stand-in.
+- Only tested: that the box starts unticked, is saved and outlasts a paste, that filling a blank between a stand-in and its period withdraws an approval, and when a stand-in rejects a record.
 
 **A size in points is never read as a percent,** or a percent as points.
 
@@ -92,7 +103,7 @@ These verdicts are proved, against the table's own figures and with the meanings
 | Percent or points | A rejection is called a mix-up exactly when the figures are percentages and the size would be right on the other scale. Points are never confirmed of other figures |
 | Doubled, tripled, quadrupled, halved | With any hedge, it's confirmed exactly when the first figure is above zero and it holds |
 | Streaks | It's confirmed exactly when every step is there and goes its way, and rejected exactly when one that's there doesn't |
-| Rankings, fastest | Highest or lowest, shared or not, in total, per person or both, it's confirmed exactly when it has a rival, all the figures are usable, and it holds. Two ranked series are never both confirmed as the sole leader. Which reason a failed one gets is only tested |
+| Rankings, fastest | Highest or lowest, shared or not, in total, per person or both, it's confirmed exactly when it has a rival, all the figures are usable, and it holds. In a ranking, a rival's stand-in counts as its figure. Two ranked series are never both confirmed as the sole leader. Which reason a failed one gets is only tested |
 
 Those proofs take it as given whether the units or a heading say thousands, millions, billions or a rate. Reading that from their words is only tested.
 
@@ -256,7 +267,7 @@ It's in site/src.
 
 | | |
 |-|-|
-| rules/ | Tables, claims, verdicts and approvals. Start with promises.stet, change_promises.stet, figure_promises.stet, ranking_promises.stet and request.stet, which state what's proved about them |
+| rules/ | Tables, claims, verdicts and approvals. Start with promises.stet, change_promises.stet, figure_promises.stet, ranking_promises.stet, stand_in_promises.stet and request.stet, which state what's proved about them |
 | reading/ | Reads pasted tables and typed claims. For claims, start with headline.stet, for their figures, mention.stet, and for their series, names.stet |
 | words/ | Writes sentences, reasons, cautions and the brief |
 | charts/ | Works out where lines and bars go |
