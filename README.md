@@ -23,27 +23,30 @@ stet release                       # writes the site to site/dist
 
 ## The rules that it keeps
 
+A verdict is proved for the table as the page read it, and for the sentence after "Read as". No proof says that those are what the reporter meant. [REVIEWS.md](REVIEWS.md) has cases where they aren't.
+
 **A record high is never confirmed across a period with missing values.**
 
-- Proved: the rule itself, for lows and shared records too, and whether or not "Use latest available figures" is ticked. A record that isn't shared is confirmed exactly when it has earlier figures in its period, and beats them all.
+- Proved: the rule itself, for lows and shared records too, and whether or not "Use latest available figures" is ticked. A record that isn't shared is confirmed exactly when its period has earlier figures, none is missing, and it beats them all.
 - Proved: once a paste has been split into cells and turned so that its periods run down, each figure is the reading of a cell under its own name and period, and a cell with no digit is never a number. So a blank, an "n/a" or a skipped year is missing. A period whose row has no figures still counts as part of the table, and an old figure never fills a gap in a new paste. Nor does an old population, if the paste gives any.
 - Only tested: splitting the text, choosing which way to turn it, which rows are left out, reading its dates and digits, and that a note such as "<5" is missing. Generated tables with gaps are pasted in four shapes, at four cadences and with four separators, and as CSV with marks on their labels.
 - Only tested: that a typed claim of a record is read as one, and isn't cut short by a date beside it.
 
 **Every rejected claim shows the figures that contradict it.**
 
-- Proved: a rejection has figures, they're the table's own, and they'd reject their part of the claim with no others. Each figure that contradicts any part has a row, with its name or period, in what the form and the brief are given to draw. The brief leaves out no claim.
-- Only tested: writing a number's digits, the sentence that explains a verdict, the percents and rates beside the figures, and drawing the rows. Each kind of rejection is read back from the form, the brief, its text and its link. A long one is scrolled and printed.
+- Proved: each part of a claim that's rejected comes with figures from the table that are enough to reject it. Each of those has a row, with its name or period, in what the form and the brief are given to draw. The brief leaves out no claim.
+- Only tested: that it shows every figure that beats a claim or breaks a streak, and not just enough of them. A figure that only ties is left out when another beats the claim.
+- Also only tested: writing a number's digits, the sentence that explains a verdict, the percents and rates beside the figures, and drawing the rows. Each kind of rejection is read back from the form, the brief, its text and its link. A long one is scrolled and printed.
 
 **Editing a number withdraws the approval of each claim that depended on it.** A verdict is reached from a list of figures alone, and an approval keeps that list.
 
 - Proved, for every method that changes a request, including one that's added later: a claim that's approved afterward was approved before, with the same units and the same numbers wherever the claim looks, including any that stand in. The one exception is approving, which leaves the table alone. So to put a number back doesn't restore an approval.
-- Proved: setting a cell changes that cell and no other, and keeps each approval whose list is unchanged. Rewording, removing or unapproving a claim leaves the others as they were. A claim counts as approved only while the table confirms it, even in a link that's been altered. The brief's list of what the chart should say has all the approved claims, and no others.
+- Proved: setting a cell changes that cell and no other, and keeps the approval of each claim whose figures are unchanged. Rewording, removing or unapproving a claim leaves the others as they were. A claim counts as approved only while the table confirms it, even in a link that's been altered. The brief's list of what the chart should say has all the approved claims, and no others.
 - Only tested: that the page's controls call those methods for the right cell and never put back an older copy of a request, and that the brief is drawn and written from its list. A typed cell, a pasted cell, a population, a new paste, a file, the period, the kind of figure and the Ranking menu are each followed to the brief.
 
 **A [stand-in](#latest-available-figures) is never shown as if it were that period's own figure.**
 
-- Proved: a stand-in is the nearest earlier figure in its series, and while the box is ticked, one is found whenever the table has one. It's never a claim's own figure, a quoted one or a population. A rival's figure from another period is always recorded as a stand-in.
+- Proved: a stand-in is the nearest earlier figure in its series, and while the box is ticked, one is found whenever the table has one. It's never a claim's own figure, a quoted one or a population. In a ranking, a rival's figure from another period is always recorded as a stand-in.
 - Proved: in what the form and the brief are given to draw, a stand-in that a verdict rests on has a row that says which period it comes from, and a confirmed claim lists each of its stand-ins for the footnote.
 - Only tested: the marks in reasons, cautions and charts, writing a period's name, and that the footnote is written from that list and names nothing else. It's read back from the form, the brief, its text, its link and its print.
 
@@ -105,7 +108,12 @@ These verdicts are proved, against the table's own figures and with the meanings
 | Streaks | It's confirmed exactly when every step is there and goes its way, and rejected exactly when one that's there doesn't |
 | Rankings, fastest | Highest or lowest, shared or not, in total, per person or both, it's confirmed exactly when it has a rival, all the figures are usable, and it holds. In a ranking, a rival's stand-in counts as its figure. Two ranked series are never both confirmed as the sole leader. Which reason a failed one gets is only tested |
 
-Those proofs take it as given whether the units or a heading say thousands, millions, billions or a rate. Reading that from their words is only tested.
+Those proofs say little about units:
+
+- **A ranking compares the cells as they stand.** It takes no account of a currency, or of a heading's thousands, millions or billions, so 450 under "£m" beats 180 under "£bn".
+- **A ranking per person divides any figures that are set to "Counts or totals",** even if their heading says that they're already a rate.
+- **A number that's typed in full is compared with the cell as it stands.** So in a table of thousands, 40 is "fewer than 10,000".
+- A round number such as "6.1m", and a quoted rate, do take account of the thousands, millions, billions or rate in the units or a heading. Reading that from their words is only tested.
 
 These are proved too:
 
