@@ -119,3 +119,114 @@ These may be deliberate, and README.md names or allows most of them. I saw each,
 - **The first heading that looks like a population is used.** "Population 16-64" wins over "Population", and "Population 2001" over "Population 2021". The one that lost is named as left out.
 - **Only a bare Total starts out unranked.** "Total (thousands)" is a rival, and rejects a true "York had the most".
 - **Pasting the same table in another order withdraws a ranking's approval,** and says that the figures it's compared with changed.
+
+## 2027-01-09, a second review, at 6d8dab8
+
+The code is the same as above, so I looked where that review didn't, and didn't try its bugs again. I saw each bug and gap below in the built page, in Chromium. I tried:
+
+- Tables whose dates are split over two columns, or that have a column of notes or of populations.
+- A second paste over the first, real pastes into a cell, and changing the units.
+- Some hundred typed claims, mostly comparisons, counts of years, "last" dates and currencies.
+- The largest amounts and odd names, through a reload and the CSV download. No figure changed.
+- Pictures of the form, and of the brief on a desktop, a phone and in its print style, with long names and 14-digit figures. Every stand-in kept its mark.
+- 20,000 names, typed a key at a time. A key took up to 1.6 s, and the brief 8 s. A third approved ranking filled the storage, and the page said that it couldn't save.
+
+I saw no panic, and no approval outlast its numbers. The bugs are numbered on from the first review's, and `|` is a tab.
+
+### Bugs, worst first
+
+**9. With the year and the quarter or month in separate columns, a false record is confirmed, even across a gap.**
+
+    Year|Quarter|Sales
+    2023|Q3|500
+    2023|Q4|110
+    2024|Q1|600
+    2024|Q2|n/a
+    2024|Q3|400
+    2024|Q4|130
+
+- Input: "Sales hit a record high in Q4 2024".
+- Right: rejected, since three quarters beat 130, or else the paste is refused. Q2 2024 is missing too, so SPEC.md rules out confirming it.
+- Seen: it checks out, with no word named. Approved, the brief's headline is "Sales in Q4 hit a record high in 2024", and its chart and rows have only 110 and 130. The true "Sales fell in Q4 2024" is rejected as "Wrong direction". The only hint is that the paste is summed up as "Q3, Q4, Q1 and Q2, by year". A table of Year, Month and Sales confirms a false record in the same way.
+
+**10. A new paste takes on the old paste's heading or currency, so the desk is told that the figures are something else.** Start with the first table, and replace it with the second.
+
+    Year|Thefts        Year|Thefts|Burglaries
+    2023|790           2023|790|100
+    2024|861           2024|861|210
+
+- Input: "Burglaries doubled", with "What's measured" never touched.
+- Right: "Burglaries doubled between 2023 and 2024". README.md says that a new paste keeps the units and the measure that were typed, and this one wasn't.
+- Seen: the brief says "Thefts in Burglaries doubled between 2023 and 2024", and the chart of burglaries is captioned "Thefts". A "Thefts rose" that was approved before stays approved, as "Thefts in Thefts rose". Adding Hull to a table of York gives "Hull ranked highest for York".
+- Also seen: after a paste of York and Hull in pounds, a paste of plain counts for York and Leeds keeps the "£". "Leeds had 910" checks out as "Leeds stood at £910".
+
+**11. A column that's left out can make every comma a decimal mark.**
+
+    Place|Notes|2023|2024
+    York|1,2|900|1,200
+    Hull||400|450
+
+- Input: "York fell", and "Hull had the most".
+- Right: both are rejected. The owner settled that one figure such as "1,23" sets the mark. This "1,2" is a list of footnotes, in a column that the page itself says it left out.
+- Seen: 1,200 becomes 1.2, and both check out, the first as a fall of 99.9%. The page does give its note on decimal commas.
+
+**12. Some dates and counts of years are dropped, or are tested as a size.** README.md says that a date is tested as it was typed, or the claim is refused, or those words are named. No word is named in any of these.
+
+    Year|York          Quarter|York
+    2019|100           Q2 2023|200
+    2020|300           Q3 2023|300
+    2021|500           Q4 2023|400
+    2022|700           Q1 2024|350
+    2023|790
+    2024|791
+
+| Input | Right | Seen |
+|-|-|-|
+| "York was higher in 2020 than now" | Rejected, since 300 is below 791. Or refused, as it is with "than in 2024" | Checks out as "York rose between 2019 and 2020" |
+| "York was lower in 2020 than it is now" | Checks out, or is refused | Rejected as "York fell between 2019 and 2020" |
+| "York rose in the last quarter of 2023" | Checks out, or is refused | Rejected as "York rose by 2,023 between Q4 2023 and Q1 2024" |
+| "York rose in four of the last five years" | Refused, as a kind that isn't tested | Rejected as "York rose by 4 between 2019 and 2024" |
+
+**13. Two cells that are pasted into the table of numbers become one large figure.**
+
+    Year|York
+    2021|900
+    2022|950
+    2023|
+    2024|
+
+- Input: copy 455 and 498 from a spreadsheet's column, and paste them into York's cell for 2023.
+- Right: they fill 2023 and 2024, or the paste is refused, or the cell stays missing, as it does for two cells from a row.
+- Seen: 2023 becomes 455,498, with no note, and "York hit a record high in 2023" checks out.
+
+**14. A figure in the wrong currency checks out.**
+
+    Year|York
+    2023|£790
+    2024|£861
+
+- Input: "York hit $861", and "York rose by €71 in 2024".
+- Right: refused, as a "%" is on these figures, or the sign is named as not checked, as "dollars" is in "hit 861 dollars".
+- Seen: both check out, with nothing named. The sentence after "Read as" has "£" in its place, so the brief is right, but the reporter's own headline has been passed.
+
+**15. "Population (1000)" is read as single people.** This is like bug 6, but here no scale is applied at all.
+
+    City|Thefts|Population (1000)
+    Leeds|4,000|800
+    York|600|200
+
+- Input: "Leeds has the most per person".
+- Right: 5.0 per 1,000 people. Or else the column is left out and named.
+- Seen: "Leeds (5.0 per person) is the highest of 2", with no note.
+
+### For the owner to decide
+
+These may be deliberate, and README.md allows some of them. Each could hurt.
+
+- **A claim about growth is tested on the figures themselves.** In bug 12's table of years, "York's growth has doubled since 2020" and "Growth in York rose every year" check out, with no word named. Its growth went from 200% to 0.1%.
+- **A Population column in a table whose years run down gives no rates,** though README.md's first step says to add "a row or column". With thefts going from 700 to 861 and the population from 100,000 to 300,000, a true "287 per 100,000 people" gets "The table has no population for Thefts". The false "Thefts had the highest rate in three years" checks out, with "rate" named.
+- **Correcting the units from "%" to "£" leaves the figures as percentages.** "York hit £861" checks out, and the brief is ready to send with the units "£" and the headline "York stood at 861%".
+- **Trillions aren't read.** Under "GDP ($ trillion)", 2.5 checks out as "under $3bn".
+- **A fraction is rounded before its hedge is tested.** A rise of 33.2% checks out as "more than a third".
+- **Filling in what's measured spoils the wording for a lone series.** Under the heading "Value", with "inflation" typed, the claim becomes "Inflation in Value rose".
+- **A table with no dates refuses a claim that gives its stated period.** With the period "2024", "Leeds had the most in 2024" gets "Write dates as the table does, such as “Figure”", which can't be followed.
