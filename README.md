@@ -30,6 +30,7 @@ A verdict is proved for the table as the page read it, and for the sentence afte
 - Proved: the rule itself, for lows and shared records too, and whether or not "Use latest available figures" is ticked. A record that isn't shared is confirmed exactly when its period has earlier figures, none is missing, and it beats them all.
 - Proved: once a paste has been split into cells and turned so that its periods run down, each figure is the reading of a cell under its own name and period, and a cell with no digit is never a number. So a blank, an "n/a" or a skipped year is missing. A period whose row has no figures still counts as part of the table, and an old figure never fills a gap in a new paste. Nor does an old population, if the paste gives any.
 - Only tested: splitting the text, choosing which way to turn it, which rows are left out, reading its dates and digits, and that a note such as "<5" is missing. Generated tables with gaps are pasted in four shapes, at four cadences and with four separators, and as CSV with marks on their labels.
+- Only tested: that a paste whose quarters or months are apart from its years is refused. Tables are tried in four shapes, with nineteen ways of naming them.
 - Only tested: that a typed claim of a record is read as one, and isn't cut short by a date beside it.
 
 **Every rejected claim shows the figures that contradict it.**
@@ -185,6 +186,7 @@ The limit is that the page goes by keywords, and doesn't know what the other wor
 - The brief uses the page's wording of a claim and not the reporter's, so it says only what was checked. Claims are read in English.
 - An approval is also withdrawn by a change to the units, to what's measured, or to the rivals or years that it's compared with. Rewording or removing a claim drops it. A claim that's reworded to say what another says is removed.
 - A paste is refused if a label may be a period that's written another way, as "Q1 2019 (est)", "Est. 2019" and "Dec-19" may. That's any label with a year or a two-digit number in it, unless it's a population, a rate "per 10,000", or about a period that has its own row, as in "Change since 2019". Any other row that's neither a period nor a population is left out, and is named before the table is used.
+- A paste with years is refused if most of its series, and at least two, would be named for quarters or months, whichever way they run. Each date has to be in one cell, as "Q4 2024". That goes by English names such as "Q1", "First quarter" and "Jan (est)", by numbers under the heading Quarter or Month, and by names that differ only in those, as "Jan sales" and "Feb sales" do. So "M01", "H1", weeks and seasons aren't noticed, and a table of just April and May is refused even if they're people.
 - The request keeps the names of what its paste left out, titles and footnotes too, and whether commas were read as decimal marks. A new paste replaces these notes. They change no verdict or approval, and don't stop the brief being sent. A request that was saved before they were kept has none.
 - A table has one kind of figure. A series is marked as percentages by a "%" in its heading or in any of its cells. One in the corner heading marks them all, as does one over a single column of figures. In a heading, a "%" after a number, as in "Top 10%" or "Top 10 %", is only part of the name.
 - A paste is refused if some series are marked, and others that have figures aren't. Populations don't count, nor does anything that's left out. So beside percentages, an unmarked series of populations, with a figure for each year, is left out too.

@@ -7,6 +7,7 @@ import ../rules/sheet { Cell, Series, Sheet, Units }
 import ../words/layout
 import ./population
 import ./rows { Unreadable }
+import ./split_dates
 
 // `notes` tell the reporter about everything that was guessed, rounded or left out.
 pub data Pasted { sheet: Sheet, notes: List<Text> }
@@ -26,6 +27,10 @@ pub fn read(text: Str) -> Pasted fails Unreadable {
   }
 
   var table = upright(found.rows)
+  if table.cadence is :yearly | :split_year and has_split_dates(table) {
+    refuse(split_dates.advice)
+  }
+
   figures = table.rows[1..].flat_map(row => row[1..].list())
   mark = decimal_mark(figures, found.has_semicolons)
   var sheet = fill_sheet(edit table, mark)
@@ -41,6 +46,14 @@ pub fn read(text: Str) -> Pasted fails Unreadable {
 }
 
 fn refuse(reason: Str) -> never fails Unreadable { fail Unreadable { reason } }
+
+// Its months may be series, or be in a column that tells apart the rows for each year.
+fn has_split_dates(table: Upright) -> Bool {
+  (corner, names) = (table.rows[0][0], table.rows[0][1..])
+  split_dates.are_parts_of_years(names, corner)
+    or names.any(name => split_dates.is_heading(name))
+      and has_a_repeat(table.rows.map(row => row[0]))
+}
 
 fn upright(table: List<List<Text>>) -> Upright fails Unreadable {
   columns = rows.transposed(table)
@@ -121,6 +134,13 @@ fn undated(columns: [List<Text>]) -> Upright fails Unreadable {
     else numeric.first()
     else refuse(no_figures)
   if amount.read(figures[0]) is not none { refuse(no_headings) }
+
+  has_years = columns[1..].any(
+    column => is_named(column[0], date_headings) and cadence_of(column[1..]) is not none
+  )
+  if has_years and split_dates.are_parts_of_years(columns[0][1..], columns[0][0]) {
+    refuse(split_dates.advice)
+  }
 
   var table = [columns[0], [Text("")].list() + figures[1..].list()].list(), skipped = List<Text>()
   figures_at = columns[1..].find(figures)
