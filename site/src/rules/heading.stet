@@ -50,10 +50,51 @@ pub fn rate(units: Units, series: Str) -> Rate? {
   none
 }
 
+// Whether this text says that the figures are a rate, even if it doesn't say for how many.
+pub fn says_rate(text: Str) -> Bool {
+  claim never panics
+  claim terminates
+
+  if rate_said(text) is not none { return true }
+  lower = text.lower_ascii()
+
+  // This is asked of every name in a ranking, and few have either.
+  if not lower.contains("rate") and not lower.contains("per") { return false }
+  words = lower.bytes.split_in(not_letters).map(word => Text(word.utf8_lossy())).filter(is_no_count)
+  any at, word in words {
+    word is "rate" | "rates"
+      or word == "per"
+        and (people_words(words[at + 1..]) > 0 or is_one_person(words.get(at + 1) else ""))
+  }
+}
+
+const not_letters = ascii_set_where(byte => byte is not 'a'..='z')
+
+// Leaves "per people" of "per ten thousand people".
+fn is_no_count(word: Text) -> Bool {
+  word is not "" | "every" | "one" | "five" | "ten" | "fifty" | "hundred"
+    and magnitude_named(word) is none
+}
+
+fn rate_said(text: Str) -> Rate? {
+  lower = text.lower_ascii()
+  if not lower.contains("per") { return none }
+  words = words_of(lower)
+  for at, word in words {
+    if word == "per" and rate_of(words[at + 1..]) is some(found) { return found }
+  }
+
+  none
+}
+
+fn is_one_person(word: Str) -> Bool {
+  word is "person" | "head" | "capita" | "resident" | "inhabitant"
+}
+
 // Reads what follows "per", such as "head", "100,000 people", "100k" or "million".
 pub fn rate_of(words: [Text]) -> Rate? {
   first = try words.first()
-  if first is "person" | "head" | "capita" | "resident" | "inhabitant" {
+  if is_one_person(first) {
     return Rate { count: 1, noun: :people, used: 1 + people_words(words[1..]) }
   }
 

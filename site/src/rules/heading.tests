@@ -57,3 +57,22 @@ test rate_in {
   "cases per month"           => none
   "per cent"                  => none
 }
+
+test says_rate {
+  "Thefts per 100,000 people"             => true
+  "Thefts (per 100k)"                     => true
+  "Thefts per year per 1,000"             => true
+  "Thefts per hundred thousand residents" => true
+  "Deaths per 1,000 births"               => true
+  "£ per person"                          => true
+  "Per-capita income*"                    => true
+  "Theft RATE"                            => true
+  "Crime rates, 2024"                     => true
+  "theft_rate"                            => true
+  "Thefts"                                => false
+  "Pirate attacks"                        => false
+  "Rateable homes"                        => false
+  "Cases per month"                       => false
+  "Visits per year by older people"       => false
+  "Upper Head"                            => false
+}

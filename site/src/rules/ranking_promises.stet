@@ -3,10 +3,11 @@
 import ./amount { Amount }
 import ./contest
 import ./evidence { Entry, gather, growth, latest, level, per_person, rivals }
+import ./heading
 import ./judge { judge }
 import ./period { Period }
-import ./sheet { Sheet }
-import ./statement { Check, Direction, Interval, Lead, Statement }
+import ./sheet { Sheet, Units }
+import ./statement { Basis, Check, Direction, Interval, Lead, Statement }
 
 // What the series are ranked by.
 type Measure = total(Int) | per_person(Int) | growth(Interval)
@@ -75,6 +76,38 @@ spec fn leads(sheet: Sheet, name: Text, measure: Measure, lead: Lead) -> Bool {
     and not ever(:unknown, sheet, name, measure, lead.direction)
     and not ever(:loses, sheet, name, measure, lead.direction)
     and ties == lead.is_joint
+}
+
+// Its figures are set to totals, and aren't said to be a rate by their units, their name, what's
+// measured or the heading that they were pasted under.
+pub spec fn are_totals(sheet: Sheet, name: Text) -> Bool {
+  sheet.units.kind == :total
+    and not heading.says_rate(sheet.units.label)
+    and not heading.says_rate(name)
+    and not heading.says_rate(sheet.units.measure)
+    and not heading.says_rate(sheet.pasted_units.measure)
+}
+
+// No claim of any kind has a population to divide any other figures by.
+pub proof fn no_rate_is_divided(statement: Statement, sheet: Sheet) {
+  spec evidence = gather(statement, sheet)
+  claim is_fit_to_divide(evidence.subject, sheet)
+  claim every entry in evidence.others { is_fit_to_divide(entry, sheet) }
+  claim if evidence.first?.entry is some(entry) { is_fit_to_divide(entry, sheet) }
+  claim if evidence.last?.entry is some(entry) { is_fit_to_divide(entry, sheet) }
+}
+
+spec fn is_fit_to_divide(entry: Entry, sheet: Sheet) -> Bool {
+  if entry.base?.spot is some(:population(_)) { are_totals(sheet, entry.figure.spot.series()) }
+}
+
+// A rate is ranked just as it would be under "Rates, prices or averages".
+pub proof fn a_rate_is_ranked_as_one(sheet: Sheet, name: Text, at: Period, basis: Basis, lead: Lead) {
+  require not are_totals(sheet, name)
+
+  spec statement = Statement { series: name, check: :rank(at, basis, lead) }
+  claim judge(statement, sheet)
+    == judge(statement, Sheet { ..sheet, units: Units { ..sheet.units, kind: :average } })
 }
 
 // These four cover the highest and the lowest, shared or not.
