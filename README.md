@@ -112,7 +112,6 @@ These verdicts are proved, against the table's own figures and with the meanings
 Those proofs say little about units:
 
 - **A ranking compares the cells as they stand.** It takes no account of a currency, or of a heading's thousands, millions or billions, so 450 under "£m" beats 180 under "£bn".
-- **A ranking per person divides any figures that are set to "Counts or totals",** even if their heading says that they're already a rate.
 - **A number that's typed in full is compared with the cell as it stands.** So in a table of thousands, 40 is "fewer than 10,000".
 - A round number such as "6.1m", and a quoted rate, do take account of the thousands, millions, billions or rate in the units or a heading. Reading that from their words is only tested.
 
@@ -170,7 +169,7 @@ The limit is that the page goes by keywords, and doesn't know what the other wor
 | highest in ten years | it beats the nine years before it. "Since 2014" in 2024 means the same, and so does "between 2015 and 2024" |
 | a record high, a new high, hit a high, had a high, saw a low | it beats everything earlier in the table, and in the stated period if that's longer, with or without rivals. "A five-year record" is a five-year high |
 | grew fastest | it grew, and by a larger percent than every ranked rival |
-| highest, most, lowest | it leads in total, and per person too if any populations are given. One such as "148k" or "n/a" is given but missing |
+| highest, most, lowest | it leads in total, and per person too if any populations are given and it isn't [already a rate](#figures-that-are-already-rates). One such as "148k" or "n/a" is given but missing |
 | joint, matched | it ties for the lead. Without one of these words, a tie is rejected |
 
 - A size takes only the unit and the hedge that are beside it. "Half a percent" is 0.5%, and "half a million" is 0.5 million. A size with no unit is in the table's own, which for percentages are points.
@@ -239,6 +238,19 @@ The limits:
 - A year that can be the claim's date is taken as that. So "York rose to 2023" ends in 2023, and "rose to 1961" ends in 1961 and has missing figures. Only "2,023" or "1,961" is a figure.
 - A year that's part of the series' name, the units or what's measured doesn't count. It's taken as such beside the word that it's beside there, as in "at 2015 prices", or where no figure could be, as in "the 2015 survey". So "rose to 2015 in 2024" is refused whatever the units are.
 - In a table of months or quarters, such a number is a figure, but "from" or "to" one of the table's own years is refused.
+
+## Figures that are already rates
+
+Figures are already rates if their units, their heading or what's measured says per person, per capita or per so many, or has the word "rate" or "rates". They're never divided by a population, and they're ranked as they would be under "Rates, prices or averages". The heading that they were pasted under still counts once what's measured has been reworded.
+
+A rival that's a rate isn't divided either. So a ranking of totals that has to hold per person is unconfirmed until that rival is left out of it, unless the others reject it.
+
+The limits:
+
+- It goes by those words, in those places. "Incidence", "Thefts/100k", "per household" and "Average rent" aren't noticed, and nor is a table's corner or a title above it. Such figures are divided until the units say that they're a rate, or "Rates, prices or averages" is chosen.
+- The words count whatever they mean, so totals under "Business rates collected" aren't divided. Paste them under another heading.
+- "Rate" doesn't say for how many people, so a quoted "900 per 100,000 people" is unconfirmed until the units do.
+- A ranking of such figures that was approved while they were being divided has to be approved again.
 
 ## Latest available figures
 

@@ -28,9 +28,13 @@ pub fn are_needed(statement: Statement, sheet: Sheet) -> Bool {
 // does a figure that it quotes and isn't ranked by.
 pub fn panels(statement: Statement, sheet: Sheet) -> List<Panel> {
   evidence = gather(statement, sheet)
-  var groups: List<List<Entry>> = [evidence.entries()]
+
+  // A rival that's already a rate isn't divided, so it has no bar among those that are.
+  var groups: List<List<Entry>> = [
+    evidence.entries().filter(entry => (entry.base is none) == (evidence.subject.base is none)),
+  ]
   if statement.check is :rank(_, :unsaid, _) and evidence.subject.base is not none {
-    groups.insert(0, groups[0].map(entry => entry.without_base()))
+    groups.insert(0, evidence.entries().map(entry => entry.without_base()))
   }
 
   if statement.check is :rank(_, _, _)
@@ -86,7 +90,8 @@ fn length_of(entry: Entry) -> F64? {
 fn title_of(subject: Entry, style: figures.Style, sheet: Sheet) -> Text {
   period = figures.period_of(subject.figure.spot, sheet)
   when = if sheet.is_dated() { ", {period}" } else { "" }
-  base = subject.base else return if sheet.units.kind == :total { "In total{when}" } else { period }
+  is_total = sheet.has_totals(subject.figure.spot.series())
+  base = subject.base else return if is_total { "In total{when}" } else { period }
   if base.spot is :population(_) { return "{capitalized(style.per_people())}{when}" }
   "Change from {figures.period_of(base.spot, sheet)} to {period}"
 }

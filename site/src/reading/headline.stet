@@ -361,7 +361,7 @@ fn is_beside_a_change(said: Phrase) -> Bool {
 }
 
 fn basis_of(said: Phrase, sheet: Sheet) -> Basis {
-  if sheet.units.kind != :total { return :unsaid }
+  if not sheet.has_totals(said.series) { return :unsaid }
   if is_per_person(said) or said.has_any("rate") { return :per_person }
   if said.has_any(terms.in_total) { :in_total } else { :unsaid }
 }

@@ -2,7 +2,6 @@
 // table, so a statement can't depend on a number that isn't listed here.
 import json { Json }
 import ./amount { Amount }
-import ./heading
 import ./period { Period }
 import ./sheet { Sheet, Spot, Units }
 import ./statement { Basis, Check, Interval, Quote, Reach, Statement }
@@ -67,7 +66,7 @@ fn for_check(name: Text, check: Check, sheet: Sheet) -> Evidence {
     }
     :rank(at, basis, _) => if counts_people(sheet, name, basis) {
       others = rivals(sheet, name)
-        .map(rival => Entry { ..per_person(sheet, rival, at), figure: latest(sheet, rival, at) })
+        .map(rival => Entry { figure: latest(sheet, rival, at), base: people(sheet, rival) })
       Evidence { units, subject: per_person(sheet, name, at), others }
     } else {
       others = rivals(sheet, name).map(rival => Entry { figure: latest(sheet, rival, at) })
@@ -100,20 +99,16 @@ fn counts_people(sheet: Sheet, name: Str, basis: Basis) -> Bool {
   has_population = sheet.series.any(
     (other, series) => (other == name or series.is_ranked) and series.gives_population()
   )
-  sheet.units.kind == :total and (basis == :per_person or basis == :unsaid and has_population)
+  sheet.has_totals(name) and (basis == :per_person or basis == :unsaid and has_population)
 }
 
-// Only totals can be divided among people, and not figures whose heading says that they're a rate.
-pub fn is_divided(quote: Quote, units: Units, name: Str) -> Bool {
-  quote.per is not none and units.kind == :total and heading.rate(units, name) is none
+// What a series' figures are divided by. It's none if they're already a rate.
+fn people(sheet: Sheet, name: Str) -> Reading? {
+  if sheet.has_totals(name) { read(sheet, :population(name)) } else { none }
 }
 
 fn behind(sheet: Sheet, name: Str, at: Int, quote: Quote) -> Entry {
-  if is_divided(quote, sheet.units, name) {
-    per_person(sheet, name, at)
-  } else {
-    level(sheet, name, at)
-  }
+  if quote.per is none { level(sheet, name, at) } else { per_person(sheet, name, at) }
 }
 
 fn range(from: Int, before: Int) -> List<Int> {
@@ -137,7 +132,7 @@ pub fn growth(sheet: Sheet, name: Str, from: Int, to: Int) -> Entry {
 }
 
 pub fn per_person(sheet: Sheet, name: Str, at: Int) -> Entry {
-  Entry { figure: read(sheet, :figure(name, at)), base: read(sheet, :population(name)) }
+  Entry { figure: read(sheet, :figure(name, at)), base: people(sheet, name) }
 }
 
 // Where it's counted, which for a stand-in is the spot that has no figure.

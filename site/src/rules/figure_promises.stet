@@ -1,11 +1,12 @@
 // What a verdict on a quoted figure or a line crossed can be trusted to mean. Each rule is stated
 // from the table's own figures, and shares no arithmetic with the code. All of it is proved.
 import ./change_promises { worth }
-import ./evidence { gather, is_divided }
+import ./evidence { gather }
 import ./heading { Rate }
 import ./judge { judge }
 import ./period { Period }
 import ./quoting
+import ./ranking_promises { are_totals }
 import ./sheet { Sheet }
 import ./statement { Check, Direction, Magnitude, Number, Quote, Statement }
 import ./verdict { Verdict }
@@ -123,7 +124,7 @@ pub proof fn a_rate_is_judged_as_quoted(
 
   spec entry = gather(Statement { series: name, check: :level(at, quote) }, sheet).subject
   prove entry.figure.spot.series() == name
-  prove is_divided(quote, sheet.units, name) == (sheet.units.kind == :total and own_rate is none)
+  prove (entry.base is not none) == (are_totals(sheet, name) and own_rate is none)
   prove alone(sheet, name, at, quote) == quoting.decide(entry, quote, sheet.units)
   if known is some(real) and quoting.real_figure(entry, quote, sheet.units) is some((top, bottom)) {
     prove top == real.top and bottom == real.bottom
@@ -152,7 +153,7 @@ spec fn as_a_rate(
     } else {
       none
     }
-    none => if sheet.units.kind == :total {
+    none => if are_totals(sheet, column.name) {
       among_people(sheet, column, at, number, people)
     } else {
       none

@@ -41,13 +41,7 @@ pub fn rate(units: Units, series: Str) -> Rate? {
   claim never panics
   claim terminates
 
-  for text in [units.label[..], series, units.measure[..]] {
-    words = words_of(text.lower_ascii())
-    at = words.find("per") else continue
-    return rate_of(words[at + 1..]) else continue
-  }
-
-  none
+  rate_said(units.label) else rate_said(series) else rate_said(units.measure)
 }
 
 // Whether this text says that the figures are a rate, even if it doesn't say for how many.

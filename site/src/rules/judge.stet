@@ -70,8 +70,8 @@ fn weigh_fastest(evidence: Evidence, lead: Lead) -> Verdict {
 }
 
 fn weigh_rank(evidence: Evidence, basis: Basis, lead: Lead) -> Verdict {
-  if basis == :per_person and evidence.units.kind != :total { return :unconfirmed(:not_totals, []) }
-  if basis != :unsaid or evidence.subject.base is none {
+  if basis == :per_person { return weigh_per_person(evidence, lead) }
+  if evidence.subject.base is none {
     return contest.decide(evidence.subject, evidence.others, lead)
   }
 
@@ -79,9 +79,23 @@ fn weigh_rank(evidence: Evidence, basis: Basis, lead: Lead) -> Verdict {
   in_total = contest.decide(evidence.subject.without_base(), totals, lead)
   if in_total != :confirmed { return in_total }
 
-  match contest.decide(evidence.subject, evidence.others, lead) {
+  match weigh_per_person(evidence, lead) {
     :rejected(objection) if objection.fault == :beaten =>
       reject(:reversed_per_person, objection.subject, others: objection.others)
     per_person => per_person
   }
+}
+
+// Figures that are already a rate have no base. A rival that's one leaves the ranking in doubt,
+// unless it's beaten anyway.
+fn weigh_per_person(evidence: Evidence, lead: Lead) -> Verdict {
+  if evidence.subject.base is none { return :unconfirmed(:not_totals, []) }
+  if evidence.others.all(entry => entry.base is not none) {
+    return contest.decide(evidence.subject, evidence.others, lead)
+  }
+
+  divided = evidence.others.filter(entry => entry.base is not none)
+  verdict = contest.decide(evidence.subject, divided, lead)
+  if verdict is :rejected(objection) and objection.fault == :beaten { return verdict }
+  :unconfirmed(:not_totals, evidence.others.filter(entry => entry.base is none))
 }

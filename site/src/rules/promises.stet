@@ -1,9 +1,9 @@
 // What a verdict can be trusted to mean, stated in terms of the table itself. All of it is proved.
 import ./amount { Amount }
 import ./evidence { Entry, Evidence, gather, latest, level, rivals }
-import ./heading
 import ./judge { judge, weigh }
 import ./period { Period }
+import ./ranking_promises { are_totals }
 import ./sheet { Sheet, Spot }
 import ./statement { Check, Direction, Interval, Lead, Reach, Statement }
 import ./verdict { Verdict }
@@ -89,7 +89,7 @@ pub proof fn a_ranking_holds_both_ways(sheet: Sheet, name: Text, rival: Text, at
     sheet.amount(:figure(name, at)) is some(ours)
       and sheet.amount(:figure(rival, sheet.stand_in(rival, at) else at)) is some(theirs)
       and ours > theirs
-      and if sheet.units.kind == :total and sheet.amount(:population(rival)) is some(their_people) {
+      and if are_totals(sheet, name) and sheet.amount(:population(rival)) is some(their_people) {
         sheet.amount(:population(name)) is some(our_people)
           and ours.units * their_people.units > theirs.units * our_people.units
       }
@@ -119,9 +119,7 @@ pub proof fn evidence_is_from_the_table(statement: Statement, sheet: Sheet) {
 pub spec fn depends_on(statement: Statement, sheet: Sheet, spot: Spot) -> Bool {
   is_ours = spot.series() == statement.series
   is_compared = is_ours or sheet.series.get(spot.series())?.is_ranked == true
-  is_divided = statement.rate() is not none
-    and sheet.units.kind == :total
-    and heading.rate(sheet.units, statement.series) is none
+  is_divided = statement.rate() is not none and are_totals(sheet, statement.series)
   if is_divided and spot == :population(statement.series) { return true }
   match (statement.check, spot) {
     (:change(span, _, _) | :multiple(span, _, _), :figure(_, period)) =>
@@ -135,8 +133,10 @@ pub spec fn depends_on(statement: Statement, sheet: Sheet, spot: Spot) -> Bool {
       is_compared and (period == at or not is_ours and sheet.stand_in(name, at) == period)
     (:level(at, _), :figure(_, period)) => is_ours and period == at
     (:crossing(at, _, _), :figure(_, period)) => is_ours and at - 1 <= period <= at
-    (:rank(_, basis, _), :population(_)) =>
-      is_compared and basis != :in_total and sheet.units.kind == :total
+    (:rank(_, basis, _), :population(name)) => is_compared
+      and basis != :in_total
+      and are_totals(sheet, statement.series)
+      and are_totals(sheet, name)
     else => false
   }
 }

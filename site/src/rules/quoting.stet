@@ -1,6 +1,6 @@
 // Whether a figure is what a claim says that it is.
 import ./amount
-import ./evidence { Entry, is_divided }
+import ./evidence { Entry }
 import ./heading
 import ./sheet { Units }
 import ./statement { Direction, Number, Quote }
@@ -8,7 +8,7 @@ import ./verdict { Verdict, doubt, reject }
 
 pub fn decide(entry: Entry, quote: Quote, units: Units) -> Verdict {
   name = entry.figure.spot.series()
-  if quote.per is some(people) and not is_divided(quote, units, name) {
+  if quote.per is some(people) and entry.base is none {
     is_own_rate =
       heading.rate(units, name) is some(own) and own.noun != :other and own.count == people
     if not is_own_rate { return :unconfirmed(:not_totals, []) }
@@ -65,8 +65,8 @@ pub fn real_figure(entry: Entry, quote: Quote, units: Units) -> (i128, i128)? {
   figure = i128((try entry.figure.amount).units)
   (name, magnitude) = (entry.figure.spot.series(), quote.number.magnitude)
   in_full = figure * heading.magnitude(units, name).times
-  if quote.per is some(people) and is_divided(quote, units, name) {
-    population = (try (try entry.base).amount).units
+  if quote.per is some(people) and entry.base is some(base) {
+    population = (try base.amount).units
     if population <= 0 { return none }
     return (in_full * people * amount.one, i128(population) * magnitude.times)
   }

@@ -22,6 +22,7 @@ spec fn ratio(top: Amount?, bottom: Amount?) -> Ratio? {
 spec fn measured(sheet: Sheet, name: Text, measure: Measure) -> Ratio? {
   match measure {
     :total(at) => Ratio { top: (try sheet.amount(:figure(name, at))).units, bottom: 1 }
+    :per_person(_) if not are_totals(sheet, name) => none
     :per_person(at) => ratio(sheet.amount(:figure(name, at)), sheet.amount(:population(name)))
     :growth(span) =>
       ratio(sheet.amount(:figure(name, span.to)), sheet.amount(:figure(name, span.from)))
@@ -102,7 +103,13 @@ spec fn is_fit_to_divide(entry: Entry, sheet: Sheet) -> Bool {
 }
 
 // A rate is ranked just as it would be under "Rates, prices or averages".
-pub proof fn a_rate_is_ranked_as_one(sheet: Sheet, name: Text, at: Period, basis: Basis, lead: Lead) {
+pub proof fn a_rate_is_ranked_as_one(
+  sheet: Sheet,
+  name: Text,
+  at: Period,
+  basis: Basis,
+  lead: Lead,
+) {
   require not are_totals(sheet, name)
 
   spec statement = Statement { series: name, check: :rank(at, basis, lead) }
@@ -120,10 +127,9 @@ pub proof fn a_ranking_in_total(sheet: Sheet, name: Text, at: Period, lead: Lead
 
 pub proof fn a_ranking_per_person(sheet: Sheet, name: Text, at: Period, lead: Lead) {
   spec statement = Statement { series: name, check: :rank(at, :per_person, lead) }
-  claim (judge(statement, sheet) == :confirmed)
-    == (sheet.units.kind == :total and leads(sheet, name, :per_person(at), lead))
+  claim (judge(statement, sheet) == :confirmed) == leads(sheet, name, :per_person(at), lead)
 
-  if sheet.units.kind == :total {
+  if are_totals(sheet, name) {
     a_contest_is_the_lead(sheet, name, :per_person(at), lead, gather(statement, sheet).others)
   }
 }
@@ -132,7 +138,7 @@ pub proof fn a_ranking_per_person(sheet: Sheet, name: Text, at: Period, lead: Le
 // its population.
 pub proof fn a_bare_ranking(sheet: Sheet, name: Text, at: Period, lead: Lead) {
   spec statement = Statement { series: name, check: :rank(at, :unsaid, lead) }
-  spec has_people = sheet.units.kind == :total and any other, series in sheet.series {
+  spec has_people = are_totals(sheet, name) and any other, series in sheet.series {
     (other == name or series.is_ranked) and series.population != :other("")
   }
 

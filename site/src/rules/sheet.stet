@@ -1,6 +1,7 @@
 // A reporter's table: a series of figures for each place or group, and what they measure.
 import json { Json }
 import ./amount { Amount }
+import ./heading
 import ./period { Cadence, Span, max_periods }
 
 // This keeps a request small enough to save in the browser and to check at every keystroke.
@@ -111,6 +112,15 @@ pub fn Sheet.stand_in(self, name: Str, at: Int) -> Int? {
 
 // Every period that the table has, or that the reporter says it should have.
 pub fn Sheet.extent(self) -> Span { @covered.union(@stated) }
+
+// Whether a series' figures can be divided among people. The heading that they were pasted under
+// still counts once what's measured has been reworded.
+pub fn Sheet.has_totals(self, name: Str) -> Bool {
+  @units.kind == :total
+    and not [@units.label[..], name, @units.measure[..], @pasted_units.measure[..]].any(
+      heading.says_rate
+    )
+}
 
 pub fn Sheet.is_dated(self) -> Bool { @cadence != :undated }
 

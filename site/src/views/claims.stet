@@ -82,7 +82,7 @@ fn starters(sheet: Sheet) -> List<Text> {
   }
 
   if sheet.series.size > 1 { found.push("ranked highest") }
-  if sheet.series.size > 1 and sheet.units.kind == :total and found.size == 1 {
+  if sheet.series.size > 1 and sheet.has_totals(first_name(sheet)) and found.size == 1 {
     found.push("ranked lowest per person")
   }
 

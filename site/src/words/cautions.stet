@@ -127,7 +127,7 @@ fn larger_move(statement: Statement, direction: Direction, style: Style, sheet: 
 }
 
 fn per_person(name: Str, at: Period, basis: Basis, lead: Lead, sheet: Sheet) -> Text? {
-  if basis == :per_person or sheet.units.kind != :total { return none }
+  if basis == :per_person or not sheet.has_totals(name) { return none }
   statement = Statement { series: name, check: :rank(at, :per_person, lead) }
   match judge(statement, sheet) {
     :confirmed => none

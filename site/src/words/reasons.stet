@@ -96,8 +96,11 @@ pub fn for_unconfirmed(check: Check, doubt: Doubt, entries: [Entry], sheet: Shee
       "This means dividing by {bases}, which isn't above zero."
     }
     :no_rivals => "There's nothing in the table to compare it with."
-    :not_totals =>
-      "These figures are already percentages or rates, so they can't be divided by a population."
+    :not_totals => {
+      names = listed(entries.map(entry => entry.figure.spot.series()))
+      which = if entries.is_empty() { "These figures" } else { "The figures for {names}" }
+      "{which} are already percentages or rates, so they can't be divided by a population."
+    }
   }
 }
 
