@@ -1,5 +1,5 @@
 // Rankings per person, in tables whose headings say what their figures are.
-import test_tabs { css }
+import test_tabs { BrowserTab, css }
 import ../helpers { add_claim, enter, expect_right, figures, rejection, stamp, start_with }
 
 with test_tabs
@@ -40,4 +40,25 @@ test "counts are still divided, until their units say that they're a rate" {
   expect_right(tab, ["Leeds has the lowest rate"])
   enter(tab, "Units", "per 100,000 people")
   expect stamp(tab, "Leeds has the lowest rate") == "Not so" and tab.count(css(".cautions")) == 0
+}
+
+// The reason, the rows and the bars that are shown inside `part`.
+fn expect_in_full(tab: BrowserTab, part: Str) {
+  expect tab.texts(css("{part} .stamp")) == ["Checks out"]
+  expect tab.is_visible(
+    "Leeds (50.0 per 1,000 people) is the highest of 2. Next comes York (30.0 per 1,000 people)."
+  )
+  expect figures(tab, part, 4) == ["Leeds|40|800,000|50.0", "York|6|200,000|30.0"]
+  expect tab.texts(css("{part} .panel .title, {part} .bar .value"))
+    == ["Per 1,000 people", "50.0", "30.0"]
+}
+
+test "in a table of thousands, the desk is given rates of the figures in full" {
+  set_time_limit(120s)
+  tab = start_with("City,Jobless (thousands),Population\nLeeds,40,800000\nYork,6,200000")
+  add_claim(tab, "Leeds has the most per person")
+  expect_in_full(tab, ".claim")
+  tab.click("Approve: Leeds ranked highest for Jobless (thousands) per person")
+  tab.click("Brief for the desk")
+  expect_in_full(tab, ".statement")
 }
