@@ -1,6 +1,7 @@
 // What a verdict on a ranking or on "fastest" can be trusted to mean. Each rule is stated from the
 // table's own figures, and shares no arithmetic with the code. All of it is proved.
 import ./amount { Amount }
+import ./change_promises { worth }
 import ./contest
 import ./evidence { Entry, gather, growth, latest, level, per_person, rivals }
 import ./heading
@@ -23,7 +24,11 @@ spec fn measured(sheet: Sheet, name: Text, measure: Measure) -> Ratio? {
   match measure {
     :total(at) => Ratio { top: (try sheet.amount(:figure(name, at))).units, bottom: 1 }
     :per_person(_) if not are_totals(sheet, name) => none
-    :per_person(at) => ratio(sheet.amount(:figure(name, at)), sheet.amount(:population(name)))
+    // It's of the figure in full, as a quoted rate is.
+    :per_person(at) => {
+      rate = try ratio(sheet.amount(:figure(name, at)), sheet.amount(:population(name)))
+      Ratio { ..rate, top: rate.top * worth(heading.magnitude(sheet.units, name)) }
+    }
     :growth(span) =>
       ratio(sheet.amount(:figure(name, span.to)), sheet.amount(:figure(name, span.from)))
   }
