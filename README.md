@@ -111,9 +111,9 @@ These verdicts are proved, against the table's own figures and with the meanings
 
 Those proofs say little about units:
 
-- **A ranking compares the cells as they stand.** It takes no account of a currency, or of a heading's thousands, millions or billions, so 450 under "£m" beats 180 under "£bn".
+- **A ranking in total compares the cells as they stand.** It takes no account of a heading's thousands, millions or billions, so 450 under "£m" beats 180 under "£bn". No ranking takes account of a currency.
 - **A number that's typed in full is compared with the cell as it stands.** So in a table of thousands, 40 is "fewer than 10,000".
-- A round number such as "6.1m", and a quoted rate, do take account of the thousands, millions, billions or rate in the units or a heading. Reading that from their words is only tested.
+- A round number such as "6.1m", a quoted rate and a ranking per person do take account of the thousands, millions, billions or rate in the units or a heading. Reading that from their words is only tested.
 
 These are proved too:
 
@@ -214,7 +214,7 @@ The limit is that the page goes by keywords, and doesn't know what the other wor
 - A figure alone, or a line crossed, is for one period. With "since" or a stretch of time it's refused, and so is "passed 800 by 2024". "Rose to a record 861" is a record high, and "fell to a record 3%" a low.
 - A rate can stand alone or be in a ranking, and is refused in any other claim. It can be for up to a million people. Where the units or the heading say that the figures are that rate, it's their unit. If they say another rate, or the figures aren't totals, it's unconfirmed.
 - In a ranking per person, "with 861" is the total. "At 861" is refused, since it may be either. A table of one series gets a field for its population once a claim quotes a rate.
-- A round number is converted to the table's thousands, millions or billions, if its units, the series' heading or what's measured say so, in that order. A rate is worked out from the figure in full. A number that's written out in full isn't converted. "Per million" and "Thousand Oaks" don't count, and "5m" is meters where the units, or a heading in brackets, say "m" or meters.
+- A round number is converted to the table's thousands, millions or billions, if its units, the series' heading or what's measured say so, in that order. A rate is worked out from the figure in full, whether it's quoted or ranked. A number that's written out in full isn't converted. "Per million" and "Thousand Oaks" don't count, and "5m" is meters where the units, or a heading in brackets, say "m" or meters.
 - A figure gets the same caution about rounding as a size. The rough chart labels it with the table's own number.
 
 A claim with a figure that fits none of these forms is refused.

@@ -55,11 +55,11 @@ fn panel(statement: Statement, entries: [Entry], sheet: Sheet) -> Panel {
   }
 
   // The claim's own bar is shown however far down it comes.
-  ordered = exhibit.ranked(statement.check, entries)
+  ordered = exhibit.ranked(statement.check, entries, style)
   var shown = ordered[..min(max_bars, ordered.size)].list()
   if not shown.has(entries[0]) { shown[max_bars - 1] = entries[0] }
 
-  lengths = shown.map(entry => length_of(entry) else 0.0)
+  lengths = shown.map(entry => length_of(entry, style) else 0.0)
   (low, high) = (min(lengths.min() else 0.0, 0.0), max(lengths.max() else 0.0, 0.0))
   scale = if high > low { 100.0 / (high - low) } else { 0.0 }
   bars = List.filled_by(shown.size, at => Bar {
@@ -81,9 +81,9 @@ fn panel(statement: Statement, entries: [Entry], sheet: Sheet) -> Panel {
 }
 
 // A figure, a rate, or a change as a fraction of where it began.
-fn length_of(entry: Entry) -> F64? {
-  score = try contest.score(entry)
-  ratio = F64(score.top) / F64(score.bottom)
+fn length_of(entry: Entry, style: figures.Style) -> F64? {
+  score = try contest.score(entry, style.magnitudes)
+  ratio = F64(score.top_in_full()) / F64(score.bottom)
   if entry.base?.spot is some(:figure(_, _)) { ratio - 1.0 } else { ratio }
 }
 

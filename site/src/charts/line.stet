@@ -181,7 +181,8 @@ fn guide_for(statement: Statement, style: Style, sheet: Sheet) -> (Int, Text)? {
 fn contradicting(statement: Statement, sheet: Sheet) -> List<Reading> {
   statement.parts().flat_map(part => {
     culprits = judge.culprits(part, sheet)
-    (contest.in_order(culprits, part.check.direction()).first() else culprits.first())?.readings()
+    (contest.in_order(culprits, part.check.direction(), heading.magnitudes(sheet.units)).first()
+        else culprits.first())?.readings()
       else []
   })
 }

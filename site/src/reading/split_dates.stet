@@ -1,5 +1,6 @@
 // Notices a table that has its years apart from its quarters or months. Each of those would be a
 // series of its own, so a record in one would be tested without the others.
+import ../rules/heading
 import ../rules/period { month_named }
 import ./size
 import ./terms { is_one_of }
@@ -23,7 +24,7 @@ pub fn is_heading(text: Str) -> Bool { text.lower_ascii() is "quarter" | "qtr" |
 
 // The other words of a name that has a quarter or a month in it, but for any in brackets.
 fn beside_its_part(name: Str, corner: Str) -> Text? {
-  words = words_of(name.cut('(').0.cut('[').0)
+  words = heading.bare_words(name.cut('(').0.cut('[').0)
   number = words.filter_map(number_of).first() else 0
   is_part = words.any(word => month_named(word) is not none)
     or 1 <= number <= 4 and words.any(word => is_one_of(word, "q qtr quarter"))
@@ -39,11 +40,3 @@ fn beside_its_part(name: Str, corner: Str) -> Text? {
 }
 
 fn number_of(word: Str) -> Int? { word.parse_digits(10) else size.ordinal(word) }
-
-// Its runs of letters and of digits, in lower case.
-fn words_of(text: Str) -> List<Text> {
-  text.lower_ascii().bytes
-    .chunks_by(byte => (byte.is_digit(), byte is 'a'..='z'))
-    .filter(run => run[0] is '0'..='9' | 'a'..='z')
-    .map(run => Text(run.utf8_lossy()))
-}

@@ -1,39 +1,66 @@
 // Records, rankings and "fastest growing" all ask one thing: does this entry beat all of those?
 import ./amount { one }
 import ./evidence { Entry }
-import ./statement { Direction, Lead }
+import ./heading { Magnitudes }
+import ./statement { Direction, Lead, Magnitude }
 import ./verdict { Fault, Verdict, doubt, reject }
 
 // A figure divided by its base. It's kept as a fraction, so that rounding can't make or break a
-// tie.
-pub data Score { top: Int, bottom: Int } where bottom > 0
+// tie. A rate is of the figure in full, so its top may be in thousands, millions or billions.
+pub data Score { top: Int, bottom: Int, magnitude: Magnitude = :ones } where bottom > 0
 
 pub type Place = ahead | level | behind
 
-pub fn score(entry: Entry) -> Score? {
+// The fraction of the cells as they stand.
+pub fn ratio(entry: Entry) -> Score? {
   top = (try entry.figure.amount).units
   bottom = if entry.base is some(base) { (try base.amount).units } else { one }
   if bottom > 0 { Score { top, bottom } } else { none }
 }
 
+pub fn score(entry: Entry, magnitudes: Magnitudes) -> Score? {
+  cells = try ratio(entry)
+  if entry.base?.spot is not some(:population(_)) { return cells }
+  Score { ..cells, magnitude: magnitudes.of(entry.figure.spot.series()) }
+}
+
+pub fn Score.top_in_full(self) -> i128 { i128(@top) * @magnitude.times }
+
 // Where a rival stands beside the subject, or none if either has no score.
-pub fn place(rival: Entry, subject: Entry, direction: Direction) -> Place? {
-  (theirs, ours) = (try score(rival), try score(subject))
-  (left, right) = (i128(theirs.top) * ours.bottom, i128(ours.top) * theirs.bottom)
+pub fn place(rival: Entry, subject: Entry, direction: Direction, magnitudes: Magnitudes) -> Place? {
+  (try score(rival, magnitudes)).beside(try score(subject, magnitudes), direction)
+}
+
+fn Score.beside(self, other: Score, direction: Direction) -> Place {
+  (left, right) = (@crossed_with(other), other.crossed_with(self))
   if left == right { return :level }
   if (left > right) == (direction == :up) { :ahead } else { :behind }
 }
 
+// One side of a comparison, in the smaller of the two magnitudes. Only one side is scaled up, so
+// if that doesn't fit in an i128, it's beyond the other.
+fn Score.crossed_with(self, other: Score) -> i128 {
+  product = i128(@top) * other.bottom
+  product.checked_mul(max(@magnitude.times / other.magnitude.times, 1))
+    else if product < 0 { i128.min_value() } else { i128.max_value() }
+}
+
 // The entries that have scores, with the highest or the lowest first.
-pub fn in_order(entries: [Entry], direction: Direction) -> List<Entry> {
-  var scored = entries.filter(entry => score(entry) is not none)
-  scored.sort_with((first, second) => place(first, second, direction) == :ahead)
-  scored
+pub fn in_order(entries: [Entry], direction: Direction, magnitudes: Magnitudes) -> List<Entry> {
+  var scored = entries.filter_map(entry => score(entry, magnitudes).map(found => (entry, found)))
+  scored.sort_with((first, second) => first.1.beside(second.1, direction) == :ahead)
+  scored.map(((entry, _)) => entry)
 }
 
 // Each rival that a rejection shows is one that stands in the statement's way.
-pub spec fn contradicts(rival: Entry, subject: Entry, lead: Lead, fault: Fault) -> Bool {
-  match place(rival, subject, lead.direction) {
+pub spec fn contradicts(
+  rival: Entry,
+  subject: Entry,
+  lead: Lead,
+  magnitudes: Magnitudes,
+  fault: Fault,
+) -> Bool {
+  match place(rival, subject, lead.direction, magnitudes) {
     some(:ahead) => fault == :beaten
     some(:level) => fault == :tied and not lead.is_joint
     some(:behind) => fault == :not_tied and lead.is_joint
@@ -42,39 +69,45 @@ pub spec fn contradicts(rival: Entry, subject: Entry, lead: Lead, fault: Fault) 
 }
 
 // It has a rival, can be placed beside each one, is behind none, and ties just if it's said to.
-pub spec fn is_won(subject: Entry, rivals: [Entry], lead: Lead) -> Bool {
+pub spec fn is_won(subject: Entry, rivals: [Entry], lead: Lead, magnitudes: Magnitudes) -> Bool {
   not rivals.is_empty()
     and (every rival in rivals {
-      place(rival, subject, lead.direction) is some(:level | :behind)
+      place(rival, subject, lead.direction, magnitudes) is some(:level | :behind)
     })
-    and lead.is_joint == any rival in rivals { place(rival, subject, lead.direction) == :level }
+    and lead.is_joint
+      == any rival in rivals { place(rival, subject, lead.direction, magnitudes) == :level }
 }
 
-pub fn decide(subject: Entry, rivals: [Entry], lead: Lead) -> Verdict {
-  spec is_beaten = any rival in rivals { place(rival, subject, lead.direction) == :ahead }
-  spec is_tied = any rival in rivals { place(rival, subject, lead.direction) == :level }
-  spec is_known = not rivals.is_empty()
-    and every rival in rivals { place(rival, subject, lead.direction) is not none }
-  claim (result == :confirmed) == is_won(subject, rivals, lead)
+pub fn decide(subject: Entry, rivals: [Entry], lead: Lead, magnitudes: Magnitudes) -> Verdict {
+  spec is_beaten = any rival in rivals {
+    place(rival, subject, lead.direction, magnitudes) == :ahead
+  }
+
+  spec is_tied = any rival in rivals { place(rival, subject, lead.direction, magnitudes) == :level }
+  spec is_known = not rivals.is_empty() and every rival in rivals {
+    place(rival, subject, lead.direction, magnitudes) is not none
+  }
+
+  claim (result == :confirmed) == is_won(subject, rivals, lead, magnitudes)
   claim (result is :rejected(_))
     == (is_beaten or if lead.is_joint { is_known and not is_tied } else { is_tied })
   claim if result is :rejected(objection) {
     objection.subject == subject
       and not objection.others.is_empty()
       and every rival in objection.others {
-        rivals.has(rival) and contradicts(rival, subject, lead, objection.fault)
+        rivals.has(rival) and contradicts(rival, subject, lead, magnitudes, objection.fault)
       }
   }
 
   // One figure is enough to reject a statement, whatever else is missing.
-  ahead = rivals.filter(rival => place(rival, subject, lead.direction) == :ahead)
-  level = rivals.filter(rival => place(rival, subject, lead.direction) == :level)
+  ahead = rivals.filter(rival => place(rival, subject, lead.direction, magnitudes) == :ahead)
+  level = rivals.filter(rival => place(rival, subject, lead.direction, magnitudes) == :level)
   if not ahead.is_empty() { return reject(:beaten, subject, others: ahead) }
   if not level.is_empty() and not lead.is_joint { return reject(:tied, subject, others: level) }
 
   // To confirm one takes them all.
-  unscored = rivals.filter(rival => score(rival) is none)
-  if score(subject) is none { return doubt([subject].list() + unscored) }
+  unscored = rivals.filter(rival => ratio(rival) is none)
+  if ratio(subject) is none { return doubt([subject].list() + unscored) }
   if not unscored.is_empty() { return doubt(unscored) }
   if rivals.is_empty() { return :unconfirmed(:no_rivals, []) }
   if level.is_empty() and lead.is_joint { return reject(:not_tied, subject, others: rivals) }

@@ -2,6 +2,7 @@
 // table, so a statement can't depend on a number that isn't listed here.
 import json { Json }
 import ./amount { Amount }
+import ./heading
 import ./period { Period }
 import ./sheet { Sheet, Spot, Units }
 import ./statement { Basis, Check, Interval, Quote, Reach, Statement }
@@ -65,8 +66,12 @@ fn for_check(name: Text, check: Check, sheet: Sheet) -> Evidence {
       others: rivals(sheet, name).map(rival => growth(sheet, rival, interval.from, interval.to)),
     }
     :rank(at, basis, _) => if counts_people(sheet, name, basis) {
-      others = rivals(sheet, name)
-        .map(rival => Entry { figure: latest(sheet, rival, at), base: people(sheet, rival) })
+      // The table is of totals, so only its own name can say that a rival is a rate.
+      others = rivals(sheet, name).map(rival => Entry {
+        figure: latest(sheet, rival, at),
+        base: if heading.says_rate(rival) { none } else { read(sheet, :population(rival)) },
+      })
+
       Evidence { units, subject: per_person(sheet, name, at), others }
     } else {
       others = rivals(sheet, name).map(rival => Entry { figure: latest(sheet, rival, at) })
@@ -102,11 +107,6 @@ fn counts_people(sheet: Sheet, name: Str, basis: Basis) -> Bool {
   sheet.has_totals(name) and (basis == :per_person or basis == :unsaid and has_population)
 }
 
-// What a series' figures are divided by. It's none if they're already a rate.
-fn people(sheet: Sheet, name: Str) -> Reading? {
-  if sheet.has_totals(name) { read(sheet, :population(name)) } else { none }
-}
-
 fn behind(sheet: Sheet, name: Str, at: Int, quote: Quote) -> Entry {
   if quote.per is none { level(sheet, name, at) } else { per_person(sheet, name, at) }
 }
@@ -131,8 +131,10 @@ pub fn growth(sheet: Sheet, name: Str, from: Int, to: Int) -> Entry {
   Entry { figure: read(sheet, :figure(name, to)), base: read(sheet, :figure(name, from)) }
 }
 
+// Figures that are already a rate are never divided, so they have no base.
 pub fn per_person(sheet: Sheet, name: Str, at: Int) -> Entry {
-  Entry { figure: read(sheet, :figure(name, at)), base: people(sheet, name) }
+  if not sheet.has_totals(name) { return level(sheet, name, at) }
+  Entry { figure: read(sheet, :figure(name, at)), base: read(sheet, :population(name)) }
 }
 
 // Where it's counted, which for a stand-in is the spot that has no figure.

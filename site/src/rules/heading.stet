@@ -15,9 +15,28 @@ pub fn magnitude(units: Units, series: Str) -> Magnitude {
   claim never panics
   claim terminates
 
-  if units.kind == :percentage { return :ones }
-  (mention(units.label, is_label: true) else mention(series) else mention(units.measure))?.0
-    else :ones
+  magnitudes(units).of(series)
+}
+
+// What the units say of every series, and what holds for one whose name says nothing. A ranking
+// reads these once, since it may have thousands of series.
+pub data Magnitudes { of_all: Magnitude?, usual: Magnitude }
+
+pub fn magnitudes(units: Units) -> Magnitudes {
+  claim never panics
+  claim terminates
+
+  Magnitudes {
+    of_all: if units.kind == :percentage { :ones } else { mention(units.label, is_label: true)?.0 },
+    usual: mention(units.measure)?.0 else :ones,
+  }
+}
+
+pub fn Magnitudes.of(self, series: Str) -> Magnitude {
+  claim never panics
+  claim terminates
+
+  @of_all else mention(series)?.0 else @usual
 }
 
 // The units of a round number, which are "£" for "£m", and "cars" for "thousands of cars".
@@ -54,7 +73,7 @@ pub fn says_rate(text: Str) -> Bool {
 
   // This is asked of every name in a ranking, and few have either.
   if not lower.contains("rate") and not lower.contains("per") { return false }
-  words = lower.bytes.split_in(not_letters).map(word => Text(word.utf8_lossy())).filter(is_no_count)
+  words = bare_words(text).filter(word => not is_a_count(word))
   any at, word in words {
     word is "rate" | "rates"
       or word == "per"
@@ -62,12 +81,11 @@ pub fn says_rate(text: Str) -> Bool {
   }
 }
 
-const not_letters = ascii_set_where(byte => byte is not 'a'..='z')
-
-// Leaves "per people" of "per ten thousand people".
-fn is_no_count(word: Text) -> Bool {
-  word is not "" | "every" | "one" | "five" | "ten" | "fifty" | "hundred"
-    and magnitude_named(word) is none
+// Without these, "per ten thousand people" is "per people".
+fn is_a_count(word: Str) -> Bool {
+  word is "every" | "one" | "five" | "ten" | "fifty" | "hundred"
+    or word.parse_digits(10) is not none
+    or magnitude_named(word) is not none
 }
 
 fn rate_said(text: Str) -> Rate? {
@@ -122,6 +140,22 @@ fn people_words(words: [Text]) -> Int {
   }
 }
 
+// Its runs of letters and of digits, in lower case. A dash, a symbol or a mark only parts them.
+pub fn bare_words(text: Str) -> List<Text> {
+  var words = List<Text>(), word = "", was_digit = false
+  for byte in "{text.lower_ascii()} ".bytes {
+    is_kept = byte is '0'..='9' | 'a'..='z'
+    if not word.is_empty() and (not is_kept or byte.is_digit() != was_digit) {
+      words.push(replace(edit word, ""))
+    }
+
+    if is_kept { word.push(byte) }
+    was_digit = byte.is_digit()
+  }
+
+  words
+}
+
 // A bracket is a word by itself.
 fn words_of(text: Str) -> List<Text> {
   var spaced = Text(text)
@@ -134,22 +168,29 @@ fn words_of(text: Str) -> List<Text> {
 // The first word that says what the figures are counted in, and where it is. It isn't one in "per
 // million", "over £1 million", "Vitamin K" or "Thousand Oaks".
 fn mention(text: Str, is_label: Bool = false) -> (Magnitude, Size)? {
+  // This is asked of every name in a ranking, and few have such a word at all.
+  if bare_words(text).all(word => counted_in(word) is none) { return none }
   words = words_of(text)
   for at, word in words {
     bare = without_symbol(word)
     lower = bare.lower_ascii()
-    named: Magnitude? = if lower is "000" | "000s" { :thousand } else { magnitude_named(lower) }
     before = (words.get(at - 1) else "").lower_ascii()
     is_counted = before is "per" | "a" | "one" or before.bytes.last() is some('0'..='9')
     is_set_apart = is_label or bare != word or words[..at].has("(")
     is_in_a_name = lower.size <= 3
       or not lower.ends_with("s") and words.get(at + 1)?.bytes.first() is some('A'..='Z')
-    if named is some(magnitude) and not is_counted and (is_set_apart or not is_in_a_name) {
+    if counted_in(lower) is some(magnitude)
+        and not is_counted
+        and (is_set_apart or not is_in_a_name) {
       return (magnitude, at)
     }
   }
 
   none
+}
+
+fn counted_in(word: Str) -> Magnitude? {
+  if word is "000" | "000s" { :thousand } else { magnitude_named(word) }
 }
 
 // Takes the currency off "£m", and the apostrophe off "'000".

@@ -68,6 +68,7 @@ test says_rate {
   "Per-capita income*"                    => true
   "Theft RATE"                            => true
   "Crime rates, 2024"                     => true
+  "Theft\u{a0}rate†"                      => true
   "theft_rate"                            => true
   "Thefts"                                => false
   "Pirate attacks"                        => false

@@ -2,6 +2,7 @@
 import ./change
 import ./contest
 import ./evidence { Entry, Evidence, Quoted, Reading, gather }
+import ./heading { magnitudes }
 import ./quoting
 import ./sheet { Sheet, Units }
 import ./statement { Basis, Check, Lead, Statement }
@@ -48,7 +49,7 @@ pub fn weigh(check: Check, evidence: Evidence) -> Verdict {
 
 // A stand-in can reject a record, but a record is never confirmed across a missing figure.
 fn weigh_record(evidence: Evidence, lead: Lead) -> Verdict {
-  verdict = contest.decide(evidence.subject, evidence.others, lead)
+  verdict = contest.decide(evidence.subject, evidence.others, lead, magnitudes(evidence.units))
   if verdict is :rejected(_) or not evidence.others.any(entry => entry.is_stand_in()) {
     return verdict
   }
@@ -66,17 +67,18 @@ fn weigh_fastest(evidence: Evidence, lead: Lead) -> Verdict {
     return reject(:wrong_direction, evidence.subject)
   }
 
-  contest.decide(evidence.subject, evidence.others, lead)
+  contest.decide(evidence.subject, evidence.others, lead, magnitudes(evidence.units))
 }
 
 fn weigh_rank(evidence: Evidence, basis: Basis, lead: Lead) -> Verdict {
   if basis == :per_person { return weigh_per_person(evidence, lead) }
   if evidence.subject.base is none {
-    return contest.decide(evidence.subject, evidence.others, lead)
+    return contest.decide(evidence.subject, evidence.others, lead, magnitudes(evidence.units))
   }
 
   totals = evidence.others.map(entry => entry.without_base())
-  in_total = contest.decide(evidence.subject.without_base(), totals, lead)
+  in_total =
+    contest.decide(evidence.subject.without_base(), totals, lead, magnitudes(evidence.units))
   if in_total != :confirmed { return in_total }
 
   match weigh_per_person(evidence, lead) {
@@ -91,11 +93,11 @@ fn weigh_rank(evidence: Evidence, basis: Basis, lead: Lead) -> Verdict {
 fn weigh_per_person(evidence: Evidence, lead: Lead) -> Verdict {
   if evidence.subject.base is none { return :unconfirmed(:not_totals, []) }
   if evidence.others.all(entry => entry.base is not none) {
-    return contest.decide(evidence.subject, evidence.others, lead)
+    return contest.decide(evidence.subject, evidence.others, lead, magnitudes(evidence.units))
   }
 
   divided = evidence.others.filter(entry => entry.base is not none)
-  verdict = contest.decide(evidence.subject, divided, lead)
+  verdict = contest.decide(evidence.subject, divided, lead, magnitudes(evidence.units))
   if verdict is :rejected(objection) and objection.fault == :beaten { return verdict }
   :unconfirmed(:not_totals, evidence.others.filter(entry => entry.base is none))
 }

@@ -190,3 +190,16 @@ test "a stand-in can reject a record, but never confirms one, high or low, share
   expect outcome(sheet, :record(2022, :last(2), highest)) == "beaten 5 9"
   expect outcome(sheet, :record(2023, :last(3), highest)) == "tied 9 9"
 }
+
+test "rates in billions are compared with others exactly, and don't overflow" {
+  (huge, per_person) = ("99999999999999", Check.rank(2024, :per_person, highest))
+  for (ours, theirs, verdict) in [
+    ("{huge},{huge}", "{huge},{huge}", "beaten"),
+    ("{huge},{huge}", "-{huge},{huge}", "confirmed"),
+    ("2000000000,7", "2,7", "tied"),
+    ("2000000000.0001,7", "2,7", "confirmed"),
+  ] {
+    sheet = sheet_of("City,2024,Population | A,{ours} | B (billions),{theirs}")
+    expect outcome(sheet, per_person).starts_with(verdict)
+  }
+}

@@ -219,8 +219,8 @@ spec fn entry_of_rival(sheet: Sheet, rival: Text, measure: Measure) -> Entry {
   }
 }
 
-spec fn outcome_of(rival: Entry, subject: Entry, direction: Direction) -> Outcome {
-  match contest.place(rival, subject, direction) {
+spec fn outcome_of(rival: Entry, subject: Entry, direction: Direction, units: Units) -> Outcome {
+  match contest.place(rival, subject, direction, heading.magnitudes(units)) {
     some(:behind) => :wins
     some(:level) => :ties
     some(:ahead) => :loses
@@ -240,18 +240,23 @@ proof fn a_contest_is_the_lead(
   require entries.size == names.size
   require every i, rival in names { entries[i] == entry_of_rival(sheet, rival, measure) }
 
-  claim contest.is_won(entry_of(sheet, name, measure), entries, lead)
-    == leads(sheet, name, measure, lead)
+  claim contest.is_won(
+    entry_of(sheet, name, measure),
+    entries,
+    lead,
+    heading.magnitudes(sheet.units),
+  ) == leads(sheet, name, measure, lead)
 
   // Each entry is placed just as its rival fares, so the same outcomes occur on both sides.
   spec subject = entry_of(sheet, name, measure)
   prove every i, rival in names {
     outcome(sheet, name, rival, measure, lead.direction)
-      == outcome_of(entries[i], subject, lead.direction)
+      == outcome_of(entries[i], subject, lead.direction, sheet.units)
   }
 
   prove every wanted: Outcome {
-    ever(wanted, sheet, name, measure, lead.direction)
-      == any entry in entries { outcome_of(entry, subject, lead.direction) == wanted }
+    ever(wanted, sheet, name, measure, lead.direction) == any entry in entries {
+      outcome_of(entry, subject, lead.direction, sheet.units) == wanted
+    }
   }
 }

@@ -3,6 +3,7 @@ import ./amount { Amount, one }
 import ./change
 import ./contest
 import ./evidence { Entry, gather, growth, level }
+import ./heading
 import ./judge { judge }
 import ./period { Period }
 import ./quoting
@@ -112,7 +113,11 @@ fn both_leads(lead: Lead) -> List<Lead> {
 
 // The series that comes first in the statement's ranking. Its own series wins a tie.
 fn leader(statement: Statement, sheet: Sheet) -> Text {
-  ordered = contest.in_order(gather(statement, sheet).entries(), statement.check.direction())
+  ordered = contest.in_order(
+    gather(statement, sheet).entries(),
+    statement.check.direction(),
+    heading.magnitudes(sheet.units),
+  )
   (ordered.first() else return statement.series).figure.spot.series()
 }
 
@@ -158,7 +163,7 @@ fn true_size(entry: Entry, direction: Direction, sheet: Sheet) -> Stated? {
 }
 
 fn whole_percent(entry: Entry, distance: Int) -> Amount? {
-  start = (try contest.score(entry)).bottom
+  start = (try contest.ratio(entry)).bottom
   amount.from_units(try Int.of((try (i128(distance) * 100).div_round(start, :half_up)) * one))
 }
 
@@ -180,9 +185,12 @@ fn longest_streak(
 
 // To beat just the period before isn't worth calling a high.
 fn longest_record(name: Str, at: Period, direction: Direction, sheet: Sheet) -> List<Statement> {
-  ours = level(sheet, name, at)
+  (ours, magnitudes) = (level(sheet, name, at), heading.magnitudes(sheet.units))
   var length = 1
-  while contest.place(level(sheet, name, at - length), ours, direction) == :behind { length += 1 }
+  while contest.place(level(sheet, name, at - length), ours, direction, magnitudes) == :behind {
+    length += 1
+  }
+
   if length < 3 { return [] }
   [
     Statement {

@@ -24,13 +24,13 @@ pub fn for_confirmed(statement: Statement, style: Style, sheet: Sheet) -> List<T
       if stated is some(size) { stretched(subject, direction, size, style) } else { none },
       if stated?.scale == :percent { relative_change(subject, style) } else { none },
       gap_between(name, interval, sheet),
-      flattering_start(name, interval, direction, sheet),
+      flattering_start(name, interval, direction, style, sheet),
       small_base(subject, style),
     ]
     :multiple(interval, hedge, multiple) => [
       understated(subject, hedge, multiple),
       gap_between(name, interval, sheet),
-      flattering_start(name, interval, multiple.direction, sheet),
+      flattering_start(name, interval, multiple.direction, style, sheet),
       small_base(subject, style),
     ]
     :streak(_, _) | :crossing(_, _, _) => []
@@ -73,12 +73,18 @@ fn gap_between(name: Str, interval: Interval, sheet: Sheet) -> Text? {
 }
 
 // To measure from a dip in the middle of the table makes a rise look larger than the trend.
-fn flattering_start(name: Str, interval: Interval, direction: Direction, sheet: Sheet) -> Text? {
+fn flattering_start(
+  name: Str,
+  interval: Interval,
+  direction: Direction,
+  style: Style,
+  sheet: Sheet,
+) -> Text? {
   known = sheet.covered.periods().filter(period => sheet.amount(:figure(name, period)) is not none)
   start = level(sheet, name, interval.from)
   is_extreme = known.all(
     period => period == interval.from
-      or contest.place(level(sheet, name, period), start, direction) == :ahead
+      or contest.place(level(sheet, name, period), start, direction, style.magnitudes) == :ahead
   )
   if not is_extreme or known.first() == interval.from { return none }
   "{sheet.cadence.label(interval.from)} is the {direction.opposite().extreme} {sheet.cadence.noun} in the table, so starting there flatters the {direction.noun}."
@@ -112,7 +118,9 @@ fn beaten_since(statement: Statement, at: Period, lead: Lead, style: Style, shee
     .filter(period => period > at)
     .map(period => level(sheet, statement.series, period))
   ours = level(sheet, statement.series, at)
-  first = try later.first_where(entry => contest.place(entry, ours, lead.direction) == :ahead)
+  first = try later.first_where(
+    entry => contest.place(entry, ours, lead.direction, style.magnitudes) == :ahead
+  )
   "It has since been beaten by {reasons.standing(statement.check, first, style, sheet)}."
 }
 

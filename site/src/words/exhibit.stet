@@ -60,7 +60,7 @@ pub fn lay_out(check: Check, entries: [Entry], style: Style, sheet: Sheet) -> Ex
   ordered = if is_by_period(check, subject, sheet) {
     entries.sorted_by(period_number)
   } else {
-    ranked(check, entries)
+    ranked(check, entries, style)
   }
 
   Exhibit {
@@ -99,11 +99,11 @@ fn period_number(entry: Entry) -> Int {
 }
 
 // The leader comes first, and whatever can't be ranked comes last.
-pub fn ranked(check: Check, entries: [Entry]) -> List<Entry> {
+pub fn ranked(check: Check, entries: [Entry], style: Style) -> List<Entry> {
   claim every entry in entries { result.has(entry) }
 
-  contest.in_order(entries, check.direction())
-    + entries.filter(entry => contest.score(entry) is none)
+  contest.in_order(entries, check.direction(), style.magnitudes)
+    + entries.filter(entry => contest.ratio(entry) is none)
 }
 
 fn headings(check: Check, subject: Entry, style: Style, sheet: Sheet) -> List<Text> {

@@ -4,7 +4,7 @@ import ../rules/amount { Amount, one }
 import ../rules/change
 import ../rules/contest { score }
 import ../rules/evidence { Entry, Reading }
-import ../rules/heading
+import ../rules/heading { Magnitudes }
 import ../rules/quoting
 import ../rules/sheet { Sheet, Spot, Units }
 import ../rules/statement { Check, Magnitude, Quote, Stated }
@@ -12,13 +12,12 @@ import ../rules/statement { Check, Magnitude, Quote, Stated }
 // How one claim's figures are written.
 pub data Style {
   units: Units,
+  magnitudes: Magnitudes,
   decimals: Int,
   // The decimal places of a percent change or a rate.
   ratio_decimals: Int,
   // A rate is for this many people.
   people: Int,
-  // What a 1 in the table stands for, where a rate has to be in the terms that it was quoted in.
-  times: Int = 1,
 }
 
 pub spec fn Style.suits(self, sheet: Sheet) -> Bool {
@@ -28,13 +27,13 @@ pub spec fn Style.suits(self, sheet: Sheet) -> Bool {
 // `entries` begins with the one that the claim is about.
 // `rate` is one that the claim quotes.
 pub fn style_for(check: Check, entries: [Entry], sheet: Sheet, rate: Quote? = none) -> Style {
-  name = entries[0].figure.spot.series()
+  magnitudes = heading.magnitudes(sheet.units)
   usual = Style {
     units: sheet.units,
+    magnitudes,
     decimals: sheet.decimals(),
     ratio_decimals: 1,
-    people: rate?.per else people_for(entries),
-    times: if rate is none { 1 } else { heading.magnitude(sheet.units, name).times },
+    people: rate?.per else people_for(entries, magnitudes),
   }
 
   for ratio_decimals in 1..8 {
@@ -50,10 +49,10 @@ pub fn style_for(check: Check, entries: [Entry], sheet: Sheet, rate: Quote? = no
 }
 
 // The fewest people for whom the lowest rate comes to at least 1.
-fn people_for(entries: [Entry]) -> Int {
-  scores = entries.filter_map(entry => score(entry)).filter(rate => rate.top != 0)
+fn people_for(entries: [Entry], magnitudes: Magnitudes) -> Int {
+  scores = entries.filter_map(entry => score(entry, magnitudes)).filter(rate => rate.top != 0)
   [1, 1000, 100_000].first_where(
-    people => scores.all(rate => i128(rate.top).abs() * people >= rate.bottom)
+    people => scores.all(rate => rate.top_in_full().abs() * people >= rate.bottom)
   ) else 1_000_000
 }
 
@@ -61,7 +60,7 @@ fn people_for(entries: [Entry]) -> Int {
 fn Style.hides_a_difference(self, entries: [Entry]) -> Bool {
   ours = @result(entries[0])
   entries.any(
-    entry => contest.place(entry, entries[0], :up) is some(:ahead | :behind)
+    entry => contest.place(entry, entries[0], :up, @magnitudes) is some(:ahead | :behind)
       and @result(entry) == ours
   )
 }
@@ -69,7 +68,7 @@ fn Style.hides_a_difference(self, entries: [Entry]) -> Bool {
 // So would "up 100.0%, which hasn't doubled", or a caution that 0.1% is really 0.1%.
 fn Style.hides_a_miss(self, entry: Entry, size: Stated?) -> Bool {
   stated = size else return false
-  growth = score(entry) else return false
+  growth = contest.ratio(entry) else return false
   shown = amount.read(@percent(entry) else "") else return false
   exact = (i128(growth.top) - growth.bottom).abs() * 100 * one
   stated.scale == :percent
@@ -105,10 +104,10 @@ pub fn Style.reading(self, reading: Reading) -> Text {
 // What an entry comes to: its figure, its change in percent or its rate for so many people.
 pub fn Style.result(self, entry: Entry) -> Text {
   base = entry.base else return @figure(entry.figure.amount)
-  ratio = score(entry) else return "–"
+  ratio = score(entry, @magnitudes) else return "–"
   if base.spot is :population(_) {
     return with_symbol(
-      amount.write_ratio(i128(ratio.top) * @people * @times, ratio.bottom, @ratio_decimals),
+      amount.write_ratio(ratio.top_in_full() * @people, ratio.bottom, @ratio_decimals),
       @units,
     )
   }
@@ -119,7 +118,7 @@ pub fn Style.result(self, entry: Entry) -> Text {
 
 // The size of a change in percent, whichever way it went.
 pub fn Style.percent(self, entry: Entry) -> Text? {
-  growth = try score(entry)
+  growth = try contest.ratio(entry)
   distance = (i128(growth.top) - growth.bottom).abs() * 100
   decimals = if distance % growth.bottom == 0 { 0 } else { @ratio_decimals }
   "{amount.write_ratio(distance, growth.bottom, decimals)}%"

@@ -33,7 +33,14 @@ expect listed(["A", "B", "C", "D"], most: 2) == "A, B and 2 more"
 test "a figure that's shown reads back exactly, in any units" (figure: Amount, kind: sheet.Kind) {
   units = Units { label: each("", "£", "reports"), kind }
   for decimals in 0..=amount.places {
-    style = Style { units, decimals, ratio_decimals: 1, people: 1 }
+    style = Style {
+      units,
+      magnitudes: heading.magnitudes(units),
+      decimals,
+      ratio_decimals: 1,
+      people: 1,
+    }
+
     expect amount.read(style.figure(figure)) == figure
   }
 }

@@ -22,8 +22,8 @@ pub fn for_confirmed(check: Check, evidence: Evidence, style: Style, sheet: Shee
     :level(at, quote) => "{real_figure(subject, at, quote, style, sheet)}."
     else => {
       ours = standing(check, subject, style, sheet)
-      nearest = contest.in_order(evidence.others, check.direction())[0]
-      link = if contest.place(nearest, subject, :up) == :level {
+      nearest = contest.in_order(evidence.others, check.direction(), style.magnitudes)[0]
+      link = if contest.place(nearest, subject, :up, style.magnitudes) == :level {
         "It's level with"
       } else {
         "Next comes"
@@ -45,7 +45,7 @@ pub fn for_rejected(check: Check, objection: Objection, style: Style, sheet: She
   subject = objection.subject
   ours = standing(check, subject, style, sheet)
   theirs = listed(
-    contest.in_order(objection.others, check.direction())
+    contest.in_order(objection.others, check.direction(), style.magnitudes)
       .map(entry => standing(check, entry, style, sheet)),
     most: 2,
   )
