@@ -137,3 +137,27 @@ test "a short name that could be two series, and a full one that wins" {
   expect rejection(tab, "Sales (real) rose 10% in 2024", width: 4)
     == ["Not so", "Sales (real)|100|104|+4%"]
 }
+
+const small_last_rise = "Year,York,Hull\n2022,700,930\n2023,790,940\n2024,791,950"
+
+test "a size of change, a ranking with a rise, and a later place don't pass as other claims" {
+  tab = start_with(small_last_rise)
+  for text in [
+    "York saw its biggest surge on record",
+    "York saw its largest climb since 2022",
+    "York saw its biggest increases since 2022",
+    "York had the biggest surge",
+    "York was highest in 2024, up on 2022",
+    "Hull was sixth highest",
+    "Hull was 4th highest",
+  ] {
+    expect refusal_of(tab, text) != ""
+  }
+}
+
+test "a rise to a high is still a record" {
+  expect_right(start_with(small_last_rise), [
+    "York surged to a record high",
+    "York climbed to its highest since 2022",
+  ])
+}
