@@ -178,3 +178,81 @@ test "a name can be typed with or without a comma in it" {
   table = "Year\t{name}\tHull\n2023\t1\t2\n2024\t3\t4"
   expect heard(table, "Bath{each(",", "")} Avon rose") == "{name} rose between 2023 and 2024"
 }
+
+// Each is tried with every word that the page knows for a rise or a fall, so a new one is too.
+fn movement_words() -> List<Str> { movements.words().list() }
+
+const nouns_of_change = "rise increase growth climb jump surge fall drop decline decrease plunge"
+
+test "the biggest or the smallest of any rise or fall is refused" (picks: List<u8>) {
+  pattern = each(
+    "York [saw its|had the] [biggest|largest|smallest|greatest|highest|lowest|worst] [|ever|annual|one-year] # [|on record|since 2019|in five years]",
+    "[York's|The York] # [|in 2024|to 500] [was|is] [the|its] [biggest|largest|smallest|greatest|highest] [|on record|since 2019]",
+    "York # [|by the|in 2024, its] [biggest|largest|smallest] [|amount] [on record|since 2019]",
+    "York saw [its|the] [biggest|largest|smallest] of [its|all] # [on record|since 2019]",
+  )
+  for noun in nouns_of_change.words() {
+    for word in [Text(noun), "{noun}s"] {
+      text = drawn(pattern, picks).replace("#", word)
+      expect (text, heard(thefts, text)) == (text, none)
+    }
+  }
+
+  for word in movement_words() {
+    text = drawn("York saw its [biggest|largest|smallest] {word} [on record|since 2019]", picks)
+    expect (text, heard(thefts, text)) == (text, none)
+  }
+}
+
+test "so is the fastest of them against earlier ones, or the first" {
+  text = each("York saw the fastest # since 2019", "York saw its first # since 2019")
+  for noun in nouns_of_change.words() { expect heard(thefts, text.replace("#", noun)) is none }
+}
+
+test "a ranking is refused beside any rise or fall, whatever date that has" (picks: List<u8>) {
+  ranking =
+    drawn("[was highest|is lowest|has the most|leads|is top|was the biggest] [|in 2024]", picks)
+  dates = ["", "on 2022", "since 2020", "from 2021", "than in 2022", "in three years"]
+  change = "# {dates[Int(picks.get(2) else 0) % dates.size]}"
+  text =
+    each("York {ranking}, {change}", "York {ranking} after {change}", "{change}, York {ranking}")
+  for word in movement_words() + ["doubling", "halved", "declines"] {
+    typed = text.replace("#", word)
+    expect (typed, heard(thefts, typed)) == (typed, none)
+  }
+}
+
+test "no place after the first is read, in words or in digits" (picks: List<u8>) {
+  words = "second third fourth fifth sixth seventh eighth ninth tenth eleventh twelfth thirteenth sixteenth nineteenth twentieth twenty-first twenty-sixth thirtieth thirty-first hundredth thousandth next"
+  digits = "2nd 3rd 4th 11th 21st 22nd 101st 1,000th 19999th"
+  pattern = "York [was|ranked|has the|is joint|had a] #[ |-| joint ][highest|lowest|most|fewest|biggest|smallest|fastest growing|quickest|from bottom] [|in 2023|since 2019]"
+  for place in "{words} {digits}".words() {
+    text = drawn(pattern, picks).replace("#", place)
+    expect (text, heard(thefts, text)) == (text, none)
+  }
+}
+
+// Each is near to one of those, and is read.
+fn still_heard(text: Str) -> Text? { heard(thefts, text) }
+
+test still_heard {
+  "York surges to record high"                      => "York hit a record high in 2024"
+  "York plunged to its lowest in five years"        => "York hit a 5-year low in 2024"
+  "York rose to the highest level since 2021"       => "York hit a 3-year high in 2024"
+  "York rose to its biggest on record"              => "York hit a record high in 2024"
+  "York soars, hitting its largest total on record" => "York hit a record high in 2024"
+  "York is highest since 2021 after a surge"        => "York hit a 3-year high in 2024"
+  "York hit a record high as thefts surge"          => "York hit a record high in 2024"
+  "York rose by a tenth to a record high"           => "York hit a record high in 2024"
+  "York rose between 2019 and 2023 to its highest"  => "York hit a 5-year high in 2023"
+  "York doubled from its 2020 low"                  => "York doubled between 2020 and 2024"
+  "York had the fastest surge"                      => "York grew fastest between 2019 and 2024"
+  "York was 1st highest"                            => "York ranked highest in 2024"
+  "On its 100th anniversary, York was highest"      => "York ranked highest in 2024"
+}
+
+test "with no rivals, the date of a rise doesn't cut a record short" {
+  table = "Year,York | 2021,900 | 2022,700 | 2023,790 | 2024,791"
+  expect heard(table, "York was highest in 2024, up on 2022") is none
+  expect heard(table, "York was highest in 2024, up again") == "York hit a record high in 2024"
+}
