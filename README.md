@@ -135,6 +135,7 @@ These kinds aren't tested. They get no verdict and can't be added, and the page 
 |-|-|
 | A peak or a trough | "peaked in 2020", "was at its highest in 2020" |
 | A pace, against earlier ones | "its fastest pace since 2019", "the fastest rise on record" |
+| The biggest or smallest rise or fall | "its biggest surge on record", "the largest increases", "the climb was the highest" |
 | A first | "for the first time since 2019", "its first fall" |
 | A change for each period | "25% a year", "doubled every year" |
 | Two claims in one | "grew fastest and hit a record high", "doubled to a record high" |

@@ -220,7 +220,7 @@ fn check_of(said: Phrase, sheet: Sheet) -> Check fails Unclear {
 
   if direction_of(said, high, low) is some(end) {
     if said.has_any(terms.changes) or movement is not none and said.has_any("most least") {
-      unclear("To compare changes, say “grew fastest” or “fell fastest”.")
+      unclear(untested.compare_changes)
     }
 
     return record_or_rank(said, lead_of(said, end), sheet)

@@ -4,6 +4,10 @@ import ../rules/statement { Direction, Hedge, Multiple }
 pub const rising = "rose rise rises risen rising up grew grow grows grown growing growth increase increased increases increasing climb climbs climbed jump jumps jumped soar soars soared surge surges surged higher"
 pub const falling = "fell fall falls fallen falling down dropped drop drops dropping decline declined declining decrease decreased shrank shrinking plunge plunges plunged lower"
 pub const changes = "rise increase growth jump fall drop decline decrease"
+
+// Every noun for a rise or a fall, though many are verbs too.
+pub const movement_nouns = "{changes} climb surge plunge rises increases growths jumps falls drops declines decreases climbs surges plunges"
+
 pub const high = "highest high most top tops leads biggest largest peak"
 pub const low = "lowest low least fewest bottom smallest"
 pub const fastest = "fastest quickest"

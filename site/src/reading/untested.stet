@@ -4,9 +4,11 @@ import ../rules/statement { Multiple }
 import ./dates { is_time_noun }
 import ./growth
 import ./phrase { Phrase, Unclear, unclear }
-import ./terms { changes, falling, high, is_one_of, low, rising }
+import ./terms { changes, falling, high, is_one_of, low, movement_nouns, rising }
 
 pub const two_claims = "That's two claims. Add them one at a time."
+
+pub const compare_changes = "To compare changes, say “grew fastest” or “fell fastest”."
 
 pub fn refuse(said: Phrase, sheet: Sheet) fails Unclear {
   noun = sheet.cadence.noun
@@ -48,6 +50,7 @@ pub fn refuse(said: Phrase, sheet: Sheet) fails Unclear {
     )
   }
 
+  if any at in 0..said.typed.size { is_the_most_of_a_change(said, at) } { unclear(compare_changes) }
   if is_peak(said, sheet) {
     unclear(
       "A peak or a trough can't be checked. Say “hit a record high” or “hit a record low”, which looks only at earlier {noun}s."
@@ -57,6 +60,8 @@ pub fn refuse(said: Phrase, sheet: Sheet) fails Unclear {
 
 const movements = "{rising} {falling}"
 const extremes = "{high} {low}"
+
+pub fn is_movement(word: Str) -> Bool { is_one_of(word, "{movements} {movement_nouns}") }
 
 pub fn multiples() -> Text {
   Multiple.all.map(multiple => Text(terms.multiple(multiple))).join(" ")
@@ -101,7 +106,7 @@ fn is_share(said: Phrase) -> Bool {
 // "For the first time", "a third time" or "its first annual fall".
 fn is_first(said: Phrase) -> Bool {
   said.has_pair("first second third fourth fifth", "time")
-    or said.has_pair("first", changes, within: 2)
+    or said.has_pair("first", movement_nouns, within: 2)
 }
 
 // "25% a year" or "doubles every year", but not "25% in a year" or "an annual rise of 4% in 2022".
@@ -190,9 +195,47 @@ fn is_pace(said: Phrase) -> Bool {
   said.has_pair("its their", terms.fastest, within: 2)
     or said.has_any(terms.fastest)
       and (said.has_any("record records ever yet history") or said.has_pair("all", "time"))
-    or said.has_pair(terms.fastest, "{changes} pace rate speed", within: 2)
+    or said.has_pair(terms.fastest, "{movement_nouns} pace rate speed", within: 2)
       and looks_back
       and not said.has_any("any all among")
+}
+
+// These say how large something is, so by themselves they're of the change, if there's one.
+const largest = "biggest largest smallest greatest slightest tiniest deepest weakest"
+
+// Whether this word is said of a rise or a fall, as in "its biggest annual surge" and "the climb
+// was the highest", but not "surged to its highest" or "soars, with its largest total".
+fn is_the_most_of_a_change(said: Phrase, at: Int) -> Bool {
+  word = said.word(at)
+  if not is_one_of(word, "{extremes} {largest} worst best") { return false }
+  described = described_by(said, at)
+  if described.any(next => is_movement(next)) { return true }
+
+  lead = said.before_any(at, "a the its their joint very")
+  if not said.words.any(other => is_movement(other)) or is_one_of(lead, terms.reaching) {
+    return false
+  }
+
+  // A figure that was cut out leaves a pause, which doesn't end the clause.
+  start = said.pauses.filter(pause => pause <= at and said.mentions.all(it => it.at != pause)).max()
+  is_of_a_noun = is_one_of(lead, "was is were are been {movement_nouns}")
+    and said.typed[(start else 0)..at].any(before => is_one_of(before, movement_nouns))
+  stands_alone =
+    is_one_of(described.first() else "one", "one of ever yet so it recorded seen amount margin")
+  lead == "by" or is_of_a_noun or is_one_of(word, largest) and stands_alone
+}
+
+// The words after this one, up to a pause or a word such as "in".
+fn described_by(said: Phrase, at: Int) -> [Text] {
+  var end = at + 1
+  while end < said.typed.size
+      and not said.pauses.has(end)
+      and (said.word(end) == "of"
+        or not is_one_of(said.word(end), "{terms.after_a_noun} to among despite")) {
+    end += 1
+  }
+
+  said.typed[at + 1..end]
 }
 
 // The highest of all its own figures, later ones too. "A three-year peak" is just a high.
