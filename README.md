@@ -139,6 +139,7 @@ These kinds aren't tested. They get no verdict and can't be added, and the page 
 | A first | "for the first time since 2019", "its first fall" |
 | A change for each period | "25% a year", "doubled every year" |
 | Two claims in one | "grew fastest and hit a record high", "doubled to a record high" |
+| A ranking joined to a rise or a fall | "highest in 2024, up on 2022", "has the most after doubling" |
 | A record with a start | "a record high, up on 2020", "a new high, up on 2020", "highest since records began in 1990" |
 | A denial | "doesn't have the most", "failed to rise" |
 | A share | "accounts for half of all thefts" |

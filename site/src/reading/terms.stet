@@ -10,6 +10,10 @@ pub const movement_nouns = "{changes} climb surge plunge rises increases growths
 
 pub const high = "highest high most top tops leads biggest largest peak"
 pub const low = "lowest low least fewest bottom smallest"
+
+// Those of them that rank, which "doubled from its low" doesn't.
+pub const leading = "most top tops leads biggest largest least fewest bottom smallest"
+
 pub const fastest = "fastest quickest"
 pub const streak = "every each straight consecutive running row"
 pub const record = "record records ever never-been time peak"
