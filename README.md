@@ -144,11 +144,19 @@ These kinds aren't tested. They get no verdict and can't be added, and the page 
 | A denial | "doesn't have the most", "failed to rise" |
 | A share | "accounts for half of all thefts" |
 | A count of digits | "double-digit growth" |
-| A place that's neither first nor last | "second highest" |
+| A place that's neither first nor last | "second highest", "sixth lowest", "21st highest" |
 | A figure that fits none of the [forms](#figures) | "was above 800", "slumped to 861", "rose to 410 per 100,000" |
 | A claim about [growth figures](#tables-of-growth) that doesn't say "growth" | "wages fell", "UK grew fastest" |
 | A change to a figure whose verdict depends on a [date that it doesn't give](#a-change-to-a-figure-with-no-date) | "falls to 2.6%", in a month when it rose |
 | A [year](#numbers-that-look-like-years) that's neither a date nor tested | "rose to 1916 in 2024", "rose in 2020 and 2022" |
+
+The page goes by words to refuse these, and that has limits:
+
+- It knows a rise or a fall by a list of words such as "surge", "climb" and "plunge", and a superlative by one such as "biggest", "greatest" and "worst". With any other, as in "its biggest spike on record" or "highest in 2024 after a leap", the claim is read without that word, which is named as not checked.
+- A superlative is taken to be of the change if that comes next, as in "biggest annual surge", or came before with nothing else for it to describe, as in "the surge was the biggest". "Surged to its highest" and "the surge hit a record high" are records of the figures.
+- A place is noticed before "highest" and the like, in the same clause. One that's anywhere else, as in "in sixth place, highest", may only be named as not checked.
+- A word counts whatever it means, unless it's in a name or a measure that's typed in full. So "highest for rising damp" is refused unless "rising damp" is what's measured.
+- A claim that's already in a request or a link keeps the meaning that it was given.
 
 ## Words that aren't checked
 

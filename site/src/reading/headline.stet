@@ -61,7 +61,8 @@ pub fn read(text: Str, sheet: Sheet) -> Heard fails Unclear {
   untested.refuse(said, sheet)
   if said.has_any("slowest slower faster")
       or said.has_any("second third fourth fifth 2nd 3rd")
-        and said.has_any("{high} {low} fastest") {
+        and said.has_any("{high} {low} fastest")
+      or untested.has_a_later_place(said) {
     unclear("Only first and last places can be checked.")
   }
 

@@ -4,6 +4,7 @@ import ../rules/statement { Multiple }
 import ./dates { is_time_noun }
 import ./growth
 import ./phrase { Phrase, Unclear, unclear }
+import ./size
 import ./terms { changes, falling, high, is_one_of, low, movement_nouns, rising }
 
 pub const two_claims = "That's two claims. Add them one at a time."
@@ -236,6 +237,35 @@ fn described_by(said: Phrase, at: Int) -> [Text] {
   }
 
   said.typed[at + 1..end]
+}
+
+// "Sixth highest", "21st joint lowest" or "tenth for most", but not "up a tenth to a high".
+pub fn has_a_later_place(said: Phrase) -> Bool {
+  for end, word in said.typed {
+    if not is_one_of(word, "{extremes} {terms.fastest}") { continue }
+    beside =
+      said.typed[..end].find_last_where(other => not is_one_of(other, terms.joint)) else continue
+    if is_a_later_place(said, beside) { return true }
+    for at in end - said.clause_before(end).size..end {
+      is_a_size = said.parts.any(
+        part => part.start <= at < part.end and is_one_of(said.lead(part.start), "by {movements}")
+      )
+      if is_a_later_place(said, at) and not is_a_size { return true }
+    }
+  }
+
+  false
+}
+
+fn is_a_later_place(said: Phrase, at: Int) -> Bool {
+  word = said.word(at)
+  if word == "next" { return not is_time_noun(said.word(at + 1)) }
+
+  // The "twenty" of "was twenty-first" has been cut out as a figure.
+  if size.ordinal(word) == 1 { return said.mentions.any(figure => figure.at == at) }
+  size.ordinal(word) is not none
+    or word[0].is_digit() and word.last_bytes(2) is "st" | "nd" | "rd" | "th"
+    or ["teenth", "tieth", "hundredth", "thousandth"].any(ending => word.ends_with(ending))
 }
 
 // The highest of all its own figures, later ones too. "A three-year peak" is just a high.
