@@ -60,8 +60,7 @@ pub fn read(text: Str, sheet: Sheet) -> Heard fails Unclear {
   said = phrase.read(text, sheet)
   untested.refuse(said, sheet)
   if said.has_any("slowest slower faster")
-      or said.has_any("second third fourth fifth 2nd 3rd")
-        and said.has_any("{high} {low} fastest")
+      or said.has_any("second third fourth fifth 2nd 3rd") and said.has_any("{high} {low} fastest")
       or untested.has_a_later_place(said) {
     unclear("Only first and last places can be checked.")
   }
@@ -328,18 +327,23 @@ fn record_or_rank(said: Phrase, lead: Lead, sheet: Sheet) -> Check fails Unclear
 
   // "The most last year" says when, and not how far back to look.
   length = if reach_said == 1 and said.has_any("last") { none } else { reach_said }
-  says_record = said.has_any(terms.record) or said.reaches_an_end()
-  has_a_change = said.words.any(word => untested.is_movement(word))
-
-  // In "highest in 2024, up on 2022", the earlier date is the rise's, and doesn't make a record.
-  is_dated_by_a_change = has_a_change and not says_record and not says_how_far_back(said)
-  if not says_record and sheet.series.size > 1 {
-    if has_a_change and (length is none or is_dated_by_a_change) { unclear(untested.two_claims) }
-    if length is none { return :rank(at, basis_of(said, sheet), lead) }
+  is_record = length is not none
+    or said.has_any(terms.record)
+    or said.reaches_an_end()
+    or sheet.series.size == 1
+  has_a_change = said.words.any(untested.is_movement)
+  if not is_record {
+    if has_a_change { unclear(untested.two_claims) }
+    return :rank(at, basis_of(said, sheet), lead)
   }
 
   need_dates(sheet)
   periods = length else return :record(at, :ever, lead)
+
+  // In "highest in 2024, up on 2022", the earlier date is the rise's, and doesn't make a record.
+  is_dated_by_a_change = has_a_change and not says_how_far_back(said)
+  if is_dated_by_a_change and sheet.series.size > 1 { unclear(untested.two_claims) }
+
   is_cut_short = at - periods >= sheet.extent().first
   if is_for_all_time(said) or is_cut_short and (is_beside_a_change(said) or is_dated_by_a_change) {
     unclear(
@@ -356,13 +360,18 @@ fn record_or_rank(said: Phrase, lead: Lead, sheet: Sheet) -> Check fails Unclear
 // Whether the date that it looks back to goes with the high or the low, as in "highest since 2022",
 // "a five-year high" and "rose from 2019 to its highest". "Top since 2022" is still a ranking.
 fn says_how_far_back(said: Phrase) -> Bool {
+  // The date of these is checked as any record's is.
+  if said.has_any("record") or said.reaches_an_end() { return true }
   end = said.typed.find_where(word => is_one_of(word, "{high} {low}")) else return false
   date = said.parts.last_where(part => part.meaning is :length(_))
     else said.parts.last_where(part => part.meaning is :from(_))
     else return false
   is_own = said.word(end - 1) is "its" | "their"
   if not is_own and said.word(end) is "top" | "tops" | "leads" | "bottom" { return false }
-  if date.start > end { return not said.typed[end..date.start].any(untested.is_movement) }
+  if date.start > end {
+    return not said.typed[end..date.start].any(untested.is_movement)
+  }
+
   date.meaning is :length(_) and date.end == end and not said.pauses.has(end)
     or is_own and said.word(end - 2) == "to"
 }

@@ -75,6 +75,7 @@ test heard {
   thefts, "York rose between 2019 and 2023 to a record high"     => none
   thefts, "York rose between 2019 and 2023 to a new high"        => "York hit a 5-year high in 2023"
   thefts, "York hit a record high, up on 2020"                   => none
+  thefts, "York was highest this time, up on 2022"               => none
   thefts, "York hit a record high in 2023"                       => "York hit a record high in 2023"
   thefts, "York rose and the mayor is worried"                   => "York rose between 2019 and 2024"
 }
