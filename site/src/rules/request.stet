@@ -187,6 +187,7 @@ pub proof fn the_box_withdraws(entry: Claim, sheet: Sheet) {
 // about years means nothing in a table of months, so a change of cadence drops the claims.
 pub fn Request.replace_table(edit self, take pasted: Sheet) {
   claim @sheet.has_figures_of(old pasted) and @sheet.has_notes_of(old pasted)
+  claim @sheet.has_units_for(old pasted, old @sheet)
   claim every after in @claims {
     if after.approval is :given(evidence) { is_current(evidence, @sheet) }
   }

@@ -233,3 +233,84 @@ test "a link that's altered to untick the box doesn't keep an approval that need
   altered = saved.replace(`"uses_latest":true`, `"uses_latest":false`)
   expect approved_ids(json.decode<Request>(altered)) == [2, 3]
 }
+
+// All of these tables have York, and those with the same `places` have the same series.
+table Paste   | text: Str                                      | measure: Str | places: Int {
+  york_alone  | "Year,York | 2024,#"                           | "York"       | 1
+  york_across | "City,2024 | York,#"                           | ""           | 1
+  with_hull   | "Year,York,Hull | 2024,#,#"                    | ""           | 2
+  thefts      | "City,Year,Thefts | Hull,2024,# | York,2024,#" | "Thefts"     | 2
+  fires       | "City,Year,Fires | York,2024,# | Hull,2024,#"  | "Fires"      | 2
+  with_leeds  | "Year,York,Leeds | 2024,#,#"                   | ""           | 3
+}
+
+table Symbol | text: Str {
+  plain      | ""
+  pound      | "£"
+  dollar     | "$"
+}
+
+type Step = paste(Paste, Symbol) | type_measure(Paste) | type_label(Symbol) | reload
+
+fn pasted(table: Paste, symbol: Symbol) -> Sheet {
+  sheet_of(table.text.replace("#", "{symbol.text}4"))
+}
+
+// What's in a field. `places` says which series it was pasted for, and is none if it was typed.
+data Filled { text: Text, places: Int? }
+
+fn Filled.after(self, given: Str, places: Int, may_stay: Bool) -> Filled {
+  if may_stay and (@places is none or @places == places) {
+    self
+  } else {
+    Filled { text: given, places }
+  }
+}
+
+test "through any pastes, typing and reloads, only what was typed outlasts its series" (
+  first: Paste,
+  steps: List<Step>,
+) {
+  var request = Request(pasted(first, :pound)), last_heading = first.measure, last_symbol = "£"
+  var measure = Filled { text: first.measure, places: first.places }
+  var label = Filled { text: "£", places: first.places }
+  for step in steps {
+    var sheet = request.sheet
+    match step {
+      :paste(table, symbol) => {
+        request.replace_table(pasted(table, symbol))
+        sheet = request.sheet
+
+        // Another heading clears both fields, and another symbol clears the units.
+        is_other = table.measure != "" and not ["", table.measure].has(last_heading)
+        is_outdated = table.measure != ""
+          and measure.places is not none
+          and not ["", table.measure].has(measure.text)
+        is_same_symbol = ["", last_symbol[..], label.text[..]].has(symbol.text)
+        label = label.after(
+          symbol.text,
+          table.places,
+          not is_other and is_same_symbol and (label.places is none or not is_outdated),
+        )
+        measure = measure.after(
+          table.measure,
+          table.places,
+          not is_other and not is_outdated and measure.text != "",
+        )
+        (last_heading, last_symbol) = (table.measure, symbol.text)
+      }
+      :type_measure(like) => {
+        sheet.type_measure(like.measure)
+        measure = Filled { text: like.measure, places: none }
+      }
+      :type_label(symbol) => {
+        sheet.type_label(symbol.text)
+        label = Filled { text: symbol.text, places: none }
+      }
+      :reload => sheet = json.decode<Request>(json.encode(request)).sheet
+    }
+
+    request.revise(sheet)
+    expect (request.sheet.units.measure, request.sheet.units.label) == (measure.text, label.text)
+  }
+}

@@ -41,6 +41,10 @@ pub data Sheet {
   units: Units = Units {},
   // The units as the paste gave them, before the reporter filled any in.
   pasted_units: Units = Units {},
+  // Whether the reporter typed what's measured, and the units. Where that isn't recorded, as in
+  // older requests, they did if it's not what the paste gave.
+  typed_measure: Bool? = none,
+  typed_label: Bool? = none,
   // The names of the rows and columns that the paste left out. No verdict depends on these two.
   left_out: List<Text> = [],
   has_decimal_commas: Bool = false,
@@ -58,6 +62,19 @@ pub fn Units.set_label(edit self, label: Str) {
     @kind = :percentage
   }
 }
+
+pub fn Sheet.type_measure(edit self, measure: Str) {
+  (@units.measure, @typed_measure) = (measure.trim(), true)
+}
+
+pub fn Sheet.type_label(edit self, label: Str) {
+  @units.set_label(label)
+  @typed_label = true
+}
+
+fn Sheet.is_measure_typed(self) -> Bool { @typed_measure else (@units.measure != @pasted_units.measure) }
+
+fn Sheet.is_label_typed(self) -> Bool { @typed_label else (@units.label != @pasted_units.label) }
 
 pub fn Cell.new(text: Str, mark: amount.Mark = :point) -> Cell {
   if amount.read(text, mark: mark) is some(number) { :number(number) } else { :other(text.trim()) }
@@ -164,10 +181,24 @@ pub spec fn Sheet.has_notes_of(self, other: Sheet) -> Bool {
   @left_out == other.left_out and @has_decimal_commas == other.has_decimal_commas
 }
 
+// Its measure and its units are those of `pasted`, or else are `earlier`'s and were typed or were
+// for the same series. Neither passes for typed unless it was, so that holds for the next paste too.
+pub spec fn Sheet.has_units_for(self, pasted: Sheet, earlier: Sheet) -> Bool {
+  is_same = every name: Text { pasted.series.has(name) == earlier.series.has(name) }
+  (measure, label) = (@units.measure, @units.label)
+  (measure == pasted.units.measure and @is_measure_typed() == pasted.is_measure_typed()
+      or measure == earlier.units.measure and @is_measure_typed() == earlier.is_measure_typed()
+        and (is_same or earlier.is_measure_typed()))
+    and (label == pasted.units.label and @is_label_typed() == pasted.is_label_typed()
+      or label == earlier.units.label and @is_label_typed() == earlier.is_label_typed()
+        and (is_same or earlier.is_label_typed()))
+}
+
 // Carries over what a reporter had filled in on the table that this one replaces.
 pub fn Sheet.inherit(edit self, earlier: Sheet) {
   // An old figure never fills a gap in the new table.
   claim @has_figures_of(old self) and @has_notes_of(old self)
+  claim @has_units_for(old self, earlier)
 
   @uses_latest = earlier.uses_latest
 

@@ -2,14 +2,14 @@
 import widgets/menus
 import ../requests
 import ../rules/request { Details }
-import ../rules/sheet { Kind, Sheet, Units }
+import ../rules/sheet { Kind, Sheet }
 import ./field { Field }
 
 pub view About(id: Int, sheet: Sheet, details: Details) {
-  fn set_units(make_change: pure fn(edit Units)) {
+  fn revise(make_change: pure fn(edit Sheet)) {
     requests.change(id, request => {
       var changed = request.sheet
-      make_change(edit changed.units)
+      make_change(edit changed)
       request.revise(changed)
     })
   }
@@ -19,7 +19,7 @@ pub view About(id: Int, sheet: Sheet, details: Details) {
       "What's measured"
       <Field
         saved={sheet.units.measure}
-        on.typed={set_units(units => units.measure = value.trim())}
+        on.typed={revise(it => it.type_measure(value))}
         placeholder="bike thefts"
       />
     </label>
@@ -27,13 +27,13 @@ pub view About(id: Int, sheet: Sheet, details: Details) {
       "Units"
       <Field
         saved={sheet.units.label}
-        on.typed={set_units(units => units.set_label(value))}
+        on.typed={revise(it => it.type_label(value))}
         placeholder="reports, £ or %"
       />
     </label>
     <label>
       "The figures are"
-      <select value={sheet.units.kind} on.change={set_units(units => units.kind = value)}>
+      <select value={sheet.units.kind} on.change={revise(it => it.units.kind = value)}>
         for kind in Kind.all { <option value={kind.name}>{kind.label}</option> }
       </select>
     </label>
