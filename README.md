@@ -201,7 +201,7 @@ The limit is that the page goes by keywords, and doesn't know what the other wor
 - A paste is refused if some series are marked, and others that have figures aren't. Populations don't count, nor does anything that's left out. So beside percentages, an unmarked series of populations, with a figure for each year, is left out too.
 - A line that starts with a star is a footnote only if it's under the table and has no figure or "n/a" beside it. So "*York" is a place.
 - A CSV is refused if an unquoted 1,200 may have pushed a figure into a blank. That can't be noticed in a row that's the same length as the headings.
-- A new paste keeps the old populations only if it gives none at all, and says so. It keeps the units and the measure that were typed, unless its figures have another heading or another symbol. A "%" that only an earlier paste gave is kept just if the series are the same.
+- A new paste keeps the old populations only if it gives none at all, and says so. It keeps the units and the measure that were typed, unless its figures have another heading or another symbol. A measure, a currency or a "%" that only an earlier paste gave is kept just if the series are the same and have no other heading. Otherwise the field is as the new paste alone would leave it. In a request that was saved before typing was recorded, a field counts as typed if it isn't what the last paste gave.
 - A series called Total, All, Overall or Average starts out unranked, and the Ranking menu changes that. Each series has one population, whatever the year.
 - Figures are exact to four decimal places, and below 100 trillion. A table can have 1,200 periods and 20,000 figures. A link holds the whole table, so a large one is better sent as text and CSV.
 - A brief can't be copied or printed from its buttons until it has units, a source, a period and an approved claim.

@@ -314,3 +314,12 @@ test "through any pastes, typing and reloads, only what was typed outlasts its s
     expect (request.sheet.units.measure, request.sheet.units.label) == (measure.text, label.text)
   }
 }
+
+test "in a request that didn't record typing, what differs from its paste was typed" {
+  var sheet = sheet_of("Year,York | 2024,£4")
+  sheet.units.measure = "rent"
+  var request = json.decode<Request>(json.encode(Request(sheet)))
+  expect not json.encode(request).contains("typed_")
+  request.replace_table(sheet_of("Year,York,Hull | 2024,4,5"))
+  expect request.sheet.units == Units { measure: "rent" }
+}

@@ -215,7 +215,7 @@ pub fn Sheet.inherit(edit self, earlier: Sheet) {
     }
   }
 
-  @units = @units_after(earlier)
+  @inherit_units(earlier)
   if earlier.has_pasted_percent() and @units.kind == :percentage { @pasted_units.set_label("%") }
   if @cadence == earlier.cadence and earlier.stated != earlier.covered {
     @stated = earlier.stated
@@ -223,23 +223,29 @@ pub fn Sheet.inherit(edit self, earlier: Sheet) {
   }
 }
 
-// What the reporter filled in stands, unless the paste now has another heading or another symbol.
-fn Sheet.units_after(self, earlier: Sheet) -> Units {
-  (before, typed) = (earlier.pasted_units, earlier.units)
-  has_headings = not @units.measure.is_empty() and not before.measure.is_empty()
-  if has_headings and not @units.measure.equals_no_case_ascii(before.measure) { return @units }
+// What the reporter typed stands, unless the paste now has another heading or another symbol. What
+// an earlier paste gave stands only for the same series.
+fn Sheet.inherit_units(edit self, earlier: Sheet) {
+  (given, before, last) = (@units, earlier.pasted_units, earlier.units)
+  if given.is_other_than(before) { return }
 
-  measure = if typed.measure.is_empty() { @units.measure } else { typed.measure }
-  is_same_symbol = @units.label == before.label or typed.label.contains(@units.label)
-
-  // A mark on those series says nothing about a table of others.
-  is_stale =
-    earlier.has_pasted_percent() and Set.of(@series.keys()) != Set.of(earlier.series.keys())
-  if is_same_symbol and not is_stale {
-    Units { ..typed, measure }
-  } else {
-    Units { ..@units, measure }
+  is_same_table = Set.of(@series.keys()) == Set.of(earlier.series.keys())
+    and (earlier.is_measure_typed() or not given.is_other_than(last))
+  if not last.measure.is_empty() and (is_same_table or earlier.is_measure_typed()) {
+    (@units.measure, @typed_measure) = (last.measure, earlier.is_measure_typed())
   }
+
+  is_same_symbol = given.label == before.label or last.label.contains(given.label)
+  if not is_same_symbol or earlier.has_pasted_percent() and not is_same_table { return }
+  @units.kind = last.kind
+  if is_same_table or earlier.is_label_typed() {
+    (@units.label, @typed_label) = (last.label, earlier.is_label_typed())
+  }
+}
+
+// Whether both say what's measured, and it's something else.
+fn Units.is_other_than(self, other: Units) -> Bool {
+  not @measure.is_empty() and not other.measure.is_empty() and not @measure.equals_no_case_ascii(other.measure)
 }
 
 // Whether it's percentages by a paste's mark, and not by anything that the reporter filled in.
