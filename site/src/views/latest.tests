@@ -152,3 +152,12 @@ test "a stand-in that beats a record is marked on its chart, and the mark fits a
   (label, chart) = (tab.bounding_box(css(".stand-in span")), tab.bounding_box(css(".chart")))
   expect chart.x <= label.x and label.x + label.width <= chart.x + chart.width
 }
+
+test "a stand-in doesn't reject a record, or get a row in its rejection" {
+  set_time_limit(120s)
+  tab = ticked("Year,York\n2019,600\n2020,950\n2021,\n2022,700\n2023,790\n2024,861")
+  expect stamp(tab, "York was highest since 2020") == "Missing figures"
+  expect tab.is_visible("York has no figure for 2021. A record can't be confirmed across a gap.")
+  expect rejection(tab, "York hit a record high") == ["Not so", "2020|950", "2024|861"]
+  expect tab.texts(css(".callout")) == ["861", "950"]
+}
