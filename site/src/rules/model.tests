@@ -4,7 +4,8 @@ import ./helpers { about, between, sheet_of }
 import ./judge { judge }
 import ./request { Request }
 import ./sheet { Cell, Kind, Sheet, Spot }
-import ./statement { Basis, Check, Direction, Hedge, Lead, Multiple, Scale, Stated }
+import ./statement { Basis, Check, Direction, Hedge, Lead, Multiple, Reach, Scale, Stated }
+import ../charts/line
 import ../words/brief
 import ../words/finding
 
@@ -155,4 +156,12 @@ test "a brief's text says just what's approved, and has the rows of each rejecti
     rows = found.exhibits[0].rows
     expect paragraph.ends_with(rows.map(row => "\n  {row.cells.join(" | ")}").join(""))
   }
+}
+
+test "all that's said and drawn of a record is the same, ticked or not" (table: Table, lead: Lead) {
+  record = about("A", :record(2023, each(Reach.ever, Reach.last(2)), lead))
+  (ticked, plain) =
+    (Table { ..table, uses_latest: true }.sheet(), Table { ..table, uses_latest: false }.sheet())
+  expect finding.find(record, ticked) == finding.find(record, plain)
+  expect line.plot(record, ticked) == line.plot(record, plain)
 }

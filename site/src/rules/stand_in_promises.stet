@@ -15,8 +15,8 @@ pub spec fn needs_stand_ins(statement: Statement, sheet: Sheet) -> Bool {
   }
 }
 
-// A stand-in is only ever among the figures that a ranking or a record is compared with, while the
-// box is ticked. It's never a claim's own figure, a quoted one, a population or a change's start.
+// A stand-in is only ever among the figures that a ranking is compared with, while the box is
+// ticked. It's never a claim's own figure, a quoted one, a population or a change's start.
 pub proof fn stand_ins_keep_their_place(statement: Statement, sheet: Sheet) {
   spec evidence = gather(statement, sheet)
   claim every entry in [some(evidence.subject), evidence.first?.entry, evidence.last?.entry] {
@@ -27,7 +27,7 @@ pub proof fn stand_ins_keep_their_place(statement: Statement, sheet: Sheet) {
     entry.base?.stands_for is none
       and if entry.figure.stands_for is some(at) {
         sheet.uses_latest
-          and statement.check is :rank(_, _, _) | :record(_, _, _)
+          and statement.check is :rank(_, _, _)
           and entry.figure.spot is :figure(name, from)
           and sheet.stand_in(name, at) == from
       }
@@ -49,8 +49,10 @@ pub proof fn only_a_stand_in_tells(statement: Statement, sheet: Sheet) {
     == not needs_stand_ins(statement, sheet)
 }
 
-// Any claim but a ranking or a record has the same verdict, whether or not the box is ticked.
+// A record, or any other claim but a ranking, has the same verdict and rests on the same figures,
+// whether or not the box is ticked.
 pub proof fn the_rest_ignore_the_box(statement: Statement, sheet: Sheet) {
-  require statement.check is not :rank(_, _, _) | :record(_, _, _)
+  require statement.check is not :rank(_, _, _)
+  claim gather(statement, with_box(sheet, true)) == gather(statement, with_box(sheet, false))
   claim judge(statement, with_box(sheet, true)) == judge(statement, with_box(sheet, false))
 }
