@@ -53,8 +53,8 @@ A verdict is proved for the table as the page read it, and for the sentence afte
 
 **With that box unticked, no verdict uses a stand-in.**
 
-- Proved: the rule itself, and that any claim but a ranking or a record has the same verdict either way. Ticking or unticking changes no cell, and withdraws an approval exactly when its claim needs a stand-in.
-- Only tested: that the box starts unticked, is saved and outlasts a paste, that filling a blank between a stand-in and its period withdraws an approval, and when a stand-in rejects a record.
+- Proved: the rule itself, and that a record, or any other claim but a ranking, has the same verdict and rests on the same figures either way. Ticking or unticking changes no cell, and withdraws an approval exactly when its claim needs a stand-in.
+- Only tested: that the box starts unticked, is saved and outlasts a paste, that filling a blank between a stand-in and its period withdraws an approval, and that a record's reason, rows and chart are the same either way.
 
 **A size in points is never read as a percent,** or a percent as points.
 
@@ -267,9 +267,9 @@ The limits:
 A table with dates has a tick box, "Use latest available figures". It starts unticked, in older requests and links too. It's saved with the request, goes in its link, and stays as it is when a new table is pasted. While it's ticked:
 
 - A missing figure has a **stand-in**, which is the nearest earlier figure in its own series, even from before the stated period. A blank, a note such as "n/a" or "<5", and a skipped period are all missing. With none earlier, it stays missing. A population never has one. The cells, the CSV and the brief's list of gaps stay as they are.
-- A ranking or a record is judged with the stand-ins among the figures that it's compared with. The figure that it's about has to be its period's own.
-- **A stand-in can reject a record, but never confirms one.** "Highest in ten years" stays unconfirmed if one of those years is missing, since a record is never confirmed across missing values. That goes for lows and shared records too.
-- Rises, falls, multiples, streaks, "fastest", lines crossed and quoted figures use no stand-ins.
+- A ranking is judged with the stand-ins among its rivals' figures. The figure that it's about has to be its period's own.
+- **A record uses no stand-ins,** and has the same verdict and rows, ticked or not. "Highest in ten years" stays unconfirmed if one of those years is missing, unless another of them contradicts it. That goes for lows and shared records too.
+- Rises, falls, multiples, streaks, "fastest", lines crossed and quoted figures use none either.
 - A stand-in is marked with the period that it comes from, as in "Greece (2023 figure)", in a verdict, its rows and its rough chart. The table of numbers highlights the cell that it comes from.
 - For an approved claim that uses any, the brief asks for a footnote that names each, as in "Greece: 2023 figure; Malta: 2022 figure". The reporter sees that on the claim before approving it.
 

@@ -2,7 +2,7 @@
 // of the plot, from its top left corner.
 import ../rules/amount { Amount, one }
 import ../rules/contest
-import ../rules/evidence { Reading, gather, growth, start_of }
+import ../rules/evidence { gather, growth, start_of }
 import ../rules/heading
 import ../rules/judge
 import ../rules/sheet { Sheet }
@@ -23,15 +23,7 @@ pub data Plot {
 
 pub data Mark { at: F64, label: Text }
 pub data Point { x: F64, y: F64 }
-
-pub data Callout {
-  point: Point,
-  label: Text,
-  is_against: Bool,
-  is_stand_in: Bool,
-  is_below: Bool = false,
-}
-
+pub data Callout { point: Point, label: Text, is_against: Bool, is_below: Bool = false }
 pub data Gap { left: F64, width: F64 }
 
 // `low`, `high` and `step` are in an Amount's units.
@@ -52,12 +44,8 @@ pub fn plot(statement: Statement, sheet: Sheet) -> Plot {
   )
   style = figures.style_for(statement.check, [gather(statement, sheet).subject], sheet)
   guide = guide_for(statement, style, sheet)
-  against = contradicting(statement, sheet)
 
-  // A stand-in may come from before the periods that are drawn.
-  stand_ins = against.filter(reading => reading.stands_for is not none)
-  var heights =
-    (values + stand_ins.map(reading => reading.amount)).filter_map(value => value?.units)
+  var heights = values.filter_map(value => value?.units)
   if guide is some((units, _)) { heights.push(units) }
   frame = frame_for(first, last, heights, sheet)
   Plot {
@@ -67,7 +55,7 @@ pub fn plot(statement: Statement, sheet: Sheet) -> Plot {
       x: frame.x(first + from + offset),
       y: frame.y(values[from + offset]?.units else panic("a run has no gaps")),
     })),
-    callouts: spread(callouts(statement, against, frame, style, sheet)),
+    callouts: spread(callouts(statement, frame, style, sheet)),
     gaps: stretches(values, false).map(((from, to)) => Gap {
       left: F64(from) * frame.band(),
       width: F64(to - from) * frame.band(),
@@ -177,42 +165,26 @@ fn guide_for(statement: Statement, style: Style, sheet: Sheet) -> (Int, Text)? {
   }
 }
 
-// The figures that most contradict each part of a claim.
-fn contradicting(statement: Statement, sheet: Sheet) -> List<Reading> {
-  statement.parts().flat_map(part => {
-    culprits = judge.culprits(part, sheet)
-    (contest.in_order(culprits, part.check.direction(), heading.magnitudes(sheet.units)).first()
-        else culprits.first())?.readings()
-      else []
-  })
-}
-
-// The claim's own figures are labeled, and so are those `against` it. A stand-in is a dot in the
-// gap that it stands for, and is never part of the line.
-fn callouts(
-  statement: Statement,
-  against: List<Reading>,
-  frame: Frame,
-  style: Style,
-  sheet: Sheet,
-) -> List<Callout> {
+// The claim's own figures are labeled, and so is the one that most contradicts each part of it.
+fn callouts(statement: Statement, frame: Frame, style: Style, sheet: Sheet) -> List<Callout> {
   own = if statement.check.start() is some(start) {
     growth(sheet, statement.series, start, statement.check.end())
   } else {
     gather(statement, sheet).subject
   }
 
+  against = statement.parts().flat_map(part => {
+    culprits = judge.culprits(part, sheet)
+    (contest.in_order(culprits, part.check.direction(), style.magnitudes).first()
+        else culprits.first())?.readings()
+      else []
+  })
+
   Set.of(own.readings() + against).keys().filter_map(reading => {
-    :figure(name, period) = reading.counted_at() else return none
+    :figure(name, period) = reading.spot else return none
     if name != statement.series { return none }
     point = Point { x: frame.x(period), y: frame.y((try reading.amount).units) }
-    label = "{style.reading(reading)}{figures.mark(reading, sheet)}"
-    Callout {
-      point,
-      label,
-      is_against: against.has(reading),
-      is_stand_in: reading.stands_for is not none,
-    }
+    Callout { point, label: style.reading(reading), is_against: against.has(reading) }
   })
 }
 

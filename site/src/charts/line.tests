@@ -77,7 +77,7 @@ test "a wrong figure is marked, as well as what contradicts the rest" {
     == [("30", true), ("40", true)]
 }
 
-test "a stand-in that beats a record is a marked dot in its gap, and the line doesn't join it" {
+test "a record's gap has no dot in it, though the box is ticked" {
   sheet = ticked("Year,A | 2019,40 | 2022,10 | 2023,20")
   drawn = plot(about("A", :record(2023, :last(4), highest)), Sheet {
     ..sheet,
@@ -85,7 +85,7 @@ test "a stand-in that beats a record is a marked dot in its gap, and the line do
   })
 
   expect drawn.callouts.map(callout => (callout.label, callout.point))
-    == [("20", Point { x: 87.5, y: 50 }), ("40 (2019 figure)", Point { x: 12.5, y: 0 })]
-  expect drawn.runs == [[Point { x: 62.5, y: 75 }, Point { x: 87.5, y: 50 }]]
+    == [("20", Point { x: 87.5, y: 0 })]
+  expect drawn.runs == [[Point { x: 62.5, y: 50 }, Point { x: 87.5, y: 0 }]]
   expect drawn.gaps == [Gap { left: 0, width: 50 }]
 }

@@ -57,8 +57,7 @@ fn for_check(name: Text, check: Check, sheet: Sheet) -> Evidence {
     :record(at, reach, _) => Evidence {
       units,
       subject: level(sheet, name, at),
-      others: range(start_of(reach, at, sheet), at)
-        .map(period => Entry { figure: latest(sheet, name, period) }),
+      others: range(start_of(reach, at, sheet), at).map(period => level(sheet, name, period)),
     }
     :fastest(interval, _) => Evidence {
       units,
@@ -136,9 +135,6 @@ pub fn per_person(sheet: Sheet, name: Str, at: Int) -> Entry {
   if not sheet.has_totals(name) { return level(sheet, name, at) }
   Entry { figure: read(sheet, :figure(name, at)), base: read(sheet, :population(name)) }
 }
-
-// Where it's counted, which for a stand-in is the spot that has no figure.
-pub fn Reading.counted_at(self) -> Spot { :figure(@spot.series(), @stands_for else return @spot) }
 
 pub fn Entry.is_stand_in(self) -> Bool { @figure.stands_for is not none }
 

@@ -1,12 +1,12 @@
 // Tests a statement against a table.
 import ./change
 import ./contest
-import ./evidence { Entry, Evidence, Quoted, Reading, gather }
+import ./evidence { Entry, Evidence, Quoted, gather }
 import ./heading { magnitudes }
 import ./quoting
 import ./sheet { Sheet, Units }
 import ./statement { Basis, Check, Lead, Statement }
-import ./verdict { Verdict, doubt, reject }
+import ./verdict { Verdict, reject }
 
 pub fn judge(statement: Statement, sheet: Sheet) -> Verdict {
   evidence = gather(statement, sheet)
@@ -33,7 +33,8 @@ pub fn weigh(check: Check, evidence: Evidence) -> Verdict {
     :change(_, direction, size) => change.decide(evidence.subject, direction, size, evidence.units)
     :multiple(_, hedge, multiple) => change.decide_multiple(evidence.subject, hedge, multiple)
     :streak(_, direction) => change.decide_streak(evidence.others + [evidence.subject], direction)
-    :record(_, _, lead) => weigh_record(evidence, lead)
+    :record(_, _, lead) =>
+      contest.decide(evidence.subject, evidence.others, lead, magnitudes(evidence.units))
     :fastest(_, lead) => weigh_fastest(evidence, lead)
     :rank(_, basis, lead) => weigh_rank(evidence, basis, lead)
     :level(_, quote) => quoting.decide(evidence.subject, quote, evidence.units)
@@ -45,20 +46,6 @@ pub fn weigh(check: Check, evidence: Evidence) -> Verdict {
       evidence.units,
     )
   }
-}
-
-// A stand-in can reject a record, but a record is never confirmed across a missing figure.
-fn weigh_record(evidence: Evidence, lead: Lead) -> Verdict {
-  verdict = contest.decide(evidence.subject, evidence.others, lead, magnitudes(evidence.units))
-  if verdict is :rejected(_) or not evidence.others.any(entry => entry.is_stand_in()) {
-    return verdict
-  }
-
-  doubt(
-    evidence.entries()
-      .filter(entry => entry.is_stand_in() or not entry.is_complete())
-      .map(entry => Entry { figure: Reading { spot: entry.figure.counted_at(), amount: none } })
-  )
 }
 
 // To shrink more slowly than the rest isn't to grow fastest.

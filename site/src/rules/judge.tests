@@ -179,7 +179,7 @@ test "nothing stands in for a ranking's own figure, a population, or a figure wi
   expect outcome(ticked(table), :rank(2024, :unsaid, highest)) == missing
 }
 
-test "a stand-in can reject a record, but never confirms one, high or low, shared or not" {
+test "a stand-in neither rejects a record nor confirms one, high or low, shared or not" {
   sheet = ticked("Year,A | 2020,9 | 2021, | 2022,5 | 2023,9 | 2024,10 | 2025,1 | 2026,")
   expect outcome(sheet, :record(2024, :ever, highest)) == "missing ?"
   expect outcome(sheet, :record(2024, :last(4), highest)) == "missing ?"
@@ -187,8 +187,8 @@ test "a stand-in can reject a record, but never confirms one, high or low, share
   expect outcome(sheet, :record(2023, :last(3), joint_highest)) == "missing ?"
   expect outcome(sheet, :record(2026, :last(3), lowest)) == "missing ?"
   expect outcome(sheet, :record(2024, :last(3), highest)) == "confirmed"
-  expect outcome(sheet, :record(2022, :last(2), highest)) == "beaten 5 9"
-  expect outcome(sheet, :record(2023, :last(3), highest)) == "tied 9 9"
+  expect outcome(sheet, :record(2022, :last(2), highest)) == "missing ?"
+  expect outcome(sheet, :record(2023, :last(3), highest)) == "missing ?"
 }
 
 test "rates in billions are compared with others exactly, and don't overflow" {

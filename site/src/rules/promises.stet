@@ -31,12 +31,10 @@ proof fn a_record_reads_every_period(
   spec first = first_period(reach, at, sheet)
   claim evidence.subject == level(sheet, name, at) and evidence.others.size == max(at - first, 0)
   claim every period in first..at {
-    evidence.others[period - first] == Entry { figure: latest(sheet, name, period) }
+    evidence.others[period - first] == level(sheet, name, period)
   }
 
-  claim every i in 0..evidence.others.size {
-    evidence.others[i] == Entry { figure: latest(sheet, name, first + i) }
-  }
+  claim every i in 0..evidence.others.size { evidence.others[i] == level(sheet, name, first + i) }
 }
 
 // A record, high or low, shared or not, is never confirmed across a period with missing values.

@@ -72,7 +72,9 @@ pub fn Sheet.type_label(edit self, label: Str) {
   @typed_label = true
 }
 
-fn Sheet.is_measure_typed(self) -> Bool { @typed_measure else (@units.measure != @pasted_units.measure) }
+fn Sheet.is_measure_typed(self) -> Bool {
+  @typed_measure else (@units.measure != @pasted_units.measure)
+}
 
 fn Sheet.is_label_typed(self) -> Bool { @typed_label else (@units.label != @pasted_units.label) }
 
@@ -182,15 +184,18 @@ pub spec fn Sheet.has_notes_of(self, other: Sheet) -> Bool {
 }
 
 // Its measure and its units are those of `pasted`, or else are `earlier`'s and were typed or were
-// for the same series. Neither passes for typed unless it was, so that holds for the next paste too.
+// for the same series. Neither passes for typed unless it was, so that holds for the next paste
+// too.
 pub spec fn Sheet.has_units_for(self, pasted: Sheet, earlier: Sheet) -> Bool {
   is_same = every name: Text { pasted.series.has(name) == earlier.series.has(name) }
   (measure, label) = (@units.measure, @units.label)
   (measure == pasted.units.measure and @is_measure_typed() == pasted.is_measure_typed()
-      or measure == earlier.units.measure and @is_measure_typed() == earlier.is_measure_typed()
+      or measure == earlier.units.measure
+        and @is_measure_typed() == earlier.is_measure_typed()
         and (is_same or earlier.is_measure_typed()))
     and (label == pasted.units.label and @is_label_typed() == pasted.is_label_typed()
-      or label == earlier.units.label and @is_label_typed() == earlier.is_label_typed()
+      or label == earlier.units.label
+        and @is_label_typed() == earlier.is_label_typed()
         and (is_same or earlier.is_label_typed()))
 }
 
@@ -245,7 +250,9 @@ fn Sheet.inherit_units(edit self, earlier: Sheet) {
 
 // Whether both say what's measured, and it's something else.
 fn Units.is_other_than(self, other: Units) -> Bool {
-  not @measure.is_empty() and not other.measure.is_empty() and not @measure.equals_no_case_ascii(other.measure)
+  not @measure.is_empty()
+    and not other.measure.is_empty()
+    and not @measure.equals_no_case_ascii(other.measure)
 }
 
 // Whether it's percentages by a paste's mark, and not by anything that the reporter filled in.

@@ -60,7 +60,7 @@ polyline {
   position: absolute;
   bottom: 100%;
   left: 50%;
-  translate: var(--shift, -50%) -0.1rem;
+  translate: -50% -0.1rem;
   font-size: 0.9rem;
   font-weight: 700;
   white-space: nowrap;
@@ -68,10 +68,7 @@ polyline {
   paint-order: stroke;
 }
 
-.callout.below span { bottom: auto; top: 100%; translate: var(--shift, -50%) 0.1rem }
-
-/* A stand-in's dot is hollow. Its label is long, so it leans toward the middle of the plot. */
-.callout.stand-in { --shift: calc(-1 * var(--across)); border: 2px solid; background: var(--paper) }
+.callout.below span { bottom: auto; top: 100%; translate: -50% 0.1rem }
 
 .panel {
   display: grid;

@@ -45,11 +45,9 @@ view Line(plot: Plot, name: Str) {
         <div
           class="callout"
           class.against={callout.is_against}
-          class.stand-in={callout.is_stand_in}
           class.below={callout.is_below}
           style.left="{callout.point.x}%"
           style.top="{callout.point.y}%"
-          style.--across="{callout.point.x}%"
         >
           <span>{callout.label}</span>
         </div>

@@ -142,17 +142,6 @@ test "unticking the box withdraws only the claim that needed a footnote" {
   expect tab.texts(css(".statement h2, .footnote")) == [earlier]
 }
 
-test "a stand-in that beats a record is marked on its chart, and the mark fits a phone" {
-  set_time_limit(120s)
-  tab = ticked("Month,York\nSep 2023,12000\nMar 2024,5000\nSep 2024,8000")
-  tab.resize(360, 740)
-  enter(tab, "Period", "Oct 2023 to Sep 2024")
-  add_claim(tab, "York was highest in 12 months")
-  expect tab.texts(css(".callout")) == ["8,000", "12,000 (Sep 2023 figure)"]
-  (label, chart) = (tab.bounding_box(css(".stand-in span")), tab.bounding_box(css(".chart")))
-  expect chart.x <= label.x and label.x + label.width <= chart.x + chart.width
-}
-
 test "a stand-in doesn't reject a record, or get a row in its rejection" {
   set_time_limit(120s)
   tab = ticked("Year,York\n2019,600\n2020,950\n2021,\n2022,700\n2023,790\n2024,861")

@@ -25,11 +25,7 @@ spec fn is_row_of(row: Row, entry: Entry, check: Check, sheet: Sheet) -> Bool {
   spot = entry.figure.spot
   label = if check is :record(_, _, _) | :streak(_, _) | :crossing(_, _, _)
       or check is :level(_, _) and sheet.is_dated() and entry.base is none {
-    if entry.figure.stands_for is some(at) {
-      sheet.cadence.label(at)
-    } else {
-      period_of(spot, sheet)
-    }
+    period_of(spot, sheet)
   } else {
     spot.series()
   }
@@ -85,7 +81,7 @@ fn row_of(entry: Entry, subject: Entry, check: Check, style: Style, sheet: Sheet
     is_row_of(result, entry, check, sheet)
   }
 
-  spot = entry.figure.counted_at()
+  spot = entry.figure.spot
   name = if is_by_period(check, entry, sheet) { period_of(spot, sheet) } else { spot.series() }
   Row {
     name,
@@ -95,7 +91,7 @@ fn row_of(entry: Entry, subject: Entry, check: Check, style: Style, sheet: Sheet
 }
 
 fn period_number(entry: Entry) -> Int {
-  if entry.figure.counted_at() is :figure(_, period) { period } else { 0 }
+  if entry.figure.spot is :figure(_, period) { period } else { 0 }
 }
 
 // The leader comes first, and whatever can't be ranked comes last.

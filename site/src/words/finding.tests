@@ -162,18 +162,14 @@ test "its period is written as the table's are, and a tie with it is a tie" {
     == "A (5) only ties with B (5, {earlier} figure)."
 }
 
-test "a record shows a stand-in that beats it under both periods, and says why one isn't enough" {
+test "a record across a gap names the gap, and not the figure before it" {
   sheet = ticked("Year,A | 2020,9 | 2023,5 | 2024,10")
   expect lines_of(find(about("A", :record(2023, :last(3), highest)), sheet)) == [
-    "Not so",
-    "2023 (5) is beaten by 2021 (9, 2020 figure) and 2022 (9, 2020 figure).",
-    "Year|A",
-    "2021 (2020 figure)|9",
-    "2022 (2020 figure)|9",
-    "2023|5",
+    "Missing figures",
+    "A has no figure for 2021 and 2022. A record can't be confirmed across a gap.",
   ]
   expect lines_of(find(about("A", :record(2024, :last(6), highest)), sheet)) == [
     "Missing figures",
-    "A has no figure for 2019, 2021 and 2022. A record can't be confirmed across a gap, even with the latest available figures.",
+    "A has no figure for 2019, 2021 and 2022. A record can't be confirmed across a gap.",
   ]
 }

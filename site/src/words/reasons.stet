@@ -88,8 +88,7 @@ pub fn for_unconfirmed(check: Check, doubt: Doubt, entries: [Entry], sheet: Shee
     :missing => {
       gaps = absent(missing_spots(entries), sheet)
       if check is not :record(_, _, _) { return gaps }
-      even = if sheet.uses_latest { ", even with the latest available figures" } else { "" }
-      "{gaps} A record can't be confirmed across a gap{even}."
+      "{gaps} A record can't be confirmed across a gap."
     }
     :bad_base => {
       bases = listed(entries.filter_map(entry => entry.base).map(base => name_of(base.spot, sheet)))
@@ -148,7 +147,7 @@ fn absent(spots: [Spot], sheet: Sheet) -> Text {
 
 // An entry and its score, as in "2019 (412)", "York (+12.5%)" or "Hull (640, 2023 figure)".
 pub fn standing(check: Check, entry: Entry, style: Style, sheet: Sheet) -> Text {
-  spot = entry.figure.counted_at()
+  spot = entry.figure.spot
   label = if check is :record(_, _, _) { period_of(spot, sheet) } else { spot.series() }
   per = if entry.base?.spot is some(:population(_)) { " {style.per_people()}" } else { "" }
   origin = if figures.origin(entry.figure, sheet) is some(words) { ", {words}" } else { "" }
