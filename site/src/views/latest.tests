@@ -150,3 +150,40 @@ test "a stand-in doesn't reject a record, or get a row in its rejection" {
   expect rejection(tab, "York hit a record high") == ["Not so", "2020|950", "2024|861"]
   expect tab.texts(css(".callout")) == ["861", "950"]
 }
+
+const with_a_bound = "Year,York,Hull,Leeds\n2022,10,90,5\n2023,20,<5,6\n2024,30,,7"
+
+const fewest: List<Str> = ["Leeds had the fewest in 2023", "Leeds had the fewest in 2024"]
+
+test "no figure stands in for a note with a digit, or is carried past it, until that's typed over" {
+  set_time_limit(120s)
+  tab = ticked(with_a_bound)
+  for text in fewest { add_claim(tab, text) }
+  expect tab.texts(css(".claim .stamp")) == ["Missing figures", "Missing figures"]
+  tab.reload()
+  expect tab.texts(css(".claim .stamp")) == ["Missing figures", "Missing figures"]
+
+  // A link needs a brief that's ready to send.
+  for field in ["Units", "Source"] { enter(tab, field, "reports") }
+  add_claim(tab, "York rose")
+  tab.click("Approve: York rose between 2022 and 2024")
+  tab.click("Brief for the desk")
+  tab.click("Copy a link for the desk")
+  desk = open_tab("/#{(tab.copied() else "").cut('#').1 else ""}", browser: "desk")
+  expect desk.texts(css(".held-back .stamp")) == ["Missing figures", "Missing figures"]
+
+  tab.click("Check the claims")
+  enter(tab, "Hull in 2023", "8")
+  expect tab.texts(css("#claim-2 .stamp, #claim-2 .footnote"))
+    == ["Checks out", "The chart needs a footnote: “Hull: 2023 figure”."]
+}
+
+test "a note with no digit is carried across" {
+  set_time_limit(120s)
+  tab = ticked(with_a_bound.replace("<5", "n/a"))
+  for text in fewest {
+    add_claim(tab, text)
+    expect tab.texts(css(".claim.open .stamp, .claim.open .footnote"))
+      == ["Checks out", "The chart needs a footnote: “Hull: 2022 figure”."]
+  }
+}
