@@ -9,7 +9,7 @@ import ../charts/line
 import ../words/brief
 import ../words/finding
 
-type Small = u8 where it <= 5
+type Small = u8 where it <= 6
 
 // Three series, each with the years 2021 to 2023 and then a population.
 data Table { values: [Small; 12], kind: Kind, uses_latest: Bool }
@@ -18,16 +18,22 @@ data Choices { lead: Lead, hedge: Hedge, multiple: Multiple, scale: Scale, basis
 
 const names: List<Text> = ["A", "B", "C"]
 
-// 0 stands for a missing value, and the rest run from 0 to 4.
+// 0 stands for a blank and 6 for a note with a digit, which are both missing. The rest run from 0
+// to 4.
 fn Table.value(self, series: Int, row: Int) -> Int? {
   value = Int(@values[series * 4 + row])
-  if value == 0 { none } else { value - 1 }
+  if value is 0 | 6 { none } else { value - 1 }
 }
 
-// What a series is ranked by in 2023. Only a rival can fall back on an earlier year.
+fn Table.is_note(self, series: Int, row: Int) -> Bool { row < 3 and @values[series * 4 + row] == 6 }
+
+// What a series is ranked by in 2023. Only a rival can fall back on an earlier year, and not past
+// a note.
 fn Table.ranked(self, series: Int) -> Int? {
   if series == 0 or not @uses_latest { return @value(series, 2) }
-  [2, 1, 0].filter_map(row => @value(series, row)).first()
+  latest =
+    try [2, 1, 0].first_where(row => @value(series, row) is not none or @is_note(series, row))
+  @value(series, latest)
 }
 
 fn Table.sheet(self) -> Sheet {
@@ -37,7 +43,8 @@ fn Table.sheet(self) -> Sheet {
   for series, name in names {
     for row in 0..4 {
       spot: Spot = if row == 3 { :population(name) } else { :figure(name, 2021 + row) }
-      sheet.set(spot, Cell(@value(series, row).map(value => "{value}") else ""))
+      missing = if @is_note(series, row) { "<5" } else { "" }
+      sheet.set(spot, Cell(@value(series, row).map(value => "{value}") else missing))
     }
   }
 

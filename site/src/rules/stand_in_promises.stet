@@ -43,6 +43,20 @@ pub proof fn no_figure_passes_for_another(statement: Statement, sheet: Sheet) {
   }
 }
 
+// A stand-in is never for, or carried past, a cell with a digit in it, whether that's a figure or a
+// note such as "<5".
+pub proof fn no_digit_is_passed_over(statement: Statement, sheet: Sheet) {
+  claim every entry in gather(statement, sheet).others {
+    if entry.figure.stands_for is some(at) and entry.figure.spot is :figure(name, from) {
+      every period in from + 1..=min(at, sheet.covered.last) {
+        if sheet.cell(:figure(name, period)) is some(cell) {
+          cell is :other(note) and every byte in note.bytes { byte < '0' or byte > '9' }
+        }
+      }
+    }
+  }
+}
+
 // The box changes a claim's evidence exactly when it needs stand-ins.
 pub proof fn only_a_stand_in_tells(statement: Statement, sheet: Sheet) {
   claim (gather(statement, with_box(sheet, true)) == gather(statement, with_box(sheet, false)))
