@@ -47,7 +47,7 @@ A verdict is proved for the table as the page read it, and for the sentence afte
 
 **A [stand-in](#latest-available-figures) is never shown as if it were that period's own figure.**
 
-- Proved: a stand-in is the nearest earlier figure in its series, and while the box is ticked, one is found whenever the table has one. It's never a claim's own figure, a quoted one or a population. In a ranking, a rival's figure from another period is always recorded as a stand-in.
+- Proved: a stand-in is the nearest earlier figure in its series, and while the box is ticked, one is found whenever the table has one with no note such as "<5" after it. None is for, or is carried past, a note with a digit in it. It's never a claim's own figure, a quoted one or a population. In a ranking, a rival's figure from another period is always recorded as a stand-in.
 - Proved: in what the form and the brief are given to draw, a stand-in that a verdict rests on has a row that says which period it comes from, and a confirmed claim lists each of its stand-ins for the footnote.
 - Only tested: the marks in reasons, cautions and charts, writing a period's name, and that the footnote is written from that list and names nothing else. It's read back from the form, the brief, its text, its link and its print.
 
@@ -266,14 +266,15 @@ The limits:
 
 A table with dates has a tick box, "Use latest available figures". It starts unticked, in older requests and links too. It's saved with the request, goes in its link, and stays as it is when a new table is pasted. While it's ticked:
 
-- A missing figure has a **stand-in**, which is the nearest earlier figure in its own series, even from before the stated period. A blank, a note such as "n/a" or "<5", and a skipped period are all missing. With none earlier, it stays missing. A population never has one. The cells, the CSV and the brief's list of gaps stay as they are.
+- A missing figure has a **stand-in**, which is the nearest earlier figure in its own series, even from before the stated period. A blank, a note such as "n/a", and a skipped period are all missing. With none earlier, it stays missing. A population never has one. The cells, the CSV and the brief's list of gaps stay as they are.
+- **A note with a digit in it, such as "<5", gets no stand-in,** and no earlier figure is carried past it. That lasts as long as the note is in its cell, through a reload and a link. It goes by what the cell says, so such a note that's typed counts too, as does one in an older request. "Under five" has no digit, and is carried across.
 - A ranking is judged with the stand-ins among its rivals' figures. The figure that it's about has to be its period's own.
 - **A record uses no stand-ins,** and has the same verdict and rows, ticked or not. "Highest in ten years" stays unconfirmed if one of those years is missing, unless another of them contradicts it. That goes for lows and shared records too.
 - Rises, falls, multiples, streaks, "fastest", lines crossed and quoted figures use none either.
 - A stand-in is marked with the period that it comes from, as in "Greece (2023 figure)", in a verdict, its rows and its rough chart. The table of numbers highlights the cell that it comes from.
 - For an approved claim that uses any, the brief asks for a footnote that names each, as in "Greece: 2023 figure; Malta: 2022 figure". The reporter sees that on the claim before approving it.
 
-Ticking or unticking the box withdraws the approval of each claim that gains or loses a stand-in, and no other. So does editing a figure that stands in, or filling in a blank that it's carried across.
+Ticking or unticking the box withdraws the approval of each claim that gains or loses a stand-in, and no other. So does editing a figure that stands in, or putting a number, or a note with a digit, in a blank that it's carried across.
 
 ## Tables of growth
 

@@ -163,7 +163,7 @@ test "a bare ranking isn't confirmed beside populations that can't be read" {
 }
 
 test "a rival's stand-in is its nearest earlier figure, even from before the stated period" {
-  table = "Year,A,B | 2020,1,9 | 2021,1,7 | {each("2023,1,", "2023,1,n/a", "2023,1,<5")} | 2024,5, | 2025,1,8"
+  table = "Year,A,B | 2020,1,9 | 2021,1,7 | {each("2023,1,", "2023,1,n/a")} | 2024,5, | 2025,1,8"
   sheet = Sheet { ..ticked(table), stated: Span { first: 2023, last: 2025 } }
   expect outcome(sheet, :rank(2024, :unsaid, highest)) == "beaten 5 7"
   expect outcome(sheet, :rank(2024, :unsaid, lowest)) == "confirmed"
@@ -202,4 +202,14 @@ test "rates in billions are compared with others exactly, and don't overflow" {
     sheet = sheet_of("City,2024,Population | A,{ours} | B (billions),{theirs}")
     expect outcome(sheet, per_person).starts_with(verdict)
   }
+}
+
+test "a note with a digit has no stand-in, and only a later figure stands in after it" {
+  note = each("<5", "12*", "5-9", "see note 2")
+  sheet = ticked("Year,A,B | 2020,5,9 | 2021,5,{note} | 2023,5,n/a | 2024,5,7 | 2025,5,")
+  for year in [2021, 2023] {
+    expect outcome(sheet, :rank(year, :unsaid, each(highest, lowest))) == "missing ?"
+  }
+
+  expect outcome(sheet, :rank(2025, :unsaid, highest)) == "beaten 5 7"
 }

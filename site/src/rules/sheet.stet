@@ -104,6 +104,8 @@ pub fn Sheet.cell(self, spot: Spot) -> Cell? {
 pub fn Sheet.amount(self, spot: Spot) -> Amount? { (try @cell(spot)).amount() }
 
 // The period whose figure stands in for a missing one, which is the nearest earlier that has one.
+// A note such as "<5" says something of the figure, so an earlier one isn't carried to it or past
+// it.
 pub fn Sheet.stand_in(self, name: Str, at: Int) -> Int? {
   claim if result is some(from) {
     @uses_latest and from < at and @covered.has(from) and @amount(:figure(name, from)) is not none
@@ -111,22 +113,35 @@ pub fn Sheet.stand_in(self, name: Str, at: Int) -> Int? {
 
   claim if result is not none { @amount(:figure(name, at)) is none }
 
-  // No figure in the table is nearer, and it's only none if there's no earlier one at all.
+  claim if result is some(from) { not @has_a_note_after(name, from, at) }
+
+  // No figure in the table is nearer, and it's only none if each earlier one has such a note after
+  // it.
   claim if @uses_latest and @amount(:figure(name, at)) is none {
     every period in @covered.first..=@covered.last {
       if period < at and @amount(:figure(name, period)) is not none {
-        result is some(from) and period <= from
+        if result is some(from) { period <= from } else { @has_a_note_after(name, period, at) }
       }
     }
   }
 
   if not @uses_latest or @amount(:figure(name, at)) is not none { return none }
   series = try @series.get(name)
-  for period in reverse @covered.first..min(at, @covered.last + 1) {
-    if series.cells.get(period) is some(:number(_)) { return period }
+  for period in reverse @covered.first..=min(at, @covered.last) {
+    match series.cells.get(period) else continue {
+      :number(_) => return period
+      :other(note) => if note.bytes.any(byte => byte.is_digit()) { return none }
+    }
   }
 
   none
+}
+
+spec fn Sheet.has_a_note_after(self, name: Str, from: Int, at: Int) -> Bool {
+  any period in from + 1..=min(at, @covered.last) {
+    @cell(:figure(name, period)) is some(:other(note))
+      and any byte in note.bytes { '0' <= byte <= '9' }
+  }
 }
 
 // Every period that the table has, or that the reporter says it should have.
