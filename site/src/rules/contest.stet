@@ -28,21 +28,67 @@ pub fn Score.top_in_full(self) -> i128 { i128(@top) * @magnitude.times }
 
 // Where a rival stands beside the subject, or none if either has no score.
 pub fn place(rival: Entry, subject: Entry, direction: Direction, magnitudes: Magnitudes) -> Place? {
+  claim result == placing(rival, subject, direction, magnitudes)
+
   (try score(rival, magnitudes)).beside(try score(subject, magnitudes), direction)
 }
 
-fn Score.beside(self, other: Score, direction: Direction) -> Place {
-  (left, right) = (@crossed_with(other), other.crossed_with(self))
-  if left == right { return :level }
-  if (left > right) == (direction == :up) { :ahead } else { :behind }
+// The same in exact arithmetic, which for the largest rates takes more than an i128.
+pub spec fn placing(
+  rival: Entry,
+  subject: Entry,
+  direction: Direction,
+  magnitudes: Magnitudes,
+) -> Place? {
+  opaque
+
+  claim if result is not none { rival.is_complete() and subject.is_complete() }
+
+  (theirs, ours) = (try ratio(rival), try ratio(subject))
+  by_margin(
+    theirs.top * ours.bottom * counted_in(rival, magnitudes).times
+      - ours.top * theirs.bottom * counted_in(subject, magnitudes).times,
+    direction,
+  )
 }
 
-// One side of a comparison, in the smaller of the two magnitudes. Only one side is scaled up, so
-// if that doesn't fit in an i128, it's beyond the other.
-fn Score.crossed_with(self, other: Score) -> i128 {
-  product = i128(@top) * other.bottom
-  product.checked_mul(max(@magnitude.times / other.magnitude.times, 1))
-    else if product < 0 { i128.min_value() } else { i128.max_value() }
+spec fn counted_in(entry: Entry, magnitudes: Magnitudes) -> Magnitude {
+  if entry.base?.spot is some(:population(_)) {
+    magnitudes.of(entry.figure.spot.series())
+  } else {
+    :ones
+  }
+}
+
+spec fn by_margin(margin: Int, direction: Direction) -> Place {
+  if margin == 0 { return :level }
+  if (margin > 0) == (direction == :up) { :ahead } else { :behind }
+}
+
+fn Score.beside(self, other: Score, direction: Direction) -> Place {
+  claim result == by_margin(
+    @top * other.bottom * @magnitude.times - other.top * @bottom * other.magnitude.times,
+    direction,
+  )
+
+  (left, right) = (i128(@top) * other.bottom, i128(other.top) * @bottom)
+  lead = if @magnitude.times >= other.magnitude.times {
+    compare_scaled(left, @magnitude.times / other.magnitude.times, right)
+  } else {
+    -compare_scaled(right, other.magnitude.times / @magnitude.times, left)
+  }
+
+  if lead == 0 { return :level }
+  if (lead > 0) == (direction == :up) { :ahead } else { :behind }
+}
+
+// The sign of left * times - right. A product that doesn't fit is beyond any `right`.
+fn compare_scaled(left: i128, times: Int, right: i128) -> Int {
+  require times > 0
+  claim (result == 0) == (left * times == right) and (result > 0) == (left * times > right)
+
+  scaled = left.checked_mul(times) else return if left > 0 { 1 } else { -1 }
+  if scaled == right { 0 } else if scaled > right { 1 } else { -1 }
 }
 
 // The entries that have scores, with the highest or the lowest first.
@@ -60,7 +106,7 @@ pub spec fn contradicts(
   magnitudes: Magnitudes,
   fault: Fault,
 ) -> Bool {
-  match place(rival, subject, lead.direction, magnitudes) {
+  match placing(rival, subject, lead.direction, magnitudes) {
     some(:ahead) => fault == :beaten
     some(:level) => fault == :tied and not lead.is_joint
     some(:behind) => fault == :not_tied and lead.is_joint
@@ -72,20 +118,24 @@ pub spec fn contradicts(
 pub spec fn is_won(subject: Entry, rivals: [Entry], lead: Lead, magnitudes: Magnitudes) -> Bool {
   not rivals.is_empty()
     and (every rival in rivals {
-      place(rival, subject, lead.direction, magnitudes) is some(:level | :behind)
+      placing(rival, subject, lead.direction, magnitudes) is some(:level | :behind)
     })
-    and lead.is_joint
-      == any rival in rivals { place(rival, subject, lead.direction, magnitudes) == :level }
+    and lead.is_joint == any rival in rivals {
+      placing(rival, subject, lead.direction, magnitudes) == :level
+    }
 }
 
 pub fn decide(subject: Entry, rivals: [Entry], lead: Lead, magnitudes: Magnitudes) -> Verdict {
   spec is_beaten = any rival in rivals {
-    place(rival, subject, lead.direction, magnitudes) == :ahead
+    placing(rival, subject, lead.direction, magnitudes) == :ahead
   }
 
-  spec is_tied = any rival in rivals { place(rival, subject, lead.direction, magnitudes) == :level }
+  spec is_tied = any rival in rivals {
+    placing(rival, subject, lead.direction, magnitudes) == :level
+  }
+
   spec is_known = not rivals.is_empty() and every rival in rivals {
-    place(rival, subject, lead.direction, magnitudes) is not none
+    placing(rival, subject, lead.direction, magnitudes) is not none
   }
 
   claim (result == :confirmed) == is_won(subject, rivals, lead, magnitudes)
@@ -93,6 +143,7 @@ pub fn decide(subject: Entry, rivals: [Entry], lead: Lead, magnitudes: Magnitude
     == (is_beaten or if lead.is_joint { is_known and not is_tied } else { is_tied })
   claim if result is :rejected(objection) {
     objection.subject == subject
+      and subject.is_complete()
       and not objection.others.is_empty()
       and every rival in objection.others {
         rivals.has(rival) and contradicts(rival, subject, lead, magnitudes, objection.fault)

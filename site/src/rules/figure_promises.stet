@@ -1,7 +1,8 @@
 // What a verdict on a quoted figure or a line crossed can be trusted to mean. Each rule is stated
 // from the table's own figures, and shares no arithmetic with the code. All of it is proved.
 import ./change_promises { worth }
-import ./evidence { gather }
+import ./contest
+import ./evidence { gather, per_person }
 import ./heading { Rate }
 import ./judge { judge }
 import ./period { Period }
@@ -118,17 +119,47 @@ pub proof fn a_rate_is_judged_as_quoted(
   spec column = Column { name, counted_in: heading.magnitude(sheet.units, name) }
   spec own_rate = heading.rate(sheet.units, name)
   spec known = as_a_rate(sheet, column, at, quote.number, people, own_rate)
-  claim (alone(sheet, name, at, quote) == :confirmed)
-    == (known is some(real) and is_fair(real, quote))
-  claim (alone(sheet, name, at, quote) is :unconfirmed(_, _)) == (known is none)
+  spec statement = Statement { series: name, check: :level(at, quote) }
+  claim if judge(statement, sheet) returns verdict {
+    (verdict == :confirmed) == (known is some(real) and is_fair(real, quote))
+      and (verdict is :unconfirmed(_, _)) == (known is none)
+  }
 
-  spec entry = gather(Statement { series: name, check: :level(at, quote) }, sheet).subject
-  prove entry.figure.spot.series() == name
-  prove (entry.base is not none) == (are_totals(sheet, name) and own_rate is none)
-  prove alone(sheet, name, at, quote) == quoting.decide(entry, quote, sheet.units)
-  if known is some(real) and quoting.real_figure(entry, quote, sheet.units) is some((top, bottom)) {
-    prove top == real.top and bottom == real.bottom
-    to_fit_is_fair(top, bottom, quote)
+  if judge(statement, sheet) returns verdict {
+    prove gather(statement, sheet) returns _
+    prove sheet.has_totals(name) returns _
+    spec entry = gather(statement, sheet).subject
+    prove entry.figure.spot.series() == name
+    prove (entry.base is not none) == are_totals(sheet, name)
+    prove if own_rate is not none { entry.base is none }
+    prove verdict == quoting.decide(entry, quote, sheet.units)
+    prove if verdict is not :unconfirmed(_, _) { known is not none }
+    if known is some(real)
+        and quoting.real_figure(entry, quote, sheet.units) is some((top, bottom)) {
+      prove top == real.top and bottom == real.bottom
+      to_fit_is_fair(top, bottom, quote)
+    }
+  }
+}
+
+// The score that a series is ranked by per person is the very rate that it could be quoted at.
+pub proof fn a_ranked_rate_is_the_quoted_one(
+  sheet: Sheet,
+  name: Text,
+  at: Period,
+  number: Number,
+  people: Int,
+) {
+  require are_totals(sheet, name)
+
+  spec column = Column { name, counted_in: heading.magnitude(sheet.units, name) }
+  spec quoted = among_people(sheet, column, at, number, people)
+  claim match contest.score(per_person(sheet, name, at), heading.magnitudes(sheet.units)) {
+    some(score) => quoted == Real {
+      top: score.top_in_full() * people * 10_000,
+      bottom: score.bottom * worth(number.magnitude),
+    }
+    none => quoted is none
   }
 }
 

@@ -1,6 +1,9 @@
 // What a verdict can be trusted to mean, stated in terms of the table itself. All of it is proved.
 import ./amount { Amount }
+import ./change_promises { worth }
+import ./contest
 import ./evidence { Entry, Evidence, gather, latest, level, rivals }
+import ./heading
 import ./judge { judge, weigh }
 import ./period { Period }
 import ./ranking_promises { are_totals }
@@ -89,7 +92,8 @@ pub proof fn a_ranking_holds_both_ways(sheet: Sheet, name: Text, rival: Text, at
       and ours > theirs
       and if are_totals(sheet, name) and sheet.amount(:population(rival)) is some(their_people) {
         sheet.amount(:population(name)) is some(our_people)
-          and ours.units * their_people.units > theirs.units * our_people.units
+          and in_full(ours, name, sheet) * their_people.units
+            > in_full(theirs, rival, sheet) * our_people.units
       }
   }
 
@@ -98,7 +102,15 @@ pub proof fn a_ranking_holds_both_ways(sheet: Sheet, name: Text, rival: Text, at
     spec total = Entry { figure: latest(sheet, rival, at) }
     prove others[i].without_base() == total
     prove others.map(entry => entry.without_base())[i] == total
+    prove if judge(Statement { series: name, check }, sheet) == :confirmed {
+      contest.placing(total, level(sheet, name, at), :up, heading.magnitudes(sheet.units))
+        == :behind
+    }
   }
+}
+
+spec fn in_full(figure: Amount, name: Text, sheet: Sheet) -> Int {
+  figure.units * worth(heading.magnitudes(sheet.units).of(name))
 }
 
 pub spec fn is_in(sheet: Sheet, entry: Entry) -> Bool {
@@ -139,6 +151,11 @@ pub spec fn depends_on(statement: Statement, sheet: Sheet, spot: Spot) -> Bool {
   }
 }
 
+// A population means nothing to figures that were pasted as a rate.
+pub spec fn plays_no_part(spot: Spot, sheet: Sheet) -> Bool {
+  spot is :population(_) and heading.says_rate(sheet.pasted_units.measure)
+}
+
 // The evidence leaves out none of those numbers, so it changes whenever one of them does.
 pub proof fn evidence_has_every_dependency(
   statement: Statement,
@@ -148,7 +165,7 @@ pub proof fn evidence_has_every_dependency(
 ) {
   spec evidence = gather(statement, before)
   claim if depends_on(statement, before, spot) and evidence == gather(statement, after) {
-    after.amount(spot) == before.amount(spot)
+    after.amount(spot) == before.amount(spot) or plays_no_part(spot, after)
   }
 
   if not depends_on(statement, before, spot) or evidence != gather(statement, after) { return }
@@ -191,6 +208,39 @@ pub proof fn its_figures_are_enough(check: Check, evidence: Evidence) {
       subject: objection.subject,
       others: objection.others,
     }) is :rejected(_)
+  }
+
+  if check is :rank(_, _, lead)
+      and weigh(check, evidence) returns verdict
+      and verdict is :rejected(objection) {
+    spec magnitudes = heading.magnitudes(evidence.units)
+    prove not objection.others.is_empty()
+    prove if objection.subject.base is not none {
+      every rival in objection.others { rival.base is not none and evidence.others.has(rival) }
+    }
+
+    if objection.fault == :reversed_per_person {
+      prove every rival in objection.others {
+        contest.placing(rival, objection.subject, lead.direction, magnitudes) == :ahead
+      }
+
+      prove every rival in evidence.others {
+        evidence.others.map(entry => entry.without_base()).has(rival.without_base())
+      }
+
+      prove every rival in objection.others {
+        contest.placing(
+          rival.without_base(),
+          objection.subject.without_base(),
+          lead.direction,
+          magnitudes,
+        ) is not none
+      }
+    } else {
+      prove every rival in objection.others {
+        contest.contradicts(rival, objection.subject, lead, magnitudes, objection.fault)
+      }
+    }
   }
 }
 

@@ -3,9 +3,9 @@
 import ./amount { Amount }
 import ./change_promises { worth }
 import ./contest
-import ./evidence { Entry, gather, growth, latest, level, per_person, rivals }
+import ./evidence { Entry, Evidence, gather, growth, latest, level, read, rivals }
 import ./heading
-import ./judge { judge }
+import ./judge { judge, weigh }
 import ./period { Period }
 import ./sheet { Sheet, Units }
 import ./statement { Basis, Check, Direction, Interval, Lead, Statement }
@@ -27,7 +27,7 @@ spec fn measured(sheet: Sheet, name: Text, measure: Measure) -> Ratio? {
     // It's of the figure in full, as a quoted rate is.
     :per_person(at) => {
       rate = try ratio(sheet.amount(:figure(name, at)), sheet.amount(:population(name)))
-      Ratio { ..rate, top: rate.top * worth(heading.magnitude(sheet.units, name)) }
+      Ratio { ..rate, top: rate.top * worth(heading.magnitudes(sheet.units).of(name)) }
     }
     :growth(span) =>
       ratio(sheet.amount(:figure(name, span.to)), sheet.amount(:figure(name, span.from)))
@@ -53,6 +53,8 @@ spec fn outcome(
   measure: Measure,
   direction: Direction,
 ) -> Outcome {
+  opaque
+
   ours = measured(sheet, name, measure) else return :unknown
   theirs = measured(sheet, rival, for_rival(sheet, rival, measure)) else return :unknown
   margin = ours.top * theirs.bottom - theirs.top * ours.bottom
@@ -115,11 +117,20 @@ pub proof fn a_rate_is_ranked_as_one(
   basis: Basis,
   lead: Lead,
 ) {
-  require not are_totals(sheet, name)
+  require sheet.units.kind == :total and not are_totals(sheet, name)
 
   spec statement = Statement { series: name, check: :rank(at, basis, lead) }
-  claim judge(statement, sheet)
-    == judge(statement, Sheet { ..sheet, units: Units { ..sheet.units, kind: :average } })
+  spec averages = Sheet { ..sheet, units: Units { ..sheet.units, kind: :average } }
+  claim judge(statement, sheet) == judge(statement, averages)
+
+  if gather(statement, sheet) returns ours and gather(statement, averages) returns theirs {
+    prove ours.subject == theirs.subject
+    prove ours.others == theirs.others
+    prove if heading.magnitudes(sheet.units) returns a
+        and heading.magnitudes(averages.units) returns b {
+      a == b
+    }
+  }
 }
 
 // These four cover the highest and the lowest, shared or not.
@@ -134,9 +145,7 @@ pub proof fn a_ranking_per_person(sheet: Sheet, name: Text, at: Period, lead: Le
   spec statement = Statement { series: name, check: :rank(at, :per_person, lead) }
   claim (judge(statement, sheet) == :confirmed) == leads(sheet, name, :per_person(at), lead)
 
-  if are_totals(sheet, name) {
-    a_contest_is_the_lead(sheet, name, :per_person(at), lead, gather(statement, sheet).others)
-  }
+  a_contest_per_person(sheet, name, at, lead, gather(statement, sheet))
 }
 
 // One that doesn't say which has to hold per person too, once it or a rival has anything down as
@@ -156,7 +165,7 @@ pub proof fn a_bare_ranking(sheet: Sheet, name: Text, at: Period, lead: Lead) {
   if has_people {
     spec totals = others.map(entry => entry.without_base())
     a_contest_is_the_lead(sheet, name, :total(at), lead, totals)
-    a_contest_is_the_lead(sheet, name, :per_person(at), lead, others)
+    a_contest_per_person(sheet, name, at, lead, gather(statement, sheet))
   } else {
     a_contest_is_the_lead(sheet, name, :total(at), lead, others)
   }
@@ -182,6 +191,11 @@ pub proof fn only_one_comes_first(sheet: Sheet, one: Text, other: Text, check: C
   claim judge(Statement { series: one, check }, sheet) != :confirmed
     or judge(Statement { series: other, check }, sheet) != :confirmed
 
+  if check is :rank(at, _, lead) {
+    never_both_win(sheet, one, other, :total(at), lead.direction)
+    never_both_win(sheet, one, other, :per_person(at), lead.direction)
+  }
+
   match check {
     :rank(at, :in_total, lead) => {
       a_ranking_in_total(sheet, one, at, lead)
@@ -203,10 +217,25 @@ pub proof fn only_one_comes_first(sheet: Sheet, one: Text, other: Text, check: C
   }
 }
 
+proof fn never_both_win(
+  sheet: Sheet,
+  one: Text,
+  other: Text,
+  measure: Measure,
+  direction: Direction,
+) {
+  claim outcome(sheet, one, other, measure, direction) != :wins
+    or outcome(sheet, other, one, measure, direction) != :wins
+}
+
 spec fn entry_of(sheet: Sheet, name: Text, measure: Measure) -> Entry {
   match measure {
     :total(at) => level(sheet, name, at)
-    :per_person(at) => per_person(sheet, name, at)
+    :per_person(at) => if are_totals(sheet, name) {
+      Entry { ..level(sheet, name, at), base: read(sheet, :population(name)) }
+    } else {
+      level(sheet, name, at)
+    }
     :growth(span) => growth(sheet, name, span.from, span.to)
   }
 }
@@ -220,7 +249,7 @@ spec fn entry_of_rival(sheet: Sheet, rival: Text, measure: Measure) -> Entry {
 }
 
 spec fn outcome_of(rival: Entry, subject: Entry, direction: Direction, units: Units) -> Outcome {
-  match contest.place(rival, subject, direction, heading.magnitudes(units)) {
+  match contest.placing(rival, subject, direction, heading.magnitudes(units)) {
     some(:behind) => :wins
     some(:level) => :ties
     some(:ahead) => :loses
@@ -237,6 +266,10 @@ proof fn a_contest_is_the_lead(
 ) {
   spec names = rivals(sheet, name)
 
+  require if measure is :per_person(_) {
+    are_totals(sheet, name) and every rival in names { are_totals(sheet, rival) }
+  }
+
   require entries.size == names.size
   require every i, rival in names { entries[i] == entry_of_rival(sheet, rival, measure) }
 
@@ -252,11 +285,75 @@ proof fn a_contest_is_the_lead(
   prove every i, rival in names {
     outcome(sheet, name, rival, measure, lead.direction)
       == outcome_of(entries[i], subject, lead.direction, sheet.units)
+  } by {
+    a_rival_is_placed_as_it_fares(sheet, name, rival, measure, lead.direction)
+  }
+
+  prove every rival, series in sheet.series {
+    (rival != name and series.is_ranked) == names.has(rival)
+  }
+
+  prove every rival in names { sheet.series.get(rival)?.is_ranked == true and rival != name }
+  prove every wanted: Outcome {
+    ever(wanted, sheet, name, measure, lead.direction) == any rival in names {
+      outcome(sheet, name, rival, measure, lead.direction) == wanted
+    }
   }
 
   prove every wanted: Outcome {
     ever(wanted, sheet, name, measure, lead.direction) == any entry in entries {
       outcome_of(entry, subject, lead.direction, sheet.units) == wanted
     }
+  }
+}
+
+proof fn a_rival_is_placed_as_it_fares(
+  sheet: Sheet,
+  name: Text,
+  rival: Text,
+  measure: Measure,
+  direction: Direction,
+) {
+  require if measure is :per_person(_) { are_totals(sheet, name) and are_totals(sheet, rival) }
+  claim outcome(sheet, name, rival, measure, direction) == outcome_of(
+    entry_of_rival(sheet, rival, measure),
+    entry_of(sheet, name, measure),
+    direction,
+    sheet.units,
+  )
+}
+
+// No ranking per person is confirmed if it would mean dividing a rate.
+proof fn a_contest_per_person(
+  sheet: Sheet,
+  name: Text,
+  at: Period,
+  lead: Lead,
+  evidence: Evidence,
+) {
+  spec names = rivals(sheet, name)
+
+  require evidence.units == sheet.units
+    and evidence.subject == entry_of(sheet, name, :per_person(at))
+  require if are_totals(sheet, name) {
+    evidence.others.size == names.size and every i, rival in names {
+      evidence.others[i] == entry_of_rival(sheet, rival, :per_person(at))
+    }
+  }
+
+  claim (weigh(:rank(at, :per_person, lead), evidence) == :confirmed)
+    == leads(sheet, name, :per_person(at), lead)
+
+  if not are_totals(sheet, name) { return }
+  if names.find_where(rival => not are_totals(sheet, rival)) is some(i) {
+    prove evidence.others[i].base is none
+    prove outcome(sheet, name, names[i], :per_person(at), lead.direction) == :unknown
+    prove ever(:unknown, sheet, name, :per_person(at), lead.direction)
+  } else {
+    prove every i, entry in evidence.others {
+      are_totals(sheet, names[i]) and entry.base is not none
+    }
+
+    a_contest_is_the_lead(sheet, name, :per_person(at), lead, evidence.others)
   }
 }

@@ -3,7 +3,9 @@ import json { Json }
 import ./amount { Amount }
 import ./evidence { Entry, Evidence, Reading, gather }
 import ./judge { judge }
-import ./promises { depends_on, evidence_has_every_dependency, evidence_is_from_the_table, is_in }
+import ./promises {
+  depends_on, evidence_has_every_dependency, evidence_is_from_the_table, is_in, plays_no_part,
+}
 import ./sheet { Cell, Sheet, Spot }
 import ./stand_in_promises { needs_stand_ins, only_a_stand_in_tells, with_box }
 import ./statement { Statement }
@@ -51,7 +53,9 @@ spec fn stands(entry: Claim, sheet: Sheet) -> Bool {
 pub proof fn an_approval_pins_its_numbers(entry: Claim, before: Sheet, after: Sheet, spot: Spot) {
   claim if stands(entry, before) and stands(entry, after) {
     after.units == before.units
-      and if depends_on(entry.statement, before, spot) { after.amount(spot) == before.amount(spot) }
+      and if depends_on(entry.statement, before, spot) {
+        after.amount(spot) == before.amount(spot) or plays_no_part(spot, after)
+      }
   }
 
   evidence_has_every_dependency(entry.statement, before, after, spot)

@@ -225,9 +225,11 @@ pub fn Sheet.inherit(edit self, earlier: Sheet) {
   // A table that shares no series with the old one is about something else.
   if not earlier.series.any((name, _) => @series.has(name)) { return }
 
+  @inherit_units(earlier)
   keeps_populations = not @gives_populations()
   for name, before in earlier.series {
     invariant @has_figures_of(old self) and @has_notes_of(old self)
+    invariant @has_units_for(old self, earlier)
 
     if edit @series.get(name) is some(series) {
       series.is_ranked = before.is_ranked
@@ -235,8 +237,6 @@ pub fn Sheet.inherit(edit self, earlier: Sheet) {
     }
   }
 
-  @inherit_units(earlier)
-  if earlier.has_pasted_percent() and @units.kind == :percentage { @pasted_units.set_label("%") }
   if @cadence == earlier.cadence and earlier.stated != earlier.covered {
     @stated = earlier.stated
     if not @fits() { @stated = @covered }
@@ -260,6 +260,7 @@ fn Sheet.inherit_units(edit self, earlier: Sheet) {
   @units.kind = last.kind
   if is_same_table or earlier.is_label_typed() {
     (@units.label, @typed_label) = (last.label, earlier.is_label_typed())
+    if earlier.has_pasted_percent() { @pasted_units.set_label("%") }
   }
 }
 
