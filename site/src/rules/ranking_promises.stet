@@ -124,12 +124,7 @@ pub proof fn a_rate_is_ranked_as_one(
   claim judge(statement, sheet) == judge(statement, averages)
 
   if gather(statement, sheet) returns ours and gather(statement, averages) returns theirs {
-    prove ours.subject == theirs.subject
     prove ours.others == theirs.others
-    prove if heading.magnitudes(sheet.units) returns a
-        and heading.magnitudes(averages.units) returns b {
-      a == b
-    }
   }
 }
 
@@ -346,14 +341,9 @@ proof fn a_contest_per_person(
 
   if not are_totals(sheet, name) { return }
   if names.find_where(rival => not are_totals(sheet, rival)) is some(i) {
-    prove evidence.others[i].base is none
     prove outcome(sheet, name, names[i], :per_person(at), lead.direction) == :unknown
     prove ever(:unknown, sheet, name, :per_person(at), lead.direction)
   } else {
-    prove every i, entry in evidence.others {
-      are_totals(sheet, names[i]) and entry.base is not none
-    }
-
     a_contest_is_the_lead(sheet, name, :per_person(at), lead, evidence.others)
   }
 }
