@@ -106,6 +106,13 @@ pub proof fn a_ranking_holds_both_ways(sheet: Sheet, name: Text, rival: Text, at
       contest.placing(total, level(sheet, name, at), :up, heading.magnitudes(sheet.units))
         == :behind
     }
+
+    spec subject = gather(Statement { series: name, check }, sheet).subject
+    prove if judge(Statement { series: name, check }, sheet) == :confirmed
+        and subject.base is not none {
+      others[i].base?.spot == :population(rival)
+        and contest.placing(others[i], subject, :up, heading.magnitudes(sheet.units)) == :behind
+    }
   }
 }
 
