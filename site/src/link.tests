@@ -144,3 +144,28 @@ test "a link from before stand-ins uses none, and keeps its approvals" {
     ("A ranked highest in 2024", "Missing figures", false),
   ]
 }
+
+// The release before rates were worked out in full wrote this. # is the table's heading.
+const before_full_rates = """
+  \{"sheet":\{"cadence":"undated","series":\{
+  "A":\{"cells":[[0,\{"number":40.0000}]],"population":\{"number":800000.0000},"is_ranked":true},
+  "B":\{"cells":[[0,\{"number":6.0000}]],"population":\{"number":200000.0000},"is_ranked":true}},
+  "covered":\{"first":0,"last":0},"stated":\{"first":0,"last":0},
+  "units":\{"measure":"#","label":"","kind":"total"},
+  "pasted_units":\{"measure":"#","label":"","kind":"total"},
+  "left_out":[],"has_decimal_commas":false,"uses_latest":false},
+  "claims":[\{"id":1,"statement":\{"series":"A",
+  "check":\{"rank":[0,"per_person",\{"direction":"up","is_joint":false}]}},
+  "approval":\{"given":\{"units":\{"measure":"#","label":"","kind":"total"},
+  "subject":\{"figure":\{"spot":\{"figure":["A",0]},"amount":40.0000},
+  "base":\{"spot":\{"population":"A"},"amount":800000.0000}},
+  "others":[\{"figure":\{"spot":\{"figure":["B",0]},"amount":6.0000},
+  "base":\{"spot":\{"population":"B"},"amount":200000.0000}}]}}}],"next_id":2}
+  """
+
+test "an earlier ranking per person keeps its approval in thousands, but not if it divided a rate" {
+  expect claims_in(before_full_rates.replace("#", "Jobless (thousands)"))
+    == [("A ranked highest for Jobless (thousands) per person", "Checks out", true)]
+  expect claims_in(before_full_rates.replace("#", "Theft rate"))
+    == [("A ranked highest for Theft rate per person", "Can't be checked", false)]
+}
