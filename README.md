@@ -41,7 +41,7 @@ A verdict is proved for the table as the page read it, and for the sentence afte
 
 **Editing a number withdraws the approval of each claim that depended on it.** A verdict is reached from a list of figures alone, and an approval keeps that list.
 
-- Proved, for every method that changes a request, including one that's added later: a claim that's approved afterward was approved before, with the same units and the same numbers wherever the claim looks, including any that stand in. The one exception is approving, which leaves the table alone. So to put a number back doesn't restore an approval.
+- Proved, for every method that changes a request, including one that's added later: a claim that's approved afterward was approved before, with the same units and the same numbers wherever the claim looks, including any that stand in. The one exception is approving, which leaves the table alone. Populations don't count once the figures are [a rate](#figures-that-are-already-rates). So to put a number back doesn't restore an approval.
 - Proved: setting a cell changes that cell and no other, and keeps the approval of each claim whose figures are unchanged. Rewording, removing or unapproving a claim leaves the others as they were. A claim counts as approved only while the table confirms it, even in a link that's been altered. The brief's list of what the chart should say has all the approved claims, and no others.
 - Only tested: that the page's controls call those methods for the right cell and never put back an older copy of a request, and that the brief is drawn and written from its list. A typed cell, a pasted cell, a population, a new paste, a file, the period, the kind of figure and the Ranking menu are each followed to the brief.
 
@@ -55,6 +55,16 @@ A verdict is proved for the table as the page read it, and for the sentence afte
 
 - Proved: the rule itself, and that a record, or any other claim but a ranking, has the same verdict and rests on the same figures either way. Ticking or unticking changes no cell, and withdraws an approval exactly when its claim needs a stand-in.
 - Only tested: that the box starts unticked, is saved and outlasts a paste, that filling a blank between a stand-in and its period withdraws an approval, and that a record's reason, rows and chart are the same either way.
+
+**A ranking per person and a quoted rate never give different rates for the same figure.**
+
+- Proved: the score that a series is ranked by per person is the very fraction that a quoted rate is tested against, and both are of the figure in full. No claim divides figures that are said to be a rate, and a ranking of those has the verdict that it would have under "Rates, prices or averages".
+- Only tested: reading "rate", "per person" and thousands or millions from the words, and writing the rates. In generated tables, each rate in a reason, a caution, a row or a bar is typed back in as a quoted one, and has to check out.
+
+**After a new paste, the brief has no measure or currency that came only from a table of other series.**
+
+- Proved: after a paste, what's measured and the units are each the paste's own, or else are as they were, and were typed or were for the same series. A paste never makes either count as typed.
+- Only tested: that typing is recorded, that what was typed is kept, and that the brief is written from those fields. Generated runs of pastes, typing and reloads are compared with a plain model.
 
 **A size in points is never read as a percent,** or a percent as points.
 
@@ -107,7 +117,7 @@ These verdicts are proved, against the table's own figures and with the meanings
 | Percent or points | A rejection is called a mix-up exactly when the figures are percentages and the size would be right on the other scale. Points are never confirmed of other figures |
 | Doubled, tripled, quadrupled, halved | With any hedge, it's confirmed exactly when the first figure is above zero and it holds |
 | Streaks | It's confirmed exactly when every step is there and goes its way, and rejected exactly when one that's there doesn't |
-| Rankings, fastest | Highest or lowest, shared or not, in total, per person or both, it's confirmed exactly when it has a rival, all the figures are usable, and it holds. In a ranking, a rival's stand-in counts as its figure. Two ranked series are never both confirmed as the sole leader. Which reason a failed one gets is only tested |
+| Rankings, fastest | Highest or lowest, shared or not, in total, per person or both, it's confirmed exactly when it has a rival, all the figures are usable, and it holds. In a ranking, a rival's stand-in counts as its figure, and a figure that's already a rate isn't usable per person. Two ranked series are never both confirmed as the sole leader. Which reason a failed one gets is only tested |
 
 Those proofs say little about units:
 
@@ -125,7 +135,7 @@ Two rules about typed claims are only tested, on generated wordings and tables:
 - **A size or a date is tested as it was typed,** or the claim is refused, or those words are named as not checked.
 - **The page's own wording of a claim, typed back in, is read as that claim,** with no words left unchecked.
 
-The rest is only tested too: reading tables, populations, short names and claims, when a shared record holds, that the right figure is offered for a wrong one, the other cautions, charts, links and saving. No proof says that the page never panics.
+The rest is only tested too: which claims are refused, reading tables, populations, short names and claims, when a shared record holds, that the right figure is offered for a wrong one, the other cautions, charts, links and saving. No proof says that the page never panics.
 
 ## Claims that are refused
 

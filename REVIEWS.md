@@ -1,5 +1,7 @@
 # Reviews
 
+Bugs 1, 4, 5, 9 and 10 have since been fixed, and a stand-in no longer rejects a record. The rest are open.
+
 ## 2027-01-09, at eb46dec
 
 I read the rules, their claims and the code round them, and drove the page in Chromium from tests that aren't committed. I tried:
