@@ -41,6 +41,12 @@ pub fn stamp(tab: BrowserTab, text: Str) -> Text {
   tab.texts(css(".heard .stamp")).join("")
 }
 
+// Types a claim, and returns the reading and the verdict that it's given.
+pub fn verdict_on(tab: BrowserTab, text: Str) -> Text {
+  tab.type("New claim", text)
+  tab.texts(css(".heard strong, .heard .stamp")).join(": ")
+}
+
 pub fn expect_right(tab: BrowserTab, texts: [Str]) {
   for text in texts { expect (text, stamp(tab, text)) == (text, "Checks out") }
 }

@@ -121,6 +121,14 @@ test "a series that's left out of rankings isn't a rival, and the claim says so"
   expect tab.count(css(".claim.good")) == 1 and tab.is_visible("The ranking leaves out England.")
 }
 
+test "a national average starts out unranked" {
+  tab = start_with("Year,York,Hull,National average\n2023,5,6,9\n2024,7,6,10")
+  add_claim(tab, "York has the most")
+  expect tab.texts(css(".claim.good .reason"))
+    == ["York (7) is the highest of 2. Next comes Hull (6)."]
+  expect tab.texts(css(".cautions li")).has("The ranking leaves out National average.")
+}
+
 test "rewording can be given up, or saved at the cost of the approval" {
   tab = with_two_approved()
   tab.click("More for: {doubled}")

@@ -1,14 +1,8 @@
 import test_tabs { BrowserTab, css }
-import ../helpers { enter, refusal_of, start_with }
+import ../helpers { enter, refusal_of, start_with, verdict_on }
 import ../reading/samples { jobless, prices, rising_thefts, small_rises, thefts, with_populations }
 
 with test_tabs
-
-// Types a claim, and returns the reading and the verdict that it's given.
-fn verdict_on(tab: BrowserTab, text: Str) -> Text {
-  tab.type("New claim", text)
-  tab.texts(css(".heard strong, .heard .stamp")).join(": ")
-}
 
 test "the words that weren't checked are named beside the verdict, and the claim can be added" {
   tab = start_with(thefts)

@@ -1,6 +1,6 @@
 // Everyday headlines that are easy to misread, as they're typed into the form.
 import test_tabs { BrowserTab, css }
-import ../helpers { enter, expect_right, refusal_of, rejection, stamp, start_with }
+import ../helpers { enter, expect_right, refusal_of, rejection, stamp, start_with, verdict_on }
 import ../reading/samples { inflation, like_years, two_countries, wage_growth }
 
 with test_tabs
@@ -160,4 +160,24 @@ test "a rise to a high is still a record" {
     "York surged to a record high",
     "York climbed to its highest since 2022",
   ])
+}
+
+test "a hedge can come before the verb, of a size or of a figure" {
+  tab = start_with(small_last_rise)
+  expect verdict_on(tab, "York almost rose by 14%")
+    == "York rose nearly 14% between 2022 and 2024: Checks out"
+  expect verdict_on(tab, "York nearly hit 800") == "York stood at nearly 800 in 2024: Checks out"
+}
+
+test "second place is refused even after the ranking's own word" {
+  expect refusal_of(start_with(small_last_rise), "Hull was highest, in second place")
+    == "Only first and last places can be checked."
+}
+
+test "a word for a rise gets a ranking refused, unless it's in what's measured" {
+  text = "Hull was highest for rising damp"
+  tab = start_with(small_last_rise)
+  expect refusal_of(tab, text) == "That's two claims. Add them one at a time."
+  enter(tab, "What's measured", "rising damp")
+  expect verdict_on(tab, text) == "Hull ranked highest for rising damp in 2024: Checks out"
 }

@@ -178,6 +178,22 @@ test "no figure stands in for a note with a digit, or is carried past it, until 
     == ["Checks out", "The chart needs a footnote: “Hull: 2023 figure”."]
 }
 
+test "a note with a digit withdraws an approval, and to take it out doesn't bring that back" {
+  set_time_limit(120s)
+  approve = "Approve: York ranked highest in 2024"
+  with_footnote: List<Text> = ["Checks out", "The chart needs a footnote: “Hull: 2022 figure”."]
+  tab = ticked("Year,York,Hull\n2022,700,600\n2023,790,\n2024,861,")
+  add_claim(tab, "York was highest in 2024")
+  expect tab.texts(css(".claim .stamp, .claim .footnote")) == with_footnote
+  tab.click(approve)
+  enter(tab, "Hull in 2023", "<5")
+  expect tab.texts(css(".claim .stamp, .claim .footnote")) == ["Missing figures"]
+  expect tab.count(css(".withdrawn")) == 1
+  enter(tab, "Hull in 2023", "")
+  expect tab.texts(css(".claim .stamp, .claim .footnote")) == with_footnote
+  expect not tab.is_checked(approve)
+}
+
 test "a note with no digit is carried across" {
   set_time_limit(120s)
   tab = ticked(with_a_bound.replace("<5", "n/a"))
