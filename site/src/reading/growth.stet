@@ -2,7 +2,6 @@
 import ../rules/sheet { Sheet }
 import ../rules/statement { Check, Lead, Number, Quote, Statement }
 import ../words/sentence
-import ./mention
 import ./phrase { Phrase, Unclear, unclear }
 import ./terms { is_one_of }
 
@@ -41,6 +40,6 @@ pub fn is_called_fastest(said: Phrase, sheet: Sheet) -> Bool {
   at = said.typed.find_where(word => is_one_of(word, terms.fastest)) else return false
   verb = said.clause_before(at).last_where(word => not is_one_of(word, "the {terms.joint}")) else ""
   is_measured(said.series, sheet)
-    and not mention.is_a_verb_of_change(verb)
-    and not is_one_of(said.word(at + 1), terms.changes)
+    and not terms.is_a_verb_of_change(verb)
+    and not is_one_of(said.word(at + 1), terms.change_nouns)
 }

@@ -13,7 +13,7 @@ import ./mention { Mention, Role }
 import ./own_wording
 import ./phrase { Part, Phrase, Unclear, unclear }
 import ./size { Quantity }
-import ./terms { falling, high, is_one_of, low, rising }
+import ./terms { extremes, falling, high, is_one_of, low, movements, rising }
 import ./unchecked
 import ./untested
 import ./years
@@ -60,7 +60,7 @@ pub fn read(text: Str, sheet: Sheet) -> Heard fails Unclear {
   said = phrase.read(text, sheet)
   untested.refuse(said, sheet)
   if said.has_any("slowest slower faster")
-      or said.has_any("second third fourth fifth 2nd 3rd") and said.has_any("{high} {low} fastest")
+      or said.has_any("second third fourth fifth 2nd 3rd") and said.has_any("{extremes} fastest")
       or untested.has_a_later_place(said) {
     unclear("Only first and last places can be checked.")
   }
@@ -223,7 +223,7 @@ fn check_of(said: Phrase, sheet: Sheet) -> Check fails Unclear {
   }
 
   if direction_of(said, high, low) is some(end) {
-    if said.has_any(terms.changes) or movement is not none and said.has_any("most least") {
+    if said.has_any(terms.change_nouns) or movement is not none and said.has_any("most least") {
       unclear(untested.compare_changes)
     }
 
@@ -270,7 +270,7 @@ fn crossing_of(said: Phrase, movement: Direction?, sheet: Sheet) -> Check fails 
   [line] =
     said.mentions.filter(figure => figure.role is :line(_))[..] else unclear(untested.two_claims)
   direction: Direction = if line.role == :line(:up) { :up } else { :down }
-  keywords = "{high} {low} {terms.fastest} {terms.streak} {untested.multiples()} record times twice"
+  keywords = "{extremes} {terms.fastest} {terms.streak} {terms.multiples} record times twice"
   if movement == direction.opposite() or not said.sizes().is_empty() or said.has_any(keywords) {
     unclear(untested.two_claims)
   }
@@ -331,7 +331,7 @@ fn record_or_rank(said: Phrase, lead: Lead, sheet: Sheet) -> Check fails Unclear
     or said.has_any(terms.record)
     or said.reaches_an_end()
     or sheet.series.size == 1
-  has_a_change = said.words.any(untested.is_movement)
+  has_a_change = said.words.any(terms.may_be_a_change)
   if not is_record {
     if has_a_change { unclear(untested.two_claims) }
     return :rank(at, basis_of(said, sheet), lead)
@@ -362,14 +362,14 @@ fn record_or_rank(said: Phrase, lead: Lead, sheet: Sheet) -> Check fails Unclear
 fn says_how_far_back(said: Phrase) -> Bool {
   // The date of these is checked as any record's is.
   if said.has_any("record") or said.reaches_an_end() { return true }
-  end = said.typed.find_where(word => is_one_of(word, "{high} {low}")) else return false
+  end = said.typed.find_where(word => is_one_of(word, extremes)) else return false
   date = said.parts.last_where(part => part.meaning is :length(_))
     else said.parts.last_where(part => part.meaning is :from(_))
     else return false
   is_own = said.word(end - 1) is "its" | "their"
   if not is_own and said.word(end) is "top" | "tops" | "leads" | "bottom" { return false }
   if date.start > end {
-    return not said.typed[end..date.start].any(untested.is_movement)
+    return not said.typed[end..date.start].any(terms.may_be_a_change)
   }
 
   date.meaning is :length(_) and date.end == end and not said.pauses.has(end)
@@ -388,7 +388,7 @@ fn is_for_all_time(said: Phrase) -> Bool {
 // In "a new high, up on 2020", the date is where the rise starts, and not where the record does.
 fn is_beside_a_change(said: Phrase) -> Bool {
   said.reaches_an_end()
-    and said.has_any("{rising} {falling} from")
+    and said.has_any("{movements} from")
     and not said.has_pair("year quarter month decade", "high low")
 }
 
@@ -512,7 +512,7 @@ fn hedge_of(said: Phrase, at: Int) -> Hedge fails Unclear {
 
   // A hedge can come before the verb, as in "almost cut in half", or last, as in "20% at least".
   var verb = at
-  while is_one_of(said.word(verb - 1), "by in cut {rising} {falling}") { verb -= 1 }
+  while is_one_of(said.word(verb - 1), "by in cut {movements}") { verb -= 1 }
   for place in [verb, said.typed.size] {
     (hedge, start) = said.hedge_before(place)
     if hedge != :plain and said.word(start) is not "over" | "about" | "around" { return hedge }

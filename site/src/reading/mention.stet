@@ -7,7 +7,7 @@ import ../rules/statement { Bound, Direction, Hedge, Number, People, Quote }
 import ./dates
 import ./phrase { Part, Phrase, Unclear, unclear }
 import ./size { Quantity }
-import ./terms { changes, falling, is_one_of, rising }
+import ./terms { change_nouns, falling, is_one_of, movements, rising }
 
 // A figure is for a claim's first period or its last, or is a line that's crossed.
 pub type Role = first | last | line(Direction)
@@ -18,18 +18,12 @@ pub data Mention { role: Role, quote: Quote, lead: Text, at: Int }
 // What may come between a number and its lead, as in "to a total of just 861".
 const links = "just only some now still well exactly a an new total level rate average of"
 
-const topping = "topped tops topping"
-
-const passing = "passed passes passing surpassed surpasses surpassing"
-
-pub const figure_verbs = "{terms.being} {topping} {passing}"
-
 fn role_of(lead: Str) -> Role {
   match lead {
     "from" => :first
     "below" => :line(:down)
     "above" | "past" => :line(:up)
-    else => if is_one_of(lead, passing) { :line(:up) } else { :last }
+    else => if is_one_of(lead, terms.passing) { :line(:up) } else { :last }
   }
 }
 
@@ -52,7 +46,7 @@ pub fn take_figure(edit said: Phrase, quantity: Quantity?, at: Int, end: Int, sh
   // A hedge may also come before the verb or last, as in "nearly hit 900" and "hit 900 at least".
   var bound = hedged, from = start, to = end
   role = role_of(lead)
-  if is_one_of(lead, topping) or role is :line(_) {
+  if is_one_of(lead, terms.topping) or role is :line(_) {
     if bound != :hedged(:plain) { unclear(no_such_form) }
     if role != :last and per is not none { unclear(no_rate_here) }
     if role == :last { bound = :hedged(:more_than) }
@@ -81,8 +75,8 @@ pub fn take_figure(edit said: Phrase, quantity: Quantity?, at: Int, end: Int, sh
 fn take_rate(edit said: Phrase, end: Int, sheet: Sheet) -> People? fails Unclear {
   var at = end
   while said.word(at) != "per" {
-    is_its_noun = at < end + 2
-      and not is_one_of(said.word(at), "the a {terms.after_a_noun} {terms.high} {terms.low}")
+    is_its_noun =
+      at < end + 2 and not is_one_of(said.word(at), "the a {terms.after_a_noun} {terms.extremes}")
     if said.pauses.has(at) or not is_its_noun { return none }
     at += 1
   }
@@ -123,7 +117,7 @@ pub fn need_no_unread_figure(said: Phrase, at: Int) fails Unclear {
   may_be_a_name =
     said.describes_table(word) or word.bytes.last_items(2) is ['0'..='9', 'a' | 'c'..='z']
   is_a_figure = lead_of(said, start) is not none or is_one_of(lead, level_leads)
-  if is_a_figure or not may_be_a_name and not is_one_of(lead, "by {rising} {falling}") {
+  if is_a_figure or not may_be_a_name and not is_one_of(lead, "by {movements}") {
     unclear(phrase.write_in_figures)
   }
 }
@@ -154,9 +148,9 @@ pub fn is_a_size(said: Phrase, part: Part, quantity: Quantity, sheet: Sheet) -> 
   // As in "a 6% rent rise".
   is_adjective = said.word(start - 1) is "a" | "an"
     and not said.pauses.has(part.end + 1)
-    and is_one_of(said.word(part.end + 1), changes)
+    and is_one_of(said.word(part.end + 1), change_nouns)
   not may_be_a_figure
-    or is_one_of(lead, "by {rising} {falling}") and not describes_a_figure(said, lead, start)
+    or is_one_of(lead, "by {movements}") and not describes_a_figure(said, lead, start)
     or is_before_a_change(said, part.end)
     or is_adjective
 }
@@ -185,7 +179,7 @@ fn lead_of_size(said: Phrase, start: Int) -> Text {
       or word.ends_with("ly")
       or said.describes_table(word)
       or is_one_of(word, "{links} in the was is were are another as much many like something")
-    if is_one_of(word, "{rising} {falling}") or not is_aside { return word }
+    if is_one_of(word, movements) or not is_aside { return word }
   }
 
   ""
@@ -216,23 +210,19 @@ fn lead_of(said: Phrase, start: Int) -> Int? {
   is_lead = match lead {
     // "By a record 71" is a size.
     "record" | "high" | "low" =>
-      not is_one_of(said.before_any(at, "a an new record all time"), "by {rising} {falling}")
+      not is_one_of(said.before_any(at, "a an new record all time"), "by {movements}")
     _ if said.pauses.has(next) => false
     "from" => true
     "above" | "past" => is_one_of(said.before_any(at, "back"), rising)
     "below" => is_one_of(said.before_any(at, "back"), falling)
     "to" => not is_a_hedge_with_to(said, at)
     // So are "the rise was 71" and "grew at 6%".
-    else => is_one_of(lead, figure_verbs)
-      and not said.clause_before(at).any(word => is_one_of(word, changes))
-      and not (lead == "at" and is_a_verb_of_change(said.clause_before(at).last() else ""))
+    else => is_one_of(lead, terms.figure_verbs)
+      and not said.clause_before(at).any(word => is_one_of(word, change_nouns))
+      and not (lead == "at" and terms.is_a_verb_of_change(said.clause_before(at).last() else ""))
   }
 
   if is_lead { at } else { none }
-}
-
-pub fn is_a_verb_of_change(word: Str) -> Bool {
-  is_one_of(word, "{rising} {falling}") and word is not "up" | "down" | "higher" | "lower"
 }
 
 // As in "close to 900" and "by up to 70", but not "is up to 861".
@@ -243,10 +233,7 @@ fn is_a_hedge_with_to(said: Phrase, at: Int) -> Bool {
   )
     or said.word(at - 1) == "up"
       and not said.pauses.has(at - 1)
-      and is_one_of(
-        said.word(at - 2),
-        "by at with to of hit reached {terms.having} {rising} {falling}",
-      )
+      and is_one_of(said.word(at - 2), "by at with to of hit reached {terms.having} {movements}")
 }
 
 const comparing = "higher lower more fewer less extra above below ahead behind short bigger larger smaller times fold digit digits figure figures"
@@ -263,7 +250,7 @@ fn is_before_a_change(said: Phrase, end: Int) -> Bool {
   is_adjective = said.describes_table(next)
     or is_one_of(next, "annual yearly quarterly monthly year-on-year quarter-on-quarter overall")
   noun = said.word(if is_adjective and not said.pauses.has(end + 1) { end + 1 } else { end })
-  is_one_of(next, comparing) or is_one_of(noun.trim_suffix("s"), changes)
+  is_one_of(next, comparing) or is_one_of(noun.trim_suffix("s"), change_nouns)
 }
 
 // A figure is in the table's own units.

@@ -3,12 +3,9 @@ import ../rules/period
 import ../rules/sheet { Sheet }
 import ../words/figures { listed }
 import ./dates
-import ./mention
 import ./phrase { Unclear, pause, spaced, take_name, unclear }
 import ./size
 import ./terms { is_one_of }
-import ./unchecked
-import ./untested
 
 // Only a short name can stand for several series.
 data Name { text: Text, series: List<Text>, is_short: Bool = false }
@@ -137,20 +134,20 @@ fn is_part_of_the_claim(name: Str, rest: Str, sheet: Sheet) -> Bool {
 fn is_a_claims_word(word: Str, sheet: Sheet) -> Bool {
   if word == "growth" { return sheet.units.kind != :percentage }
   keywords = [
-    terms.rising,
-    terms.falling,
-    terms.high,
-    terms.low,
+    terms.movements,
+    terms.extremes,
+    terms.multiples,
+    terms.figure_verbs,
     terms.fastest,
     terms.streak,
     terms.record,
     terms.joint,
     summaries,
-    unchecked.filler,
+    terms.filler,
     "over under above below less fewer more half last past",
   ]
 
-  is_one_of(word, "{keywords.join(" ")} {untested.multiples()} {mention.figure_verbs}")
+  is_one_of(word, keywords.join(" "))
     or size.number(size.split_round(word)?.0 else word) is not none
     or dates.is_time_noun(word)
     or sheet.cadence.read_span(word) is not none

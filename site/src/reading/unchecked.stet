@@ -6,14 +6,12 @@ import ../rules/statement { Check, Hedge, Lead }
 import ./phrase { Meaning, Phrase }
 import ./terms
 
-pub const filler = "the a an its their it they this that what has have had is are was were be been in on at of to by for with from since between during within than and as now there hit hits reached saw see sees seen ranked ranks level levels number numbers"
-
 // Words that are next to each other are named together.
 pub fn words(said: Phrase, check: Check, sheet: Sheet) -> List<Text> {
   // Elsewhere it may be part of a name, as in "New York".
   new = if check is :record(_, _, _) and said.has_pair("new", "high low") { "new" } else { "" }
   leads = if said.mentions.is_empty() { "" } else { "{terms.being} stood stands stand" }
-  known = "{filler} {new} {leads} {vocabulary(check, sheet)}"
+  known = "{terms.filler} {new} {leads} {vocabulary(check, sheet)}"
   var is_named = said.typed.map(
     word => says_something(word) and not known.words().has(word) and not said.describes_table(word)
   )

@@ -5,7 +5,7 @@ import ./dates { is_time_noun }
 import ./growth
 import ./phrase { Phrase, Unclear, unclear }
 import ./size
-import ./terms { changes, falling, high, is_one_of, low, movement_nouns, rising }
+import ./terms { change_nouns, extremes, is_one_of, movements, possible_change_nouns }
 
 pub const two_claims = "That's two claims. Add them one at a time."
 
@@ -32,7 +32,7 @@ pub fn refuse(said: Phrase, sheet: Sheet) fails Unclear {
     unclear("A first time can't be checked. Say “rose” or “fell”, with the {noun} that it did.")
   }
 
-  if is_rate(said, sheet) {
+  if is_for_each_period(said, sheet) {
     unclear(
       "A change for each {noun} can't be checked. Give the whole change, as in “rose 25%”, or say “rose every {noun}”."
     )
@@ -57,15 +57,6 @@ pub fn refuse(said: Phrase, sheet: Sheet) fails Unclear {
       "A peak or a trough can't be checked. Say “hit a record high” or “hit a record low”, which looks only at earlier {noun}s."
     )
   }
-}
-
-const movements = "{rising} {falling}"
-const extremes = "{high} {low}"
-
-pub fn is_movement(word: Str) -> Bool { is_one_of(word, "{movements} {movement_nouns}") }
-
-pub fn multiples() -> Text {
-  Multiple.all.map(multiple => Text(terms.multiple(multiple))).join(" ")
 }
 
 // "Not", "doesn't" with or without its apostrophe, or "failed to".
@@ -107,13 +98,13 @@ fn is_share(said: Phrase) -> Bool {
 // "For the first time", "a third time" or "its first annual fall".
 fn is_first(said: Phrase) -> Bool {
   said.has_pair("first second third fourth fifth", "time")
-    or said.has_pair("first", movement_nouns, within: 2)
+    or said.has_pair("first", possible_change_nouns, within: 2)
 }
 
 // "25% a year" or "doubles every year", but not "25% in a year" or "an annual rise of 4% in 2022".
-fn is_rate(said: Phrase, sheet: Sheet) -> Bool {
+fn is_for_each_period(said: Phrase, sheet: Sheet) -> Bool {
   var size_ends = said.parts.filter(part => part.meaning is :size(_)).map(part => part.end)
-  if said.typed.find_where(word => is_one_of(word, multiples())) is some(at) {
+  if said.typed.find_where(word => is_one_of(word, terms.multiples)) is some(at) {
     size_ends.push(at + 1)
   }
 
@@ -146,7 +137,7 @@ fn is_rate(said: Phrase, sheet: Sheet) -> Bool {
   not is_one_period
     and (said.has_any("annually p.a")
       or said.has_pair("on", "average")
-      or said.has_pair(adjectives, "{changes} rate of")
+      or said.has_pair(adjectives, "{change_nouns} rate of")
       or size_ends.any(end => is_one_of(said.word(end), adjectives))
       // "Year on year since 2019".
       or said.length == sheet.cadence.per_year
@@ -156,7 +147,7 @@ fn is_rate(said: Phrase, sheet: Sheet) -> Bool {
 
 // Something is claimed on each side of a word such as "and".
 fn is_joined(said: Phrase) -> Bool {
-  keywords = "{movements} {extremes} {multiples()} {terms.fastest} record"
+  keywords = "{movements} {extremes} {terms.multiples} {terms.fastest} record"
   first = said.typed.find_where(word => is_one_of(word, keywords)) else return false
   last = said.typed.find_last_where(word => is_one_of(word, keywords)) else return false
   for at in first..last {
@@ -196,7 +187,7 @@ fn is_pace(said: Phrase) -> Bool {
   said.has_pair("its their", terms.fastest, within: 2)
     or said.has_any(terms.fastest)
       and (said.has_any("record records ever yet history") or said.has_pair("all", "time"))
-    or said.has_pair(terms.fastest, "{movement_nouns} pace rate speed", within: 2)
+    or said.has_pair(terms.fastest, "{possible_change_nouns} pace rate speed", within: 2)
       and looks_back
       and not said.has_any("any all among")
 }
@@ -210,17 +201,17 @@ fn is_the_most_of_a_change(said: Phrase, at: Int) -> Bool {
   word = said.word(at)
   if not is_one_of(word, "{extremes} {largest} worst best") { return false }
   described = described_by(said, at)
-  if described.any(next => is_movement(next)) { return true }
+  if described.any(next => terms.may_be_a_change(next)) { return true }
 
   lead = said.before_any(at, "a the its their joint very")
-  if not said.words.any(other => is_movement(other)) or is_one_of(lead, terms.reaching) {
+  if not said.words.any(other => terms.may_be_a_change(other)) or is_one_of(lead, terms.reaching) {
     return false
   }
 
   // A figure that was cut out leaves a pause, which doesn't end the clause.
   start = said.pauses.filter(pause => pause <= at and said.mentions.all(it => it.at != pause)).max()
-  is_of_a_noun = is_one_of(lead, "was is were are been {movement_nouns}")
-    and said.typed[(start else 0)..at].any(before => is_one_of(before, movement_nouns))
+  is_of_a_noun = is_one_of(lead, "was is were are been {possible_change_nouns}")
+    and said.typed[(start else 0)..at].any(before => is_one_of(before, possible_change_nouns))
   stands_alone =
     is_one_of(described.first() else "one", "one of ever yet so it recorded seen amount margin")
   lead == "by" or is_of_a_noun or is_one_of(word, largest) and stands_alone

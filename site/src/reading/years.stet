@@ -3,7 +3,6 @@
 import ../rules/period { Cadence }
 import ../rules/sheet { Sheet }
 import ../rules/statement { Check }
-import ./mention
 import ./phrase { Phrase, Unclear, unclear }
 import ./terms { is_one_of }
 import ./unchecked
@@ -45,7 +44,7 @@ fn likely_figure(said: Phrase, sheet: Sheet) -> Int? {
     at = part.end - 1
     (:from(year) | :to(year)) = part.meaning else continue
     if not may_be_a_figure(said, at, sheet) or is_the_tables(said, at) { continue }
-    if is_one_of(said.lead(at), mention.figure_verbs) or not sheet.extent().has(year) { return at }
+    if is_one_of(said.lead(at), terms.figure_verbs) or not sheet.extent().has(year) { return at }
   }
 
   none
@@ -57,7 +56,7 @@ pub fn is_in_a_name(said: Phrase, at: Int) -> Bool {
   any place in 0..said.table_words.size {
     said.table_words[place] == said.word(at) and [-1, 1].any(side => {
       beside = said.word(at + side)
-      said.table_words.get(place + side) == beside and not is_one_of(beside, unchecked.filler)
+      said.table_words.get(place + side) == beside and not is_one_of(beside, terms.filler)
     })
   }
 }
