@@ -1,10 +1,10 @@
 // Reads the dates and the stretches of time in a typed claim.
 import ../rules/period { Cadence, Span }
 import ../rules/sheet { Sheet }
-import ./phrase { Meaning, Part, Phrase, Unclear, unclear }
+import ./phrase { Meaning, Part, Phrase }
 import ./size
 import ./terms { is_one_of }
-import ./years
+import ./unclear { Unclear, unclear }
 
 const date_leads =
   "in since from between and to on during for of until through throughout before after"
@@ -29,7 +29,7 @@ pub fn take_period(edit said: Phrase, at: Int, sheet: Sheet) -> Int? fails Uncle
     and not said.typed[at + count..].any(word => has_digit(word))
   if span.first == span.last and is_baseline(said, at, at + count) and not is_the_end {
     note_time(edit said, :from(span.first), at, count)
-  } else if said.to is not none and span.first == span.last and years.is_in_a_name(said, at) {
+  } else if said.to is not none and span.first == span.last and said.is_in_a_name(at) {
     // "In 2024, at 2015 prices" still ends in 2024.
     said.parts.push(Part { meaning: :to(span.last), start: at, end: at + count })
   } else {

@@ -2,8 +2,9 @@
 import ../rules/sheet { Sheet }
 import ../rules/statement { Check, Lead, Number, Quote, Statement }
 import ../words/sentence
-import ./phrase { Phrase, Unclear, unclear }
+import ./phrase { Phrase }
 import ./terms { is_one_of }
+import ./unclear { Unclear, unclear }
 
 pub fn is_measured(series: Str, sheet: Sheet) -> Bool {
   sheet.units.kind == :percentage and (is_said(series) or is_said(sheet.units.measure))

@@ -9,12 +9,14 @@ import ../rules/statement {
   Basis, Check, Direction, Hedge, Interval, Lead, Length, Multiple, Quote, Stated, Statement,
 }
 import ../words/sentence
-import ./mention { Mention, Role }
+import ./mention
 import ./own_wording
-import ./phrase { Part, Phrase, Unclear, unclear }
+import ./parse
+import ./phrase { Mention, Part, Phrase, Role }
 import ./size { Quantity }
 import ./terms { extremes, falling, high, is_one_of, low, movements, rising }
 import ./unchecked
+import ./unclear { Unclear, unclear }
 import ./untested
 import ./years
 
@@ -26,7 +28,7 @@ pub fn read(text: Str, sheet: Sheet) -> Heard fails Unclear {
   // on a scale that its words rule out.
   claim if succeeds and result.statement.check is :change(_, _, some(stated)) {
     own_wording.read(text.trim(), sheet) == result.statement
-      or phrase.read(text, sheet) returns said and any part in said.parts {
+      or parse.phrase_of(text, sheet) returns said and any part in said.parts {
         gives(part, stated) and size.may_be_on(said.with_units(part, sheet), stated.scale)
       }
   }
@@ -35,7 +37,7 @@ pub fn read(text: Str, sheet: Sheet) -> Heard fails Unclear {
   // picked out as a size is left over in a claim that has no size.
   claim if succeeds {
     own_wording.read(text.trim(), sheet) == result.statement
-      or phrase.read(text, sheet) returns said
+      or parse.phrase_of(text, sheet) returns said
         and (every figure in said.mentions { carries(result.statement, figure) })
         and (figures_of(said).is_empty() or result.statement.check is :change(_, _, some(_)))
   }
@@ -46,7 +48,7 @@ pub fn read(text: Str, sheet: Sheet) -> Heard fails Unclear {
       and result.statement.check is :change(_, _, _)
       and (result.statement.first is not none or result.statement.last is not none) {
     own_wording.read(text.trim(), sheet) == result.statement
-      or phrase.read(text, sheet) returns said
+      or parse.phrase_of(text, sheet) returns said
         and (said.from is not none
           or said.to is not none
           or said.length is not none
@@ -57,7 +59,7 @@ pub fn read(text: Str, sheet: Sheet) -> Heard fails Unclear {
     return Heard { statement, unchecked: [] }
   }
 
-  said = phrase.read(text, sheet)
+  said = parse.phrase_of(text, sheet)
   untested.refuse(said, sheet)
   if said.has_any("slowest slower faster")
       or said.has_any("second third fourth fifth 2nd 3rd") and said.has_any("{extremes} fastest")

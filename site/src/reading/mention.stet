@@ -5,15 +5,10 @@ import ../rules/period { Cadence }
 import ../rules/sheet { Sheet }
 import ../rules/statement { Bound, Direction, Hedge, Number, People, Quote }
 import ./dates
-import ./phrase { Part, Phrase, Unclear, unclear }
+import ./phrase { Mention, Part, Phrase, Role }
 import ./size { Quantity }
 import ./terms { change_nouns, falling, is_one_of, movements, rising }
-
-// A figure is for a claim's first period or its last, or is a line that's crossed.
-pub type Role = first | last | line(Direction)
-
-// `lead` is the word that made it a figure, and `at` is where it was cut out.
-pub data Mention { role: Role, quote: Quote, lead: Text, at: Int }
+import ./unclear { Unclear, unclear }
 
 // What may come between a number and its lead, as in "to a total of just 861".
 const links = "just only some now still well exactly a an new total level rate average of"
@@ -118,14 +113,14 @@ pub fn need_no_unread_figure(said: Phrase, at: Int) fails Unclear {
     said.describes_table(word) or word.bytes.last_items(2) is ['0'..='9', 'a' | 'c'..='z']
   is_a_figure = lead_of(said, start) is not none or is_one_of(lead, level_leads)
   if is_a_figure or not may_be_a_name and not is_one_of(lead, "by {movements}") {
-    unclear(phrase.write_in_figures)
+    unclear(size.write_in_figures)
   }
 }
 
 // "Covid19" and "5th" aren't.
 fn is_like_a_number(word: Str) -> Bool {
   digit = word.bytes.find_where(byte => byte.is_digit())
-    else return is_one_of(word.trim_suffix("s"), "{phrase.large_numbers} nothing none nil")
+    else return is_one_of(word.trim_suffix("s"), "{size.large_numbers} nothing none nil")
   word.bytes.get(digit - 1) is not some('a'..='z')
     and word.last_bytes(2) is not "st" | "nd" | "rd" | "th"
 }
@@ -265,7 +260,7 @@ fn number_of(found: Quantity?, is_negative: Bool, per: People?, sheet: Sheet) ->
   Number.checked(
     if is_negative { -quantity.amount } else { quantity.amount },
     quantity.min_decimals,
-    if per is none { phrase.as_worded(quantity, sheet).magnitude } else { quantity.magnitude },
+    if per is none { size.as_worded(quantity, sheet).magnitude } else { quantity.magnitude },
   ) else unclear("That number is too large.")
 }
 

@@ -1,11 +1,13 @@
-// Finds the series that a claim is about, by its heading or by a short name for it.
-import ../rules/period
+// Takes the table's own names out of a claim, and finds the series that it's about, by its heading
+// or by a short name for it.
+import ../rules/period { Cadence }
 import ../rules/sheet { Sheet }
 import ../words/figures { listed }
 import ./dates
-import ./phrase { Unclear, pause, spaced, take_name, unclear }
+import ./punctuation { pause, spaced, words_of }
 import ./size
 import ./terms { is_one_of }
+import ./unclear { Unclear, unclear }
 
 // Only a short name can stand for several series.
 data Name { text: Text, series: List<Text>, is_short: Bool = false }
@@ -152,4 +154,41 @@ fn is_a_claims_word(word: Str, sheet: Sheet) -> Bool {
     or dates.is_time_noun(word)
     or sheet.cadence.read_span(word) is not none
     or sheet.cadence == :monthly and period.month_named(word) is not none
+}
+
+// Takes a name out of the text, if it's there. A column called Percent isn't meant in "up 2
+// percent".
+pub fn take_name(edit rest: Text, name: Str, sheet: Sheet) -> ignorable Bool fails Unclear {
+  (written, plain) = (spaced(name), rest.replace(pause, " "))
+  (head, some(_)) = plain.cut_text(written) else return false
+  words = words_of(written)
+  if size.unit_at(words) is some(unit)
+      and (unit.scale == :percent or sheet.units.kind == :percentage)
+      and ends_a_size(words, words_of(head)) {
+    if unit.used == words.size { return false }
+
+    // A longer name may have lent its first word, as in "up 2 percent unemployed".
+    last = head.cut_last(' ').1 else ""
+    if name != sheet.units.label and last != "a" and Cadence.yearly.read(last) is none {
+      unclear("Put “{name}” first, so that it isn't taken for the unit of the size.")
+    }
+  }
+
+  (start, end) = (head.size, head.size + written.size)
+  is_at_pause = rest[start..].starts_with(pause) or rest[..end].ends_with(pause)
+  rest = "{rest[..start]}{if is_at_pause { pause } else { " " }}{rest[end..]}"
+  true
+}
+
+// Whether a size that starts in `before` would run on into `words`. The longest count is "two and
+// three quarters full".
+fn ends_a_size(words: [Text], before: [Text]) -> Bool fails Unclear {
+  for count in 1..=min(before.size, 5) {
+    if size.read(before.last_items(count).list() + words, "") is some(found)
+        and found.used > count {
+      return true
+    }
+  }
+
+  false
 }

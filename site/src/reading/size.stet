@@ -1,8 +1,9 @@
 // Reads how large a change is said to be. A size takes only the unit that's beside it.
 import ../rules/amount { Amount, Places, one }
 import ../rules/heading
+import ../rules/sheet { Sheet }
 import ../rules/statement { Magnitude, Scale }
-import ./phrase { Unclear, unclear }
+import ./unclear { Unclear, unclear }
 
 // "300" is `bare`, and "5pp" and "half a point" are `with_unit`. The rest are percents, but a fall
 // by `half` is a halving.
@@ -84,6 +85,18 @@ pub fn Quantity.in_full(self) -> Quantity fails Unclear {
     scale: @scale,
     form: @form,
   }
+}
+
+// Under the units "million tonnes", 2 is worded just as 2 million is, so they're the same claim.
+pub fn as_worded(quantity: Quantity, sheet: Sheet) -> Quantity {
+  if label_magnitude(sheet) != quantity.magnitude { return quantity }
+  Quantity { ..quantity, magnitude: :ones }
+}
+
+// The word that units such as "million tonnes" begin with, which a round number would be typed
+// with.
+pub fn label_magnitude(sheet: Sheet) -> Magnitude? {
+  Magnitude.from_name(sheet.units.label.cut(' ').0)
 }
 
 // To round a size with more places would test it less closely than it was typed.
@@ -254,6 +267,11 @@ const cardinals = "zero one two three four five six seven eight nine ten eleven 
 
 const ordinals =
   "zeroth first second third fourth fifth sixth seventh eighth ninth tenth eleventh twelfth"
+
+// The page doesn't read these, so a number that's joined to one isn't the whole of it.
+pub const large_numbers = "thirty forty fifty sixty seventy eighty ninety hundred dozen trillion tn thousand million billion bn mn k"
+
+pub const write_in_figures = "Write the number out in figures, such as 35 or 2,000."
 
 pub fn number(word: Str) -> Amount? {
   amount.read(word) else amount.from_units((try cardinals.words().list().find(word)) * one)

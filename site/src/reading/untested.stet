@@ -3,9 +3,10 @@ import ../rules/sheet { Sheet }
 import ../rules/statement { Multiple }
 import ./dates { is_time_noun }
 import ./growth
-import ./phrase { Phrase, Unclear, unclear }
+import ./phrase { Phrase }
 import ./size
 import ./terms { change_nouns, extremes, is_one_of, movements, possible_change_nouns }
+import ./unclear { Unclear, unclear }
 
 pub const two_claims = "That's two claims. Add them one at a time."
 

@@ -3,8 +3,8 @@ import ../rules/judge { judge }
 import ../rules/period { Cadence }
 import ../words/sentence
 import ./headline
-import ./phrase { Unclear }
 import ./samples { drawn, jobless, thefts }
+import ./unclear { Unclear }
 
 const moved = "rose|fell|grew|is up|has dropped|climbs"
 const dated = "[|since 2019|in 2022|this year|in five years|between 2020 and 2023]"

@@ -3,9 +3,10 @@
 import ../rules/period { Cadence }
 import ../rules/sheet { Sheet }
 import ../rules/statement { Check }
-import ./phrase { Phrase, Unclear, unclear }
+import ./phrase { Phrase }
 import ./terms { is_one_of }
 import ./unchecked
+import ./unclear { Unclear, unclear }
 
 pub fn need_all_used(said: Phrase, check: Check, sheet: Sheet) fails Unclear {
   if not sheet.is_dated() { return }
@@ -50,20 +51,9 @@ fn likely_figure(said: Phrase, sheet: Sheet) -> Int? {
   none
 }
 
-// Whether it's beside the word that it's beside in the series' name, the measure or the units, as
-// in "at 2015 prices".
-pub fn is_in_a_name(said: Phrase, at: Int) -> Bool {
-  any place in 0..said.table_words.size {
-    said.table_words[place] == said.word(at) and [-1, 1].any(side => {
-      beside = said.word(at + side)
-      said.table_words.get(place + side) == beside and not is_one_of(beside, terms.filler)
-    })
-  }
-}
-
 // Under the units "2015 prices", the year in "rose to 2015" is still the reporter's.
 fn is_the_tables(said: Phrase, at: Int) -> Bool {
-  is_in_a_name(said, at) or said.describes_table(said.word(at)) and not could_be_quoted(said, at)
+  said.is_in_a_name(at) or said.describes_table(said.word(at)) and not could_be_quoted(said, at)
 }
 
 fn may_be_a_figure(said: Phrase, at: Int, sheet: Sheet) -> Bool {
