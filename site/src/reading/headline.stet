@@ -1,7 +1,6 @@
 // Reads a claim as a reporter would type it. The page shows how it was read before it's added, and
 // keeps only that reading. The reporter may file their own wording, so the words that are missed
 // here are named.
-import ../rules/heading
 import ../rules/judge { judge }
 import ../rules/period { Period }
 import ../rules/sheet { Sheet }
@@ -13,7 +12,9 @@ import ./mention
 import ./own_wording
 import ./parse
 import ./phrase { Mention, Part, Phrase, Role }
-import ./size { Quantity }
+import ./quotes
+import ./size
+import ./sizing
 import ./terms { extremes, falling, high, is_one_of, low, movements, rising }
 import ./unchecked
 import ./unclear { Unclear, unclear }
@@ -29,7 +30,7 @@ pub fn read(text: Str, sheet: Sheet) -> Heard fails Unclear {
   claim if succeeds and result.statement.check is :change(_, _, some(stated)) {
     own_wording.read(text.trim(), sheet) == result.statement
       or parse.phrase_of(text, sheet) returns said and any part in said.parts {
-        gives(part, stated) and size.may_be_on(said.with_units(part, sheet), stated.scale)
+        sizing.gives(part, stated) and size.may_be_on(said.with_units(part, sheet), stated.scale)
       }
   }
 
@@ -38,8 +39,8 @@ pub fn read(text: Str, sheet: Sheet) -> Heard fails Unclear {
   claim if succeeds {
     own_wording.read(text.trim(), sheet) == result.statement
       or parse.phrase_of(text, sheet) returns said
-        and (every figure in said.mentions { carries(result.statement, figure) })
-        and (figures_of(said).is_empty() or result.statement.check is :change(_, _, some(_)))
+        and (every figure in said.mentions { quotes.carries(result.statement, figure) })
+        and (said.counted_sizes().is_empty() or result.statement.check is :change(_, _, some(_)))
   }
 
   // With no date, a rise or a fall to a figure gets only a verdict that it would get whether the
@@ -82,14 +83,14 @@ pub fn read(text: Str, sheet: Sheet) -> Heard fails Unclear {
 
   if is_per_person(said) and check is not :rank(_, _, _) { unclear(mention.no_rate_here) }
 
-  if not figures_of(said).is_empty() and check is not :change(_, _, _) {
+  if not said.counted_sizes().is_empty() and check is not :change(_, _, _) {
     unclear(mention.no_such_form)
   }
 
-  statement = with_figures(check, said, sheet)
+  statement = quotes.attach(check, said, sheet)
   years.need_all_used(said, check, sheet)
   named = unchecked.words(said, check, sheet)
-  need_known_unit(said, named, sheet)
+  sizing.need_known_unit(said, named, sheet)
   if said.from is none and said.to is none and said.length is none {
     need_one_verdict(statement, sheet)
   }
@@ -111,101 +112,13 @@ spec fn holds_either_way(statement: Statement, sheet: Sheet) -> Bool {
     }
 }
 
-spec fn carries(statement: Statement, figure: Mention) -> Bool {
-  match figure.role {
-    :first => statement.first == figure.quote
-    :last => statement.last == figure.quote
-      or statement.check is :level(_, quote) and quote == figure.quote
-    :line(side) => statement.check is :crossing(_, direction, line)
-      and (direction, line) == (side, figure.quote.number)
-  }
-}
-
-// A line, or a figure by itself, is part of the check.
-spec fn has_its_own(check: Check, mentions: [Mention]) -> Bool {
-  every figure in mentions {
-    if figure.role is :line(_) or check is :level(_, _) and figure.role == :last {
-      carries(Statement { series: "", check }, figure)
-    }
-  }
-}
-
-fn with_figures(check: Check, said: Phrase, sheet: Sheet) -> Statement fails Unclear {
-  claim if succeeds {
-    result.check == check
-      and if has_its_own(check, said.mentions) {
-        every figure in said.mentions { carries(result, figure) }
-      }
-  }
-
-  for figure in said.mentions {
-    // In a table of percentages, "grew fastest, at 6%" may be the growth.
-    may_be_a_size =
-      check is :fastest(_, _) and sheet.units.kind == :percentage and figure.lead is "at" | "with"
-    if may_be_a_size { unclear(mention.no_such_form) }
-    if figure.quote.per is not none and check is not :level(_, _) | :rank(_, _, _) {
-      unclear(mention.no_rate_here)
-    }
-
-    // So may "the most per 1,000 people, at 4" be a rate or a total.
-    may_be_a_rate = check is :rank(_, :per_person, _)
-      and (figure.lead == "at" or said.parts.any(part => part.meaning == :people))
-    if may_be_a_rate
-        and figure.quote.per is none
-        and heading.rate(sheet.units, said.series) is none {
-      unclear("Put the rate beside the figure, as in “at 4.1 per 1,000 people”.")
-    }
-
-    if not is_for_its_own_date(figure, check, said) {
-      unclear(
-        "A figure has to be for the claim's last {sheet.cadence.noun}, or after “from” for its first."
-      )
-    }
-  }
-
-  (first, last) = (only_figure(said, :first), only_figure(said, :last))
-  Statement.checked(said.series, check, first, if check is :level(_, _) { none } else { last })
-    else unclear("Only a change has a figure that it's from.")
-}
-
-fn only_figure(said: Phrase, role: Role) -> Quote? fails Unclear {
-  claim if succeeds {
-    every figure in said.mentions { figure.role != role or result == figure.quote }
-  }
-
-  found = said.mentions.filter(figure => figure.role == role)
-  if found.size > 1 {
-    unclear("That's two figures for one date. Add them one at a time.")
-  }
-
-  found.first()?.quote
-}
-
-// "Had 420 in 2019 and doubled by 2024" has a date beside its figure that isn't the one tested.
-fn is_for_its_own_date(figure: Mention, check: Check, said: Phrase) -> Bool {
-  if said.word(figure.at) != "in" { return true }
-  said.parts.filter(part => part.start == figure.at + 1).all(part => match part.meaning {
-    :from(period) => period == check.start()
-    :to(period) => period == check.end()
-    else => true
-  })
-}
-
-spec fn gives(part: Part, stated: Stated) -> Bool {
-  part.meaning is :size(quantity)
-    and quantity.amount == stated.amount
-    and quantity.min_decimals == stated.min_decimals
-    and quantity.magnitude == stated.magnitude
-    and quantity.scale == stated.scale
-}
-
 fn check_of(said: Phrase, sheet: Sheet) -> Check fails Unclear {
   claim if succeeds and result is :change(_, _, some(stated)) {
-    any part in said.parts { gives(part, stated) }
+    any part in said.parts { sizing.gives(part, stated) }
   }
 
-  claim if succeeds { has_its_own(result, said.mentions) }
-  claim if succeeds and result is :change(_, _, none) { figures_of(said).is_empty() }
+  claim if succeeds { quotes.has_its_own(result, said.mentions) }
+  claim if succeeds and result is :change(_, _, none) { said.counted_sizes().is_empty() }
 
   movement = direction_of(said, rising, falling)
   if said.mentions.any(figure => figure.role is :line(_)) {
@@ -221,7 +134,7 @@ fn check_of(said: Phrase, sheet: Sheet) -> Check fails Unclear {
       unclear(untested.two_claims)
     }
 
-    return :multiple(interval_of(said, sheet), hedge_of(said, at), multiple)
+    return :multiple(interval_of(said, sheet), sizing.hedge_of(said, at), multiple)
   }
 
   if direction_of(said, high, low) is some(end) {
@@ -253,7 +166,7 @@ fn check_of(said: Phrase, sheet: Sheet) -> Check fails Unclear {
     return :streak(interval_of(said, sheet), direction)
   }
 
-  :change(interval_of(said, sheet), direction, size_of(said, sheet))
+  :change(interval_of(said, sheet), direction, sizing.size_of(said, sheet))
 }
 
 fn level_of(said: Phrase, sheet: Sheet) -> Check fails Unclear {
@@ -315,9 +228,9 @@ fn multiple_of(said: Phrase, sheet: Sheet) -> (Multiple, Int)? fails Unclear {
     return (multiple, try said.typed.find_where(word => is_one_of(word, terms.multiple(multiple))))
   }
 
-  if said.has_any(rising) or not figures_of(said).is_empty() { return none }
+  if said.has_any(rising) or not said.counted_sizes().is_empty() { return none }
   (half, at) = try said.sizes().first_where(((quantity, _)) => quantity.form == :half)
-  need_unit_beside(half, said, sheet)
+  sizing.need_unit_beside(half, said, sheet)
   (:halved, at)
 }
 
@@ -438,87 +351,4 @@ fn need_dates(sheet: Sheet) fails Unclear {
   if not sheet.is_dated() {
     unclear("This table has no dates, so only a ranking can be checked.")
   }
-}
-
-// The sizes that aren't plain fractions.
-fn figures_of(said: Phrase) -> List<(Quantity, Int)> {
-  said.sizes().filter(((quantity, _)) => quantity.form is :bare | :with_unit)
-}
-
-fn size_of(said: Phrase, sheet: Sheet) -> Stated? fails Unclear {
-  figures = figures_of(said)
-  (quantity, at) = try (figures.first() else said.sizes().first())
-  if figures.size > 1 { unclear(mention.no_such_form) }
-  if said.parts.any(
-    part => part.start == at and not mention.is_a_size(said, part, quantity, sheet)
-  ) {
-    unclear("Say whether that's the change or the figure, as in “rose by 71” or “rose to 861”.")
-  }
-
-  if quantity.amount <= 0 { unclear("The size of a change has to be above zero.") }
-  if not figures.is_empty() and said.has_any("less under fewer") { unclear(no_upper_bound) }
-  need_unit_beside(quantity, said, sheet)
-  Stated {
-    hedge: hedge_of(said, at),
-    amount: quantity.amount,
-    scale: quantity.scale,
-    min_decimals: quantity.min_decimals,
-    magnitude: quantity.magnitude,
-  }
-}
-
-// A unit that's elsewhere in the claim may belong to the size or not, and a guess could take points
-// for a percent.
-fn need_unit_beside(quantity: Quantity, said: Phrase, sheet: Sheet) fails Unclear {
-  if quantity.form == :with_unit { return }
-  for word in said.words {
-    unit = size.unit_at([word]) else continue
-    is_in_doubt = if unit.scale == :points {
-      sheet.units.kind == :percentage or not said.describes_table(word)
-    } else {
-      quantity.form == :bare and word != "percentage"
-    }
-
-    if is_in_doubt {
-      unclear("Put the unit right after the size, as in “2 points” or “2%”.")
-    }
-  }
-}
-
-// An unknown word after a size may be its unit, as in "2 precent" or "half a ponit", and to read
-// the size without it could take one scale for the other.
-fn need_known_unit(said: Phrase, named: [Text], sheet: Sheet) fails Unclear {
-  for part in said.parts {
-    :size(quantity) = part.meaning else continue
-    next = said.typed[part.end..].first_where(word => not is_one_of(word, "of a full whole"))
-      else continue
-    may_be_unit =
-      size.is_nearly_a_unit(next) or quantity.form == :bare and sheet.units.kind == :percentage
-    if may_be_unit and named.any(run => is_one_of(next, run)) {
-      unclear("“{next}” isn't a unit that's known. Write the size as in “2%” or “2 points”.")
-    }
-  }
-}
-
-const no_upper_bound = "Say “nearly”, “roughly” or the figure itself."
-
-// The hedge on the size or the multiple at `at`. One that's on anything else isn't tested.
-fn hedge_of(said: Phrase, at: Int) -> Hedge fails Unclear {
-  if said.word(at - 1) == "under"
-      or said.word(at - 1) == "than" and said.word(at - 2) is "less" | "fewer" {
-    unclear(no_upper_bound)
-  }
-
-  (beside, _) = said.hedge_before(at)
-  if beside != :plain { return beside }
-
-  // A hedge can come before the verb, as in "almost cut in half", or last, as in "20% at least".
-  var verb = at
-  while is_one_of(said.word(verb - 1), "by in cut {movements}") { verb -= 1 }
-  for place in [verb, said.typed.size] {
-    (hedge, start) = said.hedge_before(place)
-    if hedge != :plain and said.word(start) is not "over" | "about" | "around" { return hedge }
-  }
-
-  :plain
 }

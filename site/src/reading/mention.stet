@@ -26,7 +26,7 @@ fn role_of(lead: Str) -> Role {
 pub fn take_figure(edit said: Phrase, quantity: Quantity?, at: Int, end: Int, sheet: Sheet) -> Int?
     fails Unclear {
   is_negative = said.word(at - 1) == "minus"
-  (hedged, start) = bound_before(said, if is_negative { at - 1 } else { at })
+  (hedged, start) = said.bound_before(if is_negative { at - 1 } else { at })
   lead_at = try lead_of(said, start)
   if said.word(start - 1) is "a" | "an" or is_before_a_change(said, end) { return none }
 
@@ -46,10 +46,10 @@ pub fn take_figure(edit said: Phrase, quantity: Quantity?, at: Int, end: Int, sh
     if role != :last and per is not none { unclear(no_rate_here) }
     if role == :last { bound = :hedged(:more_than) }
     from = lead_at
-  } else if bound == :hedged(:plain) and loose_hedge(said, lead_at) is some((hedge, before)) {
+  } else if bound == :hedged(:plain) and said.loose_hedge_before(lead_at) is some((hedge, before)) {
     (bound, from) = (:hedged(hedge), before)
   } else if bound == :hedged(:plain)
-      and loose_hedge(said, said.typed.size) is some((hedge, last))
+      and said.loose_hedge_before(said.typed.size) is some((hedge, last))
       and last == end {
     (bound, to) = (:hedged(hedge), said.typed.size)
   }
@@ -105,7 +105,7 @@ pub const no_such_form =
 pub fn need_no_unread_figure(said: Phrase, at: Int) fails Unclear {
   word = said.word(at)
   if not is_like_a_number(word) { return }
-  start = bound_before(said, at).1
+  start = said.bound_before(at).1
   lead = lead_of_size(said, start)
 
   // "5G", "1990s" and the "thousands" of a heading are figures only if the words before say so.
@@ -178,23 +178,6 @@ fn lead_of_size(said: Phrase, start: Int) -> Text {
   }
 
   ""
-}
-
-fn bound_before(said: Phrase, at: Int) -> (Bound, Int) {
-  if said.word(at - 1) == "under" { return (:under, at - 1) }
-  if said.word(at - 1) == "than" and said.word(at - 2) is "less" | "fewer" {
-    return (:under, at - 2)
-  }
-
-  (hedge, start) = said.hedge_before(at)
-  (:hedged(hedge), start)
-}
-
-// Away from a number, "over", "about" and "around" are more often other things.
-fn loose_hedge(said: Phrase, before: Int) -> (Hedge, Int)? {
-  (hedge, start) = said.hedge_before(before)
-  if hedge == :plain or said.word(start) is "over" | "about" | "around" { return none }
-  (hedge, start)
 }
 
 // Where the word is that makes a figure of the number at `start`, if there's one.

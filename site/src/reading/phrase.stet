@@ -1,7 +1,7 @@
 // A typed claim once it's been picked apart, and the questions that can be asked of its words.
 import ../rules/period { Period }
 import ../rules/sheet { Sheet }
-import ../rules/statement { Direction, Hedge, Quote }
+import ../rules/statement { Bound, Direction, Hedge, Quote }
 import ./size { Quantity }
 import ./terms { is_one_of }
 import ./unclear { Unclear, unclear }
@@ -102,6 +102,11 @@ pub fn Phrase.sizes(self) -> List<(Quantity, Int)> {
   })
 }
 
+// Those that have a number or a unit, as "71" and "half a point" do, and "a third" doesn't.
+pub fn Phrase.counted_sizes(self) -> List<(Quantity, Int)> {
+  @sizes().filter(((quantity, _)) => quantity.form is :bare | :with_unit)
+}
+
 // This is empty past either end.
 pub fn Phrase.word(self, at: Int) -> Str { @typed.get(at) else "" }
 
@@ -129,6 +134,23 @@ pub fn Phrase.hedge_before(self, at: Int) -> (Hedge, Int) {
   if @word(at - 2) == "more" and @word(at - 1) == "than" { return (:more_than, at - 2) }
   hedge = Hedge.all.first_where(hedge => is_one_of(@word(at - 1), terms.hedge(hedge)))
   (hedge else return (:plain, at), at - 1)
+}
+
+// The same, but it may also be "under", "less than" or "fewer than".
+pub fn Phrase.bound_before(self, at: Int) -> (Bound, Int) {
+  if @word(at - 1) == "under" { return (:under, at - 1) }
+  if @word(at - 1) == "than" and @word(at - 2) is "less" | "fewer" { return (:under, at - 2) }
+
+  (hedge, start) = @hedge_before(at)
+  (:hedged(hedge), start)
+}
+
+// A hedge that isn't beside its number. There "over", "about" and "around" are more often other
+// things.
+pub fn Phrase.loose_hedge_before(self, at: Int) -> (Hedge, Int)? {
+  (hedge, start) = @hedge_before(at)
+  if hedge == :plain or @word(start) is "over" | "about" | "around" { return none }
+  (hedge, start)
 }
 
 // The word before this one and its hedge, as "by" is in "by nearly half".
