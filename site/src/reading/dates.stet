@@ -122,6 +122,16 @@ pub fn ask_for_date(cadence: Cadence) -> never fails Unclear {
   unclear("Write dates as the table does, such as “{cadence.label(2020 * cadence.per_year)}”.")
 }
 
+// Refuses "since the pandemic". "Since records began" needs no date.
+pub fn need_a_date_after_since(said: Phrase) fails Unclear {
+  if said.has_any("since")
+      and said.from is none
+      and said.length is none
+      and not said.has_any("records") {
+    unclear("Say since when, with a date that's written as the table's are.")
+  }
+}
+
 fn has_digit(word: Str) -> Bool { word.bytes.any(byte => byte.is_digit()) }
 
 const time_leads = "in for within after during last past"

@@ -8,6 +8,7 @@ import ../rules/statement {
   Basis, Check, Direction, Hedge, Interval, Lead, Length, Multiple, Quote, Stated, Statement,
 }
 import ../words/sentence
+import ./dates
 import ./mention
 import ./own_wording
 import ./parse
@@ -62,39 +63,19 @@ pub fn read(text: Str, sheet: Sheet) -> Heard fails Unclear {
 
   said = parse.phrase_of(text, sheet)
   untested.refuse(said, sheet)
-  if said.has_any("slowest slower faster")
-      or said.has_any("second third fourth fifth 2nd 3rd") and said.has_any("{extremes} fastest")
-      or untested.has_a_later_place(said) {
-    unclear("Only first and last places can be checked.")
-  }
-
-  if said.has_any("since")
-      and said.from is none
-      and said.length is none
-      and not said.has_any("records") {
-    unclear("Say since when, with a date that's written as the table's are.")
-  }
-
+  dates.need_a_date_after_since(said)
   years.need_one_for_each_end(said, sheet)
   check = check_of(said, sheet) catch problem {
     years.need_no_likely_figure(said, sheet)
     fail problem
   }
 
-  if is_per_person(said) and check is not :rank(_, _, _) { unclear(mention.no_rate_here) }
-
-  if not said.counted_sizes().is_empty() and check is not :change(_, _, _) {
-    unclear(mention.no_such_form)
-  }
-
+  untested.refuse_leftovers(said, check)
   statement = quotes.attach(check, said, sheet)
   years.need_all_used(said, check, sheet)
   named = unchecked.words(said, check, sheet)
   sizing.need_known_unit(said, named, sheet)
-  if said.from is none and said.to is none and said.length is none {
-    need_one_verdict(statement, sheet)
-  }
-
+  untested.refuse_two_verdicts(statement, said, sheet)
   Heard { statement, unchecked: named }
 }
 
@@ -121,27 +102,19 @@ fn check_of(said: Phrase, sheet: Sheet) -> Check fails Unclear {
   claim if succeeds and result is :change(_, _, none) { said.counted_sizes().is_empty() }
 
   movement = direction_of(said, rising, falling)
-  if said.mentions.any(figure => figure.role is :line(_)) {
-    return crossing_of(said, movement, sheet)
-  }
+  if said.mentions.any(figure => figure.role is :line(_)) { return crossing_of(said, sheet) }
 
   if said.has_any(terms.fastest) {
     return :fastest(interval_of(said, sheet), lead_of(said, movement else :up))
   }
 
   if multiple_of(said, sheet) is some((multiple, at)) {
-    if said.words.any(word => is_one_of(word, terms.leading) and not said.describes_table(word)) {
-      unclear(untested.two_claims)
-    }
-
+    untested.refuse_beside_a_multiple(said)
     return :multiple(interval_of(said, sheet), sizing.hedge_of(said, at), multiple)
   }
 
   if direction_of(said, high, low) is some(end) {
-    if said.has_any(terms.change_nouns) or movement is not none and said.has_any("most least") {
-      unclear(untested.compare_changes)
-    }
-
+    untested.refuse_beside_an_extreme(said)
     return record_or_rank(said, lead_of(said, end), sheet)
   }
 
@@ -180,15 +153,12 @@ fn level_of(said: Phrase, sheet: Sheet) -> Check fails Unclear {
   :level(one_period(said, sheet), only.quote)
 }
 
-fn crossing_of(said: Phrase, movement: Direction?, sheet: Sheet) -> Check fails Unclear {
+fn crossing_of(said: Phrase, sheet: Sheet) -> Check fails Unclear {
   need_dates(sheet)
   [line] =
     said.mentions.filter(figure => figure.role is :line(_))[..] else unclear(untested.two_claims)
   direction: Direction = if line.role == :line(:up) { :up } else { :down }
-  keywords = "{extremes} {terms.fastest} {terms.streak} {terms.multiples} record times twice"
-  if movement == direction.opposite() or not said.sizes().is_empty() or said.has_any(keywords) {
-    unclear(untested.two_claims)
-  }
+  untested.refuse_beside_a_line(said, direction)
 
   // "By 2022" would allow any year until then.
   if said.is_by_then {
@@ -246,74 +216,25 @@ fn record_or_rank(said: Phrase, lead: Lead, sheet: Sheet) -> Check fails Unclear
     or said.has_any(terms.record)
     or said.reaches_an_end()
     or sheet.series.size == 1
-  has_a_change = said.words.any(terms.may_be_a_change)
   if not is_record {
-    if has_a_change { unclear(untested.two_claims) }
+    untested.refuse_beside_a_ranking(said)
     return :rank(at, basis_of(said, sheet), lead)
   }
 
   need_dates(sheet)
   periods = length else return :record(at, :ever, lead)
-
-  // In "highest in 2024, up on 2022", the earlier date is the rise's, and doesn't make a record.
-  is_dated_by_a_change = has_a_change and not says_how_far_back(said)
-  if is_dated_by_a_change and sheet.series.size > 1 { unclear(untested.two_claims) }
-
-  is_cut_short = at - periods >= sheet.extent().first
-  if is_for_all_time(said) or is_cut_short and (is_beside_a_change(said) or is_dated_by_a_change) {
-    unclear(
-      "A record is tested against everything earlier. Leave out how far back, or say just that, as in “highest in five years”."
-    )
-  }
-
+  untested.refuse_beside_a_bounded_record(said, at - periods, sheet)
   reach = Length.of(periods) else unclear(
     "A high or a low has to cover from 2 to {period.max_periods.with_commas()} {sheet.cadence.noun}s."
   )
   :record(at, :last(reach), lead)
 }
 
-// Whether the date that it looks back to goes with the high or the low, as in "highest since 2022",
-// "a five-year high" and "rose from 2019 to its highest". "Top since 2022" is still a ranking.
-fn says_how_far_back(said: Phrase) -> Bool {
-  // The date of these is checked as any record's is.
-  if said.has_any("record") or said.reaches_an_end() { return true }
-  end = said.typed.find_where(word => is_one_of(word, extremes)) else return false
-  date = said.parts.last_where(part => part.meaning is :length(_))
-    else said.parts.last_where(part => part.meaning is :from(_))
-    else return false
-  is_own = said.word(end - 1) is "its" | "their"
-  if not is_own and said.word(end) is "top" | "tops" | "leads" | "bottom" { return false }
-  if date.start > end {
-    return not said.typed[end..date.start].any(terms.may_be_a_change)
-  }
-
-  date.meaning is :length(_) and date.end == end and not said.pauses.has(end)
-    or is_own and said.word(end - 2) == "to"
-}
-
-// "A record high" is, and "a five-year record" isn't.
-fn is_for_all_time(said: Phrase) -> Bool {
-  is_bounded =
-    said.parts.any(part => part.meaning is :length(_) and said.word(part.end) == "record")
-  said.has_any("records ever never-been")
-    or said.has_pair("all", "time")
-    or said.has_any("record") and not is_bounded
-}
-
-// In "a new high, up on 2020", the date is where the rise starts, and not where the record does.
-fn is_beside_a_change(said: Phrase) -> Bool {
-  said.reaches_an_end()
-    and said.has_any("{movements} from")
-    and not said.has_pair("year quarter month decade", "high low")
-}
-
 fn basis_of(said: Phrase, sheet: Sheet) -> Basis {
   if not sheet.has_totals(said.series) { return :unsaid }
-  if is_per_person(said) or said.has_any("rate") { return :per_person }
+  if said.has_any("per rate") { return :per_person }
   if said.has_any(terms.in_total) { :in_total } else { :unsaid }
 }
-
-fn is_per_person(said: Phrase) -> Bool { said.has_any("per") }
 
 // With no dates of its own, a claim covers the period that the reporter gave.
 fn interval_of(said: Phrase, sheet: Sheet) -> Interval fails Unclear {
@@ -326,25 +247,6 @@ fn interval_of(said: Phrase, sheet: Sheet) -> Interval fails Unclear {
   }
 
   unclear("A change needs an earlier {sheet.cadence.noun} and a later one.")
-}
-
-// With no date, "falls to 2.6%" usually means the last step, but may mean the whole period.
-fn need_one_verdict(whole: Statement, sheet: Sheet) fails Unclear {
-  :change(span, direction, stated) = whole.check else return
-  if whole.first is none and whole.last is none { return }
-  step = Statement {
-    ..whole,
-    check: :change(Interval { from: span.to - 1, to: span.to }, direction, stated),
-  }
-
-  match (judge(whole, sheet), judge(step, sheet)) {
-    (:confirmed, :confirmed)
-      | (:rejected(_), :rejected(_))
-      | (:unconfirmed(_, _), :unconfirmed(_, _)) => {}
-    else => unclear(
-      "With no date, that could mean the whole period or its last {sheet.cadence.noun}, and they get different verdicts. Say “{sentence.write(whole, sheet)}” or “{sentence.write(step, sheet)}”."
-    )
-  }
 }
 
 fn need_dates(sheet: Sheet) fails Unclear {

@@ -1,8 +1,12 @@
 // Refuses the kinds of claim that the page doesn't test, and that have the keywords of one it does.
+// A number, a date or a name that can't be read is refused by the file that tries to read it.
+import ../rules/judge { judge }
 import ../rules/sheet { Sheet }
-import ../rules/statement { Multiple }
+import ../rules/statement { Check, Direction, Interval, Multiple, Statement }
+import ../words/sentence
 import ./dates { is_time_noun }
 import ./growth
+import ./mention
 import ./phrase { Phrase }
 import ./size
 import ./terms { change_nouns, extremes, is_one_of, movements, possible_change_nouns }
@@ -10,8 +14,10 @@ import ./unclear { Unclear, unclear }
 
 pub const two_claims = "That's two claims. Add them one at a time."
 
-pub const compare_changes = "To compare changes, say “grew fastest” or “fell fastest”."
+const compare_changes = "To compare changes, say “grew fastest” or “fell fastest”."
 
+// These are refused whatever kind of claim they'd be taken for. The first that applies gives the
+// reason.
 pub fn refuse(said: Phrase, sheet: Sheet) fails Unclear {
   noun = sheet.cadence.noun
   if is_denied(said) { unclear("Say what did happen, and not what didn't.") }
@@ -56,6 +62,82 @@ pub fn refuse(said: Phrase, sheet: Sheet) fails Unclear {
   if is_peak(said, sheet) {
     unclear(
       "A peak or a trough can't be checked. Say “hit a record high” or “hit a record low”, which looks only at earlier {noun}s."
+    )
+  }
+
+  if has_a_later_place(said) { unclear("Only first and last places can be checked.") }
+}
+
+// The `refuse_beside_` functions are called once the claim's kind is known, since their words would
+// be harmless in another kind.
+
+// As in "has the most after doubling".
+pub fn refuse_beside_a_multiple(said: Phrase) fails Unclear {
+  if said.words.any(word => is_one_of(word, terms.leading) and not said.describes_table(word)) {
+    unclear(two_claims)
+  }
+}
+
+// As in "passed 800, up 9%" and "fell and passed 700".
+pub fn refuse_beside_a_line(said: Phrase, direction: Direction) fails Unclear {
+  keywords = "{extremes} {terms.fastest} {terms.streak} {terms.multiples} record times twice"
+  if said.has_any(terms.movement(direction.opposite()))
+      or not said.sizes().is_empty()
+      or said.has_any(keywords) {
+    unclear(two_claims)
+  }
+}
+
+// As in "the highest growth" and "rose most".
+pub fn refuse_beside_an_extreme(said: Phrase) fails Unclear {
+  if said.has_any(change_nouns) or said.has_any(movements) and said.has_any("most least") {
+    unclear(compare_changes)
+  }
+}
+
+// As in "has the most after a surge".
+pub fn refuse_beside_a_ranking(said: Phrase) fails Unclear {
+  if said.words.any(terms.may_be_a_change) { unclear(two_claims) }
+}
+
+// The record would look back only to the periods after `since`, though that may be a rise's date.
+pub fn refuse_beside_a_bounded_record(said: Phrase, since: Int, sheet: Sheet) fails Unclear {
+  // "Highest in 2024, up on 2022" is a ranking with a rise, if there are rivals.
+  is_dated_by_a_change = said.words.any(terms.may_be_a_change) and not says_how_far_back(said)
+  if is_dated_by_a_change and sheet.series.size > 1 { unclear(two_claims) }
+
+  is_cut_short = since >= sheet.extent().first
+  if is_for_all_time(said) or is_cut_short and (is_beside_a_change(said) or is_dated_by_a_change) {
+    unclear(
+      "A record is tested against everything earlier. Leave out how far back, or say just that, as in “highest in five years”."
+    )
+  }
+}
+
+// A rate or a size that the check has no place for would go untested.
+pub fn refuse_leftovers(said: Phrase, check: Check) fails Unclear {
+  if said.has_any("per") and check is not :rank(_, _, _) { unclear(mention.no_rate_here) }
+  if not said.counted_sizes().is_empty() and check is not :change(_, _, _) {
+    unclear(mention.no_such_form)
+  }
+}
+
+// With no date, "falls to 2.6%" usually means the last step, but may mean the whole period.
+pub fn refuse_two_verdicts(whole: Statement, said: Phrase, sheet: Sheet) fails Unclear {
+  if said.from is not none or said.to is not none or said.length is not none { return }
+  :change(span, direction, stated) = whole.check else return
+  if whole.first is none and whole.last is none { return }
+  step = Statement {
+    ..whole,
+    check: :change(Interval { from: span.to - 1, to: span.to }, direction, stated),
+  }
+
+  match (judge(whole, sheet), judge(step, sheet)) {
+    (:confirmed, :confirmed)
+      | (:rejected(_), :rejected(_))
+      | (:unconfirmed(_, _), :unconfirmed(_, _)) => {}
+    else => unclear(
+      "With no date, that could mean the whole period or its last {sheet.cadence.noun}, and they get different verdicts. Say “{sentence.write(whole, sheet)}” or “{sentence.write(step, sheet)}”."
     )
   }
 }
@@ -232,7 +314,14 @@ fn described_by(said: Phrase, at: Int) -> [Text] {
 }
 
 // "Sixth highest", "21st joint lowest" or "tenth for most", but not "up a tenth to a high".
-pub fn has_a_later_place(said: Phrase) -> Bool {
+fn has_a_later_place(said: Phrase) -> Bool {
+  if said.has_any("slowest slower faster") { return true }
+
+  // The commonest places count anywhere in the claim, as in "highest, in second place".
+  if said.has_any("second third fourth fifth 2nd 3rd") and said.has_any("{extremes} fastest") {
+    return true
+  }
+
   for end, word in said.typed {
     if not is_one_of(word, "{extremes} {terms.fastest}") { continue }
     beside =
@@ -273,4 +362,39 @@ fn is_peak(said: Phrase, sheet: Sheet) -> Bool {
   is_own = said.has_pair("its their", extremes) or said.has_pair(extremes, "point")
   if sheet.series.size > 1 { return is_own }
   (is_own or said.has_any("highest lowest")) and said.to is some(to) and to < sheet.stated.last
+}
+
+// Whether the date that it looks back to goes with the high or the low, as in "highest since 2022",
+// "a five-year high" and "rose from 2019 to its highest". "Top since 2022" is still a ranking.
+fn says_how_far_back(said: Phrase) -> Bool {
+  // The date of these is checked as any record's is.
+  if said.has_any("record") or said.reaches_an_end() { return true }
+  end = said.typed.find_where(word => is_one_of(word, extremes)) else return false
+  date = said.parts.last_where(part => part.meaning is :length(_))
+    else said.parts.last_where(part => part.meaning is :from(_))
+    else return false
+  is_own = said.word(end - 1) is "its" | "their"
+  if not is_own and said.word(end) is "top" | "tops" | "leads" | "bottom" { return false }
+  if date.start > end {
+    return not said.typed[end..date.start].any(terms.may_be_a_change)
+  }
+
+  date.meaning is :length(_) and date.end == end and not said.pauses.has(end)
+    or is_own and said.word(end - 2) == "to"
+}
+
+// "A record high" is, and "a five-year record" isn't.
+fn is_for_all_time(said: Phrase) -> Bool {
+  is_bounded =
+    said.parts.any(part => part.meaning is :length(_) and said.word(part.end) == "record")
+  said.has_any("records ever never-been")
+    or said.has_pair("all", "time")
+    or said.has_any("record") and not is_bounded
+}
+
+// In "a new high, up on 2020", the date is where the rise starts, and not where the record does.
+fn is_beside_a_change(said: Phrase) -> Bool {
+  said.reaches_an_end()
+    and said.has_any("{movements} from")
+    and not said.has_pair("year quarter month decade", "high low")
 }
