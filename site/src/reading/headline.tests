@@ -1,9 +1,9 @@
+import ../rules/amount { Amount }
 import ../rules/helpers { between, sheet_of }
 import ../rules/sheet { Units }
-import ../rules/statement { Hedge, Scale }
+import ../rules/statement { Basis, Check, Hedge, Lead, Multiple, Scale, Stated }
 import ../words/sentence
 import ./samples
-import ../rules/amount { Amount }
 
 const cities = "Year,York,New York,Total | 2010,1,2,3 | 2024,4,5,9"
 

@@ -95,7 +95,7 @@ pub fn refuse_beside_an_extreme(said: Phrase) fails Unclear {
   }
 }
 
-// As in "has the most after a surge".
+// As in "was highest after a surge".
 pub fn refuse_beside_a_ranking(said: Phrase) fails Unclear {
   if said.words.any(terms.may_be_a_change) { unclear(two_claims) }
 }
