@@ -77,13 +77,13 @@ fn take_rate(edit said: Phrase, end: Int, sheet: Sheet) -> People? fails Unclear
   }
 
   if said.pauses.has(at) { return none }
-  rate = try heading.rate_of(said.typed[at + 1..])
+  rate = try heading.rate_after_per(said.typed[at + 1..])
   after = at + 1 + rate.used
   names_people = rate.noun == :people
   names_nothing = said.word(after) == ""
     or said.pauses.has(after)
     or is_one_of(said.word(after), terms.after_a_noun)
-  is_own = heading.rate(sheet.units, said.series) is some(own)
+  is_own = heading.rate_of_series(sheet.units, said.series) is some(own)
     and own.count == rate.count
     and ((own.noun != :other) == names_people or not names_people and names_nothing)
   said.cut_out(at, after)

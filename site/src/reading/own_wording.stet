@@ -109,7 +109,7 @@ fn quotes_of(numbers: [Number], words: [Text]) -> List<Quote> {
   var rates: List<People?> = [none]
   for at, word in words {
     if word == "per" {
-      rates.push(People.of(heading.rate_of(words[at + 1..])?.count else continue))
+      rates.push(People.of(heading.rate_after_per(words[at + 1..])?.count else continue))
     }
   }
 

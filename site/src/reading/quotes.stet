@@ -47,7 +47,7 @@ pub fn attach(check: Check, said: Phrase, sheet: Sheet) -> Statement fails Uncle
       and (figure.lead == "at" or said.parts.any(part => part.meaning == :people))
     if may_be_a_rate
         and figure.quote.per is none
-        and heading.rate(sheet.units, said.series) is none {
+        and heading.rate_of_series(sheet.units, said.series) is none {
       unclear("Put the rate beside the figure, as in “at 4.1 per 1,000 people”.")
     }
 

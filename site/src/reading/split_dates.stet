@@ -24,7 +24,7 @@ pub fn is_heading(text: Str) -> Bool { text.lower_ascii() is "quarter" | "qtr" |
 
 // The other words of a name that has a quarter or a month in it, but for any in brackets.
 fn beside_its_part(name: Str, corner: Str) -> Text? {
-  words = heading.bare_words(name.cut('(').0.cut('[').0)
+  words = heading.letter_and_digit_runs(name.cut('(').0.cut('[').0)
   number = words.filter_map(number_of).first() else 0
   is_part = words.any(word => month_named(word) is not none)
     or 1 <= number <= 4 and words.any(word => is_one_of(word, "q qtr quarter"))

@@ -68,7 +68,7 @@ fn for_check(name: Text, check: Check, sheet: Sheet) -> Evidence {
       // The table is of totals, so only its own name can say that a rival is a rate.
       others = rivals(sheet, name).map(rival => Entry {
         figure: latest(sheet, rival, at),
-        base: if heading.says_rate(rival) { none } else { read(sheet, :population(rival)) },
+        base: if heading.is_called_a_rate(rival) { none } else { read(sheet, :population(rival)) },
       })
 
       Evidence { units, subject: per_person(sheet, name, at), others }

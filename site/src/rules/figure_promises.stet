@@ -117,7 +117,7 @@ pub proof fn a_rate_is_judged_as_quoted(
   require quote.per == people
 
   spec column = Column { name, counted_in: heading.magnitude(sheet.units, name) }
-  spec own_rate = heading.rate(sheet.units, name)
+  spec own_rate = heading.rate_of_series(sheet.units, name)
   spec known = as_a_rate(sheet, column, at, quote.number, people, own_rate)
   spec statement = Statement { series: name, check: :level(at, quote) }
   claim if judge(statement, sheet) returns verdict {

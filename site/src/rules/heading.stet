@@ -1,4 +1,5 @@
-// What a table's units and headings say about its figures.
+// What a table's units and headings say about its figures: first what they're counted in, and then
+// whether they're already a rate. The ways of splitting a heading into words come last.
 import ./amount
 import ./sheet { Units }
 import ./statement { Magnitude }
@@ -27,8 +28,12 @@ pub fn magnitudes(units: Units) -> Magnitudes {
   claim terminates
 
   Magnitudes {
-    of_all: if units.kind == :percentage { :ones } else { mention(units.label, is_label: true)?.0 },
-    usual: mention(units.measure)?.0 else :ones,
+    of_all: if units.kind == :percentage {
+      :ones
+    } else {
+      find_magnitude(units.label, is_label: true)?.magnitude
+    },
+    usual: find_magnitude(units.measure)?.magnitude else :ones,
   }
 }
 
@@ -36,17 +41,58 @@ pub fn Magnitudes.of(self, series: Str) -> Magnitude {
   claim never panics
   claim terminates
 
-  @of_all else mention(series)?.0 else @usual
+  @of_all else find_magnitude(series)?.magnitude else @usual
 }
 
 // The units of a round number, which are "£" for "£m", and "cars" for "thousands of cars".
 pub fn without_magnitude(label: Str) -> Text {
-  (_, at) = mention(label, is_label: true) else return label
-  var words = words_of(label)
+  at = find_magnitude(label, is_label: true)?.at else return label
+  var words = words_and_brackets(label)
   words[at] = words[at].trim_suffix(without_symbol(words[at])).trim_suffix("'").trim_suffix("’")
   if words.get(at - 1) == "in" { words[at - 1] = "" }
   if words.get(at + 1) == "of" { words[at + 1] = "" }
   words.filter(word => word is not "" | "(" | ")").join(" ")
+}
+
+// `at` is its place among the text's `words_and_brackets`.
+data MagnitudeWord { magnitude: Magnitude, at: Size }
+
+// The first word that says what the figures are counted in. It isn't one in "per million", "over £1
+// million", "Vitamin K" or "Thousand Oaks".
+fn find_magnitude(text: Str, is_label: Bool = false) -> MagnitudeWord? {
+  // This is asked of every name in a ranking, and few have such a word at all.
+  if letter_and_digit_runs(text).all(word => counted_in(word) is none) { return none }
+  words = words_and_brackets(text)
+  for at, word in words {
+    bare = without_symbol(word)
+    lower = bare.lower_ascii()
+    before = (words.get(at - 1) else "").lower_ascii()
+    is_counted = before is "per" | "a" | "one" or before.bytes.last() is some('0'..='9')
+    is_set_apart = is_label or bare != word or words[..at].has("(")
+    is_in_a_name = lower.size <= 3
+      or not lower.ends_with("s") and words.get(at + 1)?.bytes.first() is some('A'..='Z')
+    if counted_in(lower) is some(magnitude)
+        and not is_counted
+        and (is_set_apart or not is_in_a_name) {
+      return MagnitudeWord { magnitude, at }
+    }
+  }
+
+  none
+}
+
+fn counted_in(word: Str) -> Magnitude? {
+  if word is "000" | "000s" { :thousand } else { magnitude_named(word) }
+}
+
+// Takes the currency off "£m", and the apostrophe off "'000".
+fn without_symbol(word: Str) -> Str {
+  var rest = word
+  for symbol in ["$", "£", "€", "¥", "₹", "'", "’"] {
+    rest = rest.cut_last_text(symbol).1 else rest
+  }
+
+  rest
 }
 
 // "Per 1,000 births" has a `count` of 1000. `used` counts the words after "per", but not a noun
@@ -55,56 +101,28 @@ pub data Rate { count: Int, noun: Noun, used: Int }
 
 pub type Noun = people | unsaid | other
 
-// The rate that the table's own figures already are, as in "thefts per 100,000 people".
-pub fn rate(units: Units, series: Str) -> Rate? {
+// The rate that a series' figures already are, as in "thefts per 100,000 people".
+pub fn rate_of_series(units: Units, series: Str) -> Rate? {
   claim never panics
   claim terminates
 
-  rate_said(units.label) else rate_said(series) else rate_said(units.measure)
+  rate_in_text(units.label) else rate_in_text(series) else rate_in_text(units.measure)
 }
 
-// Whether this text says that the figures are a rate, even if it doesn't say for how many.
-pub fn says_rate(text: Str) -> Bool {
-  claim never panics
-  claim terminates
-
-  if rate_said(text) is not none { return true }
-  lower = text.lower_ascii()
-
-  // This is asked of every name in a ranking, and few have either.
-  if not lower.contains("rate") and not lower.contains("per") { return false }
-  words = bare_words(text).filter(word => not is_a_count(word))
-  any at, word in words {
-    word is "rate" | "rates"
-      or word == "per"
-        and (people_words(words[at + 1..]) > 0 or is_one_person(words.get(at + 1) else ""))
-  }
-}
-
-// Without these, "per ten thousand people" is "per people".
-fn is_a_count(word: Str) -> Bool {
-  word is "every" | "one" | "five" | "ten" | "fifty" | "hundred"
-    or word.parse_digits(10) is not none
-    or magnitude_named(word) is not none
-}
-
-fn rate_said(text: Str) -> Rate? {
+// The first rate that it spells out.
+fn rate_in_text(text: Str) -> Rate? {
   lower = text.lower_ascii()
   if not lower.contains("per") { return none }
-  words = words_of(lower)
+  words = words_and_brackets(lower)
   for at, word in words {
-    if word == "per" and rate_of(words[at + 1..]) is some(found) { return found }
+    if word == "per" and rate_after_per(words[at + 1..]) is some(found) { return found }
   }
 
   none
 }
 
-fn is_one_person(word: Str) -> Bool {
-  word is "person" | "head" | "capita" | "resident" | "inhabitant"
-}
-
 // Reads what follows "per", such as "head", "100,000 people", "100k" or "million".
-pub fn rate_of(words: [Text]) -> Rate? {
+pub fn rate_after_per(words: [Text]) -> Rate? {
   first = try words.first()
   if is_one_person(first) {
     return Rate { count: 1, noun: :people, used: 1 + people_words(words[1..]) }
@@ -140,8 +158,38 @@ fn people_words(words: [Text]) -> Int {
   }
 }
 
-// Its runs of letters and of digits, in lower case. A dash, a symbol or a mark only parts them.
-pub fn bare_words(text: Str) -> List<Text> {
+fn is_one_person(word: Str) -> Bool {
+  word is "person" | "head" | "capita" | "resident" | "inhabitant"
+}
+
+// Whether this text says that the figures are a rate of any kind. "Theft rate" does, though it
+// gives no Rate, since it doesn't say for how many.
+pub fn is_called_a_rate(text: Str) -> Bool {
+  claim never panics
+  claim terminates
+
+  if rate_in_text(text) is not none { return true }
+  lower = text.lower_ascii()
+
+  // This is asked of every name in a ranking, and few have either.
+  if not lower.contains("rate") and not lower.contains("per") { return false }
+  words = letter_and_digit_runs(text).filter(word => not is_a_count(word))
+  any at, word in words {
+    word is "rate" | "rates"
+      or word == "per"
+        and (people_words(words[at + 1..]) > 0 or is_one_person(words.get(at + 1) else ""))
+  }
+}
+
+// Without these, "per ten thousand people" is "per people".
+fn is_a_count(word: Str) -> Bool {
+  word is "every" | "one" | "five" | "ten" | "fifty" | "hundred"
+    or word.parse_digits(10) is not none
+    or magnitude_named(word) is not none
+}
+
+// For noticing a word however it's set off. "Sales (£1.5M)" is "sales", "1", "5" and "m".
+pub fn letter_and_digit_runs(text: Str) -> List<Text> {
   var words = List<Text>(), word = "", was_digit = false
   for byte in "{text.lower_ascii()} ".bytes {
     is_kept = byte is '0'..='9' | 'a'..='z'
@@ -156,49 +204,11 @@ pub fn bare_words(text: Str) -> List<Text> {
   words
 }
 
-// A bracket is a word by itself.
-fn words_of(text: Str) -> List<Text> {
+// For reading words as they're written. "Sales (£1.5M)" is "Sales", "(", "£1.5M" and ")".
+fn words_and_brackets(text: Str) -> List<Text> {
   var spaced = Text(text)
   for mark in [", ", ";", ":"] { spaced = spaced.replace(mark, " ") }
   for mark in ["(", "["] { spaced = spaced.replace(mark, " ( ") }
   for mark in [")", "]"] { spaced = spaced.replace(mark, " ) ") }
   spaced.words().map(word => Text(word))
-}
-
-// The first word that says what the figures are counted in, and where it is. It isn't one in "per
-// million", "over £1 million", "Vitamin K" or "Thousand Oaks".
-fn mention(text: Str, is_label: Bool = false) -> (Magnitude, Size)? {
-  // This is asked of every name in a ranking, and few have such a word at all.
-  if bare_words(text).all(word => counted_in(word) is none) { return none }
-  words = words_of(text)
-  for at, word in words {
-    bare = without_symbol(word)
-    lower = bare.lower_ascii()
-    before = (words.get(at - 1) else "").lower_ascii()
-    is_counted = before is "per" | "a" | "one" or before.bytes.last() is some('0'..='9')
-    is_set_apart = is_label or bare != word or words[..at].has("(")
-    is_in_a_name = lower.size <= 3
-      or not lower.ends_with("s") and words.get(at + 1)?.bytes.first() is some('A'..='Z')
-    if counted_in(lower) is some(magnitude)
-        and not is_counted
-        and (is_set_apart or not is_in_a_name) {
-      return (magnitude, at)
-    }
-  }
-
-  none
-}
-
-fn counted_in(word: Str) -> Magnitude? {
-  if word is "000" | "000s" { :thousand } else { magnitude_named(word) }
-}
-
-// Takes the currency off "£m", and the apostrophe off "'000".
-fn without_symbol(word: Str) -> Str {
-  var rest = word
-  for symbol in ["$", "£", "€", "¥", "₹", "'", "’"] {
-    rest = rest.cut_last_text(symbol).1 else rest
-  }
-
-  rest
 }

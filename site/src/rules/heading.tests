@@ -43,7 +43,7 @@ test "no units make it panic" (before: Text, after: Text) {
 }
 
 fn rate_in(label: Str) -> (Int, Bool)? {
-  found = try rate(Units { label }, "York")
+  found = try rate_of_series(Units { label }, "York")
   (found.count, found.noun != :other)
 }
 
@@ -58,7 +58,7 @@ test rate_in {
   "per cent"                  => none
 }
 
-test says_rate {
+test is_called_a_rate {
   "Thefts per 100,000 people"             => true
   "Thefts (per 100k)"                     => true
   "Thefts per year per 1,000"             => true

@@ -160,7 +160,7 @@ pub spec fn depends_on(statement: Statement, sheet: Sheet, spot: Spot) -> Bool {
 
 // A population means nothing to figures that were pasted as a rate.
 pub spec fn plays_no_part(spot: Spot, sheet: Sheet) -> Bool {
-  spot is :population(_) and heading.says_rate(sheet.pasted_units.measure)
+  spot is :population(_) and heading.is_called_a_rate(sheet.pasted_units.measure)
 }
 
 // The evidence leaves out none of those numbers, so it changes whenever one of them does.

@@ -9,8 +9,9 @@ import ./verdict { Verdict, doubt, reject }
 pub fn decide(entry: Entry, quote: Quote, units: Units) -> Verdict {
   name = entry.figure.spot.series()
   if quote.per is some(people) and entry.base is none {
-    is_own_rate =
-      heading.rate(units, name) is some(own) and own.noun != :other and own.count == people
+    is_own_rate = heading.rate_of_series(units, name) is some(own)
+      and own.noun != :other
+      and own.count == people
     if not is_own_rate { return :unconfirmed(:not_totals, []) }
   }
 

@@ -90,10 +90,10 @@ spec fn leads(sheet: Sheet, name: Text, measure: Measure, lead: Lead) -> Bool {
 // measured or the heading that they were pasted under.
 pub spec fn are_totals(sheet: Sheet, name: Text) -> Bool {
   sheet.units.kind == :total
-    and not heading.says_rate(sheet.units.label)
-    and not heading.says_rate(name)
-    and not heading.says_rate(sheet.units.measure)
-    and not heading.says_rate(sheet.pasted_units.measure)
+    and not heading.is_called_a_rate(sheet.units.label)
+    and not heading.is_called_a_rate(name)
+    and not heading.is_called_a_rate(sheet.units.measure)
+    and not heading.is_called_a_rate(sheet.pasted_units.measure)
 }
 
 // No claim of any kind has a population to divide any other figures by.

@@ -152,7 +152,7 @@ pub fn Sheet.extent(self) -> Span { @covered.union(@stated) }
 pub fn Sheet.has_totals(self, name: Str) -> Bool {
   @units.kind == :total
     and not [@units.label[..], name, @units.measure[..], @pasted_units.measure[..]].any(
-      heading.says_rate
+      heading.is_called_a_rate
     )
 }
 
