@@ -385,7 +385,6 @@ fn guess_units(table: Upright, is_percentages: Bool) -> Units {
   }
 
   figures = table.dated_rows().flat_map(row => row[1..].list())
-  currency =
-    ["$", "£", "€", "¥", "₹"].first_where(symbol => figures.any(figure => figure.contains(symbol)))
+  currency = amount.currencies.first_where(symbol => figures.any(figure => figure.contains(symbol)))
   Units { measure: table.measure, label: currency else "" }
 }

@@ -11,6 +11,11 @@ pub const one = 10_000
 // The limit lets two amounts be multiplied in an i128, which is how ratios are compared.
 pub type Amount = Decimal(4) where -100_000_000_000_000 < it < 100_000_000_000_000
 
+const currency_signs: List<Char> = ['$', '£', '€', '¥', '₹']
+
+// If a paste has several, the first of these that it has becomes its units.
+pub const currencies: List<Text> = currency_signs.map(sign => "{sign}")
+
 // Whether one and a half is written 1.5 or 1,5. The other mark then separates the thousands.
 pub table Mark | decimal: Ascii | thousands: Ascii {
   point        | '.'            | ','
@@ -62,7 +67,7 @@ fn without_symbols(text: Str) -> (Bool, Text) {
 }
 
 fn without_currency(text: Str) -> Str {
-  unicode.trim_where(text, char => char is ' ' | '$' | '£' | '€' | '¥' | '₹')
+  unicode.trim_where(text, char => char == ' ' or currency_signs.has(char))
 }
 
 fn read_whole(text: Str, mark: Mark) -> Int? {

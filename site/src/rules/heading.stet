@@ -85,12 +85,12 @@ fn counted_in(word: Str) -> Magnitude? {
   if word is "000" | "000s" { :thousand } else { magnitude_named(word) }
 }
 
+const symbols: List<Text> = amount.currencies + ["'", "’"]
+
 // Takes the currency off "£m", and the apostrophe off "'000".
 fn without_symbol(word: Str) -> Str {
   var rest = word
-  for symbol in ["$", "£", "€", "¥", "₹", "'", "’"] {
-    rest = rest.cut_last_text(symbol).1 else rest
-  }
+  for symbol in symbols { rest = rest.cut_last_text(symbol).1 else rest }
 
   rest
 }

@@ -2,7 +2,7 @@
 import ./change
 import ./contest
 import ./evidence { Entry, Evidence, Quoted, gather }
-import ./heading { magnitudes }
+import ./heading { Magnitudes }
 import ./quoting
 import ./sheet { Sheet, Units }
 import ./statement { Basis, Check, Lead, Statement }
@@ -33,10 +33,8 @@ pub fn weigh(check: Check, evidence: Evidence) -> Verdict {
     :change(_, direction, size) => change.decide(evidence.subject, direction, size, evidence.units)
     :multiple(_, hedge, multiple) => change.decide_multiple(evidence.subject, hedge, multiple)
     :streak(_, direction) => change.decide_streak(evidence.others + [evidence.subject], direction)
-    :record(_, _, lead) =>
-      contest.decide(evidence.subject, evidence.others, lead, magnitudes(evidence.units))
-    :fastest(_, lead) => weigh_fastest(evidence, lead)
-    :rank(_, basis, lead) => weigh_rank(evidence, basis, lead)
+    :record(_, _, lead) | :fastest(_, lead) | :rank(_, _, lead) =>
+      weigh_contest(check, evidence, lead)
     :level(_, quote) => quoting.decide(evidence.subject, quote, evidence.units)
     :crossing(at, direction, line) => quoting.decide_crossing(
       evidence.others + [evidence.subject],
@@ -48,27 +46,31 @@ pub fn weigh(check: Check, evidence: Evidence) -> Verdict {
   }
 }
 
-// To shrink more slowly than the rest isn't to grow fastest.
-fn weigh_fastest(evidence: Evidence, lead: Lead) -> Verdict {
-  if change.moved(evidence.subject, lead.direction) is some(distance) and distance <= 0 {
-    return reject(:wrong_direction, evidence.subject)
+fn weigh_contest(check: Check, evidence: Evidence, lead: Lead) -> Verdict {
+  (subject, rivals) = (evidence.subject, evidence.others)
+
+  // To shrink more slowly than the rest isn't to grow fastest.
+  if check is :fastest(_, _)
+      and change.moved(subject, lead.direction) is some(distance)
+      and distance <= 0 {
+    return reject(:wrong_direction, subject)
   }
 
-  contest.decide(evidence.subject, evidence.others, lead, magnitudes(evidence.units))
+  magnitudes = heading.magnitudes(evidence.units)
+  match check {
+    :rank(_, :per_person, _) => weigh_per_person(subject, rivals, lead, magnitudes)
+    :rank(_, _, _) if subject.base is not none => weigh_both_ways(subject, rivals, lead, magnitudes)
+    else => contest.decide(subject, rivals, lead, magnitudes)
+  }
 }
 
-fn weigh_rank(evidence: Evidence, basis: Basis, lead: Lead) -> Verdict {
-  if basis == :per_person { return weigh_per_person(evidence, lead) }
-  if evidence.subject.base is none {
-    return contest.decide(evidence.subject, evidence.others, lead, magnitudes(evidence.units))
-  }
-
-  totals = evidence.others.map(entry => entry.without_base())
-  in_total =
-    contest.decide(evidence.subject.without_base(), totals, lead, magnitudes(evidence.units))
+// It has to lead in total, and then per person.
+fn weigh_both_ways(subject: Entry, rivals: [Entry], lead: Lead, magnitudes: Magnitudes) -> Verdict {
+  totals = rivals.map(entry => entry.without_base())
+  in_total = contest.decide(subject.without_base(), totals, lead, magnitudes)
   if in_total != :confirmed { return in_total }
 
-  match weigh_per_person(evidence, lead) {
+  match weigh_per_person(subject, rivals, lead, magnitudes) {
     :rejected(objection) if objection.fault == :beaten =>
       reject(:reversed_per_person, objection.subject, others: objection.others)
     per_person => per_person
@@ -77,14 +79,19 @@ fn weigh_rank(evidence: Evidence, basis: Basis, lead: Lead) -> Verdict {
 
 // Figures that are already a rate have no base. A rival that's one leaves the ranking in doubt,
 // unless it's beaten anyway.
-fn weigh_per_person(evidence: Evidence, lead: Lead) -> Verdict {
-  if evidence.subject.base is none { return :unconfirmed(:not_totals, []) }
-  if evidence.others.all(entry => entry.base is not none) {
-    return contest.decide(evidence.subject, evidence.others, lead, magnitudes(evidence.units))
+fn weigh_per_person(
+  subject: Entry,
+  rivals: [Entry],
+  lead: Lead,
+  magnitudes: Magnitudes,
+) -> Verdict {
+  if subject.base is none { return :unconfirmed(:not_totals, []) }
+  if rivals.all(entry => entry.base is not none) {
+    return contest.decide(subject, rivals, lead, magnitudes)
   }
 
-  divided = evidence.others.filter(entry => entry.base is not none)
-  verdict = contest.decide(evidence.subject, divided, lead, magnitudes(evidence.units))
+  divided = rivals.filter(entry => entry.base is not none)
+  verdict = contest.decide(subject, divided, lead, magnitudes)
   if verdict is :rejected(objection) and objection.fault == :beaten { return verdict }
-  :unconfirmed(:not_totals, evidence.others.filter(entry => entry.base is none))
+  :unconfirmed(:not_totals, rivals.filter(entry => entry.base is none))
 }

@@ -157,7 +157,7 @@ pub fn points(size: Str) -> Text {
   if size == "1" { "1 percentage point" } else { "{size} percentage points" }
 }
 
-pub fn is_currency(label: Str) -> Bool { label is "$" | "£" | "€" | "¥" | "₹" }
+pub fn is_currency(label: Str) -> Bool { amount.currencies.has(label) }
 
 pub fn with_symbol(number: Str, units: Units) -> Text {
   if units.kind == :percentage { return "{number}%" }
