@@ -243,37 +243,68 @@ pub fn Sheet.inherit(edit self, earlier: Sheet) {
   }
 }
 
-// What the reporter typed stands, unless the paste now has another heading or another symbol. What
-// an earlier paste gave stands only for the same series.
-fn Sheet.inherit_units(edit self, earlier: Sheet) {
-  (given, before, last) = (@units, earlier.pasted_units, earlier.units)
-  if given.is_other_than(before) { return }
+// A choice among the three fields of Units.
+data Fields { measure: Bool, label: Bool, kind: Bool }
 
-  is_same_table = Set.of(@series.keys()) == Set.of(earlier.series.keys())
-    and (earlier.is_measure_typed() or not given.is_other_than(last))
-  if not last.measure.is_empty() and (is_same_table or earlier.is_measure_typed()) {
-    (@units.measure, @typed_measure) = (last.measure, earlier.is_measure_typed())
+// What the reporter filled in is kept, and what an earlier paste gave is kept only for the same
+// table. Another heading overrides both, and another symbol does so for the label and the kind.
+fn Sheet.inherit_units(edit self, earlier: Sheet) {
+  if @has_another_measure(earlier.pasted_units.measure) { return }
+
+  kept = if @is_same_table(earlier) {
+    Fields { measure: true, label: true, kind: true }
+  } else {
+    earlier.filled_in()
   }
 
-  is_same_symbol = given.label == before.label or last.label.contains(given.label)
-  if not is_same_symbol or earlier.has_pasted_percent() and not is_same_table { return }
-  @units.kind = last.kind
-  if is_same_table or earlier.is_label_typed() {
-    (@units.label, @typed_label) = (last.label, earlier.is_label_typed())
+  if kept.measure and not earlier.units.measure.is_empty() {
+    (@units.measure, @typed_measure) = (earlier.units.measure, earlier.is_measure_typed())
+  }
+
+  if @has_another_symbol(earlier) { return }
+  if kept.label {
+    (@units.label, @typed_label) = (earlier.units.label, earlier.is_label_typed())
+  }
+
+  if kept.kind {
+    @units.kind = earlier.units.kind
+
+    // Only `pasted_units` can show that a kind wasn't the reporter's choice. So a "%" that's
+    // carried over has to count as this paste's, or the next paste would keep it for any series.
     if earlier.has_pasted_percent() { @pasted_units.set_label("%") }
   }
 }
 
-// Whether both say what's measured, and it's something else.
-fn Units.is_other_than(self, other: Units) -> Bool {
-  not @measure.is_empty()
-    and not other.measure.is_empty()
-    and not @measure.equals_no_case_ascii(other.measure)
+// The fields that are the reporter's own. The kind is, unless a paste's "%" set it with the label.
+fn Sheet.filled_in(self) -> Fields {
+  Fields {
+    measure: @is_measure_typed(),
+    label: @is_label_typed() and not @has_pasted_percent(),
+    kind: not @has_pasted_percent(),
+  }
 }
 
-// Whether it's percentages by a paste's mark, and not by anything that the reporter filled in.
+// Whether its units are still just the percentages that a paste's mark made them.
 fn Sheet.has_pasted_percent(self) -> Bool {
   @pasted_units.kind == :percentage and @units.kind == :percentage and @units.label == "%"
+}
+
+// It has the same series, and no heading but the one that a paste gave them, however long ago.
+fn Sheet.is_same_table(self, earlier: Sheet) -> Bool {
+  Set.of(@series.keys()) == Set.of(earlier.series.keys())
+    and (earlier.is_measure_typed() or not @has_another_measure(earlier.units.measure))
+}
+
+// A blank on either side doesn't count.
+fn Sheet.has_another_measure(self, measure: Str) -> Bool {
+  not @units.measure.is_empty()
+    and not measure.is_empty()
+    and not @units.measure.equals_no_case_ascii(measure)
+}
+
+// It has a "%" or a currency that's neither the last paste's nor in the label, as "£" is in "£m".
+fn Sheet.has_another_symbol(self, earlier: Sheet) -> Bool {
+  @units.label != earlier.pasted_units.label and not earlier.units.label.contains(@units.label)
 }
 
 // The periods in which a series has no number.
