@@ -5,6 +5,7 @@ import ./evidence { Entry }
 import ./heading
 import ./sheet { Units }
 import ./statement { Direction, Hedge, Multiple, Scale, Stated }
+import ./tolerance
 import ./verdict { Fault, Verdict, doubt, reject }
 
 // How far a figure moved in a direction, in an Amount's units. It's negative if it went the other
@@ -58,13 +59,13 @@ fn fault_of_percentages(entry: Entry, direction: Direction, stated: Stated, unit
 
 fn is_size(entry: Entry, direction: Direction, stated: Stated, units: Units) -> Bool? {
   (top, bottom) = try real_size(entry, direction, stated, units)
-  fits(top, bottom, stated)
+  tolerance.of_size(stated).fits(top, bottom)
 }
 
 // Whether the size holds only by rounding, and the real change is over a tenth of it away.
 pub fn is_stretched(entry: Entry, direction: Direction, stated: Stated, units: Units) -> Bool {
   (top, bottom) = real_size(entry, direction, stated, units) else return false
-  fits_loosely(top, bottom, stated)
+  tolerance.of_size(stated).fits_loosely(top, bottom)
 }
 
 // The change on a size's scale and in its magnitude, as top / bottom. It's none for a percentage of
@@ -79,26 +80,4 @@ fn real_size(entry: Entry, direction: Direction, stated: Stated, units: Units) -
 
   start = (try (try entry.base).amount).units
   if start > 0 { (distance * 100 * one, start) } else { none }
-}
-
-pub fn fits_loosely(top: i128, bottom: Int, stated: Stated) -> Bool {
-  target = i128(stated.amount.units) * bottom
-  stated.hedge is :plain | :about
-    and fits(top, bottom, stated)
-    and 10 * (top - target).abs() > target
-}
-
-// Whether top / bottom, in an Amount's units, can fairly be called this size. A plain one has to
-// be right to its last decimal place, and "about" and "nearly" allow a tenth of it.
-pub fn fits(top: i128, bottom: Int, stated: Stated) -> Bool {
-  target = i128(stated.amount.units) * bottom
-  last_place = i128(amount.last_place(stated.amount, stated.min_decimals)) * bottom
-  rounds_to_it = -last_place <= 2 * (top - target) < last_place
-  match stated.hedge {
-    :plain => rounds_to_it
-    :about => rounds_to_it or 9 * target <= 10 * top <= 11 * target
-    :nearly => 9 * target <= 10 * top and top < target
-    :at_least => top >= target
-    :more_than => top > target
-  }
 }

@@ -10,6 +10,7 @@ import ./quoting
 import ./ranking_promises { are_totals }
 import ./sheet { Sheet }
 import ./statement { Check, Direction, Magnitude, Number, Quote, Statement }
+import ./tolerance
 import ./verdict { Verdict }
 
 spec fn alone(sheet: Sheet, name: Text, at: Period, quote: Quote) -> Verdict {
@@ -165,7 +166,7 @@ pub proof fn a_ranked_rate_is_the_quoted_one(
 
 proof fn to_fit_is_fair(top: i128, bottom: i128, quote: Quote) {
   require bottom > 0
-  claim if quoting.fits(top, bottom, quote) returns fits {
+  claim if tolerance.of_figure(quote).fits(top, bottom) returns fits {
     fits == is_fair(Real { top, bottom }, quote)
   }
 }

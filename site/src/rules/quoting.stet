@@ -4,6 +4,7 @@ import ./evidence { Entry }
 import ./heading
 import ./sheet { Units }
 import ./statement { Direction, Number, Quote }
+import ./tolerance
 import ./verdict { Verdict, doubt, reject }
 
 pub fn decide(entry: Entry, quote: Quote, units: Units) -> Verdict {
@@ -16,7 +17,11 @@ pub fn decide(entry: Entry, quote: Quote, units: Units) -> Verdict {
   }
 
   (top, bottom) = real_figure(entry, quote, units) else return doubt([entry])
-  if fits(top, bottom, quote) { :confirmed } else { reject(:wrong_figure, entry) }
+  if tolerance.of_figure(quote).fits(top, bottom) {
+    :confirmed
+  } else {
+    reject(:wrong_figure, entry)
+  }
 }
 
 // The figure for `at` has to be beyond the line, and the one before it mustn't be. Either is enough
@@ -48,16 +53,14 @@ fn is_on_wrong_side(
   }
 
   (top, bottom) = real_figure(entry, beyond, units) else return false
-  fits(top, bottom, beyond) != (entry.figure.spot is :figure(_, period) and period == at)
+  tolerance.of_figure(beyond).fits(top, bottom)
+    != (entry.figure.spot is :figure(_, period) and period == at)
 }
 
 // Whether the figure holds only by rounding, and the real one is over a tenth of it away.
 pub fn is_stretched(entry: Entry, quote: Quote, units: Units) -> Bool {
   (top, bottom) = real_figure(entry, quote, units) else return false
-  target = i128(quote.number.amount.units) * bottom
-  quote.bound is :hedged(:plain | :about)
-    and fits(top, bottom, quote)
-    and 10 * (top - target).abs() > target.abs()
+  tolerance.of_figure(quote).fits_loosely(top, bottom)
 }
 
 // The table's figure in the quote's own terms, as top / bottom of an Amount's units. A number
@@ -73,21 +76,4 @@ pub fn real_figure(entry: Entry, quote: Quote, units: Units) -> (i128, i128)? {
   }
 
   if magnitude == :ones { (figure, 1) } else { (in_full, magnitude.times) }
-}
-
-// The hedges are a size's. A half rounds away from zero, as it does when the page writes a number.
-pub fn fits(top: i128, bottom: i128, quote: Quote) -> Bool {
-  Number { amount: said, min_decimals, .. } = quote.number
-  target = i128(said.units) * bottom
-  last_place = i128(amount.last_place(said, min_decimals)) * bottom
-  outward = if top < 0 { target - top } else { top - target }
-  rounds_to_it = -last_place <= 2 * outward < last_place
-  match quote.bound {
-    :hedged(:plain) => rounds_to_it
-    :hedged(:about) => rounds_to_it or 9 * target <= 10 * top <= 11 * target
-    :hedged(:nearly) => 9 * target <= 10 * top and top < target
-    :hedged(:at_least) => top >= target
-    :hedged(:more_than) => top > target
-    :under => top < target
-  }
 }

@@ -8,6 +8,7 @@ import ../rules/heading { Magnitudes }
 import ../rules/quoting
 import ../rules/sheet { Sheet, Spot, Units }
 import ../rules/statement { Check, Magnitude, Quote, Stated }
+import ../rules/tolerance
 
 // How one claim's figures are written.
 pub data Style {
@@ -71,10 +72,10 @@ fn Style.hides_a_miss(self, entry: Entry, size: Stated?) -> Bool {
   growth = contest.ratio(entry) else return false
   shown = amount.read(@percent(entry) else "") else return false
   exact = (i128(growth.top) - growth.bottom).abs() * 100 * one
+  allowed = tolerance.of_size(stated)
   stated.scale == :percent
-    and (change.fits(exact, growth.bottom, stated) != change.fits(shown.units, 1, stated)
-      or change.fits_loosely(exact, growth.bottom, stated)
-        != change.fits_loosely(shown.units, 1, stated))
+    and (allowed.fits(exact, growth.bottom) != allowed.fits(shown.units, 1)
+      or allowed.fits_loosely(exact, growth.bottom) != allowed.fits_loosely(shown.units, 1))
 }
 
 // And "4.1, which isn't 4.10".
@@ -83,10 +84,10 @@ fn Style.hides_a_rate(self, entry: Entry, rate: Quote?) -> Bool {
   if entry.base is none { return false }
   (top, bottom) = quoting.real_figure(entry, quote, @units) else return false
   shown = amount.read(@result(entry)) else return false
-  number = quote.number
+  (number, allowed) = (quote.number, tolerance.of_figure(quote))
   number.magnitude == :ones
       and @ratio_decimals < max(amount.decimals(number.amount), number.min_decimals)
-    or quoting.fits(top, bottom, quote) != quoting.fits(shown.units, number.magnitude.times, quote)
+    or allowed.fits(top, bottom) != allowed.fits(shown.units, number.magnitude.times)
 }
 
 pub fn Style.figure(self, figure: Amount?) -> Text {
