@@ -6,7 +6,7 @@ import ../rules/evidence { gather, growth, start_of }
 import ../rules/heading
 import ../rules/judge
 import ../rules/sheet { Sheet }
-import ../rules/statement { Statement }
+import ../rules/statement { Check, Statement }
 import ../words/figures { Style }
 import ../words/sentence
 
@@ -37,7 +37,7 @@ fn Frame.x(self, period: Int) -> F64 { (F64(period - @first) + 0.5) * @band() }
 fn Frame.y(self, units: Int) -> F64 { 100.0 * F64(@high - units) / F64(@high - @low) }
 
 pub fn plot(statement: Statement, sheet: Sheet) -> Plot {
-  (first, last) = periods_of(statement, sheet)
+  (first, last) = periods_to_draw(statement.check, sheet)
   values = List.filled_by(
     last - first + 1,
     offset => sheet.amount(:figure(statement.series, first + offset)),
@@ -65,16 +65,14 @@ pub fn plot(statement: Statement, sheet: Sheet) -> Plot {
 }
 
 // The stated period, and any more that the claim reaches.
-fn periods_of(statement: Statement, sheet: Sheet) -> (Int, Int) {
-  (from, to): (Int, Int) = match statement.check {
-    :change(span, _, _) | :multiple(span, _, _) | :streak(span, _) | :fastest(span, _) =>
-      (span.from, span.to)
-    :record(at, reach, _) => (start_of(reach, at, sheet), at)
-    :crossing(at, _, _) => (at - 1, at)
-    :rank(at, _, _) | :level(at, _) => (at, at)
+fn periods_to_draw(check: Check, sheet: Sheet) -> (Int, Int) {
+  from = if check is :record(at, reach, _) {
+    start_of(reach, at, sheet)
+  } else {
+    check.start() else check.end()
   }
 
-  (min(from, sheet.stated.first), max(to, sheet.stated.last))
+  (min(from, sheet.stated.first), max(check.end(), sheet.stated.last))
 }
 
 // Where each unbroken stretch of values, or of missing ones, begins, and where the next does.

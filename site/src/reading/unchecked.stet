@@ -75,7 +75,7 @@ fn shared(lead: Lead) -> Str {
 }
 
 pub fn is_tested(meaning: Meaning, check: Check, sheet: Sheet) -> Bool {
-  (from, to) = periods_of(check)
+  (from, to) = (looks_back_to(check), check.end())
   match meaning {
     :from(period) => period == from or check is :record(_, _, _) and period - 1 == from
     :to(period) => period == to
@@ -92,12 +92,12 @@ pub fn is_tested(meaning: Meaning, check: Check, sheet: Sheet) -> Bool {
   }
 }
 
-// Where a check looks back to, if it says, and the period that it's about.
-fn periods_of(check: Check) -> (Int?, Int) {
+// The earlier date that a claim of this kind can give. A line crossed has none, though it's tested
+// against the period before.
+fn looks_back_to(check: Check) -> Int? {
   match check {
-    :change(span, _, _) | :multiple(span, _, _) | :streak(span, _) | :fastest(span, _) =>
-      (span.from, span.to)
-    :record(at, :last(length), _) => (at - length, at)
-    :record(at, :ever, _) | :rank(at, _, _) | :level(at, _) | :crossing(at, _, _) => (none, at)
+    :record(at, :last(length), _) => at - length
+    :crossing(_, _, _) => none
+    else => check.start()
   }
 }
