@@ -121,25 +121,14 @@ pub proof fn a_rate_is_judged_as_quoted(
   spec own_rate = heading.rate_of_series(sheet.units, name)
   spec known = as_a_rate(sheet, column, at, quote.number, people, own_rate)
   spec statement = Statement { series: name, check: :level(at, quote) }
-  claim if judge(statement, sheet) returns verdict {
-    (verdict == :confirmed) == (known is some(real) and is_fair(real, quote))
-      and (verdict is :unconfirmed(_, _)) == (known is none)
-  }
+  spec verdict = judge(statement, sheet)
+  claim (verdict == :confirmed) == (known is some(real) and is_fair(real, quote))
+  claim (verdict is :unconfirmed(_, _)) == (known is none)
 
-  if judge(statement, sheet) returns verdict {
-    prove gather(statement, sheet) returns _
-    prove sheet.has_totals(name) returns _
-    spec entry = gather(statement, sheet).subject
-    prove entry.figure.spot.series() == name
-    prove (entry.base is not none) == are_totals(sheet, name)
-    prove if own_rate is not none { entry.base is none }
-    prove verdict == quoting.decide(entry, quote, sheet.units)
-    prove if verdict is not :unconfirmed(_, _) { known is not none }
-    if known is some(real)
-        and quoting.real_figure(entry, quote, sheet.units) is some((top, bottom)) {
-      prove top == real.top and bottom == real.bottom
-      to_fit_is_fair(top, bottom, quote)
-    }
+  spec entry = gather(statement, sheet).subject
+  if known is some(real) and quoting.real_figure(entry, quote, sheet.units) is some((top, bottom)) {
+    prove top == real.top and bottom == real.bottom
+    to_fit_is_fair(top, bottom, quote)
   }
 }
 

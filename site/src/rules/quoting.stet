@@ -8,6 +8,8 @@ import ./tolerance
 import ./verdict { Verdict, doubt, reject }
 
 pub fn decide(entry: Entry, quote: Quote, units: Units) -> Verdict {
+  claim never panics
+
   name = entry.figure.spot.series()
   if quote.per is some(people) and entry.base is none {
     is_own_rate = heading.rate_of_series(units, name) is some(own)
