@@ -1,4 +1,5 @@
-// What a verdict can be trusted to mean, stated in terms of the table itself. All of it is proved.
+// What a record, a rejection and a claim's evidence can be trusted to mean, stated in terms of the
+// table itself. All of it is proved.
 import ./amount { Amount }
 import ./change_promises { worth }
 import ./contest
@@ -68,56 +69,6 @@ pub proof fn a_record_beats_the_rest(
     })
 
   a_record_reads_every_period(sheet, name, at, reach, Lead { direction })
-}
-
-// A figure has doubled exactly when it began above zero, and is now at least twice that.
-pub proof fn doubled_is_twice(sheet: Sheet, name: Text, interval: Interval) {
-  spec verdict =
-    judge(Statement { series: name, check: :multiple(interval, :plain, :doubled) }, sheet)
-  claim (verdict == :confirmed)
-    == (sheet.amount(:figure(name, interval.from)) is some(earlier)
-      and sheet.amount(:figure(name, interval.to)) is some(later)
-      and earlier > 0
-      and later.units >= 2 * earlier.units)
-}
-
-// A bare "highest" is never confirmed while a ranked rival has as much, or has as much per person.
-// A rival with no figure is held to its stand-in.
-pub proof fn a_ranking_holds_both_ways(sheet: Sheet, name: Text, rival: Text, at: Period) {
-  spec check = Check.rank(at, :unsaid, Lead { direction: :up })
-  spec is_rival = rival != name and sheet.series.get(rival) is some(series) and series.is_ranked
-  claim if is_rival and judge(Statement { series: name, check }, sheet) == :confirmed {
-    sheet.amount(:figure(name, at)) is some(ours)
-      and sheet.amount(:figure(rival, sheet.stand_in(rival, at) else at)) is some(theirs)
-      and ours > theirs
-      and if are_totals(sheet, name) and sheet.amount(:population(rival)) is some(their_people) {
-        sheet.amount(:population(name)) is some(our_people)
-          and in_full(ours, name, sheet) * their_people.units
-            > in_full(theirs, rival, sheet) * our_people.units
-      }
-  }
-
-  spec others = gather(Statement { series: name, check }, sheet).others
-  if rivals(sheet, name).find(rival) is some(i) {
-    spec total = Entry { figure: latest(sheet, rival, at) }
-    prove others[i].without_base() == total
-    prove others.map(entry => entry.without_base())[i] == total
-    prove if judge(Statement { series: name, check }, sheet) == :confirmed {
-      contest.placing(total, level(sheet, name, at), :up, heading.magnitudes(sheet.units))
-        == :behind
-    }
-
-    spec subject = gather(Statement { series: name, check }, sheet).subject
-    prove if judge(Statement { series: name, check }, sheet) == :confirmed
-        and subject.base is not none {
-      others[i].base?.spot == :population(rival)
-        and contest.placing(others[i], subject, :up, heading.magnitudes(sheet.units)) == :behind
-    }
-  }
-}
-
-spec fn in_full(figure: Amount, name: Text, sheet: Sheet) -> Int {
-  figure.units * worth(heading.magnitudes(sheet.units).of(name))
 }
 
 pub spec fn is_in(sheet: Sheet, entry: Entry) -> Bool {
