@@ -1,7 +1,7 @@
 import ../rules/helpers { sheet_of }
 import ../rules/judge { judge }
-import ../words/sentence
 import ./headline { Heard }
+import ./hearing { heard, reply_in }
 import ./samples { drawn, prices, thefts }
 
 // A table of that cadence whose stated period is somewhere in and round its own.
@@ -12,7 +12,7 @@ fn stated_within(cadence: Cadence, start: u8, length: u8) -> Sheet {
   Sheet { ..sheet_of(table), stated: Span { first: from, last: from + Int(length) % 30 } }
 }
 
-fn reading(frame: Str, date: Str, sheet: Sheet) -> Heard? {
+fn filled_with(frame: Str, date: Str, sheet: Sheet) -> Heard? {
   headline.read(frame.replace("#", date), sheet) catch _ { none }
 }
 
@@ -35,9 +35,9 @@ test "a month with no year is read as the latest in the stated period" (
     latest = sheet.stated.periods()
       .map(period => sheet.cadence.label(period))
       .last_where(label => label.starts_with(name.first_bytes(3)))
-    expected = if latest is some(date) { reading(frame, date, sheet) } else { none }
-    expect reading(frame, name, sheet) == expected
-    expect reading(frame, name.first_bytes(3), sheet) == expected
+    expected = if latest is some(date) { filled_with(frame, date, sheet) } else { none }
+    expect filled_with(frame, name, sheet) == expected
+    expect filled_with(frame, name.first_bytes(3), sheet) == expected
   }
 }
 
@@ -50,20 +50,13 @@ test "this year, quarter or month is read as the period's last date" (
   sheet = stated_within(cadence, start, length)
   frame = frames[Int(pick) % frames.size]
   for unit in ["year", "quarter", "month"] {
-    expect reading(frame, "this {unit}", sheet)
+    expect filled_with(frame, "this {unit}", sheet)
       == if unit == cadence.noun {
-        reading(frame, cadence.label(sheet.stated.last), sheet)
+        filled_with(frame, cadence.label(sheet.stated.last), sheet)
       } else {
         none
       }
   }
-}
-
-// How a claim is read and the words that are named, or none if it's refused.
-fn heard(table: Str, text: Str) -> Text? {
-  sheet = sheet_of(table)
-  found = headline.read(text, sheet) catch _ { return none }
-  ([sentence.write(found.statement, sheet)] + found.unchecked).join(" | ")
 }
 
 const quarters = "Quarter,Sales | Q1 2023,1 | Q4 2024,2"
@@ -192,17 +185,13 @@ test "any change by a date starts with the stated period, unless it gives a star
     ("Rain # in {date}", at - 1, at),
   ] {
     between = "Rain # between {cadence.label(from)} and {cadence.label(to)}"
-    expect reading(text, change, sheet)?.statement == reading(between, change, sheet)?.statement
+    expect filled_with(text, change, sheet)?.statement
+      == filled_with(between, change, sheet)?.statement
   }
 }
 
 test "a change for each year by a date isn't read as the whole change" {
   expect heard(thefts, "York rose 60% annually by 2022") is none
-}
-
-// How a claim is read, or why it's refused.
-fn outcome(text: Str, sheet: Sheet) -> Text {
-  sentence.write(headline.read(text, sheet).statement, sheet) catch problem { problem.reason }
 }
 
 fn verdict_on(text: Str, sheet: Sheet) -> Text {
@@ -234,9 +223,9 @@ test "with no date, a change to a figure is refused just if its two readings get
     picks,
   )
   [whole, step] = [stated.first, stated.last - 1].map(
-    from => outcome("{text} between {cadence.label(from)} and {cadence.label(stated.last)}", sheet)
+    from => reply_in(sheet, "{text} between {cadence.label(from)} and {cadence.label(stated.last)}")
   )[..] else panic("there are two")
-  found = outcome(text, sheet)
+  found = reply_in(sheet, text)
   if verdict_on(whole, sheet) == verdict_on(step, sheet) {
     expect found == whole
   } else {
@@ -251,7 +240,7 @@ test "with no date, a change to a figure is refused just if its two readings get
     "rose 50%",
     "fell",
   ] {
-    expect outcome("York {other}", sheet)
+    expect reply_in(sheet, "York {other}")
       .ends_with("between {cadence.label(stated.first)} and {cadence.label(stated.last)}")
   }
 }

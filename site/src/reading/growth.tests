@@ -1,8 +1,8 @@
 import ../rules/helpers { sheet_of }
 import ../rules/sheet { Sheet }
-import ../rules/statement { Statement }
 import ../words/sentence
 import ./headline
+import ./hearing { heard, tested_in }
 import ./samples { drawn, two_countries }
 
 // The "#" stands for what the figures are called, in a heading or in what's measured.
@@ -21,11 +21,6 @@ fn called(noun: Str, naming: (Text, Text)) -> Sheet {
   sheet
 }
 
-// What's tested, whatever the series is called, or none if it's refused.
-fn reading(text: Str, sheet: Sheet) -> Statement? {
-  Statement { ..headline.read(text, sheet).statement, series: "" } catch _ { none }
-}
-
 const about_the_figures: List<Text> = [
   "[#|GDP #|the # rate] [was|hit|stood at|topped|passed|was under|was nearly] [1.1%|50%|-2|0.4]",
   "[#|GDP #|its #] [rose|fell|is up|is down|grew] [|to 1.1%|from 4.3% to 0.4%|0.7 points|by 175%]",
@@ -40,8 +35,8 @@ test "growth is read just as any other name for the figures would be" (picks: Li
   (sheet, twin) = (called("growth", naming), called("inflation", ("UK", "#")))
   for pattern in about_the_figures {
     text = drawn("{pattern} [|in 2024|in 2023|since 2022]", picks)
-    expect (text, reading("{naming.0}: {text}".replace("#", "growth"), sheet))
-      == (text, reading("UK: {text}".replace("#", "inflation"), twin))
+    expect (text, tested_in(sheet, "{naming.0}: {text}".replace("#", "growth")))
+      == (text, tested_in(twin, "UK: {text}".replace("#", "inflation")))
   }
 }
 
@@ -52,7 +47,7 @@ test "a claim that doesn't say growth gets no verdict from figures that are grow
   noun = each("", "output", "regrowth", "growing")
   for pattern in about_the_figures {
     text = "UK {drawn(pattern, picks).replace("#", noun)}"
-    expect (text, reading(text, sheet)) == (text, none)
+    expect (text, tested_in(sheet, text)) == (text, none)
   }
 }
 
@@ -62,13 +57,7 @@ test "the fastest growth is never tested as the fastest rise in it" (picks: List
     "{naming.0} [had the fastest #|has the joint quickest GDP #|# was fastest|was fastest for #|# is up, the fastest][| in 2024|, up on 2023| rising]",
     picks,
   )
-  expect reading(text.replace("#", "growth"), called("growth", naming)) is none
-}
-
-// How a claim is read, or why it's refused.
-fn heard(table: Str, text: Str) -> Text {
-  sheet = sheet_of(table)
-  sentence.write(headline.read(text, sheet).statement, sheet) catch problem { problem.reason }
+  expect tested_in(called("growth", naming), text.replace("#", "growth")) is none
 }
 
 const beside_prices = "Year,Pay growth,Prices | 2023,7%,6% | 2024,5%,7%"

@@ -3,33 +3,29 @@ import ../rules/helpers { between, sheet_of }
 import ../rules/sheet { Units }
 import ../rules/statement { Basis, Check, Hedge, Lead, Multiple, Scale, Stated }
 import ../words/sentence
+import ./hearing { read_as, reply_in }
 import ./samples
 
 const cities = "Year,York,New York,Total | 2010,1,2,3 | 2024,4,5,9"
 
-// How a claim is read back, or why it can't be.
-fn heard_in(table: Str, text: Str) -> Text {
-  sheet = sheet_of(table)
-  sentence.write(read(text, sheet).statement, sheet) catch problem { problem.reason }
-}
-
-fn heard(text: Str) -> Text { heard_in(cities, text) }
-
 test "changes" {
-  expect heard("Thefts in York have DOUBLED since 2019.") == "York doubled between 2019 and 2024"
-  expect heard("New York’s thefts almost trebled in a decade")
+  expect read_as(cities, "Thefts in York have DOUBLED since 2019.")
+    == "York doubled between 2019 and 2024"
+  expect read_as(cities, "New York’s thefts almost trebled in a decade")
     == "New York nearly tripled between 2014 and 2024"
-  expect heard("york fell by more than half, 2015-2020")
+  expect read_as(cities, "york fell by more than half, 2015-2020")
     == "York more than halved between 2015 and 2020"
-  expect heard("York up over 12.5 per cent in 2020")
+  expect read_as(cities, "York up over 12.5 per cent in 2020")
     == "York rose more than 12.5% between 2019 and 2020"
-  expect heard("York up 12% over five years") == "York rose 12% between 2019 and 2024"
-  expect heard("York down two points from 2012 to 2014")
+  expect read_as(cities, "York up 12% over five years") == "York rose 12% between 2019 and 2024"
+  expect read_as(cities, "York down two points from 2012 to 2014")
     == "York fell 2 percentage points between 2012 and 2014"
-  expect heard("York rose by at least 1.5 million")
+  expect read_as(cities, "York rose by at least 1.5 million")
     == "York rose by at least 1.5 million between 2010 and 2024"
-  expect heard("York rose by 2000 last year") == "York rose by 2,000 between 2023 and 2024"
-  expect heard("York rose by about a third") == "York rose roughly 33% between 2010 and 2024"
+  expect read_as(cities, "York rose by 2000 last year")
+    == "York rose by 2,000 between 2023 and 2024"
+  expect read_as(cities, "York rose by about a third")
+    == "York rose roughly 33% between 2010 and 2024"
 }
 
 test "a change on the year before" {
@@ -39,7 +35,7 @@ test "a change on the year before" {
     "York rose 9% in 2024 compared to 2023",
     "York up 9% since last year",
   )
-  expect heard(text) == "York rose 9% between 2023 and 2024"
+  expect read_as(cities, text) == "York rose 9% between 2023 and 2024"
 }
 
 test "streaks" {
@@ -48,7 +44,7 @@ test "streaks" {
     "York has risen every year since 2019",
     "York up 5 years in a row",
   )
-  expect heard(text) == "York rose every year between 2019 and 2024"
+  expect read_as(cities, text) == "York rose every year between 2019 and 2024"
 }
 
 test "records" {
@@ -58,39 +54,41 @@ test "records" {
     "York is highest since 2014",
     "York: most in a decade",
   )
-  expect heard(text) == "York hit a 10-year high in 2024"
-  expect heard(each("York at an all-time low in 2020", "York lowest on record in 2020"))
+  expect read_as(cities, text) == "York hit a 10-year high in 2024"
+  expect read_as(cities, each("York at an all-time low in 2020", "York lowest on record in 2020"))
     == "York hit a record low in 2020"
   ever = each(
     "York sees record numbers",
     "York has never been higher",
     "York highest since records began",
   )
-  expect heard(ever) == "York hit a record high in 2024"
-  expect heard("York matched its record high") == "York matched a record high in 2024"
+  expect read_as(cities, ever) == "York hit a record high in 2024"
+  expect read_as(cities, "York matched its record high") == "York matched a record high in 2024"
 }
 
 test "rankings" {
-  expect heard("York is the fastest-growing city") == "York grew fastest between 2010 and 2024"
-  expect heard("York fell joint fastest since 2020")
+  expect read_as(cities, "York is the fastest-growing city")
+    == "York grew fastest between 2010 and 2024"
+  expect read_as(cities, "York fell joint fastest since 2020")
     == "York fell joint fastest between 2020 and 2024"
-  expect heard("York had the most last year") == "York ranked highest in 2024"
-  expect heard("New York has the most") == "New York ranked highest in 2024"
-  expect heard("York had the most in total in 2019") == "York ranked highest in total in 2019"
-  expect heard(each("York has fewest per 1,000 people", "York has the lowest rate"))
+  expect read_as(cities, "York had the most last year") == "York ranked highest in 2024"
+  expect read_as(cities, "New York has the most") == "New York ranked highest in 2024"
+  expect read_as(cities, "York had the most in total in 2019")
+    == "York ranked highest in total in 2019"
+  expect read_as(cities, each("York has fewest per 1,000 people", "York has the lowest rate"))
     == "York ranked lowest per person in 2024"
 }
 
 test "figures" {
-  expect heard("York rose from 4 to 6") == "York rose from 4 to 6 between 2010 and 2024"
-  expect heard("York hit a record high of 90") == "York hit a record high of 90 in 2024"
+  expect read_as(cities, "York rose from 4 to 6") == "York rose from 4 to 6 between 2010 and 2024"
+  expect read_as(cities, "York hit a record high of 90") == "York hit a record high of 90 in 2024"
 }
 
 test "months are counted in months, and a lone series needn't be named" {
   table = "Month,Rain | Jan 2020,1 | Mar 2024,2"
-  expect heard_in(table, "highest in two years") == "Rain hit a 2-year high in Mar 2024"
-  expect heard_in(table, "doubled since June 2021") == "Rain doubled between Jun 2021 and Mar 2024"
-  expect heard_in(table, "doubled since 2021")
+  expect read_as(table, "highest in two years") == "Rain hit a 2-year high in Mar 2024"
+  expect read_as(table, "doubled since June 2021") == "Rain doubled between Jun 2021 and Mar 2024"
+  expect reply_in(sheet_of(table), "doubled since 2021")
     == "Write dates as the table does, such as “Jan 2020”."
 }
 
@@ -120,7 +118,8 @@ test "what can't be checked is refused, and isn't read as something that can" {
 test "no run of words panics" (picks: List<u8>) {
   words = "York doubled rose fell highest record over since in by per to 2019 2015-2020 9999 0 99999999999999 billion % years straight decade a".words()
     .list()
-  expect heard(picks.map(pick => words[Int(pick) % words.size]).join(" ")) != ""
+  expect reply_in(sheet_of(cities), picks.map(pick => words[Int(pick) % words.size]).join(" "))
+    != ""
 }
 
 test "no run of sizes and dates panics, and what's read from one reads back" (picks: List<u8>) {
@@ -174,7 +173,7 @@ test "every sentence that the page writes reads back as the same claim" (choices
 }
 
 test "a heading that ends in 's names its series" {
-  expect heard_in("Year,Men's,Women's | 2023,1,2 | 2024,3,4", "Men's rose")
+  expect read_as("Year,Men's,Women's | 2023,1,2 | 2024,3,4", "Men's rose")
     == "Men's rose between 2023 and 2024"
 }
 

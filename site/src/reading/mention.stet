@@ -3,7 +3,7 @@
 import ../rules/heading
 import ../rules/period { Cadence }
 import ../rules/sheet { Sheet }
-import ../rules/statement { Bound, Direction, Hedge, Number, People, Quote }
+import ../rules/statement { Number, People, Quote }
 import ./dates
 import ./phrase { Mention, Part, Phrase, Role }
 import ./size { Quantity }

@@ -6,7 +6,7 @@ import ./samples { drawn, jobless_dip, passengers, passengers_in_thousands, pric
 
 // How a claim is read, its verdict and the words that are named, or none if it's refused. Its
 // wording has to read back as the same claim.
-fn heard_in(sheet: Sheet, text: Str) -> Text? {
+fn judged_in(sheet: Sheet, text: Str) -> Text? {
   Heard { statement, unchecked } = headline.read(text, sheet) catch _ { return none }
   found = finding.find(statement, sheet)
   expect headline.read(found.sentence, sheet) == Heard { statement, unchecked: [] }
@@ -14,10 +14,10 @@ fn heard_in(sheet: Sheet, text: Str) -> Text? {
 }
 
 fn york(text: Str) -> Text? {
-  (try heard_in(sheet_of(two_towns), "York {text}")).trim_prefix("York ")
+  (try judged_in(sheet_of(two_towns), "York {text}")).trim_prefix("York ")
 }
 
-fn heard(table: Str, text: Str) -> Text? { heard_in(sheet_of(table), text) }
+fn judged(table: Str, text: Str) -> Text? { judged_in(sheet_of(table), text) }
 
 test york {
   "had 861"                       => "stood at 861 in 2024: Checks out"
@@ -134,7 +134,7 @@ test "a figure alone that fits no form is refused" {
   }
 }
 
-test heard {
+test judged {
   jobless_dip, "Unemployment rose 1.6 points to 6% in 2024"              => "Unemployment rose 1.6 percentage points to 6% between 2023 and 2024: Checks out"
   jobless_dip, "Unemployment rose to 6% in 2024"                         => "Unemployment rose to 6% between 2023 and 2024: Checks out"
   jobless_dip, "Unemployment hit 6%, the highest since 2020"             => "Unemployment hit a 4-year high of 6% in 2024: Checks out"
@@ -167,7 +167,7 @@ test "a figure can be followed by the table's own units" {
     ("% of the workforce", Kind.percentage, "6% of the workforce", "6%"),
   )
   table = Sheet { ..sheet_of("Year,Level | 2024,6"), units: Units { label, kind } }
-  expect heard_in(table, "It was {text}") == "Level stood at {worded} in 2024: Checks out"
+  expect judged_in(table, "It was {text}") == "Level stood at {worded} in 2024: Checks out"
 }
 
 test "a number that could be a figure is a size only if the words round it say so" {
@@ -302,18 +302,18 @@ test "where the table's own figures are that rate, it's their unit, in any claim
   sheet = Sheet { ..sheet_of(two_towns), units }
   rate = each("per 100,000 people", "per 100,000", "per 100k residents")
   for text in ["had 861", "rose since 2019 from 420 to 861", "passed 800", "has the most, at 861"] {
-    expect heard_in(sheet, "York {text} {rate}") == heard_in(sheet, "York {text}")
-    expect (heard_in(sheet, "York {text}") else "").ends_with("Checks out")
+    expect judged_in(sheet, "York {text} {rate}") == judged_in(sheet, "York {text}")
+    expect (judged_in(sheet, "York {text}") else "").ends_with("Checks out")
   }
 
-  expect (heard_in(sheet, "York had 4.1 per 1,000 people") else "").ends_with("Can't be checked")
+  expect (judged_in(sheet, "York had 4.1 per 1,000 people") else "").ends_with("Can't be checked")
 }
 
 test "a rate for something else is a unit too, but isn't one for people" {
   sheet = Sheet { ..sheet_of(two_towns), units: Units { label: "deaths per 1,000 births" } }
-  expect heard_in(sheet, "York had 861 per 1,000 {each("births", "in 2024")}")
+  expect judged_in(sheet, "York had 861 per 1,000 {each("births", "in 2024")}")
     == "York stood at 861 deaths per 1,000 births in 2024: Checks out"
-  expect (heard_in(sheet, "York had 861 per 1,000 people") else "").ends_with("Can't be checked")
+  expect (judged_in(sheet, "York had 861 per 1,000 people") else "").ends_with("Can't be checked")
 }
 
 test "a figure changes nothing about how the rest of a claim is read, wherever it's put" {
@@ -364,9 +364,9 @@ fn rest_of(text: Str, sheet: Sheet) -> Heard? {
 }
 
 test "an m is millions unless the table is in meters" {
-  expect heard("Year,Smart meters | 2024,6140000", "It hit 6.1m")
+  expect judged("Year,Smart meters | 2024,6140000", "It hit 6.1m")
     == "Smart meters stood at 6.1 million in 2024: Checks out"
-  expect heard("Year,Depth (metres) | 2024,6.14", "It hit 6.1m")
+  expect judged("Year,Depth (metres) | 2024,6.14", "It hit 6.1m")
     == "Depth (metres) stood at 6.1 in 2024: Checks out"
 }
 
@@ -377,14 +377,14 @@ test "nor is one after a verb that the page doesn't know" {
 
 test "a name with a digit, or a heading's thousands, isn't taken for an unread figure" {
   expect york("rose after 5G came") == "rose between 2019 and 2024: Checks out | after 5g came"
-  expect heard(passengers_in_thousands, "In thousands, passengers rose")
+  expect judged(passengers_in_thousands, "In thousands, passengers rose")
     == "Passengers (thousands) rose between 2022 and 2024: Checks out"
 }
 
 test "higher growth of 1.1% isn't a rise of 1.1%" {
-  expect heard("Year,Growth | 2023,0.4% | 2024,1.1%", "It had higher growth of 1.1% in 2024")
+  expect judged("Year,Growth | 2023,0.4% | 2024,1.1%", "It had higher growth of 1.1% in 2024")
     is none
-  expect heard("Year,Thefts | 2023,790 | 2024,861", "It saw increased thefts of 71") is none
+  expect judged("Year,Thefts | 2023,790 | 2024,861", "It saw increased thefts of 71") is none
 }
 
 test "a number that the figures are said to be of is never a size, however they're described" (

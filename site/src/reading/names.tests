@@ -1,7 +1,5 @@
 import ../rules/helpers { sheet_of }
-import ../rules/statement { Statement }
-import ../words/sentence
-import ./headline
+import ./hearing { reply_in, tested_in }
 import ./samples { drawn }
 
 test short_names {
@@ -23,16 +21,11 @@ fn under(headings: Str) -> Sheet {
   )
 }
 
-// How a claim is read and the words that are named, or why it's refused.
-fn heard_in(sheet: Sheet, text: Str) -> Text {
-  found = headline.read(text, sheet) catch problem { return problem.reason }
-  ([sentence.write(found.statement, sheet)] + found.unchecked).join(" | ")
-    .replace(" between 2023 and 2024", "")
+fn reply_under(headings: Str, text: Str) -> Text {
+  reply_in(under(headings), text).replace(" between 2023 and 2024", "")
 }
 
-fn heard(headings: Str, text: Str) -> Text { heard_in(under(headings), text) }
-
-test heard {
+test reply_under {
   "Men (%)|Women (%)", "Men rose, and Women"                  => "That names Women (%) and Men (%). Make a claim about one of them."
   "Men (%)|Women (%)", "Men (%) rose, unlike Women"           => "Men (%) rose | unlike women"
   "Men's (%)|Women's (%)", "Men's rose"                       => "Men's (%) rose"
@@ -55,7 +48,8 @@ test heard {
 test "a lone series' short name doesn't break up what's measured" {
   var sheet = under("Homes (%)")
   sheet.units.measure = "low cost homes"
-  expect heard_in(sheet, "Low cost homes rose") == "Low cost homes in Homes (%) rose"
+  expect reply_in(sheet, "Low cost homes rose")
+    == "Low cost homes in Homes (%) rose between 2023 and 2024"
 }
 
 const claims = "[rose|fell to 65|rose by 10k|doubled|was over 65|hit a record low|hit a high|has the most|has the highest total|grew fastest|rose every year|fell by half] [|in 2024|since 2020|over 5 years|last year]"
@@ -75,10 +69,10 @@ test "a short name is read as its heading is, and takes none of the claim's own 
   )
   sheet = under("{name}{ending}|{rival}{ending}")
   said = drawn(claims, picks)
-  expect (said, heard_in(sheet, "{name} {said}"))
+  expect (said, reply_in(sheet, "{name} {said}"))
     == (
       said,
-      heard_in(under("Hull{ending}|Bath{ending}"), "Hull{ending} {said}").replace("Hull", name),
+      reply_in(under("Hull{ending}|Bath{ending}"), "Hull{ending} {said}").replace("Hull", name),
     )
 }
 
@@ -87,11 +81,8 @@ test "where a lone series isn't named, a claim is read the same under any headin
 ) {
   name = each("Low", "High", "A", "Over 65", "65", "2020", "10k", "5 years", "Fell", "Half")
   text = "It {drawn(claims, picks)}"
-  expect (text, reading(text, under("{name} (est)"))) == (text, reading(text, under("Hull (est)")))
-}
-
-fn reading(text: Str, sheet: Sheet) -> Statement? {
-  Statement { ..headline.read(text, sheet).statement, series: "" } catch _ { none }
+  expect (text, tested_in(under("{name} (est)"), text))
+    == (text, tested_in(under("Hull (est)"), text))
 }
 
 test "no heading makes it panic" (heading: Text) {

@@ -5,6 +5,7 @@ import ../rules/sheet { Sheet, Units }
 import ../rules/statement { Hedge, Scale, Stated }
 import ../words/sentence
 import ./headline
+import ./hearing { heard_in }
 import ./samples { jobless, prices, thefts }
 
 const hedges: List<(Text, Hedge)> = [
@@ -67,18 +68,13 @@ test "a fraction of a point is that many points, and by itself is a percent" (pi
   expect_size("two and {words} points", share + 2, :points, pick)
 }
 
-// How a claim is read and the words that are named, or none if it's refused.
-fn heard_in(sheet: Sheet, text: Str) -> Text? {
-  found = headline.read(text, sheet) catch _ { return none }
-  ([sentence.write(found.statement, sheet)] + found.unchecked).join(" | ")
-}
-
-fn heard(text: Str) -> Text? {
+// How a claim about York is heard, without its name and its dates.
+fn york(text: Str) -> Text? {
   (try heard_in(sheet_of(thefts), "York {text}")).replace(" between 2019 and 2024", "")
     .trim_prefix("York ")
 }
 
-test heard {
+test york {
   "fell half a point"         => "fell 0.5 percentage points"
   "saw a quarter-point fall"  => "fell 0.25 percentage points"
   "rose an eighth of a point" => "rose 0.125 percentage points"
@@ -104,7 +100,7 @@ test heard {
 }
 
 test "a size that can't be tested as it's given is refused" {
-  expect heard(
+  expect york(
     each(
       "rose thirty-five percent",
       "rose two hundred percent",
@@ -259,18 +255,18 @@ test "with any slip in its unit, a size keeps its scale or is refused" {
 }
 
 test "a level isn't read as the size of a change" {
-  expect heard("rose to a level of 200") == "rose to 200"
+  expect york("rose to a level of 200") == "rose to 200"
 }
 
 test "the same words are a level after to, from or at, and a size after by" {
   words = each("", "just", "only", "some", "a total of", "a level of", "a rate of", "an average of")
   for size in ["200", "nearly 67%", "2 points"] {
     for lead in ["to", "from", "at"] {
-      found = heard("rose {lead} {words} {size}").map(it => Text(it.cut_text(" | ").0))
+      found = york("rose {lead} {words} {size}").map(it => Text(it.cut_text(" | ").0))
       expect found == if size == "200" and lead != "at" { some("rose {lead} 200") } else { none }
     }
 
-    if not words.contains("average") { expect heard("rose by {words} {size}") is not none }
+    if not words.contains("average") { expect york("rose by {words} {size}") is not none }
   }
 }
 
@@ -311,10 +307,10 @@ test "a size checks out just if the change rounds to it at the last place that w
 }
 
 test "a size's zeros are kept" {
-  expect heard("rose by £2.50") == "rose by 2.50"
-  expect heard("rose about 2.50%") == "rose roughly 2.50%"
-  expect heard("rose 50.0 bps") == "rose 0.500 percentage points"
-  expect heard("rose by 2.50 million") == "rose by 2.50 million"
+  expect york("rose by £2.50") == "rose by 2.50"
+  expect york("rose about 2.50%") == "rose roughly 2.50%"
+  expect york("rose 50.0 bps") == "rose 0.500 percentage points"
+  expect york("rose by 2.50 million") == "rose by 2.50 million"
 }
 
 test "a round size is tested to its last place, whatever the table is counted in" (

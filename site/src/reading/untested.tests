@@ -1,8 +1,8 @@
 import ../rules/helpers { sheet_of }
 import ../rules/judge { judge }
 import ../rules/period { Cadence }
-import ../words/sentence
 import ./headline
+import ./hearing { read_as }
 import ./samples { drawn, jobless, thefts }
 import ./unclear { Unclear }
 
@@ -48,14 +48,8 @@ test "any two claims that are joined are refused" {
   expect headline.read(text, sheet_of(thefts)) fails Unclear { .. }
 }
 
-// How a claim is read, or none if it's refused.
-fn heard(table: Str, text: Str) -> Text? {
-  sheet = sheet_of(table)
-  sentence.write(headline.read(text, sheet).statement, sheet) catch _ { none }
-}
-
 // Each of these is near to a wording on the other side of the line.
-test heard {
+test read_as {
   thefts, "York grew fastest, hitting a record high"             => none
   thefts, "York doubled to a record high"                        => none
   thefts, "York hit a record high three years running"           => none
@@ -107,31 +101,31 @@ test "however a record is put, it never checks out after a gap or a higher figur
 }
 
 test "a claim that's denied isn't read as the opposite" {
-  expect heard(thefts, "York doesn't have the most") is none
+  expect read_as(thefts, "York doesn't have the most") is none
 }
 
 test "no way of denying a claim is read as making it" {
   verb = each("do does did has have had is are was were wo ca could would".words().list())
   claim_text = each("up since 2019", "double", "the most", "at a record high", "growing fastest")
   for denial in ["{verb}n't", "{verb}n’t", "{verb}nt", "{verb} not"] {
-    expect heard(thefts, "York {denial} {claim_text}") is none
+    expect read_as(thefts, "York {denial} {claim_text}") is none
   }
 
   for denial in ["cannot", "never", "neither", "fails to", "failed to", "has yet to"] {
-    expect heard(thefts, "York {denial} {claim_text}") is none
+    expect read_as(thefts, "York {denial} {claim_text}") is none
   }
 }
 
 test "the year that records began isn't the year of the record" {
-  expect heard(thefts, "York is highest since records began in 2020") is none
+  expect read_as(thefts, "York is highest since records began in 2020") is none
 }
 
 test "saying when records began never moves the date that's tested" {
   began = "since {each("records began", "records started", "data began", "counting began")}"
   for claim_text in ["is highest", "hit a record low in 2023", "has doubled"] {
     for year in 2018..=2024 {
-      found = heard(thefts, "York {claim_text} {began} in {year}")
-      expect found is none or found == heard(thefts, "York {claim_text} {began}")
+      found = read_as(thefts, "York {claim_text} {began} in {year}")
+      expect found is none or found == read_as(thefts, "York {claim_text} {began}")
     }
   }
 }
@@ -144,7 +138,7 @@ test "however a series reaches a high or a low, that's its record, with or witho
   (end, when) = (each("high", "low"), each("", "in 2021", "this year"))
   text = drawn("York {reaching} {end} {when}", picks)
   for table in [thefts, "Year,York | 2019,1 | 2024,2"] {
-    expect heard(table, text)
+    expect read_as(table, text)
       == "York hit a record {end} in {if when == "in 2021" { 2021 } else { 2024 }}"
   }
 }
@@ -157,34 +151,33 @@ test "a rise beside a high doesn't hide a gap or a higher figure before it" (pic
 
 test "a high that says how far back, or that describes something, is read as it says" {
   for text in ["hit a five-year high", "rises to five-year high", "hit a new high since 2019"] {
-    expect heard(thefts, "York {text}") == "York hit a 5-year high in 2024"
+    expect read_as(thefts, "York {text}") == "York hit a 5-year high in 2024"
   }
 
-  expect heard(thefts, "York hit a new high since 2020") == "York hit a 4-year high in 2024"
-  expect heard(thefts, "York has a high rate") == "York ranked highest per person in 2024"
-  expect heard(thefts, "York grew fastest, hitting a high") is none
+  expect read_as(thefts, "York hit a new high since 2020") == "York hit a 4-year high in 2024"
+  expect read_as(thefts, "York has a high rate") == "York ranked highest per person in 2024"
+  expect read_as(thefts, "York grew fastest, hitting a high") is none
 }
 
 test "a high that was had is a record, unless it describes something" {
   for rest in [" in 2024", " this year", ", police say", " (say police)", "."] {
-    expect heard(thefts, "York had a high{rest}") == "York hit a record high in 2024"
+    expect read_as(thefts, "York had a high{rest}") == "York hit a record high in 2024"
   }
 
-  expect heard(thefts, "York had a high {each("number", "count of thefts", "police caseload")}")
+  expect read_as(thefts, "York had a high {each("number", "count of thefts", "police caseload")}")
     == "York ranked highest in 2024"
 }
 
 test "a name can be typed with or without a comma in it" {
   name = each("Bath, Avon", "Bath Avon")
   table = "Year\t{name}\tHull\n2023\t1\t2\n2024\t3\t4"
-  expect heard(table, "Bath{each(",", "")} Avon rose") == "{name} rose between 2023 and 2024"
+  expect read_as(table, "Bath{each(",", "")} Avon rose") == "{name} rose between 2023 and 2024"
 }
-
-// Each is tried with every word that the page knows for a rise or a fall, so a new one is too.
-fn movement_words() -> List<Str> { movements.words().list() }
 
 const nouns_of_change = "rise increase growth climb jump surge fall drop decline decrease plunge"
 
+// This and the test of a ranking try every word that the page knows for a rise or a fall, so a new
+// one is tried too.
 test "the biggest or the smallest of any rise or fall is refused" (picks: List<u8>) {
   pattern = each(
     "York [saw its|had the] [biggest|largest|smallest|greatest|highest|lowest|worst] [|ever|annual|one-year] # [|on record|since 2019|in five years]",
@@ -195,19 +188,19 @@ test "the biggest or the smallest of any rise or fall is refused" (picks: List<u
   for noun in nouns_of_change.words() {
     for word in [Text(noun), "{noun}s"] {
       text = drawn(pattern, picks).replace("#", word)
-      expect (text, heard(thefts, text)) == (text, none)
+      expect (text, read_as(thefts, text)) == (text, none)
     }
   }
 
-  for word in movement_words() {
+  for word in movements.words() {
     text = drawn("York saw its [biggest|largest|smallest] {word} [on record|since 2019]", picks)
-    expect (text, heard(thefts, text)) == (text, none)
+    expect (text, read_as(thefts, text)) == (text, none)
   }
 }
 
 test "so is the fastest of them against earlier ones, or the first" {
   text = each("York saw the fastest # since 2019", "York saw its first # since 2019")
-  for noun in nouns_of_change.words() { expect heard(thefts, text.replace("#", noun)) is none }
+  for noun in nouns_of_change.words() { expect read_as(thefts, text.replace("#", noun)) is none }
 }
 
 test "a ranking is refused beside any rise or fall, whatever date that has" (picks: List<u8>) {
@@ -217,9 +210,9 @@ test "a ranking is refused beside any rise or fall, whatever date that has" (pic
   change = "# {dates[Int(picks.get(2) else 0) % dates.size]}"
   text =
     each("York {ranking}, {change}", "York {ranking} after {change}", "{change}, York {ranking}")
-  for word in movement_words() + ["doubling", "halved", "declines"] {
+  for word in movements.words().list() + ["doubling", "halved", "declines"] {
     typed = text.replace("#", word)
-    expect (typed, heard(thefts, typed)) == (typed, none)
+    expect (typed, read_as(thefts, typed)) == (typed, none)
   }
 }
 
@@ -229,14 +222,14 @@ test "no place after the first is read, in words or in digits" (picks: List<u8>)
   pattern = "York [was|ranked|has the|is joint|had a] #[ |-| joint ][highest|lowest|most|fewest|biggest|smallest|fastest growing|quickest|from bottom] [|in 2023|since 2019]"
   for place in "{words} {digits}".words() {
     text = drawn(pattern, picks).replace("#", place)
-    expect (text, heard(thefts, text)) == (text, none)
+    expect (text, read_as(thefts, text)) == (text, none)
   }
 }
 
 // Each is near to one of those, and is read.
-fn still_heard(text: Str) -> Text? { heard(thefts, text) }
+fn still_read(text: Str) -> Text? { read_as(thefts, text) }
 
-test still_heard {
+test still_read {
   "York surges to record high"                      => "York hit a record high in 2024"
   "York plunged to its lowest in five years"        => "York hit a 5-year low in 2024"
   "York rose to the highest level since 2021"       => "York hit a 3-year high in 2024"
@@ -254,6 +247,6 @@ test still_heard {
 
 test "with no rivals, the date of a rise doesn't cut a record short" {
   table = "Year,York | 2021,900 | 2022,700 | 2023,790 | 2024,791"
-  expect heard(table, "York was highest in 2024, up on 2022") is none
-  expect heard(table, "York was highest in 2024, up again") == "York hit a record high in 2024"
+  expect read_as(table, "York was highest in 2024, up on 2022") is none
+  expect read_as(table, "York was highest in 2024, up again") == "York hit a record high in 2024"
 }

@@ -2,6 +2,7 @@ import ../rules/helpers { sheet_of }
 import ../rules/period { Cadence }
 import ../words/sentence
 import ./headline
+import ./hearing { reply_in }
 import ./samples { drawn, like_years }
 
 // Claims with a place for a figure or a size.
@@ -46,14 +47,13 @@ test "a date that plays no part gets a claim refused, at any cadence" (picks: Li
 
 // How a claim is read under these units and the words that are named, or the number that it's
 // refused for.
-fn heard(label: Str, text: Str) -> Text {
+fn reply_under(label: Str, text: Str) -> Text {
   var sheet = sheet_of(like_years.replace("Hull", "Class of 2020"))
   sheet.units.label = label
-  found = headline.read(text, sheet) catch problem { return problem.reason.cut_text(", so").0 }
-  ([sentence.write(found.statement, sheet)] + found.unchecked).join(" | ")
+  reply_in(sheet, text).cut_text(", so").0
 }
 
-test heard {
+test reply_under {
   "", "York doubled to 1961 since 2021"                 => "“1961” reads as a year"
   "", "York fell from 1961 to 1790"                     => "“1961” reads as a year"
   "", "York rose from 2024 to 2021"                     => "A change needs an earlier year and a later one."

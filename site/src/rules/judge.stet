@@ -5,7 +5,7 @@ import ./evidence { Entry, Evidence, Quoted, gather }
 import ./heading { Magnitudes }
 import ./quoting
 import ./sheet { Sheet, Units }
-import ./statement { Basis, Check, Lead, Statement }
+import ./statement { Check, Lead, Statement }
 import ./verdict { Verdict, reject }
 
 pub fn judge(statement: Statement, sheet: Sheet) -> Verdict {

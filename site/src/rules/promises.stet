@@ -1,15 +1,14 @@
 // What a record, a rejection and a claim's evidence can be trusted to mean, stated in terms of the
 // table itself. All of it is proved.
 import ./amount { Amount }
-import ./change_promises { worth }
 import ./contest
-import ./evidence { Entry, Evidence, gather, latest, level, rivals }
+import ./evidence { Entry, Evidence, gather, level, rivals }
 import ./heading
 import ./judge { judge, weigh }
 import ./period { Period }
 import ./ranking_promises { are_totals }
 import ./sheet { Sheet, Spot }
-import ./statement { Check, Direction, Interval, Lead, Reach, Statement }
+import ./statement { Check, Direction, Lead, Reach, Statement }
 import ./verdict { Verdict }
 
 spec fn first_period(reach: Reach, at: Period, sheet: Sheet) -> Int {
