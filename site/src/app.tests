@@ -1,5 +1,5 @@
 import test_tabs { css, open_tab }
-import ./helpers { enter, grid, start_with, towns }
+import ./helpers { enter, grid, replace_with, start_with, towns_with_gaps }
 
 with test_tabs
 
@@ -8,7 +8,7 @@ test "a paste is described before it's used, and a bad one can't be used" {
   expect tab.is_disabled("Start the request")
   tab.type("Paste your table", "Year,A\n2020,1\n2020,2")
   expect tab.is_visible("2020 is in the table twice.") and tab.is_disabled("Start the request")
-  tab.type("Paste your table", towns)
+  tab.type("Paste your table", towns_with_gaps)
   expect tab.texts(css(".reading p")) == [
     "York and Hull, by year, for 2018 to 2024.",
     "York has no figure for 2019.",
@@ -18,13 +18,13 @@ test "a paste is described before it's used, and a bad one can't be used" {
 
 test "a CSV file can be opened in place of a paste" {
   tab = open_tab("/")
-  tab.add_file("towns.csv", "text/csv", towns.bytes)
+  tab.add_file("towns.csv", "text/csv", towns_with_gaps.bytes)
   tab.type(css("input[type=file]"), "towns.csv")
   expect tab.is_visible("York and Hull, by year, for 2018 to 2024.")
 }
 
 test "the grid has every year, with the missing figures marked" {
-  tab = start_with(towns)
+  tab = start_with(towns_with_gaps)
   expect grid(tab) == [
     "2018|30|80", "2019||", "2020|40|90", "2021|70|n/a", "2022|60|100", "2023|70|120",
     "2024|90|135", "Population|2,000|9,000",
@@ -33,7 +33,7 @@ test "the grid has every year, with the missing figures marked" {
 }
 
 test "a corrected figure is kept after a reload, in its own cell" {
-  tab = start_with(towns)
+  tab = start_with(towns_with_gaps)
   enter(tab, "Hull in 2021", "1200")
   tab.reload()
   expect grid(tab)[3] == "2021|70|1,200"
@@ -46,14 +46,12 @@ test "a table with more places than years has its places down the side" {
 }
 
 test "a new table of another shape takes the old one's place" {
-  tab = start_with(towns)
+  tab = start_with(towns_with_gaps)
   tab.click("Paste a new table")
   tab.type("Paste your table", "Year,A\n2020,1")
   tab.click("Cancel")
   expect grid(tab).size == 8
-  tab.click("Paste a new table")
-  tab.type("Paste your table", "Month,Rain\nJan 2024,5.5\nFeb 2024,7")
-  tab.click("Replace the table")
+  replace_with(tab, "Month,Rain\nJan 2024,5.5\nFeb 2024,7")
   expect grid(tab) == ["Jan 2024|5.5", "Feb 2024|7.0"]
 }
 
@@ -72,7 +70,7 @@ test "a request is listed until it's deleted, which asks first" {
 }
 
 test "the arrow keys save a figure and move to the next" {
-  tab = start_with(towns)
+  tab = start_with(towns_with_gaps)
   tab.type("York in 2020", "41")
   tab.press("down")
   expect tab.is_focused("York in 2021")

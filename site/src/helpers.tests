@@ -2,13 +2,19 @@
 import test_tabs { BrowserTab, css, open_tab }
 
 // Hull has no figure for 2021, and the table skips 2019.
-pub const towns = "Year,York,Hull\n2018,30,80\n2020,40,90\n2021,70,n/a\n2022,60,100\n2023,70,120\n2024,90,135\nPopulation,2000,9000"
+pub const towns_with_gaps = "Year,York,Hull\n2018,30,80\n2020,40,90\n2021,70,n/a\n2022,60,100\n2023,70,120\n2024,90,135\nPopulation,2000,9000"
 
 pub fn start_with(table: Str) -> BrowserTab {
   tab = open_tab("/")
   tab.type("Paste your table", table)
   tab.click("Start the request")
   tab
+}
+
+pub fn replace_with(tab: BrowserTab, table: Str) {
+  tab.click("Paste a new table")
+  tab.paste("Paste your table", table)
+  tab.click("Replace the table")
 }
 
 // Each row of the table of numbers, with bars between its cells.

@@ -1,7 +1,7 @@
 import ../words/sentence
 import ./helpers { about, between, exactly, highest, sheet_of }
 
-const towns = "Year,York,Hull | 2019,40,90 | 2020,95, | 2021,70,95 | 2022,60,100 | 2023,70,120 | 2024,78,135 | Population,2000,9000"
+const york_peaked_early = "Year,York,Hull | 2019,40,90 | 2020,95, | 2021,70,95 | 2022,60,100 | 2023,70,120 | 2024,78,135 | Population,2000,9000"
 
 fn instead(text: Str, name: Str, check: Check) -> List<Text> {
   sheet = sheet_of(text)
@@ -9,9 +9,9 @@ fn instead(text: Str, name: Str, check: Check) -> List<Text> {
 }
 
 test "a wrong size is put right" {
-  expect instead(towns, "York", :multiple(between(2019, 2024), :plain, :doubled))
+  expect instead(york_peaked_early, "York", :multiple(between(2019, 2024), :plain, :doubled))
     == ["York nearly doubled between 2019 and 2024", "York rose 95% between 2019 and 2024"]
-  expect instead(towns, "York", :change(between(2020, 2024), :up, none))
+  expect instead(york_peaked_early, "York", :change(between(2020, 2024), :up, none))
     == ["York fell 18% between 2020 and 2024"]
   expect instead(
     "Year,A | 2020,4% | 2021,5.5%",
@@ -21,23 +21,25 @@ test "a wrong size is put right" {
 }
 
 test "a record or a streak is cut back to where it holds" {
-  expect instead(towns, "York", :record(2024, :ever, highest)) == ["York hit a 4-year high in 2024"]
-  expect instead(towns, "Hull", :record(2024, :ever, highest)) == ["Hull hit a 4-year high in 2024"]
-  expect instead(towns, "York", :record(2023, :last(3), highest))
+  expect instead(york_peaked_early, "York", :record(2024, :ever, highest))
+    == ["York hit a 4-year high in 2024"]
+  expect instead(york_peaked_early, "Hull", :record(2024, :ever, highest))
+    == ["Hull hit a 4-year high in 2024"]
+  expect instead(york_peaked_early, "York", :record(2023, :last(3), highest))
     == ["York matched a 3-year high in 2023"]
-  expect instead(towns, "Hull", :streak(between(2019, 2024), :up))[0]
+  expect instead(york_peaked_early, "Hull", :streak(between(2019, 2024), :up))[0]
     == "Hull rose every year between 2021 and 2024"
 }
 
 test "a ranking names the real leader, each way" {
-  expect instead(towns, "Hull", :rank(2024, :unsaid, highest))
+  expect instead(york_peaked_early, "Hull", :rank(2024, :unsaid, highest))
     == ["Hull ranked highest in total in 2024", "York ranked highest per person in 2024"]
-  expect instead(towns, "Hull", :fastest(between(2019, 2024), highest))
+  expect instead(york_peaked_early, "Hull", :fastest(between(2019, 2024), highest))
     == ["York grew fastest between 2019 and 2024"]
 }
 
 test "a wrong figure is put right, and the figures follow a wording that's offered" {
-  sheet = sheet_of(towns)
+  sheet = sheet_of(york_peaked_early)
   (typed, offered) = each(
     (Check.change(between(2023, 2024), :up, none), "York rose from 70 to 78 between 2023 and 2024"),
     (

@@ -1,10 +1,10 @@
 import test_tabs { css }
-import ../helpers { add_claim, enter, grid, start_with, towns }
+import ../helpers { add_claim, enter, grid, start_with, towns_with_gaps }
 
 with test_tabs
 
 test "each field is saved as itself" {
-  tab = start_with(towns)
+  tab = start_with(towns_with_gaps)
   fields = [
     "What's measured", "Units", "Source", "Story", "Reporter", "Deadline", "Notes for the desk",
   ]
@@ -23,7 +23,7 @@ test "a longer period adds rows for the years that the table lacks" {
 }
 
 test "a period that can't be read is explained, and a blank one is the whole table" {
-  tab = start_with(towns)
+  tab = start_with(towns_with_gaps)
   enter(tab, "Period", "recent years")
   expect tab.is_visible("That doesn't read as a period yet. For now it's 2018 to 2024.")
   expect tab.value("Period") == "recent years"
@@ -32,7 +32,7 @@ test "a period that can't be read is explained, and a blank one is the whole tab
 }
 
 test "a unit of percent marks the figures as percentages, which have no populations" {
-  tab = start_with(towns)
+  tab = start_with(towns_with_gaps)
   enter(tab, "Units", "% of adults")
   expect tab.value("The figures are") == "percentage"
   expect grid(tab).last() == "2024|90|135"

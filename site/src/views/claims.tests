@@ -1,5 +1,5 @@
 import test_tabs { BrowserTab, css, open_tab }
-import ../helpers { add_claim, enter, figures, start_with, towns }
+import ../helpers { add_claim, enter, figures, start_with, towns_with_gaps }
 
 with test_tabs
 
@@ -7,7 +7,7 @@ const doubled = "York doubled between 2020 and 2024"
 const streak = "Hull rose every year between 2022 and 2024"
 
 fn with_two_approved() -> BrowserTab {
-  tab = start_with(towns)
+  tab = start_with(towns_with_gaps)
   for text in [doubled, streak] {
     add_claim(tab, text)
     tab.click("Approve: {text}")
@@ -17,7 +17,7 @@ fn with_two_approved() -> BrowserTab {
 }
 
 test "a claim is read back and judged before it's added" {
-  tab = start_with(towns)
+  tab = start_with(towns_with_gaps)
   tab.type("New claim", "Thefts doubled")
   expect tab.is_visible("Say who it's about. The table has York and Hull.")
     and tab.is_disabled("Add claim")
@@ -32,7 +32,7 @@ test "a claim is read back and judged before it's added" {
 
 test "every starting point can be added as it is" {
   set_time_limit(120s)
-  tab = start_with(each(towns, "City,Thefts\nYork,3\nHull,4", "Month,Rain\nJan 2024,1\nFeb 2024,2"))
+  tab = start_with(each(towns_with_gaps, "City,Thefts\nYork,3\nHull,4", "Month,Rain\nJan 2024,1\nFeb 2024,2"))
   starters = tab.texts(css(".starters button"))
   for words in starters {
     tab.click(words)
@@ -43,7 +43,7 @@ test "every starting point can be added as it is" {
 }
 
 test "a rejected claim shows what contradicts it, even when it's folded, and can't be approved" {
-  tab = start_with(towns)
+  tab = start_with(towns_with_gaps)
   add_claim(tab, "Hull has the most")
   add_claim(tab, doubled)
   expect figures(tab, ".claim.bad", 4) == ["York|90|2,000|45.0", "Hull|135|9,000|15.0"]
@@ -51,14 +51,14 @@ test "a rejected claim shows what contradicts it, even when it's folded, and can
 }
 
 test "the open claim's figures are marked in the table" {
-  tab = start_with(towns)
+  tab = start_with(towns_with_gaps)
   add_claim(tab, "York highest in 4 years in 2023")
   expect tab.count(css(".numbers .used")) == 4
     and tab.name_of(css(".numbers .against")) == "York in 2021"
 }
 
 test "a record waits for its missing years to be filled in" {
-  tab = start_with(towns)
+  tab = start_with(towns_with_gaps)
   add_claim(tab, "Hull at a record high")
   expect tab.texts(css(".claim .reason"))
     == ["Hull has no figure for 2019 and 2021. A record can't be confirmed across a gap."]
@@ -71,7 +71,7 @@ test "a record waits for its missing years to be filled in" {
 }
 
 test "a suggestion takes the failed claim's place" {
-  tab = start_with(towns)
+  tab = start_with(towns_with_gaps)
   add_claim(tab, "Hull doubled")
   tab.click("Hull rose 69% between 2018 and 2024")
   expect tab.texts(css(".claim.good h3")) == ["Hull rose 69% between 2018 and 2024"]

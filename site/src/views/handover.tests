@@ -1,5 +1,5 @@
 import test_tabs { BrowserTab, css, open_tab }
-import ../helpers { add_claim, enter, figures, start_with, towns }
+import ../helpers { add_claim, enter, figures, replace_with, start_with, towns_with_gaps }
 import ../reading/samples
 
 with test_tabs
@@ -8,7 +8,7 @@ const doubled = "York doubled between 2020 and 2024"
 const record = "Hull hit a 3-year high in 2024"
 
 fn ready_request() -> BrowserTab {
-  tab = start_with(towns)
+  tab = start_with(towns_with_gaps)
   enter(tab, "Units", "reports")
   enter(tab, "Source", "Police")
   for text in [doubled, record, "York grew fastest since 2023", "York has the most"] {
@@ -53,7 +53,7 @@ test "another approved claim can be the headline, until it loses its approval" {
 }
 
 test "a brief can't be sent until it has what the desk needs" {
-  tab = start_with(towns)
+  tab = start_with(towns_with_gaps)
   tab.click("Brief for the desk")
   expect tab.is_visible(
     "Before it can be sent, it needs the units, a source and an approved claim."
@@ -92,7 +92,7 @@ test "a damaged link says so" {
 }
 
 test "the data downloads as it's been corrected, with its gaps" {
-  tab = start_with(towns)
+  tab = start_with(towns_with_gaps)
   enter(tab, "York in 2018", "1,030")
   tab.click("Brief for the desk")
   tab.click("Data as CSV")
@@ -110,7 +110,7 @@ test "the figures that contradict a claim are all in sight on a phone" {
 }
 
 test "a ranking that's approved in total reaches the desk with its warning" {
-  tab = start_with(towns)
+  tab = start_with(towns_with_gaps)
   add_claim(tab, "Hull has the most in total")
   tab.click("Approve: Hull ranked highest in total in 2024")
   tab.click("Brief for the desk")
@@ -143,9 +143,7 @@ test "the form, the brief, its text, its link and its print say what the latest 
   expect desk.is_visible(note)
 
   tab.click("Check the claims")
-  tab.click("Paste a new table")
-  tab.type("Paste your table", table)
-  tab.click("Replace the table")
+  replace_with(tab, table)
   expect not tab.screen().contains("Latest") and tab.is_checked("Approve: {said}")
   tab.click("Brief for the desk")
   expect not tab.screen().contains("Latest") and tab.texts(css(".statement h2")) == [said]

@@ -122,8 +122,8 @@ test "a heading without its unit" {
   expect tab.texts(css(".heard strong")) == ["Men (%) stood at 6.1% in 2024"]
   expect rejection(tab, "Women hit 6.1%") == ["Wrong figure", "2024|3.2%"]
 
-  towns = start_with("Year,York (thousands),Hull (thousands)\n2023,5520,310\n2024,6140,320")
-  expect_right(towns, ["York hit 6.1m"])
+  in_thousands = start_with("Year,York (thousands),Hull (thousands)\n2023,5520,310\n2024,6140,320")
+  expect_right(in_thousands, ["York hit 6.1m"])
 }
 
 test "a short name that could be two series, and a full one that wins" {

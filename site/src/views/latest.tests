@@ -14,7 +14,7 @@ const countries = """
   2024,11.4%,6.5%,,n/a
   """
 
-const towns = "Year,York,Hull\n2022,700,600\n2023,790,640\n2024,861,\nPopulation,200000,100000"
+const hull_is_late = "Year,York,Hull\n2022,700,600\n2023,790,640\n2024,861,\nPopulation,200000,100000"
 
 const latest = "Spain ranked highest in 2024"
 const footnote = "The chart needs a footnote: “Greece: 2023 figure; Malta: 2022 figure”."
@@ -44,7 +44,7 @@ fn expect_marked(tab: BrowserTab, part: Str) {
 
 test "the box is only for a table with dates, starts unticked, and is saved" {
   expect start_with("City,Thefts\nYork,80\nHull,").count(box) == 0
-  tab = start_with(towns)
+  tab = start_with(hull_is_late)
   expect not tab.is_checked(box)
   tab.click(box)
   tab.reload()
@@ -104,7 +104,7 @@ test "changes and quoted figures use no stand-ins" {
 
 test "a stand-in is divided by its population, which has none of its own" {
   set_time_limit(120s)
-  tab = ticked(towns)
+  tab = ticked(hull_is_late)
   expect_right(tab, ["York had the most in total in 2024"])
   expect rejection(tab, "York had the most per person in 2024", width: 4)
     == ["Not so", "Hull (2023 figure)|640|100,000|6.4", "York|861|200,000|4.3"]

@@ -1,6 +1,6 @@
 // What the page makes of a paste, or of one paste after another.
-import test_tabs { BrowserTab, css, open_tab }
-import ../helpers { add_claim, enter, stamp, start_with }
+import test_tabs { css, open_tab }
+import ../helpers { add_claim, enter, replace_with, stamp, start_with, verdict_on }
 
 with test_tabs
 
@@ -51,23 +51,12 @@ test "a lone month, a month among other names, and quarters with no years are st
   }
 }
 
-fn replace_with(tab: BrowserTab, table: Str) {
-  tab.click("Paste a new table")
-  tab.type("Paste your table", table)
-  tab.click("Replace the table")
-}
-
-fn read_as(tab: BrowserTab, text: Str) -> List<Text> {
-  tab.type("New claim", text)
-  tab.texts(css(".heard strong"))
-}
-
 test "a table of more series doesn't take on the old one's heading" {
   set_time_limit(120s)
   doubled = "Burglaries doubled between 2023 and 2024"
   tab = start_with("Year,Thefts\n2023,790\n2024,861")
   replace_with(tab, "Year,Thefts,Burglaries\n2023,790,100\n2024,861,210")
-  expect read_as(tab, "Burglaries doubled") == [doubled]
+  expect verdict_on(tab, "Burglaries doubled") == "{doubled}: Checks out"
   enter(tab, "Units", "reports")
   add_claim(tab, "Burglaries doubled")
   tab.click("Approve: {doubled}")
@@ -82,7 +71,7 @@ test "a table of other places doesn't take on the old one's currency" {
   tab = start_with(in_pounds)
   replace_with(tab, other_places)
   expect tab.value("Units") == ""
-  expect read_as(tab, "Leeds had 910") == ["Leeds stood at 910 in 2024"]
+  expect verdict_on(tab, "Leeds had 910") == "Leeds stood at 910 in 2024: Checks out"
 }
 
 test "units and a measure that were typed are kept after a reload, even if a paste gave them too" {
@@ -94,5 +83,5 @@ test "units and a measure that were typed are kept after a reload, even if a pas
   tab.reload()
   replace_with(tab, other_places)
   expect (tab.value("What's measured"), tab.value("Units")) == ("rent", "£")
-  expect read_as(tab, "Leeds had 910") == ["Rent in Leeds stood at £910 in 2024"]
+  expect verdict_on(tab, "Leeds had 910") == "Rent in Leeds stood at £910 in 2024: Checks out"
 }

@@ -1,6 +1,6 @@
 // Takes each way of changing the table through the page, and on to what the desk is sent.
 import test_tabs { BrowserTab, css, open_tab }
-import ../helpers { enter }
+import ../helpers { enter, replace_with }
 import ../link
 import ../reading/headline
 import ../rules/helpers as rules { sheet_of }
@@ -87,9 +87,7 @@ test "a new table withdraws the claims whose figures it changes, adds to or leav
   ]
   (from, to, left) = each(changes)
   tab = with_all_approved()
-  tab.click("Paste a new table")
-  tab.paste("Paste your table", cities.replace(from, to))
-  tab.click("Replace the table")
+  replace_with(tab, cities.replace(from, to))
   expect_left(tab, left)
 }
 

@@ -3,7 +3,7 @@ import ../rules/helpers {
 }
 import ../rules/statement { Check, Stated }
 
-const towns = "Year,York,Hull | 2020,40,90 | 2021,70, | 2022,60,100 | 2023,70,120 | 2024,90,135 | Population,2000,9000"
+const york_doubled = "Year,York,Hull | 2020,40,90 | 2021,70, | 2022,60,100 | 2023,70,120 | 2024,90,135 | Population,2000,9000"
 
 // A finding's label, its reason and then each line of its table.
 fn told(text: Str, name: Str, check: Check) -> List<Text> { told_of(text, about(name, check)) }
@@ -23,13 +23,13 @@ fn lines_of(finding: Finding) -> List<Text> {
 }
 
 test "a change gives both figures and its size" {
-  expect told(towns, "York", :multiple(between(2020, 2024), :plain, :doubled)) == [
+  expect told(york_doubled, "York", :multiple(between(2020, 2024), :plain, :doubled)) == [
     "Checks out",
     "It went from 40 in 2020 to 90 in 2024, a rise of 50, or 125%.",
     "Name|2020|2024|Change",
     "York|40|90|+125%",
   ]
-  expect told(towns, "York", :change(between(2021, 2023), :up, none))[..2]
+  expect told(york_doubled, "York", :change(between(2021, 2023), :up, none))[..2]
     == ["Wrong direction", "It was 70 in both 2021 and 2023."]
 }
 
@@ -45,7 +45,7 @@ test "points that are called a percent are shown both ways" {
 }
 
 test "a confirmed record has every year, and a rejected one just those that contradict it" {
-  expect told(towns, "York", :record(2024, :last(3), highest)) == [
+  expect told(york_doubled, "York", :record(2024, :last(3), highest)) == [
     "Checks out",
     "2024 (90) is the highest in 3 years. Next comes 2023 (70).",
     "Year|York",
@@ -53,24 +53,25 @@ test "a confirmed record has every year, and a rejected one just those that cont
     "2023|70",
     "2024|90",
   ]
-  expect told(towns, "York", :record(2023, :ever, highest))
+  expect told(york_doubled, "York", :record(2023, :ever, highest))
     == ["It's a tie", "2023 (70) only ties with 2021 (70).", "Year|York", "2021|70", "2023|70"]
-  expect told(towns, "York", :record(2023, :ever, joint_highest))[1]
+  expect told(york_doubled, "York", :record(2023, :ever, joint_highest))[1]
     == "2023 (70) is the highest in 4 years. It's level with 2021 (70)."
 }
 
 test "missing figures are named" {
-  expect told(towns, "Hull", :record(2024, :last(6), highest)) == [
+  expect told(york_doubled, "Hull", :record(2024, :last(6), highest)) == [
     "Missing figures",
     "Hull has no figure for 2019 and 2021. A record can't be confirmed across a gap.",
   ]
-  expect told(towns, "Hull", :streak(between(2020, 2024), :up))[1] == "Hull has no figure for 2021."
-  expect told(towns, "Bath", :rank(2024, :in_total, highest))[1]
+  expect told(york_doubled, "Hull", :streak(between(2020, 2024), :up))[1]
+    == "Hull has no figure for 2021."
+  expect told(york_doubled, "Bath", :rank(2024, :in_total, highest))[1]
     == "Bath is no longer in the table."
 }
 
 test "a ranking that reverses shows the populations and the rates" {
-  expect told(towns, "Hull", :rank(2024, :unsaid, highest)) == [
+  expect told(york_doubled, "Hull", :rank(2024, :unsaid, highest)) == [
     "Reverses per person",
     "That's true of the totals, but not per person, where Hull (15.0 per 1,000 people) is beaten by York (45.0 per 1,000 people).",
     "Name|2024|Population|Per 1,000 people",
@@ -80,7 +81,7 @@ test "a ranking that reverses shows the populations and the rates" {
 }
 
 test "a streak has each of its steps" {
-  expect told(towns, "Hull", :streak(between(2022, 2024), :up)) == [
+  expect told(york_doubled, "Hull", :streak(between(2022, 2024), :up)) == [
     "Checks out",
     "That's 2 rises in a row. It went from 100 in 2022 to 135 in 2024, a rise of 35, or 35%.",
     "Year|Year before|Hull|Change",
@@ -90,7 +91,7 @@ test "a streak has each of its steps" {
 }
 
 test "a ranking that holds names the runner-up" {
-  expect told(towns, "York", :fastest(between(2020, 2024), highest)) == [
+  expect told(york_doubled, "York", :fastest(between(2020, 2024), highest)) == [
     "Checks out",
     "York (+125%) is the fastest of 2. Next comes Hull (+50%).",
     "Name|2020|2024|Change",
@@ -101,7 +102,7 @@ test "a ranking that holds names the runner-up" {
 
 test "a wrong figure is named, and is shown with any other that's quoted" {
   rise = about("York", :change(between(2023, 2024), :up, none))
-  expect told_of(towns, Statement { ..rise, first: exactly(71), last: exactly(90) }) == [
+  expect told_of(york_doubled, Statement { ..rise, first: exactly(71), last: exactly(90) }) == [
     "Wrong figure",
     "The first figure is wrong. It was 70 in 2023, which isn't 71. The rise is right. It went from 70 in 2023 to 90 in 2024, a rise of 20, or 28.6%. The figure is right.",
     "Year|York",
@@ -112,7 +113,7 @@ test "a wrong figure is named, and is shown with any other that's quoted" {
 
 test "each part that fails is named, and has its rows" {
   streak = about("York", :streak(between(2020, 2024), :up))
-  expect told_of(towns, Statement { ..streak, last: exactly(99) }) == [
+  expect told_of(york_doubled, Statement { ..streak, last: exactly(99) }) == [
     "Wrong direction",
     "The streak is wrong. It went from 70 in 2021 to 60 in 2022, a fall of 10, or 14.3%. The figure is wrong. It was 90 in 2024, which isn't 99.",
     "Year|Year before|York|Change",
@@ -125,8 +126,9 @@ test "each part that fails is named, and has its rows" {
 test "a wrong figure rejects a record that's unconfirmed, and a right one leaves it so" {
   record = about("Hull", :record(2024, :ever, highest))
   gap = "Hull has no figure for 2021. A record can't be confirmed across a gap."
-  expect told_of(towns, Statement { ..record, last: exactly(135) }) == ["Missing figures", gap]
-  expect told_of(towns, Statement { ..record, last: exactly(153) }) == [
+  expect told_of(york_doubled, Statement { ..record, last: exactly(135) })
+    == ["Missing figures", gap]
+  expect told_of(york_doubled, Statement { ..record, last: exactly(153) }) == [
     "Wrong figure",
     "The figure is wrong. It was 135 in 2024, which isn't 153. The record is unconfirmed. {gap}",
     "Year|Hull",
@@ -135,7 +137,7 @@ test "a wrong figure rejects a record that's unconfirmed, and a right one leaves
 }
 
 test "a stand-in has the period that it comes from, in a reason, a row and a caution" {
-  sheet = ticked(towns)
+  sheet = ticked(york_doubled)
   expect lines_of(find(about("York", :rank(2021, :unsaid, highest)), sheet)) == [
     "Not so",
     "York (70) is beaten by Hull (90, 2020 figure).",
