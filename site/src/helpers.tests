@@ -68,3 +68,11 @@ pub fn refusal_of(tab: BrowserTab, text: Str) -> Text {
   expect (text, stamp(tab, text)) == (text, "") and tab.is_disabled("Add claim")
   tab.texts(css(".preview p")).join("")
 }
+
+// The reason that's given for the claim that's being typed.
+pub fn reason(tab: BrowserTab) -> Text { tab.texts(css(".heard .reason")).join("") }
+
+// The wordings that a refusal gives in quotes.
+pub fn wordings_in(refusal: Str) -> List<Text> {
+  refusal.split_text("“").list()[1..].map(rest => Text(rest.cut_text("”").0))
+}

@@ -29,6 +29,15 @@ pub const wage_growth = "Year,Wage growth (%)\n2021,4.0\n2022,6.0\n2023,7.2\n202
 // Nothing in it says what the percentages are of.
 pub const two_countries = "Year,UK,France\n2022,4.3%,2.6%\n2023,0.4%,0.9%\n2024,1.1%,1.2%"
 
+// York's last rise is its smallest, and Hull is always higher.
+pub const small_last_rise = "Year,York,Hull\n2022,700,930\n2023,790,940\n2024,791,950"
+
+// It fell over the whole period, and rose in the last month.
+pub const inflation = "Month,Inflation\nAug 2024,4.0%\nSep 2024,1.7%\nOct 2024,2.3%\nNov 2024,2.6%"
+
+// York's figures look like years.
+pub const like_years = "Year,York,Hull\n2021,940,650\n2022,1720,700\n2023,1790,740\n2024,1961,755"
+
 // Makes a headline by choosing one of the alternatives in each pair of brackets.
 pub fn drawn(pattern: Str, picks: [u8]) -> Text {
   var text = ""
@@ -39,9 +48,3 @@ pub fn drawn(pattern: Str, picks: [u8]) -> Text {
 
   text
 }
-
-// It fell over the whole period, and rose in the last month.
-pub const inflation = "Month,Inflation\nAug 2024,4.0%\nSep 2024,1.7%\nOct 2024,2.3%\nNov 2024,2.6%"
-
-// York's figures look like years.
-pub const like_years = "Year,York,Hull\n2021,940,650\n2022,1720,700\n2023,1790,740\n2024,1961,755"

@@ -1,6 +1,9 @@
 // Rankings per person, in tables whose headings say what their figures are.
 import test_tabs { BrowserTab, css }
-import ../helpers { add_claim, enter, expect_right, figures, rejection, stamp, start_with }
+import ../helpers {
+  add_claim, enter, expect_right, figures, reason, rejection, stamp, start_with, verdict_on,
+}
+import ../reading/samples { with_populations }
 
 with test_tabs
 
@@ -61,4 +64,11 @@ test "in a table of thousands, the desk is given rates of the figures in full" {
   tab.click("Approve: Leeds ranked highest for Jobless (thousands) per person")
   tab.click("Brief for the desk")
   expect_in_full(tab, ".statement")
+}
+
+test "a column called Total population is ranked by" {
+  tab = start_with(with_populations)
+  expect verdict_on(tab, "York has the most") == "York ranked highest in 2024: Reverses per person"
+  expect reason(tab)
+    .ends_with("York (10.0 per 100,000 people) is beaten by Hull (40.0 per 100,000 people).")
 }

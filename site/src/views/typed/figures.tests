@@ -1,7 +1,7 @@
-// Follows claims with figures from the form to the brief.
+// Claims that quote figures, from the form to the brief.
 import test_tabs { BrowserTab, css, open_tab }
-import ../helpers { add_claim, enter, expect_right, figures, rejection, stamp, start_with }
-import ../reading/samples { jobless_dip, passengers, passengers_in_thousands, two_towns }
+import ../../helpers { add_claim, enter, expect_right, figures, rejection, stamp, start_with }
+import ../../reading/samples { jobless_dip, passengers, passengers_in_thousands, two_towns }
 
 with test_tabs
 
