@@ -239,7 +239,7 @@ These get no verdict and can't be added, and the page says what can be typed ins
 | One that can't be read, or has over four decimal places | "2tn", "800-900", "0.001 basis points" |
 | A size that could be on either scale | "2% points to a slump", "2% (in percentage points)" |
 | A size with a misspelled unit. That's a word one slip from "percent" or "point", or in a table of percentages any unknown word after a bare number. Any other word is only named as not checked | "2 precent", "half a ponit" |
-| A number that could be a size or a figure | "rose, totalling 71", "rose (71)", "a higher rate of 6%" |
+| A number that could be a size or a figure | "rose, totalling 71", "rose (71)", or of percentages "a higher rate of 6%" |
 | A figure that fits none of the [forms](#figures), or a "from" figure in a record or a ranking | "was above 800", "slumped to 861" |
 | A figure with "%", unless the table is of percentages | "had 861%" |
 | "Nearly" or "roughly" a figure that isn't above zero | "nearly 0" |
