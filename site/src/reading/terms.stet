@@ -9,8 +9,8 @@ pub const movements = "{rising} {falling}"
 // "a 9% rise" and "the rise was 71".
 pub const change_nouns = "rise increase growth jump fall drop decline decrease"
 
-// Only refuse a claim by these. The extra ones are often verbs, as in "climbs to 861", so to
-// read by them could test the wrong claim.
+// Only refuse a claim by these. The extra ones are often verbs, as in "climbs to 861", so to read
+// by them could test the wrong claim.
 pub const possible_change_nouns = "{change_nouns} climb surge plunge rises increases growths jumps falls drops declines decreases climbs surges plunges"
 
 pub const high = "highest high most top tops leads biggest largest peak"

@@ -3,8 +3,8 @@
 import ./amount { Amount, Places }
 import ./statement { Bound, Quote, Stated }
 
-// The number that's `said`, with its zeros and its hedge. Each method takes the real number as top
-// / bottom, in an Amount's units.
+// The number that's `said`, with its zeros and its hedge. Each method takes the real number as a
+// fraction, top / bottom, in an Amount's units.
 pub data Tolerance { said: Amount, min_decimals: Places, bound: Bound }
 
 pub fn of_size(size: Stated) -> Tolerance {
